@@ -1,0 +1,87 @@
+// Exact positive fractions of any size. Scaling through nested recipes multiplies denominators, so
+// a fixed width would have to round or overflow.
+import big { Nat }
+
+// It's always in lowest terms, so `==` compares values.
+pub type Fraction { pub readonly numerator: Nat, pub readonly denominator: Nat }
+
+const glyphs = [("½", 1, 2), ("⅓", 1, 3), ("⅔", 2, 3), ("¼", 1, 4), ("¾", 3, 4), ("⅛", 1, 8)]
+
+pub type Positive = Int where it >= 1
+
+pub fn Fraction.new(numerator: Positive, denominator: Positive = 1) -> Fraction {
+  reduced(Nat.from_u64(u64(numerator)), Nat.from_u64(u64(denominator)))
+}
+
+fn reduced(numerator: Nat, denominator: Nat) -> Fraction {
+  common = numerator.gcd(denominator)
+  Fraction {
+    numerator: divided_evenly(numerator, common),
+    denominator: divided_evenly(denominator, common),
+  }
+}
+
+fn divided_evenly(number: Nat, divisor: Nat) -> Nat {
+  division = number.div_rem(divisor) else panic("a common divisor isn't zero")
+  if not division.remainder.is_zero() { panic("a common divisor leaves nothing over") }
+  division.quotient
+}
+
+pub fn Fraction.plus(self, other: Fraction) -> Fraction {
+  reduced(
+    @numerator.mul(other.denominator).add(other.numerator.mul(@denominator)),
+    @denominator.mul(other.denominator),
+  )
+}
+
+pub fn Fraction.times(self, other: Fraction) -> Fraction {
+  reduced(@numerator.mul(other.numerator), @denominator.mul(other.denominator))
+}
+
+pub fn Fraction.over(self, other: Fraction) -> Fraction {
+  reduced(@numerator.mul(other.denominator), @denominator.mul(other.numerator))
+}
+
+pub fn Fraction.is_above_one(self) -> Bool { @numerator.compare(@denominator) > 0 }
+
+// Splits this into as many whole steps as fit, and what's left. A part that would be zero is none.
+pub fn Fraction.split(self, step: Fraction) -> (Fraction?, Fraction?) {
+  steps = @over(step)
+  division = steps.numerator.div_rem(steps.denominator) else panic("a denominator isn't zero")
+  (
+    positive(division.quotient, Nat.from_u64(1)).map(whole => whole.times(step)),
+    positive(division.remainder, steps.denominator).map(rest => rest.times(step)),
+  )
+}
+
+fn positive(numerator: Nat, denominator: Nat) -> Fraction? {
+  if numerator.is_zero() or denominator.is_zero() { return none }
+  reduced(numerator, denominator)
+}
+
+// Reads one word, such as 2, 3/4, 1.5, ½ or 1½. Zero isn't a Fraction.
+pub fn Fraction.parse(word: Str) -> Fraction? {
+  for (glyph, numerator, denominator) in glyphs {
+    whole = word.strip_suffix(glyph) else continue
+    part = Fraction(numerator, denominator)
+    if whole.is_empty() { return part }
+    return (try positive(try Nat.parse_decimal(whole), Nat.from_u64(1))).plus(part)
+  }
+
+  if word.cut('/') is (above, some(below)) {
+    return positive(try Nat.parse_decimal(above), try Nat.parse_decimal(below))
+  }
+
+  (whole, after_point) = word.cut('.')
+  places = after_point else ""
+  positive(try Nat.parse_decimal("{whole}{places}"), Nat.from_u64(10).pow(places.size))
+}
+
+// Writes it as a cook would, as in 2, 3/4 or 1 1/2.
+pub fn Fraction.text(self) -> Text {
+  (whole, rest) = @split(Fraction(1))
+  var parts = List<Text>()
+  if whole is some(part) { parts.push(part.numerator.decimal()) }
+  if rest is some(part) { parts.push("{part.numerator}/{part.denominator}") }
+  parts.join(" ")
+}
