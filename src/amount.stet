@@ -1,0 +1,165 @@
+// Amounts, such as "1 1/2 cups": how they're read, scaled and written.
+import ./fraction { Fraction, Positive }
+
+// Units convert into each other only if they have the same measure.
+pub type Measure =
+  | us_volume
+  | us_weight
+  | metric_volume
+  | metric_weight
+  | count
+  | piece(Text)  // One of `pieces`, in the singular.
+
+// `quantity` is in the measure's smallest unit.
+pub data Amount { quantity: Fraction, measure: Measure }
+
+table Unit    | measure: Measure | size: Positive | spellings: Str {
+  teaspoon    | :us_volume       | 1              | "tsp teaspoon teaspoons"
+  tablespoon  | :us_volume       | 3              | "tbsp tablespoon tablespoons"
+  fluid_ounce | :us_volume       | 6              | "floz"
+  cup         | :us_volume       | 48             | "cup cups"
+  pint        | :us_volume       | 96             | "pint pints"
+  quart       | :us_volume       | 192            | "quart quarts"
+  gallon      | :us_volume       | 768            | "gallon gallons"
+  ounce       | :us_weight       | 1              | "oz ounce ounces"
+  pound       | :us_weight       | 16             | "lb lbs pound pounds"
+  milliliter  | :metric_volume   | 1              | "ml"
+  liter       | :metric_volume   | 1000           | "l liter liters litre litres"
+  gram        | :metric_weight   | 1              | "g gram grams"
+  kilogram    | :metric_weight   | 1000           | "kg kilogram kilograms"
+}
+
+// Things that are counted by name, in the singular and the plural.
+const pieces = [
+  ("batch", "batches"),
+  ("bottle", "bottles"),
+  ("bunch", "bunches"),
+  ("can", "cans"),
+  ("clove", "cloves"),
+  ("head", "heads"),
+  ("jar", "jars"),
+  ("loaf", "loaves"),
+  ("package", "packages"),
+  ("pinch", "pinches"),
+  ("serving", "servings"),
+  ("sheet", "sheets"),
+  ("slice", "slices"),
+  ("sprig", "sprigs"),
+  ("stalk", "stalks"),
+  ("stick", "sticks"),
+]
+
+pub fn Amount.servings(quantity: Fraction) -> Amount {
+  Amount { quantity, measure: :piece("serving") }
+}
+
+pub fn Amount.is_servings(self) -> Bool { @measure == :piece("serving") }
+pub fn Amount.is_batches(self) -> Bool { @measure == :piece("batch") }
+
+pub fn Amount.times(self, factor: Fraction) -> Amount {
+  Amount { quantity: @quantity.times(factor), measure: @measure }
+}
+
+// How many of `other` this is. It's none if their units don't convert.
+pub fn Amount.over(self, other: Amount) -> Fraction? {
+  if @measure == other.measure { @quantity.over(other.quantity) } else { none }
+}
+
+// Reads text such as "1 1/2 cups", "250g" or "3", with nothing after it.
+pub fn Amount.parse(text: Str) -> Amount? {
+  var words = spaced(text.lower_ascii()).replace("fl oz", "floz").words().map(word => Text(word))
+  var quantity = try Fraction.parse(try words.first())
+  _ = words.remove(0)
+
+  // Only a proper fraction can follow a whole number, so "2 14 oz" isn't a pound.
+  if words.first() is some(word) and Fraction.parse(word) is some(part) {
+    is_whole = quantity.split(Fraction(1)).1 is none
+    if not is_whole or part.split(Fraction(1)).0 is not none { return none }
+    quantity = quantity.plus(part)
+    _ = words.remove(0)
+  }
+
+  match words {
+    [] => Amount { quantity, measure: :count }
+    [word] => (try one(word.trim_suffix("."))).times(quantity)
+    else => none
+  }
+}
+
+// Puts a space between a number and a unit that touches it.
+fn spaced(text: Str) -> Text {
+  at = text.find_in(ascii_set("abcdefghijklmnopqrstuvwxyz")) else return text
+  "{text[..at]} {text[at..]}"
+}
+
+// One of the unit that this word names.
+fn one(word: Str) -> Amount? {
+  if Unit.all.first_where(unit => unit.spellings.words().has(word)) is some(unit) {
+    return Amount { quantity: Fraction(unit.size), measure: unit.measure }
+  }
+
+  (singular, _) = try pieces.first_where(((singular, plural)) => word == singular or word == plural)
+  Amount { quantity: Fraction(1), measure: :piece(singular) }
+}
+
+// Writes it exactly, in units that a cook can measure, as in "1 1/4 cups + 2 tsp".
+pub fn Amount.text(self) -> Text {
+  match @measure {
+    :us_volume => in_cups_and_spoons(@quantity)
+    :us_weight => in_pounds_and_ounces(@quantity)
+    :metric_volume => in_metric(@quantity, "ml", "l")
+    :metric_weight => in_metric(@quantity, "g", "kg")
+    :count => @quantity.text()
+    :piece(singular) => {
+      (_, plural) = pieces.first_where(piece => piece.0 == singular) else panic("a known piece")
+      "{@quantity.text()} {if @quantity.is_above_one() { plural } else { singular }}"
+    }
+  }
+}
+
+fn is_multiple(quantity: Fraction, step: Fraction) -> Bool { quantity.split(step).1 is none }
+
+fn in_cups_and_spoons(teaspoons: Fraction) -> Text {
+  cup = Fraction(Unit.cup.size)
+  step = cup.over(Fraction(if is_multiple(teaspoons, cup.over(Fraction(3))) { 3 } else { 4 }))
+  (large, rest) = teaspoons.split(step)
+  var parts = List<Text>()
+  if large is some(part) {
+    cups = part.over(cup)
+    parts.push("{cups.text()} {if cups.is_above_one() { "cups" } else { "cup" }}")
+  }
+
+  if rest is some(part) { parts.push(in_spoons(part)) }
+  parts.join(" + ")
+}
+
+fn in_spoons(teaspoons: Fraction) -> Text {
+  tablespoon = Fraction(Unit.tablespoon.size)
+  tablespoons = teaspoons.over(tablespoon)
+  if tablespoons.is_above_one() and is_multiple(tablespoons, Fraction(1, 2)) {
+    return "{tablespoons.text()} tbsp"
+  }
+
+  in_two_units(teaspoons, "tsp", tablespoon, "tbsp")
+}
+
+fn in_pounds_and_ounces(ounces: Fraction) -> Text {
+  pound = Fraction(Unit.pound.size)
+  pounds = ounces.over(pound)
+  if pounds.is_above_one() and is_multiple(pounds, Fraction(1, 4)) { return "{pounds.text()} lb" }
+  in_two_units(ounces, "oz", pound, "lb")
+}
+
+fn in_two_units(quantity: Fraction, small: Str, large_size: Fraction, large: Str) -> Text {
+  (whole, rest) = quantity.split(large_size)
+  var parts = List<Text>()
+  if whole is some(part) { parts.push("{part.over(large_size).text()} {large}") }
+  if rest is some(part) { parts.push("{part.text()} {small}") }
+  parts.join(" + ")
+}
+
+fn in_metric(quantity: Fraction, small: Str, large: Str) -> Text {
+  thousands = quantity.over(Fraction(1000))
+  is_round = thousands.split(Fraction(1)).0 is not none and is_multiple(thousands, Fraction(1, 4))
+  if is_round { "{thousands.text()} {large}" } else { "{quantity.text()} {small}" }
+}
