@@ -1,24 +1,37 @@
 // Everything that the cook supplies, as read from kitchen.txt.
 import ./household { Household, Label }
+import ./kitchen/cooking
+import ./kitchen/meals
 import ./kitchen/outline { Row, rows_on }
 import ./kitchen/practice
+import ./menu { Meal }
 import ./name { Name }
+import ./recipes { Cookbook }
 
-pub data Kitchen { household: Household, labels: Map<Name, Label> }
+pub data Kitchen { household: Household, labels: Map<Name, Label>, meals: List<Meal> }
 
 // Fails with the first mistake that it finds.
 pub fn Kitchen.parse(text: Str) -> Kitchen {
   sections = outline.sections(text)
   household = practice.read_household(rows_on(:household, sections))
-  Kitchen { household, labels: read_labels(rows_on(:labels, sections), household) }
+  book = cooking.read_cookbook(sections.filter(section => section.topic is :recipe))
+  Kitchen {
+    household,
+    labels: read_labels(rows_on(:labels, sections), household, book),
+    meals: meals.read_meals(sections.filter(section => section.topic is :meal), household, book),
+  }
 }
 
-fn read_labels(rows: [Row], household: Household) -> Map<Name, Label> {
+fn read_labels(rows: [Row], household: Household, book: Cookbook) -> Map<Name, Label> {
   var labels = Map<Name, Label>()
   for row in rows {
     (ingredients, label) = practice.read_labels(row, household)
     for ingredient in ingredients {
       if labels.has(ingredient) { fail row.mistake("\"{ingredient}\" already has a label") }
+      if book.is_recipe(ingredient) {
+        fail row.mistake("\"{ingredient}\" is a recipe, so its ingredients decide what it is")
+      }
+
       labels[ingredient] = label
     }
   }

@@ -1,4 +1,4 @@
-import ./household { Custom }
+import ./amount { Amount }
 
 const practice_text = """
   [Household]
@@ -51,4 +51,83 @@ test "every line is under a heading that's understood" {
   expect mistake_in("milk: dairy").starts_with("1: begin with a heading")
   expect mistake_in(each("[Lables]", "[Labels", "[Recipe]", "[Labels: mine]"))
     .starts_with("1: a heading")
+}
+
+const sauce = "[Recipe: Sauce]\nmakes: 2 cups\n- 1 cup milk\n"
+const supper = "[Meal: Supper]\nkind: dairy\nserves: 6\n"
+
+fn line_read_from(text: Str) -> Text {
+  kitchen = Kitchen.parse("[Recipe: Pie]\nserves: 4\n- {text}\n{sauce}{supper}- Pie")
+  pie = kitchen.meals[0].dishes[0].book.recipes.get(Name.typed("pie")) else panic("it's there")
+  line = pie.lines[0]
+  "{line.amount.map(amount => amount.text()) else "as needed"}|{line.item}|{line.note}"
+}
+
+test "a line has an amount, a name and a note" {
+  expect line_read_from("1 1/2 cups of Flour, sifted, twice") == "1 1/2 cups|flour|sifted, twice"
+  expect line_read_from("250g butter") == "250 g|butter|"
+  expect line_read_from("1 1/2 fl oz rum") == "3 tbsp|rum|"
+  expect line_read_from("3 large eggs") == "3|large eggs|"
+  expect line_read_from("3 cloves garlic") == "3 cloves|garlic|"
+  expect line_read_from("3 cloves") == "3|cloves|"
+  expect line_read_from("butter, for the pan") == "as needed|butter|for the pan"
+}
+
+test "a recipe inside another is measured by what it makes" {
+  expect line_read_from("8 tbsp sauce") == "1/2 cup|sauce|"
+  expect line_read_from("1 1/2 batches Sauce") == "3 cups|sauce|"
+  expect line_read_from("Sauce") == "2 cups|sauce|"
+  expect mistake_in("[Recipe: Pie]\nserves: 4\n- 100 g sauce\n{sauce}")
+    .starts_with("3: Sauce makes 2 cups")
+}
+
+test "a dish is scaled to the meal, unless it has an amount or isn't measured in servings" {
+  pie = "[Recipe: Pie]\nserves: 4\n- apples\n"
+  for (dish, expected) in [
+    ("Pie", "6 servings"),
+    ("2 batches Pie", "8 servings"),
+    ("Sauce", "2 cups"),
+  ] {
+    expect Kitchen.parse("{pie}{sauce}{supper}- {dish}").meals[0].dishes[0].amount
+      == Amount.parse(expected)
+  }
+}
+
+test "a line that could hide an ingredient is a mistake" {
+  expect mistake_in("{sauce}2 tbsp butter").starts_with(`4: expected "- ingredient"`)
+  expect mistake_in("{sauce}- {each("0 cups milk", "2-3 eggs", "1,5 kg beef", "½")}")
+    .starts_with("4: expected an amount")
+  expect mistake_in("{sauce}[Labels]\nsauce: pareve").starts_with(`5: "sauce" is a recipe`)
+  expect mistake_in("{sauce}{sauce}") == "4: another recipe has this name"
+  expect mistake_in("[Recipe: Air]\nserves: 1") == "1: this recipe has no ingredients"
+}
+
+test "a recipe can't contain itself" {
+  expect mistake_in("{sauce}- Sauce") == "1: a recipe can't contain itself: Sauce › Sauce"
+  expect mistake_in("{sauce}- Roux\n[Recipe: Roux]\nmakes: 1\n- Sauce")
+    == "1: a recipe can't contain itself: Sauce › Roux › Sauce"
+}
+
+test "a meal says what it is, and lists known recipes once each" {
+  expect mistake_in("[Meal: Tea]\nserves: 2") == `1: a meal needs one "kind:"`
+  expect mistake_in("[Meal: Tea]\nkind: dairy") == `1: a meal needs one "serves:"`
+  expect mistake_in("{supper}occasion: Purim").starts_with(`4: "purim" isn't`)
+  expect mistake_in("{supper}- Soup") == `4: no recipe is named "soup"`
+  expect mistake_in("{supper}- Sauce, Soup\n{sauce}") == "4: put each dish on a line of its own"
+  expect mistake_in("{supper}- Sauce\n- sauce\n{sauce}") == "5: this dish is already in the meal"
+  expect mistake_in("{supper}{supper}") == "4: another meal has this name"
+}
+
+test "any line in any section is read or reported" (start: Text, rest: Text) {
+  for heading in [practice_text, "[Labels]\n", "[Substitutions]\n", sauce, supper] {
+    for line in [
+      "{start}{rest}",
+      "- {start} {rest}",
+      "no {start} with {rest}",
+      "{start}: {rest}",
+      "{start} = {rest}",
+    ] {
+      _ = mistake_in("{heading}{line}")
+    }
+  }
 }

@@ -1,0 +1,99 @@
+// Reads the [Recipe: NAME] sections.
+import ../amount { Amount }
+import ../fraction { Fraction }
+import ../name { Name }
+import ../recipes { Cookbook, Line, Recipe }
+import ./outline { Row, Section }
+
+// As in "1 1/2 fl oz".
+const longest_amount_words = 4
+
+// Reads text such as "2 cups of flour, sifted", or "salt" for an amount that's left to the cook.
+pub fn read_line(row: Row, text: Str) -> Line {
+  (before, after) = text.cut(',')
+  note = (after else "").trim()
+  words = before.words().list()
+  first = words.first() else fail row.mistake("a name is missing")
+  for size in reverse 1..min(words.size, longest_amount_words + 1) {
+    amount = Amount.parse(words[..size].join(" ")) else continue
+    return Line { item: Name.typed(words[size..].join(" ").trim_prefix("of ")), amount, note }
+  }
+
+  if first[0].is_digit() or Fraction.parse(first) is not none {
+    fail row.mistake(`expected an amount above zero and then a name, as in "1 1/2 cups flour"`)
+  }
+
+  Line { item: Name.typed(before), amount: none, note }
+}
+
+pub fn measured(row: Row, line: Line, book: Cookbook) -> Line {
+  if book.measured(line) is some(converted) { return converted }
+  recipe = book.recipes.get(line.item) else panic("only a recipe's line can fail to convert")
+  fail row.mistake(
+    "{recipe.title} makes {recipe.makes.text()}, so ask for it in a unit like that, or in batches"
+  )
+}
+
+pub fn read_servings(row: Row, text: Str) -> Amount {
+  Amount.servings(Fraction.parse(text) else fail row.mistake("expected a number above zero"))
+}
+
+pub fn read_cookbook(sections: [Section]) -> Cookbook {
+  // A recipe may use one that's further down, so what each makes is read before any lines.
+  var book = Cookbook {}
+  for section in sections {
+    name = Name.typed(section.title)
+    if book.is_recipe(name) { fail section.heading.mistake("another recipe has this name") }
+    if section.title.contains(",") { fail section.heading.mistake("a name can't have a comma") }
+    recipe = Recipe { title: section.title, makes: read_yield(section), lines: [] }
+    book.recipes[name] = Frozen.of(recipe)
+  }
+
+  for section in sections {
+    recipe = read_recipe(section, book)
+    book.recipes[Name.typed(section.title)] = Frozen.of(recipe)
+  }
+
+  if book.cooking_order(book.recipes.keys()) is :cycle(names) {
+    section = sections.first_where(each => Name.typed(each.title) == names[0])
+      else panic("every recipe has a section")
+    path = (names + [names[0]]).map(name => book.title(name)).join(" › ")
+    fail section.heading.mistake("a recipe can't contain itself: {path}")
+  }
+
+  book
+}
+
+fn read_yield(section: Section) -> Amount {
+  var yields = List<Amount>()
+  for row in section.rows {
+    if row.text.starts_with("-") or row.text.starts_with(">") { continue }
+
+    // Other text isn't taken for the method, since a forgotten dash would hide an ingredient.
+    yields.push(match row.setting() {
+      some(("serves", value)) => read_servings(row, value)
+      some(("makes", value)) =>
+        Amount.parse(value) else fail row.mistake(`expected an amount, such as "2 cups" or "24"`)
+      else => fail row.mistake(`expected "- ingredient", "> step", "serves:" or "makes:"`)
+    })
+  }
+
+  [only] = yields else fail section.heading.mistake(`a recipe needs one "serves:" or "makes:"`)
+  only
+}
+
+fn read_recipe(section: Section, book: Cookbook) -> Recipe {
+  var recipe = Recipe { title: section.title, makes: read_yield(section), lines: [] }
+  for row in section.rows {
+    if row.text.strip_prefix(">") is some(step) { recipe.method.push(step.trim()) }
+    if row.text.strip_prefix("-") is some(text) {
+      recipe.lines.push(measured(row, read_line(row, text), book))
+    }
+  }
+
+  if recipe.lines.is_empty() {
+    fail section.heading.mistake("this recipe has no ingredients")
+  }
+
+  recipe
+}

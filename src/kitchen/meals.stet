@@ -1,0 +1,63 @@
+// Reads the [Meal: NAME] sections.
+import ../amount { Amount }
+import ../household { Household, Kind }
+import ../menu { Dish, Meal }
+import ../name { Name }
+import ../recipes { Cookbook, Line }
+import ./cooking
+import ./outline { Row, Section }
+import ./practice
+
+pub fn read_meals(sections: [Section], household: Household, book: Cookbook) -> List<Meal> {
+  var meals = List<Meal>()
+  for section in sections {
+    meal = read_meal(section, household, book)
+    if meals.any(other => other.name == meal.name) {
+      fail section.heading.mistake("another meal has this name")
+    }
+
+    meals.push(meal)
+  }
+
+  meals
+}
+
+fn read_meal(section: Section, household: Household, book: Cookbook) -> Meal {
+  var kinds = List<Kind>(), sizes = List<Amount>(), occasions = List<Name>()
+  for row in section.rows {
+    if row.text.starts_with("-") { continue }
+    match row.setting() {
+      some(("kind", value)) => kinds.push(
+        Kind.from_name(value.lower_ascii()) else fail row.mistake("expected meat, dairy or pareve")
+      )
+      some(("serves", value)) => sizes.push(cooking.read_servings(row, value))
+      some(("occasion", value)) => for name in row.names(value) {
+        occasions.push(practice.known_occasion(row, name, household))
+      }
+      else => fail row.mistake(`expected "- dish", "kind:", "serves:" or "occasion:"`)
+    }
+  }
+
+  [kind] = kinds else fail section.heading.mistake(`a meal needs one "kind:"`)
+  [serves] = sizes else fail section.heading.mistake(`a meal needs one "serves:"`)
+  var dishes = List<Dish>()
+  for row in section.rows {
+    dish = read_dish(row, row.text.strip_prefix("-") else continue, serves, book)
+    if dishes.any(other => other.name == dish.name) {
+      fail row.mistake("this dish is already in the meal")
+    }
+
+    dishes.push(dish)
+  }
+
+  Meal { name: Name.typed(section.title), title: section.title, kind, serves, occasions, dishes }
+}
+
+fn read_dish(row: Row, text: Str, serves: Amount, book: Cookbook) -> Dish {
+  var line = cooking.read_line(row, text)
+  recipe = book.recipes.get(line.item) else fail row.mistake("no recipe is named \"{line.item}\"")
+  if not line.note.is_empty() { fail row.mistake("put each dish on a line of its own") }
+  if line.amount is none and recipe.makes.is_servings() { line.amount = serves }
+  amount = cooking.measured(row, line, book).amount else panic("a recipe's line has an amount")
+  Dish { name: line.item, amount, book }
+}

@@ -1,0 +1,19 @@
+// Meals and their dishes.
+import ./amount { Amount }
+import ./household { Kind }
+import ./name { Name }
+import ./recipes { Cookbook }
+
+// Each dish has a cookbook of its own, so that adapting it can't change any other dish.
+pub data Dish { name: Name, amount: Amount, book: Cookbook }
+
+pub data Meal {
+  name: Name,
+  title: Text,
+  kind: Kind,
+  serves: Amount,
+  occasions: List<Name>,
+  dishes: List<Dish>,
+}
+
+pub fn Dish.title(self) -> Text { @book.title(@name) }
