@@ -2,7 +2,7 @@
 import ./amount { Amount }
 import ./household { Kind }
 import ./name { Name }
-import ./recipes { Cookbook }
+import ./recipes { Cookbook, Source }
 
 // Each dish has a cookbook of its own, so that adapting it can't change any other dish.
 pub data Dish { name: Name, amount: Amount, book: Cookbook }
@@ -17,3 +17,10 @@ pub data Meal {
 }
 
 pub fn Dish.title(self) -> Text { @book.title(@name) }
+
+// Every place where the meal gets an ingredient.
+pub fn Meal.sources(self) -> List<Source> {
+  var sources = List<Source>()
+  for dish in @dishes { sources.append(dish.book.sources(dish.name)) }
+  sources
+}

@@ -1,0 +1,81 @@
+// A small kitchen that the tests share. Each test adds its own customs and meals.
+import ./clashes { Question }
+import ./kitchen { Kitchen }
+import ./name { Name }
+
+pub const pantry = """
+  [Household]
+  tags: fish, kitniyot
+  occasions: Passover
+
+  [Labels]
+  beef: meat
+  butter, milk: dairy
+  flour, potatoes, tomatoes, lettuce, oil, cashews, water, salt: pareve
+  anchovies: pareve, fish
+  soy milk: pareve, kitniyot
+
+  [Recipe: Casserole]
+  serves: 4
+  - 2 lb potatoes, sliced
+  - 1 cup Sauce
+  - salt
+  > Layer and bake.
+
+  [Recipe: Sauce]
+  makes: 2 cups
+  - 1/4 cup Roux
+  - 2 cups milk
+
+  [Recipe: Roux]
+  makes: 1/2 cup
+  - 4 tbsp butter
+  - 4 tbsp flour
+
+  [Recipe: Mash]
+  serves: 4
+  - 1 lb potatoes
+  - 2 tbsp butter
+
+  [Recipe: Steak]
+  serves: 2
+  - 1 lb beef
+  - 1/4 cup Relish
+
+  [Recipe: Salad]
+  serves: 4
+  - 1 head lettuce
+  - 1/2 cup Relish
+
+  [Recipe: Relish]
+  makes: 1 cup
+  - 3 tomatoes
+  - 2 oz anchovies
+
+  [Recipe: Cashew cream]
+  makes: 2 cups
+  - 100 g cashews
+  - 1 1/2 cups water
+
+  [Recipe: Tea]
+  serves: 1
+  - 1 tsp mystery leaves
+
+  """
+
+// A meal for four. `dishes` has commas between them, and any other setting can follow `kind`.
+pub fn meal_text(title: Str, kind: Str, dishes: Str) -> Text {
+  lines = dishes.split(',').map(dish => "- {dish}\n").join("")
+  "\n[Meal: {title}]\nserves: 4\nkind: {kind}\n{lines}"
+}
+
+pub fn kitchen_with(text: Str) -> Kitchen { Kitchen.parse(pantry + text) }
+
+pub fn named(text: Str) -> Name { Name.typed(text) }
+
+// Each question's path, as in "casserole>sauce>milk".
+pub fn paths(questions: [Question]) -> List<Text> {
+  questions.map(question => {
+    (question.source.path + [question.source.ingredient]).map(name => "{name}").join(">")
+  })
+}
