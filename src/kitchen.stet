@@ -7,8 +7,14 @@ import ./kitchen/practice
 import ./menu { Meal }
 import ./name { Name }
 import ./recipes { Cookbook }
+import ./substitution { Substitution }
 
-pub data Kitchen { household: Household, labels: Map<Name, Label>, meals: List<Meal> }
+pub data Kitchen {
+  household: Household,
+  labels: Map<Name, Label>,
+  substitutions: List<Substitution>,
+  meals: List<Meal>,
+}
 
 // Fails with the first mistake that it finds.
 pub fn Kitchen.parse(text: Str) -> Kitchen {
@@ -18,6 +24,8 @@ pub fn Kitchen.parse(text: Str) -> Kitchen {
   Kitchen {
     household,
     labels: read_labels(rows_on(:labels, sections), household, book),
+    substitutions: rows_on(:substitutions, sections)
+      .map(row => cooking.read_substitution(row, book)),
     meals: meals.read_meals(sections.filter(section => section.topic is :meal), household, book),
   }
 }

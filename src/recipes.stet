@@ -9,9 +9,18 @@ pub data Line {
   // None means "as needed", which only an ingredient can be.
   amount: Amount?,
   note: Text = "",
+  // If this is a substitute, what the recipe first called for.
+  instead_of: Text? = none,
 }
 
-pub data Recipe { title: Text, makes: Amount, lines: List<Line>, method: List<Text> = [] }
+pub data Recipe {
+  title: Text,
+  makes: Amount,
+  lines: List<Line>,
+  method: List<Text> = [],
+  // It was changed for one dish alone, so it's cooked apart from the rest of the meal's.
+  is_separate: Bool = false,
+}
 
 // Copies of a Cookbook share their recipes until one of them is changed.
 pub data Cookbook { recipes: Map<Name, Frozen<Recipe>> = Map() }

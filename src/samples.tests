@@ -2,6 +2,7 @@
 import ./clashes { Question }
 import ./kitchen { Kitchen }
 import ./name { Name }
+import ./substitution { Substitution }
 
 pub const pantry = """
   [Household]
@@ -14,6 +15,16 @@ pub const pantry = """
   flour, potatoes, tomatoes, lettuce, oil, cashews, water, salt: pareve
   anchovies: pareve, fish
   soy milk: pareve, kitniyot
+
+  [Substitutions]
+  1 cup butter = 3/4 cup oil
+  butter = margarine
+  100 g butter = 80 ml oil
+  milk = soy milk
+  1 cup milk = 1/2 cup Cashew cream + 1/2 cup water
+  Sauce = Cashew cream
+  1 oz anchovies = 1/2 tsp salt
+  1 cup flour = 1 cup Roux
 
   [Recipe: Casserole]
   serves: 4
@@ -70,6 +81,11 @@ pub fn meal_text(title: Str, kind: Str, dishes: Str) -> Text {
 }
 
 pub fn kitchen_with(text: Str) -> Kitchen { Kitchen.parse(pantry + text) }
+
+pub fn substitution_worded(wording: Str) -> Substitution {
+  kitchen_with("").substitutions.first_where(each => each.wording == wording)
+    else panic("the pantry has no such substitution")
+}
 
 pub fn named(text: Str) -> Name { Name.typed(text) }
 

@@ -1,8 +1,9 @@
-// Reads the [Recipe: NAME] sections.
+// Reads the [Recipe: NAME] and [Substitutions] sections.
 import ../amount { Amount }
 import ../fraction { Fraction }
 import ../name { Name }
 import ../recipes { Cookbook, Line, Recipe }
+import ../substitution { Substitution }
 import ./outline { Row, Section }
 
 // As in "1 1/2 fl oz".
@@ -96,4 +97,28 @@ fn read_recipe(section: Section, book: Cookbook) -> Recipe {
   }
 
   recipe
+}
+
+const substitution_forms = `write "butter = margarine", or give every part an amount, as in `
+  + `"1 cup buttermilk = 1 cup soy milk + 1 tbsp vinegar"`
+
+pub fn read_substitution(row: Row, book: Cookbook) -> Substitution {
+  [left, right] = row.text.split('=').list() else fail row.mistake(substitution_forms)
+  if row.text.contains(",") {
+    fail row.mistake("put each substitution on a line of its own")
+  }
+
+  target = read_line(row, left)
+  parts = right.split('+').map(part => read_line(row, part))
+  if target.amount is none {
+    [Line { amount: none, .. }] = parts else fail row.mistake(substitution_forms)
+    return Substitution { wording: row.text, target, parts }
+  }
+
+  if parts.any(part => part.amount is none) { fail row.mistake(substitution_forms) }
+  Substitution {
+    wording: row.text,
+    target: measured(row, target, book),
+    parts: parts.map(part => measured(row, part, book)),
+  }
 }

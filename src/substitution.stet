@@ -1,0 +1,80 @@
+// The cook's substitutions, and making one in a meal.
+import ./menu { Dish, Meal }
+import ./name { Name }
+import ./recipes { Cookbook, Line }
+
+// The `parts` together stand in for `target`. If it has no amount, there's one part, which takes
+// its place measure for measure. Any of them may be a recipe.
+pub data Substitution { wording: Text, target: Line, parts: List<Line> }
+
+// One recipe, as it's made for one dish.
+pub data Place { dish: Name, recipe: Name }
+
+pub table Refusal | message: Str {
+  not_there       | "what it refers to is no longer there"
+  units_differ    | "its units don't convert to the recipe's"
+  contains_itself | "it contains the very thing that it replaces"
+}
+
+// Returns the lines that stand in for `line`, rescaled to its amount. It returns none if the line
+// is about something else, or the units don't convert.
+pub fn Substitution.replacement(self, line: Line, book: Cookbook) -> List<Line>? {
+  if line.item != @target.item { return none }
+  note = if line.note.is_empty() { "" } else { ", {line.note}" }
+  instead_of = line.instead_of else "{book.title(line.item)}{note}"
+  var lines = List<Line>()
+  for part in @parts {
+    amount = match (line.amount, @target.amount, part.amount) {
+      (some(used), some(per), some(each)) => some(each.times(try used.over(per)))
+      else => line.amount
+    }
+
+    lines.push(try book.measured(Line { item: part.item, amount, instead_of }))
+  }
+
+  lines
+}
+
+// Makes the substitution in every line of the meal whose units allow it.
+pub fn Substitution.throughout(self, meal: Meal) -> Meal {
+  var adapted = copy meal, is_used = false
+  for edit dish in adapted.dishes {
+    @check_is_finite(dish.book)
+    contents = dish.book.contents(dish.name)
+
+    // This includes recipes that the dish doesn't use, since a later substitute may bring one in.
+    for recipe in dish.book.recipes.keys() {
+      if @change(edit dish.book, recipe, false) and contents.has(recipe) { is_used = true }
+    }
+  }
+
+  if not is_used { fail Refusal.not_there }
+  adapted
+}
+
+// Makes the substitution in a separate batch of one recipe, for one dish.
+pub fn Substitution.only_at(self, place: Place, meal: Meal) -> Meal {
+  var adapted = copy meal
+  edit dish =
+    adapted.dishes.first_where(dish => dish.name == place.dish) else fail Refusal.not_there
+  @check_is_finite(dish.book)
+  if not dish.book.contents(dish.name).has(place.recipe) { fail Refusal.not_there }
+  if not @change(edit dish.book, place.recipe, true) { fail Refusal.not_there }
+  adapted
+}
+
+// A recipe could only come to contain itself through a substitute that contains the target.
+fn Substitution.check_is_finite(self, book: Cookbook) {
+  if @parts.any(part => book.contents(part.item).has(@target.item)) { fail Refusal.contains_itself }
+}
+
+// Returns whether any line of the recipe was replaced.
+fn Substitution.change(self, edit book: Cookbook, name: Name, is_separate: Bool) -> Bool {
+  recipe = book.recipes.get(name) else return false
+  if recipe.lines.all(line => @replacement(line, book) is none) { return false }
+  var changed = copy recipe.value
+  changed.lines = recipe.lines.flat_map(line => @replacement(line, book) else [line])
+  if is_separate { changed.is_separate = true }
+  book.recipes[name] = Frozen.of(changed)
+  true
+}
