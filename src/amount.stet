@@ -56,6 +56,12 @@ pub fn Amount.servings(quantity: Fraction) -> Amount {
 pub fn Amount.is_servings(self) -> Bool { @measure == :piece("serving") }
 pub fn Amount.is_batches(self) -> Bool { @measure == :piece("batch") }
 
+pub fn Amount.plus(self, other: Amount) -> Amount {
+  require @measure == other.measure
+
+  Amount { quantity: @quantity.plus(other.quantity), measure: @measure }
+}
+
 pub fn Amount.times(self, factor: Fraction) -> Amount {
   Amount { quantity: @quantity.times(factor), measure: @measure }
 }

@@ -1,6 +1,7 @@
 // Recipes that contain other recipes, and tracing what's inside one.
 import graph
 import ./amount { Amount }
+import ./fraction { Fraction }
 import ./name { Name }
 
 pub data Line {
@@ -11,6 +12,10 @@ pub data Line {
   note: Text = "",
   // If this is a substitute, what the recipe first called for.
   instead_of: Text? = none,
+}
+
+pub fn Line.times(self, factor: Fraction) -> Line {
+  Line { ..self, amount: @amount.map(amount => amount.times(factor)) }
 }
 
 pub data Recipe {

@@ -1,5 +1,3 @@
-import ./fraction { Fraction }
-
 // Each entry is a recipe's name and then its parts, as in "casserole: sauce noodles".
 fn cookbook(entries: [Str]) -> Cookbook {
   var book = Cookbook {}
