@@ -7,7 +7,7 @@ import ./kitchen/practice
 import ./menu { Meal }
 import ./name { Name }
 import ./recipes { Cookbook }
-import ./substitution { Substitution }
+import ./substitution { Refusal, Substitution }
 
 pub data Kitchen {
   household: Household,
@@ -28,6 +28,10 @@ pub fn Kitchen.parse(text: Str) -> Kitchen {
       .map(row => cooking.read_substitution(row, book)),
     meals: meals.read_meals(sections.filter(section => section.topic is :meal), household, book),
   }
+}
+
+pub fn Kitchen.substitution(self, wording: Str) -> read Substitution {
+  @substitutions.first_where(each => each.wording == wording) else fail Refusal.not_there
 }
 
 fn read_labels(rows: [Row], household: Household, book: Cookbook) -> Map<Name, Label> {

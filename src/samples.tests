@@ -2,6 +2,7 @@
 import ./clashes { Question }
 import ./kitchen { Kitchen }
 import ./name { Name }
+import ./plan { Decision, Plan, Swap }
 import ./substitution { Substitution }
 
 pub const pantry = """
@@ -94,4 +95,12 @@ pub fn paths(questions: [Question]) -> List<Text> {
   questions.map(question => {
     (question.source.path + [question.source.ingredient]).map(name => "{name}").join(">")
   })
+}
+
+pub fn plan_with(text: Str, decisions: [Decision] = []) -> Plan {
+  Plan(Frozen.of(kitchen_with(text)), decisions)
+}
+
+pub fn swap_at(meal: Str, wording: Str) -> Decision {
+  :substitute(Swap { meal: named(meal), wording })
 }

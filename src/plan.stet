@@ -1,0 +1,99 @@
+// The menu as the cook has adapted it so far: her kitchen, and the decisions that she has made.
+import ./clashes { Question }
+import ./household { Label }
+import ./kitchen { Kitchen }
+import ./menu { Meal }
+import ./name { Name }
+import ./substitution { Place, Refusal }
+
+// `asked_about` is the tags that the household had when this was answered.
+pub data Answer { ingredient: Name, label: Label, asked_about: List<Name> }
+
+// A substitution is known by its wording in the kitchen's file.
+pub data Swap { meal: Name, wording: Text }
+pub data SeparateBatch { meal: Name, wording: Text, place: Place }
+pub data Drop { meal: Name, dish: Name }
+
+pub type Decision = label(Answer) | substitute(Swap) | separate_batch(SeparateBatch) | drop(Drop)
+
+// A label says what an ingredient is, so it doesn't belong to one meal.
+pub fn Decision.meal(self) -> Name? {
+  match self {
+    :label(_) => none
+    :substitute(swap) => swap.meal
+    :separate_batch(batch) => batch.meal
+    :drop(drop) => drop.meal
+  }
+}
+
+pub type Plan {
+  pub readonly kitchen: Frozen<Kitchen>,
+  pub readonly decisions: List<Decision> = [],
+  // The kitchen's labels, and those that the cook was asked for.
+  pub readonly labels: Map<Name, Label>,
+  pub readonly meals: List<Meal>,
+}
+
+// Makes the decisions in order, leaving out any that no longer apply. Whatever one of those had
+// settled comes back as a question.
+pub fn Plan.new(kitchen: Frozen<Kitchen>, decisions: [Decision] = []) -> Plan {
+  var plan = Plan { kitchen, labels: kitchen.labels, meals: kitchen.meals }
+  for decision in decisions {
+    plan.decide(decision) catch Refusal(_) {}
+  }
+
+  plan
+}
+
+pub fn Plan.decide(edit self, decision: Decision) {
+  if decision is :label(answer) {
+    if not @needs(answer) { fail Refusal.not_there }
+    @labels[answer.ingredient] = answer.label
+  } else {
+    at = @meals.find_where(meal => decision.meal() == meal.name) else fail Refusal.not_there
+    @meals[at] = @adapted(@meals[at], decision)
+  }
+
+  @decisions.push(decision)
+}
+
+// A label in the kitchen's file overrides an answer, and a new tag makes an old answer incomplete.
+fn Plan.needs(self, answer: Answer) -> Bool {
+  not @labels.has(answer.ingredient)
+    and @kitchen.household.tags.all(tag => answer.asked_about.has(tag))
+}
+
+// Returns the meal as it would be after a decision about it.
+pub fn Plan.adapted(self, meal: Meal, decision: Decision) -> Meal {
+  match decision {
+    :label(_) => meal
+    :substitute(swap) => @kitchen.substitution(swap.wording).throughout(meal)
+    :separate_batch(batch) => @kitchen.substitution(batch.wording).only_at(batch.place, meal)
+    :drop(drop) => {
+      if not meal.dishes.any(dish => dish.name == drop.dish) { fail Refusal.not_there }
+      Meal { ..meal, dishes: meal.dishes.filter(dish => dish.name != drop.dish) }
+    }
+  }
+}
+
+// Takes back one decision, and any later ones that depended on it.
+pub fn Plan.without(self, position: Size) -> Plan {
+  require position < @decisions.size
+
+  Plan(@kitchen, @decisions[..position] + @decisions[position + 1..])
+}
+
+pub fn Plan.meal(self, name: Name) -> read Meal {
+  @meals.first_where(meal => meal.name == name) else panic("the name is one of this plan's meals")
+}
+
+pub fn Plan.questions_about(self, meal: Meal) -> List<Question> {
+  clashes.questions(meal, @labels, @kitchen.household.customs)
+}
+
+// The queue, in the order of the menu.
+pub fn Plan.questions(self) -> List<Question> {
+  var queue = List<Question>()
+  for meal in @meals { queue.append(@questions_about(meal)) }
+  queue
+}

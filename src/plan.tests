@@ -1,0 +1,66 @@
+import ./samples { meal_text, named, paths, plan_with, swap_at }
+
+const two_meals =
+  meal_text("Dinner", "meat", "Casserole") + meal_text("Lunch", "dairy", "Casserole")
+
+fn answer(ingredient: Str, label: Label) -> Decision {
+  :label(Answer {
+    ingredient: named(ingredient),
+    label,
+    asked_about: ["fish", "kitniyot"].map(named),
+  })
+}
+
+test "substituting for one meal settles it, and leaves the other as it was" {
+  var plan = plan_with(two_meals)
+  plan.decide(swap_at("dinner", "1 cup butter = 3/4 cup oil"))
+  expect paths(plan.questions()) == ["casserole>sauce>milk"]
+  plan.decide(swap_at("dinner", "milk = soy milk"))
+  expect plan.questions().is_empty() and plan.meals[1] == plan.kitchen.meals[1]
+}
+
+test "a dish is dropped from one meal only" {
+  plan = plan_with(two_meals, [:drop(Drop { meal: named("dinner"), dish: named("casserole") })])
+  expect plan.questions().is_empty() and plan.meals.map(meal => meal.dishes.size) == [0, 1]
+}
+
+test "a substitute with no label is asked about, and the answer may be a clash" {
+  var plan =
+    plan_with(meal_text("Dinner", "meat", "Mash"), [swap_at("dinner", "butter = margarine")])
+  expect plan.questions() is [Question { reason: :unlabeled, .. }]
+  plan.decide(answer("margarine", Label { kind: :dairy }))
+  expect plan.questions() is [Question { reason: :wrong_kind, .. }]
+}
+
+test "a substitute is held to the household's customs" {
+  seder =
+    "[Household]\nno kitniyot on Passover" + meal_text("Seder", "meat\noccasion: Passover", "Sauce")
+  plan = plan_with(seder, [swap_at("seder", "milk = soy milk")])
+  expect paths(plan.questions()) == ["sauce>soy milk", "sauce>roux>butter"]
+}
+
+test "an answer gives way to the kitchen's own label, and to a new tag" {
+  tea = meal_text("Dinner", "meat", "Tea")
+  answered = [answer("mystery leaves", Label { kind: :pareve })]
+  expect plan_with(tea, answered).questions().is_empty()
+  expect plan_with(tea + "[Labels]\nmystery leaves: dairy", answered).questions()
+    is [Question { reason: :wrong_kind, .. }]
+  expect plan_with(tea + "[Household]\ntags: chametz", answered).questions()
+    is [Question { reason: :unlabeled, .. }]
+}
+
+test "a decision that no longer applies is left out" {
+  stale = [swap_at("brunch", "milk = soy milk"), swap_at("dinner", "milk = rice milk")]
+  expect plan_with(two_meals, stale).decisions.is_empty()
+}
+
+test "taking back a decision takes back only those that depended on it" {
+  decisions = [
+    swap_at("dinner", "Sauce = Cashew cream"),
+    swap_at("dinner", "cashews = almonds"),
+    swap_at("lunch", "milk = soy milk"),
+  ]
+  plan = plan_with(two_meals + "[Substitutions]\ncashews = almonds", decisions)
+  expect plan.decisions == decisions and plan.without(0).decisions == decisions[2..]
+  expect plan.without(0).meals[0] == plan.kitchen.meals[0]
+}
