@@ -1,0 +1,118 @@
+// The text of the adapted recipes and the shopping list.
+import ./batches { Batch, BatchId }
+import ./household { Kind }
+import ./menu { Meal }
+import ./name { Name }
+import ./plan { Plan }
+import ./recipes { Line }
+import ./shopping { Purchase }
+
+// Only `finish` makes one, so these can't be written while a question is open.
+pub type Papers { pub readonly recipes: Text, pub readonly shopping_list: Text }
+
+pub fn finish(plan: Plan) -> Papers? {
+  if not plan.questions().is_empty() { return none }
+  Papers { recipes: recipes_text(plan), shopping_list: shopping_text(plan) }
+}
+
+pub fn recipes_text(plan: Plan) -> Text {
+  var pages = List<Text>()
+  for at, meal in plan.meals { pages.push(meal_page(meal, plan.kitchen.meals[at])) }
+  pages.join("\n\n")
+}
+
+pub fn meal_heading(meal: Meal) -> Text {
+  "{meal.title}, a {meal.kind.name} meal for {meal.serves.quantity.text()}"
+}
+
+fn meal_page(meal: Meal, as_planned: Meal) -> Text {
+  var text = underlined(meal_heading(meal), "=")
+  for dish in as_planned.dishes {
+    if not meal.dishes.any(kept => kept.name == dish.name) { text.add("Dropped: {dish.title()}\n") }
+  }
+
+  all = batches.of_meal(meal)
+  for id, batch in all { text.add("\n{batch_text(id, batch, all)}") }
+  text
+}
+
+fn batch_text(id: BatchId, batch: Batch, all: Map<BatchId, Batch>) -> Text {
+  var text = underlined(batch_title(id, all), "-")
+  text.add("Makes {batch.amount.text()}")
+  if batch.dishes != [id.recipe] and id.only_for is none {
+    titles = batch.dishes.map(dish => dish_title(dish, all))
+    text.add(", for {titles.join(" and ")}")
+  }
+
+  text.add("\n")
+  for portion in batch.portions {
+    title = portion.made_in.map(inner => batch_title(inner, all)) else "{portion.line.item}"
+    text.add("- {line_text(portion.line, title)}\n")
+  }
+
+  for at, step in batch.recipe.method { text.add("{at + 1}. {step}\n") }
+  text
+}
+
+fn dish_title(dish: Name, all: Map<BatchId, Batch>) -> Text {
+  batch = all.get(BatchId { recipe: dish, only_for: dish })
+    else all.get(BatchId { recipe: dish, only_for: none })
+    else panic("every dish has a batch")
+  batch.recipe.title
+}
+
+fn batch_title(id: BatchId, all: Map<BatchId, Batch>) -> Text {
+  title = all[id].recipe.title
+  dish = id.only_for else return title
+  if dish != id.recipe {
+    return "{title} (separate batch for {dish_title(dish, all)})"
+  }
+
+  // A dish's own batch only has to be told apart if another dish uses the same recipe.
+  has_twin = all.any((other, _) => other != id and other.recipe == id.recipe)
+  if has_twin { "{title} (separate batch)" } else { title }
+}
+
+// As in "3 tbsp oil", or "some salt" if it has no amount.
+pub fn measured_text(line: Line, title: Str) -> Text {
+  "{line.amount.map(amount => amount.text()) else "some"} {title}"
+}
+
+fn line_text(line: Line, title: Str) -> Text {
+  var text = measured_text(line, title)
+  if not line.note.is_empty() { text.add(", {line.note}") }
+  if line.instead_of is some(original) { text.add(" (instead of {original})") }
+  text
+}
+
+pub fn shopping_text(plan: Plan) -> Text {
+  purchases = shopping.list(plan.meals)
+  var text = underlined("Shopping list", "=")
+  for (heading, kind) in aisles {
+    found = purchases.filter(each => plan.labels.get(each.ingredient)?.kind == kind)
+    if found.is_empty() { continue }
+    text.add("\n{underlined(heading, "-")}")
+    for purchase in found { text.add("[ ] {purchase_text(purchase)}\n") }
+  }
+
+  text
+}
+
+// Only a draft on the screen can have the last of these.
+const aisles: List<(Text, Kind?)> = [
+  ("Meat", :meat),
+  ("Dairy", :dairy),
+  ("Pareve", :pareve),
+  ("Not labeled yet", none),
+]
+
+fn purchase_text(purchase: Purchase) -> Text {
+  var parts = purchase.amounts.map(amount => amount.text())
+  if purchase.is_as_needed {
+    parts.push(if parts.is_empty() { "as needed" } else { "more as needed" })
+  }
+
+  "{purchase.ingredient}: {parts.join(" + ")}"
+}
+
+fn underlined(title: Str, stroke: Str) -> Text { "{title}\n{stroke.repeat(title.char_count())}\n" }

@@ -1,0 +1,94 @@
+import ./plan { Drop, SeparateBatch }
+import ./samples { meal_text, named, plan_with, swap_at }
+import ./substitution { Place }
+
+test "nothing is finished while there's a clash or an unlabeled ingredient" {
+  expect finish(plan_with(meal_text("Dinner", "meat", each("Mash", "Tea")))) is none
+}
+
+test "the recipes show each substitute, separate batch and dropped dish" {
+  place = Place { dish: named("steak"), recipe: named("relish") }
+  plan = plan_with(meal_text("Dinner", "meat", "Steak, Salad, Casserole, Tea"), [
+    :separate_batch(SeparateBatch {
+      meal: named("dinner"),
+      wording: "1 oz anchovies = 1/2 tsp salt",
+      place,
+    }),
+    swap_at("dinner", "Sauce = Cashew cream"),
+    :drop(Drop { meal: named("dinner"), dish: named("tea") }),
+  ])
+  expect finish(plan)?.recipes == """
+    Dinner, a meat meal for 4
+    =========================
+    Dropped: Tea
+
+    Steak
+    -----
+    Makes 4 servings
+    - 2 lb beef
+    - 1/2 cup Relish (separate batch for Steak)
+
+    Relish (separate batch for Steak)
+    ---------------------------------
+    Makes 1/2 cup
+    - 1 1/2 tomatoes
+    - 1/2 tsp salt (instead of anchovies)
+
+    Salad
+    -----
+    Makes 4 servings
+    - 1 head lettuce
+    - 1/2 cup Relish
+
+    Relish
+    ------
+    Makes 1/2 cup, for Salad
+    - 1 1/2 tomatoes
+    - 1 oz anchovies
+
+    Casserole
+    ---------
+    Makes 4 servings
+    - 2 lb potatoes, sliced
+    - 1 cup Cashew cream (instead of Sauce)
+    - some salt
+    1. Layer and bake.
+
+    Cashew cream
+    ------------
+    Makes 1 cup, for Casserole
+    - 50 g cashews
+    - 3/4 cup water
+
+    """
+}
+
+test "one shopping list adds up every meal, and keeps measures that don't convert apart" {
+  chips = "[Recipe: Chips]\nserves: 3\n- 500 g potatoes\n- 1 tsp salt\n"
+  menu = meal_text("Dinner", "meat", "Steak, Mash, Chips")
+    + meal_text("Lunch", "dairy", "Casserole, Mash")
+  plan = plan_with(chips + menu, [swap_at("dinner", "1 cup butter = 3/4 cup oil")])
+  expect finish(plan)?.shopping_list == """
+    Shopping list
+    =============
+
+    Meat
+    ----
+    [ ] beef: 2 lb
+
+    Dairy
+    -----
+    [ ] butter: 3 tbsp
+    [ ] milk: 1 cup
+
+    Pareve
+    ------
+    [ ] anchovies: 1 oz
+    [ ] flour: 1 tbsp
+    [ ] oil: 1 1/2 tbsp
+    [ ] potatoes: 4 lb + 666 2/3 g
+    [ ] salt: 1 1/3 tsp + more as needed
+    [ ] tomatoes: 1 1/2
+
+    """
+}
