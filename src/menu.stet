@@ -24,3 +24,7 @@ pub fn Meal.sources(self) -> List<Source> {
   for dish in @dishes { sources.append(dish.book.sources(dish.name)) }
   sources
 }
+
+pub fn Meal.dish(self, name: Name) -> read Dish {
+  @dishes.first_where(dish => dish.name == name) else panic("the name is one of this meal's dishes")
+}
