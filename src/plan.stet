@@ -1,4 +1,5 @@
 // The menu as the cook has adapted it so far: her kitchen, and the decisions that she has made.
+import json { Json }
 import ./clashes { Question }
 import ./household { Label }
 import ./kitchen { Kitchen }
@@ -15,6 +16,8 @@ pub data SeparateBatch { meal: Name, wording: Text, place: Place }
 pub data Drop { meal: Name, dish: Name }
 
 pub type Decision = label(Answer) | substitute(Swap) | separate_batch(SeparateBatch) | drop(Drop)
+
+pub Decision is Json { tag = :member("type") }
 
 // A label says what an ingredient is, so it doesn't belong to one meal.
 pub fn Decision.meal(self) -> Name? {
