@@ -12,6 +12,7 @@ import ./substitution { Refusal, Substitution }
 pub data Kitchen {
   household: Household,
   labels: Map<Name, Label>,
+  book: Cookbook,
   substitutions: List<Substitution>,
   meals: List<Meal>,
 }
@@ -27,6 +28,7 @@ pub fn Kitchen.parse(text: Str) -> Kitchen {
     substitutions: rows_on(:substitutions, sections)
       .map(row => cooking.read_substitution(row, book)),
     meals: meals.read_meals(sections.filter(section => section.topic is :meal), household, book),
+    book,
   }
 }
 

@@ -26,7 +26,7 @@ pub fn Substitution.replacement(self, line: Line, book: Cookbook) -> List<Line>?
   for part in @parts {
     amount = match (line.amount, @target.amount, part.amount) {
       (some(used), some(per), some(each)) => some(each.times(try used.over(per)))
-      else => line.amount
+      else => copy line.amount
     }
 
     lines.push(try book.measured(Line { item: part.item, amount, instead_of }))
