@@ -1,10 +1,18 @@
 // The state of the interface, and what the cook can do to it.
 import ./clashes { Question }
 import ./folder { Loaded }
-import ./plan { Decision, Drop, Plan }
+import ./household { Kind, Label }
+import ./name { Name }
+import ./offers { Offer, Reach }
+import ./plan { Answer, Decision, Drop, Plan }
 import ./wording
 
 pub type Notice = quiet | news(Text) | warning(Text)
+
+pub type Dialog =
+  // She has said what kind the ingredient is, and is ticking its tags.
+  | tags(ingredient: Name, Label)
+  | offers(Reach, List<Offer>)
 
 // The state is copied for every key, so its large parts are Frozen.
 pub type App {
@@ -14,6 +22,9 @@ pub type App {
   pub readonly selected: Size = 0,
   // The selected clash is between two ingredients, and she's looking at the second.
   is_turned: Bool = false,
+  pub readonly dialog: Dialog? = none,
+  // The selected row of the dialog.
+  pub choice: Size = 0,
   pub readonly notice: Notice = :quiet,
 }
 
@@ -50,7 +61,42 @@ pub fn App.drop_dish(edit self, question: Question) {
   @decide(:drop(Drop { meal: question.meal, dish: question.source.dish }))
 }
 
+pub fn App.choose_kind(edit self, ingredient: Name, kind: Kind) {
+  if @plan.kitchen.household.tags.is_empty() { return @label(ingredient, Label { kind }) }
+  @open(:tags(ingredient, Label { kind }))
+}
+
+pub fn App.toggle_tag(edit self, tag: Name) {
+  some(:tags(_, label)) = edit @dialog else panic("tags are ticked only in their dialog")
+  if label.tags.has(tag) { label.tags.retain(each => each != tag) } else { label.tags.push(tag) }
+}
+
+pub fn App.label(edit self, ingredient: Name, label: Label) {
+  @decide(:label(Answer { ingredient, label, asked_about: @plan.kitchen.household.tags }))
+}
+
+pub fn App.show_offers(edit self, question: Question, reach: Reach) {
+  found = offers.for_question(@plan, question, reach)
+  if found.is_empty() {
+    ingredient = question.source.ingredient
+    @notice =
+      :warning("You have no substitute for {ingredient}. Add one to kitchen.txt and press r.")
+  } else {
+    @open(:offers(reach, found))
+  }
+}
+
+// An offer that can't be made already says why, so choosing it does nothing.
+pub fn App.accept(edit self, offer: Offer) {
+  if offer.outcome is :possible(effect) { @decide(effect.decision) }
+}
+
+fn App.open(edit self, take dialog: Dialog) { (@dialog, @choice) = (dialog, 0) }
+
+pub fn App.close_dialog(edit self) { @dialog = none }
+
 fn App.decide(edit self, decision: Decision) {
+  @dialog = none
   var next = copy @plan.value
   next.decide(decision) catch _ { panic("only decisions that can be made are offered") }
   @save(next, wording.decision(decision, @plan))

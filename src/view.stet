@@ -1,6 +1,7 @@
 // What the screen shows, and what each key does.
 import extra/term_ui as ui
 import ./app { App }
+import ./view/dialogs
 import ./view/queue_page
 import ./view/styles
 
@@ -15,5 +16,6 @@ pub fn show(edit app: App) {
   }
 
   if ui.is_pressed(:char('q'), help: "quit") { ui.quit() }
-  ui.key_help()
+  if app.dialog is none { ui.key_help() } else { ui.label("") }
+  dialogs.show(edit app)
 }

@@ -1,8 +1,9 @@
 // A Session runs the view with no terminal.
 import io
 import system { FakeDisk }
+import ./clashes { Question }
 import ./folder
-import ./samples { meal_text, pantry }
+import ./samples { meal_text, pantry, paths }
 
 with Fs, Disk, FileInfo, FileControl = FakeDisk.new()
 
@@ -55,4 +56,50 @@ test "when two ingredients meet, both paths are shown, and either dish can go" {
   screen = window.press("")
   expect screen.contains("Salad › Relish › anchovies") and screen.contains("meets Steak › beef")
   expect window.press("ox").contains("Dinner: dropped Steak") and window.app.queue.value.is_empty()
+}
+
+test "s lists the substitutes with rescaled amounts, and a digit or Enter picks one" {
+  var window = open(meal_text("Dinner", "meat", "Casserole, Mash"))
+  screen = window.press("{down}s")
+  expect screen.contains("In Roux: 1 tbsp butter → 2 1/4 tsp oil")
+  expect screen.contains("! margarine: not labeled") and screen.contains("Not possible: its units")
+  expect window.press(each("1", "\r")).contains("Dinner: 1 cup butter = 3/4 cup oil")
+  expect paths(window.app.queue) == ["casserole>sauce>milk"]
+}
+
+test "b changes one recipe for one dish" {
+  var window = open(meal_text("Dinner", "meat", "Casserole, Mash"))
+  expect window.press("{down}b1").contains("Dinner: separate Roux for Casserole")
+  expect paths(window.app.queue) == ["casserole>sauce>milk", "mash>butter"]
+}
+
+test "Esc, an impossible offer and other keys in a dialog decide nothing" {
+  var window = open(meal_text("Dinner", "meat", "Mash"))
+  expect window.press("s39x").contains("Substitute throughout this meal")
+  _ = window.press("\x1b")
+  expect window.app.dialog is none and window.app.plan.decisions.is_empty()
+}
+
+test "it says so if she has no substitute" {
+  var window = open(meal_text("Lunch", "dairy", "Steak"))
+  expect window.press(each("s", "b")).contains("You have no substitute for beef")
+}
+
+test "an unlabeled ingredient is given a kind and tags, and is then held to the customs" {
+  var window = open("[Household]\nno kitniyot" + meal_text("Dinner", "meat", "Tea"))
+  expect window.press("").contains("This has no label yet")
+  screen = window.press("p12 ")
+  expect screen.contains("[ ] fish") and screen.contains("[x] kitniyot")
+  expect window.press("\r").contains("Tea › mystery leaves (pareve, kitniyot)")
+  expect window.app.queue.value is [Question { reason: :avoided(_), .. }]
+}
+
+test "one key labels an ingredient in a household with no tags" {
+  var window = open(meal_text("Dinner", "meat", "Tea"))
+  io.save(
+    "menu/kitchen.txt",
+    "[Recipe: Tea]\nserves: 1\n- leaves" + meal_text("Tea", "meat", "Tea"),
+  )
+  window.app = App("menu", folder.load("menu"))
+  expect window.press("d").contains("That puts dairy in a meat meal.")
 }

@@ -3,6 +3,7 @@ import extra/term_ui as ui
 import extra/tui { Run, Style }
 import ../app { App }
 import ../clashes { Question }
+import ../household { Kind }
 import ../papers
 import ../plan { Plan }
 import ../recipes { Source }
@@ -15,6 +16,8 @@ const columns = [
   ui.TableColumn { title: "Ingredient", width: :weighted(4) },
   ui.TableColumn { title: "Problem", width: :weighted(6) },
 ]
+
+const kind_keys = [('m', Kind.meat), ('d', Kind.dairy), ('p', Kind.pareve)]
 
 pub fn show(edit app: App) {
   question = app.question() else return all_settled()
@@ -74,7 +77,21 @@ fn traced(source: Source, plan: Plan, style: Style) -> List<Run> {
 }
 
 fn actions(edit app: App, question: Question) {
-  if action('x', "drop {wording.title(question.source.dish, app.plan)} from this meal") {
+  source = question.source
+  if question.reason is :unlabeled {
+    ui.row(gap: 3, () => {
+      for (key, kind) in kind_keys {
+        if action(key, "it's {kind.name}") { app.choose_kind(source.ingredient, kind) }
+      }
+    })
+  }
+
+  if action('s', "substitute throughout this meal") { app.show_offers(question, :whole_meal) }
+  if action('b', "make a separate batch with a substitute, for this dish only") {
+    app.show_offers(question, :separate_batch)
+  }
+
+  if action('x', "drop {wording.title(source.dish, app.plan)} from this meal") {
     app.drop_dish(question)
   }
 
