@@ -4,10 +4,18 @@ import ./folder { Loaded }
 import ./household { Kind, Label }
 import ./name { Name }
 import ./offers { Offer, Reach }
+import ./papers
 import ./plan { Answer, Decision, Drop, Plan }
 import ./wording
 
 pub type Notice = quiet | news(Text) | warning(Text)
+
+pub table Page | title: Str {
+  queue        | "Queue"
+  decisions    | "Decisions"
+  recipes      | "Recipes"
+  shopping     | "Shopping list"
+}
 
 pub type Dialog =
   // She has said what kind the ingredient is, and is ticking its tags.
@@ -22,6 +30,10 @@ pub type App {
   pub readonly selected: Size = 0,
   // The selected clash is between two ingredients, and she's looking at the second.
   is_turned: Bool = false,
+  pub readonly page: Page = :queue,
+  // The lines of the recipes or the shopping list, while that's the page.
+  pub readonly preview: Frozen<List<Text>> = Frozen.of([]),
+  pub selected_decision: Size = 0,
   pub readonly dialog: Dialog? = none,
   // The selected row of the dialog.
   pub choice: Size = 0,
@@ -102,6 +114,24 @@ fn App.decide(edit self, decision: Decision) {
   @save(next, wording.decision(decision, @plan))
 }
 
+pub fn App.take_back(edit self, position: Size) {
+  next = @plan.without(position)
+  others = @plan.decisions.size - next.decisions.size - 1
+  also = if others > 0 { ", and {others} that depended on it" } else { "" }
+  @save(next, "Took back \"{wording.decision(@plan.decisions[position], @plan)}\"{also}")
+}
+
+pub fn App.go_to(edit self, page: Page) {
+  @page = page
+  text = match page {
+    :queue | :decisions => ""
+    :recipes => papers.recipes_text(@plan)
+    :shopping => papers.shopping_text(@plan)
+  }
+
+  @preview = Frozen.of(text.lines().map(line => Text(line)))
+}
+
 // A change is shown only once it's on the disk.
 fn App.save(edit self, take next: Plan, news: Str) {
   folder.save_decisions(@home, next.decisions) catch e {
@@ -118,4 +148,5 @@ fn App.show(edit self, take next: Plan) {
   @plan = Frozen.of(next)
   @selected = min(@selected, max(@queue.value.size - 1, 0))
   @is_turned = false
+  @go_to(@page)
 }

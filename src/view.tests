@@ -103,3 +103,28 @@ test "one key labels an ingredient in a household with no tags" {
   window.app = App("menu", folder.load("menu"))
   expect window.press("d").contains("That puts dairy in a meat meal.")
 }
+
+const right = "\x1b[C"
+
+test "u takes back the latest decision, even one from an earlier sitting" {
+  var window = open(meal_text("Dinner", "meat", "Mash, Casserole"))
+  _ = window.press("xx")
+  window.app = App("menu", folder.load("menu"))
+  expect window.press("u").contains(`Took back "Dinner: dropped Casserole"`)
+  _ = window.press("uu")
+  expect window.app.queue.value.size == 3 and folder.load("menu").plan.decisions.is_empty()
+}
+
+test "any decision can be taken back from its page" {
+  var window = open(meal_text("Dinner", "meat", "Mash, Casserole"))
+  expect window.press("xx{right}{down}u").contains(`Took back "Dinner: dropped Mash"`)
+  expect paths(window.app.queue) == ["mash>butter"]
+}
+
+test "the recipes and the shopping list can be read as drafts, and follow each change" {
+  var window = open(meal_text("Dinner", "meat", "Mash"))
+  expect window.press("s1{right}{right}").contains("1 1/2 tbsp oil (instead of butter)")
+  expect window.press(right).contains("[ ] oil: 1 1/2 tbsp")
+  screen = window.press("u")
+  expect screen.contains("[ ] butter: 2 tbsp") and screen.contains("Draft, with 1 question open")
+}
