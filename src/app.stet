@@ -132,6 +132,48 @@ pub fn App.go_to(edit self, page: Page) {
   @preview = Frozen.of(text.lines().map(line => Text(line)))
 }
 
+// Reads the folder again. If that fails, it says why, keeps what it had and returns false.
+pub fn App.reload(edit self) -> Bool {
+  loaded = folder.load(@home) catch trouble {
+    @notice = :warning(trouble.message)
+    return false
+  }
+
+  @notice = set_aside_notice(loaded.set_aside) else :news("Read kitchen.txt again.")
+  @show(loaded.plan)
+  true
+}
+
+// It reads the kitchen first, since she may have added an ingredient while this was open.
+pub fn App.write(edit self) {
+  decided = @plan.decisions.size
+  if not @reload() or @plan.decisions.size != decided { return }
+  finished = papers.finish(@plan) else {
+    @notice = :warning("Nothing was written: {wording.still_open(@queue.value.size)}.")
+    return @go_to(:queue)
+  }
+
+  folder.write(@home, finished) catch e {
+    @notice = :warning("Couldn't write {e.unquoted()}")
+    return
+  }
+
+  @notice = :news("Wrote adapted-recipes.txt and shopping-list.txt.")
+}
+
+// What to tell her as she leaves, so that she doesn't shop from an old list.
+pub fn App.farewell(self) -> Text {
+  latest = folder.load(@home) catch trouble { return trouble.message }
+  finished = papers.finish(latest.plan)
+    else return "Your decisions are saved, and {wording.still_open(latest.plan.questions().size)}."
+  is_current = folder.holds(@home, finished) catch e { return "Couldn't read {e.unquoted()}" }
+  if is_current {
+    return "adapted-recipes.txt and shopping-list.txt are up to date."
+  }
+
+  "Your decisions are saved, but the recipes and the list aren't up to date. Come back and press w."
+}
+
 // A change is shown only once it's on the disk.
 fn App.save(edit self, take next: Plan, news: Str) {
   folder.save_decisions(@home, next.decisions) catch e {

@@ -58,3 +58,12 @@ pub fn write(folder: Path, papers: Papers) {
   io.save("{folder}/adapted-recipes.txt", papers.recipes)
   io.save("{folder}/shopping-list.txt", papers.shopping_list)
 }
+
+// Whether these are the papers that were last written.
+pub fn holds(folder: Path, papers: Papers) -> Bool {
+  (io.read("{folder}/adapted-recipes.txt") == papers.recipes.bytes
+      and io.read("{folder}/shopping-list.txt")
+        == papers.shopping_list.bytes) catch io.Error { reason: :missing, .. } {
+    false
+  }
+}

@@ -53,6 +53,7 @@ fn main() -> u8 {
   loaded = folder.load(home) catch trouble { return stop(trouble.message) }
   var app = App(home, loaded)
   ending = run_on_screen(edit app) catch e { return stop("can't use the terminal: {e}") }
+  if ending is :quit { Console.print(app.farewell()) }
   match ending {
     :quit => 0
     :interrupted => 130  // as a shell reports Ctrl-C

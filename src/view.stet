@@ -45,6 +45,8 @@ fn shortcuts(edit app: App) {
     app.take_back(count - 1 - if app.page is :decisions { app.selected_decision } else { 0 })
   }
 
+  if ui.is_pressed(:char('r'), help: "reread kitchen.txt") { _ = app.reload() }
+  if ui.is_pressed(:char('w'), help: "write recipes and list") { app.write() }
   if ui.is_pressed(:char('q'), help: "quit") { ui.quit() }
 }
 

@@ -128,3 +128,79 @@ test "the recipes and the shopping list can be read as drafts, and follow each c
   screen = window.press("u")
   expect screen.contains("[ ] butter: 2 tbsp") and screen.contains("Draft, with 1 question open")
 }
+
+test "w writes nothing until every question is answered" {
+  var window = open(meal_text("Dinner", "meat", "Mash"))
+  expect window.press("w").contains("Nothing was written: 1 question is still open.")
+  expect not io.exists("menu/shopping-list.txt") and not io.exists("menu/adapted-recipes.txt")
+  expect window.press("s1w").contains("Wrote adapted-recipes.txt and shopping-list.txt.")
+  expect io.read_text("menu/shopping-list.txt").contains("oil: 1 1/2 tbsp")
+}
+
+test "w notices a clash that was added to the kitchen since it was read" {
+  var window = open(meal_text("Dinner", "meat", "Steak"))
+  write_kitchen(meal_text("Dinner", "meat", "Steak, Mash"))
+  expect window.press("w").contains("Mash › butter") and not io.exists("menu/shopping-list.txt")
+}
+
+test "w stops to say that a decision was set aside, and writes the next time" {
+  var window = open(meal_text("Dinner", "meat", "Mash, Steak"))
+  _ = window.press("x")
+  write_kitchen(meal_text("Dinner", "meat", "Steak"))
+  expect window.press("w").contains("1 decision was set aside")
+  expect window.press("w").contains("Wrote")
+}
+
+test "w says so if the disk is full" {
+  var window = open(meal_text("Dinner", "meat", "Steak"))
+  Fs.free_bytes = 0
+  expect window.press("w").contains("Couldn't write")
+}
+
+test "r picks up a new substitute, and a mistake leaves the menu as it was" {
+  lunch = meal_text("Lunch", "dairy", "Steak")
+  var window = open(lunch)
+  write_kitchen(lunch + "[Substitutions]\nbeef")
+  expect window.press(each("r", "w")).contains("kitchen.txt, line")
+    and window.app.queue.value.size == 1
+  write_kitchen(lunch + "[Substitutions]\nbeef = potatoes")
+  expect window.press("rs1").contains("nothing clashes")
+}
+
+test "she's told as she leaves whether the written list is the current one" {
+  var window = open(meal_text("Dinner", "meat", "Mash"))
+  expect window.app.farewell().contains("1 question is still open")
+  _ = window.press("s1")
+  expect window.app.farewell().contains("aren't up to date")
+  _ = window.press("w")
+  expect window.app.farewell().contains("are up to date")
+  _ = window.press("ux")
+  expect window.app.farewell().contains("aren't up to date")
+  _ = window.press("w")
+  write_kitchen(meal_text("Dinner", "meat", "Mash, Steak"))
+  expect window.app.farewell().contains("aren't up to date")
+}
+
+type Choices = List<u8> where it.size <= 25
+
+test "whatever is pressed, on any screen, what's shown is what's saved" (
+  choices: Choices,
+  columns: u8,
+  rows: u8,
+) {
+  customs = "[Household]\nno fish with meat in a dish"
+  var window = open(
+    customs
+      + meal_text("Dinner", "meat", "Tea, Steak, Casserole")
+      + meal_text("Lunch", "dairy", "Casserole")
+  )
+  window.session.resize((Int(columns), Int(rows) / 4))
+  _ = window.press("")
+  for choice in choices {
+    events = window.session.active_events().filter(event => event != :key(:char('q'), :plain))
+    window.session.send_event(events[choice % events.size])
+    _ = window.press("")
+    expect folder.load("menu").plan == window.app.plan.value
+    expect window.app.plan.meals[1] == window.app.plan.kitchen.meals[1]
+  }
+}

@@ -37,3 +37,7 @@ pub fn decision(decision: Decision, plan: Plan) -> Text {
 }
 
 pub fn title(name: Name, plan: Plan) -> Text { plan.kitchen.book.title(name) }
+
+pub fn still_open(questions: Int) -> Text {
+  "{questions.with_noun("question is", "questions are")} still open"
+}

@@ -38,6 +38,7 @@ pub fn show(edit app: App) {
 fn all_settled() {
   ui.panel("No questions", height: :fill, padding: (1, 1), () => {
     ui.text("Every ingredient is labeled, and nothing clashes.", style: styles.good)
+    ui.text("Press w to write the adapted recipes and the shopping list, or → to read them.")
   })
 }
 
