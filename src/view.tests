@@ -204,3 +204,11 @@ test "whatever is pressed, on any screen, what's shown is what's saved" (
     expect window.app.plan.meals[1] == window.app.plan.kitchen.meals[1]
   }
 }
+
+test "a very long path still shows its ingredient" {
+  var text = meal_text("Dinner", "meat", "r0") + "[Recipe: r100]\nmakes: 1\n- butter\n"
+  for level in 0..100 { text.add("[Recipe: r{level}]\nmakes: 1\n- r{level + 1}\n") }
+  var window = open(text)
+  screen = window.press("")
+  expect screen.contains("r5 › (89 more) › r95") and screen.contains("r100 › butter")
+}

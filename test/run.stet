@@ -1,6 +1,5 @@
-// Types into the built program, PROGRAM, on a terminal of its own, and checks what it draws.
-//
-// Keep this to starting, a key or two and quitting. Test whole screens with a ui.Session.
+// Types into the built program, PROGRAM, on a terminal of its own, and checks what it draws and
+// writes. It adapts the example as README.md does, and then a menu far larger than a home has.
 import exec
 import io
 import net
@@ -13,12 +12,16 @@ const example: [u8] = embed "../example/kitchen.txt"
 // Plays the program's output on `screen`, which is a terminal emulator, until that shows `text`.
 fn wait_for(terminal: net.Conn, edit screen: tui.Pane, text: Str) {
   while not screen.frame(0).text().contains(text) {
-    output = tasks.limit_waits(10s, () => terminal.next()) catch _ { none }
+    output = tasks.limit_waits(60s, () => terminal.next()) catch _ { none }
     _ = screen.push(output else panic("it didn't show {text}, but {screen.frame(0).text()}"))
   }
 }
 
-fn main() {
+// Each step has keys to type, and what the screen shows after them. Then it quits.
+fn adapt(kitchen: [u8], steps: [(Str, Str)]) {
+  io.remove_tree("menu")
+  io.make_folders("menu")
+  io.save("menu/kitchen.txt", kitchen)
   program = settings.program("PROGRAM") else panic("PROGRAM isn't set")
   options = exec.Start {
     input: :terminal,
@@ -28,17 +31,91 @@ fn main() {
     input_permit: exec.any_input(),
   }
 
-  io.make_folders("menu")
-  io.save("menu/kitchen.txt", example)
   :started(child) = exec.start("{program} menu", options) else panic("it didn't start")
   terminal = Exec.stream(child, :input) else panic("it has no terminal")
   var screen = tui.Pane.new(80, 24, 0)
-  wait_for(terminal, edit screen, "Potato casserole › White sauce › milk")
-  terminal.add("x".bytes)
-  wait_for(terminal, edit screen, "dropped Potato casserole")
+  for (keys, shown) in steps {
+    terminal.add(keys.bytes)
+    wait_for(terminal, edit screen, shown)
+  }
+
   terminal.add("q".bytes)
 
   // Read to the end, since it can't end while the terminal's buffer is full.
-  while tasks.limit_waits(10s, () => terminal.next()) is not none {}
+  while tasks.limit_waits(60s, () => terminal.next()) is not none {}
   if not exec.wait_for_end(child) is :exited(0) { panic("it didn't end cleanly") }
+}
+
+fn check_lines(path: Path, expected: [Str]) {
+  text = io.read_text(path)
+  for line in expected {
+    if not text.lines().has(line) { panic("{line} is missing from {text}") }
+  }
+}
+
+fn adapt_the_example() {
+  adapt(example, [
+    ("", "Potato casserole › White sauce › milk"),
+    ("s1", "Potato casserole › White sauce › Roux › butter"),
+    ("s1", "Roux › flour"),
+    ("s1", "meets Glazed brisket › brisket"),
+    ("b1", "Matzo balls › schmaltz"),
+    ("m\r", "nothing clashes"),
+    ("w", "Wrote"),
+  ])
+  check_lines("menu/adapted-recipes.txt", [
+    "- 1 1/2 cups Honey glaze (separate batch for Glazed brisket)",
+  ])
+
+  // The Seder's roux and apples take 3 and 4 1/2 tbsp of oil. Lunch keeps its 4 tsp and 2 tbsp of
+  // butter, and only the salmon's half cup of glaze has any worcestershire sauce.
+  check_lines("menu/shopping-list.txt", [
+    "[ ] olive oil: 1/4 cup + 3 1/2 tbsp",
+    "[ ] butter: 3 tbsp + 1 tsp + more as needed",
+    "[ ] worcestershire sauce: 1 tbsp",
+  ])
+}
+
+// 20 meals of 10 dishes, from 1,000 recipes. Every dish has a chain of 100 recipes inside it.
+fn large_kitchen() -> Text {
+  var text = "[Labels]\nbutter: dairy\noil, salt: pareve\n[Substitutions]\nbutter = oil\n"
+  for link in 0..100 {
+    inner = if link < 99 { "1 cup link {link + 1}" } else { "1/7 tsp butter" }
+    text.add("[Recipe: link {link}]\nmakes: 1 cup\n- {inner}\n- 1 g salt\n")
+  }
+
+  for dish in 0..900 {
+    text.add("[Recipe: dish {dish}]\nserves: 3\n- 1 cup link 0\n")
+    for spice in 0..10 { text.add("- 1 tsp spice {dish}-{spice}\n") }
+    text.add("[Labels]\n")
+    for spice in 0..10 { text.add("spice {dish}-{spice}: pareve\n") }
+  }
+
+  for meal in 0..20 {
+    text.add("[Meal: meal {meal}]\nkind: {if meal < 2 { "meat" } else { "dairy" }}\nserves: 1\n")
+    for dish in 0..10 { text.add("- dish {meal * 10 + dish}\n") }
+  }
+
+  text
+}
+
+fn adapt_a_large_menu() {
+  adapt(large_kitchen(), [
+    ("", "link 99 › butter"),
+    ("s1", "Question 1 of 10"),
+    ("s1", "nothing clashes"),
+    ("w", "Wrote"),
+  ])
+
+  // Each dish has a third of 100 g of salt, and of 1/7 tsp of butter or oil.
+  check_lines("menu/shopping-list.txt", [
+    "[ ] salt: 6666 2/3 g",
+    "[ ] oil: 20/21 tsp",
+    "[ ] butter: 2 tbsp + 2 4/7 tsp",
+  ])
+}
+
+fn main() {
+  adapt_the_example()
+  adapt_a_large_menu()
 }
