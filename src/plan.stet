@@ -49,6 +49,16 @@ pub fn Plan.new(kitchen: Frozen<Kitchen>, decisions: [Decision] = []) -> Plan {
 }
 
 pub fn Plan.decide(edit self, decision: Decision) {
+  // What's decided for one meal never alters another, or the recipes as the cook wrote them.
+  claim @meals.size == (old @meals).size
+  claim every at, meal in old @meals {
+    if decision.meal() != meal.name { identical(@meals[at], meal) }
+  }
+
+  claim identical(@kitchen, old @kitchen)
+  claim if decision.meal() is not none { identical(@labels, old @labels) }
+  claim if fails { identical(self, old self) }
+
   if decision is :label(answer) {
     if not @needs(answer) { fail Refusal.not_there }
     @labels[answer.ingredient] = answer.label

@@ -34,6 +34,22 @@ pub data Cookbook { recipes: Map<Name, Frozen<Recipe>> = Map() }
 // one that lists the ingredient.
 pub data Source { dish: Name, path: List<Name>, ingredient: Name }
 
+pub spec fn Cookbook.lists(self, host: Name, part: Name) -> Bool {
+  @recipes.get(host) is some(recipe) and any line in recipe.lines { line.item == part }
+}
+
+// Each name on the path is listed by the recipe before it.
+pub spec fn Cookbook.is_path(self, path: [Name]) -> Bool {
+  every at in 1..path.size { @lists(path[at - 1], path[at]) }
+}
+
+// Some path, of any length, leads from the dish to the ingredient.
+pub spec fn Cookbook.has_ingredient(self, dish: Name, ingredient: Name) -> Bool {
+  not @recipes.has(ingredient) and any path: List<Name> {
+    path.size >= 2 and path[0] == dish and path[path.size - 1] == ingredient and @is_path(path)
+  }
+}
+
 pub fn Cookbook.is_recipe(self, name: Name) -> Bool { @recipes.has(name) }
 
 // How a recipe or an ingredient is shown.
@@ -43,30 +59,92 @@ pub fn Cookbook.title(self, name: Name) -> Text {
 
 // What a recipe lists directly. An ingredient has no parts.
 pub fn Cookbook.parts(self, name: Name) -> List<Name> {
+  claim every part: Name { result.has(part) == @lists(name, part) }
+
   recipe = @recipes.get(name) else return []
   recipe.lines.map(line => line.item)
 }
 
+pub spec fn Cookbook.is_closed(self, names: Set<Name>) -> Bool {
+  every host in names {
+    every part: Name {
+      if @lists(host, part) { names.has(part) }
+    }
+  }
+}
+
+proof fn path_stays_inside(book: Cookbook, names: Set<Name>, path: [Name], at: Int) {
+  require book.is_closed(names), book.is_path(path), 0 <= at < path.size, names.has(path[0])
+  claim names.has(path[at])
+
+  if at > 0 { path_stays_inside(book, names, path, at - 1) }
+}
+
+proof fn ingredient_has_host(book: Cookbook, names: Set<Name>, dish: Name, ingredient: Name) {
+  require book.is_closed(names), names.has(dish), book.has_ingredient(dish, ingredient)
+  claim any host in names { book.lists(host, ingredient) }
+  prove every path: List<Name> {
+    if path.size >= 2 and path[0] == dish and book.is_path(path) {
+      names.has(path[path.size - 2]) and book.lists(path[path.size - 2], path[path.size - 1])
+    }
+  } by {
+    path_stays_inside(book, names, path, path.size - 2)
+  }
+}
+
 // Returns `top`, and every recipe and ingredient inside it at any depth, the nearest first.
 pub fn Cookbook.contents(self, top: Name) -> Set<Name> {
+  claim result.has(top)
+  claim @is_closed(result)
+
   graph.reachable([top], name => @parts(name))
 }
 
 // Returns each ingredient of the dish, once for each recipe that lists it. If several paths lead
 // to that recipe, it has the shortest.
 pub fn Cookbook.sources(self, dish: Name) -> List<Source> {
-  contents = @contents(dish).keys()
-  paths = @paths(dish, contents)
-  var sources = List<Source>()
-  for host in contents {
-    for part in Set.of(@parts(host)) {
-      if @is_recipe(part) { continue }
-      path = paths.get(host) else panic("a path leads to every recipe in a dish")
-      sources.push(Source { dish, path, ingredient: part })
+  claim every ingredient: Name {
+    if @has_ingredient(dish, ingredient) {
+      any source in result { source.dish == dish and source.ingredient == ingredient }
     }
   }
 
+  contents = @contents(dish)
+  prove every ingredient: Name {
+    if @has_ingredient(dish, ingredient) {
+      any host in contents { @lists(host, ingredient) }
+    }
+  } by {
+    ingredient_has_host(self, contents, dish, ingredient)
+  }
+
+  hosts = contents.keys()
+  paths = @paths(dish, hosts)
+  var sources = List<Source>()
+  for at, host in hosts {
+    invariant every done in hosts[..at] {
+      every part: Name {
+        if @lists(done, part) and not @recipes.has(part) {
+          any source in sources { source.dish == dish and source.ingredient == part }
+        }
+      }
+    }
+
+    if not @is_recipe(host) { continue }
+    path = paths.get(host) else panic("a path leads to every recipe in a dish")
+    sources.append(@ingredients(host).map(ingredient => Source { dish, path, ingredient }))
+  }
+
   sources
+}
+
+// The ingredients that a recipe lists directly, once each.
+fn Cookbook.ingredients(self, host: Name) -> List<Name> {
+  claim every part: Name {
+    result.has(part) == (@lists(host, part) and not @recipes.has(part))
+  }
+
+  Set.of(@parts(host).filter(part => not @is_recipe(part))).keys()
 }
 
 // The shortest path to each recipe among a dish's contents.
