@@ -1,5 +1,5 @@
 // Finds what the cook has to be asked about a meal.
-import ./household { Custom, Label, Mark, Scope, may_serve }
+import ./household { Condition, Custom, Label, Mark, Scope, may_serve }
 import ./menu { Meal }
 import ./name { Name }
 import ./recipes { Source }
@@ -14,11 +14,76 @@ pub type Reason =
 
 pub data Question { meal: Name, source: Source, reason: Reason }
 
+spec fn says(label: Label, mark: Mark) -> Bool {
+  match mark {
+    :kind(kind) => label.kind == kind
+    :tag(tag) => label.tags.has(tag)
+  }
+}
+
+// Whether anything in the dish, or in the whole meal, has this mark at any depth.
+spec fn is_near(
+  mark: Mark,
+  scope: Scope,
+  dish: Name,
+  meal: Meal,
+  labels: Map<Name, Label>,
+) -> Bool {
+  any other_dish: Name {
+    any other: Name {
+      meal.has_ingredient(other_dish, other)
+        and (scope is :meal or other_dish == dish)
+        and labels.get(other) is some(label)
+        and says(label, mark)
+    }
+  }
+}
+
+spec fn applies(condition: Condition, dish: Name, meal: Meal, labels: Map<Name, Label>) -> Bool {
+  match condition {
+    :always => true
+    :on(occasion) => meal.occasions.has(occasion)
+    :beside(mark, scope) => is_near(mark, scope, dish, meal, labels)
+  }
+}
+
+// The ingredient has a label, it's pareve or of the meal's own kind, and it breaks no custom.
+pub spec fn is_acceptable(
+  ingredient: Name,
+  dish: Name,
+  meal: Meal,
+  labels: Map<Name, Label>,
+  customs: [Custom],
+) -> Bool {
+  labels.get(ingredient) is some(label)
+    and (label.kind is :pareve or label.kind == meal.kind)
+    and every custom in customs {
+      not (says(label, custom.avoided) and applies(custom.condition, dish, meal, labels))
+    }
+}
+
 // Returns a question for each place in the meal that has something wrong with it.
 pub fn questions(meal: Meal, labels: Map<Name, Label>, customs: [Custom]) -> List<Question> {
+  // Every ingredient, at any depth, is either acceptable or asked about.
+  claim every dish: Name {
+    every ingredient: Name {
+      if meal.has_ingredient(dish, ingredient) {
+        is_acceptable(ingredient, dish, meal, labels, customs) or any asked in result {
+          asked.source.dish == dish and asked.source.ingredient == ingredient
+        }
+      }
+    }
+  }
+
   sources = meal.sources()
   var found = List<Question>()
-  for source in sources {
+  for at, source in sources {
+    invariant every done in sources[..at] {
+      is_acceptable(done.ingredient, done.dish, meal, labels, customs) or any asked in found {
+        asked.source.dish == done.dish and asked.source.ingredient == done.ingredient
+      }
+    }
+
     if objection(source, sources, meal, labels, customs) is some(reason) {
       found.push(Question { meal: meal.name, source, reason })
     }
@@ -35,6 +100,11 @@ fn objection(
   labels: Map<Name, Label>,
   customs: [Custom],
 ) -> Reason? {
+  proved require meal.is_covered_by(sources)
+  claim if result is none {
+    is_acceptable(source.ingredient, source.dish, meal, labels, customs)
+  }
+
   label = labels.get(source.ingredient) else return :unlabeled
   if not may_serve(meal.kind, label.kind) { return :wrong_kind }
   for custom in customs {
@@ -59,6 +129,15 @@ fn companion(
   sources: [Source],
   labels: Map<Name, Label>,
 ) -> Source? {
+  claim if result is none {
+    every other in sources {
+      if (scope is :meal or other.dish == source.dish)
+          and labels.get(other.ingredient) is some(label) {
+        not says(label, mark)
+      }
+    }
+  }
+
   for other in sources {
     if scope is :dish and other.dish != source.dish { continue }
     if labels.get(other.ingredient) is some(label) and label.has(mark) { return other }

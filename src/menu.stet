@@ -18,10 +18,40 @@ pub data Meal {
 
 pub fn Dish.title(self) -> Text { @book.title(@name) }
 
+pub spec fn Meal.has_ingredient(self, dish: Name, ingredient: Name) -> Bool {
+  any each in @dishes {
+    each.name == dish and each.book.has_ingredient(dish, ingredient)
+  }
+}
+
+// Whether `sources` has every ingredient of every dish.
+pub spec fn Meal.is_covered_by(self, sources: [Source]) -> Bool {
+  every dish: Name {
+    every ingredient: Name {
+      if @has_ingredient(dish, ingredient) {
+        any source in sources { source.dish == dish and source.ingredient == ingredient }
+      }
+    }
+  }
+}
+
 // Every place where the meal gets an ingredient.
 pub fn Meal.sources(self) -> List<Source> {
+  claim @is_covered_by(result)
+
   var sources = List<Source>()
-  for dish in @dishes { sources.append(dish.book.sources(dish.name)) }
+  for at, dish in @dishes {
+    invariant every done in @dishes[..at] {
+      every ingredient: Name {
+        if done.book.has_ingredient(done.name, ingredient) {
+          any source in sources { source.dish == done.name and source.ingredient == ingredient }
+        }
+      }
+    }
+
+    sources.append(dish.book.sources(dish.name))
+  }
+
   sources
 }
 

@@ -10,7 +10,27 @@ import ./shopping { Purchase }
 // Only `finish` makes one, so these can't be written while a question is open.
 pub type Papers { pub readonly recipes: Text, pub readonly shopping_list: Text }
 
+spec fn serves(kind: Kind, meal: Meal, plan: Plan) -> Bool {
+  any dish: Name {
+    any ingredient: Name {
+      meal.has_ingredient(dish, ingredient) and plan.labels.get(ingredient)?.kind == kind
+    }
+  }
+}
+
 pub fn finish(plan: Plan) -> Papers? {
+  claim (result is not none) == plan.questions().is_empty()
+  claim if result is not none {
+    every meal in plan.meals { plan.is_settled(meal) }
+  }
+
+  // Whatever the meal is called, and whatever the customs, meat never meets dairy.
+  claim if result is not none {
+    every meal in plan.meals {
+      not (serves(:meat, meal, plan) and serves(:dairy, meal, plan))
+    }
+  }
+
   if not plan.questions().is_empty() { return none }
   Papers { recipes: recipes_text(plan), shopping_list: shopping_text(plan) }
 }

@@ -104,9 +104,31 @@ pub fn Plan.questions_about(self, meal: Meal) -> List<Question> {
   clashes.questions(meal, @labels, @kitchen.household.customs)
 }
 
+// Everything in the meal, at any depth, is labeled and fits both the meal and the customs.
+pub spec fn Plan.is_settled(self, meal: Meal) -> Bool {
+  every dish: Name {
+    every ingredient: Name {
+      if meal.has_ingredient(dish, ingredient) {
+        clashes.is_acceptable(ingredient, dish, meal, @labels, @kitchen.household.customs)
+      }
+    }
+  }
+}
+
 // The queue, in the order of the menu.
 pub fn Plan.questions(self) -> List<Question> {
+  claim if result.is_empty() {
+    every meal in @meals { @is_settled(meal) }
+  }
+
   var queue = List<Question>()
-  for meal in @meals { queue.append(@questions_about(meal)) }
+  for at, meal in @meals {
+    invariant if queue.is_empty() {
+      every done in @meals[..at] { @is_settled(done) }
+    }
+
+    queue.append(@questions_about(meal))
+  }
+
   queue
 }
