@@ -4,6 +4,22 @@ import big { Nat }
 
 // It's always in lowest terms, so `==` compares values.
 pub type Fraction { pub readonly numerator: Nat, pub readonly denominator: Nat }
+  claim @numerator.value() > 0 and @denominator.value() > 0
+
+// A fraction in a proof, whose numbers have no limit and are never reduced.
+pub spec data Ratio { above: Int, below: Int }
+
+pub spec fn Fraction.ratio(self) -> Ratio {
+  Ratio { above: @numerator.value(), below: @denominator.value() }
+}
+
+pub spec fn Fraction.is_exactly(self, ratio: Ratio) -> Bool {
+  @numerator.value() * ratio.below == ratio.above * @denominator.value()
+}
+
+pub spec fn ratio_sum(a: Ratio, b: Ratio) -> Ratio {
+  Ratio { above: a.above * b.below + b.above * a.below, below: a.below * b.below }
+}
 
 const glyphs = [("½", 1, 2), ("⅓", 1, 3), ("⅔", 2, 3), ("¼", 1, 4), ("¾", 3, 4), ("⅛", 1, 8)]
 
@@ -14,6 +30,9 @@ pub fn Fraction.new(numerator: Positive, denominator: Positive = 1) -> Fraction 
 }
 
 fn reduced(numerator: Nat, denominator: Nat) -> Fraction {
+  proved require numerator.value() > 0 and denominator.value() > 0
+  claim result.is_exactly(Ratio { above: numerator.value(), below: denominator.value() })
+
   common = numerator.gcd(denominator)
   Fraction {
     numerator: divided_evenly(numerator, common),
@@ -22,12 +41,16 @@ fn reduced(numerator: Nat, denominator: Nat) -> Fraction {
 }
 
 fn divided_evenly(number: Nat, divisor: Nat) -> Nat {
+  claim result.value() * divisor.value() == number.value() and divisor.value() > 0
+
   division = number.div_rem(divisor) else panic("a common divisor isn't zero")
   if not division.remainder.is_zero() { panic("a common divisor leaves nothing over") }
   division.quotient
 }
 
 pub fn Fraction.plus(self, other: Fraction) -> Fraction {
+  claim result.is_exactly(ratio_sum(@ratio(), other.ratio()))
+
   reduced(
     @numerator.mul(other.denominator).add(other.numerator.mul(@denominator)),
     @denominator.mul(other.denominator),
@@ -35,11 +58,27 @@ pub fn Fraction.plus(self, other: Fraction) -> Fraction {
 }
 
 pub fn Fraction.times(self, other: Fraction) -> Fraction {
+  claim result.is_exactly(Ratio {
+    above: @ratio().above * other.ratio().above,
+    below: @ratio().below * other.ratio().below,
+  })
+
   reduced(@numerator.mul(other.numerator), @denominator.mul(other.denominator))
 }
 
 pub fn Fraction.over(self, other: Fraction) -> Fraction {
+  claim result.is_exactly(Ratio {
+    above: @ratio().above * other.ratio().below,
+    below: @ratio().below * other.ratio().above,
+  })
+
   reduced(@numerator.mul(other.denominator), @denominator.mul(other.numerator))
+}
+
+// Adding to a running total keeps it exact, however its sum so far has been reduced.
+pub proof fn total_stays_exact(total: Fraction, so_far: Ratio, more: Fraction, next: Fraction) {
+  require total.is_exactly(so_far), next.is_exactly(ratio_sum(total.ratio(), more.ratio()))
+  claim next.is_exactly(ratio_sum(so_far, more.ratio()))
 }
 
 pub fn Fraction.is_above_one(self) -> Bool { @numerator.compare(@denominator) > 0 }

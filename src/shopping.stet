@@ -1,7 +1,7 @@
 // Adds up the ingredients of all the adapted recipes.
 import ./amount { Amount, Measure }
 import ./batches
-import ./fraction { Fraction }
+import ./fraction { Fraction, Ratio, ratio_sum }
 import ./menu { Meal }
 import ./name { Name }
 import ./recipes { Line }
@@ -40,12 +40,49 @@ fn lines_to_buy(meals: [Meal]) -> List<Line> {
   lines
 }
 
+// The sum of the lines that have this ingredient in this measure, by school arithmetic. It's none
+// if no line does.
+spec fn exact_total(lines: [Line], key: (Name, Measure)) -> Ratio? {
+  claim if result is some(total) { total.below > 0 }
+
+  last = lines.last() else return none
+  before = exact_total(lines[..lines.size - 1], key)
+  amount = last.amount else return before
+  if (last.item, amount.measure) != key { return before }
+  if before is some(total) {
+    ratio_sum(total, amount.quantity.ratio())
+  } else {
+    amount.quantity.ratio()
+  }
+}
+
+spec fn adds_up(sums: Map<(Name, Measure), Fraction>, lines: [Line], key: (Name, Measure)) -> Bool {
+  match exact_total(lines, key) {
+    some(total) => sums.get(key) is some(sum) and sum.is_exactly(total)
+    none => not sums.has(key)
+  }
+}
+
 fn totals(lines: [Line]) -> Map<(Name, Measure), Fraction> {
+  claim every key: (Name, Measure) { adds_up(result, lines, key) }
+
   var sums = Map<(Name, Measure), Fraction>()
-  for line in lines {
+  for at, line in lines {
+    invariant every each: (Name, Measure) { adds_up(sums, lines[..at], each) }
+
     amount = line.amount else continue
     key = (line.item, amount.measure)
-    sums[key] = if sums.get(key) is some(sum) { sum.plus(amount.quantity) } else { amount.quantity }
+    prove adds_up(sums, lines[..at], key)
+    if sums.get(key) is some(sum) {
+      next = sum.plus(amount.quantity)
+      proof if exact_total(lines[..at], key) is some(so_far) {
+        fraction.total_stays_exact(sum, so_far, amount.quantity, next)
+      }
+
+      sums[key] = next
+    } else {
+      sums[key] = amount.quantity
+    }
   }
 
   sums
