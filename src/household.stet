@@ -24,13 +24,6 @@ pub fn Label.has(self, mark: Mark) -> Bool {
   }
 }
 
-pub fn Mark.text(self) -> Text {
-  match self {
-    :kind(kind) => kind.name
-    :tag(tag) => "{tag}"
-  }
-}
-
 pub type Scope = dish | meal
 pub type Condition = always | on(occasion: Name) | beside(Mark, Scope)
 

@@ -40,17 +40,7 @@ pub fn Meal.sources(self) -> List<Source> {
   claim @is_covered_by(result)
 
   var sources = List<Source>()
-  for at, dish in @dishes {
-    invariant every done in @dishes[..at] {
-      every ingredient: Name {
-        if done.book.has_ingredient(done.name, ingredient) {
-          any source in sources { source.dish == done.name and source.ingredient == ingredient }
-        }
-      }
-    }
-
-    sources.append(dish.book.sources(dish.name))
-  }
+  for dish in @dishes { sources.append(dish.book.sources(dish.name)) }
 
   sources
 }

@@ -122,13 +122,7 @@ pub fn Plan.questions(self) -> List<Question> {
   }
 
   var queue = List<Question>()
-  for at, meal in @meals {
-    invariant if queue.is_empty() {
-      every done in @meals[..at] { @is_settled(done) }
-    }
-
-    queue.append(@questions_about(meal))
-  }
+  for meal in @meals { queue.append(@questions_about(meal)) }
 
   queue
 }

@@ -73,6 +73,7 @@ pub spec fn Cookbook.is_closed(self, names: Set<Name>) -> Bool {
   }
 }
 
+// This induction along a path is why depth doesn't matter.
 proof fn path_stays_inside(book: Cookbook, names: Set<Name>, path: [Name], at: Int) {
   require book.is_closed(names), book.is_path(path), 0 <= at < path.size, names.has(path[0])
   claim names.has(path[at])
@@ -83,6 +84,8 @@ proof fn path_stays_inside(book: Cookbook, names: Set<Name>, path: [Name], at: I
 proof fn ingredient_has_host(book: Cookbook, names: Set<Name>, dish: Name, ingredient: Name) {
   require book.is_closed(names), names.has(dish), book.has_ingredient(dish, ingredient)
   claim any host in names { book.lists(host, ingredient) }
+
+  // The ingredient's host is the last recipe on its path.
   prove every path: List<Name> {
     if path.size >= 2 and path[0] == dish and book.is_path(path) {
       names.has(path[path.size - 2]) and book.lists(path[path.size - 2], path[path.size - 1])

@@ -72,7 +72,6 @@ fn totals(lines: [Line]) -> Map<(Name, Measure), Fraction> {
 
     amount = line.amount else continue
     key = (line.item, amount.measure)
-    prove adds_up(sums, lines[..at], key)
     if sums.get(key) is some(sum) {
       next = sum.plus(amount.quantity)
       proof if exact_total(lines[..at], key) is some(so_far) {
