@@ -34,3 +34,24 @@ test "an offer warns of a custom that its substitute breaks" {
 test "there may be nothing to offer" {
   expect offered(meal_text("Lunch", "dairy", "Steak"), 0, :whole_meal).is_empty()
 }
+
+data Choice { question: u8, reach: Reach, offer: u8 }
+type Choices = List<Choice> where it.size <= 8
+
+// This reaches what the model leaves out: substitutes that are recipes, or that replace one.
+test "any run of offers can be cooked, and leaves another meal's recipes alone" (choices: Choices) {
+  dishes = "Casserole, Sauce, Roux, Mash"
+  extra = "[Substitutions]\nmargarine = Roux\nsoy milk = Sauce\nRoux = Sauce\ncashews = butter\n"
+  menu = meal_text("Lunch", "dairy", dishes) + meal_text("Dinner", "meat", dishes)
+  var plan = plan_with("[Household]\nno kitniyot\n{extra}{menu}")
+  lunch = Text(papers.recipes_text(plan).cut_text("Dinner").0)
+  for choice in choices {
+    queue = plan.questions()
+    if queue.is_empty() { break }
+    found = for_question(plan, queue[choice.question % queue.size], choice.reach)
+    if found.is_empty() { continue }
+    :possible(chosen) = found[choice.offer % found.size].outcome else continue
+    plan.decide(chosen.decision)
+    expect papers.recipes_text(plan).cut_text("Dinner").0 == lunch
+  }
+}
