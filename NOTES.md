@@ -17,3 +17,28 @@
 5. The shopping list is the exact sum of the adapted recipes. Nothing is rounded or left off.
 6. No recipes or shopping list are written while a question is still open.
 7. A decision that the screen shows as made is still there when I come back.
+
+## Other rules that a user would notice
+- Every meal says whether it's meat, dairy or pareve, and a clash is blamed on whatever differs.
+  Waiting between meals, and which pots are used, are left to the cook.
+- Names ignore case and spacing, but not plurals or accents, so "egg" and "eggs" are two
+  ingredients. Ingredients are shown in lower case.
+- A recipe can't have a label, or share its name with one of its own ingredients.
+- A tag or an occasion has to be declared in [Household], so that a misspelling is reported. The
+  first mistake in kitchen.txt is reported with its line, and the file isn't used until it's mended.
+- A label that's given on the screen holds for every meal. One in kitchen.txt overrides it, and
+  it's asked for again if the household gains a tag.
+- An ingredient is one question for each dish and each recipe that lists it, with the shortest path
+  there. A path through more than 13 recipes is shown by its first and last six.
+- A substitution changes only the lines whose units convert to its own, and the rest stay in the
+  queue. One that contains what it replaces can't be chosen. One that would raise a new question
+  can, with a warning.
+- An ingredient with no amount is bought "as needed", and so is its substitute. A recipe with no
+  amount means one batch.
+- Counts aren't rounded up, so the list may say 4 1/2 eggs.
+- A decision that kitchen.txt no longer allows, as when its substitution is reworded, is set aside
+  with a warning, and forgotten at the next decision. Undoing a decision also undoes those that
+  depended on it.
+- `w` reads kitchen.txt again first. The written files don't follow later changes, and `q` says
+  whether they're up to date.
+- Only one window can have a folder open.
