@@ -87,7 +87,7 @@ This is the one file in the folder that you write, and the program never changes
 
 - Once the kitchen has been read, the recipes and the list are released for writing only when every
   ingredient of every dish, at any depth, has a label, suits its meal and breaks none of your
-  customs. Any other ingredient is in the queue, even one that came in as a substitute.
+  customs. That includes ingredients that came in as substitutes.
 - None of those meals has both an ingredient that's labeled meat and one that's labeled dairy.
 - Making a decision for one meal changes no other meal, no label and none of your original recipes.
 - Adding, multiplying and dividing quantities never rounds, and each total on the shopping list is
@@ -95,7 +95,7 @@ This is the one file in the folder that you write, and the program never changes
 
 ## What's only tested
 
-- Reading kitchen.txt, the paths that are shown, and that the queue has no false alarms.
+- Reading kitchen.txt, and that the queue shows each clash, with its path and no false alarms.
 - Making a substitution, rescaling, collecting the lines to buy, and laying out the two files. The
   queue and the totals are compared with a plain model on generated menus.
 - Undoing, saving, a power cut while the files are written, and the screen.
