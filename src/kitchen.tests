@@ -1,4 +1,5 @@
 import ./amount { Amount }
+import ./samples { pie_with }
 
 const practice_text = """
   [Household]
@@ -130,4 +131,14 @@ test "any line in any section is read or reported" (start: Text, rest: Text) {
       _ = mistake_in("{heading}{line}")
     }
   }
+}
+
+fn listed_on(line: Int, name: Str) -> Text {
+  "{line}: the note lists \"{name}\", so give that a line of its own"
+}
+
+test "a note that lists a known name is a mistake" {
+  expect mistake_in(pie_with("- salt, pepper and butter")) == listed_on(18, "pepper")
+  expect mistake_in(pie_with("- 2 tbsp oil, or 3 tbsp Butter")) == listed_on(18, "butter")
+  expect mistake_in(pie_with("- 1 cup water, or almond milk")) == listed_on(18, "Almond milk")
 }

@@ -104,3 +104,31 @@ pub fn plan_with(text: Str, decisions: [Decision] = []) -> Plan {
 pub fn swap_at(meal: Str, wording: Str) -> Decision {
   :substitute(Swap { meal: named(meal), wording })
 }
+
+const pie_text = """
+  [Labels]
+  beef: meat
+  butter, milk: dairy
+  salt, pepper, flour, water, oil, almonds: pareve
+  [Substitutions]
+  milk = Almond milk
+  [Recipe: Almond milk]
+  makes: 4 cups
+  - 5 oz almonds
+  - 4 cups water
+  [Meal: Dinner]
+  kind: meat
+  serves: 12
+  - Pie
+  [Recipe: Pie]
+  serves: 4
+  - 1 lb beef
+
+  """
+
+// A second kitchen, whose meat dinner triples Pie. `more` continues Pie, from line 18.
+pub fn pie_with(more: Str) -> Text { pie_text + more }
+
+pub fn pie_plan(more: Str, decisions: [Decision] = []) -> Plan {
+  Plan(Frozen.of(Kitchen.parse(pie_with(more))), decisions)
+}
