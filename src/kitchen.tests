@@ -142,3 +142,49 @@ test "a note that lists a known name is a mistake" {
   expect mistake_in(pie_with("- 2 tbsp oil, or 3 tbsp Butter")) == listed_on(18, "butter")
   expect mistake_in(pie_with("- 1 cup water, or almond milk")) == listed_on(18, "Almond milk")
 }
+
+// The kitchen knows each of these names in one way only, and only from below the note.
+const elsewhere = """
+  [Recipe: Sweet and sour sauce]
+  makes: 1 cup
+  - 1 lb of 4 oz steaks
+  - 3 cloves
+  [Labels]
+  half and half, 2% milk: dairy
+  [Substitutions]
+  1 cup crème fraîche = 1 cup tofu + 1 tsp lemon juice
+  """
+
+table Phrase   | text: Str              | known_as: Str? {
+  recipe       | "sweet AND sour sauce" | "Sweet and sour sauce"
+  like_amount  | "4 oz steaks"          | "4 oz steaks"
+  like_unit    | "cloves"               | "cloves"
+  labeled      | "Half and  half"       | "half and half"
+  numbered     | "2% milk"              | "2% milk"
+  replaced     | "CRÈME FRAÎCHE"        | "crème fraîche"
+  substitute   | "lemon juice"          | "lemon juice"
+  remark       | "chopped"              | none
+  ends_in_name | "soaked in water"      | none
+  begins_name  | "butter side down"     | none
+  part_of_name | "sour sauce"           | none
+  inside_word  | "floury"               | none
+  with_range   | "in 2 to 3 pieces"     | none
+}
+
+const note_joints = [", ", ",", " and ", " or ", " plus ", ", and ", " OR ", ", , "]
+const note_amounts = ["", "2 ", "1 1/2 fl oz ", "½ cup of ", "250g ", "2 Cans "]
+
+data Mention { joint: u8, amount: u8, phrase: Phrase }
+type Mentions = List<Mention> where it.size <= 5
+
+test "a note is a mistake just when it lists a known name, however it's put" (mentions: Mentions) {
+  var line = "- 1 cup oil,"
+  for at, mention in mentions {
+    if at > 0 { line.add(note_joints[mention.joint % note_joints.size]) }
+    line.add("{note_amounts[mention.amount % note_amounts.size]}{mention.phrase.text}")
+  }
+
+  first = mentions.filter_map(mention => mention.phrase.known_as).first()
+  expect mistake_in(pie_with("{line}\n> Add salt, pepper and butter\n{elsewhere}"))
+    == (first.map(name => listed_on(18, name)) else "no mistake")
+}
