@@ -17,6 +17,7 @@
 5. The shopping list is the exact sum of the adapted recipes. Nothing is rounded or left off.
 6. No recipes or shopping list are written while a question is still open.
 7. A decision that the screen shows as made is still there when I come back.
+8. An ingredient that my kitchen knows is never waved through because I listed it after a comma.
 
 ## Other rules that a user would notice
 - Every meal says whether it's meat, dairy or pareve, and a clash is blamed on whatever differs.
@@ -26,6 +27,8 @@
 - A recipe can't have a label, or share its name with one of its own ingredients.
 - A tag or an occasion has to be declared in [Household], so that a misspelling is reported. The
   first mistake in kitchen.txt is reported with its line, and the file isn't used until it's mended.
+- Notes are checked once the rest of kitchen.txt has no mistake. Of two names that begin at the same
+  word, the longer is reported. A label that's given on the screen doesn't make a name known.
 - A label that's given on the screen holds for every meal. One in kitchen.txt overrides it, and
   it's asked for again if the household gains a tag.
 - An ingredient is one question for each dish and each recipe that lists it, with the shortest path

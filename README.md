@@ -77,8 +77,14 @@ This is the one file in the folder that you write, and the program never changes
   or in `batches`. Either side of a substitution may be a recipe too.
 - A dish that `serves` some number is scaled to the meal. Any other is made once, unless you give an
   amount, as in `- 3 loaves Challah`.
-- What follows a comma is a note, and what follows `>` is a step. Both are copied as they are and
-  aren't checked, so give every ingredient a line of its own.
+- What follows a comma is a note, and what follows `>` is a step. Both are copied as they are, so
+  give every ingredient a line of its own.
+- A note that lists a known name is a mistake, as in `- salt, pepper and butter`. A known name is a
+  recipe, or an ingredient that kitchen.txt has in a label, a substitution or a recipe's line. A
+  note lists it when the whole name, with or without an amount, stands between any two of these: a
+  comma, "and", "or", "plus" and either end of the note.
+- **Other notes, and all steps, aren't checked.** Nothing notices the butter in
+  `- 1 lb beef, fried in butter`.
 - The units are tsp, tbsp, fl oz, cup, pint, quart, gallon, oz, lb, ml, l, g and kg, and batch,
   bottle, bunch, can, clove, head, jar, loaf, package, pinch, serving, sheet, slice, sprig, stalk
   and stick. A number alone counts things.

@@ -2,6 +2,7 @@
 import ./household { Household, Label }
 import ./kitchen/cooking
 import ./kitchen/meals
+import ./kitchen/notes { KnownNames }
 import ./kitchen/outline { Row, rows_on }
 import ./kitchen/practice
 import ./menu { Meal }
@@ -22,7 +23,7 @@ pub fn Kitchen.parse(text: Str) -> Kitchen {
   sections = outline.sections(text)
   household = practice.read_household(rows_on(:household, sections))
   book = cooking.read_cookbook(sections.filter(section => section.topic is :recipe))
-  Kitchen {
+  kitchen = Kitchen {
     household,
     labels: read_labels(rows_on(:labels, sections), household, book),
     substitutions: rows_on(:substitutions, sections)
@@ -30,6 +31,30 @@ pub fn Kitchen.parse(text: Str) -> Kitchen {
     meals: meals.read_meals(sections.filter(section => section.topic is :meal), household, book),
     book,
   }
+
+  kitchen.check_notes(rows_on(:recipe, sections))
+  kitchen
+}
+
+// This comes last, since a note may list a name that's only known from further down.
+fn Kitchen.check_notes(self, rows: [Row]) {
+  known = KnownNames(@names())
+  for row in rows {
+    (_, some(note)) = (row.text.strip_prefix("-") else continue).cut(',') else continue
+    name = known.first_listed(note) else continue
+    fail row.mistake("the note lists \"{@book.title(name)}\", so give that a line of its own")
+  }
+}
+
+// Every recipe, and every ingredient in a label, a substitution or a recipe's line.
+fn Kitchen.names(self) -> Set<Name> {
+  var names = Set.of(@labels.keys())
+  for recipe, _ in @book.recipes { names.extend([recipe] + @book.parts(recipe)) }
+  for each in @substitutions {
+    names.extend([each.target.item] + each.parts.map(part => part.item))
+  }
+
+  names
 }
 
 pub fn Kitchen.substitution(self, wording: Str) -> read Substitution {
