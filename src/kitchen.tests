@@ -1,5 +1,5 @@
 import ./amount { Amount }
-import ./samples { pie_with }
+import ./samples { paths, pie_plan, pie_with }
 
 const practice_text = """
   [Household]
@@ -72,6 +72,23 @@ test "a line has an amount, a name and a note" {
   expect line_read_from("3 cloves garlic") == "3 cloves|garlic|"
   expect line_read_from("3 cloves") == "3|cloves|"
   expect line_read_from("butter, for the pan") == "as needed|butter|for the pan"
+}
+
+test "a name may begin with a number" {
+  expect paths(pie_plan("- 1 cup 2% milk\n- 2 cans 14 oz tomatoes").questions())
+    == ["pie>2% milk", "pie>14 oz tomatoes"]
+}
+
+const range_message = "expected an amount, but this is a range, so choose one amount"
+const sum_message = "amounts can be added only if they have units that convert"
+
+test "a range is a mistake" {
+  range = each("2 to 3 cups", "2 or 3 cups", "2 – 3 cups", "1 cup to 2 cups", "2-3 cups")
+  expect mistake_in(pie_with("- {range} water")) == "18: {range_message}"
+}
+
+test "a sum of units that don't convert is a mistake" {
+  expect mistake_in(pie_with("- 1 cup + 50 g flour")) == "18: {sum_message}"
 }
 
 test "a recipe inside another is measured by what it makes" {

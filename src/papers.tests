@@ -104,3 +104,24 @@ test "a note that lists no known name is copied, and nothing in it is bought" {
   expect recipes_text(plan).contains("- 6 oz almonds, soaked in water, peeled and chopped\n")
   expect to_buy(plan) == ["beef: 3 lb", "almonds: 6 oz", "salt: as needed"]
 }
+
+test "the whole of an amount is rescaled" {
+  plan =
+    pie_plan("- 1 cup + 2 tbsp flour\n- 1 lb 4 oz almonds\n- ⅜ cup oil\n- 1 tbsp plus 1 tsp salt")
+  expect plan.questions().is_empty()
+  expect recipes_text(plan).contains("- 3 1/4 cups + 2 tbsp flour\n- 3 3/4 lb almonds\n")
+  expect to_buy(plan) == [
+    "beef: 3 lb",
+    "almonds: 3 3/4 lb",
+    "flour: 3 1/4 cups + 2 tbsp",
+    "oil: 1 cup + 2 tbsp",
+    "salt: 1/4 cup",
+  ]
+}
+
+test "a part of a substitution may have a sum for its amount" {
+  wording = "1 cup butter = 1/2 cup + 2 tbsp oil + 1/4 tsp salt"
+  plan = pie_plan("- 1 cup butter\n[Substitutions]\n{wording}", [swap_at("dinner", wording)])
+  expect plan.questions().is_empty()
+  expect to_buy(plan) == ["beef: 3 lb", "oil: 1 3/4 cups + 2 tbsp", "salt: 3/4 tsp"]
+}
