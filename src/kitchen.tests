@@ -189,7 +189,22 @@ table Phrase   | text: Str              | known_as: Str? {
 }
 
 const note_joints = [", ", ",", " and ", " or ", " plus ", ", and ", " OR ", ", , "]
-const note_amounts = ["", "2 ", "1 1/2 fl oz ", "½ cup of ", "250g ", "2 Cans "]
+
+const note_amounts = [
+  "",
+  "2 ",
+  "1 1/2 fl oz ",
+  "½ cup of ",
+  "250g ",
+  "2 Cans ",
+  "⅜ cup ",
+  "1 lb ",
+  "1 lb 4 oz ",
+  "1 cup + 2 tbsp + 1 tsp of ",
+  "2-3 ",
+  "2 to 3 tbsp ",
+  "1 cup + 50 g ",
+]
 
 data Mention { joint: u8, amount: u8, phrase: Phrase }
 type Mentions = List<Mention> where it.size <= 5

@@ -1,0 +1,163 @@
+// An amount is read whole or reported, wherever kitchen.txt takes one.
+import unicode
+import ../amount { Measure }
+import ../kitchen { Kitchen }
+import ../papers
+
+type Small = Int where 1 <= it <= 5000
+type Spot = line | makes | dish | target | first_part | last_part
+
+// The amount that's read from `text` at this spot. The test fails if any of the text ends up in a
+// name. Every other spot has one of `measure`.
+fn read_at(spot: Spot, text: Str, measure: Measure) -> Amount {
+  one = Amount { quantity: Fraction(1), measure }.text()
+  at = Spot.all.map(each => if each == spot { Text(text) } else { copy one })
+  kitchen = Kitchen.parse("""
+    [Recipe: Jam]
+    - {at[0]} figs
+    makes: {at[1]}
+    [Meal: Tea]
+    - {at[2]} Jam
+    kind: pareve
+    serves: 1
+    [Substitutions]
+    {at[3]} figs = {at[4]} dates + {at[5]} honey
+    """)
+
+  jam = kitchen.book.recipes[Name.typed("jam")]
+  swap = kitchen.substitutions[0]
+  lines = jam.lines + [swap.target] + swap.parts
+  expect lines.map(line => "{line.item}") == ["figs", "figs", "dates", "honey"]
+  found = match spot {
+    :line => lines[0].amount
+    :makes => some(jam.makes)
+    :dish => some(kitchen.meals[0].dishes[0].amount)
+    :target => lines[1].amount
+    :first_part => lines[2].amount
+    :last_part => lines[3].amount
+  }
+
+  found else panic("the amount wasn't read")
+}
+
+fn expect_everywhere(text: Str, expected: Amount) {
+  for spot in Spot.all { expect read_at(spot, text, expected.measure) == expected }
+}
+
+fn expect_mistake_everywhere(text: Str, words: Str) {
+  for (spot, line) in [
+    (Spot.line, 2),
+    (:makes, 3),
+    (:dish, 5),
+    (:target, 9),
+    (:first_part, 9),
+    (:last_part, 9),
+  ] {
+    _ = read_at(spot, text, :us_volume) catch mistake {
+      expect mistake.line == line and mistake.message.contains(words)
+      continue
+    }
+
+    panic("{text} was accepted at {spot}")
+  }
+}
+
+const measures: List<Measure> = [
+  :us_volume,
+  :us_weight,
+  :metric_volume,
+  :metric_weight,
+  :count,
+  :piece("clove"),
+  :piece("loaf"),
+]
+
+test "any amount that's written can be typed back in" (above: Small, below: Small) {
+  for measure in measures {
+    amount = Amount { quantity: Fraction(above, below), measure }
+    expect_everywhere(amount.text(), amount)
+  }
+
+  servings = Fraction(above, below)
+  expect read_servings(Row { number: 1, text: "" }, servings.text()) == Amount.servings(servings)
+}
+
+test "a written line reads back, even if its name begins like an amount" (
+  above: Small,
+  halves: Bool,
+) {
+  for name in ["flour", "cloves", "4 oz steaks", "1/2 inch cubes", "2% milk", "head cheese"] {
+    for measure in measures {
+      amount = Amount { quantity: Fraction(above, if halves { 2 } else { 1 }), measure }
+      line = Line { item: Name.typed(name), amount }
+      expect read_line(Row { number: 1, text: "" }, papers.measured_text(line, name)) == line
+    }
+  }
+}
+
+// `eighths` is the number's value, and `size` is in teaspoons or ounces.
+table Number | text: Str | eighths: Int {
+  whole      | "2"       | 16
+  mixed      | "1 1/2"   | 12
+  decimal    | ".25"     | 2
+  glyph      | "⅜"       | 3
+  touching   | "1⅝"      | 13
+  apart      | "3 ⅞"     | 31
+}
+
+table Spelling | text: Str | measure: Measure | size: Int {
+  cups         | " cups"   | :us_volume       | 48
+  spoons       | "Tbsp."   | :us_volume       | 3
+  fluid        | " fl oz"  | :us_volume       | 6
+  ounces       | " oz"     | :us_weight       | 1
+  pounds       | " lbs."   | :us_weight       | 16
+}
+
+data Typed { number: Number, unit: Spelling, joint: u8 }
+type Further = List<Typed> where it.size <= 3
+
+fn Typed.text(self) -> Text { "{@number.text}{@unit.text}" }
+
+test "amounts that are joined are their sum, or a mistake" (first: Typed, further: Further) {
+  var text = first.text(), last = first.unit
+  for next in further {
+    var joints: List<Text> = [" + ", "+", " +", " plus ", " PLUS "]
+    if last is :pounds and next.unit is :ounces { joints = [" ", " ", " + "] }
+    text.add("{joints[next.joint % joints.size]}{next.text()}")
+    last = next.unit
+  }
+
+  measure = first.unit.measure
+  if further.any(next => next.unit.measure != measure) {
+    return expect_mistake_everywhere(text, "units that convert")
+  }
+
+  eighths = ([first] + further).sum(each => each.number.eighths * each.unit.size)
+  expect_everywhere(text, Amount { quantity: Fraction(eighths, 8), measure })
+}
+
+test "a range is a mistake, however it's put" (low: Typed, high: Typed, has_unit: Bool) {
+  start = if has_unit { low.text() } else { Text(low.number.text) }
+  for joint in [" to ", " OR ", "-", " - ", " -", "–", " – ", "—", " − "] {
+    expect_mistake_everywhere("{start}{joint}{high.text()}", "choose one amount")
+    expect_mistake_everywhere("1 cup + {start}{joint}{high.text()}", "choose one amount")
+  }
+}
+
+test "every fraction that Unicode has as one character is read" {
+  var found = 0
+  for code in 0..0x2200 {
+    glyph = "{Char.of(u32(code)) else continue}"
+    (above, some(below)) = unicode.nfkd(glyph).cut_text("\u{2044}") else continue
+    if below.is_empty() { continue }
+    found += 1
+    if above == "0" {
+      expect_mistake_everywhere("{glyph} cup", "expected an amount")
+    } else {
+      amount = Amount.parse("{above}/{below} cup") else panic("it's an amount")
+      expect_everywhere("{glyph} cup", amount)
+    }
+  }
+
+  expect found == 19
+}
