@@ -18,6 +18,7 @@
 6. No recipes or shopping list are written while a question is still open.
 7. A decision that the screen shows as made is still there when I come back.
 8. An ingredient that my kitchen knows is never waved through because I listed it after a comma.
+9. Any amount that the program writes can be typed back in, and means the same quantity.
 
 ## Other rules that a user would notice
 - Every meal says whether it's meat, dairy or pareve, and a clash is blamed on whatever differs.
@@ -38,6 +39,13 @@
   can, with a warning.
 - An ingredient with no amount is bought "as needed", and so is its substitute. A recipe with no
   amount means one batch.
+- A sum with a number that has no unit, such as "2 + 1 eggs" or "1 + 1/2 cups", is a mistake.
+- A name may begin with a number, as in "1 cup 2% milk". Where it would be read as part of the
+  amount, "of" keeps them apart, both in kitchen.txt and in what's written: "2 lb of 4 oz steaks".
+- "Cloves" is the spice when no name follows it, even in a substitution such as
+  "2 cloves + 1 tsp cinnamon".
+- The shopping list puts "+" between totals that don't convert too, as in "4 lb + 200 g". Those are
+  two amounts, and are typed back as two lines.
 - Counts aren't rounded up, so the list may say 4 1/2 eggs.
 - A decision that kitchen.txt no longer allows, as when its substitution is reworded, is set aside
   with a warning, and forgotten at the next decision. Undoing a decision also undoes those that

@@ -88,6 +88,11 @@ This is the one file in the folder that you write, and the program never changes
 - The units are tsp, tbsp, fl oz, cup, pint, quart, gallon, oz, lb, ml, l, g and kg, and batch,
   bottle, bunch, can, clove, head, jar, loaf, package, pinch, serving, sheet, slice, sprig, stalk
   and stick. A number alone counts things.
+- A number is written like `2`, `1.5`, `1 1/2` or `1⅜`, with any single-character fraction.
+- `1 cup + 2 tbsp`, `1 tbsp plus 1 tsp` and `1 lb 4 oz` are each one amount, wherever an amount has a
+  unit. A sum whose units don't convert is a mistake. In a substitution, a `+` that follows a name
+  begins the next part.
+- A range, such as `2 to 3 cups`, `2 or 3 cups` or `2-3 cups`, is a mistake. Choose one amount.
 
 ## What's proved
 

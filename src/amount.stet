@@ -1,4 +1,5 @@
 // Amounts, such as "1 1/2 cups": how they're read, scaled and written.
+import unicode
 import ./fraction { Fraction, Positive }
 
 // Units convert into each other only if they have the same measure.
@@ -55,6 +56,7 @@ pub fn Amount.servings(quantity: Fraction) -> Amount {
 
 pub fn Amount.is_servings(self) -> Bool { @measure == :piece("serving") }
 pub fn Amount.is_batches(self) -> Bool { @measure == :piece("batch") }
+pub fn Amount.is_cloves(self) -> Bool { @measure == :piece("clove") }
 
 pub fn Amount.plus(self, other: Amount) -> Amount {
   require @measure == other.measure
@@ -71,8 +73,115 @@ pub fn Amount.over(self, other: Amount) -> Fraction? {
   if @measure == other.measure { @quantity.over(other.quantity) } else { none }
 }
 
-// Reads text such as "1 1/2 cups", "250g" or "3", with nothing after it.
+// Why something that's written like an amount isn't one.
+pub table Flaw | message: Str {
+  range        | "expected an amount, but this is a range, so choose one amount"
+  unlike_units | "amounts can be added only if they have units that convert"
+}
+
+pub type Reading = amount(Amount) | flawed(Flaw)
+
+// Reads text such as "1 cup + 2 tbsp", "250g" or "3", with nothing after it.
 pub fn Amount.parse(text: Str) -> Amount? {
+  (:amount(amount), "") = try read_start(text) else return none
+  amount
+}
+
+// Reads text such as "2 cups of flour", and returns the name too. It's none if either is missing.
+pub fn read_with_name(text: Str) -> (Reading, Str)? {
+  (reading, rest) = try read_start(text)
+  if reading is :flawed(_) or not rest.is_empty() { return (reading, rest.trim_prefix("of ")) }
+
+  // In "3 cloves", what looked like a unit is the name.
+  (number, name) = text.trim().cut_last(' ')
+  count = try Amount.parse(number)
+  if count.measure is :count { (Reading.amount(count), try name) } else { none }
+}
+
+// Reads all of the amount that the text begins with, and returns what follows it.
+pub fn read_start(text: Str) -> (Reading, Str)? {
+  var term = try first_term(text)
+  var reading = Reading.amount(term.amount())
+  while joint_after(term.unit, term.rest) is some((joint, after)) {
+    next = first_term(after)
+    reading = joined(reading, joint, next?.amount())
+    term = next else return (reading, after)
+  }
+
+  (reading, term.rest.trim())
+}
+
+type Joint = sum | range
+
+// A range is reported first, since its ends needn't both have a unit.
+fn joined(so_far: Reading, joint: Joint, next: Amount?) -> Reading {
+  if joint is :range or so_far is :flawed(:range) { return :flawed(:range) }
+  (:amount(sum), some(more)) = (so_far, next) else return :flawed(:unlike_units)
+  if sum.measure is :count or sum.measure != more.measure { return :flawed(:unlike_units) }
+  :amount(sum.plus(more))
+}
+
+// One number and its unit, and the text that follows them.
+type Term { number: Fraction, unit: Amount, rest: Str }
+
+fn Term.amount(self) -> Amount { @unit.times(@number) }
+
+// Ounces need no mark to join them to pounds.
+fn joint_after(unit: Amount, text: Str) -> (Joint, Str)? {
+  from text
+
+  if unit == one("lb") and first_term(text)?.unit == one("oz") { return (Joint.sum, text) }
+  joint_at(text)
+}
+
+// The dashes are the hyphens, the figure, en, em and long dashes, and the minus sign.
+const range_marks = ["to ", "or ", "-", "--", "\u{2010}", "\u{2011}", "‒", "–", "—", "―", "−"]
+const sum_marks = ["+", "plus "]
+
+// The joint that the text begins with, and what follows. A mark is one only before a number.
+fn joint_at(text: Str) -> (Joint, Str)? {
+  rest = text.trim_start()
+  for mark in range_marks {
+    if number_after(mark, rest) is some(after) { return (Joint.range, after) }
+  }
+
+  for mark in sum_marks {
+    if number_after(mark, rest) is some(after) { return (Joint.sum, after) }
+  }
+
+  none
+}
+
+fn number_after(mark: Str, text: Str) -> Str? {
+  if not text.first_bytes(mark.size).equals_no_case_ascii(mark) { return none }
+  after = text[mark.size..].trim_start()
+  if fraction.starts_with_number(after) { after } else { none }
+}
+
+// As in "1 1/2 fl oz".
+const longest_term_words = 4
+
+// The longest term that the text begins with. It ends at a space, or at a joint that touches it.
+fn first_term(untrimmed: Str) -> Term? {
+  text = untrimmed.trim()
+  if not fraction.starts_with_number(text) { return none }
+  var ends = List<Size>()
+  for (at, char) in unicode.char_indices(text) {
+    if char == ' ' or joint_at(text[at..]) is not none { ends.push(at) }
+    if ends.size == longest_term_words { break }
+  }
+
+  if ends.size < longest_term_words { ends.push(text.size) }
+  for end in ends.reversed() {
+    (number, unit) = number_and_unit(text[..end]) else continue
+    return Term { number, unit, rest: text[end..] }
+  }
+
+  none
+}
+
+// Reads text such as "1 1/2 cups", "250g" or "3", with nothing after it.
+fn number_and_unit(text: Str) -> (Fraction, Amount)? {
   var words = spaced(text.lower_ascii()).replace("fl oz", "floz").words().map(word => Text(word))
   var quantity = try Fraction.parse(try words.first())
   _ = words.remove(0)
@@ -86,8 +195,8 @@ pub fn Amount.parse(text: Str) -> Amount? {
   }
 
   match words {
-    [] => Amount { quantity, measure: :count }
-    [word] => (try one(word.trim_suffix("."))).times(quantity)
+    [] => (quantity, Amount { quantity: Fraction(1), measure: :count })
+    [word] => (quantity, try one(word.trim_suffix(".")))
     else => none
   }
 }
@@ -120,6 +229,17 @@ pub fn Amount.text(self) -> Text {
       (_, plural) = pieces.first_where(piece => piece.0 == singular) else panic("a known piece")
       "{@quantity.text()} {if @quantity.is_above_one() { plural } else { singular }}"
     }
+  }
+}
+
+// Writes it before a name, with "of" where they'd be misread, as in "2 lb of 4 oz steaks".
+pub fn Amount.text_with_name(self, name: Str) -> Text {
+  written = @text()
+  line = "{written} {name}"
+  if read_with_name(line) is some((_, read)) and read == name {
+    line
+  } else {
+    "{written} of {name}"
   }
 }
 

@@ -21,7 +21,26 @@ pub spec fn ratio_sum(a: Ratio, b: Ratio) -> Ratio {
   Ratio { above: a.above * b.below + b.above * a.below, below: a.below * b.below }
 }
 
-const glyphs = [("½", 1, 2), ("⅓", 1, 3), ("⅔", 2, 3), ("¼", 1, 4), ("¾", 3, 4), ("⅛", 1, 8)]
+const glyphs = [
+  ("½", 1, 2),
+  ("⅓", 1, 3),
+  ("⅔", 2, 3),
+  ("¼", 1, 4),
+  ("¾", 3, 4),
+  ("⅕", 1, 5),
+  ("⅖", 2, 5),
+  ("⅗", 3, 5),
+  ("⅘", 4, 5),
+  ("⅙", 1, 6),
+  ("⅚", 5, 6),
+  ("⅐", 1, 7),
+  ("⅛", 1, 8),
+  ("⅜", 3, 8),
+  ("⅝", 5, 8),
+  ("⅞", 7, 8),
+  ("⅑", 1, 9),
+  ("⅒", 1, 10),
+]
 
 pub type Positive = Int where it >= 1
 
@@ -114,6 +133,10 @@ pub fn Fraction.parse(word: Str) -> Fraction? {
   (whole, after_point) = word.cut('.')
   places = after_point else ""
   positive(try Nat.parse_decimal("{whole}{places}"), Nat.from_u64(10).pow(places.size))
+}
+
+pub fn starts_with_number(text: Str) -> Bool {
+  text.trim_prefix(".").get(0) is some('0'..='9') or glyphs.any(glyph => text.starts_with(glyph.0))
 }
 
 // Writes it as a cook would, as in 2, 3/4 or 1 1/2.

@@ -77,6 +77,10 @@ test "a line has an amount, a name and a note" {
 test "a name may begin with a number" {
   expect paths(pie_plan("- 1 cup 2% milk\n- 2 cans 14 oz tomatoes").questions())
     == ["pie>2% milk", "pie>14 oz tomatoes"]
+  expect line_read_from("2 1/2-inch slices ginger") == "2|1/2-inch slices ginger|"
+  expect line_read_from("1 2-3 lb chicken") == "1|2-3 lb chicken|"
+  expect line_read_from("1 lb 16-20 shrimp") == "1 lb|16-20 shrimp|"
+  expect line_read_from("2 lb 6 fl oz cartons") == "2 lb|6 fl oz cartons|"
 }
 
 const range_message = "expected an amount, but this is a range, so choose one amount"
@@ -89,6 +93,25 @@ test "a range is a mistake" {
 
 test "a sum of units that don't convert is a mistake" {
   expect mistake_in(pie_with("- 1 cup + 50 g flour")) == "18: {sum_message}"
+}
+
+test "a sum needs a unit on each amount, and then a name" {
+  line = each("2 + 1 eggs", "1 + 1/2 cups flour", "1 cup + 2 T flour")
+  expect mistake_in(pie_with("- {line}")) == "18: {sum_message}"
+  expect mistake_in(pie_with("- {each("1 cup + 2 tbsp", "1 lb 4 oz")}"))
+    .starts_with("18: expected an amount")
+}
+
+fn parts_read_from(text: Str) -> List<Text> {
+  parts = Kitchen.parse("[Substitutions]\n1 tsp allspice = {text}").substitutions[0].parts
+  parts.map(part => "{part.amount?.text() else "as needed"}|{part.item}")
+}
+
+test "in a substitution, a plus sign after a name begins the next part" {
+  expect parts_read_from("2 eggs+1 tbsp+1 tsp oil") == ["2|eggs", "1 tbsp + 1 tsp|oil"]
+  expect parts_read_from("2 cloves + 1 tsp cinnamon") == ["2|cloves", "1 tsp|cinnamon"]
+  expect parts_read_from("2 cloves + 1 clove garlic") == ["3 cloves|garlic"]
+  expect parts_read_from(each("1 stick + 2 tbsp margarine", "1 cup + oil", "1 cup oil +")) fails _
 }
 
 test "a recipe inside another is measured by what it makes" {

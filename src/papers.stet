@@ -95,7 +95,7 @@ fn batch_title(id: BatchId, all: Map<BatchId, Batch>) -> Text {
 
 // As in "3 tbsp oil", or "some salt" if it has no amount.
 pub fn measured_text(line: Line, title: Str) -> Text {
-  "{line.amount.map(amount => amount.text()) else "some"} {title}"
+  line.amount.map(amount => amount.text_with_name(title)) else "some {title}"
 }
 
 fn line_text(line: Line, title: Str) -> Text {

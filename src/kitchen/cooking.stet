@@ -1,30 +1,33 @@
 // Reads the [Recipe: NAME] and [Substitutions] sections.
-import ../amount { Amount }
+import ../amount { Amount, Reading, read_start, read_with_name }
 import ../fraction { Fraction }
 import ../name { Name }
 import ../recipes { Cookbook, Line, Recipe }
 import ../substitution { Substitution }
 import ./outline { Row, Section }
 
-// As in "1 1/2 fl oz".
-const longest_amount_words = 4
-
 // Reads text such as "2 cups of flour, sifted", or "salt" for an amount that's left to the cook.
 pub fn read_line(row: Row, text: Str) -> Line {
   (before, after) = text.cut(',')
   note = (after else "").trim()
-  words = before.words().list()
-  first = words.first() else fail row.mistake("a name is missing")
-  for size in reverse 1..min(words.size, longest_amount_words + 1) {
-    amount = Amount.parse(words[..size].join(" ")) else continue
-    return Line { item: Name.typed(words[size..].join(" ").trim_prefix("of ")), amount, note }
+  if read_with_name(before) is some((reading, name)) {
+    return Line { item: Name.typed(name), amount: accepted(row, reading), note }
   }
 
-  if first[0].is_digit() or Fraction.parse(first) is not none {
+  // "↉" is the one-character fraction that's zero.
+  first = before.words().first() else fail row.mistake("a name is missing")
+  if first[0].is_digit() or first == "↉" or Fraction.parse(first) is not none {
     fail row.mistake(`expected an amount above zero and then a name, as in "1 1/2 cups flour"`)
   }
 
   Line { item: Name.typed(before), amount: none, note }
+}
+
+fn accepted(row: Row, reading: Reading) -> Amount {
+  match reading {
+    :amount(amount) => amount
+    :flawed(flaw) => fail row.mistake(flaw.message)
+  }
 }
 
 pub fn measured(row: Row, line: Line, book: Cookbook) -> Line {
@@ -36,7 +39,15 @@ pub fn measured(row: Row, line: Line, book: Cookbook) -> Line {
 }
 
 pub fn read_servings(row: Row, text: Str) -> Amount {
-  Amount.servings(Fraction.parse(text) else fail row.mistake("expected a number above zero"))
+  some(Amount { quantity, measure: :count }) =
+    Amount.parse(text) else fail row.mistake("expected a number above zero")
+  Amount.servings(quantity)
+}
+
+fn read_makes(row: Row, text: Str) -> Amount {
+  some((reading, "")) =
+    read_start(text) else fail row.mistake(`expected an amount, such as "2 cups" or "24"`)
+  accepted(row, reading)
 }
 
 pub fn read_cookbook(sections: [Section]) -> Cookbook {
@@ -73,8 +84,7 @@ fn read_yield(section: Section) -> Amount {
     // Other text isn't taken for the method, since a forgotten dash would hide an ingredient.
     yields.push(match row.setting() {
       some(("serves", value)) => read_servings(row, value)
-      some(("makes", value)) =>
-        Amount.parse(value) else fail row.mistake(`expected an amount, such as "2 cups" or "24"`)
+      some(("makes", value)) => read_makes(row, value)
       else => fail row.mistake(`expected "- ingredient", "> step", "serves:" or "makes:"`)
     })
   }
@@ -109,7 +119,7 @@ pub fn read_substitution(row: Row, book: Cookbook) -> Substitution {
   }
 
   target = read_line(row, left)
-  parts = right.split('+').map(part => read_line(row, part))
+  parts = split_parts(right).map(part => read_line(row, part))
   if target.amount is none {
     [Line { amount: none, .. }] = parts else fail row.mistake(substitution_forms)
     return Substitution { wording: row.text, target, parts }
@@ -121,4 +131,26 @@ pub fn read_substitution(row: Row, book: Cookbook) -> Substitution {
     target: measured(row, target, book),
     parts: parts.map(part => measured(row, part, book)),
   }
+}
+
+// Splits at each "+" that follows a name. One that's inside an amount belongs to it.
+fn split_parts(text: Str) -> List<Str> {
+  var parts = List<Str>(), rest = text.trim()
+  loop {
+    (_, some(next)) = from_name(rest).cut('+') else break
+    parts.push(rest[..rest.size - next.size - 1])
+    rest = next
+  }
+
+  parts.push(rest)
+  parts
+}
+
+// Skips the amount that the text begins with, if it has one.
+fn from_name(text: Str) -> Str {
+  (reading, rest) = read_start(text) else return text
+
+  // Cloves are a unit, but in "2 cloves + 1 tsp cinnamon" they're the spice.
+  is_spice = reading is :flawed(_) and Amount.parse(text.cut('+').0)?.is_cloves() == true
+  if is_spice { text } else { rest }
 }

@@ -138,7 +138,7 @@ test "amounts that are joined are their sum, or a mistake" (first: Typed, furthe
 
 test "a range is a mistake, however it's put" (low: Typed, high: Typed, has_unit: Bool) {
   start = if has_unit { low.text() } else { Text(low.number.text) }
-  for joint in [" to ", " OR ", "-", " - ", " -", "–", " – ", "—", " − "] {
+  for joint in [" to ", " OR ", "-", " - ", " -", " -- ", "–", " – ", "—", " − "] {
     expect_mistake_everywhere("{start}{joint}{high.text()}", "choose one amount")
     expect_mistake_everywhere("1 cup + {start}{joint}{high.text()}", "choose one amount")
   }

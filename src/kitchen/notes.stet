@@ -1,6 +1,6 @@
 // Finds an ingredient or a recipe that's listed in a line's note, where nothing would trace it or
 // buy it.
-import ../amount { Amount }
+import ../amount
 import ../name { Name }
 
 // `longest` is the most words that any of the names has.
@@ -15,7 +15,7 @@ pub fn KnownNames.new(take names: Set<Name>) -> KnownNames {
 // The first name that stands, with or without an amount, between any two of these: a comma, a
 // joining word and either end of the note.
 pub fn KnownNames.first_listed(self, note: Str) -> Name? {
-  for clause in note.split(',') {
+  for clause in note.lower_ascii().split(',') {
     words = clause.words().list()
     for start in 0..words.size {
       if start > 0 and not is_joining(words[start - 1]) { continue }
@@ -41,13 +41,11 @@ fn KnownNames.name_at_start(self, words: [Str]) -> Name? {
   none
 }
 
-fn is_joining(word: Str) -> Bool { word.lower_ascii() is "and" | "or" | "plus" }
+fn is_joining(word: Str) -> Bool { word is "and" | "or" | "plus" }
 
-// How many of the first words are an amount, such as "2 cups of".
+// How many of the first words are an amount, such as "2 cups of". A range counts too.
 fn amount_size(words: [Str]) -> Size {
-  for size in reverse 1..=min(words.size, 5) {
-    if Amount.parse(words[..size].join(" ").trim_suffix(" of")) is not none { return size }
-  }
-
-  0
+  text = words.join(" ")
+  (_, rest) = amount.read_start(text) else return 0
+  words.size - rest.trim_prefix("of ").words().count()
 }
