@@ -3,7 +3,7 @@ import io
 import system { FakeDisk }
 import ./clashes { Question }
 import ./folder
-import ./samples { meal_text, pantry, paths }
+import ./samples { meal_text, pantry, paths, pie_with, swap_at }
 
 with Fs, Disk, FileInfo, FileControl = FakeDisk.new()
 
@@ -211,4 +211,36 @@ test "a very long path still shows its ingredient" {
   var window = open(text)
   screen = window.press("")
   expect screen.contains("r5 › (89 more) › r95") and screen.contains("r100 › butter")
+}
+
+fn open_pie(more: Str) -> Window {
+  io.make_folders("menu")
+  io.save("menu/kitchen.txt", pie_with(more))
+  Window { app: App("menu", folder.load("menu")), session: ui.Session.new((80, 24)) }
+}
+
+test "a recipe can't stand in for a line that has no amount" {
+  var window = open_pie("- milk, to brush")
+  screen = window.press(each("s", "b"))
+  expect screen.contains("milk = Almond milk")
+  expect screen.contains("Not possible: the line needs an amount")
+  _ = window.press("1")
+  _ = window.press("\x1b")
+  expect window.app.plan.decisions.is_empty() and window.press("w").contains("Nothing was written")
+  expect not io.exists("menu/shopping-list.txt") and not io.exists("menu/adapted-recipes.txt")
+}
+
+test "a recipe stands in for the lines that have an amount, and the rest stay in the queue" {
+  var window = open_pie("- 1 cup milk\n- milk, to brush")
+  screen = window.press("s1{right}{right}")
+  expect screen.contains("3 cups Almond milk (instead of milk)")
+  expect screen.contains("some milk, to brush") and paths(window.app.queue) == ["pie>milk"]
+}
+
+test "a saved decision to put a recipe in a line with no amount is set aside" {
+  io.make_folders("menu")
+  folder.save_decisions("menu", [swap_at("dinner", "milk = Almond milk")])
+  var window = open_pie("- milk, to brush")
+  expect window.press("").contains("1 decision was set aside")
+  expect paths(window.app.queue) == ["pie>milk"]
 }
