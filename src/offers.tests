@@ -1,5 +1,7 @@
+import ./fraction { Fraction }
 import ./papers { measured_text }
-import ./samples { meal_text, paths, plan_with }
+import ./samples { meal_text, paths, pie_plan, plan_with }
+import ./shopping
 
 fn lines_text(lines: [Line]) -> Text {
   lines.map(line => measured_text(line, "{line.item}")).join(", ")
@@ -54,4 +56,52 @@ test "any run of offers can be cooked, and leaves another meal's recipes alone" 
     plan.decide(chosen.decision)
     expect papers.recipes_text(plan).cut_text("Dinner").0 == lunch
   }
+}
+
+type Dairy = milk | butter
+data Listed { food: Dairy, has_amount: Bool }
+type Listing = List<Listed> where 1 <= it.size <= 4
+
+// These lead to a recipe directly, among other parts, and by way of another substitute.
+const dairy_substitutions = """
+  [Substitutions]
+  1 cup milk = 1/2 cup water + 1/8 batch Almond milk
+  1 cup butter = 3/4 cup oil + 1/4 tsp salt
+  butter = margarine
+  butter = milk
+  margarine = Almond milk
+  """
+
+fn dairy_pie(listing: Listing, cups: Int) -> Plan {
+  lines =
+    listing.map(each => "- {if each.has_amount { "{cups} cups " } else { "" }}{each.food.name}\n")
+  pie_plan("{lines.join("")}{dairy_substitutions}")
+}
+
+// An amount that was made up would be the same in both pies.
+test "whatever is substituted, all that's bought is in proportion to the amounts given" (
+  listing: Listing,
+  choices: Choices,
+) {
+  var single = dairy_pie(listing, 1), double = dairy_pie(listing, 2)
+  for choice in choices {
+    queue = single.questions()
+    if queue.is_empty() { break }
+    found = for_question(single, queue[choice.question % queue.size], choice.reach)
+    :possible(chosen) = found[choice.offer % found.size].outcome else continue
+    single.decide(chosen.decision)
+    double.decide(chosen.decision)
+    expect bought(single, 2) == bought(double, 1)
+  }
+}
+
+// Each amount on the list, times `factor`, apart from the beef that every pie has.
+fn bought(plan: Plan, factor: Int) -> List<Text> {
+  shopping.list(plan.meals)
+    .filter(each => "{each.ingredient}" != "beef")
+    .flat_map(
+      each => each.amounts.map(
+        amount => "{amount.times(Fraction(factor)).text()} {each.ingredient}"
+      )
+    )
 }

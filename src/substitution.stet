@@ -19,6 +19,16 @@ pub table Refusal | message: Str {
 // Returns the lines that stand in for `line`, rescaled to its amount. It returns none if the line
 // is about something else, or the units don't convert.
 pub fn Substitution.replacement(self, line: Line, book: Cookbook) -> List<Line>? {
+  // It never makes up an amount that the cook didn't give, or loses one that she did.
+  claim if result is some(substitutes) {
+    every each in substitutes { (each.amount is none) == (line.amount is none) }
+  }
+
+  // A line with no amount can have ingredients for substitutes, but no recipe.
+  claim if line.item == @target.item and line.amount is none {
+    (result is none) == any part in @parts { book.recipes.has(part.item) }
+  }
+
   if line.item != @target.item { return none }
   note = if line.note.is_empty() { "" } else { ", {line.note}" }
   instead_of = line.instead_of else "{book.title(line.item)}{note}"
