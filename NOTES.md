@@ -19,6 +19,7 @@
 7. A decision that the screen shows as made is still there when I come back.
 8. An ingredient that my kitchen knows is never waved through because I listed it after a comma.
 9. Any amount that the program writes can be typed back in, and means the same quantity.
+10. A substitution never makes up an amount that I didn't give.
 
 ## Other rules that a user would notice
 - Every meal says whether it's meat, dairy or pareve, and a clash is blamed on whatever differs.
@@ -37,8 +38,9 @@
 - A substitution changes only the lines whose units convert to its own, and the rest stay in the
   queue. One that contains what it replaces can't be chosen. One that would raise a new question
   can, with a warning.
-- An ingredient with no amount is bought "as needed", and so is its substitute. A recipe with no
-  amount means one batch.
+- An ingredient with no amount is bought "as needed", and so is its substitute. A substitution
+  with a recipe among its parts leaves that line in the queue, and its offer says that the line
+  needs an amount. A recipe that I list myself with no amount means one batch.
 - A sum with a number that has no unit, such as "2 + 1 eggs" or "1 + 1/2 cups", is a mistake.
 - A name may begin with a number, as in "1 cup 2% milk". Where it would be read as part of the
   amount, "of" keeps them apart, both in kitchen.txt and in what's written: "2 lb of 4 oz steaks".
@@ -47,9 +49,9 @@
 - The shopping list puts "+" between totals that don't convert too, as in "4 lb + 200 g". Those are
   two amounts, and are typed back as two lines.
 - Counts aren't rounded up, so the list may say 4 1/2 eggs.
-- A decision that kitchen.txt no longer allows, as when its substitution is reworded, is set aside
-  with a warning, and forgotten at the next decision. Undoing a decision also undoes those that
-  depended on it.
+- A decision that kitchen.txt no longer allows, as when its substitution is reworded or no longer
+  changes any line, is set aside with a warning, and forgotten at the next decision. Undoing a
+  decision also undoes those that depended on it.
 - `w` reads kitchen.txt again first. The written files don't follow later changes, and `q` says
   whether they're up to date.
 - Only one window can have a folder open.

@@ -74,7 +74,8 @@ This is the one file in the folder that you write, and the program never changes
     - 3/4 cup milk
 
 - A line that has a recipe's name uses that recipe. Ask for it in units like those that it `makes`,
-  or in `batches`. Either side of a substitution may be a recipe too.
+  or in `batches`. Either side of a substitution may be a recipe too, but a recipe can't stand in
+  for a line that has no amount, such as `- milk, to brush`.
 - A dish that `serves` some number is scaled to the meal. Any other is made once, unless you give an
   amount, as in `- 3 loaves Challah`.
 - What follows a comma is a note, and what follows `>` is a step. Both are copied as they are, so
@@ -101,12 +102,16 @@ This is the one file in the folder that you write, and the program never changes
   customs. That includes ingredients that came in as substitutes.
 - None of those meals has both an ingredient that's labeled meat and one that's labeled dairy.
 - Making a decision for one meal changes no other meal, no label and none of your original recipes.
+- A substitute has an amount only if the line that it replaces has one. Putting the substitute into
+  the recipes, and the size of its amount, are only tested.
 - Adding, multiplying and dividing quantities never rounds, and each total on the shopping list is
   the exact sum of the lines that were collected for it.
 
 ## What's only tested
 
-- Reading kitchen.txt, and that the queue shows each clash, with its path and no false alarms.
+- Reading kitchen.txt. That includes, on generated lines, that a note which lists a known name is
+  reported, that an amount is read whole, and that a written amount can be typed back in.
+- That the queue shows each clash, with its path and no false alarms.
 - Making a substitution, rescaling, collecting the lines to buy, and laying out the two files. The
   queue and the totals are compared with a plain model on generated menus.
 - Undoing, saving, a power cut while the files are written, and the screen.

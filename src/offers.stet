@@ -50,16 +50,21 @@ fn effect(
 ) -> Effect {
   meal = plan.meal(question.meal)
   dish = meal.dish(place.dish)
-  var before = List<Line>(), after = List<Line>()
+  var before = List<Line>(), after = List<Line>(), obstacle = Refusal.units_differ
   for id, batch in batches.of_dish(dish) {
     if id.recipe != place.recipe { continue }
     for portion in batch.portions {
-      after.append(substitution.replacement(portion.line, dish.book) else continue)
-      before.push(portion.line)
+      line = portion.line
+      if substitution.replacement(line, dish.book) is some(substitutes) {
+        before.push(line)
+        after.append(substitutes)
+      } else if line.item == substitution.target.item and line.amount is none {
+        obstacle = :needs_amount
+      }
     }
   }
 
-  if before.is_empty() { fail Refusal.units_differ }
+  if before.is_empty() { fail obstacle }
   decision: Decision = match reach {
     :whole_meal => :substitute(Swap { meal: meal.name, wording: substitution.wording })
     :separate_batch =>

@@ -178,11 +178,11 @@ pub fn Cookbook.cooking_order(self, names: [Name]) -> graph.SortResult<Name> {
   graph.dependency_order(recipes, edges)
 }
 
-// Puts a line that names a recipe into the measure of what that recipe makes. No amount means one
-// batch. It returns none if the units don't convert.
+// Puts a line that names a recipe into the measure of what that recipe makes. It returns none if
+// such a line has no amount, or the units don't convert.
 pub fn Cookbook.measured(self, line: Line) -> Line? {
   recipe = @recipes.get(line.item) else return line
-  amount = line.amount else return Line { ..line, amount: recipe.makes }
+  amount = try line.amount
   if amount.measure == recipe.makes.measure { return line }
   if amount.is_batches() {
     Line { ..line, amount: recipe.makes.times(amount.quantity) }

@@ -13,11 +13,12 @@ pub data Place { dish: Name, recipe: Name }
 pub table Refusal | message: Str {
   not_there       | "what it refers to is no longer there"
   units_differ    | "its units don't convert to the recipe's"
+  needs_amount    | "the line needs an amount, since the substitute uses a recipe"
   contains_itself | "it contains the very thing that it replaces"
 }
 
 // Returns the lines that stand in for `line`, rescaled to its amount. It returns none if the line
-// is about something else, or the units don't convert.
+// is about something else, the units don't convert, or a recipe would be left with no amount.
 pub fn Substitution.replacement(self, line: Line, book: Cookbook) -> List<Line>? {
   // It never makes up an amount that the cook didn't give, or loses one that she did.
   claim if result is some(substitutes) {
@@ -45,7 +46,7 @@ pub fn Substitution.replacement(self, line: Line, book: Cookbook) -> List<Line>?
   lines
 }
 
-// Makes the substitution in every line of the meal whose units allow it.
+// Makes the substitution in every line of the meal whose amount allows it.
 pub fn Substitution.throughout(self, meal: Meal) -> Meal {
   var adapted = copy meal, is_used = false
   for edit dish in adapted.dishes {

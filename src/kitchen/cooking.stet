@@ -30,9 +30,11 @@ fn accepted(row: Row, reading: Reading) -> Amount {
   }
 }
 
+// When the cook writes a recipe's name with no amount, she means one batch.
 pub fn measured(row: Row, line: Line, book: Cookbook) -> Line {
   if book.measured(line) is some(converted) { return converted }
   recipe = book.recipes.get(line.item) else panic("only a recipe's line can fail to convert")
+  if line.amount is none { return Line { ..line, amount: recipe.makes } }
   fail row.mistake(
     "{recipe.title} makes {recipe.makes.text()}, so ask for it in a unit like that, or in batches"
   )
