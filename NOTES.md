@@ -8,6 +8,9 @@
   resize another's sauce. Only the shopping list adds meals together.
 - **Is a cup 240 ml or 250?** SPEC.md asks for exact sums, so the program doesn't guess. US and
   metric amounts are added up separately, and so are volumes and weights.
+- **Should more notes count as listing a name?** Rule 8 is kept for a name that stands alone, as
+  README.md defines it. So ", and butter." with a full stop, ", pepper & butter" and
+  ", plus butter for the pan" are copied unchecked, like ", soaked in water".
 
 ## Rules that must always hold
 1. Meat and dairy never reach the same meal, however deep in a recipe either is hidden.
