@@ -1,15 +1,17 @@
-// Compares the whole program, from a kitchen's text to its shopping list, with a plain model.
+// Compares the whole program, from a kitchen's text to the two texts that it writes, with a plain
+// model.
 //
 // The model follows every path through every dish, one at a time, and counts in whole numbers. It
 // shares nothing with the code that it checks.
 import ./clashes { Question }
-import ./fraction { Fraction }
 import ./kitchen { Kitchen }
 import ./name { Name }
 import ./offers
 import ./plan { Answer, Decision, Drop, Plan }
 import ./household { Label }
-import ./shopping
+import ./model/exact { Exact, Tally, Unit, add }
+import ./model/pages { Cooking }
+import ./papers
 
 type Food = beef | butter | cod | rice | oil | mystery
 type Level = Int where 0 <= it <= 3
@@ -129,21 +131,35 @@ fn expect_agreement(plan: Plan, world: World, leaves: [Leaf], is_mystery_known: 
   expect plan.questions().map(place_of).sorted()
     == Set.of(asked.map(leaf => leaf.place())).keys().sorted()
 
-  var expected = Map<Text, Int>()
-  for leaf in leaves { expected.get_or_insert(leaf.food.name, 0) += leaf.parts }
-  purchases = shopping.list(plan.meals)
-  expect purchases.size == expected.size
-  for purchase in purchases {
-    expect purchase.amounts.map(amount => amount.quantity)
-      == [Fraction(expected["{purchase.ingredient}"], parts_in_one)]
+  written = pages.read_recipes(papers.recipes_text(plan))
+  expect pages.read_list(papers.shopping_text(plan)) == pages.ingredients(written)
+
+  // Cooking each dish from what's written takes just the model's ingredients.
+  var expected = Tally(), cooked = Tally()
+  for leaf in leaves {
+    add(edit expected, leaf.place(), Unit.count.of(Exact(leaf.parts, parts_in_one)))
   }
+
+  for meal, page in written {
+    var cooking = Cooking { page }
+    for dish in Set.of(leaves.filter(leaf => leaf.meal == meal).map(leaf => leaf.dish)) {
+      for used in cooking.serve("r{dish}", Unit.serving.of(Exact(5))) {
+        host = used.titles[used.titles.size - 1].cut(' ').0
+        add(edit cooked, "m{meal} r{dish} {host} {used.line.what}", used.line.quantity)
+      }
+    }
+
+    cooking.expect_all_used()
+  }
+
+  expect cooked == expected
 }
 
 type Action = substitute | separate_batch | drop | label
 data Step { question: u8, action: Action, offer: u8 }
 type Steps = List<Step> where it.size <= 8
 
-test "the queue and the shopping list agree with the model" (world: World, steps: Steps) {
+test "the queue and what's written agree with the model" (world: World, steps: Steps) {
   var plan = Plan(Frozen.of(Kitchen.parse(world.text()))), leaves = world.leaves()
   var is_mystery_known = false
   expect_agreement(plan, world, leaves, is_mystery_known)

@@ -1,0 +1,130 @@
+// Reads the two written texts as a cook would, with none of the program's own code.
+import big { Nat }
+import ./exact { Exact, Quantity, Tally, Unit, add }
+
+// `what` is an ingredient, or the title of another card.
+pub data Listed { what: Text, quantity: Quantity? }
+
+// One adapted recipe.
+pub data Card { makes: Quantity, lines: List<Listed> }
+
+// One meal's cards, by title.
+pub type Page = Map<Text, Card>
+
+fn number(word: Str) -> Exact? {
+  (above, below) = word.cut('/')
+  Exact { above: try Nat.parse_decimal(above), below: try Nat.parse_decimal(below else "1") }
+}
+
+// Reads the start of text such as "1 1/2 cups oil", and returns the rest too.
+fn read_term(text: Str) -> (Quantity, Text) {
+  var words = text.words().map(word => Text(word)), total = Exact(0)
+  while words.first() is some(word) and number(word) is some(part) {
+    total = total.plus(part)
+    _ = words.remove(0)
+  }
+
+  expect total != Exact(0)
+  unit = Unit.all.first_where(
+    each => words.first() == each.singular or words.first() == each.plural
+  ) else return (Unit.count.of(total), words.join(" "))
+  (unit.of(total), words[1..].join(" "))
+}
+
+// Reads text such as "1 cup + 2 tsp oil", or "some salt".
+fn read_listed(text: Str) -> Listed {
+  if text.strip_prefix("some ") is some(what) { return Listed { what, quantity: none } }
+  terms = text.split_text(" + ").map(read_term)
+  var quantity = copy terms[0].0
+  for (more, _) in terms[1..] {
+    expect more.base == quantity.base
+    quantity.number = quantity.number.plus(more.number)
+  }
+
+  Listed { what: terms[terms.size - 1].1, quantity }
+}
+
+pub fn read_recipes(text: Str) -> List<Page> {
+  var pages = List<Page>(), title = ""
+  lines = text.lines()
+  for at, line in lines {
+    if line.starts_with("==") { pages.push(Map()) }
+    edit page = pages.last() else continue
+    if line.strip_prefix("Makes ") is some(rest) {
+      title = lines[at - 2]
+      expect not page.has(title)
+      makes = read_listed(rest.cut(',').0).quantity else panic("a card says what it makes")
+      page[title] = Card { makes, lines: [] }
+    } else if line.strip_prefix("- ") is some(rest) {
+      page[title].lines.push(read_listed(rest.cut_text(" (instead of").0.cut(',').0))
+    }
+  }
+
+  pages
+}
+
+// Adds up every line that doesn't name another card.
+pub fn ingredients(pages: [Page]) -> Tally {
+  var tally = Tally()
+  for page in pages {
+    for _, card in page {
+      for line in card.lines {
+        if not page.has(line.what) { add(edit tally, line.what, line.quantity) }
+      }
+    }
+  }
+
+  tally
+}
+
+// Adds up the shopping list, on which no ingredient may have two rows.
+pub fn read_list(text: Str) -> Tally {
+  var tally = Tally(), seen = Set<Text>()
+  for line in text.lines() {
+    (what, some(amounts)) = (line.strip_prefix("[ ] ") else continue).cut_text(": ") else continue
+    expect not seen.has(what)
+    seen.add(what)
+    for part in amounts.split_text(" + ") {
+      add(edit tally, what, if part.ends_with("as needed") { none } else { read_term(part).0 })
+    }
+  }
+
+  tally
+}
+
+// One ingredient of a dish, and the titles of the cards that lead to it.
+pub data Used { titles: List<Text>, line: Listed }
+
+// Cooks from a page. `drawn` is how much of each card has been called for.
+pub data Cooking { page: Page, drawn: Tally = Map() }
+
+// Follows the dish's card down to its ingredients.
+pub fn Cooking.serve(edit self, dish: Str, quantity: Quantity) -> List<Used> {
+  own = "{dish} (separate batch)"
+  @draw([], if @page.has(own) { own } else { Text(dish) }, quantity)
+}
+
+fn Cooking.draw(edit self, above: [Text], title: Str, quantity: Quantity) -> List<Used> {
+  card = copy @page[title]
+  expect quantity.base == card.makes.base
+  add(edit @drawn, title, quantity)
+  titles = above + [Text(title)]
+  var used = List<Used>()
+  for line in card.lines {
+    share = line.quantity.map(whole => whole.times(quantity.number.over(card.makes.number)))
+    if @page.has(line.what) {
+      used.append(@draw(titles, line.what, share else panic("a recipe is given an amount")))
+    } else {
+      used.push(Used { titles, line: Listed { what: line.what, quantity: share } })
+    }
+  }
+
+  used
+}
+
+// Once every dish is served, no batch has run short and none is left over.
+pub fn Cooking.expect_all_used(self) {
+  var made = Tally()
+  for title, card in @page { add(edit made, title, card.makes) }
+  expect @drawn == made
+}
