@@ -1,0 +1,134 @@
+// The plain model. It keeps only a list of choices, and follows every path through every dish
+// afresh, one at a time. It shares nothing with the code that it checks.
+import ./exact { Quantity }
+import ./world { Food, Item, Level, Need, Rule, World }
+
+// One dish of one meal.
+pub data Plate { meal: Int, dish: Level }
+
+pub type Choice =
+  | substitute(meal: Int, Rule)
+  | separate_batch(Plate, host: Level, Rule)
+  | drop(Plate)
+  | label(is_dairy: Bool)  // The mystery is dairy, or else pareve.
+
+// One line at the end of one path of recipes.
+pub data Leaf { plate: Plate, path: List<Level>, need: Need }
+
+pub fn Leaf.host(self) -> Level { @path[@path.size - 1] }
+
+pub fn Leaf.place(self) -> Text {
+  "m{@plate.meal} r{@plate.dish} r{@host()} {@need.item.name()}"
+}
+
+pub data Story { world: World, choices: List<Choice> = [] }
+
+pub fn Story.plates(self, meal: Int) -> List<Plate> {
+  var plates = List<Plate>()
+  for dish, is_served in @world.sittings[meal].dishes {
+    plate = Plate { meal, dish }
+    if is_served and not @choices.has(:drop(plate)) { plates.push(plate) }
+  }
+
+  plates
+}
+
+// What the rule puts in place of a line, if it applies.
+fn Story.substitutes(self, rule: Rule, need: Need) -> List<Need>? {
+  target = @world.meaning(rule.target)
+  if need.item != target.item { return none }
+  factor = need.quantity.number.over(target.quantity.number)
+  rule.parts.map(typed => {
+    part = @world.meaning(typed)
+    Need { item: part.item, quantity: part.quantity.times(factor) }
+  })
+}
+
+// A recipe's lines, as it's now made for this dish.
+fn Story.needs(self, plate: Plate, host: Level) -> List<Need> {
+  var needs = @world.needs(host)
+  for choice in @choices {
+    rule = match choice {
+      :substitute(meal, found) if meal == plate.meal => found
+      :separate_batch(only, at, found) if only == plate and at == host => found
+      else => continue
+    }
+
+    needs = needs.flat_map(need => @substitutes(rule, need) else [need])
+  }
+
+  needs
+}
+
+fn Story.leaves_under(self, plate: Plate, path: [Level], quantity: Quantity) -> List<Leaf> {
+  host = path[path.size - 1]
+  factor = quantity.number.over(@world.batch(host).number)
+  var leaves = List<Leaf>()
+  for need in @needs(plate, host) {
+    share = need.quantity.times(factor)
+    leaves.push(Leaf { plate, path, need: Need { item: need.item, quantity: share } })
+    if need.item is :recipe(inner) { leaves.append(@leaves_under(plate, path + [inner], share)) }
+  }
+
+  leaves
+}
+
+// Every line that goes into the meal, whether it's a food or a recipe.
+fn Story.leaves(self, meal: Int) -> List<Leaf> {
+  @plates(meal).flat_map(plate => @leaves_under(plate, [plate.dish], @world.served(plate.dish)))
+}
+
+pub fn Story.foods(self, meal: Int) -> List<Leaf> {
+  @leaves(meal).filter(leaf => leaf.need.item is :food(_))
+}
+
+// A choice can be made if it changes something.
+pub fn Story.allows(self, choice: Choice) -> Bool {
+  match choice {
+    :substitute(meal, rule) => @leaves(meal).any(leaf => @substitutes(rule, leaf.need) is not none)
+    :separate_batch(plate, host, rule) => @leaves(plate.meal).any(leaf => {
+      leaf.plate == plate and leaf.host() == host and @substitutes(rule, leaf.need) is not none
+    })
+    :drop(plate) => @plates(plate.meal).has(plate)
+    :label(_) => not @choices.any(each => each is :label(_))
+  }
+}
+
+// Takes back one choice, and the later ones that then can't be made.
+pub fn Story.without(self, position: Int) -> Story {
+  var story = Story { world: @world }
+  for at, choice in @choices {
+    if at != position and story.allows(choice) { story.choices.push(choice) }
+  }
+
+  story
+}
+
+// Why the cook is asked about this one of a meal's `foods`, if she is.
+pub fn Story.problem(self, leaf: Leaf, foods: [Leaf]) -> Text? {
+  :food(food) = leaf.need.item else return none
+  sitting = @world.sittings[leaf.plate.meal]
+  practice = @world.practice
+  is_dairy_mystery = @choices.has(:label(true))
+  dairy: List<Item> = if is_dairy_mystery {
+    [:food(:butter), :food(:mystery)]
+  } else {
+    [:food(:butter)]
+  }
+
+  if food is :mystery and @allows(:label(true)) { return "not labeled" }
+  if food is :beef and sitting.course != :meat { return "meat in a {sitting.course.name} meal" }
+  if dairy.has(leaf.need.item) and sitting.course != :dairy {
+    return "dairy in a {sitting.course.name} meal"
+  }
+
+  if food is :rice and practice.no_rice_on_passover and sitting.is_passover {
+    return "no kitniyot on Passover"
+  }
+
+  if food != :cod { return none }
+  has_beef = foods.any(other => other.need.item == :food(:beef) and other.plate == leaf.plate)
+  if practice.no_cod_in_meat_dish and has_beef { return "no fish with meat in a dish" }
+  has_dairy = foods.any(other => dairy.has(other.need.item))
+  if practice.no_cod_at_dairy_meal and has_dairy { "no fish with dairy at a meal" } else { none }
+}
