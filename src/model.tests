@@ -10,7 +10,7 @@ import ./model/world { Level, World, rules }
 import ./name { Name }
 import ./offers { Reach }
 import ./papers
-import ./plan { Answer, Drop, Plan }
+import ./plan { Answer, Decision, Drop, Plan }
 import ./wording
 
 // The 2 of "r2", or the 1 of "m1".
@@ -56,7 +56,7 @@ fn expect_same_papers(plan: Plan, story: Story) {
     for leaf in story.foods(meal) { add(edit expected, leaf.place(), leaf.need.quantity) }
     var cooking = Cooking { page }
     for plate in story.plates(meal) {
-      for used in cooking.serve("r{plate.dish}", story.world.served(plate.dish)) {
+      for used in cooking.serve("r{plate.dish}", story.world.served(meal, plate.dish)) {
         host = used.titles[used.titles.size - 1].cut(' ').0
         add(edit cooked, "m{meal} r{plate.dish} {host} {used.line.what}", used.line.quantity)
       }
@@ -106,15 +106,21 @@ fn Pair.step(edit self, step: Step) {
 }
 
 fn Pair.substitute(edit self, question: Question, plate: Plate, reach: Reach, pick: u8) {
-  found = offers.for_question(@plan, question, reach)
-  offer = found[pick % found.size]
-  :possible(effect) = offer.outcome else panic("every substitute here can be made")
-  rule = rules.first_where(each => each.wording() == offer.wording) else panic("it's listed")
-  @plan.decide(effect.decision)
-  @story.choices.push(match reach {
-    :whole_meal => :substitute(plate.meal, rule)
-    :separate_batch => :separate_batch(plate, number_of(offer.place.recipe), rule)
-  })
+  var possible = List<(Decision, Choice)>()
+  for offer in offers.for_question(@plan, question, reach) {
+    rule = rules.first_where(each => each.wording() == offer.wording) else panic("it's listed")
+    here = Choice.separate_batch(plate, number_of(offer.place.recipe), rule)
+    expect (offer.outcome is :possible(_)) == @story.allows(here)
+    :possible(effect) = offer.outcome else continue
+    possible.push(
+      (effect.decision, if reach is :whole_meal { :substitute(plate.meal, rule) } else { here })
+    )
+  }
+
+  if possible.is_empty() { return }
+  (decision, choice) = possible[pick % possible.size]
+  @plan.decide(decision)
+  @story.choices.push(choice)
 }
 
 fn Pair.expect_agreement(self) {

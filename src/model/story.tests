@@ -25,9 +25,9 @@ pub data Story { world: World, choices: List<Choice> = [] }
 
 pub fn Story.plates(self, meal: Int) -> List<Plate> {
   var plates = List<Plate>()
-  for dish, is_served in @world.sittings[meal].dishes {
+  for dish, ask in @world.sittings[meal].dishes {
     plate = Plate { meal, dish }
-    if is_served and not @choices.has(:drop(plate)) { plates.push(plate) }
+    if ask is not none and not @choices.has(:drop(plate)) { plates.push(plate) }
   }
 
   plates
@@ -35,13 +35,15 @@ pub fn Story.plates(self, meal: Int) -> List<Plate> {
 
 // What the rule puts in place of a line, if it applies.
 fn Story.substitutes(self, rule: Rule, need: Need) -> List<Need>? {
-  target = @world.meaning(rule.target)
-  if need.item != target.item { return none }
-  factor = need.quantity.number.over(target.quantity.number)
-  rule.parts.map(typed => {
-    part = @world.meaning(typed)
-    Need { item: part.item, quantity: part.quantity.times(factor) }
-  })
+  if need.item != rule.target.item { return none }
+  if rule.target.unit is none or need.quantity is none {
+    return rule.parts.map(part => Need { item: part.item, quantity: need.quantity })
+  }
+
+  (some(used), some(per)) =
+    (need.quantity, @world.meaning(rule.target).quantity) else panic("both are given")
+  if used.base != per.base { return none }
+  rule.parts.map(part => @world.meaning(part).times(used.number.over(per.number)))
 }
 
 // A recipe's lines, as it's now made for this dish.
@@ -65,9 +67,12 @@ fn Story.leaves_under(self, plate: Plate, path: [Level], quantity: Quantity) -> 
   factor = quantity.number.over(@world.batch(host).number)
   var leaves = List<Leaf>()
   for need in @needs(plate, host) {
-    share = need.quantity.times(factor)
-    leaves.push(Leaf { plate, path, need: Need { item: need.item, quantity: share } })
-    if need.item is :recipe(inner) { leaves.append(@leaves_under(plate, path + [inner], share)) }
+    share = need.times(factor)
+    leaves.push(Leaf { plate, path, need: share })
+    if need.item is :recipe(inner) {
+      asked = share.quantity else panic("a recipe has an amount")
+      leaves.append(@leaves_under(plate, path + [inner], asked))
+    }
   }
 
   leaves
@@ -75,7 +80,8 @@ fn Story.leaves_under(self, plate: Plate, path: [Level], quantity: Quantity) -> 
 
 // Every line that goes into the meal, whether it's a food or a recipe.
 fn Story.leaves(self, meal: Int) -> List<Leaf> {
-  @plates(meal).flat_map(plate => @leaves_under(plate, [plate.dish], @world.served(plate.dish)))
+  @plates(meal)
+    .flat_map(plate => @leaves_under(plate, [plate.dish], @world.served(meal, plate.dish)))
 }
 
 pub fn Story.foods(self, meal: Int) -> List<Leaf> {

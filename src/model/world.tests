@@ -14,15 +14,20 @@ pub fn Item.name(self) -> Text {
   }
 }
 
-// A line as the cook types it.
-pub data Typed { item: Item, count: Count, unit: Unit }
+// A line as the cook types it. With no unit, it has no amount at all.
+pub data Typed { item: Item, count: Count = 1, unit: Unit? = none }
 
 fn Typed.text(self) -> Text {
-  "{@count} {@unit.plural} {@item.name()}".words().list().join(" ")
+  unit = @unit else return @item.name()
+  "{@count} {unit.plural} {@item.name()}".words().list().join(" ")
 }
 
 // A line as the model understands it.
-pub data Need { item: Item, quantity: Quantity }
+pub data Need { item: Item, quantity: Quantity? }
+
+pub fn Need.times(self, factor: Exact) -> Need {
+  Need { item: @item, quantity: @quantity.map(quantity => quantity.times(factor)) }
+}
 
 pub data Rule { target: Typed, parts: List<Typed> }
 
@@ -30,21 +35,43 @@ pub fn Rule.wording(self) -> Text {
   "{@target.text()} = {@parts.map(part => part.text()).join(" + ")}"
 }
 
-fn counted(count: Count, food: Food) -> Typed { Typed { item: :food(food), count, unit: :count } }
+fn food(count: Count, unit: Unit, which: Food) -> Typed {
+  Typed { item: :food(which), count, unit }
+}
+
+fn any_amount(which: Food) -> Typed { Typed { item: :food(which) } }
 
 pub const rules: List<Rule> = [
-  Rule { target: counted(2, :butter), parts: [counted(3, :oil)] },
-  Rule { target: counted(2, :butter), parts: [counted(3, :rice)] },
-  Rule { target: counted(2, :beef), parts: [counted(3, :cod)] },
-  Rule { target: counted(2, :cod), parts: [counted(3, :mystery)] },
-  Rule { target: counted(2, :rice), parts: [counted(3, :butter)] },
-  Rule { target: counted(2, :mystery), parts: [counted(3, :oil)] },
+  Rule { target: food(2, :count, :butter), parts: [food(3, :count, :oil)] },
+  Rule { target: food(2, :count, :butter), parts: [food(3, :count, :rice)] },
+  Rule { target: food(2, :count, :beef), parts: [food(3, :count, :cod)] },
+  Rule { target: food(2, :count, :cod), parts: [food(3, :count, :mystery)] },
+  Rule { target: food(2, :count, :rice), parts: [food(3, :count, :butter)] },
+  Rule { target: food(2, :count, :mystery), parts: [food(3, :count, :oil)] },
+  Rule { target: food(1, :cup, :butter), parts: [food(2, :tablespoon, :oil)] },
+  Rule { target: food(3, :ounce, :beef), parts: [food(1, :kilogram, :rice)] },
+  Rule { target: food(1, :liter, :rice), parts: [food(2, :pound, :cod)] },
+  Rule { target: food(2, :gram, :cod), parts: [food(1, :teaspoon, :butter)] },
+  Rule { target: any_amount(:butter), parts: [any_amount(:mystery)] },
+  Rule { target: any_amount(:mystery), parts: [any_amount(:beef)] },
+  Rule { target: any_amount(:rice), parts: [any_amount(:oil)] },
 ]
 
+// What a recipe's size is given in.
+pub table Yield | unit: Unit | smaller: Unit {
+  servings      | :serving   | :serving
+  cups          | :cup       | :tablespoon
+  pounds        | :pound     | :ounce
+  pieces        | :count     | :count
+}
+
+// How a recipe is asked for, by a meal or by another recipe.
+pub type Ask = by_name | in_batches(Count) | in_its_unit(Count) | in_a_smaller_unit(Count)
+
 // A recipe may use those at higher levels. Every recipe has some oil too.
-pub type Entry = food(Level, Food, Count) | inner(Level, Level, Count)
+pub type Entry = food(Level, Food, Count, Unit?) | inner(Level, Level, Ask)
 pub type Entries = List<Entry> where it.size <= 10
-pub data Sitting { course: Course, is_passover: Bool, dishes: [Bool; 4] }
+pub data Sitting { course: Course, is_passover: Bool, dishes: [Ask?; 4] }
 
 pub data Practice {
   no_rice_on_passover: Bool,
@@ -52,15 +79,30 @@ pub data Practice {
   no_cod_at_dairy_meal: Bool,
 }
 
-pub data World { entries: Entries, makes: [Count; 4], sittings: [Sitting; 2], practice: Practice }
+pub data World {
+  entries: Entries,
+  makes: [(Count, Yield); 4],
+  sittings: [Sitting; 2],
+  practice: Practice,
+}
+
+fn World.asking(self, level: Level, ask: Ask) -> Typed {
+  item = Item.recipe(level)
+  match ask {
+    :by_name => Typed { item }
+    :in_batches(count) => Typed { item, count, unit: :batch }
+    :in_its_unit(count) => Typed { item, count, unit: @makes[level].1.unit }
+    :in_a_smaller_unit(count) => Typed { item, count, unit: @makes[level].1.smaller }
+  }
+}
 
 fn World.typed_lines(self, level: Level) -> List<Typed> {
-  var lines: List<Typed> = [counted(1, :oil)]
+  var lines: List<Typed> = [food(1, :count, :oil)]
   for entry in @entries {
     match entry {
-      :food(at, food, count) if at == level => lines.push(counted(count, food))
-      :inner(at, inner, count) if at == level and inner > at =>
-        lines.push(Typed { item: :recipe(inner), count, unit: :serving })
+      :food(at, which, count, unit) if at == level =>
+        lines.push(Typed { item: :food(which), count, unit })
+      :inner(at, inner, ask) if at == level and inner > at => lines.push(@asking(inner, ask))
       else => {}
     }
   }
@@ -77,28 +119,42 @@ pub fn World.text(self) -> Text {
   text.add("oil: pareve\n[Substitutions]\n")
   for rule in rules { text.add("{rule.wording()}\n") }
   for level in 0..4 {
-    text.add("[Recipe: r{level}]\nserves: {@makes[level]}\n")
+    (count, yield) = @makes[level]
+    size = if yield is :servings { "serves: {count}" } else { "makes: {count} {yield.unit.plural}" }
+    text.add("[Recipe: r{level}]\n{size}\n")
     for line in @typed_lines(level) { text.add("- {line.text()}\n") }
   }
 
   for at, sitting in @sittings {
     text.add("[Meal: m{at}]\nkind: {sitting.course.name}\nserves: 5\n")
     if sitting.is_passover { text.add("occasion: Passover\n") }
-    for level, is_served in sitting.dishes {
-      if is_served { text.add("- r{level}\n") }
+    for level, dish in sitting.dishes {
+      if dish is some(ask) { text.add("- {@asking(level, ask).text()}\n") }
     }
   }
 
   text
 }
 
-pub fn World.batch(self, level: Level) -> Quantity { Unit.serving.of(Exact(@makes[level])) }
+pub fn World.batch(self, level: Level) -> Quantity {
+  (count, yield) = @makes[level]
+  yield.unit.of(Exact(count))
+}
 
-// How much of a dish a meal has.
-pub fn World.served(self, _dish: Level) -> Quantity { Unit.serving.of(Exact(5)) }
+// How much of a dish a meal has. One that has servings is scaled to the meal, unless she says.
+pub fn World.served(self, meal: Int, dish: Level) -> Quantity {
+  ask = @sittings[meal].dishes[dish] else panic("the meal has this dish")
+  if ask is :by_name and @makes[dish].1 is :servings { return Unit.serving.of(Exact(5)) }
+  @meaning(@asking(dish, ask)).quantity else panic("a recipe has an amount")
+}
 
 pub fn World.meaning(self, typed: Typed) -> Need {
-  Need { item: typed.item, quantity: typed.unit.of(Exact(typed.count)) }
+  quantity = typed.unit.map(unit => unit.of(Exact(typed.count)))
+  if typed.item is :recipe(level) and (typed.unit is none or typed.unit == :batch) {
+    return Need { item: typed.item, quantity: @batch(level).times(Exact(typed.count)) }
+  }
+
+  Need { item: typed.item, quantity }
 }
 
 pub fn World.needs(self, level: Level) -> List<Need> {
