@@ -110,11 +110,9 @@ fn Pair.substitute(edit self, question: Question, plate: Plate, reach: Reach, pi
   for offer in offers.for_question(@plan, question, reach) {
     rule = rules.first_where(each => each.wording() == offer.wording) else panic("it's listed")
     here = Choice.separate_batch(plate, number_of(offer.place.recipe), rule)
-    expect (offer.outcome is :possible(_)) == @story.allows(here)
-    :possible(effect) = offer.outcome else continue
-    possible.push(
-      (effect.decision, if reach is :whole_meal { :substitute(plate.meal, rule) } else { here })
-    )
+    choice = if reach is :whole_meal { Choice.substitute(plate.meal, rule) } else { copy here }
+    expect (offer.outcome is :possible(_)) == (@story.allows(here) and @story.allows(choice))
+    if offer.outcome is :possible(effect) { possible.push((effect.decision, choice)) }
   }
 
   if possible.is_empty() { return }

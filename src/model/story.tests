@@ -37,13 +37,27 @@ pub fn Story.plates(self, meal: Int) -> List<Plate> {
 fn Story.substitutes(self, rule: Rule, need: Need) -> List<Need>? {
   if need.item != rule.target.item { return none }
   if rule.target.unit is none or need.quantity is none {
-    return rule.parts.map(part => Need { item: part.item, quantity: need.quantity })
+    var substitutes = List<Need>()
+    for part in rule.parts {
+      substitutes.push(try @measure_for_measure(part.item, need.quantity))
+    }
+
+    return substitutes
   }
 
   (some(used), some(per)) =
     (need.quantity, @world.meaning(rule.target).quantity) else panic("both are given")
   if used.base != per.base { return none }
   rule.parts.map(part => @world.meaning(part).times(used.number.over(per.number)))
+}
+
+// A recipe can only be made in its own unit, or in batches.
+fn Story.measure_for_measure(self, item: Item, quantity: Quantity?) -> Need? {
+  :recipe(level) = item else return Need { item, quantity }
+  asked = try quantity
+  batch = @world.batch(level)
+  if asked.base == "batch" { return Need { item, quantity: batch.times(asked.number) } }
+  if asked.base == batch.base { Need { item, quantity } } else { none }
 }
 
 // A recipe's lines, as it's now made for this dish.
@@ -88,13 +102,25 @@ pub fn Story.foods(self, meal: Int) -> List<Leaf> {
   @leaves(meal).filter(leaf => leaf.need.item is :food(_))
 }
 
-// A choice can be made if it changes something.
+fn Story.holds(self, plate: Plate, outer: Item, inner: Item) -> Bool {
+  outer == inner
+    or (outer is :recipe(level)
+      and @needs(plate, level).any(need => @holds(plate, need.item, inner)))
+}
+
+fn Story.is_circular(self, plate: Plate, rule: Rule) -> Bool {
+  rule.parts.any(part => @holds(plate, part.item, rule.target.item))
+}
+
+// A choice can be made if it changes something, and no substitute holds what it replaces.
 pub fn Story.allows(self, choice: Choice) -> Bool {
   match choice {
-    :substitute(meal, rule) => @leaves(meal).any(leaf => @substitutes(rule, leaf.need) is not none)
-    :separate_batch(plate, host, rule) => @leaves(plate.meal).any(leaf => {
-      leaf.plate == plate and leaf.host() == host and @substitutes(rule, leaf.need) is not none
-    })
+    :substitute(meal, rule) => not @plates(meal).any(plate => @is_circular(plate, rule))
+      and @leaves(meal).any(leaf => @substitutes(rule, leaf.need) is not none)
+    :separate_batch(plate, host, rule) => not @is_circular(plate, rule)
+      and @leaves(plate.meal).any(leaf => {
+        leaf.plate == plate and leaf.host() == host and @substitutes(rule, leaf.need) is not none
+      })
     :drop(plate) => @plates(plate.meal).has(plate)
     :label(_) => not @choices.any(each => each is :label(_))
   }

@@ -41,6 +41,10 @@ fn food(count: Count, unit: Unit, which: Food) -> Typed {
 
 fn any_amount(which: Food) -> Typed { Typed { item: :food(which) } }
 
+fn batches(count: Count, level: Level) -> Typed {
+  Typed { item: :recipe(level), count, unit: :batch }
+}
+
 pub const rules: List<Rule> = [
   Rule { target: food(2, :count, :butter), parts: [food(3, :count, :oil)] },
   Rule { target: food(2, :count, :butter), parts: [food(3, :count, :rice)] },
@@ -55,6 +59,18 @@ pub const rules: List<Rule> = [
   Rule { target: any_amount(:butter), parts: [any_amount(:mystery)] },
   Rule { target: any_amount(:mystery), parts: [any_amount(:beef)] },
   Rule { target: any_amount(:rice), parts: [any_amount(:oil)] },
+
+  // These have several parts, or a recipe on either side.
+  Rule { target: food(1, :cup, :rice), parts: [food(3, :ounce, :cod), food(1, :count, :oil)] },
+  Rule { target: food(1, :count, :butter), parts: [food(1, :cup, :oil), food(2, :gram, :oil)] },
+  Rule { target: food(3, :count, :beef), parts: [batches(2, 3), food(1, :cup, :rice)] },
+  Rule { target: food(1, :cup, :mystery), parts: [batches(1, 2), batches(1, 3)] },
+  Rule { target: any_amount(:butter), parts: [Typed { item: :recipe(3) }] },
+  Rule { target: any_amount(:cod), parts: [Typed { item: :recipe(1) }] },
+  Rule { target: Typed { item: :recipe(2) }, parts: [Typed { item: :recipe(3) }] },
+  Rule { target: Typed { item: :recipe(3) }, parts: [any_amount(:rice)] },
+  Rule { target: batches(2, 3), parts: [batches(1, 2)] },
+  Rule { target: batches(1, 1), parts: [food(2, :pound, :beef), batches(3, 0)] },
 ]
 
 // What a recipe's size is given in.
