@@ -1,16 +1,18 @@
 // Compares the whole program, from a kitchen's text to the two texts that it writes, with the plain
 // model in model/.
+import random { Rng }
 import ./clashes { Question }
 import ./household { Label }
 import ./kitchen { Kitchen }
 import ./model/exact { Tally, add }
 import ./model/pages { Cooking }
 import ./model/story { Choice, Leaf, Plate, Story }
-import ./model/world { Level, World, rules }
+import ./model/world { Level, World, one_of, rules }
 import ./name { Name }
 import ./offers { Reach }
 import ./papers
-import ./plan { Answer, Decision, Drop, Plan }
+import ./plan { Answer, Decision, Drop, Plan, SeparateBatch, Swap }
+import ./substitution { Place }
 import ./wording
 
 // The 2 of "r2", or the 1 of "m1".
@@ -68,7 +70,12 @@ fn expect_same_papers(plan: Plan, story: Story) {
   expect cooked == expected
 }
 
-type Action = substitute(Reach, offer: u8) | drop | label(is_dairy: Bool) | undo
+type Position = Int where 0 <= it <= 1
+
+// A decision in decisions.json, which may have been made for an earlier kitchen.
+data Saved { meal: Position, dish: Level, host: Level, reach: Reach, rule: u8 }
+
+type Action = substitute(Reach, offer: u8) | drop | label(is_dairy: Bool) | undo | load(Saved)
 
 // `at` picks a question, or the decision to undo.
 data Step { at: u8, action: Action }
@@ -78,6 +85,7 @@ type Steps = List<Step> where it.size <= 8
 type Pair { plan: Plan, story: Story }
 
 fn Pair.step(edit self, step: Step) {
+  if step.action is :load(saved) { return @load(saved) }
   if step.action is :undo {
     if @plan.decisions.is_empty() { return }
     position = step.at % @plan.decisions.size
@@ -101,7 +109,7 @@ fn Pair.step(edit self, step: Step) {
       @plan.decide(:label(Answer { ingredient: question.source.ingredient, label, asked_about }))
       @story.choices.push(:label(is_dairy))
     }
-    :undo => {}
+    :undo | :load(_) => {}
   }
 }
 
@@ -121,6 +129,26 @@ fn Pair.substitute(edit self, question: Question, plate: Plate, reach: Reach, pi
   @story.choices.push(choice)
 }
 
+fn Pair.load(edit self, saved: Saved) {
+  plate = Plate { meal: saved.meal, dish: saved.dish }
+  meal = Name.typed("m{plate.meal}")
+  place = Place { dish: Name.typed("r{saved.dish}"), recipe: Name.typed("r{saved.host}") }
+  rule = rules[saved.rule % rules.size]
+  (decision, choice) = match saved.reach {
+    :whole_meal => (
+      Decision.substitute(Swap { meal, wording: rule.wording() }),
+      Choice.substitute(plate.meal, rule),
+    )
+    :separate_batch => (
+      Decision.separate_batch(SeparateBatch { meal, wording: rule.wording(), place }),
+      Choice.separate_batch(plate, saved.host, rule),
+    )
+  }
+
+  @plan = Plan(@plan.kitchen, @plan.decisions + [decision])
+  if @story.allows(choice) { @story.choices.push(choice) }
+}
+
 fn Pair.expect_agreement(self) {
   expect @plan.decisions.size == @story.choices.size
   expect_same_queue(@plan, @story)
@@ -130,11 +158,38 @@ fn Pair.expect_agreement(self) {
   expect Plan(@plan.kitchen, @plan.decisions) == @plan
 }
 
-test "the queue and what's written agree with the model" (world: World, steps: Steps) {
+fn play(world: World, steps: [Step]) {
   var pair = Pair { plan: Plan(Frozen.of(Kitchen.parse(world.text()))), story: Story { world } }
   pair.expect_agreement()
   for step in steps {
     pair.step(step)
     pair.expect_agreement()
   }
+}
+
+test "the queue and what's written agree with the model" (world: World, steps: Steps) {
+  play(world, steps)
+}
+
+fn some_step(edit rng: Rng) -> Step {
+  reach = one_of(edit rng, Reach.all)
+  (at, pick) = (u8(rng.below(256)), u8(rng.below(256)))
+  action: Action = match rng.below(12) {
+    0 => :drop
+    1 => :label(rng.chance(0.5))
+    2..=3 => :undo
+    4..=6 => {
+      (meal, dish, host) = (Position(rng.below(2)), Level(rng.below(4)), Level(rng.below(4)))
+      :load(Saved { meal, dish, host, reach, rule: pick })
+    }
+    else => :substitute(reach, pick)
+  }
+
+  Step { at, action }
+}
+
+test "they agree on busy menus, where decisions build on each other" (seed: u64) {
+  var rng = random.new(seed)
+  world = World.busy(edit rng)
+  play(world, List.filled_by(16, _ => some_step(edit rng)))
 }

@@ -1,4 +1,6 @@
 // A generated kitchen, and its text.
+import arrays
+import random { Rng }
 import ./exact { Exact, Quantity, Unit }
 
 pub type Food = beef | butter | cod | rice | oil | mystery
@@ -175,4 +177,67 @@ pub fn World.meaning(self, typed: Typed) -> Need {
 
 pub fn World.needs(self, level: Level) -> List<Need> {
   @typed_lines(level).map(typed => @meaning(typed))
+}
+
+pub fn one_of<T: Copy>(edit rng: Rng, choices: [T]) -> T {
+  rng.choice(choices) else panic("there's a choice")
+}
+
+fn some_count(edit rng: Rng) -> Count { Count(rng.between(1, 3)) }
+
+fn some_ask(edit rng: Rng) -> Ask {
+  count = some_count(edit rng)
+  one_of(edit rng, [
+    Ask.by_name,
+    :in_batches(count),
+    :in_its_unit(count),
+    :in_a_smaller_unit(count),
+  ])
+}
+
+// Most of these are units that some rule converts.
+const usual_units: List<Unit?> = [
+  none,
+  :count,
+  :count,
+  :count,
+  :cup,
+  :teaspoon,
+  :pound,
+  :gram,
+  :milliliter,
+  :batch,
+]
+
+// Generated worlds are mostly small. In this one recipes nest, dishes share them and rules apply.
+pub fn World.busy(edit rng: Rng) -> World {
+  var entries = List<Entry>()
+  for _ in 0..4 {
+    outer = rng.below(3)
+    entries.push(:inner(Level(outer), Level(rng.between(outer + 1, 3)), some_ask(edit rng)))
+  }
+
+  for _ in 0..6 {
+    (at, which) = (Level(rng.below(4)), one_of(edit rng, Food.all))
+    entries.push(:food(at, which, some_count(edit rng), one_of(edit rng, usual_units)))
+  }
+
+  World {
+    entries,
+    makes: arrays.map([0; 4], _ => (some_count(edit rng), one_of(edit rng, Yield.all))),
+    sittings: arrays.map([0; 2], _ => Sitting.busy(edit rng)),
+    practice: Practice {
+      no_rice_on_passover: rng.chance(0.7),
+      no_cod_in_meat_dish: rng.chance(0.7),
+      no_cod_at_dairy_meal: rng.chance(0.7),
+    },
+  }
+}
+
+fn Sitting.busy(edit rng: Rng) -> Sitting {
+  Sitting {
+    course: one_of(edit rng, Course.all),
+    is_passover: rng.chance(0.7),
+    dishes: arrays.map([0; 4], _ => if rng.chance(0.6) { some(some_ask(edit rng)) } else { none }),
+  }
 }
