@@ -62,6 +62,67 @@ pub spec fn is_acceptable(
     }
 }
 
+// What the reason says of the source is so.
+spec fn is_true_of(
+  reason: Reason,
+  source: Source,
+  meal: Meal,
+  labels: Map<Name, Label>,
+  customs: [Custom],
+) -> Bool {
+  label = labels.get(source.ingredient) else return reason is :unlabeled
+  match reason {
+    :unlabeled => false
+    :wrong_kind => label.kind != :pareve and label.kind != meal.kind
+    :avoided(custom) => customs.has(custom)
+      and says(label, custom.avoided)
+      and (custom.condition is :always
+        or (custom.condition is :on(occasion) and meal.occasions.has(occasion)))
+    :meets(custom, other) => customs.has(custom)
+      and says(label, custom.avoided)
+      and custom.condition is :beside(mark, scope)
+      and meal.bears_out(other)
+      and is_beside(other, source, mark, scope, labels)
+  }
+}
+
+// `other` has this mark, and is in the same dish as `source` if the scope asks for that.
+spec fn is_beside(
+  other: Source,
+  source: Source,
+  mark: Mark,
+  scope: Scope,
+  labels: Map<Name, Label>,
+) -> Bool {
+  (scope is :meal or other.dish == source.dish)
+    and labels.get(other.ingredient) is some(label)
+    and says(label, mark)
+}
+
+// The question is about this meal, its paths are real, and its reason is true.
+pub spec fn Question.is_founded(
+  self,
+  meal: Meal,
+  labels: Map<Name, Label>,
+  customs: [Custom],
+) -> Bool {
+  @meal == meal.name
+    and meal.bears_out(@source)
+    and is_true_of(@reason, @source, meal, labels, customs)
+}
+
+// So a founded question is never about an ingredient that's acceptable.
+pub proof fn no_false_alarm(
+  question: Question,
+  meal: Meal,
+  labels: Map<Name, Label>,
+  customs: [Custom],
+) {
+  require question.is_founded(meal, labels, customs)
+  claim meal.has_ingredient(question.source.dish, question.source.ingredient)
+  claim not is_acceptable(question.source.ingredient, question.source.dish, meal, labels, customs)
+}
+
 // Returns a question for each place in the meal that has something wrong with it.
 pub fn questions(meal: Meal, labels: Map<Name, Label>, customs: [Custom]) -> List<Question> {
   // Every ingredient, at any depth, is either acceptable or asked about.
@@ -75,6 +136,8 @@ pub fn questions(meal: Meal, labels: Map<Name, Label>, customs: [Custom]) -> Lis
     }
   }
 
+  claim every asked in result { asked.is_founded(meal, labels, customs) }
+
   sources = meal.sources()
   var found = List<Question>()
   for at, source in sources {
@@ -83,6 +146,8 @@ pub fn questions(meal: Meal, labels: Map<Name, Label>, customs: [Custom]) -> Lis
         asked.source.dish == done.dish and asked.source.ingredient == done.ingredient
       }
     }
+
+    invariant every asked in found { asked.is_founded(meal, labels, customs) }
 
     if objection(source, sources, meal, labels, customs) is some(reason) {
       found.push(Question { meal: meal.name, source, reason })
@@ -101,6 +166,8 @@ fn objection(
   customs: [Custom],
 ) -> Reason? {
   proved require meal.is_covered_by(sources)
+  proved require every other in sources { meal.bears_out(other) }
+  claim if result is some(reason) { is_true_of(reason, source, meal, labels, customs) }
   claim if result is none {
     is_acceptable(source.ingredient, source.dish, meal, labels, customs)
   }
@@ -129,6 +196,10 @@ fn companion(
   sources: [Source],
   labels: Map<Name, Label>,
 ) -> Source? {
+  claim if result is some(other) {
+    sources.has(other) and is_beside(other, source, mark, scope, labels)
+  }
+
   claim if result is none {
     every other in sources {
       if (scope is :meal or other.dish == source.dish)

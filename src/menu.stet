@@ -35,9 +35,17 @@ pub spec fn Meal.is_covered_by(self, sources: [Source]) -> Bool {
   }
 }
 
+// One of the meal's dishes really gets the source's ingredient by the source's path.
+pub spec fn Meal.bears_out(self, source: Source) -> Bool {
+  any dish in @dishes {
+    dish.name == source.dish and dish.book.traces(source.path, source.dish, source.ingredient)
+  }
+}
+
 // Every place where the meal gets an ingredient.
 pub fn Meal.sources(self) -> List<Source> {
   claim @is_covered_by(result)
+  claim every source in result { @bears_out(source) }
 
   var sources = List<Source>()
   for dish in @dishes { sources.append(dish.book.sources(dish.name)) }

@@ -20,9 +20,7 @@ spec fn serves(kind: Kind, meal: Meal, plan: Plan) -> Bool {
 
 pub fn finish(plan: Plan) -> Papers? {
   claim (result is not none) == plan.questions().is_empty()
-  claim if result is not none {
-    every meal in plan.meals { plan.is_settled(meal) }
-  }
+  claim (result is not none) == every meal in plan.meals { plan.is_settled(meal) }
 
   // Whatever the meal is called, and whatever the customs, meat never meets dairy.
   claim if result is not none {

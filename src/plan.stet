@@ -117,12 +117,29 @@ pub spec fn Plan.is_settled(self, meal: Meal) -> Bool {
 
 // The queue, in the order of the menu.
 pub fn Plan.questions(self) -> List<Question> {
-  claim if result.is_empty() {
-    every meal in @meals { @is_settled(meal) }
+  claim result.is_empty() == every meal in @meals { @is_settled(meal) }
+  claim every asked in result {
+    any meal in @meals { asked.is_founded(meal, @labels, @kitchen.household.customs) }
   }
 
   var queue = List<Question>()
-  for meal in @meals { queue.append(@questions_about(meal)) }
+  for at, meal in @meals {
+    invariant if queue.is_empty() {
+      every done in @meals[..at] { @is_settled(done) }
+    }
+
+    found = @questions_about(meal)
+    prove if found.is_empty() { @is_settled(meal) }
+    queue.append(found)
+  }
+
+  proof if queue.first() is some(asked) {
+    prove every meal in @meals {
+      if asked.is_founded(meal, @labels, @kitchen.household.customs) { not @is_settled(meal) }
+    } by {
+      clashes.no_false_alarm(asked, meal, @labels, @kitchen.household.customs)
+    }
+  }
 
   queue
 }

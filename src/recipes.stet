@@ -43,11 +43,22 @@ pub spec fn Cookbook.is_path(self, path: [Name]) -> Bool {
   every at in 1..path.size { @lists(path[at - 1], path[at]) }
 }
 
+// The path starts at `top` and ends at `bottom`.
+pub spec fn Cookbook.leads(self, path: [Name], top: Name, bottom: Name) -> Bool {
+  path.size >= 1 and path[0] == top and path[path.size - 1] == bottom and @is_path(path)
+}
+
+// The path leads from the dish to a recipe that lists the ingredient.
+pub spec fn Cookbook.traces(self, path: [Name], dish: Name, ingredient: Name) -> Bool {
+  path.last() is some(host)
+    and @leads(path, dish, host)
+    and @lists(host, ingredient)
+    and not @recipes.has(ingredient)
+}
+
 // Some path, of any length, leads from the dish to the ingredient.
 pub spec fn Cookbook.has_ingredient(self, dish: Name, ingredient: Name) -> Bool {
-  not @recipes.has(ingredient) and any path: List<Name> {
-    path.size >= 2 and path[0] == dish and path[path.size - 1] == ingredient and @is_path(path)
-  }
+  any path: List<Name> { @traces(path, dish, ingredient) }
 }
 
 pub fn Cookbook.is_recipe(self, name: Name) -> Bool { @recipes.has(name) }
@@ -87,11 +98,9 @@ proof fn ingredient_has_host(book: Cookbook, names: Set<Name>, dish: Name, ingre
 
   // The ingredient's host is the last recipe on its path.
   prove every path: List<Name> {
-    if path.size >= 2 and path[0] == dish and book.is_path(path) {
-      names.has(path[path.size - 2]) and book.lists(path[path.size - 2], path[path.size - 1])
-    }
+    if book.traces(path, dish, ingredient) { names.has(path[path.size - 1]) }
   } by {
-    path_stays_inside(book, names, path, path.size - 2)
+    path_stays_inside(book, names, path, path.size - 1)
   }
 }
 
@@ -110,6 +119,10 @@ pub fn Cookbook.sources(self, dish: Name) -> List<Source> {
     if @has_ingredient(dish, ingredient) {
       any source in result { source.dish == dish and source.ingredient == ingredient }
     }
+  }
+
+  claim every source in result {
+    source.dish == dish and @traces(source.path, dish, source.ingredient)
   }
 
   contents = @contents(dish)
@@ -133,6 +146,10 @@ pub fn Cookbook.sources(self, dish: Name) -> List<Source> {
       }
     }
 
+    invariant every source in sources {
+      source.dish == dish and @traces(source.path, dish, source.ingredient)
+    }
+
     if not @is_recipe(host) { continue }
     path = paths.get(host) else panic("a path leads to every recipe in a dish")
     sources.append(@ingredients(host).map(ingredient => Source { dish, path, ingredient }))
@@ -152,11 +169,17 @@ fn Cookbook.ingredients(self, host: Name) -> List<Name> {
 
 // The shortest path to each recipe among a dish's contents.
 fn Cookbook.paths(self, dish: Name, contents: [Name]) -> Map<Name, List<Name>> {
+  claim every name, path in result { @leads(path, dish, name) }
+
   var paths = Map<Name, List<Name>>()
   paths[dish] = [dish]
   for host in contents {
+    invariant every name, found in paths { @leads(found, dish, name) }
+
     path = copy paths.get(host) else continue
     for part in @parts(host) {
+      invariant every name, found in paths { @leads(found, dish, name) }
+
       if @is_recipe(part) and not paths.has(part) { paths[part] = path + [part] }
     }
   }
