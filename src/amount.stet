@@ -1,6 +1,6 @@
 // Amounts, such as "1 1/2 cups": how they're read, scaled and written.
 import unicode
-import ./fraction { Fraction, Positive }
+import ./fraction { Fraction, Positive, Ratio, ratio_product, ratio_quotient }
 
 // Units convert into each other only if they have the same measure.
 pub type Measure =
@@ -71,6 +71,29 @@ pub fn Amount.times(self, factor: Fraction) -> Amount {
 // How many of `other` this is. It's none if their units don't convert.
 pub fn Amount.over(self, other: Amount) -> Fraction? {
   if @measure == other.measure { @quantity.over(other.quantity) } else { none }
+}
+
+// The rule of three: what this comes to when `from` becomes `to`, in this amount's measure.
+pub spec fn Amount.in_proportion(self, from: Amount, to: Amount) -> Ratio {
+  ratio_product(@quantity.ratio(), ratio_quotient(to.quantity.ratio(), from.quantity.ratio()))
+}
+
+// It's none if the units of `from` and `to` don't convert.
+pub fn Amount.rescaled(self, from: Amount, to: Amount) -> Amount? {
+  claim (result is not none) == (from.measure == to.measure)
+  claim if result is some(found) {
+    found.measure == @measure and found.quantity.is_exactly(@in_proportion(from, to))
+  }
+
+  factor = try to.over(from)
+  scaled = @times(factor)
+  proof fraction.product_stays_exact(
+    @quantity,
+    factor,
+    ratio_quotient(to.quantity.ratio(), from.quantity.ratio()),
+    scaled.quantity,
+  )
+  scaled
 }
 
 // Why something that's written like an amount isn't one.

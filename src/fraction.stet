@@ -21,6 +21,14 @@ pub spec fn ratio_sum(a: Ratio, b: Ratio) -> Ratio {
   Ratio { above: a.above * b.below + b.above * a.below, below: a.below * b.below }
 }
 
+pub spec fn ratio_product(a: Ratio, b: Ratio) -> Ratio {
+  Ratio { above: a.above * b.above, below: a.below * b.below }
+}
+
+pub spec fn ratio_quotient(a: Ratio, b: Ratio) -> Ratio {
+  Ratio { above: a.above * b.below, below: a.below * b.above }
+}
+
 const glyphs = [
   ("½", 1, 2),
   ("⅓", 1, 3),
@@ -77,19 +85,13 @@ pub fn Fraction.plus(self, other: Fraction) -> Fraction {
 }
 
 pub fn Fraction.times(self, other: Fraction) -> Fraction {
-  claim result.is_exactly(Ratio {
-    above: @ratio().above * other.ratio().above,
-    below: @ratio().below * other.ratio().below,
-  })
+  claim result.is_exactly(ratio_product(@ratio(), other.ratio()))
 
   reduced(@numerator.mul(other.numerator), @denominator.mul(other.denominator))
 }
 
 pub fn Fraction.over(self, other: Fraction) -> Fraction {
-  claim result.is_exactly(Ratio {
-    above: @ratio().above * other.ratio().below,
-    below: @ratio().below * other.ratio().above,
-  })
+  claim result.is_exactly(ratio_quotient(@ratio(), other.ratio()))
 
   reduced(@numerator.mul(other.denominator), @denominator.mul(other.numerator))
 }
@@ -98,6 +100,17 @@ pub fn Fraction.over(self, other: Fraction) -> Fraction {
 pub proof fn total_stays_exact(total: Fraction, so_far: Ratio, more: Fraction, next: Fraction) {
   require total.is_exactly(so_far), next.is_exactly(ratio_sum(total.ratio(), more.ratio()))
   claim next.is_exactly(ratio_sum(so_far, more.ratio()))
+}
+
+// Multiplying is exact too, however the factor has been reduced.
+pub proof fn product_stays_exact(
+  base: Fraction,
+  factor: Fraction,
+  ratio: Ratio,
+  product: Fraction,
+) {
+  require factor.is_exactly(ratio), product.is_exactly(ratio_product(base.ratio(), factor.ratio()))
+  claim product.is_exactly(ratio_product(base.ratio(), ratio))
 }
 
 pub fn Fraction.is_above_one(self) -> Bool { @numerator.compare(@denominator) > 0 }

@@ -1,7 +1,7 @@
 // Recipes that contain other recipes, and tracing what's inside one.
 import graph
-import ./amount { Amount }
-import ./fraction { Fraction }
+import ./amount { Amount, Measure }
+import ./fraction { Fraction, Ratio, ratio_product }
 import ./name { Name }
 
 pub data Line {
@@ -201,9 +201,50 @@ pub fn Cookbook.cooking_order(self, names: [Name]) -> graph.SortResult<Name> {
   graph.dependency_order(recipes, edges)
 }
 
+// Whether the item can be asked for in this measure.
+pub spec fn Cookbook.can_measure(self, item: Name, measure: Measure) -> Bool {
+  recipe = @recipes.get(item) else return true
+  measure == recipe.makes.measure or measure == :piece("batch")
+}
+
+// The line asks for exactly this much of its item. A batch is as much as the recipe makes.
+pub spec fn Cookbook.asks_for(self, line: Line, quantity: Ratio, measure: Measure) -> Bool {
+  amount = line.amount else return false
+  if @recipes.get(line.item) is some(recipe) and measure != recipe.makes.measure {
+    amount.measure == recipe.makes.measure
+      and amount.quantity.is_exactly(ratio_product(recipe.makes.quantity.ratio(), quantity))
+  } else {
+    amount.measure == measure and amount.quantity.is_exactly(quantity)
+  }
+}
+
+pub proof fn asks_for_the_same(book: Cookbook, line: Line, amount: Amount, quantity: Ratio) {
+  require book.asks_for(line, amount.quantity.ratio(), amount.measure),
+    amount.quantity.is_exactly(quantity)
+  claim book.asks_for(line, quantity, amount.measure)
+
+  if book.recipes.get(line.item) is some(recipe)
+      and line.amount is some(asked)
+      and amount.measure != recipe.makes.measure {
+    fraction.product_stays_exact(recipe.makes.quantity, amount.quantity, quantity, asked.quantity)
+  }
+}
+
 // Puts a line that names a recipe into the measure of what that recipe makes. It returns none if
 // such a line has no amount, or the units don't convert.
 pub fn Cookbook.measured(self, line: Line) -> Line? {
+  claim (result is not none) == match line.amount {
+    some(amount) => @can_measure(line.item, amount.measure)
+    none => not @recipes.has(line.item)
+  }
+
+  claim if result is some(found) {
+    found.item == line.item and match line.amount {
+      some(amount) => @asks_for(found, amount.quantity.ratio(), amount.measure)
+      none => found.amount is none
+    }
+  }
+
   recipe = @recipes.get(line.item) else return line
   amount = try line.amount
   if amount.measure == recipe.makes.measure { return line }

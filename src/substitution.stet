@@ -17,9 +17,48 @@ pub table Refusal | message: Str {
   contains_itself | "it contains the very thing that it replaces"
 }
 
+// The line is about the target, and every part can be given an amount that suits it.
+spec fn Substitution.applies_to(self, line: Line, book: Cookbook) -> Bool {
+  line.item == @target.item and every part in @parts { @has_measure(part, line, book) }
+}
+
+spec fn Substitution.has_measure(self, part: Line, line: Line, book: Cookbook) -> Bool {
+  match (line.amount, @target.amount, part.amount) {
+    (none, _, _) => not book.recipes.has(part.item)
+    (some(used), some(per), some(each)) =>
+      used.measure == per.measure and book.can_measure(part.item, each.measure)
+    (some(used), _, _) => book.can_measure(part.item, used.measure)
+  }
+}
+
+// The substitute is to the part as the line is to the target, or else measure for measure.
+spec fn Substitution.is_in_ratio(
+  self,
+  substitute: Line,
+  part: Line,
+  line: Line,
+  book: Cookbook,
+) -> Bool {
+  substitute.item == part.item and match (line.amount, @target.amount, part.amount) {
+    (none, _, _) => substitute.amount is none
+    (some(used), some(per), some(each)) =>
+      book.asks_for(substitute, each.in_proportion(per, used), each.measure)
+    (some(used), _, _) => book.asks_for(substitute, used.quantity.ratio(), used.measure)
+  }
+}
+
+// There's a substitute for each part, in order.
+spec fn Substitution.stands_in(self, substitutes: [Line], line: Line, book: Cookbook) -> Bool {
+  substitutes.size == @parts.size
+    and every at, part in @parts { @is_in_ratio(substitutes[at], part, line, book) }
+}
+
 // Returns the lines that stand in for `line`, rescaled to its amount. It returns none if the line
 // is about something else, the units don't convert, or a recipe would be left with no amount.
 pub fn Substitution.replacement(self, line: Line, book: Cookbook) -> List<Line>? {
+  claim (result is not none) == @applies_to(line, book)
+  claim if result is some(substitutes) { @stands_in(substitutes, line, book) }
+
   // It never makes up an amount that the cook didn't give, or loses one that she did.
   claim if result is some(substitutes) {
     every each in substitutes { (each.amount is none) == (line.amount is none) }
@@ -34,16 +73,29 @@ pub fn Substitution.replacement(self, line: Line, book: Cookbook) -> List<Line>?
   note = if line.note.is_empty() { "" } else { ", {line.note}" }
   instead_of = line.instead_of else "{book.title(line.item)}{note}"
   var lines = List<Line>()
-  for part in @parts {
-    amount = match (line.amount, @target.amount, part.amount) {
-      (some(used), some(per), some(each)) => some(each.times(try used.over(per)))
-      else => copy line.amount
-    }
+  for at, part in @parts {
+    invariant lines.size == at
+    invariant every done in @parts[..at] { @has_measure(done, line, book) }
+    invariant every done in 0..at { @is_in_ratio(lines[done], @parts[done], line, book) }
 
-    lines.push(try book.measured(Line { item: part.item, amount, instead_of }))
+    lines.push(try @substitute(part, line, instead_of, book))
   }
 
   lines
+}
+
+fn Substitution.substitute(self, part: Line, line: Line, instead_of: Str, book: Cookbook) -> Line? {
+  claim (result is not none) == @has_measure(part, line, book)
+  claim if result is some(found) { @is_in_ratio(found, part, line, book) }
+
+  (some(used), some(per), some(each)) = (line.amount, @target.amount, part.amount)
+    else return book.measured(Line { item: part.item, amount: line.amount, instead_of })
+  amount = try each.rescaled(per, used)
+  spec scaled = amount
+  wanted = Line { item: part.item, amount, instead_of }
+  found = try book.measured(wanted)
+  proof recipes.asks_for_the_same(book, found, scaled, each.in_proportion(per, used))
+  found
 }
 
 // Makes the substitution in every line of the meal whose amount allows it.
