@@ -1,7 +1,7 @@
 // The cook's substitutions, and making one in a meal.
 import ./menu { Dish, Meal }
 import ./name { Name }
-import ./recipes { Cookbook, Line }
+import ./recipes { Cookbook, Line, Recipe }
 
 // The `parts` together stand in for `target`. If it has no amount, there's one part, which takes
 // its place measure for measure. Any of them may be a recipe.
@@ -98,31 +98,139 @@ fn Substitution.substitute(self, part: Line, line: Line, instead_of: Str, book: 
   found
 }
 
+// `after` is `before`, with each line that this applies to replaced where it stands.
+spec fn Substitution.turns(self, before: [Line], after: [Line], book: Cookbook) -> Bool {
+  line = before.last() else return after.is_empty()
+  is_replaced = @applies_to(line, book)
+  start = after.size - if is_replaced { @parts.size } else { 1 }
+  start >= 0
+    and @turns(before[..before.size - 1], after[..start], book)
+    and if is_replaced { @stands_in(after[start..], line, book) } else { after[start] == line }
+}
+
+// Each line was there before, or stands in for one that had an amount just if it has one itself.
+spec fn Substitution.makes_nothing_up(self, before: [Line], after: [Line]) -> Bool {
+  every line in after {
+    before.has(line) or any was in before {
+      was.item == @target.item and (was.amount is none) == (line.amount is none)
+    }
+  }
+}
+
+// The substitution has been made in this recipe, which makes as much as it did.
+spec fn Substitution.is_made_in(self, before: Recipe, after: Recipe, book: Cookbook) -> Bool {
+  @turns(before.lines, after.lines, book)
+    and @makes_nothing_up(before.lines, after.lines)
+    and after.makes == before.makes
+}
+
+// It has been made in every recipe of the dish, and nothing has been added.
+spec fn Substitution.is_made_all_through(self, before: Cookbook, after: Cookbook) -> Bool {
+  every name: Name {
+    match before.recipes.get(name) {
+      some(was) => after.recipes.get(name) is some(now) and @is_made_in(was, now, before)
+      none => not after.recipes.has(name)
+    }
+  }
+}
+
+// It has been made in a separate batch of this recipe, and the dish's other recipes are as they
+// were.
+spec fn Substitution.is_made_only_in(
+  self,
+  recipe: Name,
+  before: Cookbook,
+  after: Cookbook,
+) -> Bool {
+  before.recipes.get(recipe) is some(was)
+    and after.recipes.get(recipe) is some(now)
+    and @is_made_in(was, now, before)
+    and now.is_separate
+    and every other: Name {
+      other == recipe or after.recipes.get(other) == before.recipes.get(other)
+    }
+}
+
+// The meals differ only in their dishes' recipes.
+spec fn has_same_menu(before: Meal, after: Meal) -> Bool {
+  identical(after, Meal { ..before, dishes: after.dishes })
+    and after.dishes.size == before.dishes.size
+    and every at, dish in before.dishes {
+      after.dishes[at].name == dish.name and after.dishes[at].amount == dish.amount
+    }
+}
+
+pub spec fn Substitution.is_made_throughout(self, before: Meal, after: Meal) -> Bool {
+  has_same_menu(before, after)
+    and every at, dish in before.dishes { @is_made_all_through(dish.book, after.dishes[at].book) }
+}
+
+pub spec fn Substitution.is_made_only_at(self, place: Place, before: Meal, after: Meal) -> Bool {
+  has_same_menu(before, after)
+    and before.dishes.find_where(dish => dish.name == place.dish) is some(at)
+    and @is_made_only_in(place.recipe, before.dishes[at].book, after.dishes[at].book)
+    and every other, dish in before.dishes { other == at or identical(after.dishes[other], dish) }
+}
+
 // Makes the substitution in every line of the meal whose amount allows it.
 pub fn Substitution.throughout(self, meal: Meal) -> Meal {
-  var adapted = copy meal, is_used = false
-  for edit dish in adapted.dishes {
-    @check_is_finite(dish.book)
-    contents = dish.book.contents(dish.name)
+  claim if succeeds { @is_made_throughout(meal, result) }
 
-    // This includes recipes that the dish doesn't use, since a later substitute may bring one in.
-    for recipe in dish.book.recipes.keys() {
-      if @change(edit dish.book, recipe, false) and contents.has(recipe) { is_used = true }
+  var dishes = List<Dish>(), is_used = false
+  for at, dish in meal.dishes {
+    invariant dishes.size == at
+    invariant every done, was in meal.dishes[..at] {
+      dishes[done].name == was.name
+        and dishes[done].amount == was.amount
+        and @is_made_all_through(was.book, dishes[done].book)
     }
+
+    @check_is_finite(dish.book)
+    (book, changed) = @all_through(dish.book)
+    contents = dish.book.contents(dish.name)
+    if changed.any(name => contents.has(name)) { is_used = true }
+    dishes.push(Dish { name: dish.name, amount: dish.amount, book })
   }
 
   if not is_used { fail Refusal.not_there }
-  adapted
+  Meal { ..meal, dishes }
+}
+
+// Also returns the recipes that changed. They include those that the dish doesn't use, since a
+// later substitute may bring one in.
+fn Substitution.all_through(self, book: Cookbook) -> (Cookbook, List<Name>) {
+  claim @is_made_all_through(book, result.0)
+
+  var adapted = copy book, names = List<Name>()
+  for name, recipe in book.recipes {
+    invariant every each: Name {
+      if book.recipes.get(each) is some(was) and not _rest.has(each) {
+        adapted.recipes.get(each) is some(now) and @is_made_in(was, now, book)
+      } else {
+        identical(adapted.recipes.get(each), book.recipes.get(each))
+      }
+    }
+
+    changed = @changed(recipe, book) else continue
+    adapted.recipes[name] = Frozen.of(changed)
+    names.push(name)
+  }
+
+  (adapted, names)
 }
 
 // Makes the substitution in a separate batch of one recipe, for one dish.
 pub fn Substitution.only_at(self, place: Place, meal: Meal) -> Meal {
+  claim if succeeds { @is_made_only_at(place, meal, result) }
+
+  at = meal.dishes.find_where(dish => dish.name == place.dish) else fail Refusal.not_there
+  book = meal.dishes[at].book
+  @check_is_finite(book)
+  if not book.contents(place.dish).has(place.recipe) { fail Refusal.not_there }
+  recipe = book.recipes.get(place.recipe) else fail Refusal.not_there
+  changed = @changed(recipe, book) else fail Refusal.not_there
   var adapted = copy meal
-  edit dish =
-    adapted.dishes.first_where(dish => dish.name == place.dish) else fail Refusal.not_there
-  @check_is_finite(dish.book)
-  if not dish.book.contents(dish.name).has(place.recipe) { fail Refusal.not_there }
-  if not @change(edit dish.book, place.recipe, true) { fail Refusal.not_there }
+  adapted.dishes[at].book.recipes[place.recipe] = Frozen.of(Recipe { ..changed, is_separate: true })
   adapted
 }
 
@@ -131,13 +239,28 @@ fn Substitution.check_is_finite(self, book: Cookbook) {
   if @parts.any(part => book.contents(part.item).has(@target.item)) { fail Refusal.contains_itself }
 }
 
-// Returns whether any line of the recipe was replaced.
-fn Substitution.change(self, edit book: Cookbook, name: Name, is_separate: Bool) -> Bool {
-  recipe = book.recipes.get(name) else return false
-  if recipe.lines.all(line => @replacement(line, book) is none) { return false }
-  var changed = copy recipe.value
-  changed.lines = recipe.lines.flat_map(line => @replacement(line, book) else [line])
-  if is_separate { changed.is_separate = true }
-  book.recipes[name] = Frozen.of(changed)
-  true
+// It's none if no line of the recipe is replaced.
+fn Substitution.changed(self, recipe: Recipe, book: Cookbook) -> Recipe? {
+  claim (result is none) == every line in recipe.lines { not @applies_to(line, book) }
+  claim @is_made_in(recipe, result else recipe, book)
+
+  if recipe.lines.all(line => @replacement(line, book) is none) {
+    proof idle_changes_nothing(self, recipe.lines, book)
+    return none
+  }
+
+  var lines = List<Line>()
+  for at, line in recipe.lines {
+    invariant @turns(recipe.lines[..at], lines, book)
+    invariant @makes_nothing_up(recipe.lines, lines)
+
+    lines.append(@replacement(line, book) else [line])
+  }
+
+  Recipe { ..recipe, lines }
+}
+
+proof fn idle_changes_nothing(substitution: Substitution, lines: [Line], book: Cookbook) {
+  require every line in lines { not substitution.applies_to(line, book) }
+  claim substitution.turns(lines, lines, book)
 }
