@@ -72,7 +72,7 @@ fn effect(
   }
 
   asked = Set.of(plan.questions_about(meal).map(each => each.source))
-  raises =
-    plan.questions_about(plan.adapted(meal, decision)).filter(each => not asked.has(each.source))
+  raises = plan.questions_about(decision.made_in(meal, plan.kitchen))
+    .filter(each => not asked.has(each.source))
   Effect { decision, before, after, raises }
 }

@@ -1,4 +1,6 @@
 // The menu as the cook has adapted it so far: her kitchen, and the decisions that she has made.
+part proofs/plan
+
 import json { Json }
 import ./clashes { Question }
 import ./household { Label }
@@ -36,12 +38,65 @@ pub type Plan {
   pub readonly labels: Map<Name, Label>,
   pub readonly meals: List<Meal>,
 }
+  // However a plan came about, each meal is the kitchen's, changed only by decisions about it.
+  claim is_replay(@meals, @labels, @decisions, @kitchen)
+
+// These are the meals and the labels that the decisions lead to.
+spec fn is_replay(
+  meals: [Meal],
+  labels: Map<Name, Label>,
+  decisions: [Decision],
+  kitchen: Kitchen,
+) -> Bool {
+  meals.size == kitchen.meals.size
+    and every at, meal in meals {
+      meal.name == kitchen.meals[at].name and identical(meal, meal_after(decisions, kitchen, at))
+    }
+    and every ingredient: Name {
+      labels.get(ingredient) == label_after(decisions, kitchen, ingredient)
+    }
+}
+
+// The kitchen's meal at this position, after each decision about it that can be made.
+spec fn meal_after(decisions: [Decision], kitchen: Kitchen, at: Int) -> Meal {
+  require 0 <= at < kitchen.meals.size
+
+  last = decisions.last() else return kitchen.meals[at]
+  before = meal_after(decisions[..decisions.size - 1], kitchen, at)
+  if kitchen.meals.find_where(meal => last.meal() == meal.name) != at { return before }
+  last.tried_on(before, kitchen) else before
+}
+
+// The kitchen's own label, or else the first answer that covered all of its tags.
+spec fn label_after(decisions: [Decision], kitchen: Kitchen, ingredient: Name) -> Label? {
+  last = decisions.last() else return kitchen.labels.get(ingredient)
+  before = label_after(decisions[..decisions.size - 1], kitchen, ingredient)
+  if before is none
+      and last is :label(answer)
+      and answer.ingredient == ingredient
+      and every tag in kitchen.household.tags { answer.asked_about.has(tag) } {
+    answer.label
+  } else {
+    before
+  }
+}
+
+// A proof can replay this, where it can't replay a call that fails.
+fn Decision.tried_on(self, meal: Meal, kitchen: Kitchen) -> Meal? {
+  some(@made_in(meal, kitchen)) catch _ { none }
+}
 
 // Makes the decisions in order, leaving out any that no longer apply. Whatever one of those had
 // settled comes back as a question.
 pub fn Plan.new(kitchen: Frozen<Kitchen>, decisions: [Decision] = []) -> Plan {
+  claim identical(result.kitchen, kitchen)
+  claim is_replay(result.meals, result.labels, decisions, kitchen)
+
   var plan = Plan { kitchen, labels: kitchen.labels, meals: kitchen.meals }
-  for decision in decisions {
+  for done, decision in decisions {
+    invariant identical(plan.kitchen, kitchen)
+    invariant is_replay(plan.meals, plan.labels, decisions[..done], kitchen)
+
     plan.decide(decision) catch Refusal(_) {}
   }
 
@@ -57,14 +112,17 @@ pub fn Plan.decide(edit self, decision: Decision) {
 
   claim identical(@kitchen, old @kitchen)
   claim if decision.meal() is not none { identical(@labels, old @labels) }
-  claim if fails { identical(self, old self) }
+  claim if fails { identical(self, old self) } else { @decisions == old @decisions + [decision] }
+
+  // It's refused only if it would have changed nothing in a replay.
+  claim is_replay(@meals, @labels, old @decisions + [decision], @kitchen)
 
   if decision is :label(answer) {
     if not @needs(answer) { fail Refusal.not_there }
     @labels[answer.ingredient] = answer.label
   } else {
-    at = @meals.find_where(meal => decision.meal() == meal.name) else fail Refusal.not_there
-    @meals[at] = @adapted(@meals[at], decision)
+    at = @kitchen.meals.find_where(meal => decision.meal() == meal.name) else fail Refusal.not_there
+    @meals[at] = decision.made_in(@meals[at], @kitchen)
   }
 
   @decisions.push(decision)
@@ -76,12 +134,31 @@ fn Plan.needs(self, answer: Answer) -> Bool {
     and @kitchen.household.tags.all(tag => answer.asked_about.has(tag))
 }
 
+// All that differs between the meals is what the decision says.
+spec fn Decision.explains(self, before: Meal, after: Meal, kitchen: Kitchen) -> Bool {
+  match self {
+    :label(_) => identical(after, before)
+    :substitute(swap) => any each in kitchen.substitutions {
+      each.wording == swap.wording and each.is_made_throughout(before, after)
+    }
+    :separate_batch(batch) => any each in kitchen.substitutions {
+      each.wording == batch.wording and each.is_made_only_at(batch.place, before, after)
+    }
+    :drop(drop) => identical(after, Meal { ..before, dishes: after.dishes })
+      and identical(after.dishes, before.dishes.filter(dish => dish.name != drop.dish))
+  }
+}
+
 // Returns the meal as it would be after a decision about it.
-pub fn Plan.adapted(self, meal: Meal, decision: Decision) -> Meal {
-  match decision {
+pub fn Decision.made_in(self, meal: Meal, kitchen: Kitchen) -> Meal {
+  claim if succeeds {
+    result.name == meal.name and @explains(meal, result, kitchen)
+  }
+
+  match self {
     :label(_) => meal
-    :substitute(swap) => @kitchen.substitution(swap.wording).throughout(meal)
-    :separate_batch(batch) => @kitchen.substitution(batch.wording).only_at(batch.place, meal)
+    :substitute(swap) => kitchen.substitution(swap.wording).throughout(meal)
+    :separate_batch(batch) => kitchen.substitution(batch.wording).only_at(batch.place, meal)
     :drop(drop) => {
       if not meal.dishes.any(dish => dish.name == drop.dish) { fail Refusal.not_there }
       Meal { ..meal, dishes: meal.dishes.filter(dish => dish.name != drop.dish) }
@@ -92,6 +169,34 @@ pub fn Plan.adapted(self, meal: Meal, decision: Decision) -> Meal {
 // Takes back one decision, and any later ones that depended on it.
 pub fn Plan.without(self, position: Size) -> Plan {
   require position < @decisions.size
+
+  // Undoing a decision for one meal alters no other meal and no label.
+  claim identical(result.kitchen, @kitchen)
+  claim every at, meal in @meals {
+    if @decisions[position].meal() != meal.name { identical(result.meals[at], meal) }
+  }
+
+  claim if @decisions[position].meal() is not none {
+    every ingredient: Name { result.labels.get(ingredient) == @labels.get(ingredient) }
+  }
+
+  spec (earlier, later) = (@decisions[..position], @decisions[position + 1..])
+  prove @decisions == earlier + [@decisions[position]] + later
+  prove every at, meal in @meals {
+    if @decisions[position].meal() != meal.name {
+      identical(meal_after(earlier + later, @kitchen, at), meal)
+    }
+  } by {
+    meal_ignores(earlier, @decisions[position], later, @kitchen, at)
+  }
+
+  prove every ingredient: Name {
+    if @decisions[position].meal() is not none {
+      label_after(earlier + later, @kitchen, ingredient) == @labels.get(ingredient)
+    }
+  } by {
+    label_ignores(earlier, @decisions[position], later, @kitchen, ingredient)
+  }
 
   Plan(@kitchen, @decisions[..position] + @decisions[position + 1..])
 }
