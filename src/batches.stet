@@ -11,12 +11,17 @@ pub data BatchId { recipe: Name, only_for: Name? }
 pub data Portion { line: Line, made_in: BatchId? }
 
 // `recipe` isn't rescaled, and `portions` are its lines for a batch of this `amount`.
-pub data Batch {
-  recipe: Frozen<Recipe>,
-  amount: Amount,
-  portions: List<Portion>,
-  dishes: List<Name>,
+pub type Batch {
+  pub readonly recipe: Frozen<Recipe>,
+  pub readonly amount: Amount,
+  pub readonly portions: List<Portion>,
+  pub readonly dishes: List<Name>,
 }
+  // It has every line of its recipe and no other, each rescaled exactly.
+  claim @amount.measure == @recipe.makes.measure and @portions.size == @recipe.lines.size
+  claim every at, line in @recipe.lines {
+    @portions[at].line.is_rescaled(line, @recipe.makes, @amount)
+  }
 
 // Everything that's cooked for the meal, with each dish before the recipes inside it.
 pub fn of_meal(meal: Meal) -> Map<BatchId, Batch> {
@@ -39,9 +44,7 @@ pub fn of_dish(dish: Dish) -> Map<BatchId, Batch> {
   for name in reverse order {
     recipe = dish.book.recipes.get(name) else panic("the order has only recipes")
     amount = copy needed[name]
-    factor = amount.over(recipe.makes) else panic("a recipe is asked for in its own measure")
-    portions =
-      recipe.lines.map(line => Portion { line: line.times(factor), made_in: ids.get(line.item) })
+    portions = recipe.lines_for(amount).map(line => Portion { line, made_in: ids.get(line.item) })
     for portion in portions {
       if portion.made_in is none { continue }
       more = portion.line.amount else panic("a recipe's line has an amount")
@@ -71,6 +74,6 @@ fn Batch.add(edit self, other: Batch) {
   if @recipe.lines != other.recipe.lines { panic("dishes that share a batch agree on its recipe") }
   @amount = @amount.plus(other.amount)
   @dishes.extend(other.dishes)
-  factor = @amount.over(@recipe.makes) else panic("a recipe is asked for in its own measure")
-  for at, line in @recipe.lines { @portions[at].line = line.times(factor) }
+  lines = @recipe.lines_for(@amount)
+  for at, line in lines { @portions[at].line = line }
 }

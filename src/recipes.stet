@@ -1,7 +1,7 @@
 // Recipes that contain other recipes, and tracing what's inside one.
 import graph
 import ./amount { Amount, Measure }
-import ./fraction { Fraction, Ratio, ratio_product }
+import ./fraction { Fraction, Ratio, ratio_product, ratio_quotient }
 import ./name { Name }
 
 pub data Line {
@@ -14,10 +14,6 @@ pub data Line {
   instead_of: Text? = none,
 }
 
-pub fn Line.times(self, factor: Fraction) -> Line {
-  Line { ..self, amount: @amount.map(amount => amount.times(factor)) }
-}
-
 pub data Recipe {
   title: Text,
   makes: Amount,
@@ -25,6 +21,38 @@ pub data Recipe {
   method: List<Text> = [],
   // It was changed for one dish alone, so it's cooked apart from the rest of the meal's.
   is_separate: Bool = false,
+}
+
+// This is `original` in the exact proportion of `to` to `from`. It has an amount only if that has.
+pub spec fn Line.is_rescaled(self, original: Line, from: Amount, to: Amount) -> Bool {
+  self == Line { ..original, amount: @amount } and match (@amount, original.amount) {
+    (some(now), some(was)) =>
+      now.measure == was.measure and now.quantity.is_exactly(was.in_proportion(from, to))
+    (none, none) => true
+    else => false
+  }
+}
+
+// The recipe's lines, for a batch of this size.
+pub fn Recipe.lines_for(self, size: Amount) -> List<Line> {
+  claim size.measure == @makes.measure and result.size == @lines.size
+  claim every at, line in @lines { result[at].is_rescaled(line, @makes, size) }
+
+  factor = size.over(@makes) else panic("a recipe is asked for in its own measure")
+  lines =
+    @lines.map(line => Line { ..line, amount: line.amount.map(amount => amount.times(factor)) })
+  prove every at, line in @lines { lines[at].is_rescaled(line, @makes, size) } by {
+    if line.amount is some(was) and lines[at].amount is some(now) {
+      fraction.product_stays_exact(
+        was.quantity,
+        factor,
+        ratio_quotient(size.quantity.ratio(), @makes.quantity.ratio()),
+        now.quantity,
+      )
+    }
+  }
+
+  lines
 }
 
 // Copies of a Cookbook share their recipes until one of them is changed.
