@@ -1,6 +1,6 @@
 // Amounts, such as "1 1/2 cups": how they're read, scaled and written.
 import unicode
-import ./fraction { Fraction, Positive, Ratio, ratio_product, ratio_quotient }
+import ./fraction { Fraction, Positive, Ratio, ratio_product, ratio_quotient, ratio_sum }
 
 // Units convert into each other only if they have the same measure.
 pub type Measure =
@@ -62,6 +62,37 @@ pub fn Amount.plus(self, other: Amount) -> Amount {
   require @measure == other.measure
 
   Amount { quantity: @quantity.plus(other.quantity), measure: @measure }
+}
+
+spec fn exact_sum(amounts: [Amount]) -> Ratio {
+  last = amounts.last() else return Ratio { above: 0, below: 1 }
+  ratio_sum(exact_sum(amounts[..amounts.size - 1]), last.quantity.ratio())
+}
+
+// The total is exactly what the amounts add up to, in their one measure. It's none if there are
+// none.
+pub spec fn is_total(total: Amount?, amounts: [Amount]) -> Bool {
+  sum = total else return amounts.is_empty()
+  amounts.size > 0
+    and sum.quantity.is_exactly(exact_sum(amounts))
+    and every each in amounts { each.measure == sum.measure }
+}
+
+// This is `more` added to a total, or just `more` if there's none yet.
+pub spec fn Amount.is_sum(self, total: Amount?, more: Amount) -> Bool {
+  sum = total else return self == more
+  @measure == sum.measure
+    and @measure == more.measure
+    and @quantity.is_exactly(ratio_sum(sum.quantity.ratio(), more.quantity.ratio()))
+}
+
+pub proof fn total_grows(total: Amount?, so_far: [Amount], more: Amount, next: Amount) {
+  require is_total(total, so_far), next.is_sum(total, more)
+  claim is_total(next, so_far + [more])
+
+  if total is some(sum) {
+    fraction.total_stays_exact(sum.quantity, exact_sum(so_far), more.quantity, next.quantity)
+  }
 }
 
 pub fn Amount.times(self, factor: Fraction) -> Amount {

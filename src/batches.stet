@@ -1,5 +1,5 @@
 // Works out how much of each recipe a meal needs, and rescales the recipes to that.
-import ./amount { Amount }
+import ./amount { Amount, is_total }
 import ./menu { Dish, Meal }
 import ./name { Name }
 import ./recipes { Line, Recipe }
@@ -23,42 +23,180 @@ pub type Batch {
     @portions[at].line.is_rescaled(line, @recipe.makes, @amount)
   }
 
+// How much of a batch one dish needs.
+fn share_of(dish: Dish, id: BatchId) -> Amount? { of_dish(dish).get(id)?.amount }
+
+spec fn shares_of(dishes: [Dish], id: BatchId) -> [Amount] {
+  last = dishes.last() else return []
+  before = shares_of(dishes[..dishes.size - 1], id)
+  if share_of(last, id) is some(share) { before + [share] } else { before }
+}
+
 // Everything that's cooked for the meal, with each dish before the recipes inside it.
 pub fn of_meal(meal: Meal) -> Map<BatchId, Batch> {
+  // Each batch makes exactly what its dishes need between them.
+  claim every id: BatchId { is_total(result.get(id)?.amount, shares_of(meal.dishes, id)) }
+
   var batches = Map<BatchId, Batch>()
-  for dish in meal.dishes {
-    for id, batch in of_dish(dish) {
-      if edit batches.get(id) is some(pooled) { pooled.add(batch) } else { batches[id] = batch }
+  for at, dish in meal.dishes {
+    invariant every id: BatchId {
+      is_total(batches.get(id)?.amount, shares_of(meal.dishes[..at], id))
+    }
+
+    spec before = batches
+    more = of_dish(dish)
+    pool(edit batches, more)
+    prove every id: BatchId {
+      is_total(batches.get(id)?.amount, shares_of(meal.dishes[..at + 1], id))
+    } by {
+      if more.get(id) is some(share) and batches.get(id) is some(pooled) {
+        amount.total_grows(
+          before.get(id)?.amount,
+          shares_of(meal.dishes[..at], id),
+          share.amount,
+          pooled.amount,
+        )
+      }
     }
   }
 
   batches
 }
 
+fn pool(edit batches: Map<BatchId, Batch>, more: Map<BatchId, Batch>) {
+  claim every id: BatchId {
+    is_pooled(batches.get(id), (old batches).get(id), more.get(id))
+  }
+
+  for id, batch in more {
+    invariant every each: BatchId {
+      is_pooled(
+        batches.get(each),
+        (old batches).get(each),
+        if _rest.has(each) { none } else { more.get(each) },
+      )
+    }
+
+    if edit batches.get(id) is some(pooled) { pooled.add(batch) } else { batches[id] = batch }
+  }
+}
+
+spec fn is_pooled(both: Batch?, first: Batch?, second: Batch?) -> Bool {
+  more = second else return both == first
+  both is some(pooled) and pooled.amount.is_sum(first?.amount, more.amount)
+}
+
+// Every line of every batch.
+pub spec fn portions_of(batches: Map<BatchId, Batch>) -> [Portion] {
+  batches.entry_list().flat_map(entry => entry.value.portions)
+}
+
+// The amounts in which the dish itself, and then these portions, call for a recipe.
+spec fn calls_for(recipe: Name, dish: Dish, portions: [Portion]) -> [Amount] {
+  last = portions.last() else return if recipe == dish.name { [dish.amount] } else { [] }
+  before = calls_for(recipe, dish, portions[..portions.size - 1])
+  if last.made_in is not none and last.line.item == recipe and last.line.amount is some(amount) {
+    before + [amount]
+  } else {
+    before
+  }
+}
+
 // Everything that would be cooked if this dish were the whole meal.
 pub fn of_dish(dish: Dish) -> Map<BatchId, Batch> {
+  // Each batch makes exactly what's called for, at any depth.
+  claim every id, batch in result {
+    is_total(batch.amount, calls_for(id.recipe, dish, portions_of(result)))
+  }
+
   :sorted(order) = dish.book.cooking_order(dish.book.contents(dish.name).keys())
     else panic("no recipe contains itself")
   ids = batch_ids(dish, order)
   var batches = Map<BatchId, Batch>(), needed = Map.of_pairs([(dish.name, dish.amount)])
   for name in reverse order {
-    recipe = dish.book.recipes.get(name) else panic("the order has only recipes")
-    amount = copy needed[name]
-    portions = recipe.lines_for(amount).map(line => Portion { line, made_in: ids.get(line.item) })
-    for portion in portions {
-      if portion.made_in is none { continue }
-      more = portion.line.amount else panic("a recipe's line has an amount")
-      needed[portion.line.item] = needed.get(portion.line.item).map(had => had.plus(more)) else more
+    invariant every id, _ in batches { ids.get(id.recipe) == id }
+    invariant every each: Name {
+      if ids.get(each) is some(id) and batches.get(id) is some(batch) {
+        needed.has(each) or is_total(batch.amount, calls_for(each, dish, portions_of(batches)))
+      } else {
+        is_total(needed.get(each), calls_for(each, dish, portions_of(batches)))
+      }
     }
 
-    batches[ids[name]] = Batch { recipe, amount, portions, dishes: [dish.name] }
+    recipe = dish.book.recipes.get(name) else panic("the order has only recipes")
+    amount = needed.swap_remove(name) else panic("a recipe comes after one that calls for it")
+    portions = recipe.lines_for(amount).map(line => Portion { line, made_in: ids.get(line.item) })
+    spec earlier = portions_of(batches)
+    call_for(edit needed, portions, proof_only(dish), proof_only(earlier))
+    id = ids[name]
+    start(edit batches, id, Batch { recipe, amount, portions, dishes: [dish.name] })
   }
 
+  if not needed.is_empty() { panic("a recipe comes after all that call for it") }
   batches
+}
+
+fn start(edit batches: Map<BatchId, Batch>, id: BatchId, take batch: Batch) {
+  claim not (old batches).has(id) and batches.get(id) == old batch
+  claim every other: BatchId {
+    other == id or batches.get(other) == (old batches).get(other)
+  }
+
+  claim portions_of(batches) == portions_of(old batches) + (old batch).portions
+
+  if batches.has(id) { panic("the order has each recipe once") }
+  spec entries = batches.entry_list()
+  spec added = [MapEntry { key: id, value: batch }]
+  batches[id] = batch
+  prove identical(batches.entry_list(), entries + added)
+  proof flat_map_join(entries, added, entry => entry.value.portions)
+}
+
+// Adds the recipes that these portions call for to what's still `needed`.
+fn call_for(
+  edit needed: Map<Name, Amount>,
+  portions: [Portion],
+  dish: ProofOnly<Dish>,
+  earlier: ProofOnly<List<Portion>>,
+) {
+  claim every name: Name { keeps_up(name, old needed, needed, dish, earlier, portions) }
+
+  for at, portion in portions {
+    invariant every name: Name {
+      keeps_up(name, old needed, needed, dish, earlier, portions[..at])
+    }
+
+    prove earlier + portions[..at + 1] == earlier + portions[..at] + [portion]
+    if portion.made_in is none { continue }
+    item = portion.line.item
+    more = portion.line.amount else panic("a recipe's line has an amount")
+    total = needed.get(item).map(had => had.plus(more)) else more
+    spec so_far = calls_for(item, dish, earlier + portions[..at])
+    proof if is_total(needed.get(item), so_far) {
+      amount.total_grows(needed.get(item), so_far, more, total)
+    }
+
+    needed[item] = total
+  }
+}
+
+spec fn keeps_up(
+  name: Name,
+  before: Map<Name, Amount>,
+  after: Map<Name, Amount>,
+  dish: Dish,
+  earlier: [Portion],
+  portions: [Portion],
+) -> Bool {
+  (was, now) = (calls_for(name, dish, earlier), calls_for(name, dish, earlier + portions))
+  (if is_total(before.get(name), was) { is_total(after.get(name), now) })
+    and (after.has(name) or (not before.has(name) and now == was))
 }
 
 // A recipe that holds a separate batch, at any depth, has to be cooked separately too.
 fn batch_ids(dish: Dish, order: [Name]) -> Map<Name, BatchId> {
+  claim every name, id in result { id.recipe == name }
+
   var ids = Map<Name, BatchId>()
   for name in order {
     recipe = dish.book.recipes.get(name) else panic("the order has only recipes")
@@ -71,6 +209,8 @@ fn batch_ids(dish: Dish, order: [Name]) -> Map<Name, BatchId> {
 }
 
 fn Batch.add(edit self, other: Batch) {
+  claim @amount.is_sum(old @amount, other.amount)
+
   if @recipe.lines != other.recipe.lines { panic("dishes that share a batch agree on its recipe") }
   @amount = @amount.plus(other.amount)
   @dishes.extend(other.dishes)
