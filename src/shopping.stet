@@ -1,6 +1,6 @@
 // Adds up the ingredients of all the adapted recipes.
 import ./amount { Amount, Measure }
-import ./batches
+import ./batches { Batch, BatchId, Portion }
 import ./fraction { Fraction, Ratio, ratio_sum }
 import ./menu { Meal }
 import ./name { Name }
@@ -10,40 +10,161 @@ import ./recipes { Line }
 // uses it with no amount.
 pub data Purchase { ingredient: Name, amounts: List<Amount> = [], is_as_needed: Bool = false }
 
+// Each of its amounts is the exact sum of the lines in that measure, and it has no measure twice.
+spec fn Purchase.is_exact(self, lines: [Line]) -> Bool {
+  every at, amount in @amounts {
+    exact_total(lines, (@ingredient, amount.measure)) is some(total)
+      and amount.quantity.is_exactly(total)
+      and every earlier in 0..at { @amounts[earlier].measure != amount.measure }
+  }
+}
+
+// Some line has its ingredient, and it's "as needed" only if one of those has no amount.
+spec fn Purchase.is_wanted(self, lines: [Line]) -> Bool {
+  any line in lines {
+    line.item == @ingredient and (line.amount is none or not @is_as_needed)
+  }
+}
+
+spec fn Purchase.has_measure(self, measure: Measure) -> Bool {
+  any amount in @amounts { amount.measure == measure }
+}
+
+spec fn Purchase.covers(self, line: Line) -> Bool {
+  @ingredient == line.item
+    and if line.amount is some(amount) { @has_measure(amount.measure) } else { @is_as_needed }
+}
+
+// The purchases are the exact sum of the lines, with none left off, added or listed twice.
+pub spec fn is_sum_of(purchases: [Purchase], lines: [Line]) -> Bool {
+  every purchase in purchases { purchase.is_exact(lines) and purchase.is_wanted(lines) }
+    and every line in lines {
+      any purchase in purchases { purchase.covers(line) }
+    }
+    and every at, purchase in purchases {
+      every earlier in 0..at { purchases[earlier].ingredient != purchase.ingredient }
+    }
+}
+
 // One list for all the meals, sorted by name.
 pub fn list(meals: [Meal]) -> List<Purchase> {
-  lines = lines_to_buy(meals)
+  claim is_sum_of(result, ingredient_lines(meals))
+
+  added_up(lines_to_buy(meals))
+}
+
+fn added_up(lines: [Line]) -> List<Purchase> {
+  claim is_sum_of(result, lines)
+
+  var purchases = unmeasured(lines)
+  spec blank = purchases
+  sums = totals(lines)
+  for key, quantity in sums {
+    invariant every name: Name {
+      purchases.get(name)?.is_as_needed == blank.get(name)?.is_as_needed
+    }
+
+    invariant every name, purchase in purchases {
+      purchase.ingredient == name and purchase.is_exact(lines)
+    }
+
+    invariant every name, purchase in purchases {
+      every measure: Measure {
+        purchase.has_measure(measure)
+          == (sums.has((name, measure)) and not _rest.has((name, measure)))
+      }
+    }
+
+    (ingredient, measure) = key
+    purchases[ingredient].amounts.push(Amount { quantity, measure })
+  }
+
+  prove every line in lines {
+    purchases.get(line.item) is some(purchase) and purchase.covers(line)
+  }
+
+  prove every _, purchase in purchases { purchase.is_wanted(lines) }
+  found = purchases.values()
+  prove is_sum_of(found, lines)
+  found.sorted_by(purchase => "{purchase.ingredient}")
+}
+
+// A purchase for each ingredient, with no amounts yet.
+fn unmeasured(lines: [Line]) -> Map<Name, Purchase> {
+  claim every name, purchase in result {
+    purchase.ingredient == name and purchase.amounts.is_empty() and purchase.is_wanted(lines)
+  }
+
+  claim every line in lines {
+    result.get(line.item) is some(purchase) and (line.amount is not none or purchase.is_as_needed)
+  }
+
   var purchases = Map<Name, Purchase>()
   for line in lines {
     edit purchase = purchases.get_or_insert(line.item, Purchase { ingredient: line.item })
     if line.amount is none { purchase.is_as_needed = true }
   }
 
-  for (ingredient, measure), quantity in totals(lines) {
-    purchases[ingredient].amounts.push(Amount { quantity, measure })
-  }
+  purchases
+}
 
-  purchases.values().sorted_by(purchase => "{purchase.ingredient}")
+// It's optional so that a proof can call it for each meal.
+fn cooked_for(meal: Meal) -> Map<BatchId, Batch>? { batches.of_meal(meal) }
+
+spec fn ingredients_among(portions: [Portion]) -> [Line] {
+  portions.filter(portion => portion.made_in is none).map(portion => portion.line)
+}
+
+// Each line of each meal's batches that isn't made in another batch, once.
+pub spec fn ingredient_lines(meals: [Meal]) -> [Line] {
+  last = meals.last() else return []
+  before = ingredient_lines(meals[..meals.size - 1])
+  if cooked_for(last) is some(cooked) {
+    before + ingredients_among(batches.portions_of(cooked))
+  } else {
+    before
+  }
 }
 
 // These are the very lines that the adapted recipes show.
 fn lines_to_buy(meals: [Meal]) -> List<Line> {
+  claim result == ingredient_lines(meals)
+
   var lines = List<Line>()
-  for meal in meals {
-    for _, batch in batches.of_meal(meal) {
-      for portion in batch.portions {
-        if portion.made_in is none { lines.push(portion.line) }
-      }
-    }
+  for at, meal in meals {
+    invariant lines == ingredient_lines(meals[..at])
+
+    add_ingredients(edit lines, batches.of_meal(meal))
   }
 
   lines
+}
+
+fn add_ingredients(edit lines: List<Line>, cooked: Map<BatchId, Batch>) {
+  claim lines == old lines + ingredients_among(batches.portions_of(cooked))
+
+  for _, batch in cooked {
+    spec entries = cooked.entry_list()[..cooked.size - _rest.size()]
+
+    invariant lines
+      == old lines + ingredients_among(entries.flat_map(entry => entry.value.portions))
+
+    spec before = lines
+    for at, portion in batch.portions {
+      invariant lines == before + ingredients_among(batch.portions[..at])
+
+      if portion.made_in is none { lines.push(portion.line) }
+    }
+  }
 }
 
 // The sum of the lines that have this ingredient in this measure, by school arithmetic. It's none
 // if no line does.
 spec fn exact_total(lines: [Line], key: (Name, Measure)) -> Ratio? {
   claim if result is some(total) { total.below > 0 }
+  claim every line in lines {
+    if line.amount is some(amount) and (line.item, amount.measure) == key { result is not none }
+  }
 
   last = lines.last() else return none
   before = exact_total(lines[..lines.size - 1], key)
