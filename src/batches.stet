@@ -1,8 +1,10 @@
 // Works out how much of each recipe a meal needs, and rescales the recipes to that.
+part proofs/batches
+
 import ./amount { Amount, is_total }
 import ./menu { Dish, Meal }
 import ./name { Name }
-import ./recipes { Line, Recipe }
+import ./recipes { Cookbook, Line, Recipe }
 
 // Dishes share one batch of a recipe, unless it's kept apart for one of them.
 pub data BatchId { recipe: Name, only_for: Name? }
@@ -23,6 +25,20 @@ pub type Batch {
     @portions[at].line.is_rescaled(line, @recipe.makes, @amount)
   }
 
+// It has a line for this ingredient, which is bought and not made.
+pub spec fn Batch.buys(self, ingredient: Name) -> Bool {
+  any portion in @portions { portion.made_in is none and portion.line.item == ingredient }
+}
+
+pub spec fn buys(batches: Map<BatchId, Batch>, ingredient: Name) -> Bool {
+  any _, batch in batches { batch.buys(ingredient) }
+}
+
+// Some dish has this ingredient, at any depth.
+pub spec fn is_in_a_dish(dishes: [Dish], ingredient: Name) -> Bool {
+  any dish in dishes { dish.book.has_ingredient(dish.name, ingredient) }
+}
+
 // How much of a batch one dish needs.
 fn share_of(dish: Dish, id: BatchId) -> Amount? { of_dish(dish).get(id)?.amount }
 
@@ -36,11 +52,18 @@ spec fn shares_of(dishes: [Dish], id: BatchId) -> [Amount] {
 pub fn of_meal(meal: Meal) -> Map<BatchId, Batch> {
   // Each batch makes exactly what its dishes need between them.
   claim every id: BatchId { is_total(result.get(id)?.amount, shares_of(meal.dishes, id)) }
+  claim every ingredient: Name {
+    buys(result, ingredient) == is_in_a_dish(meal.dishes, ingredient)
+  }
 
   var batches = Map<BatchId, Batch>()
   for at, dish in meal.dishes {
     invariant every id: BatchId {
       is_total(batches.get(id)?.amount, shares_of(meal.dishes[..at], id))
+    }
+
+    invariant every ingredient: Name {
+      buys(batches, ingredient) == is_in_a_dish(meal.dishes[..at], ingredient)
     }
 
     spec before = batches
@@ -68,6 +91,10 @@ fn pool(edit batches: Map<BatchId, Batch>, more: Map<BatchId, Batch>) {
     is_pooled(batches.get(id), (old batches).get(id), more.get(id))
   }
 
+  claim every ingredient: Name {
+    buys(batches, ingredient) == (buys(old batches, ingredient) or buys(more, ingredient))
+  }
+
   for id, batch in more {
     invariant every each: BatchId {
       is_pooled(
@@ -79,11 +106,6 @@ fn pool(edit batches: Map<BatchId, Batch>, more: Map<BatchId, Batch>) {
 
     if edit batches.get(id) is some(pooled) { pooled.add(batch) } else { batches[id] = batch }
   }
-}
-
-spec fn is_pooled(both: Batch?, first: Batch?, second: Batch?) -> Bool {
-  more = second else return both == first
-  both is some(pooled) and pooled.amount.is_sum(first?.amount, more.amount)
 }
 
 // Every line of every batch.
@@ -109,11 +131,18 @@ pub fn of_dish(dish: Dish) -> Map<BatchId, Batch> {
     is_total(batch.amount, calls_for(id.recipe, dish, portions_of(result)))
   }
 
+  // What's cooked has every ingredient that tracing finds, and no other.
+  claim every ingredient: Name {
+    buys(result, ingredient) == dish.book.has_ingredient(dish.name, ingredient)
+  }
+
   :sorted(order) = dish.book.cooking_order(dish.book.contents(dish.name).keys())
     else panic("no recipe contains itself")
   ids = batch_ids(dish, order)
+  proof path_reaches(dish, [dish.name], dish.name, 1)
   var batches = Map<BatchId, Batch>(), needed = Map.of_pairs([(dish.name, dish.amount)])
   for name in reverse order {
+    invariant is_under_way(dish, batches, needed)
     invariant every id, _ in batches { ids.get(id.recipe) == id }
     invariant every each: Name {
       if ids.get(each) is some(id) and batches.get(id) is some(batch) {
@@ -124,16 +153,36 @@ pub fn of_dish(dish: Dish) -> Map<BatchId, Batch> {
     }
 
     recipe = dish.book.recipes.get(name) else panic("the order has only recipes")
+    spec (made, waiting) = (batches, needed)
     amount = needed.swap_remove(name) else panic("a recipe comes after one that calls for it")
-    portions = recipe.lines_for(amount).map(line => Portion { line, made_in: ids.get(line.item) })
-    spec earlier = portions_of(batches)
-    call_for(edit needed, portions, proof_only(dish), proof_only(earlier))
+    batch = Batch.of(dish, recipe, amount, ids)
+    prove batch.follows(dish.book, name)
+    call_for(edit needed, batch.portions, proof_only(dish), proof_only(portions_of(batches)))
     id = ids[name]
-    start(edit batches, id, Batch { recipe, amount, portions, dishes: [dish.name] })
+    start(edit batches, id, batch)
+    proof one_more_batch(dish, made, waiting, id, batches[id], batches, needed)
   }
 
   if not needed.is_empty() { panic("a recipe comes after all that call for it") }
+  proof all_is_cooked(dish, batches, needed)
   batches
+}
+
+fn Batch.of(dish: Dish, recipe: Frozen<Recipe>, amount: Amount, ids: Map<Name, BatchId>) -> Batch {
+  claim result.amount == amount and result.portions.size == recipe.lines.size
+  claim every at, line in recipe.lines {
+    result.portions[at].line.item == line.item
+      and (result.portions[at].made_in is not none) == dish.book.recipes.has(line.item)
+  }
+
+  portions = recipe.lines_for(amount).map(line => {
+    Portion {
+      line,
+      made_in: if dish.book.is_recipe(line.item) { some(ids[line.item]) } else { none },
+    }
+  })
+
+  Batch { recipe, amount, portions, dishes: [dish.name] }
 }
 
 fn start(edit batches: Map<BatchId, Batch>, id: BatchId, take batch: Batch) {
@@ -142,6 +191,7 @@ fn start(edit batches: Map<BatchId, Batch>, id: BatchId, take batch: Batch) {
     other == id or batches.get(other) == (old batches).get(other)
   }
 
+  claim batches.size == (old batches).size + 1
   claim portions_of(batches) == portions_of(old batches) + (old batch).portions
 
   if batches.has(id) { panic("the order has each recipe once") }
@@ -160,10 +210,17 @@ fn call_for(
   earlier: ProofOnly<List<Portion>>,
 ) {
   claim every name: Name { keeps_up(name, old needed, needed, dish, earlier, portions) }
+  claim every name: Name {
+    needed.has(name) == ((old needed).has(name) or asks_for(portions, name))
+  }
 
   for at, portion in portions {
     invariant every name: Name {
       keeps_up(name, old needed, needed, dish, earlier, portions[..at])
+    }
+
+    invariant every name: Name {
+      needed.has(name) == ((old needed).has(name) or asks_for(portions[..at], name))
     }
 
     prove earlier + portions[..at + 1] == earlier + portions[..at] + [portion]
@@ -178,19 +235,6 @@ fn call_for(
 
     needed[item] = total
   }
-}
-
-spec fn keeps_up(
-  name: Name,
-  before: Map<Name, Amount>,
-  after: Map<Name, Amount>,
-  dish: Dish,
-  earlier: [Portion],
-  portions: [Portion],
-) -> Bool {
-  (was, now) = (calls_for(name, dish, earlier), calls_for(name, dish, earlier + portions))
-  (if is_total(before.get(name), was) { is_total(after.get(name), now) })
-    and (after.has(name) or (not before.has(name) and now == was))
 }
 
 // A recipe that holds a separate batch, at any depth, has to be cooked separately too.
@@ -210,8 +254,13 @@ fn batch_ids(dish: Dish, order: [Name]) -> Map<Name, BatchId> {
 
 fn Batch.add(edit self, other: Batch) {
   claim @amount.is_sum(old @amount, other.amount)
+  claim @buys_as(old self) and @buys_as(other)
 
   if @recipe.lines != other.recipe.lines { panic("dishes that share a batch agree on its recipe") }
+  for at, portion in other.portions {
+    if portion.made_in != @portions[at].made_in { panic("they agree on the batches inside it too") }
+  }
+
   @amount = @amount.plus(other.amount)
   @dishes.extend(other.dishes)
   lines = @recipe.lines_for(@amount)

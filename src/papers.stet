@@ -18,6 +18,12 @@ spec fn serves(kind: Kind, meal: Meal, plan: Plan) -> Bool {
   }
 }
 
+spec fn takes(kind: Kind, cooked: Map<BatchId, Batch>, plan: Plan) -> Bool {
+  any ingredient: Name {
+    batches.buys(cooked, ingredient) and plan.labels.get(ingredient)?.kind == kind
+  }
+}
+
 pub fn finish(plan: Plan) -> Papers? {
   claim (result is not none) == plan.questions().is_empty()
   claim (result is not none) == every meal in plan.meals { plan.is_settled(meal) }
@@ -27,6 +33,19 @@ pub fn finish(plan: Plan) -> Papers? {
     every meal in plan.meals {
       not (serves(:meat, meal, plan) and serves(:dairy, meal, plan))
     }
+  }
+
+  // The same goes for the batches that are written out, and all that's on the list has a label.
+  claim if result is not none {
+    every meal in plan.meals {
+      if batches.of_meal(meal) returns cooked {
+        not (takes(:meat, cooked, plan) and takes(:dairy, cooked, plan))
+      }
+    }
+  }
+
+  claim if result is not none and shopping.list(plan.meals) returns purchases {
+    every purchase in purchases { plan.labels.has(purchase.ingredient) }
   }
 
   if not plan.questions().is_empty() { return none }

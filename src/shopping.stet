@@ -46,9 +46,23 @@ pub spec fn is_sum_of(purchases: [Purchase], lines: [Line]) -> Bool {
     }
 }
 
+spec fn is_in_a_meal(meals: [Meal], ingredient: Name) -> Bool {
+  any meal in meals { batches.is_in_a_dish(meal.dishes, ingredient) }
+}
+
+spec fn has_item(lines: [Line], item: Name) -> Bool {
+  any line in lines { line.item == item }
+}
+
 // One list for all the meals, sorted by name.
 pub fn list(meals: [Meal]) -> List<Purchase> {
   claim is_sum_of(result, ingredient_lines(meals))
+
+  // It has every ingredient that any dish has, at any depth, and no other.
+  claim every ingredient: Name {
+    (any purchase in result { purchase.ingredient == ingredient })
+      == is_in_a_meal(meals, ingredient)
+  }
 
   added_up(lines_to_buy(meals))
 }
@@ -129,10 +143,12 @@ pub spec fn ingredient_lines(meals: [Meal]) -> [Line] {
 // These are the very lines that the adapted recipes show.
 fn lines_to_buy(meals: [Meal]) -> List<Line> {
   claim result == ingredient_lines(meals)
+  claim every item: Name { has_item(result, item) == is_in_a_meal(meals, item) }
 
   var lines = List<Line>()
   for at, meal in meals {
     invariant lines == ingredient_lines(meals[..at])
+    invariant every item: Name { has_item(lines, item) == is_in_a_meal(meals[..at], item) }
 
     add_ingredients(edit lines, batches.of_meal(meal))
   }
@@ -142,6 +158,9 @@ fn lines_to_buy(meals: [Meal]) -> List<Line> {
 
 fn add_ingredients(edit lines: List<Line>, cooked: Map<BatchId, Batch>) {
   claim lines == old lines + ingredients_among(batches.portions_of(cooked))
+  claim every item: Name {
+    has_item(lines, item) == (has_item(old lines, item) or batches.buys(cooked, item))
+  }
 
   for _, batch in cooked {
     spec entries = cooked.entry_list()[..cooked.size - _rest.size()]
