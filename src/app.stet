@@ -39,6 +39,8 @@ pub type App {
   pub choice: Size = 0,
   pub readonly notice: Notice = :quiet,
 }
+  // The queue on the screen is never out of date.
+  claim @queue.value == @plan.questions()
 
 pub fn App.new(home: Path, take loaded: Loaded) -> App {
   App {
@@ -146,6 +148,11 @@ pub fn App.reload(edit self) -> Bool {
 
 // It reads the kitchen first, since she may have added an ingredient while this was open.
 pub fn App.write(edit self) {
+  // What's written is made from the folder as it has just been read.
+  claim before folder.write(_, written) {
+    last folder.load(_) returned loaded and papers.finish(loaded.plan) == written
+  }
+
   decided = @plan.decisions.size
   if not @reload() or @plan.decisions.size != decided { return }
   finished = papers.finish(@plan) else {
@@ -176,6 +183,10 @@ pub fn App.farewell(self) -> Text {
 
 // A change is shown only once it's on the disk.
 fn App.save(edit self, take next: Plan, news: Str) {
+  claim identical(@plan, old @plan)
+    or any folder.save_decisions(_, saved) returned _ { saved == @plan.decisions }
+  claim if folder.save_decisions returned _ { identical(@plan.value, old next) }
+
   folder.save_decisions(@home, next.decisions) catch e {
     @notice = :warning("That couldn't be saved, so it wasn't done: {e.unquoted()}")
     return

@@ -48,9 +48,14 @@ fn expect_same_queue(plan: Plan, story: Story) {
 }
 
 fn expect_same_papers(plan: Plan, story: Story) {
-  written = pages.read_recipes(papers.recipes_text(plan))
+  (recipes, list) = (papers.recipes_text(plan), papers.shopping_text(plan))
+  if papers.finish(plan) is some(finished) {
+    expect finished.recipes == recipes and finished.shopping_list == list
+  }
+
+  written = pages.read_recipes(recipes)
   expect written.size == 2
-  expect pages.read_list(papers.shopping_text(plan)) == pages.ingredients(written)
+  expect pages.read_list(list) == pages.ingredients(written)
 
   // Cooking each dish from what's written takes just the model's ingredients.
   var expected = Tally(), cooked = Tally()
