@@ -58,14 +58,6 @@ pub fn of_meal(meal: Meal) -> Map<BatchId, Batch> {
 
   var batches = Map<BatchId, Batch>()
   for at, dish in meal.dishes {
-    invariant every id: BatchId {
-      is_total(batches.get(id)?.amount, shares_of(meal.dishes[..at], id))
-    }
-
-    invariant every ingredient: Name {
-      buys(batches, ingredient) == is_in_a_dish(meal.dishes[..at], ingredient)
-    }
-
     spec before = batches
     more = of_dish(dish)
     pool(edit batches, more)
@@ -199,7 +191,6 @@ fn start(edit batches: Map<BatchId, Batch>, id: BatchId, take batch: Batch) {
   spec added = [MapEntry { key: id, value: batch }]
   batches[id] = batch
   prove identical(batches.entry_list(), entries + added)
-  proof flat_map_join(entries, added, entry => entry.value.portions)
 }
 
 // Adds the recipes that these portions call for to what's still `needed`.
@@ -219,11 +210,6 @@ fn call_for(
       keeps_up(name, old needed, needed, dish, earlier, portions[..at])
     }
 
-    invariant every name: Name {
-      needed.has(name) == ((old needed).has(name) or asks_for(portions[..at], name))
-    }
-
-    prove earlier + portions[..at + 1] == earlier + portions[..at] + [portion]
     if portion.made_in is none { continue }
     item = portion.line.item
     more = portion.line.amount else panic("a recipe's line has an amount")

@@ -147,8 +147,6 @@ pub fn questions(meal: Meal, labels: Map<Name, Label>, customs: [Custom]) -> Lis
       }
     }
 
-    invariant every asked in found { asked.is_founded(meal, labels, customs) }
-
     if objection(source, sources, meal, labels, customs) is some(reason) {
       found.push(Question { meal: meal.name, source, reason })
     }

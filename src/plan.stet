@@ -93,10 +93,7 @@ pub fn Plan.new(kitchen: Frozen<Kitchen>, decisions: [Decision] = []) -> Plan {
   claim is_replay(result.meals, result.labels, decisions, kitchen)
 
   var plan = Plan { kitchen, labels: kitchen.labels, meals: kitchen.meals }
-  for done, decision in decisions {
-    invariant identical(plan.kitchen, kitchen)
-    invariant is_replay(plan.meals, plan.labels, decisions[..done], kitchen)
-
+  for decision in decisions {
     plan.decide(decision) catch Refusal(_) {}
   }
 
@@ -181,7 +178,6 @@ pub fn Plan.without(self, position: Size) -> Plan {
   }
 
   spec (earlier, later) = (@decisions[..position], @decisions[position + 1..])
-  prove @decisions == earlier + [@decisions[position]] + later
   prove every at, meal in @meals {
     if @decisions[position].meal() != meal.name {
       identical(meal_after(earlier + later, @kitchen, at), meal)
@@ -233,9 +229,7 @@ pub fn Plan.questions(self) -> List<Question> {
       every done in @meals[..at] { @is_settled(done) }
     }
 
-    found = @questions_about(meal)
-    prove if found.is_empty() { @is_settled(meal) }
-    queue.append(found)
+    queue.append(@questions_about(meal))
   }
 
   proof if queue.first() is some(asked) {

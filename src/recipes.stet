@@ -112,11 +112,11 @@ pub spec fn Cookbook.is_closed(self, names: Set<Name>) -> Bool {
   }
 }
 
-// This induction along a path is why depth doesn't matter.
 proof fn path_stays_inside(book: Cookbook, names: Set<Name>, path: [Name], at: Int) {
   require book.is_closed(names), book.is_path(path), 0 <= at < path.size, names.has(path[0])
   claim names.has(path[at])
 
+  // This induction along a path is why depth doesn't matter.
   if at > 0 { path_stays_inside(book, names, path, at - 1) }
 }
 
@@ -128,6 +128,7 @@ proof fn ingredient_has_host(book: Cookbook, names: Set<Name>, dish: Name, ingre
   prove every path: List<Name> {
     if book.traces(path, dish, ingredient) { names.has(path[path.size - 1]) }
   } by {
+    // A path that starts in a closed set can't leave it.
     path_stays_inside(book, names, path, path.size - 1)
   }
 }
@@ -202,12 +203,8 @@ fn Cookbook.paths(self, dish: Name, contents: [Name]) -> Map<Name, List<Name>> {
   var paths = Map<Name, List<Name>>()
   paths[dish] = [dish]
   for host in contents {
-    invariant every name, found in paths { @leads(found, dish, name) }
-
     path = copy paths.get(host) else continue
     for part in @parts(host) {
-      invariant every name, found in paths { @leads(found, dish, name) }
-
       if @is_recipe(part) and not paths.has(part) { paths[part] = path + [part] }
     }
   }

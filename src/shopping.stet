@@ -147,7 +147,6 @@ fn lines_to_buy(meals: [Meal]) -> List<Line> {
 
   var lines = List<Line>()
   for at, meal in meals {
-    invariant lines == ingredient_lines(meals[..at])
     invariant every item: Name { has_item(lines, item) == is_in_a_meal(meals[..at], item) }
 
     add_ingredients(edit lines, batches.of_meal(meal))
@@ -163,11 +162,6 @@ fn add_ingredients(edit lines: List<Line>, cooked: Map<BatchId, Batch>) {
   }
 
   for _, batch in cooked {
-    spec entries = cooked.entry_list()[..cooked.size - _rest.size()]
-
-    invariant lines
-      == old lines + ingredients_among(entries.flat_map(entry => entry.value.portions))
-
     spec before = lines
     for at, portion in batch.portions {
       invariant lines == before + ingredients_among(batch.portions[..at])
@@ -208,8 +202,6 @@ fn totals(lines: [Line]) -> Map<(Name, Measure), Fraction> {
 
   var sums = Map<(Name, Measure), Fraction>()
   for at, line in lines {
-    invariant every each: (Name, Measure) { adds_up(sums, lines[..at], each) }
-
     amount = line.amount else continue
     key = (line.item, amount.measure)
     if sums.get(key) is some(sum) {

@@ -73,13 +73,7 @@ pub fn Substitution.replacement(self, line: Line, book: Cookbook) -> List<Line>?
   note = if line.note.is_empty() { "" } else { ", {line.note}" }
   instead_of = line.instead_of else "{book.title(line.item)}{note}"
   var lines = List<Line>()
-  for at, part in @parts {
-    invariant lines.size == at
-    invariant every done in @parts[..at] { @has_measure(done, line, book) }
-    invariant every done in 0..at { @is_in_ratio(lines[done], @parts[done], line, book) }
-
-    lines.push(try @substitute(part, line, instead_of, book))
-  }
+  for part in @parts { lines.push(try @substitute(part, line, instead_of, book)) }
 
   lines
 }
@@ -250,12 +244,7 @@ fn Substitution.changed(self, recipe: Recipe, book: Cookbook) -> Recipe? {
   }
 
   var lines = List<Line>()
-  for at, line in recipe.lines {
-    invariant @turns(recipe.lines[..at], lines, book)
-    invariant @makes_nothing_up(recipe.lines, lines)
-
-    lines.append(@replacement(line, book) else [line])
-  }
+  for line in recipe.lines { lines.append(@replacement(line, book) else [line]) }
 
   Recipe { ..recipe, lines }
 }

@@ -22,8 +22,9 @@ pub proof fn replay_keeps_meals_apart(
     identical(one.meals[at], other.meals[at])
   }
 
+  // Each gives what the meal's own decisions alone would.
   only_its_own_count(these, kitchen, at)
-  only_its_own_count(those, kitchen, at)
+  only_its_own_count(those, kitchen, at)  // And those are the same.
 }
 
 spec fn decided_for(meal: Name, decisions: [Decision]) -> [Decision] {
