@@ -25,6 +25,10 @@ pub type Batch {
     @portions[at].line.is_rescaled(line, @recipe.makes, @amount)
   }
 
+spec fn Batch.is_from(self, dish: Dish, id: BatchId) -> Bool {
+  dish.book.recipes.get(id.recipe) == @recipe
+}
+
 // It has a line for this ingredient, which is bought and not made.
 pub spec fn Batch.buys(self, ingredient: Name) -> Bool {
   any portion in @portions { portion.made_in is none and portion.line.item == ingredient }
@@ -50,6 +54,11 @@ spec fn shares_of(dishes: [Dish], id: BatchId) -> [Amount] {
 
 // Everything that's cooked for the meal, with each dish before the recipes inside it.
 pub fn of_meal(meal: Meal) -> Map<BatchId, Batch> {
+  // Each batch is of the recipe as some dish has adapted it.
+  claim every id, batch in result {
+    any dish in meal.dishes { batch.is_from(dish, id) }
+  }
+
   // Each batch makes exactly what its dishes need between them.
   claim every id: BatchId { is_total(result.get(id)?.amount, shares_of(meal.dishes, id)) }
   claim every ingredient: Name {
@@ -118,6 +127,8 @@ spec fn calls_for(recipe: Name, dish: Dish, portions: [Portion]) -> [Amount] {
 
 // Everything that would be cooked if this dish were the whole meal.
 pub fn of_dish(dish: Dish) -> Map<BatchId, Batch> {
+  claim every id, batch in result { batch.is_from(dish, id) }
+
   // Each batch makes exactly what's called for, at any depth.
   claim every id, batch in result {
     is_total(batch.amount, calls_for(id.recipe, dish, portions_of(result)))
@@ -161,7 +172,9 @@ pub fn of_dish(dish: Dish) -> Map<BatchId, Batch> {
 }
 
 fn Batch.of(dish: Dish, recipe: Frozen<Recipe>, amount: Amount, ids: Map<Name, BatchId>) -> Batch {
-  claim result.amount == amount and result.portions.size == recipe.lines.size
+  claim result.recipe == recipe
+    and result.amount == amount
+    and result.portions.size == recipe.lines.size
   claim every at, line in recipe.lines {
     result.portions[at].line.item == line.item
       and (result.portions[at].made_in is not none) == dish.book.recipes.has(line.item)
@@ -239,7 +252,7 @@ fn batch_ids(dish: Dish, order: [Name]) -> Map<Name, BatchId> {
 }
 
 fn Batch.add(edit self, other: Batch) {
-  claim @amount.is_sum(old @amount, other.amount)
+  claim @recipe == old @recipe and @amount.is_sum(old @amount, other.amount)
   claim @buys_as(old self) and @buys_as(other)
 
   if @recipe.lines != other.recipe.lines { panic("dishes that share a batch agree on its recipe") }

@@ -216,9 +216,26 @@ pub spec fn Plan.is_settled(self, meal: Meal) -> Bool {
   }
 }
 
+// Whatever isn't acceptable in the meal has a question in the queue.
+spec fn Plan.is_asked_about(self, meal: Meal, queue: [Question]) -> Bool {
+  every dish: Name {
+    every ingredient: Name {
+      if meal.has_ingredient(dish, ingredient) {
+        clashes.is_acceptable(ingredient, dish, meal, @labels, @kitchen.household.customs)
+          or any asked in queue {
+            asked.meal == meal.name
+              and asked.source.dish == dish
+              and asked.source.ingredient == ingredient
+          }
+      }
+    }
+  }
+}
+
 // The queue, in the order of the menu.
 pub fn Plan.questions(self) -> List<Question> {
   claim result.is_empty() == every meal in @meals { @is_settled(meal) }
+  claim every meal in @meals { @is_asked_about(meal, result) }
   claim every asked in result {
     any meal in @meals { asked.is_founded(meal, @labels, @kitchen.household.customs) }
   }
@@ -228,6 +245,8 @@ pub fn Plan.questions(self) -> List<Question> {
     invariant if queue.is_empty() {
       every done in @meals[..at] { @is_settled(done) }
     }
+
+    invariant every done in @meals[..at] { @is_asked_about(done, queue) }
 
     queue.append(@questions_about(meal))
   }

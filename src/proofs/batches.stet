@@ -10,6 +10,7 @@ spec fn is_pooled(both: Batch?, first: Batch?, second: Batch?) -> Bool {
   more = second else return both == first
   both is some(pooled)
     and pooled.amount.is_sum(first?.amount, more.amount)
+    and pooled.recipe == (first?.recipe else more.recipe)
     and pooled.buys_as(more)
     and if first is some(was) { pooled.buys_as(was) }
 }
