@@ -97,24 +97,59 @@ This is the one file in the folder that you write, and the program never changes
 
 ## What's proved
 
-- Once the kitchen has been read, the recipes and the list are released for writing only when every
-  ingredient of every dish, at any depth, has a label, suits its meal and breaks none of your
-  customs. That includes ingredients that came in as substitutes.
-- None of those meals has both an ingredient that's labeled meat and one that's labeled dairy.
-- Making a decision for one meal changes no other meal, no label and none of your original recipes.
-- A substitute has an amount only if the line that it replaces has one. Putting the substitute into
-  the recipes, and the size of its amount, are only tested.
-- Adding, multiplying and dividing quantities never rounds, and each total on the shopping list is
-  the exact sum of the lines that were collected for it.
+The proofs start from a kitchen that has been read, and stop before the two files are laid out as
+text. They cover calls that finish, so they don't rule out a crash.
+
+**The queue**
+- Every ingredient, at any depth, that has no label, doesn't suit its meal or breaks one of your
+  customs is in the queue. That includes ingredients that came in as substitutes.
+- Every question in the queue is real. Each recipe on its path lists the next, the last one lists
+  the ingredient, and its reason is true. The interface's queue is always that of its current plan.
+- The recipes and the list are released for writing exactly when nothing is left to ask. No meal
+  then has both an ingredient that's labeled meat and one that's labeled dairy, in its dishes or in
+  the batches that are cooked for it.
+
+**Decisions**
+- Making or undoing a decision for one meal changes no other meal, no label and none of your
+  original recipes. When decisions are replayed, each meal depends only on the decisions about it,
+  and a plan's own decisions give back the same meals and labels.
+- A substitution that's made replaces each line that it applies to, in the whole meal or in the one
+  separate batch, and changes no other line and no recipe's yield.
+- Each substitute is in the substitution's exact ratio to the line that it replaces. It has an
+  amount just when that line has one, and rescaling keeps it so.
+- The step that saves a decision shows it as made only if the save succeeded. `w` writes only what
+  was made from the folder as it has just been read.
+
+**Amounts**
+- Adding, multiplying and dividing quantities never rounds.
+- Each batch has every line of its adapted recipe and no other, rescaled exactly.
+- A dish needs exactly as much of a recipe as it and its own batches call for. A batch that dishes
+  share makes exactly the sum of what each needs.
+- The shopping list is the exact sum of the batches' ingredient lines, with one total for each
+  ingredient and measure. It says "as needed" just when one of those lines has no amount.
+- The list has every ingredient of every dish, at any depth, and no other.
+
+## What's checked each time it runs
+
+The program stops what it's doing if one of these fails, and the proofs about amounts rely on that.
+
+- The order of cooking has each recipe once, after every recipe that calls for it.
+- A recipe is asked for with an amount, in its own measure.
+- Dishes that share a batch agree on its lines, and on the batches inside it.
+- Reducing a fraction leaves nothing over.
 
 ## What's only tested
 
-- Reading kitchen.txt. That includes, on generated lines, that a note which lists a known name is
-  reported, that an amount is read whole, and that a written amount can be typed back in.
-- That the queue shows each clash, with its path and no false alarms.
-- Making a substitution, rescaling, collecting the lines to buy, and laying out the two files. The
-  queue and the totals are compared with a plain model on generated menus.
-- Undoing, saving, a power cut while the files are written, and the screen.
+- Reading kitchen.txt, and the sizes of the units. That includes, on generated lines, that a note
+  which lists a known name is reported, that an amount is read whole, and that a written amount can
+  be typed back in.
+- These are compared with a plain model, on generated menus with units, lines that have no amount,
+  substitutes that are recipes, saved decisions and undo:
+  - The two written texts. The model reads them, adds up the recipes to get the list, and cooks each
+    dish from them, which has to use up every batch.
+  - Which substitutions are refused, and which later decisions an undo takes with it.
+  - Which batches are shared and which are separate, and that a question's path is the shortest.
+- The amounts and warnings in an offer, turning a question round with `o`, and the screen.
+- That every key which decides something saves it, reading decisions.json back, and a power cut
+  while the files are written.
 - The built program, on the example and on 20 meals from 1,000 recipes, nested 100 deep.
-
-That dishes which share a batch agree on its recipe is checked each time that they're added up.
