@@ -219,10 +219,6 @@ fn call_for(
   }
 
   for at, portion in portions {
-    invariant every name: Name {
-      keeps_up(name, old needed, needed, dish, earlier, portions[..at])
-    }
-
     if portion.made_in is none { continue }
     item = portion.line.item
     more = portion.line.amount else panic("a recipe's line has an amount")

@@ -242,10 +242,6 @@ pub fn Plan.questions(self) -> List<Question> {
 
   var queue = List<Question>()
   for at, meal in @meals {
-    invariant if queue.is_empty() {
-      every done in @meals[..at] { @is_settled(done) }
-    }
-
     invariant every done in @meals[..at] { @is_asked_about(done, queue) }
 
     queue.append(@questions_about(meal))

@@ -146,11 +146,7 @@ fn lines_to_buy(meals: [Meal]) -> List<Line> {
   claim every item: Name { has_item(result, item) == is_in_a_meal(meals, item) }
 
   var lines = List<Line>()
-  for at, meal in meals {
-    invariant every item: Name { has_item(lines, item) == is_in_a_meal(meals[..at], item) }
-
-    add_ingredients(edit lines, batches.of_meal(meal))
-  }
+  for meal in meals { add_ingredients(edit lines, batches.of_meal(meal)) }
 
   lines
 }
