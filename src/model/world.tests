@@ -1,5 +1,4 @@
 // A generated kitchen, and its text.
-import arrays
 import random { Rng }
 import ./exact { Exact, Quantity, Unit }
 
@@ -222,10 +221,12 @@ pub fn World.busy(edit rng: Rng) -> World {
     entries.push(:food(at, which, some_count(edit rng), one_of(edit rng, usual_units)))
   }
 
+  var makes = [(Count(1), Yield.servings); 4]
+  for edit size in makes { size = (some_count(edit rng), one_of(edit rng, Yield.all)) }
   World {
     entries,
-    makes: arrays.map([0; 4], _ => (some_count(edit rng), one_of(edit rng, Yield.all))),
-    sittings: arrays.map([0; 2], _ => Sitting.busy(edit rng)),
+    makes,
+    sittings: [Sitting.busy(edit rng), Sitting.busy(edit rng)],
     practice: Practice {
       no_rice_on_passover: rng.chance(0.7),
       no_cod_in_meat_dish: rng.chance(0.7),
@@ -235,9 +236,10 @@ pub fn World.busy(edit rng: Rng) -> World {
 }
 
 fn Sitting.busy(edit rng: Rng) -> Sitting {
-  Sitting {
-    course: one_of(edit rng, Course.all),
-    is_passover: rng.chance(0.7),
-    dishes: arrays.map([0; 4], _ => if rng.chance(0.6) { some(some_ask(edit rng)) } else { none }),
+  var dishes: [Ask?; 4] = [none; 4]
+  for edit dish in dishes {
+    if rng.chance(0.6) { dish = some_ask(edit rng) }
   }
+
+  Sitting { course: one_of(edit rng, Course.all), is_passover: rng.chance(0.7), dishes }
 }
