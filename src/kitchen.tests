@@ -243,3 +243,8 @@ test "a note is a mistake just when it lists a known name, however it's put" (me
   expect mistake_in(pie_with("{line}\n> Add salt, pepper and butter\n{elsewhere}"))
     == (first.map(name => listed_on(18, name)) else "no mistake")
 }
+
+test "a line that follows a pasted line break is a line of its own" {
+  before = each("- salt, to taste\u{2028}", "> Mix.\r", "# Topping\x0b")
+  expect paths(pie_plan("{before}- 2 tbsp butter").questions()) == ["pie>butter"]
+}
