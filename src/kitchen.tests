@@ -248,3 +248,17 @@ test "a line that follows a pasted line break is a line of its own" {
   before = each("- salt, to taste\u{2028}", "> Mix.\r", "# Topping\x0b")
   expect paths(pie_plan("{before}- 2 tbsp butter").questions()) == ["pie>butter"]
 }
+
+// These are all that Unicode says must end a line.
+const line_ends = ["\n", "\r\n", "\r", "\x0b", "\x0c", "\u{85}", "\u{2028}", "\u{2029}"]
+
+test "a kitchen and its line numbers are the same, however each line ends" (picks: [u8; 5]) {
+  lines = pie_with("# Topping\n> Mix.\n- salt, to taste\n- butter").lines().map(line => Text(line))
+  var text = ""
+  for at, line in lines {
+    text.add("{line}{line_ends[picks[at % 5] % line_ends.size]}")
+  }
+
+  expect Kitchen.parse(text) == Kitchen.parse(lines.join("\n"))
+  expect mistake_in("{text}butter").starts_with("{lines.size + 1}: ")
+}
