@@ -1,4 +1,5 @@
 // Splits kitchen.txt into its sections, and reports mistakes by line.
+import unicode
 import ../name { Name, single_spaced }
 
 pub data Mistake { line: Int, message: Text }
@@ -34,7 +35,7 @@ const headings = "[Household], [Labels], [Substitutions], [Recipe: NAME] or [Mea
 
 pub fn sections(text: Str) -> List<Section> {
   var found = List<Section>()
-  for index, line in text.trim_prefix("\u{feff}").lines() {
+  for index, line in lines_of(text.trim_prefix("\u{feff}")) {
     row = Row { number: index + 1, text: single_spaced(line) }
     if row.text.is_empty() or row.text.starts_with("#") { continue }
     if row.text.starts_with("[") {
@@ -47,6 +48,14 @@ pub fn sections(text: Str) -> List<Section> {
 
   found
 }
+
+// Pasted text may have any of Unicode's line breaks. One that was missed would hide the next line
+// in a note, a step or a comment.
+fn lines_of(text: Str) -> List<Text> {
+  unicode.split_where(text.replace("\r\n", "\n"), is_line_break).map(line => Text(line))
+}
+
+fn is_line_break(char: Char) -> Bool { char is '\n'..='\r' | '\u{85}' | '\u{2028}' | '\u{2029}' }
 
 fn section_at(heading: Row) -> Section? {
   (word, rest) = (try heading.text.trim_prefix("[").strip_suffix("]")).cut(':')
