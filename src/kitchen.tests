@@ -262,3 +262,10 @@ test "a kitchen and its line numbers are the same, however each line ends" (pick
   expect Kitchen.parse(text) == Kitchen.parse(lines.join("\n"))
   expect mistake_in("{text}butter").starts_with("{lines.size + 1}: ")
 }
+
+test "a recipe whose name begins like an amount is traced" {
+  (line, title) =
+    each(("1 Pound cake", "pound cake"), ("1000 Island dressing", "1000 island dressing"))
+  plan = pie_plan("- {line}\n[Recipe: {title}]\nmakes: 1\n- 1 lb butter")
+  expect paths(plan.questions()) == ["pie>{title}>butter"]
+}
