@@ -161,3 +161,40 @@ test "every fraction that Unicode has as one character is read" {
 
   expect found == 19
 }
+
+test "a recipe is found by its whole name, wherever it's asked for" (start: Typed) {
+  for title in [
+    "{start.number.text} jam",
+    "{start.unit.text} jam",
+    "{start.text()} jam",
+    "2-way jam",
+  ] {
+    for (amount, count) in [("", 6), ("1 ", 1), ("4 of ", 4), ("1 1/2 batches ", 9)] {
+      asked = "{amount}{title}"
+      rule = if amount.is_empty() { "figs" } else { "1 fig" }
+      kitchen = Kitchen.parse("""
+        [Recipe: {title}]
+        makes: 6
+        - plums
+        [Recipe: Tart]
+        makes: 1
+        - {asked}, chilled
+        [Meal: Tea]
+        kind: pareve
+        serves: 1
+        - {asked}
+        [Substitutions]
+        {asked} = {rule}
+        {rule} = {asked}
+        """)
+
+      (name, expected) = (Name.typed(title), Amount.parse("{count}"))
+      (line, dish) = (kitchen.book.recipes[Name.typed("tart")].lines[0], kitchen.meals[0].dishes[0])
+      expect line.item == name and line.amount == expected
+      expect dish.name == name and dish.amount == expected
+      for side in [kitchen.substitutions[0].target, kitchen.substitutions[1].parts[0]] {
+        expect side.item == name and side.amount == if amount.is_empty() { none } else { expected }
+      }
+    }
+  }
+}
