@@ -7,9 +7,10 @@ import ../substitution { Substitution }
 import ./outline { Row, Section }
 
 // Reads text such as "2 cups of flour, sifted", or "salt" for an amount that's left to the cook.
-pub fn read_line(row: Row, text: Str) -> Line {
+pub fn read_line(row: Row, text: Str, book: Cookbook) -> Line {
   (before, after) = text.cut(',')
   note = (after else "").trim()
+  if recipe_line(before, book) is some(line) { return Line { ..line, note } }
   if read_with_name(before) is some((reading, name)) {
     return Line { item: Name.typed(name), amount: accepted(row, reading), note }
   }
@@ -21,6 +22,19 @@ pub fn read_line(row: Row, text: Str) -> Line {
   }
 
   Line { item: Name.typed(before), amount: none, note }
+}
+
+// The longest name of a recipe is tried first, since "1 Pound cake" isn't a pound of cake.
+fn recipe_line(text: Str, book: Cookbook) -> Line? {
+  words = text.words().list()
+  for start in 0..words.size {
+    item = Name.typed(words[start..].join(" "))
+    if not book.is_recipe(item) { continue }
+    amount = Amount.parse(words[..start].join(" "))
+    if start == 0 or amount is not none { return Line { item, amount } }
+  }
+
+  none
 }
 
 fn accepted(row: Row, reading: Reading) -> Amount {
@@ -100,7 +114,7 @@ fn read_recipe(section: Section, book: Cookbook) -> Recipe {
   for row in section.rows {
     if row.text.strip_prefix(">") is some(step) { recipe.method.push(step.trim()) }
     if row.text.strip_prefix("-") is some(text) {
-      recipe.lines.push(measured(row, read_line(row, text), book))
+      recipe.lines.push(measured(row, read_line(row, text, book), book))
     }
   }
 
@@ -120,8 +134,8 @@ pub fn read_substitution(row: Row, book: Cookbook) -> Substitution {
     fail row.mistake("put each substitution on a line of its own")
   }
 
-  target = read_line(row, left)
-  parts = split_parts(right).map(part => read_line(row, part))
+  target = read_line(row, left, book)
+  parts = split_parts(right).map(part => read_line(row, part, book))
   if target.amount is none {
     [Line { amount: none, .. }] = parts else fail row.mistake(substitution_forms)
     return Substitution { wording: row.text, target, parts }

@@ -90,7 +90,8 @@ test "a written line reads back, even if its name begins like an amount" (
     for measure in measures {
       amount = Amount { quantity: Fraction(above, if halves { 2 } else { 1 }), measure }
       line = Line { item: Name.typed(name), amount }
-      expect read_line(Row { number: 1, text: "" }, papers.measured_text(line, name)) == line
+      written = papers.measured_text(line, name)
+      expect read_line(Row { number: 1, text: "" }, written, Cookbook {}) == line
     }
   }
 }

@@ -54,7 +54,7 @@ fn read_meal(section: Section, household: Household, book: Cookbook) -> Meal {
 }
 
 fn read_dish(row: Row, text: Str, serves: Amount, book: Cookbook) -> Dish {
-  var line = cooking.read_line(row, text)
+  var line = cooking.read_line(row, text, book)
   recipe = book.recipes.get(line.item) else fail row.mistake("no recipe is named \"{line.item}\"")
   if not line.note.is_empty() { fail row.mistake("put each dish on a line of its own") }
   if line.amount is none and recipe.makes.is_servings() { line.amount = serves }
