@@ -183,6 +183,11 @@ test "a note that lists a known name is a mistake" {
   expect mistake_in(pie_with("- 1 cup water, or almond milk")) == listed_on(18, "Almond milk")
 }
 
+test "punctuation doesn't hide a name that a note lists" {
+  note = each("and butter.", "spice & butter", "spice + butter", "fine; butter", "fine (or butter)")
+  expect mistake_in(pie_with("- salt, {note}")) == listed_on(18, "butter")
+}
+
 // The kitchen knows each of these names in one way only, and only from below the note.
 const elsewhere = """
   [Recipe: Sweet and sour sauce]
