@@ -195,7 +195,7 @@ const elsewhere = """
   - 1 lb of 4 oz steaks
   - 3 cloves
   [Labels]
-  half and half, 2% milk: dairy
+  half and half, 2% milk, M&Ms (plain): dairy
   [Substitutions]
   1 cup crème fraîche = 1 cup tofu + 1 tsp lemon juice
   """
@@ -206,6 +206,7 @@ table Phrase   | text: Str              | known_as: Str? {
   like_unit    | "cloves"               | "cloves"
   labeled      | "Half and  half"       | "half and half"
   numbered     | "2% milk"              | "2% milk"
+  punctuated   | "M&Ms (plain)"         | "m&ms (plain)"
   replaced     | "CRÈME FRAÎCHE"        | "crème fraîche"
   substitute   | "lemon juice"          | "lemon juice"
   remark       | "chopped"              | none
@@ -216,7 +217,12 @@ table Phrase   | text: Str              | known_as: Str? {
   with_range   | "in 2 to 3 pieces"     | none
 }
 
-const note_joints = [", ", ",", " and ", " or ", " plus ", ", and ", " OR ", ", , "]
+const note_joints = [
+  ", ", ",", " and ", " or ", " plus ", ", and ", " OR ", ", , ", " & ", "&", " + ", "; ", " (or ",
+  " and/or ",
+]
+
+const note_marks = [("", ""), ("", "."), ("", "!"), ("", " …"), ("(", ")."), ("“", "”")]
 
 const note_amounts = [
   "",
@@ -234,14 +240,16 @@ const note_amounts = [
   "1 cup + 50 g ",
 ]
 
-data Mention { joint: u8, amount: u8, phrase: Phrase }
+data Mention { joint: u8, amount: u8, phrase: Phrase, marks: u8 }
 type Mentions = List<Mention> where it.size <= 5
 
 test "a note is a mistake just when it lists a known name, however it's put" (mentions: Mentions) {
   var line = "- 1 cup oil,"
   for at, mention in mentions {
     if at > 0 { line.add(note_joints[mention.joint % note_joints.size]) }
-    line.add("{note_amounts[mention.amount % note_amounts.size]}{mention.phrase.text}")
+    (opening, closing) = note_marks[mention.marks % note_marks.size]
+    measure = note_amounts[mention.amount % note_amounts.size]
+    line.add("{opening}{measure}{mention.phrase.text}{closing}")
   }
 
   first = mentions.filter_map(mention => mention.phrase.known_as).first()
