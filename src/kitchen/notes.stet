@@ -1,22 +1,38 @@
 // Finds an ingredient or a recipe that's listed in a line's note, where nothing would trace it or
 // buy it.
+import unicode
 import ../amount
 import ../name { Name }
 
-// `longest` is the most words that any of the names has.
-pub type KnownNames { names: Set<Name>, longest: Size }
+// Each name is kept under its bare words. `longest` is the most that any of them has.
+pub type KnownNames { names: Map<List<Text>, Name> = Map(), longest: Size = 0 }
 
-pub fn KnownNames.new(take names: Set<Name>) -> KnownNames {
-  var longest: Size = 0
-  for name in names { longest = max(longest, "{name}".words().count()) }
-  KnownNames { names, longest }
+pub fn KnownNames.new(names: Set<Name>) -> KnownNames {
+  var known = KnownNames {}
+  for name in names {
+    words = bare_words(name)
+    known.longest = max(known.longest, words.size)
+    known.names[words] = name
+  }
+
+  known
 }
 
-// The first name that stands, with or without an amount, between any two of these: a comma, a
-// joining word and either end of the note.
+const punctuation = ".!?:;*()[]'\"…‘’“”"
+
+// The words without the punctuation that touches them, and with each joining sign spelled out.
+fn bare_words(name: Name) -> List<Text> {
+  spelled = "{name}".replace("&", " and ").replace("+", " plus ").replace("and/or", "or")
+  spelled.words()
+    .map(word => Text(unicode.trim_where(word, char => punctuation.contains("{char}"))))
+    .filter(word => not word.is_empty())
+}
+
+// The first name that stands, with or without an amount, between any two of these: a comma or
+// a semicolon, a joining word and either end of the note.
 pub fn KnownNames.first_listed(self, note: Str) -> Name? {
-  for clause in note.lower_ascii().split(',') {
-    words = clause.words().list()
+  for clause in note.split_in(ascii_set(",;")) {
+    words = bare_words(Name.typed(clause))
     for start in 0..words.size {
       if start > 0 and not is_joining(words[start - 1]) { continue }
 
@@ -31,11 +47,10 @@ pub fn KnownNames.first_listed(self, note: Str) -> Name? {
 }
 
 // It tries the longest first, since a name such as "half and half" has a joining word inside it.
-fn KnownNames.name_at_start(self, words: [Str]) -> Name? {
+fn KnownNames.name_at_start(self, words: [Text]) -> Name? {
   for size in reverse 1..=min(words.size, @longest) {
     if words.get(size) is some(next) and not is_joining(next) { continue }
-    name = Name.typed(words[..size].join(" "))
-    if @names.has(name) { return name }
+    if @names.get(words[..size]) is some(name) { return name }
   }
 
   none
@@ -44,7 +59,7 @@ fn KnownNames.name_at_start(self, words: [Str]) -> Name? {
 fn is_joining(word: Str) -> Bool { word is "and" | "or" | "plus" }
 
 // How many of the first words are an amount, such as "2 cups of". A range counts too.
-fn amount_size(words: [Str]) -> Size {
+fn amount_size(words: [Text]) -> Size {
   text = words.join(" ")
   (_, rest) = amount.read_start(text) else return 0
   words.size - rest.trim_prefix("of ").words().count()
