@@ -83,6 +83,11 @@ test "a name may begin with a number" {
   expect line_read_from("2 lb 6 fl oz cartons") == "2 lb|6 fl oz cartons|"
 }
 
+test "a count isn't added to a size that's written as a decimal" {
+  expect line_read_from("2 0.75 l bottles wine") == "2|0.75 l bottles wine|"
+  expect line_read_from("2 .25 oz packets yeast") == "2|.25 oz packets yeast|"
+}
+
 const range_message = "expected an amount, but this is a range, so choose one amount"
 const sum_message = "amounts can be added only if they have units that convert"
 
