@@ -199,3 +199,16 @@ test "a recipe is found by its whole name, wherever it's asked for" (start: Type
     }
   }
 }
+
+type Hundredths = Int where 1 <= it <= 300
+
+test "a size never changes the count before it" (count: Small, size: Hundredths, unit: Spelling) {
+  decimal = "{size / 100}.{(size % 100).zero_pad(2)}"
+  for number in [decimal, Text(decimal.trim_prefix("0")), "{size}"] {
+    name = "{number}{unit.text} tubs"
+    expect read_line(Row { number: 1, text: "" }, "{count} {name}", Cookbook {}) == Line {
+      item: Name.typed(name),
+      amount: Amount { quantity: Fraction(count), measure: :count },
+    }
+  }
+}
