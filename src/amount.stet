@@ -240,8 +240,8 @@ fn number_and_unit(text: Str) -> (Fraction, Amount)? {
   var quantity = try Fraction.parse(try words.first())
   _ = words.remove(0)
 
-  // Only a proper fraction can follow a whole number, so "2 14 oz" isn't a pound.
-  if words.first() is some(word) and Fraction.parse(word) is some(part) {
+  // Only a proper fraction can follow a whole number, so "2 14 oz" and "2 0.5 l" aren't sums.
+  if words.first() is some(word) and not word.has('.') and Fraction.parse(word) is some(part) {
     is_whole = quantity.split(Fraction(1)).1 is none
     if not is_whole or part.split(Fraction(1)).0 is not none { return none }
     quantity = quantity.plus(part)
