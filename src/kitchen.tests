@@ -107,6 +107,19 @@ test "a sum needs a unit on each amount, and then a name" {
     .starts_with("18: expected an amount")
 }
 
+test "a second amount, which wouldn't be rescaled, is a mistake" {
+  line = each(
+    "2 eggs + 1 yolk",
+    "1 cup 2 tbsp flour",
+    "1 and 1/2 cups flour",
+    "1 cup minus 2 tbsp flour",
+    "1 cup (240 ml) water",
+    "200 g/7 oz flour",
+    "1 1\u{2044}2 cups flour",
+  )
+  expect mistake_in(pie_with("- {line}")).starts_with("18: ")
+}
+
 fn parts_read_from(text: Str) -> List<Text> {
   parts = Kitchen.parse("[Substitutions]\n1 tsp allspice = {text}").substitutions[0].parts
   parts.map(part => "{part.amount?.text() else "as needed"}|{part.item}")
