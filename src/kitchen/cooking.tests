@@ -212,3 +212,52 @@ test "a size never changes the count before it" (count: Small, size: Hundredths,
     }
   }
 }
+
+// Whether the text is refused as a line, and as either side of a substitution.
+fn refusals(text: Str) -> List<Bool> {
+  [
+    "[Recipe: Jam]\n- {text}\nmakes: 1",
+    "[Substitutions]\n{text} = 1 date",
+    "[Substitutions]\n1 date = {text}",
+  ].map(whole => {
+    _ = Kitchen.parse(whole) catch mistake { return mistake.line == 2 }
+    false
+  })
+}
+
+test "no line is accepted with two amounts of its food" (first: Typed, second: Typed) {
+  (one, other) = (first.text(), second.text())
+  var lines: List<Text> = [
+    "{one} ({other}) figs",
+    "{one} figs (about {other})",
+    "{one} ({other}/50 g) figs",
+    "{one}/{other} figs",
+    "{one} / {other} figs",
+    "2 1\u{2044}2{first.unit.text} figs",
+  ]
+  for joint in ["and", "&", "minus", "LESS"] { lines.push("{one} {joint} {other} figs") }
+  for joint in ["and", "&", "plus", "or", "(or"] { lines.push("{one} figs {joint} {other} dates") }
+  is_pounds_and_ounces = first.unit is :pounds and second.unit is :ounces
+  if first.unit.measure == second.unit.measure and not is_pounds_and_ounces {
+    lines.push("{one} {other} figs")
+  }
+
+  for line in lines { expect (line, refusals(line)) == (line, [true, true, true]) }
+}
+
+test "the size of each piece may be part of a name" (size: Typed, other: Typed) {
+  for line in [
+    "2 cans {size.text()} figs",
+    "2 cans ({size.text()}) figs",
+    "2 ({size.text()}) cans figs",
+    "2 cans ({size.text()}/{other.text()}) figs",
+    "2 jars {size.text()} or {other.text()} figs",
+    "2 lb of {size.text()} steaks",
+    "2 lb steaks ({size.text()} each)",
+    "{size.text()} of 80/20 beef",
+    "{size.text()} whole or 2% milk",
+    "{size.text()} flour (405)",
+  ] {
+    expect (line, refusals(line)) == (line, [false, false, false])
+  }
+}
