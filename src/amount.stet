@@ -57,6 +57,7 @@ pub fn Amount.servings(quantity: Fraction) -> Amount {
 pub fn Amount.is_servings(self) -> Bool { @measure == :piece("serving") }
 pub fn Amount.is_batches(self) -> Bool { @measure == :piece("batch") }
 pub fn Amount.is_cloves(self) -> Bool { @measure == :piece("clove") }
+pub fn Amount.is_volume_or_weight(self) -> Bool { @measure is not :count | :piece(_) }
 
 pub fn Amount.plus(self, other: Amount) -> Amount {
   require @measure == other.measure
@@ -128,9 +129,12 @@ pub fn Amount.rescaled(self, from: Amount, to: Amount) -> Amount? {
 }
 
 // Why something that's written like an amount isn't one.
-pub table Flaw | message: Str {
-  range        | "expected an amount, but this is a range, so choose one amount"
-  unlike_units | "amounts can be added only if they have units that convert"
+pub table Flaw   | message: Str {
+  range          | "expected an amount, but this is a range, so choose one amount"
+  unlike_units   | "amounts can be added only if they have units that convert"
+  side_by_side   | `put "+" between these amounts, or "of" if the second is part of the name`
+  second_amount  | "only the first amount would be rescaled, so give each line one amount"
+  fraction_slash | `type this fraction again, with an ordinary "/"`
 }
 
 pub type Reading = amount(Amount) | flawed(Flaw)
@@ -165,11 +169,12 @@ pub fn read_start(text: Str) -> (Reading, Str)? {
   (reading, term.rest.trim())
 }
 
-type Joint = sum | range
+type Joint = sum | range | unmarked
 
 // A range is reported first, since its ends needn't both have a unit.
 fn joined(so_far: Reading, joint: Joint, next: Amount?) -> Reading {
   if joint is :range or so_far is :flawed(:range) { return :flawed(:range) }
+  if joint is :unmarked or so_far is :flawed(:side_by_side) { return :flawed(:side_by_side) }
   (:amount(sum), some(more)) = (so_far, next) else return :flawed(:unlike_units)
   if sum.measure is :count or sum.measure != more.measure { return :flawed(:unlike_units) }
   :amount(sum.plus(more))
@@ -180,12 +185,18 @@ type Term { number: Fraction, unit: Amount, rest: Str }
 
 fn Term.amount(self) -> Amount { @unit.times(@number) }
 
-// Ounces need no mark to join them to pounds.
+// Ounces need no mark to join them to pounds. Other amounts that convert do, since "2 l 330 ml
+// cans" may not be a sum.
 fn joint_after(unit: Amount, text: Str) -> (Joint, Str)? {
   from text
 
-  if unit == one("lb") and first_term(text)?.unit == one("oz") { return (Joint.sum, text) }
-  joint_at(text)
+  next = first_term(text) else return joint_at(text)
+  if unit == one("lb") and next.unit == one("oz") { return (Joint.sum, text) }
+  if unit.is_volume_or_weight() and next.unit.measure == unit.measure {
+    return (Joint.unmarked, text)
+  }
+
+  none
 }
 
 // The dashes are the hyphens, the figure, en, em and long dashes, and the minus sign.
@@ -215,13 +226,16 @@ fn number_after(mark: Str, text: Str) -> Str? {
 // As in "1 1/2 fl oz".
 const longest_term_words = 4
 
-// The longest term that the text begins with. It ends at a space, or at a joint that touches it.
+// The longest term that the text begins with. It ends at a space, at a joint that touches it, or
+// at the slash in "1 lb/450 g".
 fn first_term(untrimmed: Str) -> Term? {
   text = untrimmed.trim()
   if not fraction.starts_with_number(text) { return none }
   var ends = List<Size>()
   for (at, char) in unicode.char_indices(text) {
-    if char == ' ' or joint_at(text[at..]) is not none { ends.push(at) }
+    is_slash_after_unit =
+      char == '/' and number_and_unit(text[..at]) is some((_, unit)) and unit.is_volume_or_weight()
+    if char == ' ' or is_slash_after_unit or joint_at(text[at..]) is not none { ends.push(at) }
     if ends.size == longest_term_words { break }
   }
 

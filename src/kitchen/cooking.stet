@@ -4,6 +4,7 @@ import ../fraction { Fraction }
 import ../name { Name }
 import ../recipes { Cookbook, Line, Recipe }
 import ../substitution { Substitution }
+import ./leftovers
 import ./outline { Row, Section }
 
 // Reads text such as "2 cups of flour, sifted", or "salt" for an amount that's left to the cook.
@@ -11,17 +12,23 @@ pub fn read_line(row: Row, text: Str, book: Cookbook) -> Line {
   (before, after) = text.cut(',')
   note = (after else "").trim()
   if recipe_line(before, book) is some(line) { return Line { ..line, note } }
-  if read_with_name(before) is some((reading, name)) {
-    return Line { item: Name.typed(name), amount: accepted(row, reading), note }
+  line = ingredient_line(row, before)
+  if leftovers.flaw_in(line) is some(flaw) { fail row.mistake(flaw.message) }
+  Line { ..line, note }
+}
+
+fn ingredient_line(row: Row, text: Str) -> Line {
+  if read_with_name(text) is some((reading, name)) {
+    return Line { item: Name.typed(name), amount: accepted(row, reading) }
   }
 
   // "↉" is the one-character fraction that's zero.
-  first = before.words().first() else fail row.mistake("a name is missing")
+  first = text.words().first() else fail row.mistake("a name is missing")
   if first[0].is_digit() or first == "↉" or Fraction.parse(first) is not none {
     fail row.mistake(`expected an amount above zero and then a name, as in "1 1/2 cups flour"`)
   }
 
-  Line { item: Name.typed(before), amount: none, note }
+  Line { item: Name.typed(text), amount: none }
 }
 
 // The longest name of a recipe is tried first, since "1 Pound cake" isn't a pound of cake.
