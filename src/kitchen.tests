@@ -88,6 +88,11 @@ test "a count isn't added to a size that's written as a decimal" {
   expect line_read_from("2 .25 oz packets yeast") == "2|.25 oz packets yeast|"
 }
 
+test "no word of an amount is taken for the name" {
+  expect line_read_from("2 CUPS OF FLOUR") == "2 cups|flour|"
+  expect mistake_in(pie_with("- 1 cup, melted butter")).starts_with("18: expected an amount")
+}
+
 const range_message = "expected an amount, but this is a range, so choose one amount"
 const sum_message = "amounts can be added only if they have units that convert"
 
