@@ -261,3 +261,11 @@ test "the size of each piece may be part of a name" (size: Typed, other: Typed) 
     expect (line, refusals(line)) == (line, [false, false, false])
   }
 }
+
+test "an amount is never part of a name, in either case" (typed: Typed) {
+  for text in [typed.text(), "{typed.text()} of", "{typed.text()} of".upper_ascii()] {
+    expect refusals(text) == [true, true, true]
+    expect read_line(Row { number: 1, text: "" }, "{text} figs", Cookbook {})
+      == Line { item: Name.typed("figs"), amount: Amount.parse(typed.text()) }
+  }
+}
