@@ -148,12 +148,16 @@ pub fn Amount.parse(text: Str) -> Amount? {
 // Reads text such as "2 cups of flour", and returns the name too. It's none if either is missing.
 pub fn read_with_name(text: Str) -> (Reading, Str)? {
   (reading, rest) = try read_start(text)
-  if reading is :flawed(_) or not rest.is_empty() { return (reading, rest.trim_prefix("of ")) }
+  (first, after) = rest.cut(' ')
+  name = if first.equals_no_case_ascii("of") { after else "" } else { rest }
+  :amount(found) = reading else return (reading, name)
+  if not name.is_empty() { return (reading, name) }
+  if found.is_volume_or_weight() { return none }
 
   // In "3 cloves", what looked like a unit is the name.
-  (number, name) = text.trim().cut_last(' ')
+  (number, piece) = text.trim().cut_last(' ')
   count = try Amount.parse(number)
-  if count.measure is :count { (Reading.amount(count), try name) } else { none }
+  if count.measure is :count { (Reading.amount(count), try piece) } else { none }
 }
 
 // Reads all of the amount that the text begins with, and returns what follows it.

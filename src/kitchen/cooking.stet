@@ -1,6 +1,6 @@
 // Reads the [Recipe: NAME] and [Substitutions] sections.
 import ../amount { Amount, Reading, read_start, read_with_name }
-import ../fraction { Fraction }
+import ../fraction { starts_with_number }
 import ../name { Name }
 import ../recipes { Cookbook, Line, Recipe }
 import ../substitution { Substitution }
@@ -24,7 +24,7 @@ fn ingredient_line(row: Row, text: Str) -> Line {
 
   // "↉" is the one-character fraction that's zero.
   first = text.words().first() else fail row.mistake("a name is missing")
-  if first[0].is_digit() or first == "↉" or Fraction.parse(first) is not none {
+  if starts_with_number(first) or first == "↉" {
     fail row.mistake(`expected an amount above zero and then a name, as in "1 1/2 cups flour"`)
   }
 

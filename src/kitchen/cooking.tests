@@ -1,6 +1,7 @@
 // An amount is read whole or reported, wherever kitchen.txt takes one.
 import unicode
 import ../amount { Measure }
+import ../fraction { Fraction }
 import ../kitchen { Kitchen }
 import ../papers
 
