@@ -125,3 +125,8 @@ test "a part of a substitution may have a sum for its amount" {
   expect plan.questions().is_empty()
   expect to_buy(plan) == ["beef: 3 lb", "oil: 1 3/4 cups + 2 tbsp", "salt: 3/4 tsp"]
 }
+
+test "a count on the list can't be taken for part of the next total" {
+  expect to_buy(pie_plan("- 2 almonds\n- 1/2 cup almonds"))
+    == ["beef: 3 lb", "almonds: 6 almonds + 1 1/2 cups"]
+}
