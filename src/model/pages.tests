@@ -84,8 +84,12 @@ pub fn read_list(text: Str) -> Tally {
     (what, some(amounts)) = (line.strip_prefix("[ ] ") else continue).cut_text(": ") else continue
     expect not seen.has(what)
     seen.add(what)
-    for part in amounts.split_text(" + ") {
-      add(edit tally, what, if part.ends_with("as needed") { none } else { read_term(part).0 })
+    if amounts.ends_with("as needed") { add(edit tally, what, none) }
+    terms = amounts.split_text(" + ").filter(part => not part.ends_with("as needed")).map(read_term)
+    for (quantity, noun) in terms {
+      // Beside another term, a bare number would seem to share its unit.
+      expect noun == if quantity.base.is_empty() and terms.size > 1 { what } else { "" }
+      add(edit tally, what, quantity)
     }
   }
 
