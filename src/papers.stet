@@ -144,7 +144,12 @@ const aisles: List<(Text, Kind?)> = [
 ]
 
 fn purchase_text(purchase: Purchase) -> Text {
-  var parts = purchase.amounts.map(amount => amount.text())
+  // A count says what it counts if there's another total, or "2 + 1/2 cup" would be misread.
+  var parts = purchase.amounts.map(amount => {
+    is_named = amount.measure is :count and purchase.amounts.size > 1
+    if is_named { amount.text_with_name("{purchase.ingredient}") } else { amount.text() }
+  })
+
   if purchase.is_as_needed {
     parts.push(if parts.is_empty() { "as needed" } else { "more as needed" })
   }
