@@ -33,6 +33,26 @@ test "an offer warns of a custom that its substitute breaks" {
   ]
 }
 
+fn warned(plan: Plan, question: Question) -> List<Text> {
+  for_question(plan, question, :whole_meal).map(offer => {
+    :possible(found) = offer.outcome else panic("it can be chosen")
+    "{offer.wording}: {paths(found.raises).join(" ")}"
+  })
+}
+
+test "an offer warns of a substitute that the recipe is already asked about" {
+  plan = pie_plan("- butter\n- milk\n[Substitutions]\nbutter = milk\nbutter = oil")
+  expect warned(plan, plan.questions()[0]) == ["butter = oil: ", "butter = milk: pie>milk"]
+}
+
+test "an offer warns of a substitute that meets the same ingredient" {
+  custom = "[Household]\ntags: fish\nno fish with meat in a dish\n"
+  labels = "[Labels]\ncod: pareve, fish\nlamb: meat\n"
+  plan = pie_plan("- cod\n{custom}{labels}[Substitutions]\nbeef = lamb\nbeef = almonds")
+  beef = plan.questions()[0].other_side() else panic("the cod meets the beef")
+  expect warned(plan, beef) == ["beef = almonds: ", "beef = lamb: pie>cod"]
+}
+
 test "there may be nothing to offer" {
   expect offered(meal_text("Lunch", "dairy", "Steak"), 0, :whole_meal).is_empty()
 }
