@@ -7,7 +7,7 @@ import ./kitchen { Kitchen }
 import ./model/exact { Tally, add }
 import ./model/pages { Cooking }
 import ./model/story { Choice, Leaf, Plate, Story }
-import ./model/world { Level, World, one_of, rules }
+import ./model/world { Level, Rule, World, one_of, rules }
 import ./name { Name }
 import ./offers { Reach }
 import ./papers
@@ -75,6 +75,21 @@ fn expect_same_papers(plan: Plan, story: Story) {
   expect cooked == expected
 }
 
+// Every warning comes true, and there's one for each problem that the substitute has a part in.
+fn expect_fair_warning(warned: [Text], after: Story, plate: Plate, rule: Rule) {
+  foods = after.foods(plate.meal)
+  var problems = Set<Text>()
+  for leaf in foods {
+    problem = after.problem(leaf, foods) else continue
+    problems.add("{leaf.place()}: {problem}")
+    is_involved = after.brings(plate, rule, leaf.need.item)
+      or (problem == "no fish with meat in a dish" and after.brings(plate, rule, :food(:beef)))
+    if leaf.plate == plate and is_involved { expect warned.has("{leaf.place()}: {problem}") }
+  }
+
+  expect warned.all(warning => problems.has(warning))
+}
+
 type Position = Int where 0 <= it <= 1
 
 // A decision in decisions.json, which may have been made for an earlier kitchen.
@@ -82,8 +97,8 @@ data Saved { meal: Position, dish: Level, host: Level, reach: Reach, rule: u8 }
 
 type Action = substitute(Reach, offer: u8) | drop | label(is_dairy: Bool) | undo | load(Saved)
 
-// `at` picks a question, or the decision to undo.
-data Step { at: u8, action: Action }
+// `at` picks a question, or the decision to undo. `is_turned` takes a clash's other side.
+data Step { at: u8, action: Action, is_turned: Bool }
 type Steps = List<Step> where it.size <= 8
 
 // The program and the model, which take each step together.
@@ -100,7 +115,8 @@ fn Pair.step(edit self, step: Step) {
 
   queue = @plan.questions()
   if queue.is_empty() { return }
-  question = queue[step.at % queue.size]
+  asked = queue[step.at % queue.size]
+  question = if step.is_turned { asked.other_side() else asked } else { asked }
   plate = Plate { meal: number_of(question.meal), dish: number_of(question.source.dish) }
   match step.action {
     :substitute(reach, offer) => @substitute(question, plate, reach, offer)
@@ -125,7 +141,10 @@ fn Pair.substitute(edit self, question: Question, plate: Plate, reach: Reach, pi
     here = Choice.separate_batch(plate, number_of(offer.place.recipe), rule)
     choice = if reach is :whole_meal { Choice.substitute(plate.meal, rule) } else { copy here }
     expect (offer.outcome is :possible(_)) == (@story.allows(here) and @story.allows(choice))
-    if offer.outcome is :possible(effect) { possible.push((effect.decision, choice)) }
+    :possible(effect) = offer.outcome else continue
+    warned = effect.raises.map(each => "{place_of(each)}: {wording.problem(each, @plan)}")
+    expect_fair_warning(warned, Story { ..@story, choices: @story.choices + [choice] }, plate, rule)
+    possible.push((effect.decision, choice))
   }
 
   if possible.is_empty() { return }
@@ -190,7 +209,7 @@ fn some_step(edit rng: Rng) -> Step {
     else => :substitute(reach, pick)
   }
 
-  Step { at, action }
+  Step { at, action, is_turned: rng.chance(0.5) }
 }
 
 test "they agree on busy menus, where decisions build on each other" (seed: u64) {

@@ -108,8 +108,13 @@ fn Story.holds(self, plate: Plate, outer: Item, inner: Item) -> Bool {
       and @needs(plate, level).any(need => @holds(plate, need.item, inner)))
 }
 
+// Whether the rule's substitute has this item, at any depth.
+pub fn Story.brings(self, plate: Plate, rule: Rule, item: Item) -> Bool {
+  rule.parts.any(part => @holds(plate, part.item, item))
+}
+
 fn Story.is_circular(self, plate: Plate, rule: Rule) -> Bool {
-  rule.parts.any(part => @holds(plate, part.item, rule.target.item))
+  @brings(plate, rule, rule.target.item)
 }
 
 // A choice can be made if it changes something, and no substitute holds what it replaces.
