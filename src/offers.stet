@@ -1,13 +1,15 @@
 // The substitutions that could settle a question, each with what it would do.
 import ./batches
 import ./clashes { Question }
+import ./name { Name }
 import ./plan { Decision, Plan, SeparateBatch, Swap }
 import ./recipes { Line }
 import ./substitution { Place, Refusal, Substitution }
 
 pub type Reach = whole_meal | separate_batch
 
-// `before` and `after` are scaled to the dish. `raises` is the questions that would be new.
+// `before` and `after` are scaled to the dish. `raises` is the questions that would be new, or
+// that the substitute would have a part in.
 pub data Effect {
   decision: Decision,
   before: List<Line>,
@@ -71,8 +73,18 @@ fn effect(
       :separate_batch(SeparateBatch { meal: meal.name, wording: substitution.wording, place })
   }
 
+  var brought = Set<Name>()
+  for part in substitution.parts { brought.add_all(dish.book.contents(part.item)) }
+
   asked = Set.of(plan.questions_about(meal).map(each => each.source))
   raises = plan.questions_about(decision.made_in(meal, plan.kitchen))
-    .filter(each => not asked.has(each.source))
+    .filter(each => not asked.has(each.source) or is_about(each, dish.name, brought))
   Effect { decision, before, after, raises }
+}
+
+// Whether either side of the question is one of these ingredients, in this dish.
+fn is_about(question: Question, dish: Name, ingredients: Set<Name>) -> Bool {
+  [question, question.other_side() else question].any(
+    side => side.source.dish == dish and ingredients.has(side.source.ingredient)
+  )
 }
