@@ -151,6 +151,16 @@ test "w stops to say that a decision was set aside, and writes the next time" {
   expect window.press("w").contains("Wrote")
 }
 
+test "w stops to say that a decision applies again, and writes the next time" {
+  var window = open(meal_text("Dinner", "meat", "Mash, Steak"))
+  _ = window.press("x")
+  write_kitchen(meal_text("Dinner", "meat", "Steak"))
+  _ = window.press("r")
+  write_kitchen(meal_text("Dinner", "meat", "Mash, Steak"))
+  expect window.press("w").contains("Nothing was written")
+  expect window.press("w").contains("Wrote")
+}
+
 test "w says so if the disk is full" {
   var window = open(meal_text("Dinner", "meat", "Steak"))
   Fs.free_bytes = 0
