@@ -153,6 +153,14 @@ pub fn App.write(edit self) {
     last folder.load(_) returned loaded and papers.finish(loaded.plan) == written
   }
 
+  // It has just the decisions that she was shown.
+  claim before folder.write(_, _) {
+    last folder.load(_) returned loaded and loaded.plan.decisions == old @plan.decisions
+  }
+
+  // She's warned unless they were written.
+  claim if folder.write returned _ { @notice is :news(_) } else { @notice is :warning(_) }
+
   decided = @plan.decisions.size
   if not @reload() or @plan.decisions.size != decided { return }
   finished = papers.finish(@plan) else {
