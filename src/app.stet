@@ -136,6 +136,8 @@ pub fn App.go_to(edit self, page: Page) {
 
 // Reads the folder again. If that fails, it says why, keeps what it had and returns false.
 pub fn App.reload(edit self) -> Bool {
+  claim result or @notice is :warning(_)
+
   loaded = folder.load(@home) catch trouble {
     @notice = :warning(trouble.message)
     return false
@@ -161,8 +163,14 @@ pub fn App.write(edit self) {
   // She's warned unless they were written.
   claim if folder.write returned _ { @notice is :news(_) } else { @notice is :warning(_) }
 
-  decided = @plan.decisions.size
-  if not @reload() or @plan.decisions.size != decided { return }
+  shown = @plan.decisions
+  if not @reload() { return }
+  if @plan.decisions != shown {
+    why = if @notice is :warning(text) { text } else { "The decisions that apply have changed." }
+    @notice = :warning("Nothing was written. {why} Press w again.")
+    return
+  }
+
   finished = papers.finish(@plan) else {
     @notice = :warning("Nothing was written: {wording.still_open(@queue.value.size)}.")
     return @go_to(:queue)
