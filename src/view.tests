@@ -191,6 +191,13 @@ test "she's told as she leaves whether the written list is the current one" {
   expect window.app.farewell().contains("aren't up to date")
 }
 
+test "she's told as she leaves that the list is old, even if a question is open" {
+  var window = open(meal_text("Dinner", "meat", "Steak"))
+  _ = window.press("w")
+  write_kitchen(meal_text("Dinner", "meat", each("Steak, Mash", "Steak, Typo")))
+  expect window.app.farewell().contains("aren't up to date")
+}
+
 type Choices = List<u8> where it.size <= 25
 
 test "whatever is pressed, on any screen, what's shown is what's saved" (
