@@ -3,6 +3,7 @@ import io
 import system { FakeDisk }
 import ./clashes { Question }
 import ./folder
+import ./papers
 import ./samples { meal_text, pantry, paths, pie_with, swap_at }
 
 with Fs, Disk, FileInfo, FileControl = FakeDisk.new()
@@ -219,6 +220,14 @@ test "whatever is pressed, on any screen, what's shown is what's saved" (
     _ = window.press("")
     expect folder.load("menu").plan == window.app.plan.value
     expect window.app.plan.meals[1] == window.app.plan.kitchen.meals[1]
+
+    // If she left now, she'd be told whether she can cook and shop from the files.
+    is_current = window.app.queue.value.is_empty()
+      and io.exists("menu/shopping-list.txt")
+      and io.read_text("menu/shopping-list.txt") == papers.shopping_text(window.app.plan)
+      and io.read_text("menu/adapted-recipes.txt") == papers.recipes_text(window.app.plan)
+    expect window.app.farewell()
+      .contains(if is_current { "are up to date" } else { "aren't up to date" })
   }
 }
 
