@@ -184,17 +184,19 @@ pub fn App.write(edit self) {
   @notice = :news("Wrote adapted-recipes.txt and shopping-list.txt.")
 }
 
+const out_of_date = "Your decisions are saved, but the recipes and the list aren't up to date"
+
 // What to tell her as she leaves, so that she doesn't shop from an old list.
 pub fn App.farewell(self) -> Text {
-  latest = folder.load(@home) catch trouble { return trouble.message }
+  latest = folder.load(@home) catch trouble { return "{trouble.message}\n{out_of_date}." }
   finished = papers.finish(latest.plan)
-    else return "Your decisions are saved, and {wording.still_open(latest.plan.questions().size)}."
+    else return "{out_of_date}: {wording.still_open(latest.plan.questions().size)}."
   is_current = folder.holds(@home, finished) catch e { return "Couldn't read {e.unquoted()}" }
   if is_current {
     return "adapted-recipes.txt and shopping-list.txt are up to date."
   }
 
-  "Your decisions are saved, but the recipes and the list aren't up to date. Come back and press w."
+  "{out_of_date}. Come back and press w."
 }
 
 // A change is shown only once it's on the disk.
