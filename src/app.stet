@@ -163,7 +163,7 @@ pub fn App.write(edit self) {
   // She's warned unless they were written.
   claim if folder.write returned _ { @notice is :news(_) } else { @notice is :warning(_) }
 
-  shown = @plan.decisions
+  shown = copy @plan.decisions
   if not @reload() { return }
   if @plan.decisions != shown {
     why = if @notice is :warning(text) { text } else { "The decisions that apply have changed." }
