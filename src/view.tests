@@ -199,6 +199,12 @@ test "she's told as she leaves that the list is old, even if a question is open"
   expect window.app.farewell().contains("aren't up to date")
 }
 
+test "a mistake that's reported as she leaves can't control the terminal" {
+  window = open(meal_text("Dinner", "meat", "Steak"))
+  write_kitchen(meal_text("Dinner", "meat", "\x1b[8m"))
+  expect window.app.farewell().contains("no recipe is named \"\u{fffd}[8m\"")
+}
+
 type Choices = List<u8> where it.size <= 25
 
 test "whatever is pressed, on any screen, what's shown is what's saved" (
