@@ -1,4 +1,5 @@
 // The state of the interface, and what the cook can do to it.
+import printf
 import ./clashes { Question }
 import ./folder { Loaded }
 import ./household { Kind, Label }
@@ -188,7 +189,10 @@ const out_of_date = "Your decisions are saved, but the recipes and the list aren
 
 // What to tell her as she leaves, so that she doesn't shop from an old list.
 pub fn App.farewell(self) -> Text {
-  latest = folder.load(@home) catch trouble { return "{trouble.message}\n{out_of_date}." }
+  latest = folder.load(@home) catch trouble {
+    return "{printf.replace_control_chars(trouble.message)}\n{out_of_date}."
+  }
+
   finished = papers.finish(latest.plan)
     else return "{out_of_date}: {wording.still_open(latest.plan.questions().size)}."
   is_current = folder.holds(@home, finished) catch e { return "Couldn't read {e.unquoted()}" }
