@@ -207,6 +207,7 @@ pub fn App.farewell(self) -> Text {
 fn App.save(edit self, take next: Plan, news: Str) {
   claim identical(@plan, old @plan)
     or any folder.save_decisions(_, saved) returned _ { saved == @plan.decisions }
+  claim folder.save_decisions called
   claim if folder.save_decisions returned _ { identical(@plan.value, old next) }
 
   folder.save_decisions(@home, next.decisions) catch e {

@@ -12,6 +12,12 @@ import ./app { App }
 import ./folder
 import ./view
 
+// No key can write the recipes and the list, or change the plan on the screen, except by way of the
+// methods whose claims say when it may.
+claim never uses folder.write except [App.write]
+claim never uses folder.save_decisions except [App.save]
+claim never uses App.show except [App.save, App.reload]
+
 // Adapts the menu in FOLDER/kitchen.txt to a kosher kitchen and its household's customs.
 data Options { folder: cli.File }
 

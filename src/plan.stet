@@ -167,6 +167,14 @@ pub fn Decision.made_in(self, meal: Meal, kitchen: Kitchen) -> Meal {
 pub fn Plan.without(self, position: Size) -> Plan {
   require position < @decisions.size
 
+  // The plan is as if that decision had never been made.
+  claim is_replay(
+    result.meals,
+    result.labels,
+    @decisions[..position] + @decisions[position + 1..],
+    @kitchen,
+  )
+
   // Undoing a decision for one meal alters no other meal and no label.
   claim identical(result.kitchen, @kitchen)
   claim every at, meal in @meals {

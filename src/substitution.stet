@@ -111,11 +111,13 @@ spec fn Substitution.makes_nothing_up(self, before: [Line], after: [Line]) -> Bo
   }
 }
 
-// The substitution has been made in this recipe, which makes as much as it did.
+// The substitution has been made in this recipe, which keeps its yield, its title and its steps.
 spec fn Substitution.is_made_in(self, before: Recipe, after: Recipe, book: Cookbook) -> Bool {
   @turns(before.lines, after.lines, book)
     and @makes_nothing_up(before.lines, after.lines)
     and after.makes == before.makes
+    and after.title == before.title
+    and after.method == before.method
 }
 
 // It has been made in every recipe of the dish, and nothing has been added.
