@@ -8,9 +8,15 @@
   resize another's sauce. Only the shopping list adds meals together.
 - **Is a cup 240 ml or 250?** SPEC.md asks for exact sums, so the program doesn't guess. US and
   metric amounts are added up separately, and so are volumes and weights.
-- **Should more notes count as listing a name?** Rule 8 is kept for a name that stands alone, as
-  README.md defines it. So ", and butter." with a full stop, ", pepper & butter" and
-  ", plus butter for the pan" are copied unchecked, like ", soaked in water".
+- **Should a clashing name anywhere in a note or a step be asked about?** Rule 8 is kept for a name
+  that stands alone, as README.md defines it. So ", plus butter for the pan", ", fried in butter"
+  and "> Brush with butter" reach a meat meal unasked, and a step still says "melt the butter" after
+  it's replaced. Asking would also stop at "peanut butter" and "butter the pan".
+- **Should an amount elsewhere in a line be a mistake?** "juice of 2 lemons" and "two eggs" are
+  names, bought "as needed". The spoons in ", plus 2 tbsp for dusting" and "1 stick 2 tbsp butter"
+  aren't rescaled or bought. Refusing every such number would refuse "2 cans 14 oz tomatoes" too.
+- **Should a decision that's set aside be kept?** Here it's forgotten at the next decision, so
+  renaming a meal loses its decisions. The alternative is to keep it until it applies again.
 
 ## Rules that must always hold
 1. Meat and dairy never reach the same meal, however deep in a recipe either is hidden.
@@ -30,6 +36,10 @@
 - Names ignore case and spacing, but not plurals or accents, so "egg" and "eggs" are two
   ingredients. Ingredients are shown in lower case.
 - A recipe can't have a label, or share its name with one of its own ingredients.
+- A recipe's name is looked for before the amount, the longest first. If there's a Pound cake,
+  "1 pound cake" is one of those, and "1 lb cake" is a weight. An ingredient's name isn't, so
+  "5 spice powder" needs an amount before it.
+- Any of Unicode's line breaks ends a line of kitchen.txt.
 - A tag or an occasion has to be declared in [Household], so that a misspelling is reported. The
   first mistake in kitchen.txt is reported with its line, and the file isn't used until it's mended.
 - Notes are checked once the rest of kitchen.txt has no mistake. Of two names that begin at the same
@@ -39,22 +49,24 @@
 - An ingredient is one question for each dish and each recipe that lists it, with the shortest path
   there. A path through more than 13 recipes is shown by its first and last six.
 - A substitution changes only the lines whose units convert to its own, and the rest stay in the
-  queue. One that contains what it replaces can't be chosen. One that would raise a new question
-  can, with a warning.
+  queue. One that contains what it replaces can't be chosen. One that would raise a new question,
+  or have a part in an open one, can, with a warning.
 - An ingredient with no amount is bought "as needed", and so is its substitute. A substitution
   with a recipe among its parts leaves that line in the queue, and its offer says that the line
   needs an amount. A recipe that I list myself with no amount means one batch.
 - A sum with a number that has no unit, such as "2 + 1 eggs" or "1 + 1/2 cups", is a mistake.
+- A decimal after a count is a size, as in "2 0.75 l bottles". A fraction that's pasted with
+  Unicode's fraction slash is a mistake, and so is a volume or a weight with no name.
 - A name may begin with a number, as in "1 cup 2% milk". Where it would be read as part of the
   amount, "of" keeps them apart, both in kitchen.txt and in what's written: "2 lb of 4 oz steaks".
 - "Cloves" is the spice when no name follows it, even in a substitution such as
   "2 cloves + 1 tsp cinnamon".
 - The shopping list puts "+" between totals that don't convert too, as in "4 lb + 200 g". Those are
-  two amounts, and are typed back as two lines.
+  two amounts, and are typed back as two lines. A count among them is named: "2 onions + 1/2 cup".
 - Counts aren't rounded up, so the list may say 4 1/2 eggs.
 - A decision that kitchen.txt no longer allows, as when its substitution is reworded or no longer
   changes any line, is set aside with a warning, and forgotten at the next decision. Undoing a
   decision also undoes those that depended on it.
-- `w` reads kitchen.txt again first. The written files don't follow later changes, and `q` says
-  whether they're up to date.
+- `w` reads kitchen.txt again first, and stops to say so if that changes which decisions apply. The
+  written files don't follow later changes, and `q` says whether they're up to date.
 - Only one window can have a folder open.

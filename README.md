@@ -83,7 +83,8 @@ This is the one file in the folder that you write, and the program never changes
 - A note that lists a known name is a mistake, as in `- salt, pepper and butter`. A known name is a
   recipe, or an ingredient that kitchen.txt has in a label, a substitution or a recipe's line. A
   note lists it when the whole name, with or without an amount, stands between any two of these: a
-  comma, "and", "or", "plus" and either end of the note.
+  comma, a semicolon, "and", "&", "or", "plus", "+" and either end of the note. Stops, brackets and
+  quotes that touch a word are ignored.
 - **Other notes, and all steps, aren't checked.** Nothing notices the butter in
   `- 1 lb beef, fried in butter`.
 - The units are tsp, tbsp, fl oz, cup, pint, quart, gallon, oz, lb, ml, l, g and kg, and batch,
@@ -94,6 +95,9 @@ This is the one file in the folder that you write, and the program never changes
   unit. A sum whose units don't convert is a mistake. In a substitution, a `+` that follows a name
   begins the next part.
 - A range, such as `2 to 3 cups`, `2 or 3 cups` or `2-3 cups`, is a mistake. Choose one amount.
+- A line has one amount, so `2 eggs + 1 yolk`, `1 cup (240 ml) milk`, `200 g/7 oz flour` and
+  `1 cup 2 tbsp flour` are mistakes. A name may give the size of each piece, as in
+  `2 cans (14 oz) tomatoes`. **A number in a name, a note or a step is never rescaled or bought.**
 
 ## What's proved
 
@@ -113,12 +117,14 @@ text. They cover calls that finish, so they don't rule out a crash.
 - Making or undoing a decision for one meal changes no other meal, no label and none of your
   original recipes. When decisions are replayed, each meal depends only on the decisions about it,
   and a plan's own decisions give back the same meals and labels.
+- After an undo, the meals and labels are what the remaining decisions lead to.
 - A substitution that's made replaces each line that it applies to, in the whole meal or in the one
-  separate batch, and changes no other line and no recipe's yield.
+  separate batch, and changes no other line and no recipe's yield, title or steps.
 - Each substitute is in the substitution's exact ratio to the line that it replaces. It has an
   amount just when that line has one, and rescaling keeps it so.
-- The step that saves a decision shows it as made only if the save succeeded. `w` writes only what
-  was made from the folder as it has just been read.
+- The step that saves a decision always tries to, and shows it as made just when the save succeeded.
+- `w` writes only what was made from the folder as it has just been read, with the decisions that
+  were on the screen. It ends with a warning unless the writing succeeded.
 
 **Amounts**
 - Adding, multiplying and dividing quantities never rounds.
@@ -149,7 +155,8 @@ The program stops what it's doing if one of these fails, and the proofs about am
     dish from them, which has to use up every batch.
   - Which substitutions are refused, and which later decisions an undo takes with it.
   - Which batches are shared and which are separate, and that a question's path is the shortest.
-- The amounts and warnings in an offer, turning a question round with `o`, and the screen.
+  - That an offer's warnings come true, and cover the problems that its substitute has in the dish.
+- The amounts in an offer, turning a question round with `o`, the screen, and what `q` says.
 - That every key which decides something saves it, reading decisions.json back, and a power cut
   while the files are written.
 - The built program, on the example and on 20 meals from 1,000 recipes, nested 100 deep.
