@@ -1,5 +1,5 @@
 import ./plan { Drop, SeparateBatch }
-import ./samples { meal_text, named, pie_plan, plan_with, swap_at }
+import ./samples { meal_text, named, pie_plan, plan_with, swap_at, to_buy }
 import ./substitution { Place }
 
 test "nothing is finished while there's a clash or an unlabeled ingredient" {
@@ -91,12 +91,6 @@ test "one shopping list adds up every meal, and keeps measures that don't conver
     [ ] tomatoes: 1 1/2
 
     """
-}
-
-fn to_buy(plan: Plan) -> List<Text> {
-  finished = finish(plan) else panic("a question is open")
-  finished.shopping_list.lines()
-    .filter_map(line => line.strip_prefix("[ ] ").map(item => Text(item)))
 }
 
 test "a note that lists no known name is copied, and nothing in it is bought" {

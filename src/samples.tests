@@ -2,6 +2,7 @@
 import ./clashes { Question }
 import ./kitchen { Kitchen }
 import ./name { Name }
+import ./papers
 import ./plan { Decision, Plan, Swap }
 import ./substitution { Substitution }
 
@@ -131,4 +132,52 @@ pub fn pie_with(more: Str) -> Text { pie_text + more }
 
 pub fn pie_plan(more: Str, decisions: [Decision] = []) -> Plan {
   Plan(Frozen.of(Kitchen.parse(pie_with(more))), decisions)
+}
+
+// A third kitchen, whose Mash is in a dairy lunch, and inside the Pie of a meat dinner. Each
+// argument continues that section.
+pub fn mash_kitchen(pie: Str = "", mash: Str = "", dinner: Str = "", lunch: Str = "") -> Text {
+  """
+    [Household]
+    tags: fish, chametz
+    occasions: Passover
+    no chametz on Passover
+    no fish with meat in a dish
+    [Labels]
+    beef: meat
+    butter, milk: dairy
+    flour: pareve, chametz
+    anchovies: pareve, fish
+    oil, peanut butter, potatoes: pareve
+    [Substitutions]
+    butter = oil
+    [Meal: Dinner]
+    kind: meat
+    serves: 4
+    occasion: Passover
+    - Pie
+    {dinner}
+    [Meal: Lunch]
+    kind: dairy
+    serves: 4
+    - Mash
+    {lunch}
+    [Recipe: Mash]
+    makes: 1 cup
+    - 1 lb potatoes
+    - 2 tbsp butter
+    > Melt the butter, and mash.
+    {mash}
+    [Recipe: Pie]
+    serves: 4
+    - 1 lb beef
+    - 1 cup Mash
+    {pie}
+    """
+}
+
+pub fn to_buy(plan: Plan) -> List<Text> {
+  finished = papers.finish(plan) else panic("a question is open")
+  finished.shopping_list.lines()
+    .filter_map(line => line.strip_prefix("[ ] ").map(item => Text(item)))
 }

@@ -1,0 +1,79 @@
+import ./kitchen { Kitchen }
+import ./papers
+import ./plan { Decision, Plan }
+import ./samples { mash_kitchen, swap_at, to_buy }
+
+const butter = "  ! Mentions butter: dairy in a meat meal"
+const milk = "  ! Mentions milk: dairy in a meat meal"
+const flour = "  ! Mentions flour: no chametz on Passover"
+const anchovies = "  ! Mentions anchovies: no fish with meat in a dish"
+
+// The plan once Dinner's butter has been replaced.
+fn adapted(kitchen: Str, more: [Decision] = []) -> Plan {
+  Plan(Frozen.of(Kitchen.parse(kitchen)), [swap_at("dinner", "butter = oil")] + more)
+}
+
+fn written(plan: Plan) -> Text {
+  papers.finish(plan)?.recipes else panic("a question is open")
+}
+
+// For each written line that ends with these words, the cautions that are directly under it.
+fn under(words: Str, plan: Plan) -> List<List<Text>> {
+  written(plan).split_text("{words}\n").list()[1..].map(rest => {
+    lines = rest.lines()
+    end = lines.find_where(line => not line.starts_with("  !")) else lines.size
+    lines[..end].map(line => Text(line))
+  })
+}
+
+test "a step that still says to melt the butter has a caution, in the meat meal alone" {
+  plan = adapted(mash_kitchen())
+  expect under("Melt the butter, and mash.", plan) == [[butter], []]
+  expect written(plan)
+    .contains("- 2 tbsp oil (instead of butter)\n1. Melt the butter, and mash.\n{butter}\n")
+  expect to_buy(plan) == ["beef: 1 lb", "butter: 2 tbsp", "oil: 2 tbsp", "potatoes: 2 lb"]
+}
+
+test "a note or a step has one caution for each ingredient, in the order of first mention" {
+  step = "Brush with MILK (or butter), then more milk."
+  plan = adapted(mash_kitchen(pie: "- 1 tbsp oil, plus butter for the pan\n> {step}"))
+  expect under("- 1 tbsp oil, plus butter for the pan", plan) == [[butter]]
+  expect under(step, plan) == [[milk, butter]] and written(plan).count("! Mentions") == 4
+  expect to_buy(plan) == ["beef: 1 lb", "butter: 2 tbsp", "oil: 3 tbsp", "potatoes: 2 lb"]
+}
+
+test "a mention is held to the customs, in every dish that shares its batch" {
+  step = "Dust with flour, and top with anchovies."
+  (dishes, makes) = each(
+    ("- Pie", "1 cup, for Pie"),
+    ("- Pie\n- Mash", "2 cups, for Pie and Mash"),
+    ("- Mash\n- Pie", "2 cups, for Mash and Pie"),
+  )
+  plan = adapted(mash_kitchen(mash: "> {step}").replace("- Pie", dishes))
+  expect under(step, plan) == [[flour, anchovies], []] and written(plan).contains(makes)
+}
+
+test "part of a word, or of a longer name that's labeled, is no mention" {
+  first = "Add peanut butter and buttermilk, and serve with buttered potatoes."
+  second = "Add peanut butter, then a butter/oil mix."
+  plan = adapted(mash_kitchen(pie: "> {first}\n> {second}"))
+  expect under(first, plan) == [[]] and under(second, plan) == [[butter]]
+}
+
+test "a recipe's name hides a shorter one only where it has a line" {
+  rest = "> Pour in the nut milk.\n[Recipe: Nut milk]\nmakes: 1 cup\n- 2 tbsp peanut butter"
+  expect under("the nut milk.", adapted(mash_kitchen(pie: "- 1 cup Nut milk\n{rest}"))) == [[]]
+  expect under("the nut milk.", adapted(mash_kitchen(pie: rest))) == [[milk]]
+}
+
+test "the note of a line that was replaced is still written, so it still has its cautions" {
+  note = "plus milk to thin it and butter for the pan"
+  plan = adapted(mash_kitchen().replace("2 tbsp butter", "2 tbsp butter, {note}"))
+  expect under("- 2 tbsp oil (instead of butter, {note})", plan) == [[milk, butter]]
+}
+
+test "a custom that keeps two things apart is broken by a mention of either" {
+  toast = "[Recipe: Toast]\nserves: 4\n- 4 anchovies\n> Top with beef."
+  plan = adapted(mash_kitchen(pie: "> Top with beef.\n{toast}", dinner: "- Toast"))
+  expect under("Top with beef.", plan) == [[], ["  ! Mentions beef: no fish with meat in a dish"]]
+}
