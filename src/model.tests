@@ -5,9 +5,9 @@ import ./clashes { Question }
 import ./household { Label }
 import ./kitchen { Kitchen }
 import ./model/exact { Tally, add }
-import ./model/pages { Cooking }
+import ./model/pages { Card, Cooking }
 import ./model/story { Choice, Leaf, Plate, Story }
-import ./model/world { Level, Rule, World, one_of, rules }
+import ./model/world { Food, Level, Need, Rule, World, one_of, rules, sentence }
 import ./name { Name }
 import ./offers { Reach }
 import ./papers
@@ -61,18 +61,39 @@ fn expect_same_papers(plan: Plan, story: Story) {
   var expected = Tally(), cooked = Tally()
   for meal, page in written {
     for leaf in story.foods(meal) { add(edit expected, leaf.place(), leaf.need.quantity) }
-    var cooking = Cooking { page }
+    var cooking = Cooking { page }, users = Map<Text, List<Plate>>()
     for plate in story.plates(meal) {
       for used in cooking.serve("r{plate.dish}", story.world.served(meal, plate.dish)) {
         host = used.titles[used.titles.size - 1].cut(' ').0
         add(edit cooked, "m{meal} r{plate.dish} {host} {used.line.what}", used.line.quantity)
+        for title in used.titles { users.get_or_insert(title, []).push_unique(plate) }
       }
     }
 
     cooking.expect_all_used()
+    for title, card in page { expect_cautions(title, card, users[title], story) }
   }
 
   expect cooked == expected
+}
+
+// The card's step is as she typed it. Under that and each note, there's a caution for just those of
+// its words that would clash as a line, in one of the dishes that are cooked from the card.
+fn expect_cautions(title: Str, card: Card, plates: [Plate], story: Story) {
+  level = number_of(Name.typed(title.cut(' ').0))
+  expect card.remarks.last()?.words == sentence(story.world.words[level])
+  foods = story.foods(plates[0].meal)
+  for remark in card.remarks {
+    var expected = List<Text>()
+    for word in remark.words.lower_ascii().replace("nut butter", "").split_in(ascii_set(" (!)")) {
+      need = Need { item: :food(Food.from_name(word) else continue), quantity: none }
+      problems =
+        plates.filter_map(plate => story.clash_from(Leaf { plate, path: [level], need }, foods))
+      if problems.first() is some(problem) { expected.push_unique("{word}: {problem}") }
+    }
+
+    expect remark.cautions == expected
+  }
 }
 
 // Every warning comes true, and there's one for each problem that the substitute has a part in.

@@ -5,8 +5,11 @@ import ./exact { Exact, Quantity, Tally, Unit, add }
 // `what` is an ingredient, or the title of another card.
 pub data Listed { what: Text, quantity: Quantity? }
 
+// A step, or a line's note, and the cautions under it.
+pub data Remark { words: Text, cautions: List<Text> = [] }
+
 // One adapted recipe.
-pub data Card { makes: Quantity, lines: List<Listed> }
+pub data Card { makes: Quantity, lines: List<Listed>, remarks: List<Remark> = [] }
 
 // One meal's cards, by title.
 pub type Page = Map<Text, Card>
@@ -57,6 +60,12 @@ pub fn read_recipes(text: Str) -> List<Page> {
       page[title] = Card { makes, lines: [] }
     } else if line.strip_prefix("- ") is some(rest) {
       page[title].lines.push(read_listed(rest.cut_text(" (instead of").0.cut(',').0))
+      page[title].remarks.push(Remark { words: rest.cut(',').1 else "" })
+    } else if line.strip_prefix("1. ") is some(step) {
+      page[title].remarks.push(Remark { words: step })
+    } else if line.strip_prefix("  ! Mentions ") is some(caution) {
+      edit remark = page[title].remarks.last() else panic("a caution is under a line or a step")
+      remark.cautions.push(caution)
     }
   }
 

@@ -141,31 +141,45 @@ pub fn Story.without(self, position: Int) -> Story {
   story
 }
 
+fn Story.is_dairy(self, item: Item) -> Bool {
+  item == :food(:butter) or (item == :food(:mystery) and @choices.has(:label(true)))
+}
+
 // Why the cook is asked about this one of a meal's `foods`, if she is.
 pub fn Story.problem(self, leaf: Leaf, foods: [Leaf]) -> Text? {
   :food(food) = leaf.need.item else return none
   sitting = @world.sittings[leaf.plate.meal]
-  practice = @world.practice
-  is_dairy_mystery = @choices.has(:label(true))
-  dairy: List<Item> = if is_dairy_mystery {
-    [:food(:butter), :food(:mystery)]
-  } else {
-    [:food(:butter)]
-  }
-
   if food is :mystery and @allows(:label(true)) { return "not labeled" }
   if food is :beef and sitting.course != :meat { return "meat in a {sitting.course.name} meal" }
-  if dairy.has(leaf.need.item) and sitting.course != :dairy {
+  if @is_dairy(leaf.need.item) and sitting.course != :dairy {
     return "dairy in a {sitting.course.name} meal"
   }
 
-  if food is :rice and practice.no_rice_on_passover and sitting.is_passover {
+  if food is :rice and @world.practice.no_rice_on_passover and sitting.is_passover {
     return "no kitniyot on Passover"
   }
 
-  if food != :cod { return none }
+  @broken_custom(leaf, foods)
+}
+
+// The custom that keeps this food apart from one of these others.
+fn Story.broken_custom(self, leaf: Leaf, foods: [Leaf]) -> Text? {
+  if leaf.need.item != :food(:cod) { return none }
+  practice = @world.practice
   has_beef = foods.any(other => other.need.item == :food(:beef) and other.plate == leaf.plate)
   if practice.no_cod_in_meat_dish and has_beef { return "no fish with meat in a dish" }
-  has_dairy = foods.any(other => dairy.has(other.need.item))
+  has_dairy = foods.any(other => @is_dairy(other.need.item))
   if practice.no_cod_at_dairy_meal and has_dairy { "no fish with dairy at a meal" } else { none }
+}
+
+// The clash that one more line would bring to a meal's `foods`, whichever food is asked about.
+pub fn Story.clash_from(self, added: Leaf, foods: [Leaf]) -> Text? {
+  own = @problem(added, foods)
+  if own == "not labeled" { return none }
+  if own is not none { return own }
+  for other in foods {
+    if @broken_custom(other, [added]) is some(custom) { return custom }
+  }
+
+  none
 }

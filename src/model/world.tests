@@ -23,6 +23,20 @@ fn Typed.text(self) -> Text {
   "{@count} {unit.plural} {@item.name()}".words().list().join(" ")
 }
 
+// A word of a note or a step. "Nut butter" is labeled pareve.
+pub type Word = plain(Food) | shouted(Food) | inflected(Food) | nut_butter
+pub type Words = List<Word> where it.size <= 3
+
+// It begins with a verb, since a note that only listed a name would be a mistake.
+pub fn sentence(words: [Word]) -> Text {
+  "serve" + words.map(word => match word {
+    :plain(food) => " with {food.name}"
+    :shouted(food) => " ({food.name.upper_ascii()}!)"
+    :inflected(food) => " well {food.name}ed"
+    :nut_butter => " on nut butter"
+  }).join("")
+}
+
 // A line as the model understands it.
 pub data Need { item: Item, quantity: Quantity? }
 
@@ -99,6 +113,8 @@ pub data Practice {
 pub data World {
   entries: Entries,
   makes: [(Count, Yield); 4],
+  // Each recipe has one step with these words, and its last lines have one each as a note.
+  words: [Words; 4],
   sittings: [Sitting; 2],
   practice: Practice,
 }
@@ -133,13 +149,19 @@ pub fn World.text(self) -> Text {
   if @practice.no_cod_in_meat_dish { text.add("no fish with meat in a dish\n") }
   if @practice.no_cod_at_dairy_meal { text.add("no fish with dairy at a meal\n") }
   text.add("[Labels]\nbeef: meat\nbutter: dairy\ncod: pareve, fish\nrice: pareve, kitniyot\n")
-  text.add("oil: pareve\n[Substitutions]\n")
+  text.add("oil, nut butter: pareve\n[Substitutions]\n")
   for rule in rules { text.add("{rule.wording()}\n") }
   for level in 0..4 {
     (count, yield) = @makes[level]
     size = if yield is :servings { "serves: {count}" } else { "makes: {count} {yield.unit.plural}" }
     text.add("[Recipe: r{level}]\n{size}\n")
-    for line in @typed_lines(level) { text.add("- {line.text()}\n") }
+    lines = @typed_lines(level)
+    for at, line in lines {
+      note = @words[level].get(lines.size - 1 - at).map(word => ", {sentence([word])}") else ""
+      text.add("- {line.text()}{note}\n")
+    }
+
+    text.add("> {sentence(@words[level])}\n")
   }
 
   for at, sitting in @sittings {
@@ -194,6 +216,13 @@ fn some_ask(edit rng: Rng) -> Ask {
   ])
 }
 
+fn some_words(edit rng: Rng) -> Words {
+  List.filled_by(3, _ => {
+    which = one_of(edit rng, Food.all)
+    one_of(edit rng, [Word.plain(which), :shouted(which), :inflected(which), :nut_butter])
+  })
+}
+
 // Most of these are units that some rule converts.
 const usual_units: List<Unit?> = [
   none,
@@ -226,6 +255,7 @@ pub fn World.busy(edit rng: Rng) -> World {
   World {
     entries,
     makes,
+    words: [some_words(edit rng), some_words(edit rng), some_words(edit rng), some_words(edit rng)],
     sittings: [Sitting.busy(edit rng), Sitting.busy(edit rng)],
     practice: Practice {
       no_rice_on_passover: rng.chance(0.7),
