@@ -116,10 +116,13 @@ pub fn measured_text(line: Line, title: Str) -> Text {
 }
 
 fn line_text(line: Line, title: Str) -> Text {
-  var text = measured_text(line, title)
-  if not line.note.is_empty() { text.add(", {line.note}") }
-  if line.instead_of is some(original) { text.add(" (instead of {original})") }
-  text
+  text = with_note(measured_text(line, title), line.note)
+  original = line.instead_of else return text
+  "{text} (instead of {with_note(original.title, original.note)})"
+}
+
+fn with_note(text: Str, note: Str) -> Text {
+  if note.is_empty() { text } else { "{text}, {note}" }
 }
 
 pub fn shopping_text(plan: Plan) -> Text {

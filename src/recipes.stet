@@ -11,8 +11,11 @@ pub data Line {
   amount: Amount?,
   note: Text = "",
   // If this is a substitute, what the recipe first called for.
-  instead_of: Text? = none,
+  instead_of: Original? = none,
 }
+
+// A line that was replaced. Its note is still the cook's own words.
+pub data Original { title: Text, note: Text }
 
 pub data Recipe {
   title: Text,

@@ -1,7 +1,7 @@
 // The cook's substitutions, and making one in a meal.
 import ./menu { Dish, Meal }
 import ./name { Name }
-import ./recipes { Cookbook, Line, Recipe }
+import ./recipes { Cookbook, Line, Original, Recipe }
 
 // The `parts` together stand in for `target`. If it has no amount, there's one part, which takes
 // its place measure for measure. Any of them may be a recipe.
@@ -70,15 +70,20 @@ pub fn Substitution.replacement(self, line: Line, book: Cookbook) -> List<Line>?
   }
 
   if line.item != @target.item { return none }
-  note = if line.note.is_empty() { "" } else { ", {line.note}" }
-  instead_of = line.instead_of else "{book.title(line.item)}{note}"
+  instead_of = line.instead_of else Original { title: book.title(line.item), note: line.note }
   var lines = List<Line>()
   for part in @parts { lines.push(try @substitute(part, line, instead_of, book)) }
 
   lines
 }
 
-fn Substitution.substitute(self, part: Line, line: Line, instead_of: Str, book: Cookbook) -> Line? {
+fn Substitution.substitute(
+  self,
+  part: Line,
+  line: Line,
+  instead_of: Original,
+  book: Cookbook,
+) -> Line? {
   claim (result is not none) == @has_measure(part, line, book)
   claim if result is some(found) { @is_in_ratio(found, part, line, book) }
 

@@ -27,8 +27,13 @@ test "a whole recipe can be replaced, measure for measure" {
 
 test "an amount that's left to the cook stays so, and the line says what it replaced" {
   line = Line { item: named("butter"), amount: none, note: "for the pan" }
-  expect substitution_worded("1 cup butter = 3/4 cup oil").replacement(line, Cookbook {})
-    == [Line { item: named("oil"), amount: none, instead_of: "butter, for the pan" }]
+  expect substitution_worded("1 cup butter = 3/4 cup oil").replacement(line, Cookbook {}) == [
+    Line {
+      item: named("oil"),
+      amount: none,
+      instead_of: Original { title: "butter", note: "for the pan" },
+    },
+  ]
 }
 
 test "a separate batch changes one recipe for one dish" {

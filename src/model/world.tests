@@ -29,12 +29,15 @@ pub type Words = List<Word> where it.size <= 3
 
 // It begins with a verb, since a note that only listed a name would be a mistake.
 pub fn sentence(words: [Word]) -> Text {
-  "serve" + words.map(word => match word {
-    :plain(food) => " with {food.name}"
-    :shouted(food) => " ({food.name.upper_ascii()}!)"
-    :inflected(food) => " well {food.name}ed"
-    :nut_butter => " on nut butter"
-  }).join("")
+  "serve"
+    + words
+      .map(word => match word {
+        :plain(food) => " with {food.name}"
+        :shouted(food) => " ({food.name.upper_ascii()}!)"
+        :inflected(food) => " well {food.name}ed"
+        :nut_butter => " on nut butter"
+      })
+      .join("")
 }
 
 // A line as the model understands it.
