@@ -1,7 +1,8 @@
+import ./household { Label }
 import ./kitchen { Kitchen }
 import ./papers
-import ./plan { Decision, Plan }
-import ./samples { mash_kitchen, swap_at, to_buy }
+import ./plan { Answer, Decision }
+import ./samples { mash_kitchen, named, swap_at, to_buy }
 
 const butter = "  ! Mentions butter: dairy in a meat meal"
 const milk = "  ! Mentions milk: dairy in a meat meal"
@@ -76,4 +77,22 @@ test "a custom that keeps two things apart is broken by a mention of either" {
   toast = "[Recipe: Toast]\nserves: 4\n- 4 anchovies\n> Top with beef."
   plan = adapted(mash_kitchen(pie: "> Top with beef.\n{toast}", dinner: "- Toast"))
   expect under("Top with beef.", plan) == [[], ["  ! Mentions beef: no fish with meat in a dish"]]
+}
+
+test "each mention is judged alone, though one ingredient may be both things that are kept apart" {
+  chips = "[Recipe: Chips]\nserves: 4\n- potatoes\n> Top with anchovies, beef or gravy."
+  labels = "[Labels]\ngravy: meat, fish"
+  plan = adapted(mash_kitchen(pie: "{chips}\n{labels}", dinner: "- Chips"))
+  expect under("or gravy.", plan) == [["  ! Mentions gravy: no fish with meat in a dish"]]
+}
+
+test "a label from the screen doesn't count once its name is a recipe's" {
+  answer = Answer {
+    ingredient: named("nut milk"),
+    label: Label { kind: each(:dairy, :pareve) },
+    asked_about: [named("fish"), named("chametz")],
+  }
+
+  kitchen = mash_kitchen(pie: "> Add nut milk.\n[Recipe: Nut milk]\nmakes: 1 cup\n- oil")
+  expect under("Add nut milk.", adapted(kitchen, [:label(answer)])) == [[milk]]
 }

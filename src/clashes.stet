@@ -155,7 +155,47 @@ pub fn questions(meal: Meal, labels: Map<Name, Label>, customs: [Custom]) -> Lis
   found
 }
 
-// The first thing that's wrong with `source`, which is one of the meal's `sources`.
+// The clash that there would be if the dish had this labeled ingredient too. No recipe has to list
+// it, so its path is empty.
+pub fn if_added(
+  ingredient: Name,
+  dish: Name,
+  sources: [Source],
+  meal: Meal,
+  labels: Map<Name, Label>,
+  customs: [Custom],
+) -> Question? {
+  require labels.has(ingredient)
+  proved require meal.is_covered_by(sources)
+  proved require every other in sources { meal.bears_out(other) }
+
+  source = Source { dish, path: [], ingredient }
+  reason = objection(source, sources, meal, labels, customs)
+    else objection_as_companion(source, sources, labels, customs)
+  Question { meal: meal.name, source, reason: try reason }
+}
+
+// A custom that avoids something else beside `source`, as one about fish does beside meat.
+fn objection_as_companion(
+  source: Source,
+  sources: [Source],
+  labels: Map<Name, Label>,
+  customs: [Custom],
+) -> Reason? {
+  label = labels[source.ingredient]
+  for custom in customs {
+    :beside(mark, scope) = custom.condition else continue
+    if not label.has(mark) { continue }
+    if label.has(custom.avoided) { return :meets(custom, source) }
+    if companion(source, custom.avoided, scope, sources, labels) is some(other) {
+      return :meets(custom, other)
+    }
+  }
+
+  none
+}
+
+// The first thing that's wrong with `source`, in a meal that has these `sources`.
 fn objection(
   source: Source,
   sources: [Source],

@@ -6,6 +6,9 @@ pub type Name = distinct Text
 
 pub fn Name.typed(text: Str) -> Name { Name(unicode.name_key(single_spaced(text))) }
 
+// Its length in bytes.
+pub fn Name.size(self) -> Size { Text(self).size }
+
 // Text that's pasted from a web page often has other kinds of space.
 pub fn single_spaced(text: Str) -> Text {
   var plain = ""

@@ -1,11 +1,14 @@
 // The text of the adapted recipes and the shopping list.
 import ./batches { Batch, BatchId }
+import ./cautions { Cautions, Proofreader }
+import ./clashes { Question }
 import ./household { Kind }
 import ./menu { Meal }
 import ./name { Name }
 import ./plan { Plan }
 import ./recipes { Line }
 import ./shopping { Purchase }
+import ./wording
 
 // Only `finish` makes one, so these can't be written while a question is open.
 pub type Papers { pub readonly recipes: Text, pub readonly shopping_list: Text }
@@ -54,7 +57,7 @@ pub fn finish(plan: Plan) -> Papers? {
 
 pub fn recipes_text(plan: Plan) -> Text {
   var pages = List<Text>()
-  for at, meal in plan.meals { pages.push(meal_page(meal, plan.kitchen.meals[at])) }
+  for at, meal in plan.meals { pages.push(meal_page(meal, plan.kitchen.meals[at], plan)) }
   pages.join("\n\n")
 }
 
@@ -62,18 +65,28 @@ pub fn meal_heading(meal: Meal) -> Text {
   "{meal.title}, a {meal.kind.name} meal for {meal.serves.quantity.text()}"
 }
 
-fn meal_page(meal: Meal, as_planned: Meal) -> Text {
+fn meal_page(meal: Meal, as_planned: Meal, plan: Plan) -> Text {
   var text = underlined(meal_heading(meal), "=")
   for dish in as_planned.dishes {
     if not meal.dishes.any(kept => kept.name == dish.name) { text.add("Dropped: {dish.title()}\n") }
   }
 
   all = batches.of_meal(meal)
-  for id, batch in all { text.add("\n{batch_text(id, batch, all)}") }
+  proofreader = Proofreader(meal, plan)
+  for id, batch in all {
+    text.add("\n{batch_text(id, batch, all, proofreader.cautions(batch), plan)}")
+  }
+
   text
 }
 
-fn batch_text(id: BatchId, batch: Batch, all: Map<BatchId, Batch>) -> Text {
+fn batch_text(
+  id: BatchId,
+  batch: Batch,
+  all: Map<BatchId, Batch>,
+  cautions: Cautions,
+  plan: Plan,
+) -> Text {
   var text = underlined(batch_title(id, all), "-")
   text.add("Makes {batch.amount.text()}")
   if batch.dishes != [id.recipe] and id.only_for is none {
@@ -82,13 +95,20 @@ fn batch_text(id: BatchId, batch: Batch, all: Map<BatchId, Batch>) -> Text {
   }
 
   text.add("\n")
-  for portion in batch.portions {
+  for at, portion in batch.portions {
     title = portion.made_in.map(inner => batch_title(inner, all)) else "{portion.line.item}"
-    text.add("- {line_text(portion.line, title)}\n")
+    text.add("- {line_text(portion.line, title)}\n{cautions_text(cautions.lines[at], plan)}")
   }
 
-  for at, step in batch.recipe.method { text.add("{at + 1}. {step}\n") }
+  for at, step in batch.recipe.method {
+    text.add("{at + 1}. {step}\n{cautions_text(cautions.steps[at], plan)}")
+  }
+
   text
+}
+
+fn cautions_text(cautions: [Question], plan: Plan) -> Text {
+  cautions.map(caution => "  ! Mentions {wording.warning(caution, plan)}\n").join("")
 }
 
 fn dish_title(dish: Name, all: Map<BatchId, Batch>) -> Text {

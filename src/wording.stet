@@ -30,6 +30,11 @@ pub fn problem(question: Question, plan: Plan) -> Text {
   }
 }
 
+// As in "butter: dairy in a meat meal".
+pub fn warning(question: Question, plan: Plan) -> Text {
+  "{question.source.ingredient}: {problem(question, plan)}"
+}
+
 pub fn decision(decision: Decision, plan: Plan) -> Text {
   match decision {
     :label(answer) => "Labeled {answer.ingredient}: {label(answer.label)}"

@@ -71,8 +71,7 @@ fn describe(offer: Offer, plan: Plan) {
     :possible(effect) => {
       recipe = wording.title(offer.place.recipe, plan)
       ui.text("In {recipe}: {lines_text(effect.before, plan)} → {lines_text(effect.after, plan)}")
-      warnings =
-        effect.raises.map(each => "{each.source.ingredient}: {wording.problem(each, plan)}")
+      warnings = effect.raises.map(each => wording.warning(each, plan))
       for warning in Set.of(warnings) { ui.text("! {warning}", style: styles.unsure) }
     }
   }
