@@ -1,5 +1,6 @@
 // The state of the interface, and what the cook can do to it.
 import printf
+import ./cautions
 import ./clashes { Question }
 import ./folder { Loaded }
 import ./household { Kind, Label }
@@ -28,6 +29,8 @@ pub type App {
   home: Path,
   pub readonly plan: Frozen<Plan>,
   pub readonly queue: Frozen<List<Question>>,
+  // How many cautions the recipes have. They're counted only once no question is open.
+  caution_count: Int?,
   pub readonly selected: Size = 0,
   // The selected clash is between two ingredients, and she's looking at the second.
   is_turned: Bool = false,
@@ -44,12 +47,26 @@ pub type App {
   claim @queue.value == @plan.questions()
 
 pub fn App.new(home: Path, take loaded: Loaded) -> App {
+  queue = loaded.plan.questions()
   App {
     home,
     notice: set_aside_notice(loaded.set_aside) else :quiet,
-    queue: Frozen.of(loaded.plan.questions()),
+    caution_count: count_cautions(loaded.plan, queue),
+    queue: Frozen.of(queue),
     plan: Frozen.of(loaded.plan),
   }
+}
+
+// Counting rescales every recipe, which would slow down each answer in a large menu.
+fn count_cautions(plan: Plan, queue: [Question]) -> Int? {
+  if queue.is_empty() { cautions.count(plan) } else { none }
+}
+
+// It's none if there are no cautions, or a question is open.
+pub fn App.caution_summary(self) -> Text? {
+  count = try @caution_count
+  if count == 0 { return none }
+  "The recipes have {count.with_noun("caution", "cautions")}."
 }
 
 fn set_aside_notice(count: Int) -> Notice? {
@@ -182,7 +199,8 @@ pub fn App.write(edit self) {
     return
   }
 
-  @notice = :news("Wrote adapted-recipes.txt and shopping-list.txt.")
+  wrote = "Wrote adapted-recipes.txt and shopping-list.txt."
+  @notice = :news(@caution_summary().map(summary => "{wrote} {summary}") else wrote)
 }
 
 const out_of_date = "Your decisions are saved, but the recipes and the list aren't up to date"
@@ -221,6 +239,7 @@ fn App.save(edit self, take next: Plan, news: Str) {
 
 fn App.show(edit self, take next: Plan) {
   @queue = Frozen.of(next.questions())
+  @caution_count = count_cautions(next, @queue.value)
   @plan = Frozen.of(next)
   @selected = min(@selected, max(@queue.value.size - 1, 0))
   @is_turned = false

@@ -65,3 +65,17 @@ fn Proofreader.clash(self, name: Name, batch: Batch) -> Question? {
 
   none
 }
+
+// How many cautions the adapted recipes have.
+pub fn count(plan: Plan) -> Int {
+  var total = 0
+  for meal in plan.meals {
+    proofreader = Proofreader(meal, plan)
+    for _, batch in batches.of_meal(meal) {
+      found = proofreader.cautions(batch)
+      total += (found.lines + found.steps).sum(under => under.size)
+    }
+  }
+
+  total
+}

@@ -4,7 +4,7 @@ import system { FakeDisk }
 import ./clashes { Question }
 import ./folder
 import ./papers
-import ./samples { meal_text, pantry, paths, pie_with, swap_at }
+import ./samples { mash_kitchen, meal_text, pantry, paths, pie_with, swap_at }
 
 with Fs, Disk, FileInfo, FileControl = FakeDisk.new()
 
@@ -245,9 +245,11 @@ test "a very long path still shows its ingredient" {
   expect screen.contains("r5 › (89 more) › r95") and screen.contains("r100 › butter")
 }
 
-fn open_pie(more: Str) -> Window {
+fn open_pie(more: Str) -> Window { open_kitchen(pie_with(more)) }
+
+fn open_kitchen(text: [u8]) -> Window {
   io.make_folders("menu")
-  io.save("menu/kitchen.txt", pie_with(more))
+  io.save("menu/kitchen.txt", text)
   Window { app: App("menu", folder.load("menu")), session: ui.Session.new((80, 24)) }
 }
 
@@ -275,4 +277,44 @@ test "a saved decision to put a recipe in a line with no amount is set aside" {
   var window = open_pie("- milk, to brush")
   expect window.press("").contains("1 decision was set aside")
   expect paths(window.app.queue) == ["pie>milk"]
+}
+
+test "the queue's page and w say how many cautions the recipes have" {
+  (pie, count, summary) = each(
+    ("", 1, "The recipes have 1 caution."),
+    (
+      "- 1 tbsp oil, plus butter for the pan\n> Brush with MILK (or butter), then more milk.",
+      4,
+      "The recipes have 4 cautions.",
+    ),
+  )
+  var window = open_kitchen(mash_kitchen(pie))
+  screen = window.press("s1")
+  expect screen.contains(summary) and not screen.contains("nothing clashes")
+  expect window.press("w").contains("Wrote adapted-recipes.txt and shopping-list.txt. {summary}")
+  expect io.read_text("menu/adapted-recipes.txt").count("\n  ! Mentions ") == count
+  window = open_kitchen(mash_kitchen(pie))
+  expect window.press("").contains(summary)
+}
+
+test "w counts a caution that was added to the kitchen since it was read" {
+  var window = open_pie("")
+  screen = window.press("w")
+  expect screen.contains("nothing clashes") and not screen.contains("caution")
+  io.save("menu/kitchen.txt", pie_with("> Brush with milk."))
+  expect window.press("w").contains("shopping-list.txt. The recipes have 1 caution.")
+}
+
+const left = "\x1b[D"
+
+test "a caution on the Recipes page follows a label that's given or taken back" {
+  cake = "[Recipe: Cake]\nserves: 4\n- 1 cup cream"
+  var window = open_kitchen(mash_kitchen(pie: "> Serve with cream.\n{cake}", lunch: "- Cake"))
+  before = window.press("s1{right}{right}")
+  expect before.contains("Serve with cream.") and not before.contains("Mentions cream")
+  labeled = window.press("{left}{left}d\r{right}{right}")
+  below = labeled.cut_text("│ 1. Serve with cream.").1 else panic("the step is shown")
+  expect below.lines()[1].starts_with("│   ! Mentions cream: dairy in a meat meal ")
+  undone = window.press("u")
+  expect undone.contains("Serve with cream.") and not undone.contains("Mentions cream")
 }

@@ -20,7 +20,7 @@ const columns = [
 const kind_keys = [('m', Kind.meat), ('d', Kind.dairy), ('p', Kind.pareve)]
 
 pub fn show(edit app: App) {
-  question = app.question() else return all_settled()
+  question = app.question() else return all_settled(app)
   count = app.queue.value.size
   ui.panel("Question {app.selected + 1} of {count}", height: :fill, padding: (1, 0), () => {
     app.select(ui.table_list("queue", columns, count, app.selected, (row, column) => {
@@ -35,9 +35,14 @@ pub fn show(edit app: App) {
   })
 }
 
-fn all_settled() {
+fn all_settled(app: App) {
   ui.panel("No questions", height: :fill, padding: (1, 1), () => {
-    ui.text("Every ingredient is labeled, and nothing clashes.", style: styles.good)
+    if app.caution_summary() is some(summary) {
+      ui.text("{summary} Look for \"!\" under a note or a step.", style: styles.unsure)
+    } else {
+      ui.text("Every ingredient is labeled, and nothing clashes.", style: styles.good)
+    }
+
     ui.text("Press w to write the adapted recipes and the shopping list, or → to read them.")
   })
 }
