@@ -25,6 +25,8 @@ pub type Batch {
     @portions[at].line.is_rescaled(line, @recipe.makes, @amount)
   }
 
+  claim not @dishes.is_empty()
+
 spec fn Batch.is_from(self, dish: Dish, id: BatchId) -> Bool {
   dish.book.recipes.get(id.recipe) == @recipe
 }

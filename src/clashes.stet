@@ -155,6 +155,24 @@ pub fn questions(meal: Meal, labels: Map<Name, Label>, customs: [Custom]) -> Lis
   found
 }
 
+// The dish could have this ingredient too. It would be acceptable itself, and no custom would then
+// avoid it, or anything that's there already, for being beside it.
+pub spec fn would_fit(
+  ingredient: Name,
+  dish: Name,
+  meal: Meal,
+  labels: Map<Name, Label>,
+  customs: [Custom],
+) -> Bool {
+  is_acceptable(ingredient, dish, meal, labels, customs)
+    and labels.get(ingredient) is some(label)
+    and every custom in customs {
+      if custom.condition is :beside(mark, scope) and says(label, mark) {
+        not says(label, custom.avoided) and not is_near(custom.avoided, scope, dish, meal, labels)
+      }
+    }
+}
+
 // The clash that there would be if the dish had this labeled ingredient too. No recipe has to list
 // it, so its path is empty.
 pub fn if_added(
@@ -168,6 +186,8 @@ pub fn if_added(
   require labels.has(ingredient)
   proved require meal.is_covered_by(sources)
   proved require every other in sources { meal.bears_out(other) }
+  claim (result is none) == would_fit(ingredient, dish, meal, labels, customs)
+  claim if result is some(clash) { clash.source.ingredient == ingredient }
 
   source = Source { dish, path: [], ingredient }
   reason = objection(source, sources, meal, labels, customs)
