@@ -318,3 +318,18 @@ test "a caution on the Recipes page follows a label that's given or taken back" 
   undone = window.press("u")
   expect undone.contains("Serve with cream.") and not undone.contains("Mentions cream")
 }
+
+// The kitchen's only substitute for butter is a recipe with these lines.
+fn open_spread(lines: Str) -> Window {
+  kitchen = mash_kitchen(pie: "[Recipe: Spread]\nmakes: 1 cup\n{lines}")
+  open_kitchen(kitchen.replace("butter = oil", "butter = Spread"))
+}
+
+test "an offer's clash comes before its missing labels, and those that don't fit are counted" {
+  spices = "abcdefghijklmnopqrst".char_list().map(letter => "- 1 tsp spice {letter}\n")
+  var window = open_spread("{spices.join("")}- 1 tsp milk")
+  screen = window.press("s")
+  warnings = screen.split_text("! ").list()[1..]
+  expect warnings[0].starts_with("milk: dairy in a meat meal")
+  expect warnings.size == 11 and screen.contains("and 10 more warnings")
+}
