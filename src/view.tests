@@ -333,3 +333,44 @@ test "an offer's clash comes before its missing labels, and those that don't fit
   expect warnings[0].starts_with("milk: dairy in a meat meal")
   expect warnings.size == 11 and screen.contains("and 10 more warnings")
 }
+
+type Columns = Int where 50 <= it <= 120
+type Rows = Int where 12 <= it <= 40
+type Padding = Int where 0 <= it <= 15
+type Repeats = Int where 0 <= it <= 30
+
+// A line of a substitute, which is dairy or else unlabeled. Padding makes its warning wrap.
+data Suspect { is_dairy: Bool, padding: Padding }
+type Suspects = List<Suspect> where 1 <= it.size <= 25
+
+test "on any screen, an offer shows or counts each warning, and its clashes come first" (
+  suspects: Suspects,
+  more_butter: Repeats,
+  has_rival: Bool,
+  columns: Columns,
+  rows: Rows,
+) {
+  var text = "- 1 tbsp butter\n".repeat(1 + more_butter) + "[Recipe: Spread]\nmakes: 1 cup\n"
+  var labels = "[Labels]\n"
+  for at, suspect in suspects {
+    name =
+      "{if suspect.is_dairy { "cheese" } else { "spice" }} {at}{" long".repeat(suspect.padding)}"
+    text.add("- {name}\n")
+    if suspect.is_dairy { labels.add("{name}: dairy\n") }
+  }
+
+  rival = if has_rival { "butter = oil" } else { "" }
+  var window = open_pie("{text}{labels}[Substitutions]\nbutter = Spread\n{rival}")
+  window.session.resize((columns, rows))
+  screen = window.press("s{down}")
+  shown = screen.split_text("! ").list()[1..]
+  clash_count = suspects.count(suspect => suspect.is_dairy)
+  expect not shown.is_empty() and screen.contains("butter = Spread")
+  for at, warning in shown {
+    (first, last) = if at < clash_count { ("cheese", "meal") } else { ("spice", "labeled") }
+    expect warning.starts_with(first) and warning.contains(last)
+  }
+
+  hidden = suspects.size - shown.size
+  expect screen.contains("and {hidden} more warning") == (hidden > 0)
+}
