@@ -9,7 +9,7 @@ import ./substitution { Place, Refusal, Substitution }
 pub type Reach = whole_meal | separate_batch
 
 // `before` and `after` are scaled to the dish. `raises` is the questions that would be new, or
-// that the substitute would have a part in.
+// that the substitute would have a part in. Its clashes come before its missing labels.
 pub data Effect {
   decision: Decision,
   before: List<Line>,
@@ -79,6 +79,7 @@ fn effect(
   asked = Set.of(plan.questions_about(meal).map(each => each.source))
   raises = plan.questions_about(decision.made_in(meal, plan.kitchen))
     .filter(each => not asked.has(each.source) or is_about(each, dish.name, brought))
+    .sorted_by(each => each.reason is :unlabeled)
   Effect { decision, before, after, raises }
 }
 

@@ -8,7 +8,9 @@ import ./view/styles
 import ./wording
 
 // This runs again after every key, so it changes the state only inside a handler.
-pub fn show(edit app: App) {
+pub fn show(edit app: App) { ui.with_size((_, rows) => screen(edit app, rows)) }
+
+fn screen(edit app: App, rows: Size) {
   header(edit app)
   match app.page {
     :queue => queue_page.show(edit app)
@@ -24,7 +26,7 @@ pub fn show(edit app: App) {
 
   shortcuts(edit app)
   if app.dialog is none { ui.key_help() } else { ui.label("") }
-  dialogs.show(edit app)
+  dialogs.show(edit app, rows)
 }
 
 fn header(edit app: App) {

@@ -1,5 +1,6 @@
 // The dialogs for choosing a substitute, and for ticking an ingredient's tags.
 import extra/term_ui as ui
+import extra/tui { Run, Style }
 import ../app { App }
 import ../household { Label }
 import ../name { Name }
@@ -12,11 +13,19 @@ import ./styles
 
 const width = ui.Length.percent(90)
 
-pub fn show(edit app: App) {
+// The list of offers has this many rows, if the screen has room for them and for the dialog's
+// border, its gap and two rows of help.
+const most_offer_rows = 14
+const dialog_rows = 5
+
+// An offer's details have this margin on each side. The list's scrollbar goes in the right one.
+const margin = "   "
+
+pub fn show(edit app: App, screen_rows: Size) {
   match copy app.dialog {
     none => {}
     some(:tags(ingredient, label)) => choose_tags(edit app, ingredient, label)
-    some(:offers(reach, offers)) => choose_offer(edit app, reach, offers)
+    some(:offers(reach, offers)) => choose_offer(edit app, reach, offers, screen_rows)
   }
 }
 
@@ -45,16 +54,20 @@ fn choose_tags(edit app: App, ingredient: Name, label: Label) {
   })
 }
 
-fn choose_offer(edit app: App, reach: Reach, offers: [Offer]) {
+fn choose_offer(edit app: App, reach: Reach, offers: [Offer], screen_rows: Size) {
   title = match reach {
     :whole_meal => "Substitute throughout this meal"
     :separate_batch => "Make a separate batch for this dish"
   }
 
+  height = (screen_rows - dialog_rows).clamp(1, most_offer_rows)
   ui.dialog("offers", title, width: width, gap: 1, () => {
-    app.choice = ui.list("offers", offers.size, app.choice, height: :at_most(14), row => {
-      ui.label("{row + 1}  {offers[row].wording}", style: styles.strong)
-      ui.column(padding: (3, 0), () => describe(offers[row], app.plan))
+    ui.with_size(height: :fit, (columns, _) => {
+      room = Room { columns: max(columns - 2 * margin.size, 1), rows: height - 1 }
+      app.choice = ui.list("offers", offers.size, app.choice, height: :at_most(height), row => {
+        ui.label("{row + 1}  {offers[row].wording}", style: styles.strong)
+        describe(offers[row], app.plan, room)
+      })
     })
 
     if ui.is_pressed(:enter, help: "choose (or press its number)") {
@@ -65,16 +78,54 @@ fn choose_offer(edit app: App, reach: Reach, offers: [Offer]) {
   })
 }
 
-fn describe(offer: Offer, plan: Plan) {
+// The space that an offer has below its title.
+data Room { columns: Size, rows: Size }
+
+fn Room.wrap(self, text: Str) -> List<Text> {
+  tui.wrap([Run { text }], @columns)
+    .map(runs => Text(runs.map(run => run.text).join("").trim_end()))
+}
+
+fn draw(rows: [Text], style: Style = Style {}) {
+  for row in rows { ui.label("{margin}{row}", style: style) }
+}
+
+fn describe(offer: Offer, plan: Plan, room: Room) {
   match offer.outcome {
-    :refused(refusal) => ui.text("Not possible: {refusal.message}.", style: styles.faint)
+    :refused(refusal) => draw(room.wrap("Not possible: {refusal.message}."), styles.faint)
     :possible(effect) => {
       recipe = wording.title(offer.place.recipe, plan)
-      ui.text("In {recipe}: {lines_text(effect.before, plan)} → {lines_text(effect.after, plan)}")
-      warnings = effect.raises.map(each => wording.warning(each, plan))
-      for warning in Set.of(warnings) { ui.text("! {warning}", style: styles.unsure) }
+      change = "In {recipe}: {lines_text(effect.before, plan)} → {lines_text(effect.after, plan)}"
+      warnings = Set.of(effect.raises.map(each => wording.warning(each, plan)))
+      draw_to_fit(room.wrap(change), warnings.map(each => room.wrap("! {each}")), room.rows)
     }
   }
+}
+
+// Draws as many whole warnings as fit below the change, and counts the rest on the last row.
+fn draw_to_fit(change: [Text], warnings: [List<Text>], rows: Size) {
+  if warnings.is_empty() { return draw(change) }
+
+  // A long change is cut short, so that it can't push out the first warning or the count.
+  var kept = copy change.first_items(max(rows - fewest_rows(warnings), 1))
+  if kept.size < change.size { kept[kept.size - 1].add("…") }
+  draw(kept)
+
+  var rows_left = rows - kept.size
+  for at, warning in warnings {
+    rest = warnings[at..]
+    if fewest_rows(rest) > rows_left {
+      return draw(["… and {rest.size.with_noun("more warning", "more warnings")}"], styles.unsure)
+    }
+
+    draw(warning, styles.unsure)
+    rows_left -= warning.size
+  }
+}
+
+// The rows that it takes to show the first of these warnings, and to count any others.
+fn fewest_rows(warnings: [List<Text>]) -> Int {
+  warnings[0].size + if warnings.size > 1 { 1 } else { 0 }
 }
 
 fn lines_text(lines: [Line], plan: Plan) -> Text {
