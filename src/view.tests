@@ -374,3 +374,11 @@ test "on any screen, an offer shows or counts each warning, and its clashes come
   hidden = suspects.size - shown.size
   expect screen.contains("and {hidden} more warning") == (hidden > 0)
 }
+
+const example: [u8] = embed "../example/kitchen.txt"
+
+test "a small window still says how to quit" {
+  var window = open_kitchen(example)
+  window.session.resize((50, 12))
+  expect window.press("s1").contains("q quit")
+}
