@@ -382,3 +382,27 @@ test "a small window still says how to quit" {
   window.session.resize((50, 12))
   expect window.press("s1").contains("q quit")
 }
+
+test "from 50 by 12 up, the help names the key that quits, or that leaves the dialog" (
+  choices: Choices,
+  columns: Columns,
+  rows: Rows,
+  mistake_size: u8?,
+) {
+  customs = "[Household]\nno fish with meat in a dish"
+  var window = open(customs + meal_text("Dinner", "meat", "Tea, Steak, Casserole"))
+  window.session.resize((columns, rows))
+
+  // The notice after r quotes the mistake, so it may be taller than the screen.
+  if mistake_size is some(size) {
+    write_kitchen(meal_text("Dinner", "meat", "typo ".repeat(size)))
+  }
+
+  expect window.press("xr").contains("q quit")
+  for choice in choices {
+    events = window.session.active_events().filter(event => event != :key(:char('q'), :plain))
+    window.session.send_event(events[choice % events.size])
+    screen = window.press("")
+    expect screen.contains(if window.app.dialog is none { "q quit" } else { "cancel" })
+  }
+}
