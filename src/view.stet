@@ -8,9 +8,11 @@ import ./view/styles
 import ./wording
 
 // This runs again after every key, so it changes the state only inside a handler.
-pub fn show(edit app: App) { ui.with_size((_, rows) => screen(edit app, rows)) }
+pub fn show(edit app: App) {
+  ui.with_size((columns, rows) => screen(edit app, columns, rows))
+}
 
-fn screen(edit app: App, rows: Size) {
+fn screen(edit app: App, columns: Size, rows: Size) {
   header(edit app)
   match app.page {
     :queue => queue_page.show(edit app)
@@ -24,7 +26,7 @@ fn screen(edit app: App, rows: Size) {
     :warning(text) => ui.text(text, style: styles.bad)
   }
 
-  shortcuts(edit app)
+  shortcuts(edit app, columns)
   if app.dialog is none { ui.key_help() } else { ui.label("") }
   dialogs.show(edit app, rows)
 }
@@ -40,15 +42,24 @@ fn header(edit app: App) {
   })
 }
 
+// The help line may get only one row, so it's worded more briefly on a narrower screen than this.
+const full_help_columns = 62
+
 // On the page of decisions, u takes back the selected one. Elsewhere it takes back the latest.
-fn shortcuts(edit app: App) {
+fn shortcuts(edit app: App, columns: Size) {
   count = app.plan.decisions.size
   if count > 0 and ui.is_pressed(:char('u'), help: "undo") {
     app.take_back(count - 1 - if app.page is :decisions { app.selected_decision } else { 0 })
   }
 
-  if ui.is_pressed(:char('r'), help: "reread kitchen.txt") { _ = app.reload() }
-  if ui.is_pressed(:char('w'), help: "write recipes and list") { app.write() }
+  (reread, write) = if columns < full_help_columns {
+    ("reread", "write")
+  } else {
+    ("reread kitchen.txt", "write recipes and list")
+  }
+
+  if ui.is_pressed(:char('r'), help: reread) { _ = app.reload() }
+  if ui.is_pressed(:char('w'), help: write) { app.write() }
   if ui.is_pressed(:char('q'), help: "quit") { ui.quit() }
 }
 

@@ -379,7 +379,7 @@ const example: [u8] = embed "../example/kitchen.txt"
 
 test "a small window still says how to quit" {
   var window = open_kitchen(example)
-  window.session.resize((50, 12))
+  window.session.resize((each(50..=64), 12))
   expect window.press("s1").contains("q quit")
 }
 
