@@ -71,8 +71,10 @@ pub fn App.caution_summary(self) -> Text? {
 
 fn set_aside_notice(count: Int) -> Notice? {
   if count == 0 { return none }
+  subject = count.with_noun("decision was", "decisions were")
+  pronoun = if count == 1 { "it" } else { "them" }
   :warning(
-    "kitchen.txt has changed, so {count.with_noun("decision was", "decisions were")} set aside."
+    "kitchen.txt has changed, so {subject} set aside.\nYour next decision will forget {pronoun}."
   )
 }
 

@@ -406,3 +406,14 @@ test "from 50 by 12 up, the help names the key that quits, or that leaves the di
     expect screen.contains(if window.app.dialog is none { "q quit" } else { "cancel" })
   }
 }
+
+test "she's warned that her next decision will forget one that was set aside, and it does" {
+  var window = open_kitchen(example)
+  _ = window.press("s1")
+  window = open_kitchen(example.replace("Seder", "First Seder"))
+  screen = window.press("")
+  expect screen.contains("1 decision was set aside.")
+  expect screen.contains("Your next decision will forget it.")
+  _ = window.press("x")
+  expect open_kitchen(example).app.plan.decisions.is_empty()
+}
