@@ -81,7 +81,8 @@ fn large_kitchen() -> Text {
   var text = "[Labels]\nbutter: dairy\noil, salt: pareve\n[Substitutions]\nbutter = oil\n"
   for link in 0..100 {
     inner = if link < 99 { "1 cup link {link + 1}" } else { "1/7 tsp butter" }
-    text.add("[Recipe: link {link}]\nmakes: 1 cup\n- {inner}\n- 1 g salt\n")
+    text.add("[Recipe: link {link}]\nmakes: 1 cup\n- {inner}\n- 1 g salt, or less\n")
+    text.add("> Melt the butter over a low heat, add the salt, and stir until it's smooth.\n")
   }
 
   for dish in 0..900 {
@@ -103,9 +104,10 @@ fn adapt_a_large_menu() {
   adapt(large_kitchen(), [
     ("", "link 99 › butter"),
     ("s1", "Question 1 of 10"),
-    ("s1", "nothing clashes"),
+    ("s1", "The recipes have 200 cautions."),
     ("w", "Wrote"),
   ])
+  check_lines("menu/adapted-recipes.txt", ["  ! Mentions butter: dairy in a meat meal"])
 
   // Each dish has a third of 100 g of salt, and of 1/7 tsp of butter or oil.
   check_lines("menu/shopping-list.txt", [
