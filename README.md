@@ -85,8 +85,8 @@ This is the one file in the folder that you write, and the program never changes
   note lists it when the whole name, with or without an amount, stands between any two of these: a
   comma, a semicolon, "and", "&", "or", "plus", "+" and either end of the note. Stops, brackets and
   quotes that touch a word are ignored.
-- **Other notes, and all steps, aren't checked.** Nothing notices the butter in
-  `- 1 lb beef, fried in butter`.
+- Other notes, and all steps, are never refused, asked about or reworded, but they may get a
+  [caution](#cautions).
 - The units are tsp, tbsp, fl oz, cup, pint, quart, gallon, oz, lb, ml, l, g and kg, and batch,
   bottle, bunch, can, clove, head, jar, loaf, package, pinch, serving, sheet, slice, sprig, stalk
   and stick. A number alone counts things.
@@ -98,6 +98,28 @@ This is the one file in the folder that you write, and the program never changes
 - A line has one amount, so `2 eggs + 1 yolk`, `1 cup (240 ml) milk`, `200 g/7 oz flour` and
   `1 cup 2 tbsp flour` are mistakes. A name may give the size of each piece, as in
   `2 cans (14 oz) tomatoes`. **A number in a name, a note or a step is never rescaled or bought.**
+  So `juice of 2 lemons` is a name, bought "as needed", and the spoons in `, plus 2 tbsp for dusting`
+  or `1 stick 2 tbsp butter` aren't added to the list.
+
+## Cautions
+
+A note or a step may still tell you to use what you've replaced, or something that was never a line.
+If it mentions a labeled ingredient that would clash as a line of that recipe, by the meal's kind or
+by a custom, a caution follows it, on the Recipes page and in the written recipes:
+
+    - 2 tbsp oil (instead of butter)
+    1. Melt the butter, and mash.
+      ! Mentions butter: dairy in a meat meal
+
+- A mention is the whole name, ignoring case and spacing, with no letter or digit touching either
+  end. The program's own "instead of butter" isn't one.
+- A name doesn't count where it's part of a longer one that's labeled, or that has a line in that
+  adapted recipe, such as "peanut butter".
+- Each mention is judged alone. In a shared batch, a clash in any dish that uses it is enough.
+- Once no question is open, the queue's page and the notice after `w` say how many cautions there
+  are. They don't stop `w`, and change no question, offer, amount or shopping list.
+- **Unlabeled words, other forms such as "buttered", and what's inside a recipe that's only mentioned
+  aren't noticed.** "Butter the pan" is, since the program can't tell what the words mean.
 
 ## What's proved
 
@@ -112,6 +134,14 @@ text. They cover calls that finish, so they don't rule out a crash.
 - The recipes and the list are released for writing exactly when nothing is left to ask. No meal
   then has both an ingredient that's labeled meat and one that's labeled dairy, in its dishes or in
   the batches that are cooked for it.
+
+**Cautions**
+- Each note and step of a batch is given a caution for every labeled ingredient that it mentions and
+  that would clash in one of the batch's dishes, and for no other. So a labeled ingredient that's
+  mentioned with no caution is pareve, or of the meal's own kind.
+- Some parts of that are only tested: ignoring case and spacing, seeing that a letter or a digit
+  touches a name, which longer names hide a shorter one, which note a substitute carries, and which
+  dishes use a batch.
 
 **Decisions**
 - Making or undoing a decision for one meal changes no other meal, no label and none of your
@@ -153,10 +183,13 @@ The program stops what it's doing if one of these fails, and the proofs about am
   substitutes that are recipes, saved decisions and undo:
   - The two written texts. The model reads them, adds up the recipes to get the list, and cooks each
     dish from them, which has to use up every batch.
+  - That each caution is written under its line or step, once, in order and with the right problem.
   - Which substitutions are refused, and which later decisions an undo takes with it.
   - Which batches are shared and which are separate, and that a question's path is the shortest.
   - That an offer's warnings come true, and cover the problems that its substitute has in the dish.
 - The amounts in an offer, turning a question round with `o`, the screen, and what `q` says.
+- The count of cautions. On generated screens from 50 by 12 up, that an offer shows or counts each
+  warning, with its clashes first, and that the help line shows "q quit".
 - That every key which decides something saves it, reading decisions.json back, and a power cut
   while the files are written.
 - The built program, on the example and on 20 meals from 1,000 recipes, nested 100 deep.
