@@ -98,8 +98,8 @@ This is the one file in the folder that you write, and the program never changes
 - A line has one amount, so `2 eggs + 1 yolk`, `1 cup (240 ml) milk`, `200 g/7 oz flour` and
   `1 cup 2 tbsp flour` are mistakes. A name may give the size of each piece, as in
   `2 cans (14 oz) tomatoes`. **A number in a name, a note or a step is never rescaled or bought.**
-  So `juice of 2 lemons` is a name, bought "as needed", and the spoons in `, plus 2 tbsp for dusting`
-  or `1 stick 2 tbsp butter` aren't added to the list.
+  So `juice of 2 lemons` is a name, bought "as needed", and the spoons in
+  `, plus 2 tbsp for dusting` or `1 stick 2 tbsp butter` aren't added to the list.
 
 ## Cautions
 
@@ -118,8 +118,8 @@ by a custom, a caution follows it, on the Recipes page and in the written recipe
 - Each mention is judged alone. In a shared batch, a clash in any dish that uses it is enough.
 - Once no question is open, the queue's page and the notice after `w` say how many cautions there
   are. They don't stop `w`, and change no question, offer, amount or shopping list.
-- **Unlabeled words, other forms such as "buttered", and what's inside a recipe that's only mentioned
-  aren't noticed.** "Butter the pan" is, since the program can't tell what the words mean.
+- **Unlabeled words, other forms such as "buttered", and what's inside a recipe that's only
+  mentioned aren't noticed.** "Butter the pan" is, since the program can't tell what words mean.
 
 ## What's proved
 
@@ -140,8 +140,7 @@ text. They cover calls that finish, so they don't rule out a crash.
   that would clash in one of the batch's dishes, and for no other. So a labeled ingredient that's
   mentioned with no caution is pareve, or of the meal's own kind.
 - Some parts of that are only tested: ignoring case and spacing, seeing that a letter or a digit
-  touches a name, which longer names hide a shorter one, which note a substitute carries, and which
-  dishes use a batch.
+  touches a name, which note a substitute carries, and which dishes use a batch.
 
 **Decisions**
 - Making or undoing a decision for one meal changes no other meal, no label and none of your

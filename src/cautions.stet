@@ -36,6 +36,8 @@ fn Proofreader.is_labeled(self, name: Name) -> Bool {
 
 // These names are looked for in the batch, so each hides any shorter one inside it.
 fn Proofreader.knows(self, name: Name, batch: Batch) -> Bool {
+  claim result == (@is_labeled(name) or any portion in batch.portions { portion.line.item == name })
+
   @is_labeled(name) or batch.recipe.lines.any(line => line.item == name)
 }
 
@@ -56,6 +58,7 @@ spec fn warns_of(cautions: [Question], ingredient: Name) -> Bool {
 
 // There's a caution for just those mentions that would clash.
 spec fn Proofreader.are_due(self, cautions: [Question], words: Str, batch: Batch) -> Bool {
+  opaque
   every name: Name {
     warns_of(cautions, name) == (@is_mentioned(name, words, batch) and @would_clash(name, batch))
   }
@@ -63,6 +66,7 @@ spec fn Proofreader.are_due(self, cautions: [Question], words: Str, batch: Batch
 
 // Whatever is mentioned with no caution is pareve, or of the meal's own kind.
 spec fn Proofreader.keeps_kind(self, cautions: [Question], words: Str, batch: Batch) -> Bool {
+  opaque
   every name, label in @plan.labels {
     if @is_mentioned(name, words, batch) and not warns_of(cautions, name) {
       label.kind is :pareve or label.kind == @meal.kind
@@ -83,10 +87,18 @@ pub fn Proofreader.cautions(self, batch: Batch) -> Cautions {
 
   var longest = @longest_label
   for line in batch.recipe.lines { longest = max(longest, line.item.size()) }
-  Cautions {
-    lines: batch.portions.map(portion => @cautions_for(portion.line.cooks_note(), batch, longest)),
-    steps: batch.recipe.method.map(step => @cautions_for(step, batch, longest)),
+  var lines = List<List<Question>>()
+  for at, portion in batch.portions {
+    invariant lines.size == at
+    invariant every done, each in batch.portions[..at] {
+      @are_due(lines[done], each.line.cooks_note(), batch)
+        and @keeps_kind(lines[done], each.line.cooks_note(), batch)
+    }
+
+    lines.push(@cautions_for(portion.line.cooks_note(), batch, longest))
   }
+
+  Cautions { lines, steps: batch.recipe.method.map(step => @cautions_for(step, batch, longest)) }
 }
 
 fn Proofreader.cautions_for(self, words: Str, batch: Batch, longest: Size) -> List<Question> {
