@@ -1,8 +1,9 @@
 # Notes
 
 ## Open questions
-- **Should `q` work in a dialog?** Here it doesn't, so a dialog's help has "escape cancel" in place
-  of "q quit". The alternative is for `q` to quit from there too.
+- **Is `2 × 1 lb + 4 oz` two packages of 20 oz?** Here it is, in the pantry too, since the list
+  writes a size as it was typed, and rule 9 has to hold. It could be misread as 2 lb and 4 oz more.
+  The alternative is to write brackets around a size that has a "+".
 
 ## Rules that must always hold
 1. No written meal has both a line that's labeled meat and one that's labeled dairy, however deep in
@@ -10,7 +11,8 @@
 2. Lines at every depth follow my household's customs too, and nobody else's are imposed on me.
 3. I'm always asked about a line's ingredient that has no label, even if it came in as a substitute.
 4. What I decide for one meal never alters another.
-5. The shopping list is the exact sum of the adapted recipes. Nothing is rounded or left off.
+5. What the list says I need is the exact sum of the adapted recipes, with nothing left off. Only
+   what I buy is rounded.
 6. No recipes or shopping list are written while a question is still open.
 7. A decision that the screen shows as made is still there when I come back.
 8. A note that lists a known name, as README.md defines "lists" and "known", is always refused.
@@ -19,6 +21,9 @@
 11. No written note or step mentions a labeled ingredient that would clash there, without a caution
     under it. README.md says what a mention is.
 12. Cautions only add lines to the recipes. My own words, the amounts and the list are as before.
+13. I'm never short: what I buy and what I have cover every measured need. With one package fewer,
+    or less of an unpackaged amount, they wouldn't.
+14. My pantry and packages change no question, offer, caution or recipe.
 
 ## Other rules that a user would notice
 - Every meal says whether it's meat, dairy or pareve, and a clash is blamed on whatever differs.
@@ -26,7 +31,8 @@
 - A separate batch is one recipe for one dish. The meal's other dishes keep the original, in a
   smaller batch.
 - Meals never share a batch. Only the shopping list adds meals together.
-- No conversion between US and metric, or volume and weight, is guessed.
+- No conversion between US and metric, or volume and weight, is guessed. Only an ingredient's own
+  equivalents make one, and never inside one amount, so "1 stick + 2 tbsp" is still a mistake.
 - A number elsewhere in a line, as in "juice of 2 lemons", stays as it is.
 - Names ignore case and spacing, but not plurals or accents, so "egg" and "eggs" are two
   ingredients. Ingredients are shown in lower case.
@@ -49,12 +55,14 @@
   its cautions there.
 - An ingredient is one question for each dish and each recipe that lists it, with the shortest path
   there. A path through more than 13 recipes is shown by its first and last six.
-- A substitution changes only the lines whose units convert to its own, and the rest stay in the
-  queue. One that contains what it replaces can't be chosen. One that would raise a new question,
-  or have a part in an open one, can, with a warning.
+- A substitution changes only the lines whose units convert to its own, directly or through the
+  replaced ingredient's equivalents, and the rest stay in the queue. One that contains what it
+  replaces can't be chosen. One that would raise a new question, or have a part in an open one, can,
+  with a warning.
 - An offer lists its clashes before its missing labels. If its warnings don't all fit, its last line
   says how many more there are. Its amounts are cut short if they'd push out the first warning.
-- At 50 columns by 12 rows or larger, the help line shows "q quit".
+- At 50 columns by 12 rows or larger, the help line shows "q quit". In a dialog `q` does nothing,
+  and the help shows "escape cancel".
 - An ingredient with no amount is bought "as needed", and so is its substitute. A substitution
   with a recipe among its parts leaves that line in the queue, and its offer says that the line
   needs an amount. A recipe that I list myself with no amount means one batch.
@@ -66,8 +74,17 @@
 - "Cloves" is the spice when no name follows it, even in a substitution such as
   "2 cloves + 1 tsp cinnamon".
 - The shopping list puts "+" between totals that don't convert too, as in "4 lb + 200 g". Those are
-  two amounts, and are typed back as two lines. A count among them is named: "2 onions + 1/2 cup".
-- Counts aren't rounded up, so the list may say 4 1/2 eggs.
+  two amounts, and are typed back as two lines. A count among them is named: "2 onions + 1/2 cup",
+  or "2 × 12 eggs + 1/2 cup". In the pantry, that name goes only before the colon.
+- A total that equivalents bring together stands where the first of its parts would have. What I
+  have is in the order of the pantry's lines.
+- Only a package rounds a count up, so without one the list may say 4 1/2 eggs.
+- A name that's repeated in one line of equivalents, the pantry or packages counts once. A second
+  package line is a mistake even if its size is the same.
+- In the pantry, the number before "×" may be a fraction, as in "1/2 × 1 lb". "Plenty" beside other
+  lines for that ingredient is shown as just "plenty".
+- An unlabeled ingredient with nothing to buy stays under "Not labeled yet", as
+  "[ ] water: nothing (need 1 cup, have plenty)".
 - A decision that kitchen.txt no longer allows, as when its substitution is reworded or no longer
   changes any line, is set aside, with a warning that the next decision will forget it. An undo
   forgets it too. Undoing a decision also undoes those that depended on it.
