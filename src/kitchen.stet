@@ -5,10 +5,12 @@ import ./kitchen/meals
 import ./kitchen/notes { KnownNames }
 import ./kitchen/outline { Row, rows_on }
 import ./kitchen/practice
+import ./kitchen/supplies
 import ./menu { Meal }
 import ./name { Name }
 import ./recipes { Cookbook }
 import ./substitution { Refusal, Substitution }
+import ./supply { Supply }
 
 pub data Kitchen {
   household: Household,
@@ -16,6 +18,7 @@ pub data Kitchen {
   book: Cookbook,
   substitutions: List<Substitution>,
   meals: List<Meal>,
+  supplies: Map<Name, Supply> = Map(),
 }
 
 // Fails with the first mistake that it finds.
@@ -23,7 +26,7 @@ pub fn Kitchen.parse(text: Str) -> Kitchen {
   sections = outline.sections(text)
   household = practice.read_household(rows_on(:household, sections))
   book = cooking.read_cookbook(sections.filter(section => section.topic is :recipe))
-  kitchen = Kitchen {
+  var kitchen = Kitchen {
     household,
     labels: read_labels(rows_on(:labels, sections), household, book),
     substitutions: rows_on(:substitutions, sections)
@@ -32,13 +35,14 @@ pub fn Kitchen.parse(text: Str) -> Kitchen {
     book,
   }
 
-  kitchen.check_notes(rows_on(:recipe, sections))
+  names = kitchen.names()
+  kitchen.supplies = supplies.read_supplies(sections, names, kitchen.book)
+  kitchen.check_notes(rows_on(:recipe, sections), KnownNames(names))
   kitchen
 }
 
 // This comes last, since a note may list a name that's only known from further down.
-fn Kitchen.check_notes(self, rows: [Row]) {
-  known = KnownNames(@names())
+fn Kitchen.check_notes(self, rows: [Row], known: KnownNames) {
   for row in rows {
     (_, some(note)) = (row.text.strip_prefix("-") else continue).cut(',') else continue
     name = known.first_listed(note) else continue

@@ -1,4 +1,5 @@
 // A small kitchen that the tests share. Each test adds its own customs and meals.
+import ./amount { Amount }
 import ./clashes { Question }
 import ./kitchen { Kitchen }
 import ./name { Name }
@@ -91,6 +92,8 @@ pub fn substitution_worded(wording: Str) -> Substitution {
 
 pub fn named(text: Str) -> Name { Name.typed(text) }
 
+pub fn amount_of(text: Str) -> Amount { Amount.parse(text) else panic("it's an amount") }
+
 // Each question's path, as in "casserole>sauce>milk".
 pub fn paths(questions: [Question]) -> List<Text> {
   questions.map(question => {
@@ -173,6 +176,47 @@ pub fn mash_kitchen(pie: Str = "", mash: Str = "", dinner: Str = "", lunch: Str 
     - 1 lb beef
     - 1 cup Mash
     {pie}
+    """
+}
+
+// A fourth kitchen, whose butter comes in sticks and in spoons. `more` continues its equivalents.
+pub fn cake_kitchen(more: Str = "") -> Text {
+  """
+    [Labels]
+    beef: meat
+    butter, milk: dairy
+    eggs, flour, garlic, oil, onions, salt, water: pareve
+    [Substitutions]
+    1 cup butter = 3/4 cup oil
+    [Meal: Dinner]
+    kind: meat
+    serves: 6
+    - Pie
+    [Meal: Lunch]
+    kind: dairy
+    serves: 4
+    - Cake
+    [Recipe: Pie]
+    serves: 4
+    - 1 lb beef
+    - 1 stick butter
+    - 3 onions
+    - 8 cloves garlic
+    - 3 eggs
+    - 2 cups flour
+    - 1 cup water
+    - salt
+    [Recipe: Cake]
+    serves: 4
+    - 2 sticks butter
+    - 4 tbsp butter
+    - 9 eggs
+    - 200 g flour
+    - 5 cups milk
+    - 1 tsp salt
+    [Equivalents]
+    butter: 1 stick = 8 tbsp = 4 oz
+    {more}
     """
 }
 

@@ -67,7 +67,8 @@ pub fn read_servings(row: Row, text: Str) -> Amount {
   Amount.servings(quantity)
 }
 
-fn read_makes(row: Row, text: Str) -> Amount {
+// Reads an amount with nothing after it.
+pub fn read_amount(row: Row, text: Str) -> Amount {
   some((reading, "")) =
     read_start(text) else fail row.mistake(`expected an amount, such as "2 cups" or "24"`)
   accepted(row, reading)
@@ -107,7 +108,7 @@ fn read_yield(section: Section) -> Amount {
     // Other text isn't taken for the method, since a forgotten dash would hide an ingredient.
     yields.push(match row.setting() {
       some(("serves", value)) => read_servings(row, value)
-      some(("makes", value)) => read_makes(row, value)
+      some(("makes", value)) => read_amount(row, value)
       else => fail row.mistake(`expected "- ingredient", "> step", "serves:" or "makes:"`)
     })
   }

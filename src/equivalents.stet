@@ -1,0 +1,38 @@
+// Converting between measures, by the amounts that the cook says are equal for one ingredient.
+import ./amount { Amount, Measure }
+import ./fraction { Ratio }
+
+// Each has a measure of its own. There are none if she has given no line for the ingredient.
+pub data Equivalents { amounts: List<Amount> = [] }
+
+fn Equivalents.in_measure(self, measure: Measure) -> read Amount? {
+  claim (result is not none) == any each in @amounts { each.measure == measure }
+  claim if result is some(found) { found.measure == measure and @amounts.has(found) }
+
+  @amounts.first_where(each => each.measure == measure)
+}
+
+// Nothing is guessed: two measures convert only if she gave an amount in each.
+pub spec fn Equivalents.links(self, from: Measure, to: Measure) -> Bool {
+  from == to or (@in_measure(from) is not none and @in_measure(to) is not none)
+}
+
+// What the amount comes to in this measure, by the rule of three. It's zero if it doesn't convert.
+pub spec fn Equivalents.worth(self, amount: Amount, measure: Measure) -> Ratio {
+  claim result.above >= 0 and result.below > 0
+
+  if amount.measure == measure { return amount.quantity.ratio() }
+  (some(from), some(to)) = (@in_measure(amount.measure), @in_measure(measure))
+    else return Ratio { above: 0, below: 1 }
+  to.in_proportion(from, amount)
+}
+
+pub fn Equivalents.convert(self, amount: Amount, measure: Measure) -> Amount? {
+  claim (result is not none) == @links(amount.measure, measure)
+  claim if result is some(found) {
+    found.measure == measure and found.quantity.is_exactly(@worth(amount, measure))
+  }
+
+  if amount.measure == measure { return amount }
+  (try @in_measure(measure)).rescaled(try @in_measure(amount.measure), amount)
+}

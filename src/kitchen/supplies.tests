@@ -1,0 +1,59 @@
+import ../kitchen { Kitchen }
+import ../samples { amount_of, cake_kitchen, named }
+
+fn supply_of(ingredient: Str, more: Str) -> Supply {
+  Kitchen.parse(cake_kitchen(more)).supplies[named(ingredient)]
+}
+
+// The message for a mistake in the last line of `more`.
+fn mistake_in(more: Str) -> Text {
+  text = cake_kitchen(more)
+  _ = Kitchen.parse(text) catch e {
+    expect e.line == text.lines().size
+    return e.message
+  }
+
+  "no mistake"
+}
+
+test "a line of equivalents holds for each ingredient that it names" {
+  supply = supply_of(each("milk", "water"), "Milk, water: 2 cups + 2 tbsp=½ l = 1 lb 2 oz")
+  expect supply.equivalents.amounts == ["34 tbsp", "500 ml", "18 oz"].map(amount_of)
+}
+
+test "equivalents are two or more amounts that don't already convert, on one line" {
+  expect mistake_in("milk: 1 cup").starts_with("expected two or more equal amounts")
+  expect mistake_in(each("milk: 1 cup = 16 tbsp", "milk: 1 cup = 240 g = 1 pint", "eggs: 1 = 2"))
+    == "two of these amounts have units that already convert"
+  expect mistake_in("butter: 1 stick = 113 g").starts_with(`"butter" already has equivalents`)
+  expect mistake_in("milk: 1 cup = {each("", "0 g", "240 g milk", "230-240 g", "2 x 120 g")}")
+    .starts_with("expected an amount")
+}
+
+const sections = [("Equivalents", "1 = 50 g")]
+
+test "a line names only ingredients that the rest of the kitchen has" {
+  (heading, value) = each(sections)
+  expect mistake_in("[{heading}]\neggs, egg: {value}")
+    == `no label, substitution or recipe line has "egg"`
+  expect mistake_in("[{heading}]\nCake: {value}").starts_with(`"Cake" is a recipe`)
+  expect mistake_in("[{heading}]\neggs,: {value}") == "a name is missing"
+  expect mistake_in("[{heading}]\neggs {value}").starts_with("expected names and then a colon")
+}
+
+test "a label, a substitution or a recipe's line makes a name known, even from further down" {
+  (heading, value) = each(sections)
+  below = each(
+    "[Labels]\nfigs: pareve",
+    "[Substitutions]\nfigs = onions",
+    "[Substitutions]\nonions = figs",
+    "[Recipe: Jam]\nmakes: 1 jar\n- figs",
+  )
+  expect mistake_in("[{heading}]\nfigs: {value}\n{below}") == "no mistake"
+}
+
+test "a mistake here is reported before one in a note" {
+  (heading, value) = each(sections)
+  expect mistake_in("[Recipe: Jam]\nmakes: 1 jar\n- figs, salt\n[{heading}]\negg: {value}")
+    .starts_with("no label")
+}
