@@ -37,6 +37,12 @@ pub fn Kitchen.parse(text: Str) -> Kitchen {
 
   names = kitchen.names()
   kitchen.supplies = supplies.read_supplies(sections, names, kitchen.book)
+  for edit each in kitchen.substitutions {
+    if kitchen.supplies.get(each.target.item) is some(supply) {
+      each.equivalents = supply.equivalents
+    }
+  }
+
   kitchen.check_notes(rows_on(:recipe, sections), KnownNames(names))
   kitchen
 }

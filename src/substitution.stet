@@ -1,11 +1,20 @@
 // The cook's substitutions, and making one in a meal.
+import ./amount { Amount }
+import ./equivalents { Equivalents }
+import ./fraction { Ratio, ratio_product, ratio_quotient }
 import ./menu { Dish, Meal }
 import ./name { Name }
 import ./recipes { Cookbook, Line, Original, Recipe }
 
 // The `parts` together stand in for `target`. If it has no amount, there's one part, which takes
 // its place measure for measure. Any of them may be a recipe.
-pub data Substitution { wording: Text, target: Line, parts: List<Line> }
+pub data Substitution {
+  wording: Text,
+  target: Line,
+  parts: List<Line>,
+  // The target's, by which a line in another measure can be replaced too.
+  equivalents: Equivalents = Equivalents {},
+}
 
 // One recipe, as it's made for one dish.
 pub data Place { dish: Name, recipe: Name }
@@ -26,9 +35,15 @@ spec fn Substitution.has_measure(self, part: Line, line: Line, book: Cookbook) -
   match (line.amount, @target.amount, part.amount) {
     (none, _, _) => not book.recipes.has(part.item)
     (some(used), some(per), some(each)) =>
-      used.measure == per.measure and book.can_measure(part.item, each.measure)
+      @equivalents.links(used.measure, per.measure) and book.can_measure(part.item, each.measure)
     (some(used), _, _) => book.can_measure(part.item, used.measure)
   }
+}
+
+// What `each` comes to when `per` becomes `used`, once that's in the same measure.
+spec fn Substitution.share(self, each: Amount, per: Amount, used: Amount) -> Ratio {
+  factor = ratio_quotient(@equivalents.worth(used, per.measure), per.quantity.ratio())
+  ratio_product(each.quantity.ratio(), factor)
 }
 
 // The substitute is to the part as the line is to the target, or else measure for measure.
@@ -42,7 +57,7 @@ spec fn Substitution.is_in_ratio(
   substitute.item == part.item and match (line.amount, @target.amount, part.amount) {
     (none, _, _) => substitute.amount is none
     (some(used), some(per), some(each)) =>
-      book.asks_for(substitute, each.in_proportion(per, used), each.measure)
+      book.asks_for(substitute, @share(each, per, used), each.measure)
     (some(used), _, _) => book.asks_for(substitute, used.quantity.ratio(), used.measure)
   }
 }
@@ -89,11 +104,12 @@ fn Substitution.substitute(
 
   (some(used), some(per), some(each)) = (line.amount, @target.amount, part.amount)
     else return book.measured(Line { item: part.item, amount: line.amount, instead_of })
-  amount = try each.rescaled(per, used)
+  converted = try @equivalents.convert(used, per.measure)
+  amount = try each.rescaled(per, converted)
   spec scaled = amount
   wanted = Line { item: part.item, amount, instead_of }
   found = try book.measured(wanted)
-  proof recipes.asks_for_the_same(book, found, scaled, each.in_proportion(per, used))
+  proof recipes.asks_for_the_same(book, found, scaled, @share(each, per, used))
   found
 }
 

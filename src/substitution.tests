@@ -1,4 +1,5 @@
-import ./samples { kitchen_with, meal_text, named, substitution_worded }
+import ./kitchen { Kitchen }
+import ./samples { cake_kitchen, kitchen_with, meal_text, named, substitution_worded }
 
 fn dinner(dishes: Str) -> Meal { kitchen_with(meal_text("Dinner", "meat", dishes)).meals[0] }
 
@@ -45,6 +46,22 @@ test "a separate batch changes one recipe for one dish" {
 
 test "a weight is never guessed from a volume" {
   expect substitution_worded("100 g butter = 80 ml oil").throughout(dinner("Mash")) fails :not_there
+}
+
+// What Pie's stick of butter becomes.
+fn in_place_of_butter(wording: Str) -> Text {
+  kitchen = Kitchen.parse(cake_kitchen("oil: 1 stick = 100 g\n[Substitutions]\n{wording}"))
+  lines(kitchen.substitution(wording).throughout(kitchen.meals[0]), 0, "pie")[1]
+}
+
+test "a line converts through the equivalents of what's replaced, and no other ingredient's" {
+  expect in_place_of_butter("1 cup butter = 3/4 cup oil") == "1/4 cup + 2 tbsp oil"
+  expect in_place_of_butter("1 lb butter = 350 g oil") == "87 1/2 g oil"
+  expect in_place_of_butter("100 g butter = 80 g oil") fails Refusal.not_there
+}
+
+test "a substitute that's measure for measure keeps the line's unit, whatever the equivalents" {
+  expect in_place_of_butter("butter = oil") == "1 stick oil"
 }
 
 test "a substitute can't contain what it replaces" {

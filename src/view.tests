@@ -4,7 +4,7 @@ import system { FakeDisk }
 import ./clashes { Question }
 import ./folder
 import ./papers
-import ./samples { mash_kitchen, meal_text, pantry, paths, pie_with, swap_at }
+import ./samples { cake_kitchen, mash_kitchen, meal_text, pantry, paths, pie_with, swap_at }
 
 with Fs, Disk, FileInfo, FileControl = FakeDisk.new()
 
@@ -416,4 +416,13 @@ test "she's warned that her next decision will forget one that was set aside, an
   expect screen.contains("Your next decision will forget it.")
   _ = window.press("x")
   expect open_kitchen(example).app.plan.decisions.is_empty()
+}
+
+test "an offer converts through the equivalents, and the recipes keep their own units" {
+  var window = open_kitchen(cake_kitchen())
+  expect window.press(each("s", "b")).contains("In Pie: 1 1/2 sticks butter → 1/2 cup + 1 tbsp oil")
+  expect window.press("1w").contains("Wrote")
+  recipes = io.read_text("menu/adapted-recipes.txt")
+  expect recipes.contains("\n- 1/2 cup + 1 tbsp oil (instead of butter)\n")
+  expect recipes.contains("\n- 2 sticks butter\n- 1/4 cup butter\n")
 }

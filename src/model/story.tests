@@ -45,8 +45,13 @@ fn Story.substitutes(self, rule: Rule, need: Need) -> List<Need>? {
     return substitutes
   }
 
-  (some(used), some(per)) =
+  (some(listed), some(per)) =
     (need.quantity, @world.meaning(rule.target).quantity) else panic("both are given")
+  used = match need.item {
+    :food(food) => try @world.shelves[Int(food)].in_base(listed, per.base)
+    :recipe(_) => listed
+  }
+
   if used.base != per.base { return none }
   rule.parts.map(part => @world.meaning(part).times(used.number.over(per.number)))
 }

@@ -1,4 +1,5 @@
 // A generated kitchen, and its text.
+import arrays
 import random { Rng }
 import ./exact { Exact, Quantity, Unit }
 
@@ -113,6 +114,39 @@ pub data Practice {
   no_cod_at_dairy_meal: Bool,
 }
 
+pub data Measured { count: Count, unit: Unit }
+
+pub fn Measured.text(self) -> Text { "{@count} {@unit.plural}".trim() }
+pub fn Measured.quantity(self) -> Quantity { @unit.of(Exact(@count)) }
+
+// What the cook says about shopping for one food.
+pub data Shelf { equal: [Measured?; 3] }
+
+// Its line of equivalents, without what would be a mistake. It's empty if there's no line.
+pub fn Shelf.equivalents(self) -> List<Measured> {
+  var line = List<Measured>()
+  for slot in @equal {
+    if slot is some(next) and line.all(each => each.unit.base != next.unit.base) { line.push(next) }
+  }
+
+  if line.size < 2 { [] } else { line }
+}
+
+// The same quantity in another base unit, if the equivalents say what that is.
+pub fn Shelf.in_base(self, quantity: Quantity, base: Str) -> Quantity? {
+  if quantity.base == base { return quantity }
+  equal = Map.of(@equivalents(), each => (Text(each.unit.base), each.quantity().number))
+  rate = (try equal.get(base)).over(try equal.get(quantity.base))
+  Quantity { number: quantity.number.times(rate), base }
+}
+
+fn Shelf.text(self, name: Str) -> Text {
+  var text = ""
+  equal = @equivalents().map(each => each.text())
+  if not equal.is_empty() { text.add("[Equivalents]\n{name}: {equal.join(" = ")}\n") }
+  text
+}
+
 pub data World {
   entries: Entries,
   makes: [(Count, Yield); 4],
@@ -120,6 +154,8 @@ pub data World {
   words: [Words; 4],
   sittings: [Sitting; 2],
   practice: Practice,
+  // One for each food.
+  shelves: [Shelf; 6],
 }
 
 fn World.asking(self, level: Level, ask: Ask) -> Typed {
@@ -154,6 +190,7 @@ pub fn World.text(self) -> Text {
   text.add("[Labels]\nbeef: meat\nbutter: dairy\ncod: pareve, fish\nrice: pareve, kitniyot\n")
   text.add("oil, nut butter: pareve\n[Substitutions]\n")
   for rule in rules { text.add("{rule.wording()}\n") }
+  for at, shelf in @shelves { text.add(shelf.text(Food.all[at].name)) }
   for level in 0..4 {
     (count, yield) = @makes[level]
     size = if yield is :servings { "serves: {count}" } else { "makes: {count} {yield.unit.plural}" }
@@ -255,8 +292,10 @@ pub fn World.busy(edit rng: Rng) -> World {
 
   var makes = [(Count(1), Yield.servings); 4]
   for edit size in makes { size = (some_count(edit rng), one_of(edit rng, Yield.all)) }
+  shelves = arrays.map([0; 6], _ => Shelf.busy(edit rng))
   World {
     entries,
+    shelves,
     makes,
     words: [some_words(edit rng), some_words(edit rng), some_words(edit rng), some_words(edit rng)],
     sittings: [Sitting.busy(edit rng), Sitting.busy(edit rng)],
@@ -275,4 +314,12 @@ fn Sitting.busy(edit rng: Rng) -> Sitting {
   }
 
   Sitting { course: one_of(edit rng, Course.all), is_passover: rng.chance(0.7), dishes }
+}
+
+fn maybe_measured(edit rng: Rng) -> Measured? {
+  Measured { count: some_count(edit rng), unit: try one_of(edit rng, usual_units) }
+}
+
+fn Shelf.busy(edit rng: Rng) -> Shelf {
+  Shelf { equal: arrays.map([0; 3], _ => maybe_measured(edit rng)) }
 }
