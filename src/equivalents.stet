@@ -1,6 +1,6 @@
 // Converting between measures, by the amounts that the cook says are equal for one ingredient.
 import ./amount { Amount, Measure }
-import ./fraction { Ratio }
+import ./fraction { Ratio, ratio_sum }
 
 // Each has a measure of its own. There are none if she has given no line for the ingredient.
 pub data Equivalents { amounts: List<Amount> = [] }
@@ -13,7 +13,7 @@ fn Equivalents.in_measure(self, measure: Measure) -> read Amount? {
 }
 
 // Nothing is guessed: two measures convert only if she gave an amount in each.
-pub spec fn Equivalents.links(self, from: Measure, to: Measure) -> Bool {
+pub fn Equivalents.links(self, from: Measure, to: Measure) -> Bool {
   from == to or (@in_measure(from) is not none and @in_measure(to) is not none)
 }
 
@@ -35,4 +35,22 @@ pub fn Equivalents.convert(self, amount: Amount, measure: Measure) -> Amount? {
 
   if amount.measure == measure { return amount }
   (try @in_measure(measure)).rescaled(try @in_measure(amount.measure), amount)
+}
+
+pub spec fn Equivalents.worth_of_all(self, amounts: [Amount], measure: Measure) -> Ratio {
+  claim result.above >= 0 and result.below > 0
+
+  last = amounts.last() else return Ratio { above: 0, below: 1 }
+  ratio_sum(@worth_of_all(amounts[..amounts.size - 1], measure), @worth(last, measure))
+}
+
+// Adds up the amounts that convert to this measure. It's none if none does.
+pub fn Equivalents.total(self, amounts: [Amount], measure: Measure) -> Amount? {
+  var total: Amount? = none
+  for amount in amounts {
+    more = @convert(amount, measure) else continue
+    total = total?.plus(more) else more
+  }
+
+  total
 }

@@ -55,7 +55,13 @@ fn expect_same_papers(plan: Plan, story: Story) {
 
   written = pages.read_recipes(recipes)
   expect written.size == 2
-  expect pages.read_list(list) == pages.ingredients(written)
+  var needed = Tally()
+  for line in pages.ingredients(written) {
+    shelf = story.world.shelf(line.what)
+    add(edit needed, line.what, line.quantity.map(quantity => shelf.as_listed(quantity)))
+  }
+
+  expect pages.read_list(list) == needed
 
   // Cooking each dish from what's written takes just the model's ingredients.
   var expected = Tally(), cooked = Tally()

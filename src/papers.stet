@@ -8,6 +8,7 @@ import ./name { Name }
 import ./plan { Plan }
 import ./recipes { Line }
 import ./shopping { Purchase }
+import ./supply { Supply }
 import ./wording
 
 // Only `finish` makes one, so these can't be written while a question is open.
@@ -152,7 +153,11 @@ pub fn shopping_text(plan: Plan) -> Text {
     found = purchases.filter(each => plan.labels.get(each.ingredient)?.kind == kind)
     if found.is_empty() { continue }
     text.add("\n{underlined(heading, "-")}")
-    for purchase in found { text.add("[ ] {purchase_text(purchase)}\n") }
+    for purchase in found {
+      supply = plan.kitchen.supplies.get(purchase.ingredient) else Supply {}
+      need = Purchase { ..purchase, amounts: supply.totals(purchase.amounts) }
+      text.add("[ ] {purchase_text(need)}\n")
+    }
   }
 
   text

@@ -1,5 +1,6 @@
+import ./kitchen { Kitchen }
 import ./plan { Drop, SeparateBatch }
-import ./samples { meal_text, named, pie_plan, plan_with, swap_at, to_buy }
+import ./samples { cake_kitchen, meal_text, named, pie_plan, plan_with, swap_at, to_buy }
 import ./substitution { Place }
 
 test "nothing is finished while there's a clash or an unlabeled ingredient" {
@@ -123,4 +124,44 @@ test "a part of a substitution may have a sum for its amount" {
 test "a count on the list can't be taken for part of the next total" {
   expect to_buy(pie_plan("- 2 almonds\n- 1/2 cup almonds"))
     == ["beef: 3 lb", "almonds: 6 almonds + 1 1/2 cups"]
+}
+
+// What's written from the cake's kitchen, once Pie has oil in place of butter.
+fn cake_papers(more: Str) -> Papers {
+  kitchen = Frozen.of(Kitchen.parse(cake_kitchen(more)))
+  finish(Plan(kitchen, [swap_at("dinner", "1 cup butter = 3/4 cup oil")]))
+    else panic("a question is open")
+}
+
+test "what converts through the equivalents is one total, in the measure of their first amount" {
+  expect cake_papers("").shopping_list == """
+    Shopping list
+    =============
+
+    Meat
+    ----
+    [ ] beef: 1 1/2 lb
+
+    Dairy
+    -----
+    [ ] butter: 2 1/2 sticks
+    [ ] milk: 5 cups
+
+    Pareve
+    ------
+    [ ] eggs: 13 1/2
+    [ ] flour: 3 cups + 200 g
+    [ ] garlic: 12 cloves
+    [ ] oil: 1/2 cup + 1 tbsp
+    [ ] onions: 4 1/2
+    [ ] salt: 1 tsp + more as needed
+    [ ] water: 1 1/2 cups
+
+    """
+}
+
+test "a total stands where the first of its parts did" {
+  lines = "- 1 oz almonds\n- 1 jar almonds\n- 1 cup almonds\n- almonds"
+  expect to_buy(pie_plan("{lines}\n[Equivalents]\nalmonds: 150 g = 1 cup = 5 oz"))
+    == ["beef: 3 lb", "almonds: 540 g + 3 jars + more as needed"]
 }

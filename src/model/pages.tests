@@ -72,18 +72,16 @@ pub fn read_recipes(text: Str) -> List<Page> {
   pages
 }
 
-// Adds up every line that doesn't name another card.
-pub fn ingredients(pages: [Page]) -> Tally {
-  var tally = Tally()
+// Every line that doesn't name another card.
+pub fn ingredients(pages: [Page]) -> List<Listed> {
+  var lines = List<Listed>()
   for page in pages {
     for _, card in page {
-      for line in card.lines {
-        if not page.has(line.what) { add(edit tally, line.what, line.quantity) }
-      }
+      lines.append(card.lines.filter(line => not page.has(line.what)))
     }
   }
 
-  tally
+  lines
 }
 
 // Adds up the shopping list, on which no ingredient may have two rows.

@@ -48,7 +48,7 @@ fn Story.substitutes(self, rule: Rule, need: Need) -> List<Need>? {
   (some(listed), some(per)) =
     (need.quantity, @world.meaning(rule.target).quantity) else panic("both are given")
   used = match need.item {
-    :food(food) => try @world.shelves[Int(food)].in_base(listed, per.base)
+    :food(food) => try @world.shelf(food.name).in_base(listed, per.base)
     :recipe(_) => listed
   }
 

@@ -140,6 +140,12 @@ pub fn Shelf.in_base(self, quantity: Quantity, base: Str) -> Quantity? {
   Quantity { number: quantity.number.times(rate), base }
 }
 
+// The quantity as the shopping list counts it.
+pub fn Shelf.as_listed(self, quantity: Quantity) -> Quantity {
+  first = @equivalents().first() else return quantity
+  @in_base(quantity, first.unit.base) else quantity
+}
+
 fn Shelf.text(self, name: Str) -> Text {
   var text = ""
   equal = @equivalents().map(each => each.text())
@@ -156,6 +162,10 @@ pub data World {
   practice: Practice,
   // One for each food.
   shelves: [Shelf; 6],
+}
+
+pub fn World.shelf(self, name: Str) -> read Shelf {
+  @shelves[Int(Food.from_name(name) else panic("it's a food"))]
 }
 
 fn World.asking(self, level: Level, ask: Ask) -> Typed {
