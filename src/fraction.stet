@@ -84,6 +84,12 @@ pub fn Fraction.plus(self, other: Fraction) -> Fraction {
   )
 }
 
+// It's none if nothing would be left.
+pub fn Fraction.minus(self, other: Fraction) -> Fraction? {
+  left = try @numerator.mul(other.denominator).checked_sub(other.numerator.mul(@denominator))
+  positive(left, @denominator.mul(other.denominator))
+}
+
 pub fn Fraction.times(self, other: Fraction) -> Fraction {
   claim result.is_exactly(ratio_product(@ratio(), other.ratio()))
 

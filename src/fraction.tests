@@ -23,6 +23,8 @@ test "arithmetic agrees with whole numbers" (a: Small, b: Small, c: Small, d: Sm
   expect Fraction(a, b).plus(Fraction(c, d)) == Fraction(a * d + c * b, b * d)
   expect Fraction(a, b).times(Fraction(c, d)) == Fraction(a * c, b * d)
   expect Fraction(a, b).over(Fraction(c, d)) == Fraction(a * d, b * c)
+  left = Positive.of(a * d - c * b).map(above => Fraction(above, b * d))
+  expect Fraction(a, b).minus(Fraction(c, d)) == left
 }
 
 test "a third of a third, a hundred times over, is still exact" {

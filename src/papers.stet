@@ -8,7 +8,7 @@ import ./name { Name }
 import ./plan { Plan }
 import ./recipes { Line }
 import ./shopping { Purchase }
-import ./supply { Supply }
+import ./supply { Errand, Supply }
 import ./wording
 
 // Only `finish` makes one, so these can't be written while a question is open.
@@ -147,20 +147,23 @@ fn with_note(text: Str, note: Str) -> Text {
 }
 
 pub fn shopping_text(plan: Plan) -> Text {
-  purchases = shopping.list(plan.meals)
-  var text = underlined("Shopping list", "=")
-  for (heading, kind) in aisles {
-    found = purchases.filter(each => plan.labels.get(each.ingredient)?.kind == kind)
-    if found.is_empty() { continue }
-    text.add("\n{underlined(heading, "-")}")
-    for purchase in found {
-      supply = plan.kitchen.supplies.get(purchase.ingredient) else Supply {}
-      need = Purchase { ..purchase, amounts: supply.totals(purchase.amounts) }
-      text.add("[ ] {purchase_text(need)}\n")
-    }
+  var in_aisles = List<Errand>(), at_home = List<Errand>()
+  for used in shopping.list(plan.meals) {
+    errand = (plan.kitchen.supplies.get(used.ingredient) else Supply {}).errand(used)
+    is_at_home = errand.buy.is_nothing() and plan.labels.has(used.ingredient)
+    if is_at_home { at_home.push(errand) } else { in_aisles.push(errand) }
   }
 
-  text
+  var text = underlined("Shopping list", "=")
+  for (heading, kind) in aisles {
+    found = in_aisles.filter(each => plan.labels.get(each.need.ingredient)?.kind == kind)
+    text.add(list_section(heading, found.map(errand_text)))
+  }
+
+  text + list_section(
+    "Already at home",
+    at_home.map(each => "{each.need.ingredient}: {need_and_have(each)}"),
+  )
 }
 
 // Only a draft on the screen can have the last of these.
@@ -170,6 +173,26 @@ const aisles: List<(Text, Kind?)> = [
   ("Pareve", :pareve),
   ("Not labeled yet", none),
 ]
+
+fn list_section(heading: Str, rows: [Text]) -> Text {
+  if rows.is_empty() { "" } else { "\n{underlined(heading, "-")}{rows.join("\n")}\n" }
+}
+
+fn errand_text(errand: Errand) -> Text {
+  supply = errand.supply
+  buy = if errand.buy.is_nothing() { "nothing" } else { purchase_text(errand.buy) }
+  row = "[ ] {errand.need.ingredient}: {buy}"
+  is_explained = supply.is_plenty or not supply.pantry.is_empty()
+  if is_explained { "{row} ({need_and_have(errand)})" } else { row }
+}
+
+// As in "need 10 oz, have 4 oz".
+fn need_and_have(errand: Errand) -> Text {
+  need = "need {purchase_text(errand.need)}"
+  if errand.supply.is_plenty { return "{need}, have plenty" }
+  have = Purchase { ingredient: errand.need.ingredient, amounts: errand.have }
+  if have.is_nothing() { need } else { "{need}, have {purchase_text(have)}" }
+}
 
 fn purchase_text(purchase: Purchase) -> Text {
   // A count says what it counts if there's another total, or "2 + 1/2 cup" would be misread.
@@ -182,7 +205,7 @@ fn purchase_text(purchase: Purchase) -> Text {
     parts.push(if parts.is_empty() { "as needed" } else { "more as needed" })
   }
 
-  "{purchase.ingredient}: {parts.join(" + ")}"
+  parts.join(" + ")
 }
 
 fn underlined(title: Str, stroke: Str) -> Text { "{title}\n{stroke.repeat(title.char_count())}\n" }

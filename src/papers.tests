@@ -165,3 +165,45 @@ test "a total stands where the first of its parts did" {
   expect to_buy(pie_plan("{lines}\n[Equivalents]\nalmonds: 150 g = 1 cup = 5 oz"))
     == ["beef: 3 lb", "almonds: 540 g + 3 jars + more as needed"]
 }
+
+// The rows of the cake's list that `more` changes. It may change no recipe, and lose no row.
+fn changed_rows(more: Str) -> List<Text> {
+  (before, after) = (cake_papers(""), cake_papers(more))
+  expect after.recipes == before.recipes
+  expect after.shopping_list.count(": ") == before.shopping_list.count(": ")
+  after.shopping_list.lines()
+    .filter(row => not before.shopping_list.lines().has(row))
+    .map(row => Text(row))
+}
+
+test "the pantry is taken off, and what it covers moves to the end of the list" {
+  more = "[Pantry]\nwater, salt: plenty\nmilk: 2 × 1 quart\nbutter: 10 oz\nbeef: 1 lb"
+  rows = changed_rows(more)
+  expect rows == [
+    "[ ] beef: 8 oz (need 1 1/2 lb, have 1 lb)",
+    "Already at home",
+    "---------------",
+    "butter: need 2 1/2 sticks, have 2 1/2 sticks",
+    "milk: need 5 cups, have 8 cups",
+    "salt: need 1 tsp + more as needed, have plenty",
+    "water: need 1 1/2 cups, have plenty",
+  ]
+  list = cake_papers(more).shopping_list
+  expect list.ends_with("[ ] onions: 4 1/2\n\n{rows[1..].join("\n")}\n")
+  expect not list.contains("Dairy")
+}
+
+test "the pantry is taken off once, and not for each meal" {
+  expect changed_rows("[Pantry]\neggs: 9") == ["[ ] eggs: 4 1/2 (need 13 1/2, have 9)"]
+}
+
+test "all that she has is shown, whether or not it converts, unless she has plenty" {
+  expect changed_rows("[Pantry]\nonions: 1 cup\nonions: 1\nonions: 1/2 cup")
+    == ["[ ] onions: 3 1/2 (need 4 1/2, have 1 1/2 cups + 1 onions)"]
+  expect changed_rows("[Pantry]\nonions: 1\nonions: Plenty\nonions: 2").last()
+    == "onions: need 4 1/2, have plenty"
+}
+
+test "what no recipe uses isn't listed" {
+  expect changed_rows("[Labels]\nfigs: pareve\n[Pantry]\nfigs: {each("plenty", "3")}").is_empty()
+}

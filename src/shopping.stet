@@ -10,6 +10,8 @@ import ./recipes { Line }
 // uses it with no amount.
 pub data Purchase { ingredient: Name, amounts: List<Amount> = [], is_as_needed: Bool = false }
 
+pub fn Purchase.is_nothing(self) -> Bool { @amounts.is_empty() and not @is_as_needed }
+
 // Each of its amounts is the exact sum of the lines in that measure, and it has no measure twice.
 spec fn Purchase.is_exact(self, lines: [Line]) -> Bool {
   every at, amount in @amounts {

@@ -426,3 +426,38 @@ test "an offer converts through the equivalents, and the recipes keep their own 
   expect recipes.contains("\n- 1/2 cup + 1 tbsp oil (instead of butter)\n")
   expect recipes.contains("\n- 2 sticks butter\n- 1/4 cup butter\n")
 }
+
+test "having something answers no question" {
+  kitchen = cake_kitchen("[Pantry]\nbutter, oil, water: plenty")
+  var window = open_kitchen(kitchen.replace("salt, water: pareve", "salt: pareve"))
+  expect paths(window.app.queue) == ["pie>butter", "pie>water"]
+  expect window.press("w").contains("Nothing was written")
+    and not io.exists("menu/shopping-list.txt")
+  _ = window.press("{right}{right}{right}")
+  expect window.app.preview.value.join("\n").ends_with("""
+    Not labeled yet
+    ---------------
+    [ ] water: nothing (need 1 1/2 cups, have plenty)
+
+    Already at home
+    ---------------
+    butter: need 4 sticks, have plenty
+    """)
+  expect window.press("{left}{left}{left}xw").contains("Wrote")
+  list = io.read_text("menu/shopping-list.txt")
+  expect not list.contains("oil") and not list.contains("water")
+  expect list.ends_with("\nbutter: need 2 1/2 sticks, have plenty\n")
+}
+
+test "w reads the pantry again, and a decision is set aside once its equivalents are gone" {
+  var window = open_kitchen(cake_kitchen())
+  _ = window.press("s1w")
+  stocked = cake_kitchen("[Pantry]\neggs: 6")
+  io.save("menu/kitchen.txt", stocked)
+  expect window.app.farewell().contains("aren't up to date")
+  expect window.press("w").contains("Wrote")
+  expect io.read_text("menu/shopping-list.txt").contains("[ ] eggs: 7 1/2 (need 13 1/2, have 6)\n")
+  io.save("menu/kitchen.txt", stocked.replace("butter: 1 stick = 8 tbsp = 4 oz", ""))
+  expect window.press("r").contains("1 decision was set aside")
+  expect paths(window.app.queue) == ["pie>butter"]
+}

@@ -1,4 +1,4 @@
-// Reads the [Equivalents] section.
+// Reads the [Equivalents] and [Pantry] sections.
 import ../amount { Amount }
 import ../equivalents { Equivalents }
 import ../name { Name }
@@ -11,16 +11,18 @@ import ./outline { Row, Section }
 pub fn read_supplies(sections: [Section], known: Set<Name>, book: Cookbook) -> Map<Name, Supply> {
   var supplies = Map<Name, Supply>()
   for section in sections {
-    if section.topic is not :equivalents { continue }
+    if section.topic is not :equivalents | :pantry { continue }
     for row in section.rows {
       (ingredients, value) = split_row(row, known, book)
       for ingredient in ingredients {
         edit supply = supplies.get_or_insert(ingredient, Supply {})
-        if not supply.equivalents.amounts.is_empty() {
+        if section.topic is :pantry {
+          add_to_pantry(edit supply, row, value)
+        } else if supply.equivalents.amounts.is_empty() {
+          supply.equivalents = read_equivalents(row, value)
+        } else {
           fail row.mistake("\"{ingredient}\" already has equivalents, so put them all on one line")
         }
-
-        supply.equivalents = read_equivalents(row, value)
       }
     }
   }
@@ -62,4 +64,14 @@ fn read_equivalents(row: Row, text: Str) -> Equivalents {
   }
 
   Equivalents { amounts }
+}
+
+// Reads text such as "plenty", "1 lb" or "2 × 1 lb".
+fn add_to_pantry(edit supply: Supply, row: Row, text: Str) {
+  match text.lower_ascii().replace("×", "x").split('x').list() {
+    ["plenty"] => supply.is_plenty = true
+    [count, size] if Amount.parse(count) is some(Amount { quantity, measure: :count }) =>
+      supply.pantry.push(read_amount(row, size).times(quantity))
+    else => supply.pantry.push(read_amount(row, text))
+  }
 }

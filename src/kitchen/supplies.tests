@@ -30,7 +30,35 @@ test "equivalents are two or more amounts that don't already convert, on one lin
     .starts_with("expected an amount")
 }
 
-const sections = [("Equivalents", "1 = 50 g")]
+test "the pantry takes so many of a size" {
+  typed = each("2 lb", "2 × 1 lb", "2 x 1 lb", "2X1lb", "1/2 x 4 lb", "1 1/3 × 1 lb + 8 oz")
+  expect supply_of("beef", "[Pantry]\nbeef: {typed}").pantry == [amount_of("2 lb")]
+}
+
+test "a name that's repeated in a line counts once" {
+  expect supply_of("eggs", "[Pantry]\neggs, Eggs: 6").pantry == [amount_of("6")]
+}
+
+test "the pantry takes one amount, or plenty" {
+  expect mistake_in("[Pantry]\neggs: {each("2-3", "2 x 6 to 12")}").contains("this is a range")
+  expect mistake_in("[Pantry]\nbutter: 1 stick + 2 tbsp").starts_with("amounts can be added only")
+  typed = each(
+    "",
+    "0",
+    "some",
+    "1 box",
+    "x 12",
+    "2 x",
+    "0 x 12",
+    "2 x 2 x 6",
+    "1 lb x 2",
+    "2 x plenty",
+    "1,000 g",
+  )
+  expect mistake_in("[Pantry]\neggs: {typed}").starts_with("expected an amount")
+}
+
+const sections = [("Equivalents", "1 = 50 g"), ("Pantry", "6")]
 
 test "a line names only ingredients that the rest of the kitchen has" {
   (heading, value) = each(sections)
