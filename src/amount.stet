@@ -59,6 +59,9 @@ pub fn Amount.is_batches(self) -> Bool { @measure == :piece("batch") }
 pub fn Amount.is_cloves(self) -> Bool { @measure == :piece("clove") }
 pub fn Amount.is_volume_or_weight(self) -> Bool { @measure is not :count | :piece(_) }
 
+// As "1" and "1 head" are.
+pub fn Amount.is_one_thing(self) -> Bool { not @is_volume_or_weight() and @quantity == Fraction(1) }
+
 pub fn Amount.plus(self, other: Amount) -> Amount {
   require @measure == other.measure
 
@@ -304,9 +307,10 @@ pub fn Amount.text(self) -> Text {
   }
 }
 
-// Writes it before a name, with "of" where they'd be misread, as in "2 lb of 4 oz steaks".
-pub fn Amount.text_with_name(self, name: Str) -> Text {
-  written = @text()
+pub fn Amount.text_with_name(self, name: Str) -> Text { with_name(@text(), name) }
+
+// Puts a name after an amount, with "of" where they'd be misread, as in "2 lb of 4 oz steaks".
+pub fn with_name(written: Str, name: Str) -> Text {
   line = "{written} {name}"
   if read_with_name(line) is some((_, read)) and read == name {
     line

@@ -131,6 +131,14 @@ pub fn Fraction.split(self, step: Fraction) -> (Fraction?, Fraction?) {
   )
 }
 
+// The least whole number that isn't below this.
+pub fn Fraction.rounded_up(self) -> Fraction {
+  one = Nat.from_u64(1)
+  division = @numerator.div_rem(@denominator) else panic("a denominator isn't zero")
+  whole = if division.remainder.is_zero() { division.quotient } else { division.quotient.add(one) }
+  Fraction { numerator: whole, denominator: one }
+}
+
 fn positive(numerator: Nat, denominator: Nat) -> Fraction? {
   if numerator.is_zero() or denominator.is_zero() { return none }
   reduced(numerator, denominator)

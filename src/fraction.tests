@@ -25,6 +25,7 @@ test "arithmetic agrees with whole numbers" (a: Small, b: Small, c: Small, d: Sm
   expect Fraction(a, b).over(Fraction(c, d)) == Fraction(a * d, b * c)
   left = Positive.of(a * d - c * b).map(above => Fraction(above, b * d))
   expect Fraction(a, b).minus(Fraction(c, d)) == left
+  expect Fraction(a, b).rounded_up() == Fraction(a.ceil_div(b))
 }
 
 test "a third of a third, a hundred times over, is still exact" {

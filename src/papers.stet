@@ -1,4 +1,5 @@
 // The text of the adapted recipes and the shopping list.
+import ./amount { Amount, with_name }
 import ./batches { Batch, BatchId }
 import ./cautions { Cautions, Proofreader }
 import ./clashes { Question }
@@ -8,7 +9,7 @@ import ./name { Name }
 import ./plan { Plan }
 import ./recipes { Line }
 import ./shopping { Purchase }
-import ./supply { Errand, Supply }
+import ./supply { Errand, Package, Supply }
 import ./wording
 
 // Only `finish` makes one, so these can't be written while a question is open.
@@ -180,9 +181,9 @@ fn list_section(heading: Str, rows: [Text]) -> Text {
 
 fn errand_text(errand: Errand) -> Text {
   supply = errand.supply
-  buy = if errand.buy.is_nothing() { "nothing" } else { purchase_text(errand.buy) }
+  buy = if errand.buy.is_nothing() { "nothing" } else { purchase_text(errand.buy, supply.package) }
   row = "[ ] {errand.need.ingredient}: {buy}"
-  is_explained = supply.is_plenty or not supply.pantry.is_empty()
+  is_explained = supply.is_plenty or not supply.pantry.is_empty() or supply.package is not none
   if is_explained { "{row} ({need_and_have(errand)})" } else { row }
 }
 
@@ -194,11 +195,12 @@ fn need_and_have(errand: Errand) -> Text {
   if have.is_nothing() { need } else { "{need}, have {purchase_text(have)}" }
 }
 
-fn purchase_text(purchase: Purchase) -> Text {
+fn purchase_text(purchase: Purchase, package: Package? = none) -> Text {
   // A count says what it counts if there's another total, or "2 + 1/2 cup" would be misread.
   var parts = purchase.amounts.map(amount => {
     is_named = amount.measure is :count and purchase.amounts.size > 1
-    if is_named { amount.text_with_name("{purchase.ingredient}") } else { amount.text() }
+    (times, size) = in_packages(amount, package) else ("", amount.text())
+    times + if is_named { with_name(size, "{purchase.ingredient}") } else { size }
   })
 
   if purchase.is_as_needed {
@@ -206,6 +208,13 @@ fn purchase_text(purchase: Purchase) -> Text {
   }
 
   parts.join(" + ")
+}
+
+// As in ("2 × ", "1 lb"). It's none if the amount is written plainly.
+fn in_packages(amount: Amount, package: Package?) -> (Text, Text)? {
+  sold = try package
+  if sold.size.is_one_thing() { return none }
+  ("{(try amount.over(sold.size)).text()} × ", sold.wording)
 }
 
 fn underlined(title: Str, stroke: Str) -> Text { "{title}\n{stroke.repeat(title.char_count())}\n" }

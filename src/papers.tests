@@ -207,3 +207,76 @@ test "all that she has is shown, whether or not it converts, unless she has plen
 test "what no recipe uses isn't listed" {
   expect changed_rows("[Labels]\nfigs: pareve\n[Pantry]\nfigs: {each("plenty", "3")}").is_empty()
 }
+
+test "what's bought is rounded up to whole packages" {
+  expect changed_rows("""
+    garlic: 10 cloves = 1 head
+    [Packages]
+    butter: 1 lb
+    milk: 1 quart
+    eggs: 12
+    flour: 1 kg
+    garlic: 1 head
+    onions: 1
+    """)
+    == [
+      "[ ] butter: 1 × 1 lb (need 10 oz)",
+      "[ ] milk: 2 × 1 quart (need 5 cups)",
+      "[ ] eggs: 2 × 12 (need 13 1/2)",
+      "[ ] flour: 3 cups + 1 × 1 kg (need 3 cups + 200 g)",
+      "[ ] garlic: 2 heads (need 1 1/5 heads)",
+      "[ ] onions: 5 (need 4 1/2)",
+    ]
+}
+
+test "the pantry is taken off before rounding, in the package's measure" {
+  expect changed_rows("""
+    flour: 1 cup = 120 g
+    [Packages]
+    butter: 1 lb
+    milk: 1 quart
+    eggs: 12
+    flour: 500 g
+    [Pantry]
+    butter: 1 stick
+    milk, flour: 1 cup
+    eggs: 1
+    flour: 100 g
+    """)
+    == [
+      "[ ] butter: 1 × 1 lb (need 10 oz, have 4 oz)",
+      "[ ] milk: 1 × 1 quart (need 5 cups, have 1 cup)",
+      "[ ] eggs: 2 × 12 (need 13 1/2, have 1)",
+      "[ ] flour: 1 × 500 g (need 560 g, have 220 g)",
+    ]
+}
+
+test "an amount covers only what it converts to, and as needed never becomes a package" {
+  expect changed_rows("[Pantry]\nflour: 1 kg\noil: 1 l\nsalt: 1 cup\n[Packages]\nsalt: 2 cups") == [
+    "[ ] flour: 3 cups (need 3 cups + 200 g, have 1 kg)",
+    "[ ] oil: 1/2 cup + 1 tbsp (need 1/2 cup + 1 tbsp, have 1 l)",
+    "[ ] salt: as needed (need 1 tsp + more as needed, have 1 cup)",
+  ]
+  expect changed_rows("[Packages]\nsalt: 2 cups")
+    == ["[ ] salt: 1 × 2 cups + more as needed (need 1 tsp + more as needed)"]
+  expect to_buy(pie_plan("- salt\n[Packages]\nsalt: 1 lb"))[1] == "salt: as needed (need as needed)"
+}
+
+test "a package that the equivalents don't reach leaves their total exact" {
+  expect changed_rows("[Packages]\nbutter: 250 g")
+    == ["[ ] butter: 2 1/2 sticks (need 2 1/2 sticks)"]
+}
+
+test "a count that's bought beside another total says what it counts" {
+  (size, bought) = each(("1", "5"), ("4", "2 × 4"))
+  expect to_buy(pie_plan("- 1 1/2 almonds\n- 1 cup almonds\n[Packages]\nalmonds: {size}"))[1]
+    == "almonds: {bought} almonds + 3 cups (need 4 1/2 almonds + 3 cups)"
+}
+
+test "a size is written as she typed it, and what she bought can be typed into the pantry" {
+  size = each("1.25 LB", "1¼lbs.", "1 lb 4 oz", "1 lb + 4 oz", "20 ounces")
+  package = "[Packages]\nbeef: {size}"
+  expect changed_rows(package) == ["[ ] beef: 2 × {size} (need 1 1/2 lb)"]
+  expect changed_rows("{package}\n[Pantry]\nbeef: 2 × {size}").last()
+    == "beef: need 1 1/2 lb, have 2 1/2 lb"
+}

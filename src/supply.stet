@@ -3,11 +3,15 @@ import ./amount { Amount, Measure }
 import ./equivalents { Equivalents }
 import ./shopping { Purchase }
 
+// `wording` is the size as she typed it.
+pub data Package { size: Amount, wording: Text }
+
 pub data Supply {
   equivalents: Equivalents = Equivalents {},
   // An amount for each of the pantry's lines, other than those that say "plenty".
   pantry: List<Amount> = [],
   is_plenty: Bool = false,
+  package: Package? = none,
 }
 
 // One row of the shopping list. Each of `need`, `have` and `buy` has its amounts as totals.
@@ -28,12 +32,24 @@ pub fn Supply.errand(self, used: Purchase) -> Errand {
 // It's none if she has enough.
 fn Supply.to_buy(self, need: Amount) -> Amount? {
   if @is_plenty { return none }
+  missing = try @shortfall(need)
+  size = @package?.size else return missing
+  packages = missing.over(size) else return missing
+  size.times(packages.rounded_up())
+}
+
+// What's left of the need, once the pantry's amounts are taken off.
+fn Supply.shortfall(self, need: Amount) -> Amount? {
   have = @equivalents.total(@pantry, need.measure) else return need
   Amount { quantity: try need.quantity.minus(have.quantity), measure: need.measure }
 }
 
 // The measure in which the list gives an amount that's in this one.
 fn Supply.listed_measure(self, measure: Measure) -> Measure {
+  if @package?.size is some(size) and @equivalents.links(measure, size.measure) {
+    return size.measure
+  }
+
   first = @equivalents.amounts.first() else return measure
   if @equivalents.links(measure, first.measure) { first.measure } else { measure }
 }

@@ -26,13 +26,21 @@ pub fn Row.names(self, text: Str) -> List<Name> {
   names
 }
 
-pub type Topic = household | labels | substitutions | equivalents | pantry | recipe | meal
+pub type Topic =
+  | household
+  | labels
+  | substitutions
+  | equivalents
+  | pantry
+  | packages
+  | recipe
+  | meal
 
 // Only a recipe or a meal has a title.
 pub data Section { topic: Topic, title: Text, heading: Row, rows: List<Row> = [] }
 
-const headings =
-  "[Household], [Labels], [Substitutions], [Equivalents], [Pantry], [Recipe: NAME] or [Meal: NAME]"
+const headings = "[Household], [Labels], [Substitutions], [Equivalents], [Pantry], "
+  + "[Packages], [Recipe: NAME] or [Meal: NAME]"
 
 pub fn sections(text: Str) -> List<Section> {
   var found = List<Section>()

@@ -1,9 +1,9 @@
-// Reads the [Equivalents] and [Pantry] sections.
+// Reads the [Equivalents], [Pantry] and [Packages] sections.
 import ../amount { Amount }
 import ../equivalents { Equivalents }
 import ../name { Name }
 import ../recipes { Cookbook }
-import ../supply { Supply }
+import ../supply { Package, Supply }
 import ./cooking { read_amount }
 import ./outline { Row, Section }
 
@@ -11,17 +11,19 @@ import ./outline { Row, Section }
 pub fn read_supplies(sections: [Section], known: Set<Name>, book: Cookbook) -> Map<Name, Supply> {
   var supplies = Map<Name, Supply>()
   for section in sections {
-    if section.topic is not :equivalents | :pantry { continue }
+    if section.topic is not :equivalents | :pantry | :packages { continue }
     for row in section.rows {
       (ingredients, value) = split_row(row, known, book)
       for ingredient in ingredients {
         edit supply = supplies.get_or_insert(ingredient, Supply {})
-        if section.topic is :pantry {
-          add_to_pantry(edit supply, row, value)
-        } else if supply.equivalents.amounts.is_empty() {
-          supply.equivalents = read_equivalents(row, value)
-        } else {
-          fail row.mistake("\"{ingredient}\" already has equivalents, so put them all on one line")
+        match section.topic {
+          :equivalents if not supply.equivalents.amounts.is_empty() =>
+            fail row.mistake("\"{ingredient}\" already has equivalents, so put them on one line")
+          :equivalents => supply.equivalents = read_equivalents(row, value)
+          :packages if supply.package is not none =>
+            fail row.mistake("\"{ingredient}\" already has a package size")
+          :packages => supply.package = Package { size: read_amount(row, value), wording: value }
+          else => add_to_pantry(edit supply, row, value)
         }
       }
     }

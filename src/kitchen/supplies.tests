@@ -58,13 +58,20 @@ test "the pantry takes one amount, or plenty" {
   expect mistake_in("[Pantry]\neggs: {typed}").starts_with("expected an amount")
 }
 
-const sections = [("Equivalents", "1 = 50 g"), ("Pantry", "6")]
+test "an ingredient has one package, whose size is one amount" {
+  expect mistake_in("[Packages]\neggs: {each("plenty", "2 × 6", "6 or 12", "0")}")
+    .starts_with("expected an amount")
+  expect mistake_in("[Packages]\neggs: 12\n{each("", "[Packages]\n")}eggs: {each(6, 12)}")
+    == `"eggs" already has a package size`
+}
+
+const sections = [("Equivalents", "1 = 50 g"), ("Pantry", "6"), ("Packages", "1")]
 
 test "a line names only ingredients that the rest of the kitchen has" {
   (heading, value) = each(sections)
   expect mistake_in("[{heading}]\neggs, egg: {value}")
     == `no label, substitution or recipe line has "egg"`
-  expect mistake_in("[{heading}]\nCake: {value}").starts_with(`"Cake" is a recipe`)
+  expect mistake_in("[{heading}]\nCake: 1").starts_with(`"Cake" is a recipe`)
   expect mistake_in("[{heading}]\neggs,: {value}") == "a name is missing"
   expect mistake_in("[{heading}]\neggs {value}").starts_with("expected names and then a colon")
 }
