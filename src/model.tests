@@ -5,8 +5,9 @@ import ./clashes { Question }
 import ./household { Label }
 import ./kitchen { Kitchen }
 import ./model/exact { Tally, add }
-import ./model/pages { Card, Cooking }
+import ./model/pages { Card, Cooking, Listed }
 import ./model/story { Choice, Leaf, Plate, Story }
+import ./model/trip
 import ./model/world { Food, Level, Need, Rule, World, one_of, rules, sentence }
 import ./name { Name }
 import ./offers { Reach }
@@ -55,13 +56,7 @@ fn expect_same_papers(plan: Plan, story: Story) {
 
   written = pages.read_recipes(recipes)
   expect written.size == 2
-  var needed = Tally()
-  for line in pages.ingredients(written) {
-    shelf = story.world.shelf(line.what)
-    add(edit needed, line.what, line.quantity.map(quantity => shelf.as_listed(quantity)))
-  }
-
-  expect pages.read_list(list) == needed
+  expect_list_covers(list, pages.ingredients(written), story)
 
   // Cooking each dish from what's written takes just the model's ingredients.
   var expected = Tally(), cooked = Tally()
@@ -81,6 +76,18 @@ fn expect_same_papers(plan: Plan, story: Story) {
   }
 
   expect cooked == expected
+}
+
+// The list has one row for each ingredient of these lines, and no other.
+fn expect_list_covers(list: Str, lines: [Listed], story: Story) {
+  rows = pages.read_list(list)
+  expect rows.map(row => row.what).sorted() == Set.of(lines.map(line => line.what)).keys().sorted()
+  for row in rows {
+    own = lines.filter(line => line.what == row.what)
+    trip.expect_just_enough(row, own, story.world.shelf(row.what))
+    is_unlabeled = row.what == "mystery" and story.allows(:label(true))
+    expect row.is_at_home == (row.buy.is_empty() and not is_unlabeled)
+  }
 }
 
 // The card's step is as she typed it. Under that and each note, there's a caution for just those of

@@ -27,6 +27,12 @@ pub fn Exact.over(self, other: Exact) -> Exact {
   lowest(@above.mul(other.below), @below.mul(other.above))
 }
 
+pub fn Exact.is_below(self, other: Exact) -> Bool {
+  @above.mul(other.below).compare(other.above.mul(@below)) < 0
+}
+
+pub fn Exact.is_whole(self) -> Bool { @below == Nat.from_u64(1) }
+
 // `size` is how many of the `base` unit it holds.
 pub table Unit | singular: Str | plural: Str | base: Str | size: Int {
   count        | ""            | ""          | ""        | 1

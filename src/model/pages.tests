@@ -84,20 +84,54 @@ pub fn ingredients(pages: [Page]) -> List<Listed> {
   lines
 }
 
-// Adds up the shopping list, on which no ingredient may have two rows.
-pub fn read_list(text: Str) -> Tally {
-  var tally = Tally(), seen = Set<Text>()
+// One row of the shopping list. `need` is none if it only says what to buy.
+pub data ListRow {
+  what: Text,
+  is_at_home: Bool,
+  buy: Tally,
+  need: Tally?,
+  have: Tally,
+  has_plenty: Bool,
+}
+
+pub fn read_list(text: Str) -> List<ListRow> {
+  var rows = List<ListRow>(), is_at_home = false
   for line in text.lines() {
-    (what, some(amounts)) = (line.strip_prefix("[ ] ") else continue).cut_text(": ") else continue
-    expect not seen.has(what)
-    seen.add(what)
-    if amounts.ends_with("as needed") { add(edit tally, what, none) }
-    terms = amounts.split_text(" + ").filter(part => not part.ends_with("as needed")).map(read_term)
-    for (quantity, noun) in terms {
-      // Beside another term, a bare number would seem to share its unit.
-      expect noun == if quantity.base.is_empty() and terms.size > 1 { what } else { "" }
-      add(edit tally, what, quantity)
-    }
+    if line == "Already at home" { is_at_home = true }
+    (what, some(rest)) = line.trim_prefix("[ ] ").cut_text(": ") else continue
+    expect line.starts_with("[ ] ") != is_at_home
+    (before, have) = rest.trim_suffix(")").cut_text(", have ")
+    (buy, need) = before.cut_text(if is_at_home { "need " } else { " (need " })
+    rows.push(ListRow {
+      what,
+      is_at_home,
+      buy: if buy is "" | "nothing" { Tally() } else { read_totals(what, buy) },
+      need: need.map(totals => read_totals(what, totals)),
+      have: if have is some(totals) and totals != "plenty" {
+        read_totals(what, totals)
+      } else {
+        Tally()
+      },
+      has_plenty: have == "plenty",
+    })
+  }
+
+  rows
+}
+
+// Reads text such as "3 cups + 2 × 1 kg + more as needed".
+fn read_totals(what: Str, text: Str) -> Tally {
+  var tally = Tally()
+  if text.ends_with("as needed") { add(edit tally, what, none) }
+  terms = text.split_text(" + ").filter(part => not part.ends_with("as needed"))
+  for term in terms {
+    (first, size) = term.cut_text(" × ")
+    count = if size is none { Exact(1) } else { number(first) else panic("packages are counted") }
+    (quantity, noun) = read_term(size else first)
+
+    // Beside another term, a bare number would seem to share its unit.
+    expect noun == if quantity.base.is_empty() and terms.size > 1 { what } else { "" }
+    add(edit tally, what, quantity.times(count))
   }
 
   tally

@@ -120,7 +120,17 @@ pub fn Measured.text(self) -> Text { "{@count} {@unit.plural}".trim() }
 pub fn Measured.quantity(self) -> Quantity { @unit.of(Exact(@count)) }
 
 // What the cook says about shopping for one food.
-pub data Shelf { equal: [Measured?; 3] }
+pub data Shelf {
+  equal: [Measured?; 3],
+  // Each line is so many of a size.
+  pantry: [(Count, Measured)?; 3],
+  is_plenty: Bool,
+  package: Measured?,
+}
+
+pub fn Shelf.stock(self) -> List<Quantity> {
+  @pantry.filter_map(line => line.map(((count, size)) => size.quantity().times(Exact(count))))
+}
 
 // Its line of equivalents, without what would be a mistake. It's empty if there's no line.
 pub fn Shelf.equivalents(self) -> List<Measured> {
@@ -142,6 +152,7 @@ pub fn Shelf.in_base(self, quantity: Quantity, base: Str) -> Quantity? {
 
 // The quantity as the shopping list counts it.
 pub fn Shelf.as_listed(self, quantity: Quantity) -> Quantity {
+  if @package is some(size) and @in_base(quantity, size.unit.base) is some(found) { return found }
   first = @equivalents().first() else return quantity
   @in_base(quantity, first.unit.base) else quantity
 }
@@ -150,6 +161,13 @@ fn Shelf.text(self, name: Str) -> Text {
   var text = ""
   equal = @equivalents().map(each => each.text())
   if not equal.is_empty() { text.add("[Equivalents]\n{name}: {equal.join(" = ")}\n") }
+  for line in @pantry {
+    (count, size) = line else continue
+    text.add("[Pantry]\n{name}: {["", "2 x ", "3 × "][count - 1]}{size.text()}\n")
+  }
+
+  if @is_plenty { text.add("[Pantry]\n{name}: plenty\n") }
+  if @package is some(size) { text.add("[Packages]\n{name}: {size.text()}\n") }
   text
 }
 
@@ -330,6 +348,15 @@ fn maybe_measured(edit rng: Rng) -> Measured? {
   Measured { count: some_count(edit rng), unit: try one_of(edit rng, usual_units) }
 }
 
+fn maybe_stocked(edit rng: Rng) -> (Count, Measured)? {
+  if rng.chance(0.4) { (some_count(edit rng), try maybe_measured(edit rng)) } else { none }
+}
+
 fn Shelf.busy(edit rng: Rng) -> Shelf {
-  Shelf { equal: arrays.map([0; 3], _ => maybe_measured(edit rng)) }
+  Shelf {
+    equal: arrays.map([0; 3], _ => maybe_measured(edit rng)),
+    pantry: arrays.map([0; 3], _ => maybe_stocked(edit rng)),
+    is_plenty: rng.chance(0.1),
+    package: if rng.chance(0.6) { maybe_measured(edit rng) } else { none },
+  }
 }
