@@ -26,6 +26,31 @@ milk = Almond milk
 2 tbsp flour = 1 tbsp cornstarch
 1 tbsp worcestershire sauce = 2 tsp wine vinegar + 1/4 tsp salt
 
+[Equivalents]
+butter: 1 stick = 8 tbsp = 4 oz
+garlic: 10 cloves = 1 head
+honey: 1 cup = 12 oz
+matzo meal: 1 cup = 4 oz
+sugar: 1 cup = 7 oz
+tomato paste: 1 can = 10 tbsp
+
+[Pantry]
+cinnamon, olive oil, salt, water, wine vinegar: plenty
+butter: 2 tbsp
+eggs: 9
+sugar: 2 × 1 lb
+
+[Packages]
+apples, carrots, onions: 1
+almonds, cheddar: 8 oz
+butter, matzo meal: 1 lb
+eggs: 12
+garlic: 1 head
+honey: 12 oz
+milk: 1 quart
+potatoes: 5 lb
+tomato paste: 1 can
+
 [Meal: Seder]
 kind: meat
 serves: 12

@@ -68,11 +68,13 @@ fn adapt_the_example() {
   ])
 
   // The Seder's roux and apples take 3 and 4 1/2 tbsp of oil. Lunch keeps its 4 tsp and 2 tbsp of
-  // butter, and only the salmon's half cup of glaze has any worcestershire sauce.
+  // butter, at 6 tsp to the ounce, and only the salmon's glaze has any worcestershire sauce.
   check_lines("menu/shopping-list.txt", [
-    "[ ] olive oil: 1/4 cup + 3 1/2 tbsp",
-    "[ ] butter: 3 tbsp + 1 tsp + more as needed",
+    "olive oil: need 1/4 cup + 3 1/2 tbsp, have plenty",
+    "[ ] butter: 1 × 1 lb + more as needed (need 1 2/3 oz + more as needed, have 1 oz)",
     "[ ] worcestershire sauce: 1 tbsp",
+    "[ ] onions: 9 (need 8 1/3)",
+    "water: need 20 cups, have plenty",
   ])
 }
 
@@ -117,7 +119,24 @@ fn adapt_a_large_menu() {
   ])
 }
 
+// Each of its 9,000 spices has equivalents, two lines in the pantry and a package.
+fn shop_for_a_large_menu() {
+  var text = large_kitchen()
+  for dish in 0..900 {
+    names = List.filled_by(10, spice => "spice {dish}-{spice}").join(", ")
+    text.add("[Equivalents]\n{names}: 1 tsp = 9 g = 16 pinches\n[Packages]\n{names}: 1/2 g\n")
+    text.add("[Pantry]\n{names}: {1 + dish % 2 * 2} x 1 g\n{names}: 1 pinch\n")
+  }
+
+  adapt(text, [("", "link 99 › butter"), ("s1", "Question 1 of 10"), ("s1w", "Wrote")])
+  check_lines("menu/shopping-list.txt", [
+    "[ ] spice 198-9: 3 × 1/2 g (need 3 g, have 1 9/16 g)",
+    "spice 199-9: need 3 g, have 3 9/16 g",
+  ])
+}
+
 fn main() {
   adapt_the_example()
   adapt_a_large_menu()
+  shop_for_a_large_menu()
 }
