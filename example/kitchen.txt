@@ -31,7 +31,7 @@ butter: 1 stick = 8 tbsp = 4 oz
 garlic: 10 cloves = 1 head
 honey: 1 cup = 12 oz
 matzo meal: 1 cup = 4 oz
-sugar: 1 cup = 7 oz
+sugar: 7 oz = 1 cup
 tomato paste: 1 can = 10 tbsp
 
 [Pantry]
