@@ -44,12 +44,33 @@ pub spec fn Equivalents.worth_of_all(self, amounts: [Amount], measure: Measure) 
   ratio_sum(@worth_of_all(amounts[..amounts.size - 1], measure), @worth(last, measure))
 }
 
+spec fn Equivalents.is_total(self, total: Amount?, amounts: [Amount], measure: Measure) -> Bool {
+  sum = total else return @worth_of_all(amounts, measure).above == 0
+  sum.measure == measure and sum.quantity.is_exactly(@worth_of_all(amounts, measure))
+}
+
 // Adds up the amounts that convert to this measure. It's none if none does.
 pub fn Equivalents.total(self, amounts: [Amount], measure: Measure) -> Amount? {
+  claim @is_total(result, amounts, measure)
+
   var total: Amount? = none
-  for amount in amounts {
+  for at, amount in amounts {
+    invariant @is_total(total, amounts[..at], measure)
+
     more = @convert(amount, measure) else continue
-    total = total?.plus(more) else more
+    spec added = more.quantity
+    next = total?.plus(more) else more
+    proof if total is some(sum) {
+      fraction.sum_stays_exact(
+        sum.quantity,
+        @worth_of_all(amounts[..at], measure),
+        added,
+        @worth(amount, measure),
+        next.quantity,
+      )
+    }
+
+    total = next
   }
 
   total

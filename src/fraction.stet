@@ -21,6 +21,13 @@ pub spec fn ratio_sum(a: Ratio, b: Ratio) -> Ratio {
   Ratio { above: a.above * b.below + b.above * a.below, below: a.below * b.below }
 }
 
+pub spec fn ratio_difference(a: Ratio, b: Ratio) -> Ratio {
+  Ratio { above: a.above * b.below - b.above * a.below, below: a.below * b.below }
+}
+
+// It's for ratios whose `below` is positive.
+pub spec fn ratio_is_less(a: Ratio, b: Ratio) -> Bool { a.above * b.below < b.above * a.below }
+
 pub spec fn ratio_product(a: Ratio, b: Ratio) -> Ratio {
   Ratio { above: a.above * b.above, below: a.below * b.below }
 }
@@ -86,6 +93,9 @@ pub fn Fraction.plus(self, other: Fraction) -> Fraction {
 
 // It's none if nothing would be left.
 pub fn Fraction.minus(self, other: Fraction) -> Fraction? {
+  claim (result is not none) == ratio_is_less(other.ratio(), @ratio())
+  claim if result is some(found) { found.is_exactly(ratio_difference(@ratio(), other.ratio())) }
+
   left = try @numerator.mul(other.denominator).checked_sub(other.numerator.mul(@denominator))
   positive(left, @denominator.mul(other.denominator))
 }
@@ -108,6 +118,22 @@ pub proof fn total_stays_exact(total: Fraction, so_far: Ratio, more: Fraction, n
   claim next.is_exactly(ratio_sum(so_far, more.ratio()))
 }
 
+// The same goes if what's added has been reduced as well.
+pub proof fn sum_stays_exact(
+  total: Fraction,
+  so_far: Ratio,
+  more: Fraction,
+  added: Ratio,
+  next: Fraction,
+) {
+  require total.is_exactly(so_far),
+    more.is_exactly(added),
+    next.is_exactly(ratio_sum(total.ratio(), more.ratio()))
+  claim next.is_exactly(ratio_sum(so_far, added))
+
+  total_stays_exact(total, so_far, more, next)
+}
+
 // Multiplying is exact too, however the factor has been reduced.
 pub proof fn product_stays_exact(
   base: Fraction,
@@ -117,6 +143,16 @@ pub proof fn product_stays_exact(
 ) {
   require factor.is_exactly(ratio), product.is_exactly(ratio_product(base.ratio(), factor.ratio()))
   claim product.is_exactly(ratio_product(base.ratio(), ratio))
+}
+
+// Reducing a ratio doesn't change how it compares with another.
+pub proof fn order_stays(lowest: Fraction, ratio: Ratio, other: Ratio) {
+  require lowest.is_exactly(ratio), ratio.below > 0
+  claim ratio_is_less(other, lowest.ratio()) == ratio_is_less(other, ratio)
+  claim ratio_is_less(lowest.ratio(), other) == ratio_is_less(ratio, other)
+
+  prove ratio_difference(lowest.ratio(), other).above * ratio.below
+    == ratio_difference(ratio, other).above * lowest.denominator.value()
 }
 
 pub fn Fraction.is_above_one(self) -> Bool { @numerator.compare(@denominator) > 0 }
@@ -131,12 +167,31 @@ pub fn Fraction.split(self, step: Fraction) -> (Fraction?, Fraction?) {
   )
 }
 
-// The least whole number that isn't below this.
-pub fn Fraction.rounded_up(self) -> Fraction {
-  one = Nat.from_u64(1)
-  division = @numerator.div_rem(@denominator) else panic("a denominator isn't zero")
-  whole = if division.remainder.is_zero() { division.quotient } else { division.quotient.add(one) }
-  Fraction { numerator: whole, denominator: one }
+pub spec fn Fraction.is_multiple_of(self, step: Fraction) -> Bool {
+  any count: Ratio {
+    count.below == 1 and @is_exactly(ratio_product(count, step.ratio()))
+  }
+}
+
+// Rounds it up to the fewest whole steps that cover it.
+pub fn Fraction.rounded_up(self, step: Fraction) -> Fraction {
+  claim result.is_multiple_of(step) and not ratio_is_less(result.ratio(), @ratio())
+  claim ratio_is_less(ratio_difference(result.ratio(), step.ratio()), @ratio())
+
+  count = divided_up(@numerator.mul(step.denominator), @denominator.mul(step.numerator))
+  spec exact = ratio_product(Ratio { above: count.value(), below: 1 }, step.ratio())
+  prove ratio_is_less(exact, ratio_sum(@ratio(), step.ratio()))
+  rounded = reduced(count.mul(step.numerator), step.denominator)
+  proof order_stays(rounded, exact, @ratio())
+  proof order_stays(rounded, exact, ratio_sum(@ratio(), step.ratio()))
+  rounded
+}
+
+fn divided_up(number: Nat, divisor: Nat) -> Nat {
+  claim number.value() <= result.value() * divisor.value() < number.value() + divisor.value()
+
+  division = number.div_rem(divisor) else panic("a step isn't zero")
+  division.quotient.add(Nat.from_u64(if division.remainder.is_zero() { 0 } else { 1 }))
 }
 
 fn positive(numerator: Nat, denominator: Nat) -> Fraction? {

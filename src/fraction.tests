@@ -25,7 +25,7 @@ test "arithmetic agrees with whole numbers" (a: Small, b: Small, c: Small, d: Sm
   expect Fraction(a, b).over(Fraction(c, d)) == Fraction(a * d, b * c)
   left = Positive.of(a * d - c * b).map(above => Fraction(above, b * d))
   expect Fraction(a, b).minus(Fraction(c, d)) == left
-  expect Fraction(a, b).rounded_up() == Fraction(a.ceil_div(b))
+  expect Fraction(a, b).rounded_up(Fraction(c, d)) == Fraction((a * d).ceil_div(b * c) * c, d)
 }
 
 test "a third of a third, a hundred times over, is still exact" {

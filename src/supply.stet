@@ -1,6 +1,7 @@
 // What the cook has said about shopping for one ingredient, and what that leaves her to buy.
 import ./amount { Amount, Measure }
 import ./equivalents { Equivalents }
+import ./fraction { Ratio, ratio_difference, ratio_is_less, ratio_sum }
 import ./shopping { Purchase }
 
 // `wording` is the size as she typed it.
@@ -17,29 +18,137 @@ pub data Supply {
 // One row of the shopping list. Each of `need`, `have` and `buy` has its amounts as totals.
 pub data Errand { supply: Supply, need: Purchase, have: List<Amount>, buy: Purchase }
 
+// Each amount converts to just one of the totals, which is the exact sum of those that do. A total
+// that converts to the package is in its measure.
+spec fn Supply.are_totals(self, totals: [Amount], amounts: [Amount]) -> Bool {
+  every amount in amounts {
+    any total in totals { @equivalents.links(amount.measure, total.measure) }
+  }
+    and every at, total in totals {
+      total.quantity.is_exactly(@equivalents.worth_of_all(amounts, total.measure))
+        and @suits_package(total.measure)
+        and every earlier in 0..at {
+          not @equivalents.links(totals[earlier].measure, total.measure)
+        }
+    }
+}
+
+spec fn Supply.suits_package(self, measure: Measure) -> Bool {
+  size = @package?.size else return true
+  measure == size.measure or not @equivalents.links(measure, size.measure)
+}
+
+spec fn Supply.at_home(self, measure: Measure) -> Ratio {
+  @equivalents.worth_of_all(@pantry, measure)
+}
+
+// She'd be short if she bought only this much, in the need's measure.
+spec fn Supply.is_short(self, bought: Ratio, need: Amount) -> Bool {
+  not @is_plenty and ratio_is_less(ratio_sum(bought, @at_home(need.measure)), need.quantity.ratio())
+}
+
+// This is enough, and one package fewer, or any less of an unpackaged amount, wouldn't be.
+spec fn Supply.is_just_enough(self, bought: Amount?, need: Amount) -> Bool {
+  amount = bought else return not @is_short(Ratio { above: 0, below: 1 }, need)
+  quantity = amount.quantity.ratio()
+  if amount.measure != need.measure or @is_short(quantity, need) { return false }
+  if @package?.size is some(size) and size.measure == need.measure {
+    amount.quantity.is_multiple_of(size.quantity)
+      and @is_short(ratio_difference(quantity, size.quantity.ratio()), need)
+  } else {
+    every less: Ratio {
+      if less.below > 0 and ratio_is_less(less, quantity) { @is_short(less, need) }
+    }
+  }
+}
+
+spec fn has_no_measure_twice(amounts: [Amount]) -> Bool {
+  every at, amount in amounts {
+    every earlier in 0..at { amounts[earlier].measure != amount.measure }
+  }
+}
+
+// Just enough is bought for each need, and nothing else is.
+spec fn Supply.are_just_enough(self, bought: [Amount], needs: [Amount]) -> Bool {
+  has_no_measure_twice(bought)
+    and every need in needs {
+      @is_just_enough(none, need) or any amount in bought { @is_just_enough(amount, need) }
+    }
+    and every amount in bought {
+      any need in needs { @is_just_enough(amount, need) }
+    }
+}
+
 // `used` is the sum of the recipes for all the meals, so the pantry is taken off only once.
 pub fn Supply.errand(self, used: Purchase) -> Errand {
+  // What she needs and what she has are exact, with nothing left off.
+  claim result.need.ingredient == used.ingredient and result.need.is_as_needed == used.is_as_needed
+  claim @are_totals(result.need.amounts, used.amounts) and @are_totals(result.have, @pantry)
+
+  // She's never short, and buys nothing more.
+  claim @are_just_enough(result.buy.amounts, result.need.amounts)
+
+  // Only "plenty" covers "as needed".
+  claim result.buy.is_as_needed == (used.is_as_needed and not @is_plenty)
+
   need = Purchase { ..used, amounts: @totals(used.amounts) }
   buy = Purchase {
     ingredient: used.ingredient,
-    amounts: need.amounts.filter_map(total => @to_buy(total)),
+    amounts: @all_to_buy(need.amounts),
     is_as_needed: used.is_as_needed and not @is_plenty,
   }
 
   Errand { supply: self, need, have: @totals(@pantry), buy }
 }
 
+fn Supply.all_to_buy(self, needs: [Amount]) -> List<Amount> {
+  proved require has_no_measure_twice(needs)
+  claim @are_just_enough(result, needs)
+
+  var amounts = List<Amount>()
+  for at, need in needs {
+    invariant @are_just_enough(amounts, needs[..at])
+
+    if @to_buy(need) is some(amount) { amounts.push(amount) }
+  }
+
+  amounts
+}
+
 // It's none if she has enough.
 fn Supply.to_buy(self, need: Amount) -> Amount? {
+  claim @is_just_enough(result, need)
+
   if @is_plenty { return none }
   missing = try @shortfall(need)
-  size = @package?.size else return missing
-  packages = missing.over(size) else return missing
-  size.times(packages.rounded_up())
+  prove every bought: Ratio {
+    if bought.below > 0 {
+      @is_short(bought, need) == ratio_is_less(bought, missing.quantity.ratio())
+    }
+  } by {
+    fraction.order_stays(
+      missing.quantity,
+      ratio_difference(need.quantity.ratio(), @at_home(need.measure)),
+      bought,
+    )
+  }
+
+  if @package?.size is some(size) and size.measure == need.measure {
+    Amount { ..missing, quantity: missing.quantity.rounded_up(size.quantity) }
+  } else {
+    missing
+  }
 }
 
 // What's left of the need, once the pantry's amounts are taken off.
 fn Supply.shortfall(self, need: Amount) -> Amount? {
+  spec at_home = @at_home(need.measure)
+  claim (result is not none) == ratio_is_less(at_home, need.quantity.ratio())
+  claim if result is some(left) {
+    left.measure == need.measure
+      and left.quantity.is_exactly(ratio_difference(need.quantity.ratio(), at_home))
+  }
+
   have = @equivalents.total(@pantry, need.measure) else return need
   Amount { quantity: try need.quantity.minus(have.quantity), measure: need.measure }
 }
@@ -55,9 +164,10 @@ fn Supply.listed_measure(self, measure: Measure) -> Measure {
 }
 
 // Amounts that convert become one total, which stands where the first of them did.
-pub fn Supply.totals(self, amounts: [Amount]) -> List<Amount> {
-  var measures = List<Measure>()
-  for amount in amounts { measures.push_unique(@listed_measure(amount.measure)) }
+fn Supply.totals(self, amounts: [Amount]) -> List<Amount> {
+  claim @are_totals(result, amounts)
+
+  measures = Set.of(amounts.map(amount => @listed_measure(amount.measure))).keys()
   measures.map(
     measure => @equivalents.total(amounts, measure) else panic("an amount is listed in it")
   )
