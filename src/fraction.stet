@@ -130,8 +130,6 @@ pub proof fn sum_stays_exact(
     more.is_exactly(added),
     next.is_exactly(ratio_sum(total.ratio(), more.ratio()))
   claim next.is_exactly(ratio_sum(so_far, added))
-
-  total_stays_exact(total, so_far, more, next)
 }
 
 // Multiplying is exact too, however the factor has been reduced.
@@ -150,9 +148,6 @@ pub proof fn order_stays(lowest: Fraction, ratio: Ratio, other: Ratio) {
   require lowest.is_exactly(ratio), ratio.below > 0
   claim ratio_is_less(other, lowest.ratio()) == ratio_is_less(other, ratio)
   claim ratio_is_less(lowest.ratio(), other) == ratio_is_less(ratio, other)
-
-  prove ratio_difference(lowest.ratio(), other).above * ratio.below
-    == ratio_difference(ratio, other).above * lowest.denominator.value()
 }
 
 pub fn Fraction.is_above_one(self) -> Bool { @numerator.compare(@denominator) > 0 }
