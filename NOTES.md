@@ -75,7 +75,7 @@
   "2 cloves + 1 tsp cinnamon".
 - The shopping list puts "+" between totals that don't convert too, as in "4 lb + 200 g". Those are
   two amounts, and are typed back as two lines. A count among them is named: "2 onions + 1/2 cup",
-  or "2 × 12 eggs + 1/2 cup". In the pantry, that name goes only before the colon.
+  or "2 × 12 eggs + 1/2 cup". So in the pantry, an amount may end with its ingredient's name.
 - A total that equivalents bring together stands where the first of its parts would have. What I
   have is in the order of the pantry's lines.
 - Only a package rounds a count up, so without one the list may say 4 1/2 eggs.

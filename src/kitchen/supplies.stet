@@ -23,7 +23,7 @@ pub fn read_supplies(sections: [Section], known: Set<Name>, book: Cookbook) -> M
           :packages if supply.package is not none =>
             fail row.mistake("\"{ingredient}\" already has a package size")
           :packages => supply.package = Package { size: read_amount(row, value), wording: value }
-          else => add_to_pantry(edit supply, row, value)
+          else => add_to_pantry(edit supply, row, without_name(value, ingredient))
         }
       }
     }
@@ -66,6 +66,12 @@ fn read_equivalents(row: Row, text: Str) -> Equivalents {
   }
 
   Equivalents { amounts }
+}
+
+// The list may write a count as "2 × 12 eggs", and that has to be read back.
+fn without_name(text: Str, ingredient: Name) -> Text {
+  lower = text.lower_ascii()
+  lower.strip_suffix(" {ingredient}")?.trim_suffix(" of") else text
 }
 
 // Reads text such as "plenty", "1 lb" or "2 × 1 lb".

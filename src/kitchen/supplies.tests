@@ -35,6 +35,20 @@ test "the pantry takes so many of a size" {
   expect supply_of("beef", "[Pantry]\nbeef: {typed}").pantry == [amount_of("2 lb")]
 }
 
+test "a count that the list writes with its name can be typed into the pantry" {
+  (name, typed) = each(
+    ("eggs", "2 × 3 Eggs"),
+    ("x-large eggs", "6 x-large eggs"),
+    ("cloves", "6 cloves"),
+    ("1/2 lb steaks", "2 × 3 of 1/2 lb steaks"),
+  )
+  expect supply_of(
+    name,
+    "[Recipe: Stew]\nserves: 1\n- 1 of {name}\n[Pantry]\n{name}: {typed}",
+  ).pantry == [amount_of("6")]
+  expect mistake_in("[Pantry]\neggs, onions: 6 eggs").starts_with("expected an amount")
+}
+
 test "a name that's repeated in a line counts once" {
   expect supply_of("eggs", "[Pantry]\neggs, Eggs: 6").pantry == [amount_of("6")]
 }
