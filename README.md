@@ -101,6 +101,50 @@ This is the one file in the folder that you write, and the program never changes
   So `juice of 2 lemons` is a name, bought "as needed", and the spoons in
   `, plus 2 tbsp for dusting` or `1 stick 2 tbsp butter` aren't added to the list.
 
+## The shopping list
+
+Three optional sections of kitchen.txt turn the exact totals into a list that you can shop from.
+
+    [Equivalents]
+    butter: 1 stick = 8 tbsp = 4 oz
+
+    [Pantry]
+    butter: 1 stick
+    salt, water: plenty
+
+    [Packages]
+    butter: 1 lb
+
+An ingredient with a package or a pantry line says what to buy, the whole need, and all that you
+have. With nothing to buy, it moves to "Already at home" once it has a label.
+
+    [ ] butter: 1 × 1 lb (need 10 oz, have 4 oz)
+
+    Already at home
+    ---------------
+    water: need 20 cups, have plenty
+
+- A line holds for each ingredient that it names. Naming a recipe is a mistake, and so is a name
+  that no label, substitution or recipe line has.
+- **Equivalents** are two or more equal amounts, no two of whose units already convert. A
+  substitution with amounts then replaces any line of that ingredient that converts to its units.
+  Recipes keep their own units. On the list, whatever converts is one total, in the package's kind
+  of unit if that converts too, or else in that of the line's first amount.
+- **The pantry** has an amount, or "plenty", which covers everything. Several lines add up, and
+  `2 × 1 lb` or `2 x 1 lb` is 2 lb. What you have is taken off the total for all the meals, once.
+- **A package** is the size that you buy. What's left to buy is rounded up to the fewest whole ones.
+  A size of one thing, such as `1` or `1 head`, gives a plain "5" or "2 heads".
+- The pantry and packages change no question, offer, caution or recipe.
+
+The limits:
+- An ingredient has one package size, and one line of equivalents.
+- Nothing else converts. A pantry amount that doesn't convert takes nothing off, and a total that
+  doesn't convert to the package stays exact, as in "3 cups + 1 × 1 kg".
+- Equivalents don't work inside one amount, so write `1 stick + 2 tbsp` as two lines.
+- "×" multiplies the whole size, so `2 × 1 lb + 4 oz` is 40 oz. Only the pantry reads it.
+- No amount covers "as needed", and it never becomes a package.
+- Shopping and cooking don't change the pantry. You keep it up to date.
+
 ## Cautions
 
 A note or a step may still tell you to use what you've replaced, or something that was never a line.
@@ -149,20 +193,29 @@ text. They cover calls that finish, so they don't rule out a crash.
 - After an undo, the meals and labels are what the remaining decisions lead to.
 - A substitution that's made replaces each line that it applies to, in the whole meal or in the one
   separate batch, and changes no other line and no recipe's yield, title or steps.
-- Each substitute is in the substitution's exact ratio to the line that it replaces. It has an
-  amount just when that line has one, and rescaling keeps it so.
+- Each substitute is in the substitution's exact ratio to the line that it replaces, through the
+  equivalents if their units differ. It has an amount just when that line has one, and rescaling
+  keeps it so. That those are the replaced ingredient's equivalents is only tested.
 - The step that saves a decision always tries to, and shows it as made just when the save succeeded.
 - `w` writes only what was made from the folder as it has just been read, with the decisions that
   were on the screen. It ends with a warning unless the writing succeeded.
 
 **Amounts**
-- Adding, multiplying and dividing quantities never rounds.
+- Adding, subtracting, multiplying and dividing quantities never rounds.
 - Each batch has every line of its adapted recipe and no other, rescaled exactly.
 - A dish needs exactly as much of a recipe as it and its own batches call for. A batch that dishes
   share makes exactly the sum of what each needs.
-- The shopping list is the exact sum of the batches' ingredient lines, with one total for each
-  ingredient and measure. It says "as needed" just when one of those lines has no amount.
+
+**The shopping list**
+- What you need is the exact sum of the batches' ingredient lines, with one total for all of an
+  ingredient's amounts that convert. It says "as needed" just when one of those lines has no amount.
+  What you have is likewise the exact sum of the pantry's amounts.
 - The list has every ingredient of every dish, at any depth, and no other.
+- What you buy and what you have cover every measured need. A need that converts to the package is
+  bought in whole packages. With one fewer, or any less of an unpackaged amount, you'd be short.
+- "Plenty" leaves nothing to buy, and nothing else covers "as needed".
+- Some parts of that are only tested: looking up each ingredient's equivalents, pantry and package,
+  writing an amount as "2 × 1 lb", and which section a row goes in.
 
 ## What's checked each time it runs
 
@@ -179,9 +232,11 @@ The program stops what it's doing if one of these fails, and the proofs about am
   which lists a known name is reported, that an amount is read whole, and that a written amount can
   be typed back in.
 - These are compared with a plain model, on generated menus with units, lines that have no amount,
-  substitutes that are recipes, saved decisions and undo:
-  - The two written texts. The model reads them, adds up the recipes to get the list, and cooks each
-    dish from them, which has to use up every batch.
+  substitutes that are recipes, equivalents, pantries, packages, saved decisions and undo:
+  - The two written texts. The model reads them, adds up the recipes to get what's needed, and
+    checks that the list buys just enough. It cooks each dish from them, which has to use up every
+    batch.
+  - That the pantry and packages change no question, offer, caution or recipe.
   - That each caution is written under its line or step, once, in order and with the right problem.
   - Which substitutions are refused, and which later decisions an undo takes with it.
   - Which batches are shared and which are separate, and that a question's path is the shortest.
