@@ -1,5 +1,4 @@
 // A generated kitchen, and its text.
-import arrays
 import random { Rng }
 import ./exact { Exact, Quantity, Unit }
 
@@ -320,7 +319,8 @@ pub fn World.busy(edit rng: Rng) -> World {
 
   var makes = [(Count(1), Yield.servings); 4]
   for edit size in makes { size = (some_count(edit rng), one_of(edit rng, Yield.all)) }
-  shelves = arrays.map([0; 6], _ => Shelf.busy(edit rng))
+  var shelves = [Shelf.busy(edit rng); 6]
+  for edit shelf in shelves[1..] { shelf = Shelf.busy(edit rng) }
   World {
     entries,
     shelves,
@@ -354,8 +354,8 @@ fn maybe_stocked(edit rng: Rng) -> (Count, Measured)? {
 
 fn Shelf.busy(edit rng: Rng) -> Shelf {
   Shelf {
-    equal: arrays.map([0; 3], _ => maybe_measured(edit rng)),
-    pantry: arrays.map([0; 3], _ => maybe_stocked(edit rng)),
+    equal: [maybe_measured(edit rng), maybe_measured(edit rng), maybe_measured(edit rng)],
+    pantry: [maybe_stocked(edit rng), maybe_stocked(edit rng), maybe_stocked(edit rng)],
     is_plenty: rng.chance(0.1),
     package: if rng.chance(0.6) { maybe_measured(edit rng) } else { none },
   }
