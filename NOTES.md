@@ -1,9 +1,9 @@
 # Notes
 
 ## Open questions
-- **Is `2 × 1 lb + 4 oz` two packages of 20 oz?** Here it is, in the pantry too, since the list
-  writes a size as it was typed, and rule 9 has to hold. It could be misread as 2 lb and 4 oz more.
-  The alternative is to write brackets around a size that has a "+".
+- **Does an opened package keep until a later trip?** Here it does, since rule 13 allows no spare
+  package. If Monday's quart of milk leaves 3 cups, Thursday's part says "have 3 cups". So fish that
+  has a package size may be left over for Friday too. The alternative is a way to say what spoils.
 
 ## Rules that must always hold
 1. No written meal has both a line that's labeled meat and one that's labeled dairy, however deep in
@@ -22,8 +22,12 @@
     under it. README.md says what a mention is.
 12. Cautions only add lines to the recipes. My own words, the amounts and the list are as before.
 13. I'm never short: what I buy and what I have cover every measured need. With one package fewer,
-    or less of an unpackaged amount, they wouldn't.
+    or less of an unpackaged amount, they wouldn't. That goes for all my trips together, and no
+    meal waits for a trip after its own.
 14. My pantry and packages change no question, offer, caution or recipe.
+15. Each trip's part has every ingredient of its own meals, at any depth, and no other.
+16. Adding, renaming or removing trips changes no question, decision, caution or recipe.
+17. A kitchen with no trips has one list for all its meals, headed just "Shopping list".
 
 ## Other rules that a user would notice
 - Every meal says whether it's meat, dairy or pareve, and a clash is blamed on whatever differs.
@@ -83,6 +87,11 @@
   package line is a mistake even if its size is the same.
 - In the pantry, the number before "×" may be a fraction, as in "1/2 × 1 lb". "Plenty" beside other
   lines for that ingredient is shown as just "plenty".
+- A package size that's typed as a sum is written as typed, with no brackets.
+- Once earlier trips have used up what the pantry had, a row has no "have", as in
+  "[ ] beef: 2 lb (need 2 lb)". What's left of a package comes after the pantry's other amounts.
+- A trip's name may have commas and colons. An empty "trip:" is reported at its own line, and isn't
+  what makes another meal need one.
 - An unlabeled ingredient with nothing to buy stays under "Not labeled yet", as
   "[ ] water: nothing (need 1 cup, have plenty)".
 - A decision that kitchen.txt no longer allows, as when its substitution is reworded or no longer
