@@ -1,5 +1,5 @@
 import ./amount { Amount }
-import ./samples { paths, pie_plan, pie_with }
+import ./samples { paths, pie_plan, pie_with, week_kitchen }
 
 const practice_text = """
   [Household]
@@ -180,6 +180,30 @@ test "a meal says what it is, and lists known recipes once each" {
   expect mistake_in("{supper}- Sauce, Soup\n{sauce}") == "4: put each dish on a line of its own"
   expect mistake_in("{supper}- Sauce\n- sauce\n{sauce}") == "5: this dish is already in the meal"
   expect mistake_in("{supper}{supper}") == "4: another meal has this name"
+}
+
+test "a trip's name is any text" {
+  name = each("Monday", "Erev Shabbat, 9:30", "- #2 [Shuk]", "ערב חג")
+  expect Kitchen.parse("{supper}Trip :  {name}").meals[0].trip == name
+}
+
+const one_trip_each = `if any meal has a trip, every meal needs just one "trip:"`
+
+test "once a meal has a trip, a meal with none or two is a mistake at its heading" {
+  lines = each("", "trip: Thursday\ntrip: Friday", "trip: Thursday\ntrip: Thursday")
+  expect mistake_in(week_kitchen(dinner: lines)) == "12: {one_trip_each}"
+  expect mistake_in(week_kitchen(lunch: lines)) == "17: {one_trip_each}"
+  expect mistake_in(week_kitchen(supper: lines)) == "22: {one_trip_each}"
+  expect mistake_in(week_kitchen("", "", "# trip: Monday")) == "no mistake"
+}
+
+test "a missing trip is reported before a mistake further down" {
+  expect mistake_in(week_kitchen("- Soup", "kind: fish", "trip: Monday")) == "12: {one_trip_each}"
+}
+
+test "a trip with no name is a mistake at its own line" {
+  (empty, others) = (each("trip:", "trip: \u{a0}\t"), each("trip: Monday", ""))
+  expect mistake_in(week_kitchen(others, empty, others)) == "20: a name is missing"
 }
 
 test "any line in any section is read or reported" (start: Text, rest: Text) {

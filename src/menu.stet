@@ -13,6 +13,8 @@ pub data Meal {
   kind: Kind,
   serves: Amount,
   occasions: List<Name>,
+  // The trip that it's bought on, as this meal spells it. Either every meal has one, or none does.
+  trip: Text?,
   dishes: List<Dish>,
 }
 

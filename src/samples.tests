@@ -220,6 +220,62 @@ pub fn cake_kitchen(more: Str = "") -> Text {
     """
 }
 
+// A fifth kitchen, which is bought on two trips. Each argument is that meal's line for its trip.
+pub fn week_kitchen(
+  dinner: Str = "trip: Monday",
+  lunch: Str = "trip: Thursday",
+  supper: Str = "trip: monday",
+) -> Text {
+  """
+    [Labels]
+    beef: meat
+    butter, milk: dairy
+    eggs, flour, oil, salt: pareve
+    [Substitutions]
+    1 cup butter = 3/4 cup oil
+    [Pantry]
+    beef: 1 lb
+    salt: plenty
+    [Packages]
+    milk: 1 quart
+    [Meal: Dinner]
+    kind: meat
+    serves: 8
+    {dinner}
+    - Pie
+    [Meal: Lunch]
+    kind: dairy
+    serves: 4
+    {lunch}
+    - Cake
+    [Meal: Supper]
+    kind: meat
+    serves: 4
+    {supper}
+    - Stew
+    [Recipe: Pie]
+    serves: 4
+    - 1 lb beef
+    - 1 batch Crust
+    - salt
+    [Recipe: Crust]
+    makes: 1 batch
+    - 1/2 cup butter
+    - 2 cups flour
+    [Recipe: Cake]
+    serves: 4
+    - 1 cup butter
+    - 3 eggs
+    - 1 cup flour
+    - 5 cups milk
+    - 1 tsp salt
+    [Recipe: Stew]
+    serves: 4
+    - 2 lb beef
+    - 1/4 cup oil
+    """
+}
+
 pub fn to_buy(plan: Plan) -> List<Text> {
   finished = papers.finish(plan) else panic("a question is open")
   finished.shopping_list.lines()

@@ -9,9 +9,10 @@ import ./outline { Row, Section }
 import ./practice
 
 pub fn read_meals(sections: [Section], household: Household, book: Cookbook) -> List<Meal> {
+  has_trips = sections.any(section => section.rows.any(names_a_trip))
   var meals = List<Meal>()
   for section in sections {
-    meal = read_meal(section, household, book)
+    meal = read_meal(section, has_trips, household, book)
     if meals.any(other => other.name == meal.name) {
       fail section.heading.mistake("another meal has this name")
     }
@@ -22,8 +23,12 @@ pub fn read_meals(sections: [Section], household: Household, book: Cookbook) -> 
   meals
 }
 
-fn read_meal(section: Section, household: Household, book: Cookbook) -> Meal {
-  var kinds = List<Kind>(), sizes = List<Amount>(), occasions = List<Name>()
+fn names_a_trip(row: Row) -> Bool {
+  row.setting() is some(("trip", value)) and not value.is_empty()
+}
+
+fn read_meal(section: Section, has_trips: Bool, household: Household, book: Cookbook) -> Meal {
+  var kinds = List<Kind>(), sizes = List<Amount>(), occasions = List<Name>(), trips = List<Text>()
   for row in section.rows {
     if row.text.starts_with("-") { continue }
     match row.setting() {
@@ -34,12 +39,18 @@ fn read_meal(section: Section, household: Household, book: Cookbook) -> Meal {
       some(("occasion", value)) => for name in row.names(value) {
         occasions.push(practice.known_occasion(row, name, household))
       }
-      else => fail row.mistake(`expected "- dish", "kind:", "serves:" or "occasion:"`)
+      some(("trip", "")) => fail row.mistake("a name is missing")
+      some(("trip", value)) => trips.push(value)
+      else => fail row.mistake(`expected "- dish", "kind:", "serves:", "occasion:" or "trip:"`)
     }
   }
 
   [kind] = kinds else fail section.heading.mistake(`a meal needs one "kind:"`)
   [serves] = sizes else fail section.heading.mistake(`a meal needs one "serves:"`)
+  if has_trips and trips.size != 1 {
+    fail section.heading.mistake(`if any meal has a trip, every meal needs just one "trip:"`)
+  }
+
   var dishes = List<Dish>()
   for row in section.rows {
     dish = read_dish(row, row.text.strip_prefix("-") else continue, serves, book)
@@ -50,7 +61,15 @@ fn read_meal(section: Section, household: Household, book: Cookbook) -> Meal {
     dishes.push(dish)
   }
 
-  Meal { name: Name.typed(section.title), title: section.title, kind, serves, occasions, dishes }
+  Meal {
+    name: Name.typed(section.title),
+    title: section.title,
+    kind,
+    serves,
+    occasions,
+    trip: trips.pop(),
+    dishes,
+  }
 }
 
 fn read_dish(row: Row, text: Str, serves: Amount, book: Cookbook) -> Dish {
