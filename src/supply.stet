@@ -101,6 +101,20 @@ pub fn Supply.errand(self, used: Purchase) -> Errand {
   Errand { supply: self, need, have: @totals(@pantry), buy }
 }
 
+// Shops for what's used, and cooks it. The pantry then has what's left, including the rest of a
+// package, so that a later trip neither counts on what's gone nor buys what's still there.
+pub fn Supply.shop_and_cook(edit self, used: Purchase) -> Errand {
+  errand = @errand(used)
+  stock = @pantry + errand.buy.amounts
+  @pantry = @left_after(stock, errand.need.amounts)
+  errand
+}
+
+// The totals of the stock, once the needs are taken off.
+fn Supply.left_after(self, stock: [Amount], needs: [Amount]) -> List<Amount> {
+  @totals(stock).filter_map(total => @rest_of(total, needs))
+}
+
 fn Supply.all_to_buy(self, needs: [Amount]) -> List<Amount> {
   proved require has_no_measure_twice(needs)
   claim @are_just_enough(result, needs)
@@ -120,7 +134,7 @@ fn Supply.to_buy(self, need: Amount) -> Amount? {
   claim @is_just_enough(result, need)
 
   if @is_plenty { return none }
-  missing = try @shortfall(need)
+  missing = try @rest_of(need, @pantry)
   prove every bought: Ratio {
     if bought.below > 0 {
       @is_short(bought, need) == ratio_is_less(bought, missing.quantity.ratio())
@@ -140,17 +154,17 @@ fn Supply.to_buy(self, need: Amount) -> Amount? {
   }
 }
 
-// What's left of the need, once the pantry's amounts are taken off.
-fn Supply.shortfall(self, need: Amount) -> Amount? {
-  spec at_home = @at_home(need.measure)
-  claim (result is not none) == ratio_is_less(at_home, need.quantity.ratio())
+// What's left of the whole, once those of the amounts that convert are taken off.
+fn Supply.rest_of(self, whole: Amount, amounts: [Amount]) -> Amount? {
+  spec taken = @equivalents.worth_of_all(amounts, whole.measure)
+  claim (result is not none) == ratio_is_less(taken, whole.quantity.ratio())
   claim if result is some(left) {
-    left.measure == need.measure
-      and left.quantity.is_exactly(ratio_difference(need.quantity.ratio(), at_home))
+    left.measure == whole.measure
+      and left.quantity.is_exactly(ratio_difference(whole.quantity.ratio(), taken))
   }
 
-  have = @equivalents.total(@pantry, need.measure) else return need
-  Amount { quantity: try need.quantity.minus(have.quantity), measure: need.measure }
+  total = @equivalents.total(amounts, whole.measure) else return whole
+  Amount { quantity: try whole.quantity.minus(total.quantity), measure: whole.measure }
 }
 
 // The measure in which the list gives an amount that's in this one.
