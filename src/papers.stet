@@ -10,6 +10,7 @@ import ./plan { Plan }
 import ./recipes { Line }
 import ./shopping { Purchase }
 import ./supply { Errand, Package, Supply }
+import ./trips { Trip }
 import ./wording
 
 // Only `finish` makes one, so these can't be written while a question is open.
@@ -148,23 +149,31 @@ fn with_note(text: Str, note: Str) -> Text {
 }
 
 pub fn shopping_text(plan: Plan) -> Text {
-  var in_aisles = List<Errand>(), at_home = List<Errand>()
-  for used in shopping.list(plan.meals) {
-    errand = (plan.kitchen.supplies.get(used.ingredient) else Supply {}).errand(used)
-    is_at_home = errand.buy.is_nothing() and plan.labels.has(used.ingredient)
-    if is_at_home { at_home.push(errand) } else { in_aisles.push(errand) }
+  trips.for_meals(plan.meals, plan.kitchen.supplies).map(trip => trip_text(trip, plan)).join("\n")
+}
+
+fn trip_text(trip: Trip, plan: Plan) -> Text {
+  var in_aisles = Map<Kind?, List<Text>>(), at_home = List<Text>()
+  for errand in trip.errands {
+    ingredient = errand.need.ingredient
+    supply = plan.kitchen.supplies.get(ingredient) else Supply {}
+    kind = plan.labels.get(ingredient)?.kind
+    if errand.buy.is_nothing() and kind is not none {
+      at_home.push("{ingredient}: {need_and_have(errand, supply)}")
+    } else {
+      in_aisles.get_or_insert(kind, []).push(errand_text(errand, supply))
+    }
   }
 
-  var text = underlined("Shopping list", "=")
-  for (heading, kind) in aisles {
-    found = in_aisles.filter(each => plan.labels.get(each.need.ingredient)?.kind == kind)
-    text.add(list_section(heading, found.map(errand_text)))
-  }
+  var text = trip_heading(trip)
+  for (heading, kind) in aisles { text.add(list_section(heading, in_aisles.get(kind) else [])) }
+  text + list_section("Already at home", at_home)
+}
 
-  text + list_section(
-    "Already at home",
-    at_home.map(each => "{each.need.ingredient}: {need_and_have(each)}"),
-  )
+fn trip_heading(trip: Trip) -> Text {
+  title = trip.title else return underlined("Shopping list", "=")
+  meals = trip.meals.map(meal => meal.title).join(" and ")
+  underlined("Shopping list: {title}", "=") + "For {meals}\n"
 }
 
 // Only a draft on the screen can have the last of these.
@@ -179,18 +188,17 @@ fn list_section(heading: Str, rows: [Text]) -> Text {
   if rows.is_empty() { "" } else { "\n{underlined(heading, "-")}{rows.join("\n")}\n" }
 }
 
-fn errand_text(errand: Errand) -> Text {
-  supply = errand.supply
+fn errand_text(errand: Errand, supply: Supply) -> Text {
   buy = if errand.buy.is_nothing() { "nothing" } else { purchase_text(errand.buy, supply.package) }
   row = "[ ] {errand.need.ingredient}: {buy}"
   is_explained = supply.is_plenty or not supply.pantry.is_empty() or supply.package is not none
-  if is_explained { "{row} ({need_and_have(errand)})" } else { row }
+  if is_explained { "{row} ({need_and_have(errand, supply)})" } else { row }
 }
 
 // As in "need 10 oz, have 4 oz".
-fn need_and_have(errand: Errand) -> Text {
+fn need_and_have(errand: Errand, supply: Supply) -> Text {
   need = "need {purchase_text(errand.need)}"
-  if errand.supply.is_plenty { return "{need}, have plenty" }
+  if supply.is_plenty { return "{need}, have plenty" }
   have = Purchase { ingredient: errand.need.ingredient, amounts: errand.have }
   if have.is_nothing() { need } else { "{need}, have {purchase_text(have)}" }
 }

@@ -1,6 +1,8 @@
 import ./kitchen { Kitchen }
 import ./plan { Drop, SeparateBatch }
-import ./samples { cake_kitchen, meal_text, named, pie_plan, plan_with, swap_at, to_buy }
+import ./samples {
+  cake_kitchen, meal_text, named, pie_plan, plan_with, swap_at, to_buy, week_kitchen,
+}
 import ./substitution { Place }
 
 test "nothing is finished while there's a clash or an unlabeled ingredient" {
@@ -279,4 +281,39 @@ test "a size is written as she typed it, and what she bought can be typed into t
   expect changed_rows(package) == ["[ ] beef: 2 × {size} (need 1 1/2 lb)"]
   expect changed_rows("{package}\n[Pantry]\nbeef: 2 × {size}").last()
     == "beef: need 1 1/2 lb, have 2 1/2 lb"
+}
+
+// The lines of the kitchen's draft list that have this text.
+fn rows_with(text: Str, kitchen: Str) -> List<Text> {
+  list = shopping_text(Plan(Frozen.of(Kitchen.parse(kitchen))))
+  list.lines().filter(row => row.contains(text)).map(row => Text(row))
+}
+
+test "trips are in the order in which they're first named, and are spelled as they were then" {
+  kitchen = week_kitchen("trip: Veille  de FÊTE", "trip: Dimanche", "trip: veille de fe\u{302}te")
+  expect rows_with("Shopping list", kitchen)
+    == ["Shopping list: Veille de FÊTE", "Shopping list: Dimanche"]
+}
+
+test "a later trip has only what the earlier ones leave of the pantry" {
+  kitchen = week_kitchen(supper: "trip: Friday")
+  expect rows_with("beef", kitchen)
+    == ["[ ] beef: 1 lb (need 2 lb, have 1 lb)", "[ ] beef: 2 lb (need 2 lb)"]
+  expect rows_with("beef", "{kitchen}\n[Pantry]\nbeef: 2 lb")
+    == ["beef: need 2 lb, have 3 lb", "[ ] beef: 1 lb (need 2 lb, have 1 lb)"]
+}
+
+test "a later trip uses the rest of a package before it buys another" {
+  kitchen = "{week_kitchen()}\n[Packages]\nflour: 5 cups\nbutter: 3/4 cup"
+  expect rows_with("flour", kitchen)
+    == ["[ ] flour: 1 × 5 cups (need 4 cups)", "flour: need 1 cup, have 1 cup"]
+  expect rows_with("butter", kitchen) == [
+    "[ ] butter: 2 × 3/4 cup (need 1 cup)",
+    "[ ] butter: 1 × 3/4 cup (need 1 cup, have 1/2 cup)",
+  ]
+}
+
+test "as needed takes nothing from what a later trip has" {
+  expect rows_with("salt", week_kitchen().replace("salt: plenty", "salt: 1 tsp"))
+    == ["[ ] salt: as needed (need as needed, have 1 tsp)", "salt: need 1 tsp, have 1 tsp"]
 }

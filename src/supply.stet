@@ -16,7 +16,7 @@ pub data Supply {
 }
 
 // One row of the shopping list. Each of `need`, `have` and `buy` has its amounts as totals.
-pub data Errand { supply: Supply, need: Purchase, have: List<Amount>, buy: Purchase }
+pub data Errand { need: Purchase, have: List<Amount>, buy: Purchase }
 
 // Each amount converts to just one of the totals, which is the exact sum of those that do. A total
 // that converts to the package is in its measure.
@@ -79,8 +79,8 @@ spec fn Supply.are_just_enough(self, bought: [Amount], needs: [Amount]) -> Bool 
     }
 }
 
-// `used` is the sum of the recipes for all the meals, so the pantry is taken off only once.
-pub fn Supply.errand(self, used: Purchase) -> Errand {
+// `used` is the sum of the recipes for all of a trip's meals.
+fn Supply.errand(self, used: Purchase) -> Errand {
   // What she needs and what she has are exact, with nothing left off.
   claim result.need.ingredient == used.ingredient and result.need.is_as_needed == used.is_as_needed
   claim @are_totals(result.need.amounts, used.amounts) and @are_totals(result.have, @pantry)
@@ -98,21 +98,21 @@ pub fn Supply.errand(self, used: Purchase) -> Errand {
     is_as_needed: used.is_as_needed and not @is_plenty,
   }
 
-  Errand { supply: self, need, have: @totals(@pantry), buy }
+  Errand { need, have: @totals(@pantry), buy }
 }
 
 // Shops for what's used, and cooks it. The pantry then has what's left, including the rest of a
 // package, so that a later trip neither counts on what's gone nor buys what's still there.
 pub fn Supply.shop_and_cook(edit self, used: Purchase) -> Errand {
   errand = @errand(used)
-  stock = @pantry + errand.buy.amounts
-  @pantry = @left_after(stock, errand.need.amounts)
+  @pantry.extend(errand.buy.amounts)
+  @pantry = @left_after(errand.need.amounts)
   errand
 }
 
-// The totals of the stock, once the needs are taken off.
-fn Supply.left_after(self, stock: [Amount], needs: [Amount]) -> List<Amount> {
-  @totals(stock).filter_map(total => @rest_of(total, needs))
+// The pantry's totals, once the needs are taken off.
+fn Supply.left_after(self, needs: [Amount]) -> List<Amount> {
+  @totals(@pantry).filter_map(total => @rest_of(total, needs))
 }
 
 fn Supply.all_to_buy(self, needs: [Amount]) -> List<Amount> {

@@ -4,7 +4,9 @@ import system { FakeDisk }
 import ./clashes { Question }
 import ./folder
 import ./papers
-import ./samples { cake_kitchen, mash_kitchen, meal_text, pantry, paths, pie_with, swap_at }
+import ./samples {
+  cake_kitchen, mash_kitchen, meal_text, pantry, paths, pie_with, swap_at, week_kitchen,
+}
 
 with Fs, Disk, FileInfo, FileControl = FakeDisk.new()
 
@@ -460,4 +462,115 @@ test "w reads the pantry again, and a decision is set aside once its equivalents
   io.save("menu/kitchen.txt", stocked.replace("butter: 1 stick = 8 tbsp = 4 oz", ""))
   expect window.press("r").contains("1 decision was set aside")
   expect paths(window.app.queue) == ["pie>butter"]
+}
+
+const monday_part = """
+  Shopping list: Monday
+  =====================
+  For Dinner and Supper
+
+  Meat
+  ----
+  [ ] beef: 3 lb (need 4 lb, have 1 lb)
+
+  Pareve
+  ------
+  [ ] flour: 4 cups
+  [ ] oil: 1 cup
+
+  Already at home
+  ---------------
+  salt: need as needed, have plenty
+
+  """
+
+const thursday_part = """
+  Shopping list: Thursday
+  =======================
+  For Lunch
+
+  Dairy
+  -----
+  [ ] butter: 1 cup
+  [ ] milk: 2 × 1 quart (need 5 cups)
+
+  Pareve
+  ------
+  [ ] eggs: 3
+  [ ] flour: 1 cup
+
+  Already at home
+  ---------------
+  salt: need 1 tsp, have plenty
+
+  """
+
+// The recipes and the list that these keys write, from a kitchen with no decisions.
+fn written_from(kitchen: Str, keys: Str = "s1w") -> (Text, Text) {
+  io.remove_tree("menu")
+  var window = open_kitchen(kitchen)
+  expect window.press(keys).contains("Wrote")
+  (io.read_text("menu/adapted-recipes.txt"), io.read_text("menu/shopping-list.txt"))
+}
+
+test "the list has a part for each trip" {
+  expect written_from(week_kitchen()).1 == "{monday_part}\n{thursday_part}"
+}
+
+test "with no trips or with one, the sections are for all the meals, and the recipes are the same" {
+  (recipes, list) = written_from(week_kitchen("", "", ""))
+  sections = list.trim_prefix("Shopping list\n=============\n")
+  expect sections.starts_with("\nMeat\n") and sections.contains("\n[ ] flour: 5 cups\n")
+  expect written_from(week_kitchen()).0 == recipes
+  heading = "Shopping list: Monday\n=====================\nFor Dinner and Lunch and Supper\n"
+  expect written_from(week_kitchen(lunch: "trip:   MONDAY")) == (recipes, heading + sections)
+}
+
+test "the draft on the screen has the parts too" {
+  var window = open_kitchen(week_kitchen())
+  window.session.resize((80, 50))
+  expect window.press("w").contains("Nothing was written")
+  expect not io.exists("menu/shopping-list.txt") and not io.exists("menu/adapted-recipes.txt")
+  [_, monday, thursday] = window.press("{right}{right}{right}").split_text("Shopping list: ").list()
+    else panic("there are two parts")
+  expect monday.starts_with("Monday") and thursday.starts_with("Thursday")
+  expect monday.contains("[ ] oil: 1/4 cup ")
+  for part in [monday, thursday] {
+    dairy = part.cut_text("Dairy").1 else panic("each part has that section")
+    expect dairy.lines()[2].contains("[ ] butter: 1 cup ")
+  }
+}
+
+test "a trip whose dishes are all dropped has just its heading, and uses none of the pantry" {
+  expect written_from(week_kitchen(supper: "trip: Friday"), "xw").1 == """
+    Shopping list: Monday
+    =====================
+    For Dinner
+
+    {thursday_part}
+    Shopping list: Friday
+    =====================
+    For Supper
+
+    Meat
+    ----
+    [ ] beef: 1 lb (need 2 lb, have 1 lb)
+
+    Pareve
+    ------
+    [ ] oil: 1/4 cup
+
+    """
+}
+
+test "w picks up a renamed trip, and sets no decision aside" {
+  var window = open_kitchen(week_kitchen())
+  _ = window.press("s1w")
+  recipes = io.read_text("menu/adapted-recipes.txt")
+  io.save("menu/kitchen.txt", week_kitchen(lunch: "trip: Erev Shabbat"))
+  expect window.app.farewell().contains("aren't up to date")
+  expect window.press("w").contains("Wrote") and window.app.plan.decisions.size == 1
+  expect io.read_text("menu/adapted-recipes.txt") == recipes
+  renamed = thursday_part.replace("Thursday\n", "Erev Shabbat\n====")
+  expect io.read_text("menu/shopping-list.txt") == "{monday_part}\n{renamed}"
 }
