@@ -4,11 +4,11 @@ import random { Rng }
 import ./clashes { Question }
 import ./household { Label }
 import ./kitchen { Kitchen }
-import ./model/exact { Tally, add }
-import ./model/pages { Card, Cooking, Listed }
+import ./model/exact { Exact, Tally, add }
+import ./model/pages { Card, Cooking, Page }
 import ./model/story { Choice, Leaf, Plate, Story }
 import ./model/trip
-import ./model/world { Food, Level, Need, Rule, World, one_of, rules, sentence }
+import ./model/world { Food, Level, Need, Rule, Sitting, World, one_of, rules, sentence }
 import ./name { Name }
 import ./offers { Reach }
 import ./papers
@@ -56,7 +56,7 @@ fn expect_same_papers(plan: Plan, story: Story) {
 
   written = pages.read_recipes(recipes)
   expect written.size == 2
-  expect_list_covers(list, pages.ingredients(written), story)
+  expect_list_covers(list, written, story.world.sittings, story)
 
   // Cooking each dish from what's written takes just the model's ingredients.
   var expected = Tally(), cooked = Tally()
@@ -78,15 +78,23 @@ fn expect_same_papers(plan: Plan, story: Story) {
   expect cooked == expected
 }
 
-// The list has one row for each ingredient of these lines, and no other.
-fn expect_list_covers(list: Str, lines: [Listed], story: Story) {
-  rows = pages.read_list(list)
-  expect rows.map(row => row.what).sorted() == Set.of(lines.map(line => line.what)).keys().sorted()
-  for row in rows {
-    own = lines.filter(line => line.what == row.what)
-    trip.expect_just_enough(row, own, story.world.shelf(row.what))
-    is_unlabeled = row.what == "mystery" and story.allows(:label(true))
-    expect row.is_at_home == (row.buy.is_empty() and not is_unlabeled)
+// Each trip's part has one row for each ingredient of its meals' pages, and no other.
+fn expect_list_covers(list: Str, written: [Page], sittings: [Sitting], story: Story) {
+  (parts, itinerary) = (pages.read_list(list), trip.itinerary(sittings, story.world.has_trips))
+  expect parts.map(part => part.heading) == itinerary.map(((heading, _)) => heading)
+  var at_home = Map<Text, Tally>()
+  for at, part in parts {
+    lines = pages.ingredients(itinerary[at].1.map(meal => written[meal]))
+    expect part.rows.map(row => row.what).sorted()
+      == Set.of(lines.map(line => line.what)).keys().sorted()
+    for row in part.rows {
+      own = lines.filter(line => line.what == row.what)
+      shelf = story.world.shelf(row.what)
+      edit have = at_home.get_or_insert(row.what, trip.first_stock(row.what, shelf))
+      trip.expect_just_enough(row, own, shelf, edit have)
+      is_unlabeled = row.what == "mystery" and story.allows(:label(true))
+      expect row.is_at_home == (row.buy.is_empty() and not is_unlabeled)
+    }
   }
 }
 
@@ -250,4 +258,33 @@ test "they agree on busy menus, where decisions build on each other" (seed: u64)
   var rng = random.new(seed)
   world = World.busy(edit rng)
   play(world, List.filled_by(16, _ => some_step(edit rng)))
+}
+
+// The world's plan, with more meals after its own two.
+fn long_plan(world: World, more: [Sitting]) -> Plan {
+  var text = world.text()
+  for at, sitting in more { text.add(world.meal_text(2 + at, sitting)) }
+  Plan(Frozen.of(Kitchen.parse(text)))
+}
+
+fn all_bought(list: Str) -> Tally {
+  var bought = Tally()
+  for row in pages.read_list(list).flat_map(part => part.rows) {
+    for key, more in row.buy { bought[key] = more.plus(bought.get(key) else Exact(0)) }
+  }
+
+  bought
+}
+
+test "over a week, each trip buys just enough, and together they buy what one trip would" (
+  seed: u64,
+) {
+  var rng = random.new(seed)
+  world = World { ..World.busy(edit rng), has_trips: true }
+  more = List.filled_by(5, _ => Sitting.busy(edit rng))
+  (split, whole) = (long_plan(world, more), long_plan(World { ..world, has_trips: false }, more))
+  (recipes, list) = (papers.recipes_text(split), papers.shopping_text(split))
+  expect_list_covers(list, pages.read_recipes(recipes), world.sittings[..] + more, Story { world })
+  expect all_bought(list) == all_bought(papers.shopping_text(whole))
+  expect recipes == papers.recipes_text(whole) and split.questions() == whole.questions()
 }

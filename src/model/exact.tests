@@ -19,6 +19,11 @@ pub fn Exact.plus(self, other: Exact) -> Exact {
   lowest(@above.mul(other.below).add(other.above.mul(@below)), @below.mul(other.below))
 }
 
+pub fn Exact.minus(self, other: Exact) -> Exact {
+  left = @above.mul(other.below).checked_sub(other.above.mul(@below)) else panic("she's short")
+  lowest(left, @below.mul(other.below))
+}
+
 pub fn Exact.times(self, other: Exact) -> Exact {
   lowest(@above.mul(other.above), @below.mul(other.below))
 }

@@ -94,7 +94,23 @@ pub data ListRow {
   has_plenty: Bool,
 }
 
-pub fn read_list(text: Str) -> List<ListRow> {
+// What to buy on one trip. `heading` is its lines before the first blank one.
+pub data Part { heading: List<Text>, rows: List<ListRow> }
+
+pub fn read_list(text: Str) -> List<Part> {
+  var parts = List<Part>()
+  for paragraph in text.split_text("\n\n") {
+    if paragraph.starts_with("Shopping list") {
+      parts.push(Part { heading: paragraph.lines().map(line => Text(line)), rows: [] })
+    } else {
+      parts[parts.size - 1].rows.append(read_section(paragraph))
+    }
+  }
+
+  parts
+}
+
+fn read_section(text: Str) -> List<ListRow> {
   var rows = List<ListRow>(), is_at_home = false
   for line in text.lines() {
     if line == "Already at home" { is_at_home = true }

@@ -2,19 +2,42 @@
 // list says is enough to cook from, and that any less wouldn't be.
 import ./exact { Exact, Tally, add }
 import ./pages { ListRow, Listed }
-import ./world { Shelf }
+import ./world { Shelf, Sitting }
 
-// `lines` are all of the written recipes' lines for this row's ingredient.
-pub fn expect_just_enough(row: ListRow, lines: [Listed], shelf: Shelf) {
-  var need = Tally(), have = Tally(), package = Tally()
+// The heading of each part that the list should have, and the positions of its meals.
+pub fn itinerary(sittings: [Sitting], has_trips: Bool) -> List<(List<Text>, List<Int>)> {
+  meals = List.filled_by(sittings.size, at => Int(at))
+  if not has_trips { return [(["Shopping list", "============="], meals)] }
+  var parts = List<(List<Text>, List<Int>)>()
+  for at, sitting in sittings {
+    own = meals.filter(meal => sittings[meal].outing.day == sitting.outing.day)
+    if own[0] != at { continue }
+    title = "Shopping list: {sitting.outing.shown}"
+    titles = own.map(meal => "m{meal}").join(" and ")
+    parts.push(([title, "=".repeat(title.size), "For {titles}"], own))
+  }
+
+  parts
+}
+
+// What she has of one ingredient before the first trip.
+pub fn first_stock(what: Str, shelf: Shelf) -> Tally {
+  var have = Tally()
+  for quantity in shelf.stock() { add(edit have, what, shelf.as_listed(quantity)) }
+  have
+}
+
+// `lines` are all of this trip's written lines for the row's ingredient. `have` is what's at home,
+// which it updates as she buys the row and cooks the lines.
+pub fn expect_just_enough(row: ListRow, lines: [Listed], shelf: Shelf, edit have: Tally) {
+  var need = Tally(), package = Tally()
   for line in lines {
     add(edit need, row.what, line.quantity.map(each => shelf.as_listed(each)))
   }
 
-  for quantity in shelf.stock() { add(edit have, row.what, shelf.as_listed(quantity)) }
   if shelf.package is some(size) { add(edit package, row.what, size.quantity()) }
 
-  is_plain = have.is_empty() and package.is_empty() and not shelf.is_plenty
+  is_plain = shelf.stock().is_empty() and package.is_empty() and not shelf.is_plenty
   expect row.need == if is_plain { none } else { some(need) }
   expect row.has_plenty == shelf.is_plenty
   if shelf.is_plenty {
@@ -36,5 +59,9 @@ pub fn expect_just_enough(row: ListRow, lines: [Listed], shelf: Shelf) {
     } else {
       expect at_home.plus(row.buy[key]) == needed
     }
+
+    have[key] = at_home.plus(row.buy.get(key) else Exact(0)).minus(needed)
   }
+
+  have.retain((_, left) => left != Exact(0))
 }

@@ -105,7 +105,17 @@ pub type Ask = by_name | in_batches(Count) | in_its_unit(Count) | in_a_smaller_u
 // A recipe may use those at higher levels. Every recipe has some oil too.
 pub type Entry = food(Level, Food, Count, Unit?) | inner(Level, Level, Ask)
 pub type Entries = List<Entry> where it.size <= 10
-pub data Sitting { course: Course, is_passover: Bool, dishes: [Ask?; 4] }
+
+// A way to type a trip's name. Those with the same `day` are one trip.
+pub table Outing | typed: Str       | shown: Str       | day: Int {
+  monday         | "Monday"         | "Monday"         | 1
+  shouted_monday | "MONDAY"         | "MONDAY"         | 1
+  thursday       | "Thursday, 9:30" | "Thursday, 9:30" | 4
+  eve            | "Erev Chag"      | "Erev Chag"      | 5
+  spaced_eve     | "  erev   chag"  | "erev chag"      | 5
+}
+
+pub data Sitting { course: Course, is_passover: Bool, dishes: [Ask?; 4], outing: Outing }
 
 pub data Practice {
   no_rice_on_passover: Bool,
@@ -176,6 +186,8 @@ pub data World {
   // Each recipe has one step with these words, and its last lines have one each as a note.
   words: [Words; 4],
   sittings: [Sitting; 2],
+  // Whether the meals name their outings.
+  has_trips: Bool,
   practice: Practice,
   // One for each food.
   shelves: [Shelf; 6],
@@ -231,12 +243,17 @@ pub fn World.text(self) -> Text {
     text.add("> {sentence(@words[level])}\n")
   }
 
-  for at, sitting in @sittings {
-    text.add("[Meal: m{at}]\nkind: {sitting.course.name}\nserves: 5\n")
-    if sitting.is_passover { text.add("occasion: Passover\n") }
-    for level, dish in sitting.dishes {
-      if dish is some(ask) { text.add("- {@asking(level, ask).text()}\n") }
-    }
+  for at, sitting in @sittings { text.add(@meal_text(at, sitting)) }
+
+  text
+}
+
+pub fn World.meal_text(self, at: Int, sitting: Sitting) -> Text {
+  var text = "[Meal: m{at}]\nkind: {sitting.course.name}\nserves: 5\n"
+  if sitting.is_passover { text.add("occasion: Passover\n") }
+  if @has_trips { text.add("trip: {sitting.outing.typed}\n") }
+  for level, dish in sitting.dishes {
+    if dish is some(ask) { text.add("- {@asking(level, ask).text()}\n") }
   }
 
   text
@@ -327,6 +344,7 @@ pub fn World.busy(edit rng: Rng) -> World {
     makes,
     words: [some_words(edit rng), some_words(edit rng), some_words(edit rng), some_words(edit rng)],
     sittings: [Sitting.busy(edit rng), Sitting.busy(edit rng)],
+    has_trips: rng.chance(0.5),
     practice: Practice {
       no_rice_on_passover: rng.chance(0.7),
       no_cod_in_meat_dish: rng.chance(0.7),
@@ -335,13 +353,18 @@ pub fn World.busy(edit rng: Rng) -> World {
   }
 }
 
-fn Sitting.busy(edit rng: Rng) -> Sitting {
+pub fn Sitting.busy(edit rng: Rng) -> Sitting {
   var dishes: [Ask?; 4] = [none; 4]
   for edit dish in dishes {
     if rng.chance(0.6) { dish = some_ask(edit rng) }
   }
 
-  Sitting { course: one_of(edit rng, Course.all), is_passover: rng.chance(0.7), dishes }
+  Sitting {
+    course: one_of(edit rng, Course.all),
+    is_passover: rng.chance(0.7),
+    dishes,
+    outing: one_of(edit rng, Outing.all),
+  }
 }
 
 fn maybe_measured(edit rng: Rng) -> Measured? {
