@@ -48,7 +48,7 @@ pub spec fn is_sum_of(purchases: [Purchase], lines: [Line]) -> Bool {
     }
 }
 
-spec fn is_in_a_meal(meals: [Meal], ingredient: Name) -> Bool {
+pub spec fn is_in_a_meal(meals: [Meal], ingredient: Name) -> Bool {
   any meal in meals { batches.is_in_a_dish(meal.dishes, ingredient) }
 }
 

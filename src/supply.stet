@@ -101,9 +101,22 @@ fn Supply.errand(self, used: Purchase) -> Errand {
   Errand { need, have: @totals(@pantry), buy }
 }
 
+pub spec fn Supply.differs_only_in_pantry(self, other: Supply) -> Bool {
+  identical(self, Supply { ..other, pantry: @pantry })
+}
+
+// The need is exactly what's used, with nothing left off.
+pub spec fn Supply.is_need(self, need: Purchase, used: Purchase) -> Bool {
+  need.ingredient == used.ingredient
+    and need.is_as_needed == used.is_as_needed
+    and @are_totals(need.amounts, used.amounts)
+}
+
 // Shops for what's used, and cooks it. The pantry then has what's left, including the rest of a
 // package, so that a later trip neither counts on what's gone nor buys what's still there.
 pub fn Supply.shop_and_cook(edit self, used: Purchase) -> Errand {
+  claim @differs_only_in_pantry(old self) and @is_need(result.need, used)
+
   errand = @errand(used)
   @pantry.extend(errand.buy.amounts)
   @pantry = @left_after(errand.need.amounts)
