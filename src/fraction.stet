@@ -28,6 +28,10 @@ pub spec fn ratio_difference(a: Ratio, b: Ratio) -> Ratio {
 // It's for ratios whose `below` is positive.
 pub spec fn ratio_is_less(a: Ratio, b: Ratio) -> Bool { a.above * b.below < b.above * a.below }
 
+pub spec fn ratio_is_same(a: Ratio, b: Ratio) -> Bool {
+  a.below > 0 and b.below > 0 and a.above * b.below == b.above * a.below
+}
+
 pub spec fn ratio_product(a: Ratio, b: Ratio) -> Ratio {
   Ratio { above: a.above * b.above, below: a.below * b.below }
 }
@@ -148,6 +152,15 @@ pub proof fn order_stays(lowest: Fraction, ratio: Ratio, other: Ratio) {
   require lowest.is_exactly(ratio), ratio.below > 0
   claim ratio_is_less(other, lowest.ratio()) == ratio_is_less(other, ratio)
   claim ratio_is_less(lowest.ratio(), other) == ratio_is_less(ratio, other)
+}
+
+// Either of two ratios that are the same can stand for the other.
+pub proof fn interchangeable(a: Ratio, b: Ratio, other: Ratio) {
+  require ratio_is_same(a, b), other.below > 0
+  claim ratio_is_same(other, a) == ratio_is_same(other, b)
+  claim ratio_is_less(a, other) == ratio_is_less(b, other)
+  claim ratio_is_same(ratio_sum(a, other), ratio_sum(b, other))
+  claim ratio_is_same(ratio_difference(a, other), ratio_difference(b, other))
 }
 
 pub fn Fraction.is_above_one(self) -> Bool { @numerator.compare(@denominator) > 0 }

@@ -1,7 +1,9 @@
 // What the cook has said about shopping for one ingredient, and what that leaves her to buy.
+part proofs/supply
+
 import ./amount { Amount, Measure }
 import ./equivalents { Equivalents }
-import ./fraction { Ratio, ratio_difference, ratio_is_less, ratio_sum }
+import ./fraction { Ratio, ratio_difference, ratio_is_less, ratio_is_same, ratio_sum }
 import ./shopping { Purchase }
 
 // `wording` is the size as she typed it.
@@ -38,7 +40,7 @@ spec fn Supply.suits_package(self, measure: Measure) -> Bool {
   measure == size.measure or not @equivalents.links(measure, size.measure)
 }
 
-spec fn Supply.at_home(self, measure: Measure) -> Ratio {
+pub spec fn Supply.at_home(self, measure: Measure) -> Ratio {
   @equivalents.worth_of_all(@pantry, measure)
 }
 
@@ -68,6 +70,22 @@ spec fn has_no_measure_twice(amounts: [Amount]) -> Bool {
   }
 }
 
+// The list gives totals in this measure, and doesn't convert them to another.
+pub spec fn Supply.is_listed(self, measure: Measure) -> Bool { @listed_measure(measure) == measure }
+
+spec fn Supply.are_listed(self, totals: [Amount]) -> Bool {
+  has_no_measure_twice(totals) and every total in totals { @is_listed(total.measure) }
+}
+
+// It's zero if none of the totals is in this measure.
+spec fn total_in(totals: [Amount], measure: Measure) -> Ratio {
+  claim result.above >= 0 and result.below > 0
+
+  total = totals.first_where(each => each.measure == measure)
+    else return Ratio { above: 0, below: 1 }
+  total.quantity.ratio()
+}
+
 // Just enough is bought for each need, and nothing else is.
 spec fn Supply.are_just_enough(self, bought: [Amount], needs: [Amount]) -> Bool {
   has_no_measure_twice(bought)
@@ -84,6 +102,9 @@ fn Supply.errand(self, used: Purchase) -> Errand {
   // What she needs and what she has are exact, with nothing left off.
   claim result.need.ingredient == used.ingredient and result.need.is_as_needed == used.is_as_needed
   claim @are_totals(result.need.amounts, used.amounts) and @are_totals(result.have, @pantry)
+  claim @are_listed(result.need.amounts)
+    and @are_listed(result.have)
+    and @are_listed(result.buy.amounts)
 
   // She's never short, and buys nothing more.
   claim @are_just_enough(result.buy.amounts, result.need.amounts)
@@ -112,20 +133,97 @@ pub spec fn Supply.is_need(self, need: Purchase, used: Purchase) -> Bool {
     and @are_totals(need.amounts, used.amounts)
 }
 
+// What she had before in this measure, and what she buys, less what she cooks. It's negative if
+// she's short.
+pub spec fn Errand.leaves(self, before: Ratio, measure: Measure) -> Ratio {
+  ratio_difference(
+    ratio_sum(before, total_in(@buy.amounts, measure)),
+    total_in(@need.amounts, measure),
+  )
+}
+
 // Shops for what's used, and cooks it. The pantry then has what's left, including the rest of a
 // package, so that a later trip neither counts on what's gone nor buys what's still there.
 pub fn Supply.shop_and_cook(edit self, used: Purchase) -> Errand {
   claim @differs_only_in_pantry(old self) and @is_need(result.need, used)
 
+  // Nothing is lost from the pantry, or made up.
+  claim every measure: Measure {
+    if @is_listed(measure) and not @is_plenty {
+      ratio_is_same(@at_home(measure), result.leaves((old self).at_home(measure), measure))
+    }
+  }
+
   errand = @errand(used)
   @pantry.extend(errand.buy.amounts)
   @pantry = @left_after(errand.need.amounts)
+  prove every measure: Measure {
+    if @is_listed(measure) and not @is_plenty {
+      ratio_is_same(@at_home(measure), errand.leaves((old self).at_home(measure), measure))
+    }
+  } by {
+    pantry_stays_exact(old self, errand, @pantry, measure)
+  }
+
   errand
+}
+
+// It's zero if all of the whole is taken.
+spec fn is_rest(rest: Ratio, whole: Ratio, taken: Ratio) -> Bool {
+  if ratio_is_less(taken, whole) {
+    ratio_is_same(rest, ratio_difference(whole, taken))
+  } else {
+    rest.above == 0
+  }
 }
 
 // The pantry's totals, once the needs are taken off.
 fn Supply.left_after(self, needs: [Amount]) -> List<Amount> {
-  @totals(@pantry).filter_map(total => @rest_of(total, needs))
+  claim @are_listed(result)
+  claim every measure: Measure {
+    if @is_listed(measure) {
+      is_rest(
+        total_in(result, measure),
+        @at_home(measure),
+        @equivalents.worth_of_all(needs, measure),
+      )
+    }
+  }
+
+  totals = @totals(@pantry)
+  var left = List<Amount>()
+  for at, total in totals {
+    invariant @are_listed(left)
+    invariant every rest in left {
+      any done in 0..at { totals[done].measure == rest.measure }
+    }
+
+    invariant every done in totals[..at] {
+      is_rest(
+        total_in(left, done.measure),
+        done.quantity.ratio(),
+        @equivalents.worth_of_all(needs, done.measure),
+      )
+    }
+
+    if @rest_of(total, needs) is some(rest) { left.push(rest) }
+  }
+
+  prove every measure: Measure {
+    if @is_listed(measure) {
+      is_rest(total_in(left, measure), @at_home(measure), @equivalents.worth_of_all(needs, measure))
+    }
+  } by {
+    total_is_worth(self, totals, @pantry, measure)
+    rest_stays(
+      total_in(left, measure),
+      total_in(totals, measure),
+      @at_home(measure),
+      @equivalents.worth_of_all(needs, measure),
+    )
+  }
+
+  left
 }
 
 fn Supply.all_to_buy(self, needs: [Amount]) -> List<Amount> {
@@ -193,6 +291,7 @@ fn Supply.listed_measure(self, measure: Measure) -> Measure {
 // Amounts that convert become one total, which stands where the first of them did.
 fn Supply.totals(self, amounts: [Amount]) -> List<Amount> {
   claim @are_totals(result, amounts)
+  claim @are_listed(result)
 
   measures = Set.of(amounts.map(amount => @listed_measure(amount.measure))).keys()
   measures.map(

@@ -1,0 +1,116 @@
+// Why the pantry stays exact as she shops and cooks.
+part of supply
+
+// Totals don't convert to each other, so just one of them counts in a measure.
+proof fn worth_is_total(supply: Supply, totals: [Amount], measure: Measure) {
+  require supply.are_listed(totals), supply.is_listed(measure)
+  claim ratio_is_same(supply.equivalents.worth_of_all(totals, measure), total_in(totals, measure))
+
+  if totals.last() is some(last) {
+    earlier = totals[..totals.size - 1]
+    worth_is_total(supply, earlier, measure)
+    if last.measure == measure {
+      prove total_in(earlier, measure) == Ratio { above: 0, below: 1 }
+      prove total_in(totals, measure) == last.quantity.ratio()
+    } else {
+      prove total_in(totals, measure) == total_in(earlier, measure)
+      prove supply.equivalents.worth(last, measure) == Ratio { above: 0, below: 1 }
+    }
+  }
+}
+
+proof fn worth_is_zero(equivalents: Equivalents, amounts: [Amount], measure: Measure) {
+  require every amount in amounts { not equivalents.links(amount.measure, measure) }
+  claim equivalents.worth_of_all(amounts, measure).above == 0
+
+  if amounts.size > 0 {
+    worth_is_zero(equivalents, amounts[..amounts.size - 1], measure)
+  }
+}
+
+// A measure has no total only if nothing converts to it.
+proof fn total_is_worth(supply: Supply, totals: [Amount], amounts: [Amount], measure: Measure) {
+  require supply.are_totals(totals, amounts), supply.are_listed(totals), supply.is_listed(measure)
+  claim ratio_is_same(total_in(totals, measure), supply.equivalents.worth_of_all(amounts, measure))
+
+  if every total in totals { total.measure != measure } {
+    prove every total in totals { not supply.equivalents.links(total.measure, measure) }
+    worth_is_zero(supply.equivalents, amounts, measure)
+  }
+}
+
+proof fn worth_adds_up(
+  equivalents: Equivalents,
+  these: [Amount],
+  those: [Amount],
+  measure: Measure,
+) {
+  claim equivalents.worth_of_all(these + those, measure)
+    == ratio_sum(equivalents.worth_of_all(these, measure), equivalents.worth_of_all(those, measure))
+
+  if those.last() is some(last) {
+    earlier = those[..those.size - 1]
+    worth_adds_up(equivalents, these, earlier, measure)
+    prove equivalents.worth_of_all(these + those, measure) == ratio_sum(
+      equivalents.worth_of_all(these + earlier, measure),
+      equivalents.worth(last, measure),
+    )
+  }
+}
+
+proof fn rest_stays(rest: Ratio, whole: Ratio, same: Ratio, taken: Ratio) {
+  require is_rest(rest, whole, taken), ratio_is_same(whole, same), rest.below > 0, taken.below > 0
+  claim is_rest(rest, same, taken)
+
+  fraction.interchangeable(whole, same, taken)
+  fraction.interchangeable(ratio_difference(whole, taken), ratio_difference(same, taken), rest)
+}
+
+proof fn pantry_stays_exact(before: Supply, errand: Errand, left: [Amount], measure: Measure) {
+  require before.is_listed(measure), not before.is_plenty, before.are_listed(left)
+  require before.are_listed(errand.buy.amounts), before.are_listed(errand.need.amounts)
+  require before.are_just_enough(errand.buy.amounts, errand.need.amounts)
+  require is_rest(
+    total_in(left, measure),
+    before.equivalents.worth_of_all(before.pantry + errand.buy.amounts, measure),
+    before.equivalents.worth_of_all(errand.need.amounts, measure),
+  )
+  claim ratio_is_same(
+    before.equivalents.worth_of_all(left, measure),
+    errand.leaves(before.at_home(measure), measure),
+  )
+
+  (equivalents, had, rest) = (before.equivalents, before.at_home(measure), total_in(left, measure))
+  (buy, need) = (errand.buy.amounts, errand.need.amounts)
+  (bought, needed) = (total_in(buy, measure), total_in(need, measure))
+  worth_is_total(before, buy, measure)
+  worth_is_total(before, need, measure)
+  worth_is_total(before, left, measure)
+  worth_adds_up(equivalents, before.pantry, buy, measure)
+  stock = ratio_sum(had, bought)
+  fraction.interchangeable(equivalents.worth_of_all(buy, measure), bought, had)
+  rest_stays(
+    rest,
+    ratio_sum(had, equivalents.worth_of_all(buy, measure)),
+    stock,
+    equivalents.worth_of_all(need, measure),
+  )
+
+  // She isn't short, so all of the need comes off.
+  prove not ratio_is_less(stock, needed)
+  rest_is_difference(rest, stock, equivalents.worth_of_all(need, measure), needed)
+  fraction.interchangeable(
+    rest,
+    ratio_difference(stock, needed),
+    equivalents.worth_of_all(left, measure),
+  )
+}
+
+proof fn rest_is_difference(rest: Ratio, whole: Ratio, taken: Ratio, same: Ratio) {
+  require is_rest(rest, whole, taken), ratio_is_same(taken, same), not ratio_is_less(whole, same)
+  require rest.below > 0, whole.below > 0
+  claim ratio_is_same(rest, ratio_difference(whole, same))
+
+  fraction.interchangeable(taken, same, whole)
+  fraction.interchangeable(ratio_difference(whole, taken), ratio_difference(whole, same), rest)
+}
