@@ -40,7 +40,7 @@ spec fn Supply.suits_package(self, measure: Measure) -> Bool {
   measure == size.measure or not @equivalents.links(measure, size.measure)
 }
 
-pub spec fn Supply.at_home(self, measure: Measure) -> Ratio {
+spec fn Supply.at_home(self, measure: Measure) -> Ratio {
   @equivalents.worth_of_all(@pantry, measure)
 }
 
@@ -71,10 +71,14 @@ spec fn has_no_measure_twice(amounts: [Amount]) -> Bool {
 }
 
 // The list gives totals in this measure, and doesn't convert them to another.
-pub spec fn Supply.is_listed(self, measure: Measure) -> Bool { @listed_measure(measure) == measure }
+spec fn Supply.is_listed(self, measure: Measure) -> Bool { @listed_measure(measure) == measure }
 
 spec fn Supply.are_listed(self, totals: [Amount]) -> Bool {
   has_no_measure_twice(totals) and every total in totals { @is_listed(total.measure) }
+}
+
+spec fn Supply.lists(self, errand: Errand) -> Bool {
+  @are_listed(errand.need.amounts) and @are_listed(errand.have) and @are_listed(errand.buy.amounts)
 }
 
 // It's zero if none of the totals is in this measure.
@@ -102,9 +106,7 @@ fn Supply.errand(self, used: Purchase) -> Errand {
   // What she needs and what she has are exact, with nothing left off.
   claim result.need.ingredient == used.ingredient and result.need.is_as_needed == used.is_as_needed
   claim @are_totals(result.need.amounts, used.amounts) and @are_totals(result.have, @pantry)
-  claim @are_listed(result.need.amounts)
-    and @are_listed(result.have)
-    and @are_listed(result.buy.amounts)
+  claim @lists(result)
 
   // She's never short, and buys nothing more.
   claim @are_just_enough(result.buy.amounts, result.need.amounts)
@@ -122,7 +124,7 @@ fn Supply.errand(self, used: Purchase) -> Errand {
   Errand { need, have: @totals(@pantry), buy }
 }
 
-pub spec fn Supply.differs_only_in_pantry(self, other: Supply) -> Bool {
+spec fn Supply.differs_only_in_pantry(self, other: Supply) -> Bool {
   identical(self, Supply { ..other, pantry: @pantry })
 }
 
@@ -135,24 +137,80 @@ pub spec fn Supply.is_need(self, need: Purchase, used: Purchase) -> Bool {
 
 // What she had before in this measure, and what she buys, less what she cooks. It's negative if
 // she's short.
-pub spec fn Errand.leaves(self, before: Ratio, measure: Measure) -> Ratio {
+spec fn Errand.leaves(self, before: Ratio, measure: Measure) -> Ratio {
   ratio_difference(
     ratio_sum(before, total_in(@buy.amounts, measure)),
     total_in(@need.amounts, measure),
   )
 }
 
+// The errand buys just enough for the supply that she had before, and this is what it leaves, with
+// nothing lost or made up.
+pub spec fn Supply.follows(self, before: Supply, errand: Errand) -> Bool {
+  @differs_only_in_pantry(before)
+    and before.lists(errand)
+    and before.are_totals(errand.have, before.pantry)
+    and before.are_just_enough(errand.buy.amounts, errand.need.amounts)
+    and errand.buy.is_as_needed == (errand.need.is_as_needed and not @is_plenty)
+    and every measure: Measure {
+      if @is_listed(measure) and not @is_plenty {
+        ratio_is_same(@at_home(measure), errand.leaves(before.at_home(measure), measure))
+      }
+    }
+}
+
+// What these errands leave of the pantry, by school arithmetic.
+spec fn Supply.left_by(self, errands: [Errand], measure: Measure) -> Ratio {
+  claim result.below > 0
+
+  last = errands.last() else return @at_home(measure)
+  last.leaves(@left_by(errands[..errands.size - 1], measure), measure)
+}
+
+// This is the first supply, with just what the errands leave in its pantry.
+pub spec fn Supply.is_after(self, first: Supply, errands: [Errand]) -> Bool {
+  @differs_only_in_pantry(first) and every measure: Measure {
+    if first.is_listed(measure) and not first.is_plenty {
+      ratio_is_same(@at_home(measure), first.left_by(errands, measure))
+    }
+  }
+}
+
+// She isn't short. Of what she has just bought, less than a package is left, or none if it's loose.
+spec fn Supply.is_fair_rest(self, rest: Ratio, bought: [Amount], measure: Measure) -> Bool {
+  rest.above >= 0 and every amount in bought {
+    if amount.measure == measure {
+      if @package?.size is some(size) and size.measure == measure {
+        amount.quantity.is_multiple_of(size.quantity) and ratio_is_less(rest, size.quantity.ratio())
+      } else {
+        rest.above == 0
+      }
+    }
+  }
+}
+
+// The errand says that she has just what the earlier ones left, and it buys just enough more.
+pub spec fn Supply.is_right_after(self, earlier: [Errand], errand: Errand) -> Bool {
+  if @is_plenty { return errand.buy.is_nothing() }
+  errand.buy.is_as_needed == errand.need.is_as_needed
+    and @lists(errand)
+    and every measure: Measure {
+      if @is_listed(measure) {
+        ratio_is_same(total_in(errand.have, measure), @left_by(earlier, measure))
+          and @is_fair_rest(
+            errand.leaves(@left_by(earlier, measure), measure),
+            errand.buy.amounts,
+            measure,
+          )
+      }
+    }
+}
+
 // Shops for what's used, and cooks it. The pantry then has what's left, including the rest of a
 // package, so that a later trip neither counts on what's gone nor buys what's still there.
 pub fn Supply.shop_and_cook(edit self, used: Purchase) -> Errand {
-  claim @differs_only_in_pantry(old self) and @is_need(result.need, used)
-
-  // Nothing is lost from the pantry, or made up.
-  claim every measure: Measure {
-    if @is_listed(measure) and not @is_plenty {
-      ratio_is_same(@at_home(measure), result.leaves((old self).at_home(measure), measure))
-    }
-  }
+  claim @is_need(result.need, used)
+  claim @follows(old self, result)
 
   errand = @errand(used)
   @pantry.extend(errand.buy.amounts)

@@ -11,10 +11,16 @@ spec fn supply_of(supplies: Map<Name, Supply>, ingredient: Name) -> Supply {
   supplies.get(ingredient) else Supply {}
 }
 
-spec fn differ_only_in_pantry(these: Map<Name, Supply>, those: Map<Name, Supply>) -> Bool {
-  every ingredient: Name {
-    supply_of(these, ingredient).differs_only_in_pantry(supply_of(those, ingredient))
-  }
+spec fn errands_for(ingredient: Name, errands: [Errand]) -> [Errand] {
+  errands.filter(errand => errand.need.ingredient == ingredient)
+}
+
+// Each buys just enough, given the pantry and all that was bought and cooked before it.
+spec fn buy_just_enough(errands: [Errand], supplies: Map<Name, Supply>) -> Bool {
+  last = errands.last() else return true
+  (earlier, ingredient) = (errands[..errands.size - 1], last.need.ingredient)
+  buy_just_enough(earlier, supplies)
+    and supply_of(supplies, ingredient).is_right_after(errands_for(ingredient, earlier), last)
 }
 
 // There's one errand for each purchase, and it needs exactly that.
@@ -54,15 +60,19 @@ pub fn for_meals(meals: [Meal], supplies: Map<Name, Supply>) -> List<Trip> {
 
   claim every trip in result { trip.is_for_its_meals(supplies) }
 
-  var trips = List<Trip>(), at_home = copy supplies
+  // She's never short on any trip, and never buys a spare package.
+  claim buy_just_enough(result.flat_map(trip => trip.errands), supplies)
+
+  var trips = List<Trip>(), home = Home { supplies, at_first: proof_only(supplies) }
   groups = grouped(meals)
   spec all = groups
   for at, own in take groups {
-    invariant differ_only_in_pantry(at_home, supplies)
+    invariant identical(home.at_first, supplies)
+    invariant home.done == trips.flat_map(trip => trip.errands)
     invariant trips.size == at and every done, trip in trips { identical(trip.meals, all[done]) }
     invariant every trip in trips { trip.is_for_its_meals(supplies) }
 
-    errands = shop_and_cook(edit at_home, shopping.list(own))
+    errands = home.shop_and_cook(shopping.list(own))
     trips.push(Trip { title: own[0].trip, meals: own, errands })
   }
 
@@ -89,18 +99,44 @@ fn grouped(meals: [Meal]) -> List<List<Meal>> {
   meals.group_by(trip_name).values()
 }
 
-fn shop_and_cook(edit at_home: Map<Name, Supply>, purchases: [Purchase]) -> List<Errand> {
-  claim differ_only_in_pantry(at_home, old at_home)
-  claim need_exactly(result, purchases, old at_home)
+// What she has, as the holiday goes on.
+type Home {
+  supplies: Map<Name, Supply>,
+  at_first: ProofOnly<Map<Name, Supply>>,
+  done: ProofOnly<List<Errand>> = proof_only([]),
+}
+  claim buy_just_enough(@done, @at_first)
+  claim every ingredient: Name {
+    supply_of(@supplies, ingredient)
+      .is_after(supply_of(@at_first, ingredient), errands_for(ingredient, @done))
+  }
+
+fn Home.shop_and_cook(edit self, purchases: [Purchase]) -> List<Errand> {
+  claim identical(@at_first, old @at_first) and @done == old @done + result
+  claim need_exactly(result, purchases, @at_first)
 
   var errands = List<Errand>()
   for at, used in purchases {
-    invariant differ_only_in_pantry(at_home, old at_home)
-    invariant need_exactly(errands, purchases[..at], old at_home)
+    invariant identical(@at_first, old @at_first) and @done == old @done + errands
+    invariant need_exactly(errands, purchases[..at], @at_first)
 
-    edit supply = at_home.get_or_insert(used.ingredient, Supply {})
-    errands.push(supply.shop_and_cook(used))
+    errands.push(@run_errand(used))
   }
 
   errands
+}
+
+fn Home.run_errand(edit self, used: Purchase) -> Errand {
+  claim identical(@at_first, old @at_first) and @done == old @done + [result]
+  claim supply_of(@at_first, used.ingredient).is_need(result.need, used)
+
+  spec (first, earlier) =
+    (supply_of(@at_first, used.ingredient), errands_for(used.ingredient, @done))
+  edit stocked = @supplies.get_or_insert(used.ingredient, Supply {})
+  spec before = stocked
+  errand = stocked.shop_and_cook(used)
+  proof supply.carries_over(first, earlier, before, errand, stocked)
+  prove buy_just_enough(@done + [errand], @at_first)
+  @done = proof_only(@done + [errand])
+  errand
 }

@@ -114,3 +114,98 @@ proof fn rest_is_difference(rest: Ratio, whole: Ratio, taken: Ratio, same: Ratio
   fraction.interchangeable(taken, same, whole)
   fraction.interchangeable(ratio_difference(whole, taken), ratio_difference(whole, same), rest)
 }
+
+// Whatever errands came before, the next is right after them, and the pantry stays exact.
+pub proof fn carries_over(
+  first: Supply,
+  earlier: [Errand],
+  before: Supply,
+  errand: Errand,
+  after: Supply,
+) {
+  require before.is_after(first, earlier), after.follows(before, errand)
+  claim first.is_right_after(earlier, errand)
+  claim after.is_after(first, earlier + [errand])
+
+  if first.is_plenty {
+    prove every need in errand.need.amounts {
+      not before.is_short(Ratio { above: 0, below: 1 }, need)
+    }
+
+    if errand.buy.amounts.first() is some(bought) {
+      prove ratio_is_less(Ratio { above: 0, below: 1 }, bought.quantity.ratio())
+      prove every need in errand.need.amounts { not before.is_just_enough(bought, need) }
+    }
+  } else {
+    prove every measure: Measure {
+      if first.is_listed(measure) {
+        ratio_is_same(total_in(errand.have, measure), first.left_by(earlier, measure))
+          and first.is_fair_rest(
+            errand.leaves(first.left_by(earlier, measure), measure),
+            errand.buy.amounts,
+            measure,
+          )
+          and ratio_is_same(after.at_home(measure), first.left_by(earlier + [errand], measure))
+      }
+    } by {
+      (had, left) = (before.at_home(measure), first.left_by(earlier, measure))
+      total_is_worth(before, errand.have, before.pantry, measure)
+      fraction.interchangeable(had, left, total_in(errand.have, measure))
+      leaves_the_same(errand, had, left, measure)
+      fraction.interchangeable(
+        errand.leaves(had, measure),
+        errand.leaves(left, measure),
+        after.at_home(measure),
+      )
+      rest_is_fair(before, errand, errand.leaves(left, measure), measure)
+    }
+  }
+}
+
+proof fn leaves_the_same(errand: Errand, had: Ratio, same: Ratio, measure: Measure) {
+  require ratio_is_same(had, same)
+  claim ratio_is_same(errand.leaves(had, measure), errand.leaves(same, measure))
+
+  (bought, needed) = (total_in(errand.buy.amounts, measure), total_in(errand.need.amounts, measure))
+  fraction.interchangeable(had, same, bought)
+  fraction.interchangeable(ratio_sum(had, bought), ratio_sum(same, bought), needed)
+}
+
+proof fn rest_is_fair(supply: Supply, errand: Errand, rest: Ratio, measure: Measure) {
+  require supply.lists(errand), not supply.is_plenty
+  require supply.are_just_enough(errand.buy.amounts, errand.need.amounts)
+  require ratio_is_same(errand.leaves(supply.at_home(measure), measure), rest)
+  claim supply.is_fair_rest(rest, errand.buy.amounts, measure)
+
+  had = supply.at_home(measure)
+  left = errand.leaves(had, measure)
+  prove not ratio_is_less(
+    ratio_sum(had, total_in(errand.buy.amounts, measure)),
+    total_in(errand.need.amounts, measure),
+  )
+  prove rest.above >= 0
+  if errand.buy.amounts.first_where(each => each.measure == measure) is some(bought)
+      and errand.need.amounts.first_where(each => each.measure == measure) is some(need) {
+    prove supply.is_just_enough(bought, need)
+    prove left == ratio_difference(ratio_sum(had, bought.quantity.ratio()), need.quantity.ratio())
+    if supply.package?.size is some(size) and size.measure == measure {
+      less_than_a_package(
+        had,
+        bought.quantity.ratio(),
+        need.quantity.ratio(),
+        size.quantity.ratio(),
+      )
+      fraction.interchangeable(left, rest, size.quantity.ratio())
+    } else {
+      // Just what's missing would have been enough.
+      prove not supply.is_short(ratio_difference(need.quantity.ratio(), had), need)
+      prove not ratio_is_less(ratio_difference(need.quantity.ratio(), had), bought.quantity.ratio())
+      prove left.above == 0
+    }
+  }
+}
+
+proof fn less_than_a_package(had: Ratio, bought: Ratio, need: Ratio, size: Ratio) {
+  require ratio_is_less(ratio_sum(ratio_difference(bought, size), had), need)
+  claim ratio_is_less(ratio_difference(ratio_sum(had, bought), need), size)
+}
