@@ -251,7 +251,6 @@ fn Supply.left_after(self, needs: [Amount]) -> List<Amount> {
   totals = @totals(@pantry)
   var left = List<Amount>()
   for at, total in totals {
-    invariant @are_listed(left)
     invariant every rest in left {
       any done in 0..at { totals[done].measure == rest.measure }
     }

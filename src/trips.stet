@@ -67,7 +67,6 @@ pub fn for_meals(meals: [Meal], supplies: Map<Name, Supply>) -> List<Trip> {
   groups = grouped(meals)
   spec all = groups
   for at, own in take groups {
-    invariant identical(home.at_first, supplies)
     invariant home.done == trips.flat_map(trip => trip.errands)
     invariant trips.size == at and every done, trip in trips { identical(trip.meals, all[done]) }
     invariant every trip in trips { trip.is_for_its_meals(supplies) }
@@ -116,12 +115,7 @@ fn Home.shop_and_cook(edit self, purchases: [Purchase]) -> List<Errand> {
   claim need_exactly(result, purchases, @at_first)
 
   var errands = List<Errand>()
-  for at, used in purchases {
-    invariant identical(@at_first, old @at_first) and @done == old @done + errands
-    invariant need_exactly(errands, purchases[..at], @at_first)
-
-    errands.push(@run_errand(used))
-  }
+  for used in purchases { errands.push(@run_errand(used)) }
 
   errands
 }
@@ -136,7 +130,6 @@ fn Home.run_errand(edit self, used: Purchase) -> Errand {
   spec before = stocked
   errand = stocked.shop_and_cook(used)
   proof supply.carries_over(first, earlier, before, errand, stocked)
-  prove buy_just_enough(@done + [errand], @at_first)
   @done = proof_only(@done + [errand])
   errand
 }

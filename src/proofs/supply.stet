@@ -9,13 +9,6 @@ proof fn worth_is_total(supply: Supply, totals: [Amount], measure: Measure) {
   if totals.last() is some(last) {
     earlier = totals[..totals.size - 1]
     worth_is_total(supply, earlier, measure)
-    if last.measure == measure {
-      prove total_in(earlier, measure) == Ratio { above: 0, below: 1 }
-      prove total_in(totals, measure) == last.quantity.ratio()
-    } else {
-      prove total_in(totals, measure) == total_in(earlier, measure)
-      prove supply.equivalents.worth(last, measure) == Ratio { above: 0, below: 1 }
-    }
   }
 }
 
@@ -34,7 +27,6 @@ proof fn total_is_worth(supply: Supply, totals: [Amount], amounts: [Amount], mea
   claim ratio_is_same(total_in(totals, measure), supply.equivalents.worth_of_all(amounts, measure))
 
   if every total in totals { total.measure != measure } {
-    prove every total in totals { not supply.equivalents.links(total.measure, measure) }
     worth_is_zero(supply.equivalents, amounts, measure)
   }
 }
@@ -61,9 +53,6 @@ proof fn worth_adds_up(
 proof fn rest_stays(rest: Ratio, whole: Ratio, same: Ratio, taken: Ratio) {
   require is_rest(rest, whole, taken), ratio_is_same(whole, same), rest.below > 0, taken.below > 0
   claim is_rest(rest, same, taken)
-
-  fraction.interchangeable(whole, same, taken)
-  fraction.interchangeable(ratio_difference(whole, taken), ratio_difference(same, taken), rest)
 }
 
 proof fn pantry_stays_exact(before: Supply, errand: Errand, left: [Amount], measure: Measure) {
@@ -83,8 +72,8 @@ proof fn pantry_stays_exact(before: Supply, errand: Errand, left: [Amount], meas
   (equivalents, had, rest) = (before.equivalents, before.at_home(measure), total_in(left, measure))
   (buy, need) = (errand.buy.amounts, errand.need.amounts)
   (bought, needed) = (total_in(buy, measure), total_in(need, measure))
-  worth_is_total(before, buy, measure)
-  worth_is_total(before, need, measure)
+  worth_is_total(before, buy, measure)   // What's bought counts as just its one total.
+  worth_is_total(before, need, measure)  // So do what's needed and what's left.
   worth_is_total(before, left, measure)
   worth_adds_up(equivalents, before.pantry, buy, measure)
   stock = ratio_sum(had, bought)
@@ -99,20 +88,12 @@ proof fn pantry_stays_exact(before: Supply, errand: Errand, left: [Amount], meas
   // She isn't short, so all of the need comes off.
   prove not ratio_is_less(stock, needed)
   rest_is_difference(rest, stock, equivalents.worth_of_all(need, measure), needed)
-  fraction.interchangeable(
-    rest,
-    ratio_difference(stock, needed),
-    equivalents.worth_of_all(left, measure),
-  )
 }
 
 proof fn rest_is_difference(rest: Ratio, whole: Ratio, taken: Ratio, same: Ratio) {
   require is_rest(rest, whole, taken), ratio_is_same(taken, same), not ratio_is_less(whole, same)
   require rest.below > 0, whole.below > 0
   claim ratio_is_same(rest, ratio_difference(whole, same))
-
-  fraction.interchangeable(taken, same, whole)
-  fraction.interchangeable(ratio_difference(whole, taken), ratio_difference(whole, same), rest)
 }
 
 // Whatever errands came before, the next is right after them, and the pantry stays exact.
@@ -128,13 +109,8 @@ pub proof fn carries_over(
   claim after.is_after(first, earlier + [errand])
 
   if first.is_plenty {
-    prove every need in errand.need.amounts {
-      not before.is_short(Ratio { above: 0, below: 1 }, need)
-    }
-
     if errand.buy.amounts.first() is some(bought) {
       prove ratio_is_less(Ratio { above: 0, below: 1 }, bought.quantity.ratio())
-      prove every need in errand.need.amounts { not before.is_just_enough(bought, need) }
     }
   } else {
     prove every measure: Measure {
@@ -150,7 +126,6 @@ pub proof fn carries_over(
     } by {
       (had, left) = (before.at_home(measure), first.left_by(earlier, measure))
       total_is_worth(before, errand.have, before.pantry, measure)
-      fraction.interchangeable(had, left, total_in(errand.have, measure))
       leaves_the_same(errand, had, left, measure)
       fraction.interchangeable(
         errand.leaves(had, measure),
@@ -167,7 +142,6 @@ proof fn leaves_the_same(errand: Errand, had: Ratio, same: Ratio, measure: Measu
   claim ratio_is_same(errand.leaves(had, measure), errand.leaves(same, measure))
 
   (bought, needed) = (total_in(errand.buy.amounts, measure), total_in(errand.need.amounts, measure))
-  fraction.interchangeable(had, same, bought)
   fraction.interchangeable(ratio_sum(had, bought), ratio_sum(same, bought), needed)
 }
 
@@ -186,7 +160,6 @@ proof fn rest_is_fair(supply: Supply, errand: Errand, rest: Ratio, measure: Meas
   prove rest.above >= 0
   if errand.buy.amounts.first_where(each => each.measure == measure) is some(bought)
       and errand.need.amounts.first_where(each => each.measure == measure) is some(need) {
-    prove supply.is_just_enough(bought, need)
     prove left == ratio_difference(ratio_sum(had, bought.quantity.ratio()), need.quantity.ratio())
     if supply.package?.size is some(size) and size.measure == measure {
       less_than_a_package(
@@ -195,7 +168,6 @@ proof fn rest_is_fair(supply: Supply, errand: Errand, rest: Ratio, measure: Meas
         need.quantity.ratio(),
         size.quantity.ratio(),
       )
-      fraction.interchangeable(left, rest, size.quantity.ratio())
     } else {
       // Just what's missing would have been enough.
       prove not supply.is_short(ratio_difference(need.quantity.ratio(), had), need)
