@@ -135,8 +135,25 @@ fn shop_for_a_large_menu() {
   ])
 }
 
+// Each meal has its own trip. The last runs out of salt, and still uses the one package of butter.
+fn shop_on_twenty_trips() {
+  var text = large_kitchen() + "[Pantry]\nsalt: 6500 g\n[Packages]\nsalt: 1 kg\nbutter: 1 cup\n"
+  for meal in 0..20 {
+    text = text.replace("meal {meal}]\n", "meal {meal}]\ntrip: Day {meal}\n")
+  }
+
+  adapt(text, [("", "link 99 › butter"), ("s1", "Question 1 of 10"), ("s1w", "Wrote")])
+  check_lines("menu/shopping-list.txt", [
+    "Shopping list: Day 19",
+    "For meal 19",
+    "[ ] salt: 1 × 1 kg (need 333 1/3 g, have 166 2/3 g)",
+    "butter: need 10/21 tsp, have 3/4 cup + 1 tbsp + 19/21 tsp",
+  ])
+}
+
 fn main() {
   adapt_the_example()
   adapt_a_large_menu()
   shop_for_a_large_menu()
+  shop_on_twenty_trips()
 }
