@@ -7,8 +7,8 @@ substitutions and customs in one text file. It shows each clash with the path th
     That puts dairy in a meat meal.
 
 You substitute, make a separate batch or drop the dish. It then writes the rescaled recipes and one
-shopping list. Keeping meat and dairy apart is its only built-in rule, and it knows nothing about
-any ingredient until you label it.
+shopping list, with a part for each [trip](#trips) to the store. Keeping meat and dairy apart is its
+only built-in rule, and it knows nothing about any ingredient until you label it.
 
 ## Running it
 
@@ -143,7 +143,38 @@ The limits:
 - Equivalents don't work inside one amount, so write `1 stick + 2 tbsp` as two lines.
 - "×" multiplies the whole size, so `2 × 1 lb + 4 oz` is 40 oz. Only the pantry reads it.
 - No amount covers "as needed", and it never becomes a package.
-- Shopping and cooking don't change the pantry. You keep it up to date.
+- Shopping and cooking don't change the pantry in kitchen.txt. You keep it up to date.
+
+## Trips
+
+To shop more than once, give each meal a line that names the trip you buy it on.
+
+    [Meal: Lunch]
+    kind: dairy
+    serves: 4
+    trip: Thursday
+    - Cake
+
+The list is still one file. There and on the screen it has a part for each trip, with just what that
+trip's meals need:
+
+    Shopping list: Thursday
+    =======================
+    For Lunch
+
+    Dairy
+    -----
+    [ ] milk: 1 × 1 quart (need 5 cups, have 3 cups)
+
+- A name is any text. Case and spacing are ignored, and it's shown as you first typed it.
+- You make the trips in the order in which the meals first name them.
+- If one meal has a trip, every meal needs just one. An empty name is a mistake.
+- **Each trip begins with what the earlier ones leave.** Its "have" is the pantry and all that you've
+  bought so far, less what the earlier trips' meals need. So the pantry is counted once, the rest of
+  a package is used before you buy another, and the trips' amounts add up to what one would buy.
+- The program doesn't know what spoils, so give no package size to something that you want fresh on
+  each trip. "As needed" takes nothing from what's left.
+- Trips change no question, decision, caution or recipe.
 
 ## Cautions
 
@@ -207,15 +238,19 @@ text. They cover calls that finish, so they don't rule out a crash.
   share makes exactly the sum of what each needs.
 
 **The shopping list**
-- What you need is the exact sum of the batches' ingredient lines, with one total for all of an
-  ingredient's amounts that convert. It says "as needed" just when one of those lines has no amount.
-  What you have is likewise the exact sum of the pantry's amounts.
-- The list has every ingredient of every dish, at any depth, and no other.
-- What you buy and what you have cover every measured need. A need that converts to the package is
-  bought in whole packages. With one fewer, or any less of an unpackaged amount, you'd be short.
+- Every meal is in its trip's part, and a part has no other meals. With no trips, they're all in one.
+- What a part says you need is the exact sum of its meals' batches' ingredient lines, with one total
+  for all of an ingredient's amounts that convert. It says "as needed" just when one of those lines
+  has no amount. What you have is exactly the pantry's amounts and what earlier trips buy, less what
+  they need.
+- A part has every ingredient of every dish of its meals, at any depth, and no other.
+- On each trip, what you buy and what you have cover every measured need. A need that converts to the
+  package is bought in whole packages. With one fewer, or any less of an unpackaged amount, you'd be
+  short, even with all that's left from earlier trips.
 - "Plenty" leaves nothing to buy, and nothing else covers "as needed".
-- Some parts of that are only tested: looking up each ingredient's equivalents, pantry and package,
-  writing an amount as "2 × 1 lb", and which section a row goes in.
+- Some parts of that are only tested: ignoring case and spacing in a trip's name, that each trip
+  comes once and in order, its heading, whether a row shows its need and what you have, writing an
+  amount as "2 × 1 lb", and which section a row goes in.
 
 ## What's checked each time it runs
 
@@ -232,11 +267,12 @@ The program stops what it's doing if one of these fails, and the proofs about am
   which lists a known name is reported, that an amount is read whole, and that a written amount can
   be typed back in.
 - These are compared with a plain model, on generated menus with units, lines that have no amount,
-  substitutes that are recipes, equivalents, pantries, packages, saved decisions and undo:
+  substitutes that are recipes, equivalents, pantries, packages, trips, saved decisions and undo:
   - The two written texts. The model reads them, adds up the recipes to get what's needed, and
     checks that the list buys just enough. It cooks each dish from them, which has to use up every
     batch.
-  - That the pantry and packages change no question, offer, caution or recipe.
+  - That the pantry, packages and trips change no question, offer, decision, caution or recipe.
+  - That the trips together buy what one trip would.
   - That each caution is written under its line or step, once, in order and with the right problem.
   - Which substitutions are refused, and which later decisions an undo takes with it.
   - Which batches are shared and which are separate, and that a question's path is the shortest.
@@ -246,4 +282,5 @@ The program stops what it's doing if one of these fails, and the proofs about am
   warning, with its clashes first, and that the help line shows "q quit".
 - That every key which decides something saves it, reading decisions.json back, and a power cut
   while the files are written.
-- The built program, on the example and on 20 meals from 1,000 recipes, nested 100 deep.
+- The built program, on the example and on 20 meals from 1,000 recipes, nested 100 deep, with no
+  trips and with 20.
