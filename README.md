@@ -169,9 +169,9 @@ trip's meals need:
 - A name is any text. Case and spacing are ignored, and it's shown as you first typed it.
 - You make the trips in the order in which the meals first name them.
 - If one meal has a trip, every meal needs just one. An empty name is a mistake.
-- **Each trip begins with what the earlier ones leave.** Its "have" is the pantry and all that you've
-  bought so far, less what the earlier trips' meals need. So the pantry is counted once, the rest of
-  a package is used before you buy another, and the trips' amounts add up to what one would buy.
+- **Each trip begins with what the earlier ones leave.** Its "have" is the pantry and all that the
+  earlier trips buy, less what their meals need. So the pantry is counted once, the rest of a
+  package is used before you buy another, and the trips' amounts add up to what one would buy.
 - The program doesn't know what spoils, so give no package size to something that you want fresh on
   each trip. "As needed" takes nothing from what's left.
 - Trips change no question, decision, caution or recipe.
@@ -244,9 +244,9 @@ text. They cover calls that finish, so they don't rule out a crash.
   has no amount. What you have is exactly the pantry's amounts and what earlier trips buy, less what
   they need.
 - A part has every ingredient of every dish of its meals, at any depth, and no other.
-- On each trip, what you buy and what you have cover every measured need. A need that converts to the
-  package is bought in whole packages. With one fewer, or any less of an unpackaged amount, you'd be
-  short, even with all that's left from earlier trips.
+- On each trip, what you buy and what you have cover every measured need. A need that converts to
+  the package is bought in whole packages. With one fewer, or any less of an unpackaged amount,
+  you'd be short, even with all that's left from earlier trips.
 - "Plenty" leaves nothing to buy, and nothing else covers "as needed".
 - Some parts of that are only tested: ignoring case and spacing in a trip's name, that each trip
   comes once and in order, its heading, whether a row shows its need and what you have, writing an
