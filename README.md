@@ -198,63 +198,66 @@ by a custom, a caution follows it, on the Recipes page and in the written recipe
 
 ## What's proved
 
-The proofs start from a kitchen that has been read, and stop before the two files are laid out as
-text. They cover calls that finish, so they don't rule out a crash.
+The proofs begin once kitchen.txt has been read, and end before anything is laid out on the screen
+or in the two files. So these are only tested: reading your amounts and customs, **how much of each
+dish a meal needs for its guests**, and ignoring case and spacing in names. The proofs don't rule
+out a crash.
 
 **The queue**
 - Every ingredient, at any depth, that has no label, doesn't suit its meal or breaks one of your
   customs is in the queue. That includes ingredients that came in as substitutes.
 - Every question in the queue is real. Each recipe on its path lists the next, the last one lists
-  the ingredient, and its reason is true. The interface's queue is always that of its current plan.
-- The recipes and the list are released for writing exactly when nothing is left to ask. No meal
-  then has both an ingredient that's labeled meat and one that's labeled dairy, in its dishes or in
-  the batches that are cooked for it.
+  the ingredient, and its reason is true. The queue is brought up to date by every decision.
+- The recipes and the list can be written when no question is left, and only then. No meal then has
+  both an ingredient that's labeled meat and one that's labeled dairy, in its dishes or in the
+  batches that are cooked for it.
 
 **Cautions**
 - Each note and step of a batch is given a caution for every labeled ingredient that it mentions and
   that would clash in one of the batch's dishes, and for no other. So a labeled ingredient that's
   mentioned with no caution is pareve, or of the meal's own kind.
-- Some parts of that are only tested: ignoring case and spacing, seeing that a letter or a digit
-  touches a name, which note a substitute carries, and which dishes use a batch.
+- Some parts of that are only tested: telling where a word begins and ends, which note a substitute
+  carries, and which dishes use a batch.
 
 **Decisions**
 - Making or undoing a decision for one meal changes no other meal, no label and none of your
-  original recipes. When decisions are replayed, each meal depends only on the decisions about it,
-  and a plan's own decisions give back the same meals and labels.
+  original recipes.
+- Each meal depends only on kitchen.txt and the decisions about that meal. The same kitchen and
+  decisions always give the same meals and labels.
 - After an undo, the meals and labels are what the remaining decisions lead to.
-- A substitution that's made replaces each line that it applies to, in the whole meal or in the one
-  separate batch, and changes no other line and no recipe's yield, title or steps.
-- Each substitute is in the substitution's exact ratio to the line that it replaces, through the
-  equivalents if their units differ. It has an amount just when that line has one, and rescaling
-  keeps it so. That those are the replaced ingredient's equivalents is only tested.
-- The step that saves a decision always tries to, and shows it as made just when the save succeeded.
+- A substitution replaces each line of its ingredient or recipe whose amount allows it, in the whole
+  meal or in the one separate batch. It changes no other line, and no yield, title or step.
+- A substitute's amount is in the exact ratio that you gave, through equivalents if the units
+  differ. Choosing the right ingredient's equivalents is only tested.
+- A substitute has an amount if the line that it replaces has one, and otherwise it has none.
+- A decision is shown as made when saving it has succeeded, and only then.
 - `w` writes only what was made from the folder as it has just been read, with the decisions that
   were on the screen. It ends with a warning unless the writing succeeded.
 
 **Amounts**
 - Adding, subtracting, multiplying and dividing quantities never rounds.
 - Each batch has every line of its adapted recipe and no other, rescaled exactly.
-- A dish needs exactly as much of a recipe as it and its own batches call for. A batch that dishes
-  share makes exactly the sum of what each needs.
+- Each recipe inside a dish is made in exactly the amount that's called for, at any depth. A batch
+  that dishes share makes exactly the sum of what each needs.
 
 **The shopping list**
 - Every meal is in its trip's part, and a part has no other meals. With no trips, they're all in one.
-- What a part says you need is the exact sum of its meals' batches' ingredient lines, with one total
-  for all of an ingredient's amounts that convert. It says "as needed" just when one of those lines
-  has no amount. What you have is exactly the pantry's amounts and what earlier trips buy, less what
-  they need.
+- What a part says you need is the exact sum of its meals' adapted recipes, with one total for all
+  of an ingredient's amounts that convert. It says "as needed" if a line has no amount, and only
+  then.
+- What a part says you have is exactly the pantry and what earlier trips buy, less what they need.
 - A part has every ingredient of every dish of its meals, at any depth, and no other.
 - On each trip, what you buy and what you have cover every measured need. A need that converts to
   the package is bought in whole packages. With one fewer, or any less of an unpackaged amount,
   you'd be short, even with all that's left from earlier trips.
 - "Plenty" leaves nothing to buy, and nothing else covers "as needed".
-- Some parts of that are only tested: ignoring case and spacing in a trip's name, that each trip
-  comes once and in order, its heading, whether a row shows its need and what you have, writing an
-  amount as "2 × 1 lb", and which section a row goes in.
+- Some parts of that are only tested: that each trip comes once and in order, its heading, whether a
+  row shows its need and what you have, writing an amount as "2 × 1 lb", and which section a row
+  goes in.
 
 ## What's checked each time it runs
 
-The program stops what it's doing if one of these fails, and the proofs about amounts rely on that.
+The program stops if one of these fails. The proofs about amounts and the list rely on that.
 
 - The order of cooking has each recipe once, after every recipe that calls for it.
 - A recipe is asked for with an amount, in its own measure.
