@@ -1,9 +1,7 @@
 # Notes
 
 ## Open questions
-- **Does an opened package keep until a later trip?** Here it does, since rule 13 allows no spare
-  package. If Monday's quart of milk leaves 3 cups, Thursday's part says "have 3 cups". So fish that
-  has a package size may be left over for Friday too. The alternative is a way to say what spoils.
+None.
 
 ## Rules that must always hold
 1. No written meal has both a line that's labeled meat and one that's labeled dairy, however deep in
@@ -88,6 +86,7 @@
 - In the pantry, the number before "×" may be a fraction, as in "1/2 × 1 lb". "Plenty" beside other
   lines for that ingredient is shown as just "plenty".
 - A package size that's typed as a sum is written as typed, with no brackets.
+- An opened package keeps until a later trip, whatever is in it.
 - Once earlier trips have used up what the pantry had, a row has no "have", as in
   "[ ] beef: 2 lb (need 2 lb)". What's left of a package comes after the pantry's other amounts.
 - A trip's name may have commas and colons. An empty "trip:" is reported at its own line, and isn't
