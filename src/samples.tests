@@ -276,6 +276,37 @@ pub fn week_kitchen(
     """
 }
 
+// A sixth kitchen, with ten tags, whose meat dinner doubles Pie. `more` continues Pie, from
+// line 24.
+pub fn sauce_kitchen(more: Str) -> Text {
+  """
+    [Household]
+    tags: fish, chametz, gebrokts, veal, wine, nuts, sesame, gluten, soy, kitniyot
+    occasions: Passover
+    no kitniyot on Passover
+    [Labels]
+    beef: meat
+    butter, milk: dairy
+    flour, oil, pepper, salt, stock: pareve
+    [Substitutions]
+    cream = stock
+    White sauce = stock
+    1 cup butter = 3/4 cup oil
+    [Meal: Dinner]
+    kind: meat
+    serves: 8
+    occasion: Passover
+    - Pie
+    [Recipe: White sauce]
+    makes: 1 cup
+    - 1 cup milk
+    [Recipe: Pie]
+    serves: 4
+    - 1 lb beef
+    {more}
+    """
+}
+
 pub fn to_buy(plan: Plan) -> List<Text> {
   finished = papers.finish(plan) else panic("a question is open")
   finished.shopping_list.lines()

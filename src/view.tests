@@ -5,7 +5,8 @@ import ./clashes { Question }
 import ./folder
 import ./papers
 import ./samples {
-  cake_kitchen, mash_kitchen, meal_text, pantry, paths, pie_with, swap_at, week_kitchen,
+  cake_kitchen, mash_kitchen, meal_text, pantry, paths, pie_with, sauce_kitchen, swap_at, to_buy,
+  week_kitchen,
 }
 
 with Fs, Disk, FileInfo, FileControl = FakeDisk.new()
@@ -573,4 +574,33 @@ test "w picks up a renamed trip, and sets no decision aside" {
   expect io.read_text("menu/adapted-recipes.txt") == recipes
   renamed = thursday_part.replace("Thursday\n", "Erev Shabbat\n====")
   expect io.read_text("menu/shopping-list.txt") == "{monday_part}\n{renamed}"
+}
+
+const creamy_pie = """
+  - 1 cup White sauce
+  - 1/2 cup cream
+  > Stir in the cream, then pour on the white sauce.
+  > Bake until creamy.
+  """
+
+test "a step that calls for a replaced recipe or unlabeled ingredient has a caution" {
+  var window = open_kitchen(sauce_kitchen(creamy_pie))
+  expect window.press("s1s1w").contains("shopping-list.txt. The recipes have 2 cautions.")
+  expect to_buy(window.app.plan) == ["beef: 2 lb", "stock: 3 cups"]
+  expect io.read_text("menu/adapted-recipes.txt").ends_with("""
+    - 2 cups stock (instead of White sauce)
+    - 1 cup stock (instead of cream)
+    1. Stir in the cream, then pour on the white sauce.
+      ! Mentions cream: replaced in this recipe
+      ! Mentions White sauce: replaced in this recipe
+    2. Bake until creamy.
+
+    """)
+}
+
+test "a labeled ingredient is judged by its label, and a recipe that's still a line has no caution" {
+  kitchen = sauce_kitchen("{creamy_pie}\n[Labels]\ncream: dairy")
+  (recipes, _) = written_from(kitchen.replace("White sauce = stock", "milk = stock"), "s1s1w")
+  expect recipes.lines().filter(line => line.contains("!"))
+    == ["  ! Mentions cream: dairy in a meat meal"]
 }
