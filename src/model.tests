@@ -8,7 +8,7 @@ import ./model/exact { Exact, Tally, add }
 import ./model/pages { Card, Cooking, Page }
 import ./model/story { Choice, Leaf, Plate, Story }
 import ./model/trip
-import ./model/world { Food, Level, Need, Rule, Sitting, World, one_of, rules, sentence }
+import ./model/world { Item, Level, Need, Rule, Sitting, World, one_of, rules, sentence }
 import ./name { Name }
 import ./offers { Reach }
 import ./papers
@@ -99,7 +99,7 @@ fn expect_list_covers(list: Str, written: [Page], sittings: [Sitting], story: St
 }
 
 // The card's step is as she typed it. Under that and each note, there's a caution for just those of
-// its words that would clash as a line, in one of the dishes that are cooked from the card.
+// its words that were replaced, or would clash as a line in one of the dishes that use the card.
 fn expect_cautions(title: Str, card: Card, plates: [Plate], story: Story) {
   level = number_of(Name.typed(title.cut(' ').0))
   expect card.remarks.last()?.words == sentence(story.world.words[level])
@@ -107,9 +107,9 @@ fn expect_cautions(title: Str, card: Card, plates: [Plate], story: Story) {
   for remark in card.remarks {
     var expected = List<Text>()
     for word in remark.words.lower_ascii().replace("nut butter", "").split_in(ascii_set(" (!)")) {
-      need = Need { item: :food(Food.from_name(word) else continue), quantity: none }
+      need = Need { item: Item.from_name(word) else continue, quantity: none }
       problems =
-        plates.filter_map(plate => story.clash_from(Leaf { plate, path: [level], need }, foods))
+        plates.filter_map(plate => story.caution_for(Leaf { plate, path: [level], need }, foods))
       if problems.first() is some(problem) { expected.push_unique("{word}: {problem}") }
     }
 

@@ -178,13 +178,24 @@ fn Story.broken_custom(self, leaf: Leaf, foods: [Leaf]) -> Text? {
 }
 
 // The clash that one more line would bring to a meal's `foods`, whichever food is asked about.
-pub fn Story.clash_from(self, added: Leaf, foods: [Leaf]) -> Text? {
-  own = @problem(added, foods)
-  if own == "not labeled" { return none }
-  if own is not none { return own }
+fn Story.clash_from(self, added: Leaf, foods: [Leaf]) -> Text? {
+  if @problem(added, foods) is some(own) { return own }
   for other in foods {
     if @broken_custom(other, [added]) is some(custom) { return custom }
   }
 
   none
+}
+
+// The caution for a mention of this item in the leaf's recipe. Whatever has no label is judged by
+// whether the recipe called for it, and no longer does.
+pub fn Story.caution_for(self, mention: Leaf, foods: [Leaf]) -> Text? {
+  item = mention.need.item
+  if item is :food(_) and @problem(mention, foods) != "not labeled" {
+    return @clash_from(mention, foods)
+  }
+
+  was_there = @world.needs(mention.host()).any(need => need.item == item)
+  is_there = @needs(mention.plate, mention.host()).any(need => need.item == item)
+  if was_there and not is_there { "replaced in this recipe" } else { none }
 }

@@ -1,4 +1,5 @@
 // A generated kitchen, and its text.
+import arrays
 import random { Rng }
 import ./exact { Exact, Quantity, Unit }
 
@@ -15,6 +16,11 @@ pub fn Item.name(self) -> Text {
   }
 }
 
+pub fn Item.from_name(word: Str) -> Item? {
+  items = Food.all.map(food => Item.food(food)) + List.filled_by(4, at => Item.recipe(Level(at)))
+  items.first_where(item => item.name() == word)
+}
+
 // A line as the cook types it. With no unit, it has no amount at all.
 pub data Typed { item: Item, count: Count = 1, unit: Unit? = none }
 
@@ -24,7 +30,7 @@ fn Typed.text(self) -> Text {
 }
 
 // A word of a note or a step. "Nut butter" is labeled pareve.
-pub type Word = plain(Food) | shouted(Food) | inflected(Food) | nut_butter
+pub type Word = plain(Food) | shouted(Food) | inflected(Food) | nut_butter | recipe(Level)
 pub type Words = List<Word> where it.size <= 3
 
 // It begins with a verb, since a note that only listed a name would be a mistake.
@@ -36,6 +42,7 @@ pub fn sentence(words: [Word]) -> Text {
         :shouted(food) => " ({food.name.upper_ascii()}!)"
         :inflected(food) => " well {food.name}ed"
         :nut_butter => " on nut butter"
+        :recipe(level) => " over R{level}"
       })
       .join("")
 }
@@ -300,11 +307,28 @@ fn some_ask(edit rng: Rng) -> Ask {
   ])
 }
 
-fn some_words(edit rng: Rng) -> Words {
-  List.filled_by(3, _ => {
-    which = one_of(edit rng, Food.all)
-    one_of(edit rng, [Word.plain(which), :shouted(which), :inflected(which), :nut_butter])
+// They mention a line of the recipe that has no label, if there is one, since it may be replaced.
+fn some_words(edit rng: Rng, level: Level, entries: [Entry]) -> Words {
+  var words = List.filled_by(3, _ => {
+    (which, other) = (one_of(edit rng, Food.all), Level(rng.below(4)))
+    one_of(edit rng, [
+      Word.plain(which),
+      :shouted(which),
+      :inflected(which),
+      :nut_butter,
+      :recipe(other),
+    ])
   })
+
+  for entry in entries {
+    match entry {
+      :food(at, :mystery, _, _) if at == level => words[1] = :plain(:mystery)
+      :inner(at, inner, _) if at == level => words[0] = :recipe(inner)
+      else => {}
+    }
+  }
+
+  words
 }
 
 // Most of these are units that some rule converts.
@@ -342,7 +366,7 @@ pub fn World.busy(edit rng: Rng) -> World {
     entries,
     shelves,
     makes,
-    words: [some_words(edit rng), some_words(edit rng), some_words(edit rng), some_words(edit rng)],
+    words: arrays.map([0, 1, 2, 3], level => some_words(edit rng, Level(level), entries)),
     sittings: [Sitting.busy(edit rng), Sitting.busy(edit rng)],
     has_trips: rng.chance(0.5),
     practice: Practice {
