@@ -1,11 +1,13 @@
 # Notes
 
 ## Open questions
-None.
+- **Should a substitute that's replaced in its turn get a caution?** Here it doesn't, since no line
+  is "instead of" it. If butter became unlabeled margarine, and that became oil, the line says
+  "instead of butter", and "brush with margarine" has no caution.
 
 ## Rules that must always hold
 1. No written meal has both a line that's labeled meat and one that's labeled dairy, however deep in
-   its recipes either is. Notes and steps have only rules 8 and 11.
+   its recipes either is. Notes and steps have only rules 8, 11 and 18.
 2. Lines at every depth follow my household's customs too, and nobody else's are imposed on me.
 3. I'm always asked about a line's ingredient that has no label, even if it came in as a substitute.
 4. What I decide for one meal never alters another.
@@ -26,6 +28,8 @@ None.
 15. Each trip's part has every ingredient of its own meals, at any depth, and no other.
 16. Adding, renaming or removing trips changes no question, decision, caution or recipe.
 17. A kitchen with no trips has one list for all its meals, headed just "Shopping list".
+18. No written note or step mentions the recipe or unlabeled ingredient that's been replaced in its
+    recipe, without a caution under it.
 
 ## Other rules that a user would notice
 - Every meal says whether it's meat, dairy or pareve, and a clash is blamed on whatever differs.

@@ -186,14 +186,23 @@ by a custom, a caution follows it, on the Recipes page and in the written recipe
     1. Melt the butter, and mash.
       ! Mentions butter: dairy in a meat meal
 
+A recipe or an unlabeled ingredient has no label to be judged by. It gets a caution where the adapted
+recipe has a line "instead of" it, and no line of it left:
+
+    - 2 cups stock (instead of White sauce)
+    1. Pour on the white sauce.
+      ! Mentions White sauce: replaced in this recipe
+
 - A mention is the whole name, ignoring case and spacing, with no letter or digit touching either
   end. The program's own "instead of butter" isn't one.
-- A name doesn't count where it's part of a longer one that's labeled, or that has a line in that
-  adapted recipe, such as "peanut butter".
+- A name doesn't count where it's part of a longer one that's labeled, or that has a line or was
+  replaced in that adapted recipe, such as "peanut butter".
 - Each mention is judged alone. In a shared batch, a clash in any dish that uses it is enough.
 - Once no question is open, the queue's page and the notice after `w` say how many cautions there
   are. They don't stop `w`, and change no question, offer, amount or shopping list.
-- **Unlabeled words, other forms such as "buttered", and what's inside a recipe that's only
+- **Only the recipe that had the line says "replaced in this recipe".** If you replace the cream in a
+  sauce, the pie's step "top with the rest of the cream" gets no caution unless cream has a label.
+- **Other unlabeled words, other forms such as "buttered", and what's inside a recipe that's only
   mentioned aren't noticed.** "Butter the pan" is, since the program can't tell what words mean.
 
 ## What's proved
@@ -214,10 +223,12 @@ out a crash.
 
 **Cautions**
 - Each note and step of a batch is given a caution for every labeled ingredient that it mentions and
-  that would clash in one of the batch's dishes, and for no other. So a labeled ingredient that's
-  mentioned with no caution is pareve, or of the meal's own kind.
-- Some parts of that are only tested: telling where a word begins and ends, which note a substitute
-  carries, and which dishes use a batch.
+  that would clash in one of the batch's dishes. So a labeled ingredient that's mentioned with no
+  caution is pareve, or of the meal's own kind.
+- It's also given one for every recipe or unlabeled ingredient that it mentions, if the batch has a
+  line "instead of" that and no line of it. It's given no other.
+- Some parts of that are only tested: telling where a word begins and ends, what a substitute is
+  "instead of" and which note it carries, and which dishes use a batch.
 
 **Decisions**
 - Making or undoing a decision for one meal changes no other meal, no label and none of your

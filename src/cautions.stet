@@ -1,4 +1,4 @@
-// Points out an ingredient that a note or a step mentions, and that would clash there.
+// Points out what a note or a step mentions, if it would clash there or has been replaced.
 import ./batches { Batch }
 import ./clashes { Question }
 import ./mentions
@@ -7,9 +7,21 @@ import ./name { Name }
 import ./plan { Plan }
 import ./recipes { Source }
 
-// The cautions for each line and each step of a batch. A caution is the clash that there would be
-// if what's mentioned were a line.
-pub data Cautions { lines: List<List<Question>>, steps: List<List<Question>> }
+pub type Caution =
+  // The clash that there would be if this labeled ingredient were a line.
+  | clash(Question)
+  // A recipe or an unlabeled ingredient, which the batch no longer has.
+  | replaced(Name)
+
+spec fn Caution.subject(self) -> Name {
+  match self {
+    :clash(question) => question.source.ingredient
+    :replaced(name) => name
+  }
+}
+
+// The cautions for each line and each step of a batch.
+pub data Cautions { lines: List<List<Caution>>, steps: List<List<Caution>> }
 
 // Reads the notes and steps of one meal. `longest_label` is the size of the longest labeled name.
 pub type Proofreader {
@@ -34,15 +46,25 @@ fn Proofreader.is_labeled(self, name: Name) -> Bool {
   @plan.labels.has(name) and not @plan.kitchen.book.is_recipe(name)
 }
 
-// These names are looked for in the batch, so each hides any shorter one inside it.
-fn Proofreader.knows(self, name: Name, batch: Batch) -> Bool {
-  claim result == (@is_labeled(name) or any portion in batch.portions { portion.line.item == name })
-
-  @is_labeled(name) or batch.recipe.lines.any(line => line.item == name)
+spec fn has_line_of(name: Name, batch: Batch) -> Bool {
+  any portion in batch.portions { portion.line.item == name }
 }
 
-spec fn Proofreader.is_mentioned(self, ingredient: Name, words: Str, batch: Batch) -> Bool {
-  @is_labeled(ingredient) and mentions.is_mentioned(ingredient, words, name => @knows(name, batch))
+spec fn has_line_instead_of(name: Name, batch: Batch) -> Bool {
+  any portion in batch.portions { portion.line.instead_of?.item == name }
+}
+
+// These names are looked for in the batch, so each hides any shorter one inside it.
+fn Proofreader.knows(self, name: Name, batch: Batch) -> Bool {
+  claim result
+    == (@is_labeled(name) or has_line_of(name, batch) or has_line_instead_of(name, batch))
+
+  @is_labeled(name)
+    or batch.recipe.lines.any(line => line.item == name or line.instead_of?.item == name)
+}
+
+spec fn Proofreader.is_mentioned(self, subject: Name, words: Str, batch: Batch) -> Bool {
+  mentions.is_mentioned(subject, words, name => @knows(name, batch))
 }
 
 // A clash in any dish that uses the batch is enough.
@@ -52,23 +74,32 @@ spec fn Proofreader.would_clash(self, ingredient: Name, batch: Batch) -> Bool {
   }
 }
 
-spec fn warns_of(cautions: [Question], ingredient: Name) -> Bool {
-  any caution in cautions { caution.source.ingredient == ingredient }
-}
-
-// There's a caution for just those mentions that would clash.
-spec fn Proofreader.are_due(self, cautions: [Question], words: Str, batch: Batch) -> Bool {
-  opaque
-  every name: Name {
-    warns_of(cautions, name) == (@is_mentioned(name, words, batch) and @would_clash(name, batch))
+// A labeled ingredient is judged by its label, and anything else by whether it has been replaced.
+spec fn Proofreader.is_unwanted(self, name: Name, batch: Batch) -> Bool {
+  if @is_labeled(name) {
+    @would_clash(name, batch)
+  } else {
+    has_line_instead_of(name, batch) and not has_line_of(name, batch)
   }
 }
 
-// Whatever is mentioned with no caution is pareve, or of the meal's own kind.
-spec fn Proofreader.keeps_kind(self, cautions: [Question], words: Str, batch: Batch) -> Bool {
+spec fn warns_of(cautions: [Caution], name: Name) -> Bool {
+  any caution in cautions { caution.subject() == name }
+}
+
+// There's a caution for just those mentions that are unwanted.
+spec fn Proofreader.are_due(self, cautions: [Caution], words: Str, batch: Batch) -> Bool {
+  opaque
+  every name: Name {
+    warns_of(cautions, name) == (@is_mentioned(name, words, batch) and @is_unwanted(name, batch))
+  }
+}
+
+// A labeled ingredient that's mentioned with no caution is pareve, or of the meal's own kind.
+spec fn Proofreader.keeps_kind(self, cautions: [Caution], words: Str, batch: Batch) -> Bool {
   opaque
   every name, label in @plan.labels {
-    if @is_mentioned(name, words, batch) and not warns_of(cautions, name) {
+    if @is_labeled(name) and @is_mentioned(name, words, batch) and not warns_of(cautions, name) {
       label.kind is :pareve or label.kind == @meal.kind
     }
   }
@@ -86,8 +117,12 @@ pub fn Proofreader.cautions(self, batch: Batch) -> Cautions {
   }
 
   var longest = @longest_label
-  for line in batch.recipe.lines { longest = max(longest, line.item.size()) }
-  var lines = List<List<Question>>()
+  for line in batch.recipe.lines {
+    longest = max(longest, line.item.size())
+    if line.instead_of is some(original) { longest = max(longest, original.item.size()) }
+  }
+
+  var lines = List<List<Caution>>()
   for at, portion in batch.portions {
     invariant lines.size == at
     invariant every done, each in batch.portions[..at] {
@@ -101,7 +136,7 @@ pub fn Proofreader.cautions(self, batch: Batch) -> Cautions {
   Cautions { lines, steps: batch.recipe.method.map(step => @cautions_for(step, batch, longest)) }
 }
 
-fn Proofreader.cautions_for(self, words: Str, batch: Batch, longest: Size) -> List<Question> {
+fn Proofreader.cautions_for(self, words: Str, batch: Batch, longest: Size) -> List<Caution> {
   proved require every name: Name {
     if @knows(name, batch) { name.size() <= longest }
   }
@@ -110,18 +145,24 @@ fn Proofreader.cautions_for(self, words: Str, batch: Batch, longest: Size) -> Li
   claim @keeps_kind(result, words, batch)
 
   names = mentions.names_in(words, longest, name => @knows(name, batch))
-  names.filter_map(name => @clash(name, batch))
+  names.filter_map(name => @caution(name, batch))
 }
 
-fn Proofreader.clash(self, name: Name, batch: Batch) -> Question? {
-  claim (result is not none) == (@is_labeled(name) and @would_clash(name, batch))
-  claim if result is some(clash) { clash.source.ingredient == name }
+fn Proofreader.caution(self, name: Name, batch: Batch) -> Caution? {
+  claim (result is not none) == @is_unwanted(name, batch)
+  claim if result is some(found) { found.subject() == name }
 
-  if not @is_labeled(name) { return none }
+  if not @is_labeled(name) {
+    lines = batch.recipe.lines
+    is_replaced =
+      lines.any(line => line.instead_of?.item == name) and lines.all(line => line.item != name)
+    return if is_replaced { :replaced(name) } else { none }
+  }
+
   customs = @plan.kitchen.household.customs
   for dish in batch.dishes {
     if clashes.if_added(name, dish, @sources, @meal, @plan.labels, customs) is some(clash) {
-      return clash
+      return :clash(clash)
     }
   }
 

@@ -2,7 +2,7 @@ import ./household { Label }
 import ./kitchen { Kitchen }
 import ./papers
 import ./plan { Answer, Decision }
-import ./samples { mash_kitchen, named, swap_at, to_buy }
+import ./samples { mash_kitchen, named, sauce_kitchen, swap_at, to_buy }
 
 const butter = "  ! Mentions butter: dairy in a meat meal"
 const milk = "  ! Mentions milk: dairy in a meat meal"
@@ -95,4 +95,44 @@ test "a label from the screen doesn't count once its name is a recipe's" {
 
   kitchen = mash_kitchen(pie: "> Add nut milk.\n[Recipe: Nut milk]\nmakes: 1 cup\n- oil")
   expect under("Add nut milk.", adapted(kitchen, [:label(answer)])) == [[milk]]
+}
+
+const cream = "  ! Mentions cream: replaced in this recipe"
+const sauce = "  ! Mentions White sauce: replaced in this recipe"
+
+// The plan once Dinner has had these substitutions, in order.
+fn after(wordings: [Str], more: Str) -> Plan {
+  Plan(Frozen.of(Kitchen.parse(sauce_kitchen(more))), wordings.map(each => swap_at("dinner", each)))
+}
+
+test "what was replaced is ordered with the other mentions, in a note as in a step" {
+  words = "thinned with milk or more WHITE  sauce than butter"
+  plan = after(["White sauce = stock"], "- 1 cup White sauce, {words}\n- salt\n> Serve {words}.")
+  expect under("than butter)", plan) == [[milk, sauce, butter]]
+  expect under("than butter.", plan) == [[milk, sauce, butter]] and count(plan) == 6
+}
+
+test "what was replaced hides a shorter name, and a longer one hides it" {
+  lines =
+    "- 1 cup Milk glaze\n- cream\n- coconut cream\n> Add the milk glaze and the coconut cream."
+  rest = "[Labels]\ncoconut cream: pareve\n[Recipe: Milk glaze]\nmakes: 1 cup\n- milk"
+  plan = after(
+    ["cream = stock", "Milk glaze = oil"],
+    "{lines}\n{rest}\n[Substitutions]\nMilk glaze = oil",
+  )
+  expect under("coconut cream.", plan) == [["  ! Mentions Milk glaze: replaced in this recipe"]]
+}
+
+test "only the recipe that had the line gets the caution, even if its substitute is replaced too" {
+  glaze =
+    "[Recipe: Glaze]\nmakes: 1 cup\n- cream\n> Stir in the cream.\n[Substitutions]\nstock = oil"
+  plan = after(["cream = stock", "stock = oil"], "- 1 cup Glaze\n> Stir in the cream.\n{glaze}")
+  expect under("Stir in the cream.", plan) == [[], [cream]]
+}
+
+test "a replaced recipe that has come back as a substitute has no caution" {
+  rules = ["White sauce = stock", "cream = White sauce", "milk = oil"]
+  lines = "- 1 cup White sauce\n- 1 cup cream\n> Add the white sauce and the cream."
+  plan = after(rules, "{lines}\n[Substitutions]\n{rules[1..].join("\n")}")
+  expect under("and the cream.", plan) == [[cream]]
 }

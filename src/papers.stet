@@ -1,8 +1,7 @@
 // The text of the adapted recipes and the shopping list.
 import ./amount { Amount, with_name }
 import ./batches { Batch, BatchId }
-import ./cautions { Cautions, Proofreader }
-import ./clashes { Question }
+import ./cautions { Caution, Cautions, Proofreader }
 import ./household { Kind }
 import ./menu { Meal }
 import ./name { Name }
@@ -100,7 +99,7 @@ fn batch_text(
   text.add("\n")
   for at, portion in batch.portions {
     title = portion.made_in.map(inner => batch_title(inner, all)) else "{portion.line.item}"
-    text.add("- {line_text(portion.line, title)}\n{cautions_text(cautions.lines[at], plan)}")
+    text.add("- {line_text(portion.line, title, plan)}\n{cautions_text(cautions.lines[at], plan)}")
   }
 
   for at, step in batch.recipe.method {
@@ -110,8 +109,8 @@ fn batch_text(
   text
 }
 
-fn cautions_text(cautions: [Question], plan: Plan) -> Text {
-  cautions.map(caution => "  ! Mentions {wording.warning(caution, plan)}\n").join("")
+fn cautions_text(cautions: [Caution], plan: Plan) -> Text {
+  cautions.map(caution => "  ! Mentions {wording.caution(caution, plan)}\n").join("")
 }
 
 fn dish_title(dish: Name, all: Map<BatchId, Batch>) -> Text {
@@ -138,10 +137,10 @@ pub fn measured_text(line: Line, title: Str) -> Text {
   line.amount.map(amount => amount.text_with_name(title)) else "some {title}"
 }
 
-fn line_text(line: Line, title: Str) -> Text {
+fn line_text(line: Line, title: Str, plan: Plan) -> Text {
   text = with_note(measured_text(line, title), line.note)
   original = line.instead_of else return text
-  "{text} (instead of {with_note(original.title, original.note)})"
+  "{text} (instead of {with_note(wording.title(original.item, plan), original.note)})"
 }
 
 fn with_note(text: Str, note: Str) -> Text {

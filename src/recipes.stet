@@ -15,7 +15,7 @@ pub data Line {
 }
 
 // A line that was replaced. Its note is still the cook's own words.
-pub data Original { title: Text, note: Text }
+pub data Original { item: Name, note: Text }
 
 // A substitute has no note of its own, and is written with that of the line that it replaced.
 pub fn Line.cooks_note(self) -> Str {

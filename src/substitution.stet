@@ -85,7 +85,7 @@ pub fn Substitution.replacement(self, line: Line, book: Cookbook) -> List<Line>?
   }
 
   if line.item != @target.item { return none }
-  instead_of = line.instead_of else Original { title: book.title(line.item), note: line.note }
+  instead_of = line.instead_of else Original { item: line.item, note: line.note }
   var lines = List<Line>()
   for part in @parts { lines.push(try @substitute(part, line, instead_of, book)) }
 

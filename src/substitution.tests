@@ -32,7 +32,7 @@ test "an amount that's left to the cook stays so, and the line says what it repl
     Line {
       item: named("oil"),
       amount: none,
-      instead_of: Original { title: "butter", note: "for the pan" },
+      instead_of: Original { item: named("butter"), note: "for the pan" },
     },
   ]
 }

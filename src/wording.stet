@@ -1,4 +1,5 @@
 // Puts questions and decisions into the cook's words.
+import ./cautions { Caution }
 import ./clashes { Question }
 import ./household { Label }
 import ./name { Name }
@@ -33,6 +34,13 @@ pub fn problem(question: Question, plan: Plan) -> Text {
 // As in "butter: dairy in a meat meal".
 pub fn warning(question: Question, plan: Plan) -> Text {
   "{question.source.ingredient}: {problem(question, plan)}"
+}
+
+pub fn caution(caution: Caution, plan: Plan) -> Text {
+  match caution {
+    :clash(question) => warning(question, plan)
+    :replaced(name) => "{title(name, plan)}: replaced in this recipe"
+  }
 }
 
 pub fn decision(decision: Decision, plan: Plan) -> Text {
