@@ -604,3 +604,38 @@ test "a labeled ingredient is judged by its label, and a recipe that's still a l
   expect recipes.lines().filter(line => line.contains("!"))
     == ["  ! Mentions cream: dairy in a meat meal"]
 }
+
+// What stands between the dialog's border and this text.
+fn left_of(screen: Str, text: Str) -> Text {
+  line = screen.lines().first_where(each => each.contains(text)) else panic("{text} isn't shown")
+  line.cut_text(text).0.split_text("│").last()?.trim() else panic("it's inside a border")
+}
+
+test "the tenth tag is counted, has no number, and is reached with the arrows" {
+  var window = open_kitchen(sauce_kitchen("- 1 cup rice"))
+  window.session.resize(each((80, 24), (50, 12)))
+  expect window.press("p").contains("10 tags")
+  expect left_of(window.press(down.repeat(9)), "[ ] kitniyot") == ""
+  screen = window.press(" \r")
+  expect screen.contains("Labeled rice: pareve, kitniyot")
+  expect screen.contains("Your custom is: no kitniyot on Passover.")
+}
+
+// Butter has this many substitutes, from 1 tbsp of oil up.
+fn oily_kitchen(count: Size) -> Text {
+  rules = List.filled_by(count, at => "1 cup butter = {at + 1} tbsp oil")
+  sauce_kitchen("- 1 cup butter").replace("1 cup butter = 3/4 cup oil", rules.join("\n"))
+}
+
+test "twelve substitutes are counted, and the last three are reached with the arrows" {
+  var window = open_kitchen(oily_kitchen(12))
+  window.session.resize(each((80, 24), (50, 12)))
+  expect window.press("s").contains("12 substitutes")
+  expect left_of(window.press(down.repeat(8)), "1 cup butter = 9 tbsp") == "9"
+  for spoons in 10..=12 {
+    expect left_of(window.press(down), "1 cup butter = {spoons} tbsp") == ""
+  }
+
+  expect window.press("\rw").contains("Wrote")
+  expect io.read_text("menu/shopping-list.txt").contains("[ ] oil: 1 1/2 cups\n")
+}
