@@ -5,8 +5,8 @@ import ./clashes { Question }
 import ./folder
 import ./papers
 import ./samples {
-  cake_kitchen, mash_kitchen, meal_text, pantry, paths, pie_with, sauce_kitchen, swap_at, to_buy,
-  week_kitchen,
+  cake_kitchen, mash_kitchen, meal_text, named, pantry, paths, pie_with, sauce_kitchen, swap_at,
+  to_buy, week_kitchen,
 }
 
 with Fs, Disk, FileInfo, FileControl = FakeDisk.new()
@@ -638,4 +638,48 @@ test "twelve substitutes are counted, and the last three are reached with the ar
 
   expect window.press("\rw").contains("Wrote")
   expect io.read_text("menu/shopping-list.txt").contains("[ ] oil: 1 1/2 cups\n")
+}
+
+type ChoiceCount = Int where 1 <= it <= 30
+
+// Moves down to a choice that's shown as `text`, and types whatever number is beside it. If it has
+// none, it presses `key`. Returns the screen that she chose from.
+fn Window.pick(edit self, row: Size, text: Str, key: Str) -> Text {
+  screen = @press(down.repeat(row))
+  number = left_of(screen, text)
+  _ = @press(if number.is_empty() { key } else { number[..] })
+  screen
+}
+
+test "on any screen, the number beside a tag ticks that tag, and the tags are counted" (
+  count: ChoiceCount,
+  pick: u8,
+  columns: Columns,
+  rows: Rows,
+) {
+  (tags, row) = (List.filled_by(count, at => "tag {at}x"), pick % count)
+  dinner = meal_text("Dinner", "meat", "Pie") + "[Recipe: Pie]\nserves: 4\n- rice"
+  var window = open_kitchen("[Household]\ntags: {tags.join(", ")}{dinner}")
+  window.session.resize((columns, rows))
+  _ = window.press("p")
+  screen = window.pick(row, "[ ] {tags[row]}", " ")
+  _ = window.press("\r")
+  expect window.app.plan.labels[named("rice")].tags == [named(tags[row])]
+  expect screen.contains(" {count} tag") and screen.contains("escape cancel")
+}
+
+test "on any screen, the number beside a substitute makes that one, and they're counted" (
+  count: ChoiceCount,
+  pick: u8,
+  columns: Columns,
+  rows: Rows,
+) {
+  row = pick % count
+  rule = "1 cup butter = {row + 1} tbsp oil"
+  var window = open_kitchen(oily_kitchen(count))
+  window.session.resize((columns, rows))
+  _ = window.press("s")
+  screen = window.pick(row, rule, "\r")
+  expect window.app.plan.decisions == [swap_at("dinner", rule)]
+  expect screen.contains(" {count} substitute") and screen.contains("cancel")
 }
