@@ -30,6 +30,7 @@
 17. A kitchen with no trips has one list for all its meals, headed just "Shopping list".
 18. No written note or step mentions the recipe or unlabeled ingredient that's been replaced in its
     recipe, without a caution under it.
+19. Typing the number that's shown beside a choice picks that choice.
 
 ## Other rules that a user would notice
 - Every meal says whether it's meat, dairy or pareve, and a clash is blamed on whatever differs.
@@ -65,6 +66,7 @@
   replaced ingredient's equivalents, and the rest stay in the queue. One that contains what it
   replaces can't be chosen. One that would raise a new question, or have a part in an open one, can,
   with a warning.
+- An offer that can't be made has a number too, which does nothing, as Enter does.
 - An offer lists its clashes before its missing labels. If its warnings don't all fit, its last line
   says how many more there are. Its amounts are cut short if they'd push out the first warning.
 - At 50 columns by 12 rows or larger, the help line shows "q quit". In a dialog `q` does nothing,

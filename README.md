@@ -32,6 +32,9 @@ To adapt the whole example, press `s` `1` three times, then `b` `1`, `m` Enter, 
 | `w` | Write adapted-recipes.txt and shopping-list.txt, replacing the last ones |
 | `q` | Quit. Each decision is already saved, in decisions.json |
 
+A dialog says how many tags or substitutes it has. The first nine have a number, which picks that
+one. Reach the others with ↑ ↓, and then press Space to tick a tag, or Enter to make a substitution.
+
 ## kitchen.txt
 
 This is the one file in the folder that you write, and the program never changes it.
@@ -293,7 +296,8 @@ The program stops if one of these fails. The proofs about amounts and the list r
   - That an offer's warnings come true, and cover the problems that its substitute has in the dish.
 - The amounts in an offer, turning a question round with `o`, the screen, and what `q` says.
 - The count of cautions. On generated screens from 50 by 12 up, that an offer shows or counts each
-  warning, with its clashes first, and that the help line shows "q quit".
+  warning, with its clashes first, that the number beside a choice picks it, and that the help line
+  shows "q quit".
 - That every key which decides something saves it, reading decisions.json back, and a power cut
   while the files are written.
 - The built program, on the example and on 20 meals from 1,000 recipes, nested 100 deep, with no

@@ -13,10 +13,18 @@ import ./styles
 
 const width = ui.Length.percent(90)
 
-// The list of offers has this many rows, if the screen has room for them and for the dialog's
-// border, its gap and two rows of help.
+// A list has this many rows, if the screen has room for them and for the rest of the dialog.
+const most_tag_rows = 9
 const most_offer_rows = 14
-const dialog_rows = 5
+
+// The border, the total and two rows of help.
+const rows_around_offers = 5
+
+// The border, two rows of question, a gap, the total and the help.
+const rows_around_tags = 7
+
+// The keys of the first choices. The rest have no number, since a choice is made by one key.
+const digits = "123456789".char_list()
 
 // An offer's details have this margin on each side. The list's scrollbar goes in the right one.
 const margin = "   "
@@ -24,33 +32,40 @@ const margin = "   "
 pub fn show(edit app: App, screen_rows: Size) {
   match copy app.dialog {
     none => {}
-    some(:tags(ingredient, label)) => choose_tags(edit app, ingredient, label)
+    some(:tags(ingredient, label)) => choose_tags(edit app, ingredient, label, screen_rows)
     some(:offers(reach, offers)) => choose_offer(edit app, reach, offers, screen_rows)
   }
 }
 
-// Handles the keys that both dialogs have. Returns the row that a digit has picked, if any.
-fn common_keys(edit app: App, rows: Size) -> Size? {
+fn number_beside(row: Size) -> Char { digits.get(row) else ' ' }
+
+// Ends either dialog with its total and its keys. Returns the row that a digit has picked, if any.
+fn footer(edit app: App, rows: Size, singular: Str, plural: Str) -> Size? {
+  ui.label("{rows.with_noun(singular, plural)}{if rows > 1 { " (↑ ↓ to move)" } else { "" }}")
   if ui.is_pressed(:escape, help: "cancel") { app.close_dialog() }
   ui.key_help()
-  for row, digit in "123456789".char_list() {
+  for row, digit in digits {
     if row < rows and ui.is_pressed(:char(digit)) { return row }
   }
 
   none
 }
 
-fn choose_tags(edit app: App, ingredient: Name, label: Label) {
+fn choose_tags(edit app: App, ingredient: Name, label: Label, screen_rows: Size) {
   tags = copy app.plan.kitchen.household.tags
-  ui.dialog("tags", "{ingredient}: {label.kind.name}", width: width, gap: 1, () => {
+  height = (screen_rows - rows_around_tags).clamp(1, most_tag_rows)
+  ui.dialog("tags", "{ingredient}: {label.kind.name}", width: width, () => {
     ui.text("Is it any of these too? Tick each one with its number or Space.")
-    app.choice = ui.list("tags", tags.size, app.choice, height: :at_most(9), row => {
-      ui.label("{row + 1} [{if label.tags.has(tags[row]) { "x" } else { " " }}] {tags[row]}")
+    ui.label("")
+    app.choice = ui.list("tags", tags.size, app.choice, height: :at_most(height), row => {
+      ui.label(
+        "{number_beside(row)} [{if label.tags.has(tags[row]) { "x" } else { " " }}] {tags[row]}"
+      )
     })
 
     if ui.is_pressed(:char(' ')) { app.toggle_tag(tags[app.choice]) }
     if ui.is_pressed(:enter, help: "save the label") { app.label(ingredient, label) }
-    if common_keys(edit app, tags.size) is some(row) { app.toggle_tag(tags[row]) }
+    if footer(edit app, tags.size, "tag", "tags") is some(row) { app.toggle_tag(tags[row]) }
   })
 }
 
@@ -60,12 +75,12 @@ fn choose_offer(edit app: App, reach: Reach, offers: [Offer], screen_rows: Size)
     :separate_batch => "Make a separate batch for this dish"
   }
 
-  height = (screen_rows - dialog_rows).clamp(1, most_offer_rows)
-  ui.dialog("offers", title, width: width, gap: 1, () => {
+  height = (screen_rows - rows_around_offers).clamp(1, most_offer_rows)
+  ui.dialog("offers", title, width: width, () => {
     ui.with_size(height: :fit, (columns, _) => {
       room = Room { columns: max(columns - 2 * margin.size, 1), rows: height - 1 }
       app.choice = ui.list("offers", offers.size, app.choice, height: :at_most(height), row => {
-        ui.label("{row + 1}  {offers[row].wording}", style: styles.strong)
+        ui.label("{number_beside(row)}  {offers[row].wording}", style: styles.strong)
         describe(offers[row], app.plan, room)
       })
     })
@@ -74,7 +89,9 @@ fn choose_offer(edit app: App, reach: Reach, offers: [Offer], screen_rows: Size)
       app.accept(offers[app.choice])
     }
 
-    if common_keys(edit app, offers.size) is some(row) { app.accept(offers[row]) }
+    if footer(edit app, offers.size, "substitute", "substitutes") is some(row) {
+      app.accept(offers[row])
+    }
   })
 }
 
