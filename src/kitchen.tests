@@ -1,5 +1,5 @@
 import ./amount { Amount }
-import ./samples { paths, pie_plan, pie_with, week_kitchen }
+import ./samples { paths, pie_plan, pie_with, sauce_kitchen, week_kitchen }
 
 const practice_text = """
   [Household]
@@ -99,6 +99,25 @@ const sum_message = "amounts can be added only if they have units that convert"
 test "a range is a mistake" {
   range = each("2 to 3 cups", "2 or 3 cups", "2 – 3 cups", "1 cup to 2 cups", "2-3 cups")
   expect mistake_in(pie_with("- {range} water")) == "18: {range_message}"
+}
+
+test "a mixed number that can't be read whole is a mistake" {
+  line = each(
+    "1 1/2c flour",
+    "1 ½c flour",
+    "1-1/2c flour",
+    "1 1/2tbs oil",
+    "1 1/2-inch piece ginger",
+    "1 and a half cups flour",
+    "1 cup and a half flour",
+  )
+  mistake = mistake_in(sauce_kitchen("- {line}"))
+  expect mistake.starts_with("24: ") and not mistake.contains("range")
+}
+
+test "a hyphen that doesn't make a mixed number still makes a range" {
+  line = each("1-2 cups", "1/2-1 cup", "1-1 1/2 cups", "1/4-1/2 cup", "1-3/2 cups", "1-1/2-2 cups")
+  expect mistake_in(sauce_kitchen("- {line} flour")) == "24: {range_message}"
 }
 
 test "a sum of units that don't convert is a mistake" {

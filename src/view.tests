@@ -683,3 +683,19 @@ test "on any screen, the number beside a substitute makes that one, and they're 
   expect window.app.plan.decisions == [swap_at("dinner", rule)]
   expect screen.contains(" {count} substitute") and screen.contains("cancel")
 }
+
+test "a mixed number is doubled whole, and a number in a name stays as it is" {
+  (typed, keys, written) = each(
+    ("1-1/2 cups flour", "w", "3 cups flour"),
+    ("1-½ cups flour", "w", "3 cups flour"),
+    ("1 1/2cups flour", "w", "3 cups flour"),
+    ("2 of 1/2-inch sticks cinnamon", "p\rw", "4 of 1/2-inch sticks cinnamon"),
+    ("3/4 of 1/2-inch sticks cinnamon", "p\rw", "1 1/2 of 1/2-inch sticks cinnamon"),
+    ("2 9-inch crusts", "p\rw", "4 9-inch crusts"),
+    ("2 cups half and half", "p\rw", "4 cups half and half"),
+    ("2 andouilles", "p\rw", "4 andouilles"),
+    ("1 lb 1 1/2-inch cubes", "p\rw", "2 lb 1 1/2-inch cubes"),
+    ("2 cans (14-1/2 oz) figs", "p\rw", "4 cans (14-1/2 oz) figs"),
+  )
+  expect written_from(sauce_kitchen("- {typed}"), keys).0.ends_with("\n- {written}\n")
+}
