@@ -3,6 +3,7 @@ import unicode
 import ../amount { Measure }
 import ../fraction { Fraction }
 import ../kitchen { Kitchen }
+import ../name { single_spaced }
 import ../papers
 
 type Small = Int where 1 <= it <= 5000
@@ -87,7 +88,9 @@ test "a written line reads back, even if its name begins like an amount" (
   above: Small,
   halves: Bool,
 ) {
-  for name in ["flour", "cloves", "4 oz steaks", "1/2 inch cubes", "2% milk", "head cheese"] {
+  for name in [
+    "flour", "cloves", "4 oz steaks", "1/2 inch cubes", "½-inch cubes", "2% milk", "head cheese",
+  ] {
     for measure in measures {
       amount = Amount { quantity: Fraction(above, if halves { 2 } else { 1 }), measure }
       line = Line { item: Name.typed(name), amount }
@@ -136,6 +139,56 @@ test "amounts that are joined are their sum, or a mistake" (first: Typed, furthe
 
   eighths = ([first] + further).sum(each => each.number.eighths * each.unit.size)
   expect_everywhere(text, Amount { quantity: Fraction(eighths, 8), measure })
+}
+
+table Part  | text: Str | eighths: Int {
+  slashed   | "1/2"     | 4
+  unreduced | "12/16"   | 6
+  glyph     | "⅜"       | 3
+}
+
+const mixing_joints: List<Text> = [" ", "-", "\u{2010}", "\u{2011}"]
+
+test "a mixed number is read whole, however it's joined" (
+  whole: Small,
+  part: Part,
+  unit: Spelling,
+) {
+  quantity = Fraction(8 * whole + part.eighths, 8)
+  for joint in mixing_joints {
+    number = "{whole}{joint}{part.text}"
+    amount = Amount { quantity: quantity.times(Fraction(unit.size)), measure: unit.measure }
+    expect_everywhere("{number}{unit.text}", amount)
+    expect_everywhere("{number}{unit.text} + {number}{unit.text}", amount.plus(amount))
+    expect_everywhere(number, Amount { quantity, measure: :count })
+  }
+}
+
+test "whatever touches a mixed number, it's read whole or refused" (
+  whole: Small,
+  part: Part,
+  anything: Char,
+) {
+  // A digit would make it another fraction.
+  if anything is '0'..='9' { return }
+  expected = Amount { quantity: Fraction(8 * whole + part.eighths, 8), measure: :count }
+  for joint in mixing_joints + [" and ", " & "] {
+    for ending in ["{anything}", "c", "tbs", "-inch", "%", ".", "/3", "cupful", "(x)"] {
+      text = single_spaced("{whole}{joint}{part.text}{ending} figs")
+      line = read_line(Row { number: 1, text: "" }, text, Cookbook {}) catch _ { continue }
+
+      // The one character may be a space, or a unit such as "g".
+      unit = Amount.parse("1{ending}") else Amount { ..expected, quantity: Fraction(1) }
+      expect (text, line.amount) == (text, unit.times(expected.quantity))
+    }
+  }
+}
+
+test "an amount that's followed by \"and\" is a mistake" (typed: Typed, has_unit: Bool) {
+  start = if has_unit { typed.text() } else { Text(typed.number.text) }
+  for rest in ["and a half", "AND one third cups", "and-a-half", "& a half", "and"] {
+    expect_mistake_everywhere("{start} {rest}", "")
+  }
 }
 
 test "a range is a mistake, however it's put" (low: Typed, high: Typed, has_unit: Bool) {
