@@ -31,6 +31,7 @@
 18. No written note or step mentions the recipe or unlabeled ingredient that's been replaced in its
     recipe, without a caution under it.
 19. Typing the number that's shown beside a choice picks that choice.
+20. A mixed number is read whole, or refused.
 
 ## Other rules that a user would notice
 - Every meal says whether it's meat, dairy or pareve, and a clash is blamed on whatever differs.
@@ -45,8 +46,9 @@
   ingredients. Ingredients are shown in lower case.
 - A recipe can't have a label, or share its name with one of its own ingredients.
 - A recipe's name is looked for before the amount, the longest first. If there's a Pound cake,
-  "1 pound cake" is one of those, and "1 lb cake" is a weight. An ingredient's name isn't, so
-  "5 spice powder" needs an amount before it.
+  "1 pound cake" is one of those, and "1 lb cake" is a weight. If there's a recipe called
+  "1/2-inch noodles", "2 1/2-inch noodles" is two of those. An ingredient's name isn't looked for,
+  so "5 spice powder" needs an amount before it.
 - Any of Unicode's line breaks ends a line of kitchen.txt.
 - A tag or an occasion has to be declared in [Household], so that a misspelling is reported. The
   first mistake in kitchen.txt is reported with its line, and the file isn't used until it's mended.
@@ -75,6 +77,8 @@
   with a recipe among its parts leaves that line in the queue, and its offer says that the line
   needs an amount. A recipe that I list myself with no amount means one batch.
 - A sum with a number that has no unit, such as "2 + 1 eggs" or "1 + 1/2 cups", is a mistake.
+- "&" after an amount is a mistake, as "and" is. A mixed number may have a pasted or a non-breaking
+  hyphen, but with a dash, "1–1/2" is a range.
 - A decimal after a count is a size, as in "2 0.75 l bottles". A fraction that's pasted with
   Unicode's fraction slash is a mistake, and so is a volume or a weight with no name.
 - A name may begin with a number, as in "1 cup 2% milk". Where it would be read as part of the

@@ -93,7 +93,13 @@ This is the one file in the folder that you write, and the program never changes
 - The units are tsp, tbsp, fl oz, cup, pint, quart, gallon, oz, lb, ml, l, g and kg, and batch,
   bottle, bunch, can, clove, head, jar, loaf, package, pinch, serving, sheet, slice, sprig, stalk
   and stick. A number alone counts things.
-- A number is written like `2`, `1.5`, `1 1/2` or `1⅜`, with any single-character fraction.
+- A number is written like `2`, `1.5`, `1 1/2` or `1⅜`, with any single-character fraction. A whole
+  number, a hyphen and a fraction below one, with no spaces, is a mixed number too: `1-1/2`.
+- A whole number and then a fraction that touches anything but a known unit is a mistake, as
+  `2c flour` is. So `1 1/2c flour` is one, and so is `1 1/2-inch piece ginger`, which could mean two
+  things. "Of" keeps a count apart from such a name, both as you type it and as it's written:
+  `2 of 1/2-inch sticks cinnamon`.
+- An amount that's followed by the word "and" is a mistake, as in `1 and a half cups flour`.
 - `1 cup + 2 tbsp`, `1 tbsp plus 1 tsp` and `1 lb 4 oz` are each one amount, wherever an amount has a
   unit. A sum whose units don't convert is a mistake. In a substitution, a `+` that follows a name
   begins the next part.
@@ -281,8 +287,8 @@ The program stops if one of these fails. The proofs about amounts and the list r
 ## What's only tested
 
 - Reading kitchen.txt, and the sizes of the units. That includes, on generated lines, that a note
-  which lists a known name is reported, that an amount is read whole, and that a written amount can
-  be typed back in.
+  which lists a known name is reported, that an amount or a mixed number is read whole or refused,
+  and that a written amount can be typed back in.
 - These are compared with a plain model, on generated menus with units, lines that have no amount,
   substitutes that are recipes, equivalents, pantries, packages, trips, saved decisions and undo:
   - The two written texts. The model reads them, adds up the recipes to get what's needed, and

@@ -138,6 +138,8 @@ pub table Flaw   | message: Str {
   side_by_side   | `put "+" between these amounts, or "of" if the second is part of the name`
   second_amount  | "only the first amount would be rescaled, so give each line one amount"
   fraction_slash | `type this fraction again, with an ordinary "/"`
+  stuck_fraction | `write "1 1/2 cups", or "1 of 1/2-inch" if the fraction is part of the name`
+  and_more       | `"and" can't follow an amount, so write all of it as in "1 1/2 cups"`
 }
 
 pub type Reading = amount(Amount) | flawed(Flaw)
@@ -166,6 +168,10 @@ pub fn read_with_name(text: Str) -> (Reading, Str)? {
 // Reads all of the amount that the text begins with, and returns what follows it.
 pub fn read_start(text: Str) -> (Reading, Str)? {
   var term = try first_term(text)
+  if stuck_fraction_after(term.amount(), term.rest) is some(rest) {
+    return (Reading.flawed(:stuck_fraction), rest)
+  }
+
   var reading = Reading.amount(term.amount())
   while joint_after(term.unit, term.rest) is some((joint, after)) {
     next = first_term(after)
@@ -173,7 +179,14 @@ pub fn read_start(text: Str) -> (Reading, Str)? {
     term = next else return (reading, after)
   }
 
-  (reading, term.rest.trim())
+  rest = term.rest.trim()
+  if reading is :amount(_) and starts_with_and(rest) { reading = :flawed(:and_more) }
+  (reading, rest)
+}
+
+fn starts_with_and(text: Str) -> Bool {
+  (word, _) = unicode.split_prefix_where(text, unicode.is_letter)
+  word.equals_no_case_ascii("and") or text.starts_with("&")
 }
 
 type Joint = sum | range | unmarked
@@ -191,6 +204,23 @@ fn joined(so_far: Reading, joint: Joint, next: Amount?) -> Reading {
 type Term { number: Fraction, unit: Amount, rest: Str }
 
 fn Term.amount(self) -> Amount { @unit.times(@number) }
+
+// The "1/2c" of "1 1/2c", and what follows. It may be the rest of the number, or begin a name.
+fn stuck_fraction_after(amount: Amount, text: Str) -> Str? {
+  from text
+
+  next = fraction.after_hyphen(text) else text.trim_start()
+  if amount.measure is :count and amount.quantity.is_whole() and is_stuck(next) {
+    next
+  } else {
+    none
+  }
+}
+
+// It begins with a fraction that touches something other than a unit.
+fn is_stuck(text: Str) -> Bool {
+  fraction.at_start(text) is not none and first_term(text) is none
+}
 
 // Ounces need no mark to join them to pounds. Other amounts that convert do, since "2 l 330 ml
 // cans" may not be a sum.
@@ -257,14 +287,16 @@ fn first_term(untrimmed: Str) -> Term? {
 
 // Reads text such as "1 1/2 cups", "250g" or "3", with nothing after it.
 fn number_and_unit(text: Str) -> (Fraction, Amount)? {
-  var words = spaced(text.lower_ascii()).replace("fl oz", "floz").words().map(word => Text(word))
+  var words = spaced(fraction.unhyphenated(text).lower_ascii())
+    .replace("fl oz", "floz")
+    .words()
+    .map(word => Text(word))
   var quantity = try Fraction.parse(try words.first())
   _ = words.remove(0)
 
   // Only a proper fraction can follow a whole number, so "2 14 oz" and "2 0.5 l" aren't sums.
   if words.first() is some(word) and not word.has('.') and Fraction.parse(word) is some(part) {
-    is_whole = quantity.split(Fraction(1)).1 is none
-    if not is_whole or part.split(Fraction(1)).0 is not none { return none }
+    if not quantity.is_whole() or not part.is_below_one() { return none }
     quantity = quantity.plus(part)
     _ = words.remove(0)
   }
@@ -309,10 +341,12 @@ pub fn Amount.text(self) -> Text {
 
 pub fn Amount.text_with_name(self, name: Str) -> Text { with_name(@text(), name) }
 
-// Puts a name after an amount, with "of" where they'd be misread, as in "2 lb of 4 oz steaks".
+// Puts a name after an amount, with "of" where they'd be misread, as in "2 lb of 4 oz steaks"
+// or "1 1/2 of 1/2-inch sticks".
 pub fn with_name(written: Str, name: Str) -> Text {
   line = "{written} {name}"
-  if read_with_name(line) is some((_, read)) and read == name {
+  is_unclear = is_stuck(name) and Amount.parse(written)?.measure == :count
+  if read_with_name(line) is some((:amount(_), read)) and read == name and not is_unclear {
     line
   } else {
     "{written} of {name}"

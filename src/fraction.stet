@@ -1,6 +1,7 @@
 // Exact positive fractions of any size. Scaling through nested recipes multiplies denominators, so
 // a fixed width would have to round or overflow.
 import big { Nat }
+import unicode
 
 // It's always in lowest terms, so `==` compares values.
 pub type Fraction { pub readonly numerator: Nat, pub readonly denominator: Nat }
@@ -165,6 +166,9 @@ pub proof fn interchangeable(a: Ratio, b: Ratio, other: Ratio) {
 
 pub fn Fraction.is_above_one(self) -> Bool { @numerator.compare(@denominator) > 0 }
 
+pub fn Fraction.is_below_one(self) -> Bool { @numerator.compare(@denominator) < 0 }
+pub fn Fraction.is_whole(self) -> Bool { @split(Fraction(1)).1 is none }
+
 // Splits this into as many whole steps as fit, and what's left. A part that would be zero is none.
 pub fn Fraction.split(self, step: Fraction) -> (Fraction?, Fraction?) {
   steps = @over(step)
@@ -227,6 +231,37 @@ pub fn Fraction.parse(word: Str) -> Fraction? {
 
 pub fn starts_with_number(text: Str) -> Bool {
   text.trim_prefix(".").get(0) is some('0'..='9') or glyphs.any(glyph => text.starts_with(glyph.0))
+}
+
+// The fraction that the text begins with, such as 3/4 or ½, whatever follows it.
+pub fn at_start(text: Str) -> Fraction? {
+  if glyphs.first_where(glyph => text.starts_with(glyph.0)) is some((_, numerator, denominator)) {
+    return Fraction(numerator, denominator)
+  }
+
+  (above, rest) = split_digits(text)
+  (below, _) = split_digits(try rest.strip_prefix("/"))
+  Fraction.parse("{above}/{below}")
+}
+
+// If the text begins with a mixed number such as 1-1/2, this puts a space for its hyphen.
+pub fn unhyphenated(text: Str) -> Text {
+  (whole, rest) = split_digits(text)
+  part = after_hyphen(rest) else return text
+  if not whole.is_empty() and at_start(part)?.is_below_one() == true {
+    "{whole} {part}"
+  } else {
+    text
+  }
+}
+
+// A dash isn't a hyphen.
+pub fn after_hyphen(text: Str) -> Str? {
+  text.strip_prefix("-") else text.strip_prefix("\u{2010}") else text.strip_prefix("\u{2011}")
+}
+
+fn split_digits(text: Str) -> (Str, Str) {
+  unicode.split_prefix_where(text, char => char is '0'..='9')
 }
 
 // Writes it as a cook would, as in 2, 3/4 or 1 1/2.

@@ -77,7 +77,7 @@ test "a line has an amount, a name and a note" {
 test "a name may begin with a number" {
   expect paths(pie_plan("- 1 cup 2% milk\n- 2 cans 14 oz tomatoes").questions())
     == ["pie>2% milk", "pie>14 oz tomatoes"]
-  expect line_read_from("2 1/2-inch slices ginger") == "2|1/2-inch slices ginger|"
+  expect line_read_from("2 of 1/2-inch slices ginger") == "2|1/2-inch slices ginger|"
   expect line_read_from("1 2-3 lb chicken") == "1|2-3 lb chicken|"
   expect line_read_from("1 lb 16-20 shrimp") == "1 lb|16-20 shrimp|"
   expect line_read_from("2 lb 6 fl oz cartons") == "2 lb|6 fl oz cartons|"
@@ -134,6 +134,7 @@ test "a sum needs a unit on each amount, and then a name" {
 test "a second amount, which wouldn't be rescaled, is a mistake" {
   line = each(
     "2 eggs + 1 yolk",
+    "2 eggs + 1-1/2 yolks",
     "1 cup 2 tbsp flour",
     "1 and 1/2 cups flour",
     "1 cup minus 2 tbsp flour",
@@ -298,6 +299,7 @@ const note_amounts = [
   "250g ",
   "2 Cans ",
   "⅜ cup ",
+  "1-1/2 cups ",
   "1 lb ",
   "1 lb 4 oz ",
   "1 cup + 2 tbsp + 1 tsp of ",

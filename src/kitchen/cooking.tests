@@ -194,6 +194,8 @@ test "an amount that's followed by \"and\" is a mistake" (typed: Typed, has_unit
 test "a range is a mistake, however it's put" (low: Typed, high: Typed, has_unit: Bool) {
   start = if has_unit { low.text() } else { Text(low.number.text) }
   for joint in [" to ", " OR ", "-", " - ", " -", " -- ", "–", " – ", "—", " − "] {
+    // "2-⅜" is a mixed number.
+    if start == "2" and joint == "-" and high.number is :glyph { continue }
     expect_mistake_everywhere("{start}{joint}{high.text()}", "choose one amount")
     expect_mistake_everywhere("1 cup + {start}{joint}{high.text()}", "choose one amount")
   }

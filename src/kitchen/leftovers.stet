@@ -2,6 +2,7 @@
 //
 // A name may still give the size of each piece, as in "2 cans (400 g/14 oz) tomatoes".
 import ../amount { Amount, Flaw }
+import ../fraction
 import ../recipes { Line }
 
 // Web pages write "1 1/2" with this, which would be read as one of something.
@@ -26,8 +27,9 @@ fn has_bracketed_amount(name: Str) -> Bool {
 
 // As in "eggs + 1 yolk". A joint that follows a size only continues that size.
 fn has_joined_amount(name: Str) -> Bool {
-  spaced = name.replace("+", " + ").replace("&", " & ").replace("/", " / ").replace("(", " ")
-  words = spaced.words().list()
+  spaced = name.replace("+", " + ").replace("&", " & ").replace("(", " ")
+  apart = spaced.words().map(fraction.unhyphenated).join(" ").replace("/", " / ")
+  words = apart.words().list()
   for at, word in words {
     if word is not "+" | "&" | "/" | "and" | "or" | "plus" | "minus" | "less" { continue }
     next = words.get(at + 1) else continue
