@@ -699,3 +699,31 @@ test "a mixed number is doubled whole, and a number in a name stays as it is" {
   )
   expect written_from(sauce_kitchen("- {typed}"), keys).0.ends_with("\n- {written}\n")
 }
+
+test "a small screen names the ingredient at the end of a long path" {
+  var window = open_kitchen(sauce_kitchen("""
+    - 1 cup Grandmother's classic white sauce
+    [Recipe: Grandmother's classic white sauce]
+    makes: 1 cup
+    - 1/4 cup Slow-cooked golden roux
+    [Recipe: Slow-cooked golden roux]
+    makes: 1 cup
+    - 1/2 cup ghee
+    - 1/2 cup schmaltz
+    """))
+  window.session.resize(each((50, 12), (50, 15), (60, 14)))
+  expect window.press("").contains("golden roux › ghee")
+  expect window.press(down).contains("golden roux › schmaltz")
+}
+
+test "a small screen has all of the warning that a decision was set aside" {
+  kitchen = sauce_kitchen("- 1 cup butter")
+  var window = open_kitchen(kitchen)
+  _ = window.press("s1")
+  window = open_kitchen(kitchen.replace("3/4", "2/3"))
+  window.session.resize((50, 12))
+  screen = window.press("")
+  expect screen.contains("1 decision was set aside.")
+  expect screen.contains("Your next decision will forget it.")
+  expect screen.contains("Pie › butter") and screen.contains("q quit")
+}
