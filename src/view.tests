@@ -1,9 +1,11 @@
 // A Session runs the view with no terminal.
 import io
 import system { FakeDisk }
+import unicode
 import ./clashes { Question }
 import ./folder
 import ./papers
+import ./plan { Decision, Drop }
 import ./samples {
   cake_kitchen, mash_kitchen, meal_text, named, pantry, paths, pie_with, sauce_kitchen, swap_at,
   to_buy, week_kitchen,
@@ -726,4 +728,86 @@ test "a small screen has all of the warning that a decision was set aside" {
   expect screen.contains("1 decision was set aside.")
   expect screen.contains("Your next decision will forget it.")
   expect screen.contains("Pie › butter") and screen.contains("q quit")
+}
+
+type Objection = unlabeled | wrong_kind | avoided | meets
+type Event = nothing | set_aside(count: Width, by_w: Bool) | mistake(size: u8)
+
+// A panel has this much room at 50 columns.
+type Width = Int where 1 <= it <= 46
+type Widths = List<Width> where it.size <= 15
+
+// Words that take exactly this many columns, and end with the letter.
+fn name_of(width: Width, letter: Str) -> Text {
+  unicode.pad_end(unicode.truncate("ab 寿 cd-efg ".repeat(4), width - 1, ""), width - 1, 'x')
+    + letter
+}
+
+// A dish, and a chain of recipes inside it whose titles are about this wide.
+fn chain_text(dish: Str, titles: [Width], ingredient: Str) -> Text {
+  var text = "[Recipe: {dish}]\nserves: 4\n"
+  for at, width in titles {
+    title = "{dish}{at} {name_of(width, "r")}"
+    text.add("- {title}\n[Recipe: {title}]\nmakes: 1\n")
+  }
+
+  text + "- {ingredient}\n"
+}
+
+test "from 50 by 12 up, each path ends with its ingredient, and what was set aside is told whole" (
+  titles: Widths,
+  other_titles: Widths,
+  widths: [Width; 3],
+  objection: Objection,
+  event: Event,
+  is_smallest: Bool,
+  columns: Columns,
+  rows: Rows,
+) {
+  (ingredient, other, tag) =
+    (name_of(widths[0], "é"), name_of(widths[1], "z"), name_of(widths[2], "t"))
+  (label, custom) = match objection {
+    :unlabeled => ("", "")
+    :wrong_kind => ("{ingredient}: dairy, {tag}", "")
+    :avoided => ("{ingredient}: pareve, {tag}", "no {tag}")
+    :meets => ("{ingredient}: pareve, {tag}", "no {tag} with meat at a meal")
+  }
+
+  kitchen = "[Household]\ntags: {tag}\n{custom}\n[Labels]\n{label}\n{other}: meat\n"
+    + chain_text("Pie", titles, ingredient)
+    + chain_text("Stew", other_titles, other)
+    + meal_text("Dinner", "meat", "Pie, Stew")
+  spare_meals = List.filled_by(if event is :set_aside(count, _) { count } else { 0 }, at => "m{at}")
+  io.make_folders("menu")
+  folder.save_decisions("menu", spare_meals.map(meal => Decision.drop(Drop {
+    meal: named(meal),
+    dish: named("Pie"),
+  })))
+
+  var window =
+    open_kitchen(kitchen + spare_meals.map(meal => meal_text(meal, "meat", "Pie")).join(""))
+  window.session.resize(if is_smallest { (50, 12) } else { (columns, rows) })
+
+  // The notice quotes a mistake, so it may be taller than the screen.
+  io.save(
+    "menu/kitchen.txt",
+    kitchen + if event is :mistake(size) { "- {"typo ".repeat(size)}" } else { "" },
+  )
+  screen = window.press(match event {
+    :nothing => ""
+    :set_aside(_, true) => "w"
+    :set_aside(_, false) | :mistake(_) => "r"
+  })
+
+  question = screen.cut_text("Dinner, a meat meal").1 else panic("the question isn't shown")
+  expect question.contains(ingredient) and screen.contains("q quit")
+  if objection is :meets { expect question.contains(other) }
+  if event is :set_aside(count, by_w) {
+    expect screen.contains("{count.with_noun("decision was", "decisions were")} set aside.")
+    expect screen.contains(
+      "Your next decision will forget {if count == 1 { "it" } else { "them" }}."
+    )
+    expect screen.contains("Nothing was written.") == by_w
+      and screen.contains("Press w again.") == by_w
+  }
 }
