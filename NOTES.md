@@ -73,6 +73,10 @@
   says how many more there are. Its amounts are cut short if they'd push out the first warning.
 - At 50 columns by 12 rows or larger, the help line shows "q quit". In a dialog `q` does nothing,
   and the help shows "escape cancel".
+- From that size up, the selected question shows its ingredient, unless that alone is wider than a
+  row, and the warning about decisions that were set aside is whole. The queue gives up its rows
+  first. Then a path loses its start and its label, and last the keys go out of sight, but still
+  work. A notice that would push out the question is cut short.
 - An ingredient with no amount is bought "as needed", and so is its substitute. A substitution
   with a recipe among its parts leaves that line in the queue, and its offer says that the line
   needs an amount. A recipe that I list myself with no amount means one batch.

@@ -302,8 +302,9 @@ The program stops if one of these fails. The proofs about amounts and the list r
   - That an offer's warnings come true, and cover the problems that its substitute has in the dish.
 - The amounts in an offer, turning a question round with `o`, the screen, and what `q` says.
 - The count of cautions. On generated screens from 50 by 12 up, that an offer shows or counts each
-  warning, with its clashes first, that the number beside a choice picks it, and that the help line
-  shows "q quit".
+  warning, with its clashes first, that the number beside a choice picks it, that a question shows
+  its ingredient, that a warning about decisions that were set aside is whole, and that the help
+  line shows "q quit".
 - That every key which decides something saves it, reading decisions.json back, and a power cut
   while the files are written.
 - The built program, on the example and on 20 meals from 1,000 recipes, nested 100 deep, with no

@@ -73,9 +73,7 @@ fn set_aside_notice(count: Int) -> Notice? {
   if count == 0 { return none }
   subject = count.with_noun("decision was", "decisions were")
   pronoun = if count == 1 { "it" } else { "them" }
-  :warning(
-    "kitchen.txt has changed, so {subject} set aside.\nYour next decision will forget {pronoun}."
-  )
+  :warning("kitchen.txt changed: {subject} set aside.\nYour next decision will forget {pronoun}.")
 }
 
 // The question on the screen.
@@ -187,7 +185,7 @@ pub fn App.write(edit self) {
   if not @reload() { return }
   if @plan.decisions != shown {
     why = if @notice is :warning(text) { text } else { "The decisions that apply have changed." }
-    @notice = :warning("Nothing was written. {why} Press w again.")
+    @notice = :warning("{why}\nNothing was written. Press w again.")
     return
   }
 

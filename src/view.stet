@@ -20,11 +20,12 @@ fn screen(edit app: App, columns: Size, rows: Size) {
     :recipes | :shopping => preview_page(app)
   }
 
-  match app.notice {
+  // A notice may quote a long line, so it leaves room for the header, the question and the help.
+  ui.column(height: :at_most(max(rows - queue_page.fewest_rows - 2, 1)), () => match app.notice {
     :quiet => ui.label("")
     :news(text) => ui.text(text, style: styles.good)
     :warning(text) => ui.text(text, style: styles.bad)
-  }
+  })
 
   shortcuts(edit app, columns)
   if app.dialog is none { ui.key_help() } else { ui.label("") }

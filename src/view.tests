@@ -811,3 +811,20 @@ test "from 50 by 12 up, each path ends with its ingredient, and what was set asi
       and screen.contains("Press w again.") == by_w
   }
 }
+
+test "on any page, with or without a question, w's warning about what was set aside is whole" {
+  kitchen = sauce_kitchen("{creamy_pie}\n- 1 cup butter")
+  var window = open_kitchen(kitchen)
+  window.session.resize((50, 12))
+  _ = window.press("s1s1s1{right.repeat(each(0..4))}")
+  io.save(
+    "menu/kitchen.txt",
+    kitchen.replace(each("- 1 cup butter", "1 cup butter = 3/4 cup oil"), ""),
+  )
+  expect window.press("w").lines().last_items(4).map(line => line.trim_end()) == [
+    "kitchen.txt changed: 1 decision was set aside.",
+    "Your next decision will forget it.",
+    "Nothing was written. Press w again.",
+    "u undo  r reread  w write  q quit",
+  ]
+}

@@ -1,4 +1,5 @@
 // The queue of questions, and below it the selected one with its path and its keys.
+import unicode
 import extra/term_ui as ui
 import extra/tui { Run, Style }
 import ../app { App }
@@ -19,19 +20,41 @@ const columns = [
 
 const kind_keys = [('m', Kind.meat), ('d', Kind.dairy), ('p', Kind.pareve)]
 
+// A panel's border takes this many rows, and with its padding this many columns.
+const border_rows = 2
+const border_columns = 4
+
+// The page always shows the queue's title, a row of each path, and a row of the reason.
+pub const fewest_rows = 1 + border_rows + 3
+
+// The question gets the rows that it needs, and the queue has the rest.
 pub fn show(edit app: App) {
   question = app.question() else return all_settled(app)
+  ui.with_size((width, rows) => {
+    most = max(rows - 1, 0)
+    room = Room {
+      columns: max(width - border_columns, 1),
+      rows: most - border_rows - action_rows(question),
+    }
+
+    var explained = explanation(question, app.plan, room)
+    if explained.size < room.rows { explained.push([]) }
+    height = min(border_rows + explained.size + action_rows(question), most)
+    queue(edit app, rows - height)
+    heading = papers.meal_heading(app.plan.meal(question.meal))
+    ui.panel(heading, height: :fixed(height), padding: (1, 0), () => {
+      for runs in explained { ui.styled_text(runs) }
+      actions(edit app, question)
+    })
+  })
+}
+
+fn queue(edit app: App, rows: Size) {
   count = app.queue.value.size
-  ui.panel("Question {app.selected + 1} of {count}", height: :fill, padding: (1, 0), () => {
+  ui.panel("Question {app.selected + 1} of {count}", height: :fixed(rows), padding: (1, 0), () => {
     app.select(ui.table_list("queue", columns, count, app.selected, (row, column) => {
       cell(app.queue.value[row], column, app.plan)
     }))
-  })
-
-  ui.panel(papers.meal_heading(app.plan.meal(question.meal)), padding: (1, 0), () => {
-    explain(question, app.plan)
-    ui.label("")
-    actions(edit app, question)
   })
 }
 
@@ -60,26 +83,60 @@ fn cell(question: Question, column: Size, plan: Plan) {
   }
 }
 
-fn explain(question: Question, plan: Plan) {
-  ui.styled_text(traced(question.source, plan, color(question)))
-  match question.reason {
-    :unlabeled => ui.text("This has no label yet. What is it?")
-    :wrong_kind => ui.text("That puts {wording.problem(question, plan)}.")
-    :avoided(custom) => ui.text("Your custom is: {custom.wording}.")
-    :meets(custom, other) => {
-      ui.styled_text([Run { text: "meets " }] + traced(other, plan, styles.strong))
-      ui.text("Your custom is: {custom.wording}.")
-    }
+// `rows` is below one if even the keys don't fit.
+data Room { columns: Size, rows: Int }
+
+fn Room.less(self, rows: Int) -> Room { Room { ..self, rows: @rows - rows } }
+
+// The rows of the question's paths and its reason. The paths are cut to fit, down to a row each.
+fn explanation(question: Question, plan: Plan, room: Room) -> List<List<Run>> {
+  text = match question.reason {
+    :unlabeled => Text("This has no label yet. What is it?")
+    :wrong_kind => "That puts {wording.problem(question, plan)}."
+    :avoided(custom) | :meets(custom, _) => "Your custom is: {custom.wording}."
   }
+
+  reason = tui.wrap([Run { text }], room.columns)
+  for_paths = room.less(reason.size)
+  :meets(_, other) = question.reason
+    else return traced("", question.source, plan, color(question), for_paths) + reason
+
+  // Either path may have more than half of the rows, if the other doesn't need them.
+  share = traced("meets ", other, plan, styles.strong, for_paths.less(for_paths.rows / 2)).size
+  first = traced("", question.source, plan, color(question), for_paths.less(share))
+  first + traced("meets ", other, plan, styles.strong, for_paths.less(first.size)) + reason
 }
 
-fn traced(source: Source, plan: Plan, style: Style) -> List<Run> {
-  label = plan.labels.get(source.ingredient).map(found => " ({wording.label(found)})") else ""
-  [
-    Run { text: wording.path(source, plan) },
-    Run { text: "{source.ingredient}", style: Style { ..style, bold: true } },
-    Run { text: label },
-  ]
+// The width of "… › ".
+const shortest_path = 4
+
+// A path that doesn't fit loses its start, and then its label, but never its ingredient.
+fn traced(lead: Str, source: Source, plan: Plan, style: Style, room: Room) -> List<List<Run>> {
+  (path, rows) = (wording.path(source, plan), max(room.rows, 1))
+  name = Run { text: "{source.ingredient}", style: Style { ..style, bold: true } }
+  full_label = plan.labels.get(source.ingredient).map(found => " ({wording.label(found)})") else ""
+  for label in [full_label[..], ""] {
+    for width in reverse shortest_path..=room.columns * rows {
+      laid = wrapped(lead + unicode.truncate_start(path, width), name, label, room.columns)
+      if laid.size <= rows { return laid }
+    }
+  }
+
+  tui.wrap([name], room.columns)
+}
+
+// The name begins a new row if it would otherwise be split between two.
+fn wrapped(path: Str, name: Run, label: Str, width: Size) -> List<List<Run>> {
+  var rows = tui.wrap([Run { text: path }], width)
+  last = rows.pop() else panic("a path isn't empty")
+  ending: List<Run> = [name, Run { text: label }]
+  fits = (last + [name]).sum(run => unicode.display_width(run.text)) <= width
+  rows + if fits { tui.wrap(last + ending, width) } else { [last] + tui.wrap(ending, width) }
+}
+
+// There's a row for each of s, b and x, and one for the labels or for o.
+fn action_rows(question: Question) -> Size {
+  if question.reason is :unlabeled | :meets(_, _) { 4 } else { 3 }
 }
 
 fn actions(edit app: App, question: Question) {
