@@ -255,6 +255,20 @@ test "punctuation doesn't hide a name that a note lists" {
   expect mistake_in(pie_with("- salt, {note}")) == listed_on(18, "butter")
 }
 
+test "foreign quotes and braces don't hide a name that a note lists" {
+  name = each(
+    "«pepper»",
+    "„pepper“",
+    "\{pepper}",
+    "「pepper」",
+    "« pepper »",
+    "<pepper>",
+    "\u{275d}pepper\u{275e}",
+  )
+  expect mistake_in(sauce_kitchen("- salt, and {name}")) == listed_on(24, "pepper")
+  expect mistake_in(sauce_kitchen("- salt, fried in «oil»")) == "no mistake"
+}
+
 // The kitchen knows each of these names in one way only, and only from below the note.
 const elsewhere = """
   [Recipe: Sweet and sour sauce]
