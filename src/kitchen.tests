@@ -1,3 +1,4 @@
+import unicode
 import ./amount { Amount }
 import ./samples { paths, pie_plan, pie_with, sauce_kitchen, week_kitchen }
 
@@ -267,6 +268,19 @@ test "foreign quotes and braces don't hide a name that a note lists" {
   )
   expect mistake_in(sauce_kitchen("- salt, and {name}")) == listed_on(24, "pepper")
   expect mistake_in(sauce_kitchen("- salt, fried in «oil»")) == "no mistake"
+}
+
+test "none of Unicode's quotation marks and brackets hides a name that a note lists" {
+  property = each("Quotation_Mark", "Ps", "Pe", "Pi", "Pf")
+  ranges = unicode.property_ranges(property) else panic("Unicode has that property")
+  for range in ranges.chunks(2) {
+    for code in range[0]..=range[1] {
+      mark = Char.of(u32(code)) else panic("it's a character")
+      for note in ["and {mark}pepper{mark}", "{mark}or 1 tsp pepper{mark}."] {
+        expect (note, mistake_in(pie_with("- salt, {note}"))) == (note, listed_on(18, "pepper"))
+      }
+    }
+  }
 }
 
 // The kitchen knows each of these names in one way only, and only from below the note.
