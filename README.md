@@ -86,8 +86,8 @@ This is the one file in the folder that you write, and the program never changes
 - A note that lists a known name is a mistake, as in `- salt, pepper and butter`. A known name is a
   recipe, or an ingredient that kitchen.txt has in a label, a substitution or a recipe's line. A
   note lists it when the whole name, with or without an amount, stands between any two of these: a
-  comma, a semicolon, "and", "&", "or", "plus", "+" and either end of the note. Stops, brackets and
-  quotes that touch a word are ignored.
+  comma, a semicolon, "and", "&", "or", "plus", "+" and either end of the note. Stops that touch a word
+  are ignored, and so are any of Unicode's quotation marks and brackets, such as « », „ “ and { }.
 - Other notes, and all steps, are never refused, asked about or reworded, but they may get a
   [caution](#cautions).
 - The units are tsp, tbsp, fl oz, cup, pint, quart, gallon, oz, lb, ml, l, g and kg, and batch,

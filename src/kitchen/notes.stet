@@ -18,13 +18,25 @@ pub fn KnownNames.new(names: Set<Name>) -> KnownNames {
   known
 }
 
-const punctuation = ".!?:;*()[]'\"…‘’“”"
+const stops = ".!?:;*…"
+
+// The straight, full-width and ornamental quotes, and the angle brackets on a keyboard.
+const other_marks = "'\"\u{ff02}\u{ff07}\u{275b}\u{275c}\u{275d}\u{275e}\u{275f}\u{2760}"
+  + "\u{1f676}\u{1f677}\u{1f678}<>"
+
+// Unicode's categories for what opens and closes have all the rest of its quotes and brackets.
+fn is_punctuation(char: Char) -> Bool {
+  unicode.category(char) is :open_punctuation | :close_punctuation | :initial_punctuation
+      | :final_punctuation
+    or stops.contains("{char}")
+    or other_marks.contains("{char}")
+}
 
 // The words without the punctuation that touches them, and with each joining sign spelled out.
 fn bare_words(name: Name) -> List<Text> {
   spelled = "{name}".replace("&", " and ").replace("+", " plus ").replace("and/or", "or")
   spelled.words()
-    .map(word => Text(unicode.trim_where(word, char => punctuation.contains("{char}"))))
+    .map(word => Text(unicode.trim_where(word, is_punctuation)))
     .filter(word => not word.is_empty())
 }
 
