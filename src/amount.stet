@@ -159,10 +159,11 @@ pub fn read_with_name(text: Str) -> (Reading, Str)? {
   if not name.is_empty() { return (reading, name) }
   if found.is_volume_or_weight() { return none }
 
-  // In "3 cloves", what looked like a unit is the name.
+  // In "3 cloves", what looked like a unit is the name. The end of "1 1/2" isn't one.
   (number, piece) = text.trim().cut_last(' ')
   count = try Amount.parse(number)
-  if count.measure is :count { (Reading.amount(count), try piece) } else { none }
+  is_all_of_it = count.measure is :count and count.quantity == found.quantity
+  if is_all_of_it { (Reading.amount(count), try piece) } else { none }
 }
 
 // Reads all of the amount that the text begins with, and returns what follows it.

@@ -111,6 +111,9 @@ test "a mixed number that can't be read whole is a mistake" {
     "1 1/2-inch piece ginger",
     "1 and a half cups flour",
     "1 cup and a half flour",
+    "1 12/16, figs",
+    "1 1/2",
+    "1 1/2cloves",
   )
   mistake = mistake_in(sauce_kitchen("- {line}"))
   expect mistake.starts_with("24: ") and not mistake.contains("range")
