@@ -1,5 +1,4 @@
 // A generated kitchen, and its text.
-import arrays
 import random { Rng }
 import ./exact { Exact, Quantity, Unit }
 
@@ -362,11 +361,12 @@ pub fn World.busy(edit rng: Rng) -> World {
   for edit size in makes { size = (some_count(edit rng), one_of(edit rng, Yield.all)) }
   var shelves = [Shelf.busy(edit rng); 6]
   for edit shelf in shelves[1..] { shelf = Shelf.busy(edit rng) }
+  words = List.filled_by(4, level => some_words(edit rng, Level(level), entries))
   World {
     entries,
     shelves,
     makes,
-    words: arrays.map([0, 1, 2, 3], level => some_words(edit rng, Level(level), entries)),
+    words: [words[0], words[1], words[2], words[3]],
     sittings: [Sitting.busy(edit rng), Sitting.busy(edit rng)],
     has_trips: rng.chance(0.5),
     practice: Practice {
