@@ -151,9 +151,24 @@ fn shop_on_twenty_trips() {
   ])
 }
 
+// Each of the 100 recipes in the chain has a line of unlabeled cream replaced, and still asks for
+// it.
+fn replace_what_has_no_label() {
+  text = large_kitchen()
+    .replace("butter = oil\n", "butter = oil\ncream = oil\n")
+    .replace("or less\n", "or less\n- 1-1/2 tsp cream\n> Add the cream.\n")
+  adapt(text, [
+    ("", "link 0 › cream"),
+    ("s1".repeat(22), "The recipes have 2,200 cautions."),
+    ("w", "Wrote"),
+  ])
+  check_lines("menu/adapted-recipes.txt", ["  ! Mentions cream: replaced in this recipe"])
+}
+
 fn main() {
   adapt_the_example()
   adapt_a_large_menu()
+  replace_what_has_no_label()
   shop_for_a_large_menu()
   shop_on_twenty_trips()
 }
