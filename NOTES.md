@@ -75,16 +75,16 @@
   and the help shows "escape cancel".
 - From that size up, the selected question shows its ingredient, unless that alone is wider than a
   row, and the warning about decisions that were set aside is whole. The queue gives up its rows
-  first. Then a path loses its start and its label, and last the keys go out of sight, but still
-  work. A notice that would push out the question is cut short.
+  first. Then a path loses its start, and its label if need be. Last, the keys go out of sight, but
+  still work. A notice that would push out the question is cut short.
 - An ingredient with no amount is bought "as needed", and so is its substitute. A substitution
   with a recipe among its parts leaves that line in the queue, and its offer says that the line
   needs an amount. A recipe that I list myself with no amount means one batch.
 - A sum with a number that has no unit, such as "2 + 1 eggs" or "1 + 1/2 cups", is a mistake.
 - "&" after an amount is a mistake, as "and" is. A mixed number may have a pasted or a non-breaking
-  hyphen, but with a dash, "1–1/2" is a range.
+  hyphen, but with a dash, "1–1/2" is a range. It may give a size too, as in "2 cans (14-1/2 oz)".
 - A decimal after a count is a size, as in "2 0.75 l bottles". A fraction that's pasted with
-  Unicode's fraction slash is a mistake, and so is a volume or a weight with no name.
+  Unicode's fraction slash is a mistake, and so is a volume, a weight or a mixed number with no name.
 - A name may begin with a number, as in "1 cup 2% milk". Where it would be read as part of the
   amount, "of" keeps them apart, both in kitchen.txt and in what's written: "2 lb of 4 oz steaks".
 - "Cloves" is the spice when no name follows it, even in a substitution such as

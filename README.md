@@ -86,8 +86,8 @@ This is the one file in the folder that you write, and the program never changes
 - A note that lists a known name is a mistake, as in `- salt, pepper and butter`. A known name is a
   recipe, or an ingredient that kitchen.txt has in a label, a substitution or a recipe's line. A
   note lists it when the whole name, with or without an amount, stands between any two of these: a
-  comma, a semicolon, "and", "&", "or", "plus", "+" and either end of the note. Stops that touch a word
-  are ignored, and so are any of Unicode's quotation marks and brackets, such as « », „ “ and { }.
+  comma, a semicolon, "and", "&", "or", "plus", "+" and either end of the note. Stops that touch a
+  word are ignored, and so are all of Unicode's quotation marks and brackets, such as « » and { }.
 - Other notes, and all steps, are never refused, asked about or reworded, but they may get a
   [caution](#cautions).
 - The units are tsp, tbsp, fl oz, cup, pint, quart, gallon, oz, lb, ml, l, g and kg, and batch,
@@ -195,8 +195,8 @@ by a custom, a caution follows it, on the Recipes page and in the written recipe
     1. Melt the butter, and mash.
       ! Mentions butter: dairy in a meat meal
 
-A recipe or an unlabeled ingredient has no label to be judged by. It gets a caution where the adapted
-recipe has a line "instead of" it, and no line of it left:
+A recipe or an unlabeled ingredient has no label to be judged by. It gets a caution where the
+adapted recipe has a line "instead of" it, and no line of it left:
 
     - 2 cups stock (instead of White sauce)
     1. Pour on the white sauce.
