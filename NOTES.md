@@ -1,37 +1,27 @@
 # Notes
 
-## Open questions
-- **Should a substitute that's replaced in its turn get a caution?** Here it doesn't, since no line
-  is "instead of" it. If butter became unlabeled margarine, and that became oil, the line says
-  "instead of butter", and "brush with margarine" has no caution.
-
 ## Rules that must always hold
 1. No written meal has both a line that's labeled meat and one that's labeled dairy, however deep in
-   its recipes either is. Notes and steps have only rules 8, 11 and 18.
+   its recipes either is. Notes and steps have only rules 8 and 9.
 2. Lines at every depth follow my household's customs too, and nobody else's are imposed on me.
 3. I'm always asked about a line's ingredient that has no label, even if it came in as a substitute.
 4. What I decide for one meal never alters another.
-5. What the list says I need is the exact sum of the adapted recipes, with nothing left off. Only
-   what I buy is rounded.
+5. What the list says I need on a trip is the exact sum of the adapted recipes of that trip's meals.
+   It has every ingredient of theirs, at any depth, and no other. Only what I buy is rounded.
 6. No recipes or shopping list are written while a question is still open.
 7. A decision that the screen shows as made is still there when I come back.
 8. A note that lists a known name, as README.md defines "lists" and "known", is always refused.
-9. Any amount that the program writes can be typed back in, and means the same quantity.
+9. A written note or step has a caution under it if it mentions a labeled ingredient that would
+   clash there, or the recipe or unlabeled ingredient that's been replaced in its recipe. README.md
+   defines "mentions" and "replaced". A caution never changes my words, an amount or the list.
 10. A substitution never makes up an amount that I didn't give.
-11. No written note or step mentions a labeled ingredient that would clash there, without a caution
-    under it. README.md says what a mention is.
-12. Cautions only add lines to the recipes. My own words, the amounts and the list are as before.
+11. Any amount that the program writes can be typed back in, and means the same quantity.
+12. A mixed number is read whole, or refused.
 13. I'm never short: what I buy and what I have cover every measured need. With one package fewer,
     or less of an unpackaged amount, they wouldn't. That goes for all my trips together, and no
     meal waits for a trip after its own.
-14. My pantry and packages change no question, offer, caution or recipe.
-15. Each trip's part has every ingredient of its own meals, at any depth, and no other.
-16. Adding, renaming or removing trips changes no question, decision, caution or recipe.
-17. A kitchen with no trips has one list for all its meals, headed just "Shopping list".
-18. No written note or step mentions the recipe or unlabeled ingredient that's been replaced in its
-    recipe, without a caution under it.
-19. Typing the number that's shown beside a choice picks that choice.
-20. A mixed number is read whole, or refused.
+14. My pantry, packages and trips change no question, offer, decision, caution or recipe.
+15. Typing the number that's shown beside a choice picks that choice.
 
 ## Other rules that a user would notice
 - Every meal says whether it's meat, dairy or pareve, and a clash is blamed on whatever differs.

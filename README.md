@@ -177,7 +177,8 @@ trip's meals need:
 
 - A name is any text. Case and spacing are ignored, and it's shown as you first typed it.
 - You make the trips in the order in which the meals first name them.
-- If one meal has a trip, every meal needs just one. An empty name is a mistake.
+- If one meal has a trip, every meal needs just one. An empty name is a mistake. A kitchen with no
+  trips has one list for all its meals, headed just "Shopping list".
 - **Each trip begins with what the earlier ones leave.** Its "have" is the pantry and all that the
   earlier trips buy, less what their meals need. So the pantry is counted once, the rest of a
   package is used before you buy another, and the trips' amounts add up to what one would buy.
@@ -213,6 +214,24 @@ adapted recipe has a line "instead of" it, and no line of it left:
   sauce, the pie's step "top with the rest of the cream" gets no caution unless cream has a label.
 - **Other unlabeled words, other forms such as "buttered", and what's inside a recipe that's only
   mentioned aren't noticed.** "Butter the pan" is, since the program can't tell what words mean.
+
+## Limits
+
+- A decision stays in force after you mend its clash in kitchen.txt, until you undo it. If you drop
+  a pie for its butter and then change the butter to oil, the pie is still dropped.
+- A substitute with no label that's replaced in its turn gets no caution. If butter became
+  margarine, and that became oil, "brush with margarine" is written without one.
+- Ctrl-C doesn't say that the written files are out of date. Only `q` does.
+- A comma ends a name, so `3 boneless, skinless chicken breasts` is listed as "boneless".
+- A substitution with no amounts keeps the line's unit, so `butter = oil` turns a stick of butter
+  into a stick of oil. For the same reason, `Crust = Oil crust` is refused if Crust makes pounds and
+  Oil crust makes a batch. Write `1 batch Crust = 1 batch Oil crust` instead.
+- `1.000 g` is one gram. In `1 1 / 2 cups flour` and `1 cup [240 ml] oil`, only the first number is
+  rescaled. An invisible right-to-left mark before an amount, as in text that's pasted from a Hebrew
+  page, makes the whole line a name.
+- If a written file is a link, `w` replaces it with a plain file.
+- A folder that's replaced by a copy while it's open can be opened twice. Each window then saves its
+  decisions over the other's.
 
 ## What's proved
 
