@@ -1,7 +1,7 @@
-import ./samples { kitchen_with, meal_text, named, substitution_worded }
+import ./kitchen { Kitchen }
 import ./substitution { Place }
-
-fn dinner(dishes: Str) -> Meal { kitchen_with(meal_text("Dinner", "meat", dishes)).meals[0] }
+import ./samples { dinner, meal_text, named, substitution_worded }
+import ./samples/kitchens { casserole_kitchen }
 
 fn summary(meal: Meal) -> List<Text> {
   of_meal(meal).map((id, batch) => {
@@ -46,6 +46,6 @@ test "a recipe that's reached along 2^100 paths is added up without following ea
     text.add("[Recipe: r{level}]\nmakes: 1\n- 1 r{level + 1}\n- 1 r{level + 1}\n")
   }
 
-  expect summary(kitchen_with(text).meals[0]).last()
+  expect summary(Kitchen.parse(casserole_kitchen(text)).meals[0]).last()
     == "1267650600228229401496703205376 r100: 1267650600228229401496703205376 g"
 }

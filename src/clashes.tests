@@ -1,7 +1,10 @@
-import ./samples { kitchen_with, meal_text, named, paths }
+import ./kitchen { Kitchen }
+import ./samples { meal_text, named, paths }
+import ./samples/kitchens { casserole_kitchen }
 
 fn asked(customs: Str, kind: Str, dishes: Str) -> List<Question> {
-  kitchen = kitchen_with("[Household]\n{customs}" + meal_text("Dinner", kind, dishes))
+  kitchen =
+    Kitchen.parse(casserole_kitchen("[Household]\n{customs}" + meal_text("Dinner", kind, dishes)))
   questions(kitchen.meals[0], kitchen.labels, kitchen.household.customs)
 }
 

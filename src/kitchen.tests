@@ -1,6 +1,7 @@
 import unicode
 import ./amount { Amount }
-import ./samples { paths, pie_plan, pie_with, sauce_kitchen, week_kitchen }
+import ./samples { paths, plan_of }
+import ./samples/kitchens { pie_kitchen, sauce_kitchen, week_kitchen }
 
 const practice_text = """
   [Household]
@@ -76,7 +77,7 @@ test "a line has an amount, a name and a note" {
 }
 
 test "a name may begin with a number" {
-  expect paths(pie_plan("- 1 cup 2% milk\n- 2 cans 14 oz tomatoes").questions())
+  expect paths(plan_of(pie_kitchen("- 1 cup 2% milk\n- 2 cans 14 oz tomatoes")).questions())
     == ["pie>2% milk", "pie>14 oz tomatoes"]
   expect line_read_from("2 of 1/2-inch slices ginger") == "2|1/2-inch slices ginger|"
   expect line_read_from("1 2-3 lb chicken") == "1|2-3 lb chicken|"
@@ -91,7 +92,7 @@ test "a count isn't added to a size that's written as a decimal" {
 
 test "no word of an amount is taken for the name" {
   expect line_read_from("2 CUPS OF FLOUR") == "2 cups|flour|"
-  expect mistake_in(pie_with("- 1 cup, melted butter")).starts_with("18: expected an amount")
+  expect mistake_in(pie_kitchen("- 1 cup, melted butter")).starts_with("18: expected an amount")
 }
 
 const range_message = "expected an amount, but this is a range, so choose one amount"
@@ -99,7 +100,7 @@ const sum_message = "amounts can be added only if they have units that convert"
 
 test "a range is a mistake" {
   range = each("2 to 3 cups", "2 or 3 cups", "2 – 3 cups", "1 cup to 2 cups", "2-3 cups")
-  expect mistake_in(pie_with("- {range} water")) == "18: {range_message}"
+  expect mistake_in(pie_kitchen("- {range} water")) == "18: {range_message}"
 }
 
 test "a mixed number that can't be read whole is a mistake" {
@@ -125,13 +126,13 @@ test "a hyphen that doesn't make a mixed number still makes a range" {
 }
 
 test "a sum of units that don't convert is a mistake" {
-  expect mistake_in(pie_with("- 1 cup + 50 g flour")) == "18: {sum_message}"
+  expect mistake_in(pie_kitchen("- 1 cup + 50 g flour")) == "18: {sum_message}"
 }
 
 test "a sum needs a unit on each amount, and then a name" {
   line = each("2 + 1 eggs", "1 + 1/2 cups flour", "1 cup + 2 T flour")
-  expect mistake_in(pie_with("- {line}")) == "18: {sum_message}"
-  expect mistake_in(pie_with("- {each("1 cup + 2 tbsp", "1 lb 4 oz")}"))
+  expect mistake_in(pie_kitchen("- {line}")) == "18: {sum_message}"
+  expect mistake_in(pie_kitchen("- {each("1 cup + 2 tbsp", "1 lb 4 oz")}"))
     .starts_with("18: expected an amount")
 }
 
@@ -146,7 +147,7 @@ test "a second amount, which wouldn't be rescaled, is a mistake" {
     "200 g/7 oz flour",
     "1 1\u{2044}2 cups flour",
   )
-  expect mistake_in(pie_with("- {line}")).starts_with("18: ")
+  expect mistake_in(pie_kitchen("- {line}")).starts_with("18: ")
 }
 
 fn parts_read_from(text: Str) -> List<Text> {
@@ -249,14 +250,14 @@ fn listed_on(line: Int, name: Str) -> Text {
 }
 
 test "a note that lists a known name is a mistake" {
-  expect mistake_in(pie_with("- salt, pepper and butter")) == listed_on(18, "pepper")
-  expect mistake_in(pie_with("- 2 tbsp oil, or 3 tbsp Butter")) == listed_on(18, "butter")
-  expect mistake_in(pie_with("- 1 cup water, or almond milk")) == listed_on(18, "Almond milk")
+  expect mistake_in(pie_kitchen("- salt, pepper and butter")) == listed_on(18, "pepper")
+  expect mistake_in(pie_kitchen("- 2 tbsp oil, or 3 tbsp Butter")) == listed_on(18, "butter")
+  expect mistake_in(pie_kitchen("- 1 cup water, or almond milk")) == listed_on(18, "Almond milk")
 }
 
 test "punctuation doesn't hide a name that a note lists" {
   note = each("and butter.", "spice & butter", "spice + butter", "fine; butter", "fine (or butter)")
-  expect mistake_in(pie_with("- salt, {note}")) == listed_on(18, "butter")
+  expect mistake_in(pie_kitchen("- salt, {note}")) == listed_on(18, "butter")
 }
 
 test "foreign quotes and braces don't hide a name that a note lists" {
@@ -280,7 +281,7 @@ test "none of Unicode's quotation marks and brackets hides a name that a note li
     for code in range[0]..=range[1] {
       mark = Char.of(u32(code)) else panic("it's a character")
       for note in ["and {mark}pepper{mark}", "{mark}or 1 tsp pepper{mark}."] {
-        expect (note, mistake_in(pie_with("- salt, {note}"))) == (note, listed_on(18, "pepper"))
+        expect (note, mistake_in(pie_kitchen("- salt, {note}"))) == (note, listed_on(18, "pepper"))
       }
     }
   }
@@ -352,20 +353,21 @@ test "a note is a mistake just when it lists a known name, however it's put" (me
   }
 
   first = mentions.filter_map(mention => mention.phrase.known_as).first()
-  expect mistake_in(pie_with("{line}\n> Add salt, pepper and butter\n{elsewhere}"))
+  expect mistake_in(pie_kitchen("{line}\n> Add salt, pepper and butter\n{elsewhere}"))
     == (first.map(name => listed_on(18, name)) else "no mistake")
 }
 
 test "a line that follows a pasted line break is a line of its own" {
   before = each("- salt, to taste\u{2028}", "> Mix.\r", "# Topping\x0b")
-  expect paths(pie_plan("{before}- 2 tbsp butter").questions()) == ["pie>butter"]
+  expect paths(plan_of(pie_kitchen("{before}- 2 tbsp butter")).questions()) == ["pie>butter"]
 }
 
 // These are all that Unicode says must end a line.
 const line_ends = ["\n", "\r\n", "\r", "\x0b", "\x0c", "\u{85}", "\u{2028}", "\u{2029}"]
 
 test "a kitchen and its line numbers are the same, however each line ends" (picks: [u8; 5]) {
-  lines = pie_with("# Topping\n> Mix.\n- salt, to taste\n- butter").lines().map(line => Text(line))
+  lines =
+    pie_kitchen("# Topping\n> Mix.\n- salt, to taste\n- butter").lines().map(line => Text(line))
   var text = ""
   for at, line in lines {
     text.add("{line}{line_ends[picks[at % 5] % line_ends.size]}")
@@ -378,6 +380,6 @@ test "a kitchen and its line numbers are the same, however each line ends" (pick
 test "a recipe whose name begins like an amount is traced" {
   (line, title) =
     each(("1 Pound cake", "pound cake"), ("1000 Island dressing", "1000 island dressing"))
-  plan = pie_plan("- {line}\n[Recipe: {title}]\nmakes: 1\n- 1 lb butter")
+  plan = plan_of(pie_kitchen("- {line}\n[Recipe: {title}]\nmakes: 1\n- 1 lb butter"))
   expect paths(plan.questions()) == ["pie>{title}>butter"]
 }

@@ -2,12 +2,13 @@
 import sockets { FakeSignals }
 import system { FakeDisk, FakeEnv, FakeLog, FakeStdin, FakeStdout }
 import unix { FakeTerminal }
-import ./samples { meal_text, pantry }
+import ./samples { meal_text }
+import ./samples/kitchens { casserole_kitchen }
 
 fn disk_with_menu() -> FakeDisk {
   var disk = FakeDisk.new()
   disk.files["menu/kitchen.txt"] =
-    (pantry + meal_text("Dinner", "meat", "Steak, Mash")).into_bytes()
+    casserole_kitchen(meal_text("Dinner", "meat", "Steak, Mash")).into_bytes()
   disk
 }
 

@@ -1,14 +1,15 @@
 import ./fraction { Fraction }
 import ./papers { measured_text }
-import ./samples { meal_text, paths, pie_plan, plan_with }
 import ./shopping
+import ./samples { meal_text, paths, plan_of }
+import ./samples/kitchens { casserole_kitchen, pie_kitchen }
 
 fn lines_text(lines: [Line]) -> Text {
   lines.map(line => measured_text(line, "{line.item}")).join(", ")
 }
 
 fn offered(text: Str, position: Size, reach: Reach) -> List<Text> {
-  plan = plan_with(text)
+  plan = plan_of(casserole_kitchen(text))
   for_question(plan, plan.questions()[position], reach).map(offer => match offer.outcome {
     :possible(found) => "{lines_text(found.before)} -> {lines_text(found.after)} {paths(found.raises).join(" ")}".trim()
     :refused(refusal) => "{offer.wording}: {refusal.name}"
@@ -41,14 +42,14 @@ fn warned(plan: Plan, question: Question) -> List<Text> {
 }
 
 test "an offer warns of a substitute that the recipe is already asked about" {
-  plan = pie_plan("- butter\n- milk\n[Substitutions]\nbutter = milk\nbutter = oil")
+  plan = plan_of(pie_kitchen("- butter\n- milk\n[Substitutions]\nbutter = milk\nbutter = oil"))
   expect warned(plan, plan.questions()[0]) == ["butter = oil: ", "butter = milk: pie>milk"]
 }
 
 test "an offer warns of a substitute that meets the same ingredient" {
   custom = "[Household]\ntags: fish\nno fish with meat in a dish\n"
   labels = "[Labels]\ncod: pareve, fish\nlamb: meat\n"
-  plan = pie_plan("- cod\n{custom}{labels}[Substitutions]\nbeef = lamb\nbeef = almonds")
+  plan = plan_of(pie_kitchen("- cod\n{custom}{labels}[Substitutions]\nbeef = lamb\nbeef = almonds"))
   beef = plan.questions()[0].other_side() else panic("the cod meets the beef")
   expect warned(plan, beef) == ["beef = almonds: ", "beef = lamb: pie>cod"]
 }
@@ -65,7 +66,7 @@ test "any run of offers can be cooked, and leaves another meal's recipes alone" 
   dishes = "Casserole, Sauce, Roux, Mash"
   extra = "[Substitutions]\nmargarine = Roux\nsoy milk = Sauce\nRoux = Sauce\ncashews = butter\n"
   menu = meal_text("Lunch", "dairy", dishes) + meal_text("Dinner", "meat", dishes)
-  var plan = plan_with("[Household]\nno kitniyot\n{extra}{menu}")
+  var plan = plan_of(casserole_kitchen("[Household]\nno kitniyot\n{extra}{menu}"))
   lunch = Text(papers.recipes_text(plan).cut_text("Dinner").0)
   for choice in choices {
     queue = plan.questions()
@@ -95,7 +96,7 @@ const dairy_substitutions = """
 fn dairy_pie(listing: Listing, cups: Int) -> Plan {
   lines =
     listing.map(each => "- {if each.has_amount { "{cups} cups " } else { "" }}{each.food.name}\n")
-  pie_plan("{lines.join("")}{dairy_substitutions}")
+  plan_of(pie_kitchen("{lines.join("")}{dairy_substitutions}"))
 }
 
 // An amount that was made up would be the same in both pies.

@@ -1,17 +1,16 @@
-import ./kitchen { Kitchen }
 import ./plan { Drop, SeparateBatch }
-import ./samples {
-  cake_kitchen, meal_text, named, pie_plan, plan_with, swap_at, to_buy, week_kitchen,
-}
 import ./substitution { Place }
+import ./samples { meal_text, named, plan_of, swap_at, to_buy }
+import ./samples/kitchens { cake_kitchen, casserole_kitchen, pie_kitchen, week_kitchen }
 
 test "nothing is finished while there's a clash or an unlabeled ingredient" {
-  expect finish(plan_with(meal_text("Dinner", "meat", each("Mash", "Tea")))) is none
+  expect finish(plan_of(casserole_kitchen(meal_text("Dinner", "meat", each("Mash", "Tea")))))
+    is none
 }
 
 test "the recipes show each substitute, separate batch and dropped dish" {
   place = Place { dish: named("steak"), recipe: named("relish") }
-  plan = plan_with(meal_text("Dinner", "meat", "Steak, Salad, Casserole, Tea"), [
+  plan = plan_of(casserole_kitchen(meal_text("Dinner", "meat", "Steak, Salad, Casserole, Tea")), [
     :separate_batch(SeparateBatch {
       meal: named("dinner"),
       wording: "1 oz anchovies = 1/2 tsp salt",
@@ -70,7 +69,7 @@ test "one shopping list adds up every meal, and keeps measures that don't conver
   chips = "[Recipe: Chips]\nserves: 3\n- 500 g potatoes\n- 1 tsp salt\n"
   menu = meal_text("Dinner", "meat", "Steak, Mash, Chips")
     + meal_text("Lunch", "dairy", "Casserole, Mash")
-  plan = plan_with(chips + menu, [swap_at("dinner", "1 cup butter = 3/4 cup oil")])
+  plan = plan_of(casserole_kitchen(chips + menu), [swap_at("dinner", "1 cup butter = 3/4 cup oil")])
   expect finish(plan)?.shopping_list == """
     Shopping list
     =============
@@ -97,14 +96,18 @@ test "one shopping list adds up every meal, and keeps measures that don't conver
 }
 
 test "a note that lists no known name is copied, and nothing in it is bought" {
-  plan = pie_plan("- 2 oz almonds, soaked in water, peeled and chopped\n- salt, to taste")
+  plan =
+    plan_of(pie_kitchen("- 2 oz almonds, soaked in water, peeled and chopped\n- salt, to taste"))
   expect recipes_text(plan).contains("- 6 oz almonds, soaked in water, peeled and chopped\n")
   expect to_buy(plan) == ["beef: 3 lb", "almonds: 6 oz", "salt: as needed"]
 }
 
 test "the whole of an amount is rescaled" {
-  plan =
-    pie_plan("- 1 cup + 2 tbsp flour\n- 1 lb 4 oz almonds\n- ⅜ cup oil\n- 1 tbsp plus 1 tsp salt")
+  plan = plan_of(
+    pie_kitchen(
+      "- 1 cup + 2 tbsp flour\n- 1 lb 4 oz almonds\n- ⅜ cup oil\n- 1 tbsp plus 1 tsp salt"
+    )
+  )
   expect plan.questions().is_empty()
   expect recipes_text(plan).contains("- 3 1/4 cups + 2 tbsp flour\n- 3 3/4 lb almonds\n")
   expect to_buy(plan) == [
@@ -118,20 +121,20 @@ test "the whole of an amount is rescaled" {
 
 test "a part of a substitution may have a sum for its amount" {
   wording = "1 cup butter = 1/2 cup + 2 tbsp oil + 1/4 tsp salt"
-  plan = pie_plan("- 1 cup butter\n[Substitutions]\n{wording}", [swap_at("dinner", wording)])
+  plan =
+    plan_of(pie_kitchen("- 1 cup butter\n[Substitutions]\n{wording}"), [swap_at("dinner", wording)])
   expect plan.questions().is_empty()
   expect to_buy(plan) == ["beef: 3 lb", "oil: 1 3/4 cups + 2 tbsp", "salt: 3/4 tsp"]
 }
 
 test "a count on the list can't be taken for part of the next total" {
-  expect to_buy(pie_plan("- 2 almonds\n- 1/2 cup almonds"))
+  expect to_buy(plan_of(pie_kitchen("- 2 almonds\n- 1/2 cup almonds")))
     == ["beef: 3 lb", "almonds: 6 almonds + 1 1/2 cups"]
 }
 
 // What's written from the cake's kitchen, once Pie has oil in place of butter.
 fn cake_papers(more: Str) -> Papers {
-  kitchen = Frozen.of(Kitchen.parse(cake_kitchen(more)))
-  finish(Plan(kitchen, [swap_at("dinner", "1 cup butter = 3/4 cup oil")]))
+  finish(plan_of(cake_kitchen(more), [swap_at("dinner", "1 cup butter = 3/4 cup oil")]))
     else panic("a question is open")
 }
 
@@ -164,7 +167,7 @@ test "what converts through the equivalents is one total, in the measure of thei
 
 test "a total stands where the first of its parts did" {
   lines = "- 1 oz almonds\n- 1 jar almonds\n- 1 cup almonds\n- almonds"
-  expect to_buy(pie_plan("{lines}\n[Equivalents]\nalmonds: 150 g = 1 cup = 5 oz"))
+  expect to_buy(plan_of(pie_kitchen("{lines}\n[Equivalents]\nalmonds: 150 g = 1 cup = 5 oz")))
     == ["beef: 3 lb", "almonds: 540 g + 3 jars + more as needed"]
 }
 
@@ -261,7 +264,8 @@ test "an amount covers only what it converts to, and as needed never becomes a p
   ]
   expect changed_rows("[Packages]\nsalt: 2 cups")
     == ["[ ] salt: 1 × 2 cups + more as needed (need 1 tsp + more as needed)"]
-  expect to_buy(pie_plan("- salt\n[Packages]\nsalt: 1 lb"))[1] == "salt: as needed (need as needed)"
+  expect to_buy(plan_of(pie_kitchen("- salt\n[Packages]\nsalt: 1 lb")))[1]
+    == "salt: as needed (need as needed)"
 }
 
 test "a package that the equivalents don't reach leaves their total exact" {
@@ -271,8 +275,9 @@ test "a package that the equivalents don't reach leaves their total exact" {
 
 test "a count that's bought beside another total says what it counts" {
   (size, bought) = each(("1", "5"), ("4", "2 × 4"))
-  expect to_buy(pie_plan("- 1 1/2 almonds\n- 1 cup almonds\n[Packages]\nalmonds: {size}"))[1]
-    == "almonds: {bought} almonds + 3 cups (need 4 1/2 almonds + 3 cups)"
+  expect to_buy(
+    plan_of(pie_kitchen("- 1 1/2 almonds\n- 1 cup almonds\n[Packages]\nalmonds: {size}"))
+  )[1] == "almonds: {bought} almonds + 3 cups (need 4 1/2 almonds + 3 cups)"
 }
 
 test "a size is written as she typed it, and what she bought can be typed into the pantry" {
@@ -285,7 +290,7 @@ test "a size is written as she typed it, and what she bought can be typed into t
 
 // The lines of the kitchen's draft list that have this text.
 fn rows_with(text: Str, kitchen: Str) -> List<Text> {
-  list = shopping_text(Plan(Frozen.of(Kitchen.parse(kitchen))))
+  list = shopping_text(plan_of(kitchen))
   list.lines().filter(row => row.contains(text)).map(row => Text(row))
 }
 

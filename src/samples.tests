@@ -1,81 +1,17 @@
-// A small kitchen that the tests share. Each test adds its own customs and meals.
+// Helpers that the tests share. The kitchens that they work on are in samples/kitchens.tests.
 import ./amount { Amount }
 import ./clashes { Question }
 import ./kitchen { Kitchen }
+import ./menu { Meal }
 import ./name { Name }
 import ./papers
 import ./plan { Decision, Plan, Swap }
+import ./samples/kitchens { casserole_kitchen }
 import ./substitution { Substitution }
 
-pub const pantry = """
-  [Household]
-  tags: fish, kitniyot
-  occasions: Passover
+pub fn named(text: Str) -> Name { Name.typed(text) }
 
-  [Labels]
-  beef: meat
-  butter, milk: dairy
-  flour, potatoes, tomatoes, lettuce, oil, cashews, water, salt: pareve
-  anchovies: pareve, fish
-  soy milk: pareve, kitniyot
-
-  [Substitutions]
-  1 cup butter = 3/4 cup oil
-  butter = margarine
-  100 g butter = 80 ml oil
-  milk = soy milk
-  1 cup milk = 1/2 cup Cashew cream + 1/2 cup water
-  Sauce = Cashew cream
-  1 oz anchovies = 1/2 tsp salt
-  1 cup flour = 1 cup Roux
-
-  [Recipe: Casserole]
-  serves: 4
-  - 2 lb potatoes, sliced
-  - 1 cup Sauce
-  - salt
-  > Layer and bake.
-
-  [Recipe: Sauce]
-  makes: 2 cups
-  - 1/4 cup Roux
-  - 2 cups milk
-
-  [Recipe: Roux]
-  makes: 1/2 cup
-  - 4 tbsp butter
-  - 4 tbsp flour
-
-  [Recipe: Mash]
-  serves: 4
-  - 1 lb potatoes
-  - 2 tbsp butter
-
-  [Recipe: Steak]
-  serves: 2
-  - 1 lb beef
-  - 1/4 cup Relish
-
-  [Recipe: Salad]
-  serves: 4
-  - 1 head lettuce
-  - 1/2 cup Relish
-
-  [Recipe: Relish]
-  makes: 1 cup
-  - 3 tomatoes
-  - 2 oz anchovies
-
-  [Recipe: Cashew cream]
-  makes: 2 cups
-  - 100 g cashews
-  - 1 1/2 cups water
-
-  [Recipe: Tea]
-  serves: 1
-  - 1 tsp mystery leaves
-
-  """
+pub fn amount_of(text: Str) -> Amount { Amount.parse(text) else panic("it's an amount") }
 
 // A meal for four. `dishes` has commas between them, and any other setting can follow `kind`.
 pub fn meal_text(title: Str, kind: Str, dishes: Str) -> Text {
@@ -83,228 +19,29 @@ pub fn meal_text(title: Str, kind: Str, dishes: Str) -> Text {
   "\n[Meal: {title}]\nserves: 4\nkind: {kind}\n{lines}"
 }
 
-pub fn kitchen_with(text: Str) -> Kitchen { Kitchen.parse(pantry + text) }
+// A meat dinner of these dishes from the casserole's kitchen.
+pub fn dinner(dishes: Str) -> Meal {
+  Kitchen.parse(casserole_kitchen(meal_text("Dinner", "meat", dishes))).meals[0]
+}
 
 pub fn substitution_worded(wording: Str) -> Substitution {
-  kitchen_with("").substitutions.first_where(each => each.wording == wording)
-    else panic("the pantry has no such substitution")
+  Kitchen.parse(casserole_kitchen()).substitutions.first_where(each => each.wording == wording)
+    else panic("the casserole's kitchen has no such substitution")
 }
 
-pub fn named(text: Str) -> Name { Name.typed(text) }
-
-pub fn amount_of(text: Str) -> Amount { Amount.parse(text) else panic("it's an amount") }
-
-// Each question's path, as in "casserole>sauce>milk".
-pub fn paths(questions: [Question]) -> List<Text> {
-  questions.map(question => {
-    (question.source.path + [question.source.ingredient]).map(name => "{name}").join(">")
-  })
-}
-
-pub fn plan_with(text: Str, decisions: [Decision] = []) -> Plan {
-  Plan(Frozen.of(kitchen_with(text)), decisions)
+pub fn plan_of(kitchen: Str, decisions: [Decision] = []) -> Plan {
+  Plan(Frozen.of(Kitchen.parse(kitchen)), decisions)
 }
 
 pub fn swap_at(meal: Str, wording: Str) -> Decision {
   :substitute(Swap { meal: named(meal), wording })
 }
 
-const pie_text = """
-  [Labels]
-  beef: meat
-  butter, milk: dairy
-  salt, pepper, flour, water, oil, almonds: pareve
-  [Substitutions]
-  milk = Almond milk
-  [Recipe: Almond milk]
-  makes: 4 cups
-  - 5 oz almonds
-  - 4 cups water
-  [Meal: Dinner]
-  kind: meat
-  serves: 12
-  - Pie
-  [Recipe: Pie]
-  serves: 4
-  - 1 lb beef
-
-  """
-
-// A second kitchen, whose meat dinner triples Pie. `more` continues Pie, from line 18.
-pub fn pie_with(more: Str) -> Text { pie_text + more }
-
-pub fn pie_plan(more: Str, decisions: [Decision] = []) -> Plan {
-  Plan(Frozen.of(Kitchen.parse(pie_with(more))), decisions)
-}
-
-// A third kitchen, whose Mash is in a dairy lunch, and inside the Pie of a meat dinner. Each
-// argument continues that section.
-pub fn mash_kitchen(pie: Str = "", mash: Str = "", dinner: Str = "", lunch: Str = "") -> Text {
-  """
-    [Household]
-    tags: fish, chametz
-    occasions: Passover
-    no chametz on Passover
-    no fish with meat in a dish
-    [Labels]
-    beef: meat
-    butter, milk: dairy
-    flour: pareve, chametz
-    anchovies: pareve, fish
-    oil, peanut butter, potatoes: pareve
-    [Substitutions]
-    butter = oil
-    [Meal: Dinner]
-    kind: meat
-    serves: 4
-    occasion: Passover
-    - Pie
-    {dinner}
-    [Meal: Lunch]
-    kind: dairy
-    serves: 4
-    - Mash
-    {lunch}
-    [Recipe: Mash]
-    makes: 1 cup
-    - 1 lb potatoes
-    - 2 tbsp butter
-    > Melt the butter, and mash.
-    {mash}
-    [Recipe: Pie]
-    serves: 4
-    - 1 lb beef
-    - 1 cup Mash
-    {pie}
-    """
-}
-
-// A fourth kitchen, whose butter comes in sticks and in spoons. `more` continues its equivalents.
-pub fn cake_kitchen(more: Str = "") -> Text {
-  """
-    [Labels]
-    beef: meat
-    butter, milk: dairy
-    eggs, flour, garlic, oil, onions, salt, water: pareve
-    [Substitutions]
-    1 cup butter = 3/4 cup oil
-    [Meal: Dinner]
-    kind: meat
-    serves: 6
-    - Pie
-    [Meal: Lunch]
-    kind: dairy
-    serves: 4
-    - Cake
-    [Recipe: Pie]
-    serves: 4
-    - 1 lb beef
-    - 1 stick butter
-    - 3 onions
-    - 8 cloves garlic
-    - 3 eggs
-    - 2 cups flour
-    - 1 cup water
-    - salt
-    [Recipe: Cake]
-    serves: 4
-    - 2 sticks butter
-    - 4 tbsp butter
-    - 9 eggs
-    - 200 g flour
-    - 5 cups milk
-    - 1 tsp salt
-    [Equivalents]
-    butter: 1 stick = 8 tbsp = 4 oz
-    {more}
-    """
-}
-
-// A fifth kitchen, which is bought on two trips. Each argument is that meal's line for its trip.
-pub fn week_kitchen(
-  dinner: Str = "trip: Monday",
-  lunch: Str = "trip: Thursday",
-  supper: Str = "trip: monday",
-) -> Text {
-  """
-    [Labels]
-    beef: meat
-    butter, milk: dairy
-    eggs, flour, oil, salt: pareve
-    [Substitutions]
-    1 cup butter = 3/4 cup oil
-    [Pantry]
-    beef: 1 lb
-    salt: plenty
-    [Packages]
-    milk: 1 quart
-    [Meal: Dinner]
-    kind: meat
-    serves: 8
-    {dinner}
-    - Pie
-    [Meal: Lunch]
-    kind: dairy
-    serves: 4
-    {lunch}
-    - Cake
-    [Meal: Supper]
-    kind: meat
-    serves: 4
-    {supper}
-    - Stew
-    [Recipe: Pie]
-    serves: 4
-    - 1 lb beef
-    - 1 batch Crust
-    - salt
-    [Recipe: Crust]
-    makes: 1 batch
-    - 1/2 cup butter
-    - 2 cups flour
-    [Recipe: Cake]
-    serves: 4
-    - 1 cup butter
-    - 3 eggs
-    - 1 cup flour
-    - 5 cups milk
-    - 1 tsp salt
-    [Recipe: Stew]
-    serves: 4
-    - 2 lb beef
-    - 1/4 cup oil
-    """
-}
-
-// A sixth kitchen, with ten tags, whose meat dinner doubles Pie. `more` continues Pie, from
-// line 24.
-pub fn sauce_kitchen(more: Str) -> Text {
-  """
-    [Household]
-    tags: fish, chametz, gebrokts, veal, wine, nuts, sesame, gluten, soy, kitniyot
-    occasions: Passover
-    no kitniyot on Passover
-    [Labels]
-    beef: meat
-    butter, milk: dairy
-    flour, oil, pepper, salt, stock: pareve
-    [Substitutions]
-    cream = stock
-    White sauce = stock
-    1 cup butter = 3/4 cup oil
-    [Meal: Dinner]
-    kind: meat
-    serves: 8
-    occasion: Passover
-    - Pie
-    [Recipe: White sauce]
-    makes: 1 cup
-    - 1 cup milk
-    [Recipe: Pie]
-    serves: 4
-    - 1 lb beef
-    {more}
-    """
+// Each question's path, as in "casserole>sauce>milk".
+pub fn paths(questions: [Question]) -> List<Text> {
+  questions.map(question => {
+    (question.source.path + [question.source.ingredient]).map(name => "{name}").join(">")
+  })
 }
 
 pub fn to_buy(plan: Plan) -> List<Text> {

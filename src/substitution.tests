@@ -1,7 +1,6 @@
 import ./kitchen { Kitchen }
-import ./samples { cake_kitchen, kitchen_with, meal_text, named, substitution_worded }
-
-fn dinner(dishes: Str) -> Meal { kitchen_with(meal_text("Dinner", "meat", dishes)).meals[0] }
+import ./samples { dinner, named, substitution_worded }
+import ./samples/kitchens { cake_kitchen, casserole_kitchen }
 
 // The lines of a recipe, as it's made for the dish at this position.
 fn lines(meal: Meal, dish: Size, recipe: Str) -> List<Text> {
@@ -83,5 +82,5 @@ test "a substitution has amounts on all of its parts or on none" {
     "butter = oil, lard",
     "butter =",
   )
-  expect kitchen_with("[Substitutions]\n{wording}") fails _
+  expect Kitchen.parse(casserole_kitchen("[Substitutions]\n{wording}")) fails _
 }

@@ -6,9 +6,9 @@ import ./clashes { Question }
 import ./folder
 import ./papers
 import ./plan { Decision, Drop }
-import ./samples {
-  cake_kitchen, mash_kitchen, meal_text, named, pantry, paths, pie_with, sauce_kitchen, swap_at,
-  to_buy, week_kitchen,
+import ./samples { meal_text, named, paths, swap_at, to_buy }
+import ./samples/kitchens {
+  cake_kitchen, casserole_kitchen, mash_kitchen, pie_kitchen, sauce_kitchen, week_kitchen,
 }
 
 with Fs, Disk, FileInfo, FileControl = FakeDisk.new()
@@ -19,7 +19,7 @@ type Window { app: App, session: ui.Session }
 
 fn write_kitchen(text: Str) {
   io.make_folders("menu")
-  io.save("menu/kitchen.txt", pantry + text)
+  io.save("menu/kitchen.txt", casserole_kitchen(text))
 }
 
 fn open(text: Str) -> Window {
@@ -250,7 +250,7 @@ test "a very long path still shows its ingredient" {
   expect screen.contains("r5 › (89 more) › r95") and screen.contains("r100 › butter")
 }
 
-fn open_pie(more: Str) -> Window { open_kitchen(pie_with(more)) }
+fn open_pie(more: Str) -> Window { open_kitchen(pie_kitchen(more)) }
 
 fn open_kitchen(text: [u8]) -> Window {
   io.make_folders("menu")
@@ -306,7 +306,7 @@ test "w counts a caution that was added to the kitchen since it was read" {
   var window = open_pie("")
   screen = window.press("w")
   expect screen.contains("nothing clashes") and not screen.contains("caution")
-  io.save("menu/kitchen.txt", pie_with("> Brush with milk."))
+  io.save("menu/kitchen.txt", pie_kitchen("> Brush with milk."))
   expect window.press("w").contains("shopping-list.txt. The recipes have 1 caution.")
 }
 

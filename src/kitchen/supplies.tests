@@ -1,5 +1,6 @@
 import ../kitchen { Kitchen }
-import ../samples { amount_of, cake_kitchen, named }
+import ../samples { amount_of, named }
+import ../samples/kitchens { cake_kitchen }
 
 fn supply_of(ingredient: Str, more: Str) -> Supply {
   Kitchen.parse(cake_kitchen(more)).supplies[named(ingredient)]
