@@ -2,7 +2,7 @@ import ./household { Label }
 import ./papers
 import ./plan { Answer, Decision }
 import ./samples { named, plan_of, swap_at, to_buy }
-import ./samples/kitchens { mash_kitchen, sauce_kitchen }
+import ./samples/kitchens { mash_kitchen, pie_kitchen }
 
 const butter = "  ! Mentions butter: dairy in a meat meal"
 const milk = "  ! Mentions milk: dairy in a meat meal"
@@ -105,7 +105,7 @@ fn at_dinner(wordings: [Str]) -> List<Decision> { wordings.map(each => swap_at("
 test "what was replaced is ordered with the other mentions, in a note as in a step" {
   words = "thinned with milk or more WHITE  sauce than butter"
   plan = plan_of(
-    sauce_kitchen("- 1 cup White sauce, {words}\n- salt\n> Serve {words}."),
+    pie_kitchen("- 1 cup White sauce, {words}\n- salt\n> Serve {words}."),
     at_dinner(["White sauce = stock"]),
   )
   expect under("than butter)", plan) == [[milk, sauce, butter]]
@@ -117,7 +117,7 @@ test "what was replaced hides a shorter name, and a longer one hides it" {
     "- 1 cup Milk glaze\n- cream\n- coconut cream\n> Add the milk glaze and the coconut cream."
   rest = "[Labels]\ncoconut cream: pareve\n[Recipe: Milk glaze]\nmakes: 1 cup\n- milk"
   plan = plan_of(
-    sauce_kitchen("{lines}\n{rest}\n[Substitutions]\nMilk glaze = oil"),
+    pie_kitchen("{lines}\n{rest}\n[Substitutions]\nMilk glaze = oil"),
     at_dinner(["cream = stock", "Milk glaze = oil"]),
   )
   expect under("coconut cream.", plan) == [["  ! Mentions Milk glaze: replaced in this recipe"]]
@@ -127,7 +127,7 @@ test "only the recipe that had the line gets the caution, even if its substitute
   glaze =
     "[Recipe: Glaze]\nmakes: 1 cup\n- cream\n> Stir in the cream.\n[Substitutions]\nstock = oil"
   plan = plan_of(
-    sauce_kitchen("- 1 cup Glaze\n> Stir in the cream.\n{glaze}"),
+    pie_kitchen("- 1 cup Glaze\n> Stir in the cream.\n{glaze}"),
     at_dinner(["cream = stock", "stock = oil"]),
   )
   expect under("Stir in the cream.", plan) == [[], [cream]]
@@ -136,7 +136,6 @@ test "only the recipe that had the line gets the caution, even if its substitute
 test "a replaced recipe that has come back as a substitute has no caution" {
   rules = ["White sauce = stock", "cream = White sauce", "milk = oil"]
   lines = "- 1 cup White sauce\n- 1 cup cream\n> Add the white sauce and the cream."
-  plan =
-    plan_of(sauce_kitchen("{lines}\n[Substitutions]\n{rules[1..].join("\n")}"), at_dinner(rules))
+  plan = plan_of(pie_kitchen("{lines}\n[Substitutions]\n{rules[1..].join("\n")}"), at_dinner(rules))
   expect under("and the cream.", plan) == [[cream]]
 }

@@ -1,7 +1,7 @@
 import unicode
 import ./amount { Amount }
 import ./samples { paths, plan_of }
-import ./samples/kitchens { pie_kitchen, sauce_kitchen, week_kitchen }
+import ./samples/kitchens { pie_kitchen, week_kitchen }
 
 const practice_text = """
   [Household]
@@ -12,6 +12,17 @@ const practice_text = """
 
 fn mistake_in(text: Str) -> Text {
   _ = Kitchen.parse(text) catch e { return "{e.line}: {e.message}" }
+  "no mistake"
+}
+
+// The message for a mistake in the first of these lines, once they're added to Pie. The test fails
+// if one is reported at any other line.
+fn mistake_in_pie(lines: Str) -> Text {
+  _ = Kitchen.parse(pie_kitchen(lines)) catch e {
+    expect e.line == pie_kitchen().lines().size + 1
+    return e.message
+  }
+
   "no mistake"
 }
 
@@ -92,7 +103,7 @@ test "a count isn't added to a size that's written as a decimal" {
 
 test "no word of an amount is taken for the name" {
   expect line_read_from("2 CUPS OF FLOUR") == "2 cups|flour|"
-  expect mistake_in(pie_kitchen("- 1 cup, melted butter")).starts_with("18: expected an amount")
+  expect mistake_in_pie("- 1 cup, melted butter").starts_with("expected an amount")
 }
 
 const range_message = "expected an amount, but this is a range, so choose one amount"
@@ -100,7 +111,7 @@ const sum_message = "amounts can be added only if they have units that convert"
 
 test "a range is a mistake" {
   range = each("2 to 3 cups", "2 or 3 cups", "2 – 3 cups", "1 cup to 2 cups", "2-3 cups")
-  expect mistake_in(pie_kitchen("- {range} water")) == "18: {range_message}"
+  expect mistake_in_pie("- {range} water") == range_message
 }
 
 test "a mixed number that can't be read whole is a mistake" {
@@ -116,24 +127,23 @@ test "a mixed number that can't be read whole is a mistake" {
     "1 1/2",
     "1 1/2cloves",
   )
-  mistake = mistake_in(sauce_kitchen("- {line}"))
-  expect mistake.starts_with("24: ") and not mistake.contains("range")
+  mistake = mistake_in_pie("- {line}")
+  expect mistake != "no mistake" and not mistake.contains("range")
 }
 
 test "a hyphen that doesn't make a mixed number still makes a range" {
   line = each("1-2 cups", "1/2-1 cup", "1-1 1/2 cups", "1/4-1/2 cup", "1-3/2 cups", "1-1/2-2 cups")
-  expect mistake_in(sauce_kitchen("- {line} flour")) == "24: {range_message}"
+  expect mistake_in_pie("- {line} flour") == range_message
 }
 
 test "a sum of units that don't convert is a mistake" {
-  expect mistake_in(pie_kitchen("- 1 cup + 50 g flour")) == "18: {sum_message}"
+  expect mistake_in_pie("- 1 cup + 50 g flour") == sum_message
 }
 
 test "a sum needs a unit on each amount, and then a name" {
   line = each("2 + 1 eggs", "1 + 1/2 cups flour", "1 cup + 2 T flour")
-  expect mistake_in(pie_kitchen("- {line}")) == "18: {sum_message}"
-  expect mistake_in(pie_kitchen("- {each("1 cup + 2 tbsp", "1 lb 4 oz")}"))
-    .starts_with("18: expected an amount")
+  expect mistake_in_pie("- {line}") == sum_message
+  expect mistake_in_pie("- {each("1 cup + 2 tbsp", "1 lb 4 oz")}").starts_with("expected an amount")
 }
 
 test "a second amount, which wouldn't be rescaled, is a mistake" {
@@ -147,7 +157,7 @@ test "a second amount, which wouldn't be rescaled, is a mistake" {
     "200 g/7 oz flour",
     "1 1\u{2044}2 cups flour",
   )
-  expect mistake_in(pie_kitchen("- {line}")).starts_with("18: ")
+  expect mistake_in_pie("- {line}") != "no mistake"
 }
 
 fn parts_read_from(text: Str) -> List<Text> {
@@ -245,19 +255,17 @@ test "any line in any section is read or reported" (start: Text, rest: Text) {
   }
 }
 
-fn listed_on(line: Int, name: Str) -> Text {
-  "{line}: the note lists \"{name}\", so give that a line of its own"
-}
+fn note_message(name: Str) -> Text { "the note lists \"{name}\", so give that a line of its own" }
 
 test "a note that lists a known name is a mistake" {
-  expect mistake_in(pie_kitchen("- salt, pepper and butter")) == listed_on(18, "pepper")
-  expect mistake_in(pie_kitchen("- 2 tbsp oil, or 3 tbsp Butter")) == listed_on(18, "butter")
-  expect mistake_in(pie_kitchen("- 1 cup water, or almond milk")) == listed_on(18, "Almond milk")
+  expect mistake_in_pie("- salt, pepper and butter") == note_message("pepper")
+  expect mistake_in_pie("- 2 tbsp oil, or 3 tbsp Butter") == note_message("butter")
+  expect mistake_in_pie("- 1 cup water, or almond milk") == note_message("Almond milk")
 }
 
 test "punctuation doesn't hide a name that a note lists" {
   note = each("and butter.", "spice & butter", "spice + butter", "fine; butter", "fine (or butter)")
-  expect mistake_in(pie_kitchen("- salt, {note}")) == listed_on(18, "butter")
+  expect mistake_in_pie("- salt, {note}") == note_message("butter")
 }
 
 test "foreign quotes and braces don't hide a name that a note lists" {
@@ -270,8 +278,8 @@ test "foreign quotes and braces don't hide a name that a note lists" {
     "<pepper>",
     "\u{275d}pepper\u{275e}",
   )
-  expect mistake_in(sauce_kitchen("- salt, and {name}")) == listed_on(24, "pepper")
-  expect mistake_in(sauce_kitchen("- salt, fried in «oil»")) == "no mistake"
+  expect mistake_in_pie("- salt, and {name}") == note_message("pepper")
+  expect mistake_in_pie("- salt, fried in «oil»") == "no mistake"
 }
 
 test "none of Unicode's quotation marks and brackets hides a name that a note lists" {
@@ -281,7 +289,7 @@ test "none of Unicode's quotation marks and brackets hides a name that a note li
     for code in range[0]..=range[1] {
       mark = Char.of(u32(code)) else panic("it's a character")
       for note in ["and {mark}pepper{mark}", "{mark}or 1 tsp pepper{mark}."] {
-        expect (note, mistake_in(pie_kitchen("- salt, {note}"))) == (note, listed_on(18, "pepper"))
+        expect (note, mistake_in_pie("- salt, {note}")) == (note, note_message("pepper"))
       }
     }
   }
@@ -353,8 +361,8 @@ test "a note is a mistake just when it lists a known name, however it's put" (me
   }
 
   first = mentions.filter_map(mention => mention.phrase.known_as).first()
-  expect mistake_in(pie_kitchen("{line}\n> Add salt, pepper and butter\n{elsewhere}"))
-    == (first.map(name => listed_on(18, name)) else "no mistake")
+  expect mistake_in_pie("{line}\n> Add salt, pepper and butter\n{elsewhere}")
+    == (first.map(name => note_message(name)) else "no mistake")
 }
 
 test "a line that follows a pasted line break is a line of its own" {

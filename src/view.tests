@@ -8,7 +8,7 @@ import ./papers
 import ./plan { Decision, Drop }
 import ./samples { meal_text, named, paths, swap_at, to_buy }
 import ./samples/kitchens {
-  cake_kitchen, casserole_kitchen, mash_kitchen, pie_kitchen, sauce_kitchen, week_kitchen,
+  cake_kitchen, casserole_kitchen, mash_kitchen, pie_kitchen, week_kitchen,
 }
 
 with Fs, Disk, FileInfo, FileControl = FakeDisk.new()
@@ -586,8 +586,8 @@ const creamy_pie = """
   """
 
 test "a step that calls for a replaced recipe or unlabeled ingredient has a caution" {
-  var window = open_kitchen(sauce_kitchen(creamy_pie))
-  expect window.press("s1s1w").contains("shopping-list.txt. The recipes have 2 cautions.")
+  var window = open_kitchen(pie_kitchen(creamy_pie, guests: 8))
+  expect window.press("s1s2w").contains("shopping-list.txt. The recipes have 2 cautions.")
   expect to_buy(window.app.plan) == ["beef: 2 lb", "stock: 3 cups"]
   expect io.read_text("menu/adapted-recipes.txt").ends_with("""
     - 2 cups stock (instead of White sauce)
@@ -601,7 +601,7 @@ test "a step that calls for a replaced recipe or unlabeled ingredient has a caut
 }
 
 test "a labeled ingredient is judged by its label, and a recipe that's still a line has no caution" {
-  kitchen = sauce_kitchen("{creamy_pie}\n[Labels]\ncream: dairy")
+  kitchen = pie_kitchen("{creamy_pie}\n[Labels]\ncream: dairy")
   (recipes, _) = written_from(kitchen.replace("White sauce = stock", "milk = stock"), "s1s1w")
   expect recipes.lines().filter(line => line.contains("!"))
     == ["  ! Mentions cream: dairy in a meat meal"]
@@ -614,7 +614,12 @@ fn left_of(screen: Str, text: Str) -> Text {
 }
 
 test "the tenth tag is counted, has no number, and is reached with the arrows" {
-  var window = open_kitchen(sauce_kitchen("- 1 cup rice"))
+  var window = open_kitchen(pie_kitchen("""
+    - 1 cup rice
+    [Household]
+    tags: fish, chametz, gebrokts, veal, wine, nuts, sesame, gluten, soy, kitniyot
+    no kitniyot on Passover
+    """))
   window.session.resize(each((80, 24), (50, 12)))
   expect window.press("p").contains("10 tags")
   expect left_of(window.press(down.repeat(9)), "[ ] kitniyot") == ""
@@ -626,7 +631,7 @@ test "the tenth tag is counted, has no number, and is reached with the arrows" {
 // Butter has this many substitutes, from 1 tbsp of oil up.
 fn oily_kitchen(count: Size) -> Text {
   rules = List.filled_by(count, at => "1 cup butter = {at + 1} tbsp oil")
-  sauce_kitchen("- 1 cup butter").replace("1 cup butter = 3/4 cup oil", rules.join("\n"))
+  pie_kitchen("- 1 cup butter\n[Substitutions]\n{rules.join("\n")}", guests: 8)
 }
 
 test "twelve substitutes are counted, and the last three are reached with the arrows" {
@@ -691,19 +696,19 @@ test "a mixed number is doubled whole, and a number in a name stays as it is" {
     ("1-1/2 cups flour", "w", "3 cups flour"),
     ("1-½ cups flour", "w", "3 cups flour"),
     ("1 1/2cups flour", "w", "3 cups flour"),
-    ("2 of 1/2-inch sticks cinnamon", "p\rw", "4 of 1/2-inch sticks cinnamon"),
-    ("3/4 of 1/2-inch sticks cinnamon", "p\rw", "1 1/2 of 1/2-inch sticks cinnamon"),
-    ("2 9-inch crusts", "p\rw", "4 9-inch crusts"),
-    ("2 cups half and half", "p\rw", "4 cups half and half"),
-    ("2 andouilles", "p\rw", "4 andouilles"),
-    ("1 lb 1 1/2-inch cubes", "p\rw", "2 lb 1 1/2-inch cubes"),
-    ("2 cans (14-1/2 oz) figs", "p\rw", "4 cans (14-1/2 oz) figs"),
+    ("2 of 1/2-inch sticks cinnamon", "pw", "4 of 1/2-inch sticks cinnamon"),
+    ("3/4 of 1/2-inch sticks cinnamon", "pw", "1 1/2 of 1/2-inch sticks cinnamon"),
+    ("2 9-inch crusts", "pw", "4 9-inch crusts"),
+    ("2 cups half and half", "pw", "4 cups half and half"),
+    ("2 andouilles", "pw", "4 andouilles"),
+    ("1 lb 1 1/2-inch cubes", "pw", "2 lb 1 1/2-inch cubes"),
+    ("2 cans (14-1/2 oz) figs", "pw", "4 cans (14-1/2 oz) figs"),
   )
-  expect written_from(sauce_kitchen("- {typed}"), keys).0.ends_with("\n- {written}\n")
+  expect written_from(pie_kitchen("- {typed}", guests: 8), keys).0.ends_with("\n- {written}\n")
 }
 
 test "a small screen names the ingredient at the end of a long path" {
-  var window = open_kitchen(sauce_kitchen("""
+  var window = open_kitchen(pie_kitchen("""
     - 1 cup Grandmother's classic white sauce
     [Recipe: Grandmother's classic white sauce]
     makes: 1 cup
@@ -718,8 +723,10 @@ test "a small screen names the ingredient at the end of a long path" {
   expect window.press(down).contains("golden roux › schmaltz")
 }
 
+const buttery_pie = "- 1 cup butter\n[Substitutions]\n1 cup butter = 3/4 cup oil"
+
 test "a small screen has all of the warning that a decision was set aside" {
-  kitchen = sauce_kitchen("- 1 cup butter")
+  kitchen = pie_kitchen(buttery_pie)
   var window = open_kitchen(kitchen)
   _ = window.press("s1")
   window = open_kitchen(kitchen.replace("3/4", "2/3"))
@@ -813,10 +820,10 @@ test "from 50 by 12 up, each path ends with its ingredient, and what was set asi
 }
 
 test "on any page, with or without a question, w's warning about what was set aside is whole" {
-  kitchen = sauce_kitchen("{creamy_pie}\n- 1 cup butter")
+  kitchen = pie_kitchen("{creamy_pie}\n{buttery_pie}")
   var window = open_kitchen(kitchen)
   window.session.resize((50, 12))
-  _ = window.press("s1s1s1{right.repeat(each(0..4))}")
+  _ = window.press("s1s1s2{right.repeat(each(0..4))}")
   io.save(
     "menu/kitchen.txt",
     kitchen.replace(each("- 1 cup butter", "1 cup butter = 3/4 cup oil"), ""),

@@ -74,23 +74,32 @@ pub fn casserole_kitchen(more: Str = "") -> Text {
     """
 }
 
-// For trying out a few lines. Its meat dinner triples Pie, which `more` continues, from line 18.
-pub fn pie_kitchen(more: Str = "") -> Text {
+// For trying out a few lines. `more` continues Pie, which serves 4, so a meat dinner for 12 triples
+// it. Its cream has no label, and its butter has no substitute.
+pub fn pie_kitchen(more: Str = "", guests: Int = 12) -> Text {
   """
+    [Household]
+    occasions: Passover
     [Labels]
     beef: meat
     butter, milk: dairy
-    salt, pepper, flour, water, oil, almonds: pareve
+    almonds, flour, oil, pepper, salt, stock, water: pareve
     [Substitutions]
+    cream = stock
+    White sauce = stock
     milk = Almond milk
+    [Meal: Dinner]
+    kind: meat
+    serves: {guests}
+    occasion: Passover
+    - Pie
     [Recipe: Almond milk]
     makes: 4 cups
     - 5 oz almonds
     - 4 cups water
-    [Meal: Dinner]
-    kind: meat
-    serves: 12
-    - Pie
+    [Recipe: White sauce]
+    makes: 1 cup
+    - 1 cup milk
     [Recipe: Pie]
     serves: 4
     - 1 lb beef
@@ -235,35 +244,5 @@ pub fn week_kitchen(
     serves: 4
     - 2 lb beef
     - 1/4 cup oil
-    """
-}
-
-// It has ten tags, and its meat dinner doubles Pie. `more` continues Pie, from line 24.
-pub fn sauce_kitchen(more: Str) -> Text {
-  """
-    [Household]
-    tags: fish, chametz, gebrokts, veal, wine, nuts, sesame, gluten, soy, kitniyot
-    occasions: Passover
-    no kitniyot on Passover
-    [Labels]
-    beef: meat
-    butter, milk: dairy
-    flour, oil, pepper, salt, stock: pareve
-    [Substitutions]
-    cream = stock
-    White sauce = stock
-    1 cup butter = 3/4 cup oil
-    [Meal: Dinner]
-    kind: meat
-    serves: 8
-    occasion: Passover
-    - Pie
-    [Recipe: White sauce]
-    makes: 1 cup
-    - 1 cup milk
-    [Recipe: Pie]
-    serves: 4
-    - 1 lb beef
-    {more}
     """
 }
