@@ -3,7 +3,7 @@ import ./household { Label }
 import ./papers
 import ./plan { Answer, Drop, SeparateBatch }
 import ./substitution { Place }
-import ./samples { meal_text, named, plan_of, swap_at }
+import ./samples { dinner_kitchen, named, plan_of, swap_at }
 import ./samples/kitchens { casserole_kitchen }
 
 with Fs, Disk, FileInfo, FileControl = FakeDisk.new()
@@ -19,7 +19,7 @@ fn trouble() -> Text {
 }
 
 test "every kind of decision is there when the folder is opened again" {
-  put("kitchen.txt", casserole_kitchen(meal_text("Dinner", "meat", "Steak, Mash, Tea")))
+  put("kitchen.txt", dinner_kitchen("Steak, Mash, Tea"))
   label = Label { kind: :pareve, tags: [named("kitniyot")] }
   place = Place { dish: named("steak"), recipe: named("relish") }
   decisions: List<Decision> = [
@@ -47,15 +47,14 @@ test "a file that can't be used is named" {
   expect trouble().starts_with("kitchen.txt, line 2: a label is written")
   put("kitchen.txt", casserole_kitchen())
   expect trouble() == "kitchen.txt has no [Meal: NAME] yet"
-  put("kitchen.txt", casserole_kitchen(meal_text("Dinner", "meat", "Steak")))
+  put("kitchen.txt", dinner_kitchen("Steak"))
   put("decisions.json", "[")
   expect trouble().starts_with("decisions.json is damaged")
 }
 
 test "a power cut never leaves a shopping list beside other recipes" {
   versions = ["Steak", "Salad"].map(dish => {
-    papers.finish(plan_of(casserole_kitchen(meal_text("Dinner", "meat", dish))))
-      else panic("nothing clashes")
+    papers.finish(plan_of(dinner_kitchen(dish))) else panic("nothing clashes")
   })
 
   io.make_folders("menu")

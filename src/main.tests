@@ -2,13 +2,11 @@
 import sockets { FakeSignals }
 import system { FakeDisk, FakeEnv, FakeLog, FakeStdin, FakeStdout }
 import unix { FakeTerminal }
-import ./samples { meal_text }
-import ./samples/kitchens { casserole_kitchen }
+import ./samples { dinner_kitchen }
 
 fn disk_with_menu() -> FakeDisk {
   var disk = FakeDisk.new()
-  disk.files["menu/kitchen.txt"] =
-    casserole_kitchen(meal_text("Dinner", "meat", "Steak, Mash")).into_bytes()
+  disk.files["menu/kitchen.txt"] = dinner_kitchen("Steak, Mash").into_bytes()
   disk
 }
 

@@ -1,16 +1,15 @@
 import ./plan { Drop, SeparateBatch }
 import ./substitution { Place }
-import ./samples { meal_text, named, plan_of, swap_at, to_buy }
+import ./samples { dinner_kitchen, meal_text, named, plan_of, swap_at, to_buy }
 import ./samples/kitchens { cake_kitchen, casserole_kitchen, pie_kitchen, week_kitchen }
 
 test "nothing is finished while there's a clash or an unlabeled ingredient" {
-  expect finish(plan_of(casserole_kitchen(meal_text("Dinner", "meat", each("Mash", "Tea")))))
-    is none
+  expect finish(plan_of(dinner_kitchen(each("Mash", "Tea")))) is none
 }
 
 test "the recipes show each substitute, separate batch and dropped dish" {
   place = Place { dish: named("steak"), recipe: named("relish") }
-  plan = plan_of(casserole_kitchen(meal_text("Dinner", "meat", "Steak, Salad, Casserole, Tea")), [
+  plan = plan_of(dinner_kitchen("Steak, Salad, Casserole, Tea"), [
     :separate_batch(SeparateBatch {
       meal: named("dinner"),
       wording: "1 oz anchovies = 1/2 tsp salt",

@@ -1,4 +1,4 @@
-import ./samples { meal_text, named, paths, plan_of, swap_at }
+import ./samples { dinner_kitchen, meal_text, named, paths, plan_of, swap_at }
 import ./samples/kitchens { casserole_kitchen }
 
 const two_meals = casserole_kitchen(
@@ -27,9 +27,7 @@ test "a dish is dropped from one meal only" {
 }
 
 test "a substitute with no label is asked about, and the answer may be a clash" {
-  var plan = plan_of(casserole_kitchen(meal_text("Dinner", "meat", "Mash")), [
-    swap_at("dinner", "butter = margarine"),
-  ])
+  var plan = plan_of(dinner_kitchen("Mash"), [swap_at("dinner", "butter = margarine")])
   expect plan.questions() is [Question { reason: :unlabeled, .. }]
   plan.decide(answer("margarine", Label { kind: :dairy }))
   expect plan.questions() is [Question { reason: :wrong_kind, .. }]
@@ -43,7 +41,7 @@ test "a substitute is held to the household's customs" {
 }
 
 test "an answer gives way to the kitchen's own label, and to a new tag" {
-  tea = casserole_kitchen(meal_text("Dinner", "meat", "Tea"))
+  tea = dinner_kitchen("Tea")
   answered = [answer("mystery leaves", Label { kind: :pareve })]
   expect plan_of(tea, answered).questions().is_empty()
   expect plan_of(tea + "[Labels]\nmystery leaves: dairy", answered).questions()

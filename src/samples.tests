@@ -19,10 +19,12 @@ pub fn meal_text(title: Str, kind: Str, dishes: Str) -> Text {
   "\n[Meal: {title}]\nserves: 4\nkind: {kind}\n{lines}"
 }
 
-// A meat dinner of these dishes from the casserole's kitchen.
-pub fn dinner(dishes: Str) -> Meal {
-  Kitchen.parse(casserole_kitchen(meal_text("Dinner", "meat", dishes))).meals[0]
+// The casserole's kitchen, with one meat dinner of these dishes.
+pub fn dinner_kitchen(dishes: Str) -> Text {
+  casserole_kitchen(meal_text("Dinner", "meat", dishes))
 }
+
+pub fn dinner(dishes: Str) -> Meal { Kitchen.parse(dinner_kitchen(dishes)).meals[0] }
 
 pub fn substitution_worded(wording: Str) -> Substitution {
   Kitchen.parse(casserole_kitchen()).substitutions.first_where(each => each.wording == wording)

@@ -6,35 +6,19 @@ import ./clashes { Question }
 import ./folder
 import ./papers
 import ./plan { Decision, Drop }
-import ./samples { meal_text, named, paths, swap_at, to_buy }
+import ./samples { dinner_kitchen, meal_text, named, paths, swap_at, to_buy }
 import ./samples/kitchens {
   cake_kitchen, casserole_kitchen, mash_kitchen, pie_kitchen, week_kitchen,
+}
+import ./view/window {
+  Choices, Window, down, is_nothing_written, left, right, save_decisions, save_kitchen,
+  written_from, written_list, written_recipes,
 }
 
 with Fs, Disk, FileInfo, FileControl = FakeDisk.new()
 
-const down = "\x1b[B"
-
-type Window { app: App, session: ui.Session }
-
-fn write_kitchen(text: Str) {
-  io.make_folders("menu")
-  io.save("menu/kitchen.txt", casserole_kitchen(text))
-}
-
-fn open(text: Str) -> Window {
-  write_kitchen(text)
-  Window { app: App("menu", folder.load("menu")), session: ui.Session.new((80, 24)) }
-}
-
-// Returns the text on the screen after these keys.
-fn Window.press(edit self, keys: Str) -> Text {
-  @session.send_keys(keys, uses_alt: false)
-  @session.render((edit provider) => with ui.View = edit provider { show(edit @app) }).text()
-}
-
 test "the selected clash is shown with its path" {
-  var window = open(meal_text("Dinner", "meat", "Casserole"))
+  var window = Window.open(dinner_kitchen("Casserole"))
   expect window.press("").contains("Casserole › Sauce › milk (dairy)")
   screen = window.press(down)
   expect screen.contains("Question 2 of 2") and screen.contains("That puts dairy in a meat meal.")
@@ -42,7 +26,7 @@ test "the selected clash is shown with its path" {
 }
 
 test "x drops the dish, and that's saved at once" {
-  var window = open(meal_text("Dinner", "meat", "Mash, Casserole"))
+  var window = Window.open(dinner_kitchen("Mash, Casserole"))
   screen = window.press("{down}{down}x")
   expect screen.contains("Dinner: dropped Casserole") and screen.contains("Question 1 of 1")
   expect folder.load("menu").plan == window.app.plan.value
@@ -50,7 +34,7 @@ test "x drops the dish, and that's saved at once" {
 }
 
 test "a decision that can't be saved isn't made" {
-  var window = open(meal_text("Dinner", "meat", "Mash"))
+  var window = Window.open(dinner_kitchen("Mash"))
   Fs.free_bytes = 0
   screen = window.press("x")
   expect screen.contains("couldn't be saved") and screen.contains("Question 1 of 1")
@@ -58,14 +42,14 @@ test "a decision that can't be saved isn't made" {
 
 test "when two ingredients meet, both paths are shown, and either dish can go" {
   customs = "[Household]\nno fish with meat at a meal"
-  var window = open(customs + meal_text("Dinner", "meat", "Salad, Steak"))
+  var window = Window.open(casserole_kitchen(customs + meal_text("Dinner", "meat", "Salad, Steak")))
   screen = window.press("")
   expect screen.contains("Salad › Relish › anchovies") and screen.contains("meets Steak › beef")
   expect window.press("ox").contains("Dinner: dropped Steak") and window.app.queue.value.is_empty()
 }
 
 test "s lists the substitutes with rescaled amounts, and a digit or Enter picks one" {
-  var window = open(meal_text("Dinner", "meat", "Casserole, Mash"))
+  var window = Window.open(dinner_kitchen("Casserole, Mash"))
   screen = window.press("{down}s")
   expect screen.contains("In Roux: 1 tbsp butter → 2 1/4 tsp oil")
   expect screen.contains("! margarine: not labeled") and screen.contains("Not possible: its units")
@@ -74,25 +58,26 @@ test "s lists the substitutes with rescaled amounts, and a digit or Enter picks 
 }
 
 test "b changes one recipe for one dish" {
-  var window = open(meal_text("Dinner", "meat", "Casserole, Mash"))
+  var window = Window.open(dinner_kitchen("Casserole, Mash"))
   expect window.press("{down}b1").contains("Dinner: separate Roux for Casserole")
   expect paths(window.app.queue) == ["casserole>sauce>milk", "mash>butter"]
 }
 
 test "Esc, an impossible offer and other keys in a dialog decide nothing" {
-  var window = open(meal_text("Dinner", "meat", "Mash"))
+  var window = Window.open(dinner_kitchen("Mash"))
   expect window.press("s39x").contains("Substitute throughout this meal")
   _ = window.press("\x1b")
   expect window.app.dialog is none and window.app.plan.decisions.is_empty()
 }
 
 test "it says so if she has no substitute" {
-  var window = open(meal_text("Lunch", "dairy", "Steak"))
+  var window = Window.open(casserole_kitchen(meal_text("Lunch", "dairy", "Steak")))
   expect window.press(each("s", "b")).contains("You have no substitute for beef")
 }
 
 test "an unlabeled ingredient is given a kind and tags, and is then held to the customs" {
-  var window = open("[Household]\nno kitniyot" + meal_text("Dinner", "meat", "Tea"))
+  var window =
+    Window.open(casserole_kitchen("[Household]\nno kitniyot" + meal_text("Dinner", "meat", "Tea")))
   expect window.press("").contains("This has no label yet")
   screen = window.press("p12 ")
   expect screen.contains("[ ] fish") and screen.contains("[x] kitniyot")
@@ -101,34 +86,27 @@ test "an unlabeled ingredient is given a kind and tags, and is then held to the 
 }
 
 test "one key labels an ingredient in a household with no tags" {
-  var window = open(meal_text("Dinner", "meat", "Tea"))
-  io.save(
-    "menu/kitchen.txt",
-    "[Recipe: Tea]\nserves: 1\n- leaves" + meal_text("Tea", "meat", "Tea"),
-  )
-  window.app = App("menu", folder.load("menu"))
+  var window = Window.open("[Recipe: Tea]\nserves: 1\n- leaves" + meal_text("Tea", "meat", "Tea"))
   expect window.press("d").contains("That puts dairy in a meat meal.")
 }
 
-const right = "\x1b[C"
-
 test "u takes back the latest decision, even one from an earlier sitting" {
-  var window = open(meal_text("Dinner", "meat", "Mash, Casserole"))
+  var window = Window.open(dinner_kitchen("Mash, Casserole"))
   _ = window.press("xx")
-  window.app = App("menu", folder.load("menu"))
+  window = Window.open(dinner_kitchen("Mash, Casserole"))
   expect window.press("u").contains(`Took back "Dinner: dropped Casserole"`)
   _ = window.press("uu")
   expect window.app.queue.value.size == 3 and folder.load("menu").plan.decisions.is_empty()
 }
 
 test "any decision can be taken back from its page" {
-  var window = open(meal_text("Dinner", "meat", "Mash, Casserole"))
+  var window = Window.open(dinner_kitchen("Mash, Casserole"))
   expect window.press("xx{right}{down}u").contains(`Took back "Dinner: dropped Mash"`)
   expect paths(window.app.queue) == ["mash>butter"]
 }
 
 test "the recipes and the shopping list can be read as drafts, and follow each change" {
-  var window = open(meal_text("Dinner", "meat", "Mash"))
+  var window = Window.open(dinner_kitchen("Mash"))
   expect window.press("s1{right}{right}").contains("1 1/2 tbsp oil (instead of butter)")
   expect window.press(right).contains("[ ] oil: 1 1/2 tbsp")
   screen = window.press("u")
@@ -136,55 +114,55 @@ test "the recipes and the shopping list can be read as drafts, and follow each c
 }
 
 test "w writes nothing until every question is answered" {
-  var window = open(meal_text("Dinner", "meat", "Mash"))
+  var window = Window.open(dinner_kitchen("Mash"))
   expect window.press("w").contains("Nothing was written: 1 question is still open.")
-  expect not io.exists("menu/shopping-list.txt") and not io.exists("menu/adapted-recipes.txt")
+  expect is_nothing_written()
   expect window.press("s1w").contains("Wrote adapted-recipes.txt and shopping-list.txt.")
-  expect io.read_text("menu/shopping-list.txt").contains("oil: 1 1/2 tbsp")
+  expect written_list().contains("oil: 1 1/2 tbsp")
 }
 
 test "w notices a clash that was added to the kitchen since it was read" {
-  var window = open(meal_text("Dinner", "meat", "Steak"))
-  write_kitchen(meal_text("Dinner", "meat", "Steak, Mash"))
-  expect window.press("w").contains("Mash › butter") and not io.exists("menu/shopping-list.txt")
+  var window = Window.open(dinner_kitchen("Steak"))
+  save_kitchen(dinner_kitchen("Steak, Mash"))
+  expect window.press("w").contains("Mash › butter") and is_nothing_written()
 }
 
 test "w stops to say that a decision was set aside, and writes the next time" {
-  var window = open(meal_text("Dinner", "meat", "Mash, Steak"))
+  var window = Window.open(dinner_kitchen("Mash, Steak"))
   _ = window.press("x")
-  write_kitchen(meal_text("Dinner", "meat", "Steak"))
+  save_kitchen(dinner_kitchen("Steak"))
   expect window.press("w").contains("1 decision was set aside")
   expect window.press("w").contains("Wrote")
 }
 
 test "w stops to say that a decision applies again, and writes the next time" {
-  var window = open(meal_text("Dinner", "meat", "Mash, Steak"))
+  var window = Window.open(dinner_kitchen("Mash, Steak"))
   _ = window.press("x")
-  write_kitchen(meal_text("Dinner", "meat", "Steak"))
+  save_kitchen(dinner_kitchen("Steak"))
   _ = window.press("r")
-  write_kitchen(meal_text("Dinner", "meat", "Mash, Steak"))
+  save_kitchen(dinner_kitchen("Mash, Steak"))
   expect window.press("w").contains("Nothing was written")
   expect window.press("w").contains("Wrote")
 }
 
 test "w says so if the disk is full" {
-  var window = open(meal_text("Dinner", "meat", "Steak"))
+  var window = Window.open(dinner_kitchen("Steak"))
   Fs.free_bytes = 0
   expect window.press("w").contains("Couldn't write")
 }
 
 test "r picks up a new substitute, and a mistake leaves the menu as it was" {
-  lunch = meal_text("Lunch", "dairy", "Steak")
-  var window = open(lunch)
-  write_kitchen(lunch + "[Substitutions]\nbeef")
+  lunch = casserole_kitchen(meal_text("Lunch", "dairy", "Steak"))
+  var window = Window.open(lunch)
+  save_kitchen(lunch + "[Substitutions]\nbeef")
   expect window.press(each("r", "w")).contains("kitchen.txt, line")
     and window.app.queue.value.size == 1
-  write_kitchen(lunch + "[Substitutions]\nbeef = potatoes")
+  save_kitchen(lunch + "[Substitutions]\nbeef = potatoes")
   expect window.press("rs1").contains("nothing clashes")
 }
 
 test "she's told as she leaves whether the written list is the current one" {
-  var window = open(meal_text("Dinner", "meat", "Mash"))
+  var window = Window.open(dinner_kitchen("Mash"))
   expect window.app.farewell().contains("1 question is still open")
   _ = window.press("s1")
   expect window.app.farewell().contains("aren't up to date")
@@ -193,24 +171,22 @@ test "she's told as she leaves whether the written list is the current one" {
   _ = window.press("ux")
   expect window.app.farewell().contains("aren't up to date")
   _ = window.press("w")
-  write_kitchen(meal_text("Dinner", "meat", "Mash, Steak"))
+  save_kitchen(dinner_kitchen("Mash, Steak"))
   expect window.app.farewell().contains("aren't up to date")
 }
 
 test "she's told as she leaves that the list is old, even if a question is open" {
-  var window = open(meal_text("Dinner", "meat", "Steak"))
+  var window = Window.open(dinner_kitchen("Steak"))
   _ = window.press("w")
-  write_kitchen(meal_text("Dinner", "meat", each("Steak, Mash", "Steak, Typo")))
+  save_kitchen(dinner_kitchen(each("Steak, Mash", "Steak, Typo")))
   expect window.app.farewell().contains("aren't up to date")
 }
 
 test "a mistake that's reported as she leaves can't control the terminal" {
-  window = open(meal_text("Dinner", "meat", "Steak"))
-  write_kitchen(meal_text("Dinner", "meat", "\x1b[8m"))
+  window = Window.open(dinner_kitchen("Steak"))
+  save_kitchen(dinner_kitchen("\x1b[8m"))
   expect window.app.farewell().contains("no recipe is named \"\u{fffd}[8m\"")
 }
-
-type Choices = List<u8> where it.size <= 25
 
 test "whatever is pressed, on any screen, what's shown is what's saved" (
   choices: Choices,
@@ -218,25 +194,25 @@ test "whatever is pressed, on any screen, what's shown is what's saved" (
   rows: u8,
 ) {
   customs = "[Household]\nno fish with meat in a dish"
-  var window = open(
-    customs
-      + meal_text("Dinner", "meat", "Tea, Steak, Casserole")
-      + meal_text("Lunch", "dairy", "Casserole")
+  var window = Window.open(
+    casserole_kitchen(
+      customs
+        + meal_text("Dinner", "meat", "Tea, Steak, Casserole")
+        + meal_text("Lunch", "dairy", "Casserole")
+    )
   )
   window.session.resize((Int(columns), Int(rows) / 4))
   _ = window.press("")
   for choice in choices {
-    events = window.session.active_events().filter(event => event != :key(:char('q'), :plain))
-    window.session.send_event(events[choice % events.size])
-    _ = window.press("")
+    _ = window.send_any(choice)
     expect folder.load("menu").plan == window.app.plan.value
     expect window.app.plan.meals[1] == window.app.plan.kitchen.meals[1]
 
     // If she left now, she'd be told whether she can cook and shop from the files.
     is_current = window.app.queue.value.is_empty()
       and io.exists("menu/shopping-list.txt")
-      and io.read_text("menu/shopping-list.txt") == papers.shopping_text(window.app.plan)
-      and io.read_text("menu/adapted-recipes.txt") == papers.recipes_text(window.app.plan)
+      and written_list() == papers.shopping_text(window.app.plan)
+      and written_recipes() == papers.recipes_text(window.app.plan)
     expect window.app.farewell()
       .contains(if is_current { "are up to date" } else { "aren't up to date" })
   }
@@ -245,41 +221,32 @@ test "whatever is pressed, on any screen, what's shown is what's saved" (
 test "a very long path still shows its ingredient" {
   var text = meal_text("Dinner", "meat", "r0") + "[Recipe: r100]\nmakes: 1\n- butter\n"
   for level in 0..100 { text.add("[Recipe: r{level}]\nmakes: 1\n- r{level + 1}\n") }
-  var window = open(text)
+  var window = Window.open(casserole_kitchen(text))
   screen = window.press("")
   expect screen.contains("r5 › (89 more) › r95") and screen.contains("r100 › butter")
 }
 
-fn open_pie(more: Str) -> Window { open_kitchen(pie_kitchen(more)) }
-
-fn open_kitchen(text: [u8]) -> Window {
-  io.make_folders("menu")
-  io.save("menu/kitchen.txt", text)
-  Window { app: App("menu", folder.load("menu")), session: ui.Session.new((80, 24)) }
-}
-
 test "a recipe can't stand in for a line that has no amount" {
-  var window = open_pie("- milk, to brush")
+  var window = Window.open(pie_kitchen("- milk, to brush"))
   screen = window.press(each("s", "b"))
   expect screen.contains("milk = Almond milk")
   expect screen.contains("Not possible: the line needs an amount")
   _ = window.press("1")
   _ = window.press("\x1b")
   expect window.app.plan.decisions.is_empty() and window.press("w").contains("Nothing was written")
-  expect not io.exists("menu/shopping-list.txt") and not io.exists("menu/adapted-recipes.txt")
+  expect is_nothing_written()
 }
 
 test "a recipe stands in for the lines that have an amount, and the rest stay in the queue" {
-  var window = open_pie("- 1 cup milk\n- milk, to brush")
+  var window = Window.open(pie_kitchen("- 1 cup milk\n- milk, to brush"))
   screen = window.press("s1{right}{right}")
   expect screen.contains("3 cups Almond milk (instead of milk)")
   expect screen.contains("some milk, to brush") and paths(window.app.queue) == ["pie>milk"]
 }
 
 test "a saved decision to put a recipe in a line with no amount is set aside" {
-  io.make_folders("menu")
-  folder.save_decisions("menu", [swap_at("dinner", "milk = Almond milk")])
-  var window = open_pie("- milk, to brush")
+  save_decisions([swap_at("dinner", "milk = Almond milk")])
+  var window = Window.open(pie_kitchen("- milk, to brush"))
   expect window.press("").contains("1 decision was set aside")
   expect paths(window.app.queue) == ["pie>milk"]
 }
@@ -293,28 +260,26 @@ test "the queue's page and w say how many cautions the recipes have" {
       "The recipes have 4 cautions.",
     ),
   )
-  var window = open_kitchen(mash_kitchen(pie))
+  var window = Window.open(mash_kitchen(pie))
   screen = window.press("s1")
   expect screen.contains(summary) and not screen.contains("nothing clashes")
   expect window.press("w").contains("Wrote adapted-recipes.txt and shopping-list.txt. {summary}")
-  expect io.read_text("menu/adapted-recipes.txt").count("\n  ! Mentions ") == count
-  window = open_kitchen(mash_kitchen(pie))
+  expect written_recipes().count("\n  ! Mentions ") == count
+  window = Window.open(mash_kitchen(pie))
   expect window.press("").contains(summary)
 }
 
 test "w counts a caution that was added to the kitchen since it was read" {
-  var window = open_pie("")
+  var window = Window.open(pie_kitchen())
   screen = window.press("w")
   expect screen.contains("nothing clashes") and not screen.contains("caution")
-  io.save("menu/kitchen.txt", pie_kitchen("> Brush with milk."))
+  save_kitchen(pie_kitchen("> Brush with milk."))
   expect window.press("w").contains("shopping-list.txt. The recipes have 1 caution.")
 }
 
-const left = "\x1b[D"
-
 test "a caution on the Recipes page follows a label that's given or taken back" {
   cake = "[Recipe: Cake]\nserves: 4\n- 1 cup cream"
-  var window = open_kitchen(mash_kitchen(pie: "> Serve with cream.\n{cake}", lunch: "- Cake"))
+  var window = Window.open(mash_kitchen(pie: "> Serve with cream.\n{cake}", lunch: "- Cake"))
   before = window.press("s1{right}{right}")
   expect before.contains("Serve with cream.") and not before.contains("Mentions cream")
   labeled = window.press("{left}{left}d\r{right}{right}")
@@ -327,7 +292,7 @@ test "a caution on the Recipes page follows a label that's given or taken back" 
 // The kitchen's only substitute for butter is a recipe with these lines.
 fn open_spread(lines: Str) -> Window {
   kitchen = mash_kitchen(pie: "[Recipe: Spread]\nmakes: 1 cup\n{lines}")
-  open_kitchen(kitchen.replace("butter = oil", "butter = Spread"))
+  Window.open(kitchen.replace("butter = oil", "butter = Spread"))
 }
 
 test "an offer's clash comes before its missing labels, and those that don't fit are counted" {
@@ -365,7 +330,7 @@ test "on any screen, an offer shows or counts each warning, and its clashes come
   }
 
   rival = if has_rival { "butter = oil" } else { "" }
-  var window = open_pie("{text}{labels}[Substitutions]\nbutter = Spread\n{rival}")
+  var window = Window.open(pie_kitchen("{text}{labels}[Substitutions]\nbutter = Spread\n{rival}"))
   window.session.resize((columns, rows))
   screen = window.press("s{down}")
   shown = screen.split_text("! ").list()[1..]
@@ -383,7 +348,7 @@ test "on any screen, an offer shows or counts each warning, and its clashes come
 const example: [u8] = embed "../example/kitchen.txt"
 
 test "a small window still says how to quit" {
-  var window = open_kitchen(example)
+  var window = Window.open(example)
   window.session.resize((each(50..=64), 12))
   expect window.press("s1").contains("q quit")
 }
@@ -395,49 +360,45 @@ test "from 50 by 12 up, the help names the key that quits, or that leaves the di
   mistake_size: u8?,
 ) {
   customs = "[Household]\nno fish with meat in a dish"
-  var window = open(customs + meal_text("Dinner", "meat", "Tea, Steak, Casserole"))
+  var window =
+    Window.open(casserole_kitchen(customs + meal_text("Dinner", "meat", "Tea, Steak, Casserole")))
   window.session.resize((columns, rows))
 
   // The notice after r quotes the mistake, so it may be taller than the screen.
-  if mistake_size is some(size) {
-    write_kitchen(meal_text("Dinner", "meat", "typo ".repeat(size)))
-  }
+  if mistake_size is some(size) { save_kitchen(dinner_kitchen("typo ".repeat(size))) }
 
   expect window.press("xr").contains("q quit")
   for choice in choices {
-    events = window.session.active_events().filter(event => event != :key(:char('q'), :plain))
-    window.session.send_event(events[choice % events.size])
-    screen = window.press("")
+    screen = window.send_any(choice)
     expect screen.contains(if window.app.dialog is none { "q quit" } else { "cancel" })
   }
 }
 
 test "she's warned that her next decision will forget one that was set aside, and it does" {
-  var window = open_kitchen(example)
+  var window = Window.open(example)
   _ = window.press("s1")
-  window = open_kitchen(example.replace("Seder", "First Seder"))
+  window = Window.open(example.replace("Seder", "First Seder"))
   screen = window.press("")
   expect screen.contains("1 decision was set aside.")
   expect screen.contains("Your next decision will forget it.")
   _ = window.press("x")
-  expect open_kitchen(example).app.plan.decisions.is_empty()
+  expect Window.open(example).app.plan.decisions.is_empty()
 }
 
 test "an offer converts through the equivalents, and the recipes keep their own units" {
-  var window = open_kitchen(cake_kitchen())
+  var window = Window.open(cake_kitchen())
   expect window.press(each("s", "b")).contains("In Pie: 1 1/2 sticks butter → 1/2 cup + 1 tbsp oil")
   expect window.press("1w").contains("Wrote")
-  recipes = io.read_text("menu/adapted-recipes.txt")
+  recipes = written_recipes()
   expect recipes.contains("\n- 1/2 cup + 1 tbsp oil (instead of butter)\n")
   expect recipes.contains("\n- 2 sticks butter\n- 1/4 cup butter\n")
 }
 
 test "having something answers no question" {
   kitchen = cake_kitchen("[Pantry]\nbutter, oil, water: plenty")
-  var window = open_kitchen(kitchen.replace("salt, water: pareve", "salt: pareve"))
+  var window = Window.open(kitchen.replace("salt, water: pareve", "salt: pareve"))
   expect paths(window.app.queue) == ["pie>butter", "pie>water"]
-  expect window.press("w").contains("Nothing was written")
-    and not io.exists("menu/shopping-list.txt")
+  expect window.press("w").contains("Nothing was written") and is_nothing_written()
   _ = window.press("{right}{right}{right}")
   expect window.app.preview.value.join("\n").ends_with("""
     Not labeled yet
@@ -449,20 +410,20 @@ test "having something answers no question" {
     butter: need 4 sticks, have plenty
     """)
   expect window.press("{left}{left}{left}xw").contains("Wrote")
-  list = io.read_text("menu/shopping-list.txt")
+  list = written_list()
   expect not list.contains("oil") and not list.contains("water")
   expect list.ends_with("\nbutter: need 2 1/2 sticks, have plenty\n")
 }
 
 test "w reads the pantry again, and a decision is set aside once its equivalents are gone" {
-  var window = open_kitchen(cake_kitchen())
+  var window = Window.open(cake_kitchen())
   _ = window.press("s1w")
   stocked = cake_kitchen("[Pantry]\neggs: 6")
-  io.save("menu/kitchen.txt", stocked)
+  save_kitchen(stocked)
   expect window.app.farewell().contains("aren't up to date")
   expect window.press("w").contains("Wrote")
-  expect io.read_text("menu/shopping-list.txt").contains("[ ] eggs: 7 1/2 (need 13 1/2, have 6)\n")
-  io.save("menu/kitchen.txt", stocked.replace("butter: 1 stick = 8 tbsp = 4 oz", ""))
+  expect written_list().contains("[ ] eggs: 7 1/2 (need 13 1/2, have 6)\n")
+  save_kitchen(stocked.replace("butter: 1 stick = 8 tbsp = 4 oz", ""))
   expect window.press("r").contains("1 decision was set aside")
   expect paths(window.app.queue) == ["pie>butter"]
 }
@@ -508,32 +469,24 @@ const thursday_part = """
 
   """
 
-// The recipes and the list that these keys write, from a kitchen with no decisions.
-fn written_from(kitchen: Str, keys: Str = "s1w") -> (Text, Text) {
-  io.remove_tree("menu")
-  var window = open_kitchen(kitchen)
-  expect window.press(keys).contains("Wrote")
-  (io.read_text("menu/adapted-recipes.txt"), io.read_text("menu/shopping-list.txt"))
-}
-
 test "the list has a part for each trip" {
-  expect written_from(week_kitchen()).1 == "{monday_part}\n{thursday_part}"
+  expect written_from(week_kitchen(), "s1w").1 == "{monday_part}\n{thursday_part}"
 }
 
 test "with no trips or with one, the sections are for all the meals, and the recipes are the same" {
-  (recipes, list) = written_from(week_kitchen("", "", ""))
+  (recipes, list) = written_from(week_kitchen("", "", ""), "s1w")
   sections = list.trim_prefix("Shopping list\n=============\n")
   expect sections.starts_with("\nMeat\n") and sections.contains("\n[ ] flour: 5 cups\n")
-  expect written_from(week_kitchen()).0 == recipes
+  expect written_from(week_kitchen(), "s1w").0 == recipes
   heading = "Shopping list: Monday\n=====================\nFor Dinner and Lunch and Supper\n"
-  expect written_from(week_kitchen(lunch: "trip:   MONDAY")) == (recipes, heading + sections)
+  expect written_from(week_kitchen(lunch: "trip:   MONDAY"), "s1w") == (recipes, heading + sections)
 }
 
 test "the draft on the screen has the parts too" {
-  var window = open_kitchen(week_kitchen())
+  var window = Window.open(week_kitchen())
   window.session.resize((80, 50))
   expect window.press("w").contains("Nothing was written")
-  expect not io.exists("menu/shopping-list.txt") and not io.exists("menu/adapted-recipes.txt")
+  expect is_nothing_written()
   [_, monday, thursday] = window.press("{right}{right}{right}").split_text("Shopping list: ").list()
     else panic("there are two parts")
   expect monday.starts_with("Monday") and thursday.starts_with("Thursday")
@@ -567,15 +520,15 @@ test "a trip whose dishes are all dropped has just its heading, and uses none of
 }
 
 test "w picks up a renamed trip, and sets no decision aside" {
-  var window = open_kitchen(week_kitchen())
+  var window = Window.open(week_kitchen())
   _ = window.press("s1w")
-  recipes = io.read_text("menu/adapted-recipes.txt")
-  io.save("menu/kitchen.txt", week_kitchen(lunch: "trip: Erev Shabbat"))
+  recipes = written_recipes()
+  save_kitchen(week_kitchen(lunch: "trip: Erev Shabbat"))
   expect window.app.farewell().contains("aren't up to date")
   expect window.press("w").contains("Wrote") and window.app.plan.decisions.size == 1
-  expect io.read_text("menu/adapted-recipes.txt") == recipes
+  expect written_recipes() == recipes
   renamed = thursday_part.replace("Thursday\n", "Erev Shabbat\n====")
-  expect io.read_text("menu/shopping-list.txt") == "{monday_part}\n{renamed}"
+  expect written_list() == "{monday_part}\n{renamed}"
 }
 
 const creamy_pie = """
@@ -586,10 +539,10 @@ const creamy_pie = """
   """
 
 test "a step that calls for a replaced recipe or unlabeled ingredient has a caution" {
-  var window = open_kitchen(pie_kitchen(creamy_pie, guests: 8))
+  var window = Window.open(pie_kitchen(creamy_pie, guests: 8))
   expect window.press("s1s2w").contains("shopping-list.txt. The recipes have 2 cautions.")
   expect to_buy(window.app.plan) == ["beef: 2 lb", "stock: 3 cups"]
-  expect io.read_text("menu/adapted-recipes.txt").ends_with("""
+  expect written_recipes().ends_with("""
     - 2 cups stock (instead of White sauce)
     - 1 cup stock (instead of cream)
     1. Stir in the cream, then pour on the white sauce.
@@ -614,7 +567,7 @@ fn left_of(screen: Str, text: Str) -> Text {
 }
 
 test "the tenth tag is counted, has no number, and is reached with the arrows" {
-  var window = open_kitchen(pie_kitchen("""
+  var window = Window.open(pie_kitchen("""
     - 1 cup rice
     [Household]
     tags: fish, chametz, gebrokts, veal, wine, nuts, sesame, gluten, soy, kitniyot
@@ -635,7 +588,7 @@ fn oily_kitchen(count: Size) -> Text {
 }
 
 test "twelve substitutes are counted, and the last three are reached with the arrows" {
-  var window = open_kitchen(oily_kitchen(12))
+  var window = Window.open(oily_kitchen(12))
   window.session.resize(each((80, 24), (50, 12)))
   expect window.press("s").contains("12 substitutes")
   expect left_of(window.press(down.repeat(8)), "1 cup butter = 9 tbsp") == "9"
@@ -644,7 +597,7 @@ test "twelve substitutes are counted, and the last three are reached with the ar
   }
 
   expect window.press("\rw").contains("Wrote")
-  expect io.read_text("menu/shopping-list.txt").contains("[ ] oil: 1 1/2 cups\n")
+  expect written_list().contains("[ ] oil: 1 1/2 cups\n")
 }
 
 type ChoiceCount = Int where 1 <= it <= 30
@@ -666,7 +619,7 @@ test "on any screen, the number beside a tag ticks that tag, and the tags are co
 ) {
   (tags, row) = (List.filled_by(count, at => "tag {at}x"), pick % count)
   dinner = meal_text("Dinner", "meat", "Pie") + "[Recipe: Pie]\nserves: 4\n- rice"
-  var window = open_kitchen("[Household]\ntags: {tags.join(", ")}{dinner}")
+  var window = Window.open("[Household]\ntags: {tags.join(", ")}{dinner}")
   window.session.resize((columns, rows))
   _ = window.press("p")
   screen = window.pick(row, "[ ] {tags[row]}", " ")
@@ -683,7 +636,7 @@ test "on any screen, the number beside a substitute makes that one, and they're 
 ) {
   row = pick % count
   rule = "1 cup butter = {row + 1} tbsp oil"
-  var window = open_kitchen(oily_kitchen(count))
+  var window = Window.open(oily_kitchen(count))
   window.session.resize((columns, rows))
   _ = window.press("s")
   screen = window.pick(row, rule, "\r")
@@ -708,7 +661,7 @@ test "a mixed number is doubled whole, and a number in a name stays as it is" {
 }
 
 test "a small screen names the ingredient at the end of a long path" {
-  var window = open_kitchen(pie_kitchen("""
+  var window = Window.open(pie_kitchen("""
     - 1 cup Grandmother's classic white sauce
     [Recipe: Grandmother's classic white sauce]
     makes: 1 cup
@@ -727,9 +680,9 @@ const buttery_pie = "- 1 cup butter\n[Substitutions]\n1 cup butter = 3/4 cup oil
 
 test "a small screen has all of the warning that a decision was set aside" {
   kitchen = pie_kitchen(buttery_pie)
-  var window = open_kitchen(kitchen)
+  var window = Window.open(kitchen)
   _ = window.press("s1")
-  window = open_kitchen(kitchen.replace("3/4", "2/3"))
+  window = Window.open(kitchen.replace("3/4", "2/3"))
   window.session.resize((50, 12))
   screen = window.press("")
   expect screen.contains("1 decision was set aside.")
@@ -785,21 +738,17 @@ test "from 50 by 12 up, each path ends with its ingredient, and what was set asi
     + chain_text("Stew", other_titles, other)
     + meal_text("Dinner", "meat", "Pie, Stew")
   spare_meals = List.filled_by(if event is :set_aside(count, _) { count } else { 0 }, at => "m{at}")
-  io.make_folders("menu")
-  folder.save_decisions("menu", spare_meals.map(meal => Decision.drop(Drop {
+  save_decisions(spare_meals.map(meal => Decision.drop(Drop {
     meal: named(meal),
     dish: named("Pie"),
   })))
 
   var window =
-    open_kitchen(kitchen + spare_meals.map(meal => meal_text(meal, "meat", "Pie")).join(""))
+    Window.open(kitchen + spare_meals.map(meal => meal_text(meal, "meat", "Pie")).join(""))
   window.session.resize(if is_smallest { (50, 12) } else { (columns, rows) })
 
   // The notice quotes a mistake, so it may be taller than the screen.
-  io.save(
-    "menu/kitchen.txt",
-    kitchen + if event is :mistake(size) { "- {"typo ".repeat(size)}" } else { "" },
-  )
+  save_kitchen(kitchen + if event is :mistake(size) { "- {"typo ".repeat(size)}" } else { "" })
   screen = window.press(match event {
     :nothing => ""
     :set_aside(_, true) => "w"
@@ -821,13 +770,10 @@ test "from 50 by 12 up, each path ends with its ingredient, and what was set asi
 
 test "on any page, with or without a question, w's warning about what was set aside is whole" {
   kitchen = pie_kitchen("{creamy_pie}\n{buttery_pie}")
-  var window = open_kitchen(kitchen)
+  var window = Window.open(kitchen)
   window.session.resize((50, 12))
   _ = window.press("s1s1s2{right.repeat(each(0..4))}")
-  io.save(
-    "menu/kitchen.txt",
-    kitchen.replace(each("- 1 cup butter", "1 cup butter = 3/4 cup oil"), ""),
-  )
+  save_kitchen(kitchen.replace(each("- 1 cup butter", "1 cup butter = 3/4 cup oil"), ""))
   expect window.press("w").lines().last_items(4).map(line => line.trim_end()) == [
     "kitchen.txt changed: 1 decision was set aside.",
     "Your next decision will forget it.",
