@@ -1,14 +1,12 @@
 // A Session runs the view with no terminal.
 import io
 import system { FakeDisk }
-import unicode
-import ./clashes { Question }
 import ./folder
 import ./papers
-import ./plan { Decision, Drop }
-import ./samples { dinner_kitchen, meal_text, named, paths, swap_at, to_buy }
+import ./samples { dinner_kitchen, meal_text, paths, swap_at, to_buy }
 import ./samples/kitchens {
-  cake_kitchen, casserole_kitchen, mash_kitchen, pie_kitchen, week_kitchen,
+  cake_kitchen, casserole_kitchen, creamy_pie, example_kitchen, mash_kitchen, pie_kitchen,
+  week_kitchen,
 }
 import ./view/window {
   Choices, Window, down, is_nothing_written, left, right, save_decisions, save_kitchen,
@@ -16,14 +14,6 @@ import ./view/window {
 }
 
 with Fs, Disk, FileInfo, FileControl = FakeDisk.new()
-
-test "the selected clash is shown with its path" {
-  var window = Window.open(dinner_kitchen("Casserole"))
-  expect window.press("").contains("Casserole › Sauce › milk (dairy)")
-  screen = window.press(down)
-  expect screen.contains("Question 2 of 2") and screen.contains("That puts dairy in a meat meal.")
-  expect screen.contains("Casserole › Sauce › Roux › butter (dairy)")
-}
 
 test "x drops the dish, and that's saved at once" {
   var window = Window.open(dinner_kitchen("Mash, Casserole"))
@@ -38,56 +28,6 @@ test "a decision that can't be saved isn't made" {
   Fs.free_bytes = 0
   screen = window.press("x")
   expect screen.contains("couldn't be saved") and screen.contains("Question 1 of 1")
-}
-
-test "when two ingredients meet, both paths are shown, and either dish can go" {
-  customs = "[Household]\nno fish with meat at a meal"
-  var window = Window.open(casserole_kitchen(customs + meal_text("Dinner", "meat", "Salad, Steak")))
-  screen = window.press("")
-  expect screen.contains("Salad › Relish › anchovies") and screen.contains("meets Steak › beef")
-  expect window.press("ox").contains("Dinner: dropped Steak") and window.app.queue.value.is_empty()
-}
-
-test "s lists the substitutes with rescaled amounts, and a digit or Enter picks one" {
-  var window = Window.open(dinner_kitchen("Casserole, Mash"))
-  screen = window.press("{down}s")
-  expect screen.contains("In Roux: 1 tbsp butter → 2 1/4 tsp oil")
-  expect screen.contains("! margarine: not labeled") and screen.contains("Not possible: its units")
-  expect window.press(each("1", "\r")).contains("Dinner: 1 cup butter = 3/4 cup oil")
-  expect paths(window.app.queue) == ["casserole>sauce>milk"]
-}
-
-test "b changes one recipe for one dish" {
-  var window = Window.open(dinner_kitchen("Casserole, Mash"))
-  expect window.press("{down}b1").contains("Dinner: separate Roux for Casserole")
-  expect paths(window.app.queue) == ["casserole>sauce>milk", "mash>butter"]
-}
-
-test "Esc, an impossible offer and other keys in a dialog decide nothing" {
-  var window = Window.open(dinner_kitchen("Mash"))
-  expect window.press("s39x").contains("Substitute throughout this meal")
-  _ = window.press("\x1b")
-  expect window.app.dialog is none and window.app.plan.decisions.is_empty()
-}
-
-test "it says so if she has no substitute" {
-  var window = Window.open(casserole_kitchen(meal_text("Lunch", "dairy", "Steak")))
-  expect window.press(each("s", "b")).contains("You have no substitute for beef")
-}
-
-test "an unlabeled ingredient is given a kind and tags, and is then held to the customs" {
-  var window =
-    Window.open(casserole_kitchen("[Household]\nno kitniyot" + meal_text("Dinner", "meat", "Tea")))
-  expect window.press("").contains("This has no label yet")
-  screen = window.press("p12 ")
-  expect screen.contains("[ ] fish") and screen.contains("[x] kitniyot")
-  expect window.press("\r").contains("Tea › mystery leaves (pareve, kitniyot)")
-  expect window.app.queue.value is [Question { reason: :avoided(_), .. }]
-}
-
-test "one key labels an ingredient in a household with no tags" {
-  var window = Window.open("[Recipe: Tea]\nserves: 1\n- leaves" + meal_text("Tea", "meat", "Tea"))
-  expect window.press("d").contains("That puts dairy in a meat meal.")
 }
 
 test "u takes back the latest decision, even one from an earlier sitting" {
@@ -218,32 +158,6 @@ test "whatever is pressed, on any screen, what's shown is what's saved" (
   }
 }
 
-test "a very long path still shows its ingredient" {
-  var text = meal_text("Dinner", "meat", "r0") + "[Recipe: r100]\nmakes: 1\n- butter\n"
-  for level in 0..100 { text.add("[Recipe: r{level}]\nmakes: 1\n- r{level + 1}\n") }
-  var window = Window.open(casserole_kitchen(text))
-  screen = window.press("")
-  expect screen.contains("r5 › (89 more) › r95") and screen.contains("r100 › butter")
-}
-
-test "a recipe can't stand in for a line that has no amount" {
-  var window = Window.open(pie_kitchen("- milk, to brush"))
-  screen = window.press(each("s", "b"))
-  expect screen.contains("milk = Almond milk")
-  expect screen.contains("Not possible: the line needs an amount")
-  _ = window.press("1")
-  _ = window.press("\x1b")
-  expect window.app.plan.decisions.is_empty() and window.press("w").contains("Nothing was written")
-  expect is_nothing_written()
-}
-
-test "a recipe stands in for the lines that have an amount, and the rest stay in the queue" {
-  var window = Window.open(pie_kitchen("- 1 cup milk\n- milk, to brush"))
-  screen = window.press("s1{right}{right}")
-  expect screen.contains("3 cups Almond milk (instead of milk)")
-  expect screen.contains("some milk, to brush") and paths(window.app.queue) == ["pie>milk"]
-}
-
 test "a saved decision to put a recipe in a line with no amount is set aside" {
   save_decisions([swap_at("dinner", "milk = Almond milk")])
   var window = Window.open(pie_kitchen("- milk, to brush"))
@@ -289,109 +203,15 @@ test "a caution on the Recipes page follows a label that's given or taken back" 
   expect undone.contains("Serve with cream.") and not undone.contains("Mentions cream")
 }
 
-// The kitchen's only substitute for butter is a recipe with these lines.
-fn open_spread(lines: Str) -> Window {
-  kitchen = mash_kitchen(pie: "[Recipe: Spread]\nmakes: 1 cup\n{lines}")
-  Window.open(kitchen.replace("butter = oil", "butter = Spread"))
-}
-
-test "an offer's clash comes before its missing labels, and those that don't fit are counted" {
-  spices = "abcdefghijklmnopqrst".char_list().map(letter => "- 1 tsp spice {letter}\n")
-  var window = open_spread("{spices.join("")}- 1 tsp milk")
-  screen = window.press("s")
-  warnings = screen.split_text("! ").list()[1..]
-  expect warnings[0].starts_with("milk: dairy in a meat meal")
-  expect warnings.size == 11 and screen.contains("and 10 more warnings")
-}
-
-type Columns = Int where 50 <= it <= 120
-type Rows = Int where 12 <= it <= 40
-type Padding = Int where 0 <= it <= 15
-type Repeats = Int where 0 <= it <= 30
-
-// A line of a substitute, which is dairy or else unlabeled. Padding makes its warning wrap.
-data Suspect { is_dairy: Bool, padding: Padding }
-type Suspects = List<Suspect> where 1 <= it.size <= 25
-
-test "on any screen, an offer shows or counts each warning, and its clashes come first" (
-  suspects: Suspects,
-  more_butter: Repeats,
-  has_rival: Bool,
-  columns: Columns,
-  rows: Rows,
-) {
-  var text = "- 1 tbsp butter\n".repeat(1 + more_butter) + "[Recipe: Spread]\nmakes: 1 cup\n"
-  var labels = "[Labels]\n"
-  for at, suspect in suspects {
-    name =
-      "{if suspect.is_dairy { "cheese" } else { "spice" }} {at}{" long".repeat(suspect.padding)}"
-    text.add("- {name}\n")
-    if suspect.is_dairy { labels.add("{name}: dairy\n") }
-  }
-
-  rival = if has_rival { "butter = oil" } else { "" }
-  var window = Window.open(pie_kitchen("{text}{labels}[Substitutions]\nbutter = Spread\n{rival}"))
-  window.session.resize((columns, rows))
-  screen = window.press("s{down}")
-  shown = screen.split_text("! ").list()[1..]
-  clash_count = suspects.count(suspect => suspect.is_dairy)
-  expect not shown.is_empty() and screen.contains("butter = Spread")
-  for at, warning in shown {
-    (first, last) = if at < clash_count { ("cheese", "meal") } else { ("spice", "labeled") }
-    expect warning.starts_with(first) and warning.contains(last)
-  }
-
-  hidden = suspects.size - shown.size
-  expect screen.contains("and {hidden} more warning") == (hidden > 0)
-}
-
-const example: [u8] = embed "../example/kitchen.txt"
-
-test "a small window still says how to quit" {
-  var window = Window.open(example)
-  window.session.resize((each(50..=64), 12))
-  expect window.press("s1").contains("q quit")
-}
-
-test "from 50 by 12 up, the help names the key that quits, or that leaves the dialog" (
-  choices: Choices,
-  columns: Columns,
-  rows: Rows,
-  mistake_size: u8?,
-) {
-  customs = "[Household]\nno fish with meat in a dish"
-  var window =
-    Window.open(casserole_kitchen(customs + meal_text("Dinner", "meat", "Tea, Steak, Casserole")))
-  window.session.resize((columns, rows))
-
-  // The notice after r quotes the mistake, so it may be taller than the screen.
-  if mistake_size is some(size) { save_kitchen(dinner_kitchen("typo ".repeat(size))) }
-
-  expect window.press("xr").contains("q quit")
-  for choice in choices {
-    screen = window.send_any(choice)
-    expect screen.contains(if window.app.dialog is none { "q quit" } else { "cancel" })
-  }
-}
-
 test "she's warned that her next decision will forget one that was set aside, and it does" {
-  var window = Window.open(example)
+  var window = Window.open(example_kitchen)
   _ = window.press("s1")
-  window = Window.open(example.replace("Seder", "First Seder"))
+  window = Window.open(example_kitchen.replace("Seder", "First Seder"))
   screen = window.press("")
   expect screen.contains("1 decision was set aside.")
   expect screen.contains("Your next decision will forget it.")
   _ = window.press("x")
-  expect Window.open(example).app.plan.decisions.is_empty()
-}
-
-test "an offer converts through the equivalents, and the recipes keep their own units" {
-  var window = Window.open(cake_kitchen())
-  expect window.press(each("s", "b")).contains("In Pie: 1 1/2 sticks butter → 1/2 cup + 1 tbsp oil")
-  expect window.press("1w").contains("Wrote")
-  recipes = written_recipes()
-  expect recipes.contains("\n- 1/2 cup + 1 tbsp oil (instead of butter)\n")
-  expect recipes.contains("\n- 2 sticks butter\n- 1/4 cup butter\n")
+  expect Window.open(example_kitchen).app.plan.decisions.is_empty()
 }
 
 test "having something answers no question" {
@@ -531,13 +351,6 @@ test "w picks up a renamed trip, and sets no decision aside" {
   expect written_list() == "{monday_part}\n{renamed}"
 }
 
-const creamy_pie = """
-  - 1 cup White sauce
-  - 1/2 cup cream
-  > Stir in the cream, then pour on the white sauce.
-  > Bake until creamy.
-  """
-
 test "a step that calls for a replaced recipe or unlabeled ingredient has a caution" {
   var window = Window.open(pie_kitchen(creamy_pie, guests: 8))
   expect window.press("s1s2w").contains("shopping-list.txt. The recipes have 2 cautions.")
@@ -560,90 +373,6 @@ test "a labeled ingredient is judged by its label, and a recipe that's still a l
     == ["  ! Mentions cream: dairy in a meat meal"]
 }
 
-// What stands between the dialog's border and this text.
-fn left_of(screen: Str, text: Str) -> Text {
-  line = screen.lines().first_where(each => each.contains(text)) else panic("{text} isn't shown")
-  line.cut_text(text).0.split_text("│").last()?.trim() else panic("it's inside a border")
-}
-
-test "the tenth tag is counted, has no number, and is reached with the arrows" {
-  var window = Window.open(pie_kitchen("""
-    - 1 cup rice
-    [Household]
-    tags: fish, chametz, gebrokts, veal, wine, nuts, sesame, gluten, soy, kitniyot
-    no kitniyot on Passover
-    """))
-  window.session.resize(each((80, 24), (50, 12)))
-  expect window.press("p").contains("10 tags")
-  expect left_of(window.press(down.repeat(9)), "[ ] kitniyot") == ""
-  screen = window.press(" \r")
-  expect screen.contains("Labeled rice: pareve, kitniyot")
-  expect screen.contains("Your custom is: no kitniyot on Passover.")
-}
-
-// Butter has this many substitutes, from 1 tbsp of oil up.
-fn oily_kitchen(count: Size) -> Text {
-  rules = List.filled_by(count, at => "1 cup butter = {at + 1} tbsp oil")
-  pie_kitchen("- 1 cup butter\n[Substitutions]\n{rules.join("\n")}", guests: 8)
-}
-
-test "twelve substitutes are counted, and the last three are reached with the arrows" {
-  var window = Window.open(oily_kitchen(12))
-  window.session.resize(each((80, 24), (50, 12)))
-  expect window.press("s").contains("12 substitutes")
-  expect left_of(window.press(down.repeat(8)), "1 cup butter = 9 tbsp") == "9"
-  for spoons in 10..=12 {
-    expect left_of(window.press(down), "1 cup butter = {spoons} tbsp") == ""
-  }
-
-  expect window.press("\rw").contains("Wrote")
-  expect written_list().contains("[ ] oil: 1 1/2 cups\n")
-}
-
-type ChoiceCount = Int where 1 <= it <= 30
-
-// Moves down to a choice that's shown as `text`, and types whatever number is beside it. If it has
-// none, it presses `key`. Returns the screen that she chose from.
-fn Window.pick(edit self, row: Size, text: Str, key: Str) -> Text {
-  screen = @press(down.repeat(row))
-  number = left_of(screen, text)
-  _ = @press(if number.is_empty() { key } else { number[..] })
-  screen
-}
-
-test "on any screen, the number beside a tag ticks that tag, and the tags are counted" (
-  count: ChoiceCount,
-  pick: u8,
-  columns: Columns,
-  rows: Rows,
-) {
-  (tags, row) = (List.filled_by(count, at => "tag {at}x"), pick % count)
-  dinner = meal_text("Dinner", "meat", "Pie") + "[Recipe: Pie]\nserves: 4\n- rice"
-  var window = Window.open("[Household]\ntags: {tags.join(", ")}{dinner}")
-  window.session.resize((columns, rows))
-  _ = window.press("p")
-  screen = window.pick(row, "[ ] {tags[row]}", " ")
-  _ = window.press("\r")
-  expect window.app.plan.labels[named("rice")].tags == [named(tags[row])]
-  expect screen.contains(" {count} tag") and screen.contains("escape cancel")
-}
-
-test "on any screen, the number beside a substitute makes that one, and they're counted" (
-  count: ChoiceCount,
-  pick: u8,
-  columns: Columns,
-  rows: Rows,
-) {
-  row = pick % count
-  rule = "1 cup butter = {row + 1} tbsp oil"
-  var window = Window.open(oily_kitchen(count))
-  window.session.resize((columns, rows))
-  _ = window.press("s")
-  screen = window.pick(row, rule, "\r")
-  expect window.app.plan.decisions == [swap_at("dinner", rule)]
-  expect screen.contains(" {count} substitute") and screen.contains("cancel")
-}
-
 test "a mixed number is doubled whole, and a number in a name stays as it is" {
   (typed, keys, written) = each(
     ("1-1/2 cups flour", "w", "3 cups flour"),
@@ -658,126 +387,4 @@ test "a mixed number is doubled whole, and a number in a name stays as it is" {
     ("2 cans (14-1/2 oz) figs", "pw", "4 cans (14-1/2 oz) figs"),
   )
   expect written_from(pie_kitchen("- {typed}", guests: 8), keys).0.ends_with("\n- {written}\n")
-}
-
-test "a small screen names the ingredient at the end of a long path" {
-  var window = Window.open(pie_kitchen("""
-    - 1 cup Grandmother's classic white sauce
-    [Recipe: Grandmother's classic white sauce]
-    makes: 1 cup
-    - 1/4 cup Slow-cooked golden roux
-    [Recipe: Slow-cooked golden roux]
-    makes: 1 cup
-    - 1/2 cup ghee
-    - 1/2 cup schmaltz
-    """))
-  window.session.resize(each((50, 12), (50, 15), (60, 14)))
-  expect window.press("").contains("golden roux › ghee")
-  expect window.press(down).contains("golden roux › schmaltz")
-}
-
-const buttery_pie = "- 1 cup butter\n[Substitutions]\n1 cup butter = 3/4 cup oil"
-
-test "a small screen has all of the warning that a decision was set aside" {
-  kitchen = pie_kitchen(buttery_pie)
-  var window = Window.open(kitchen)
-  _ = window.press("s1")
-  window = Window.open(kitchen.replace("3/4", "2/3"))
-  window.session.resize((50, 12))
-  screen = window.press("")
-  expect screen.contains("1 decision was set aside.")
-  expect screen.contains("Your next decision will forget it.")
-  expect screen.contains("Pie › butter") and screen.contains("q quit")
-}
-
-type Objection = unlabeled | wrong_kind | avoided | meets
-type Event = nothing | set_aside(count: Width, by_w: Bool) | mistake(size: u8)
-
-// A panel has this much room at 50 columns.
-type Width = Int where 1 <= it <= 46
-type Widths = List<Width> where it.size <= 15
-
-// Words that take exactly this many columns, and end with the letter.
-fn name_of(width: Width, letter: Str) -> Text {
-  unicode.pad_end(unicode.truncate("ab 寿 cd-efg ".repeat(4), width - 1, ""), width - 1, 'x')
-    + letter
-}
-
-// A dish, and a chain of recipes inside it whose titles are about this wide.
-fn chain_text(dish: Str, titles: [Width], ingredient: Str) -> Text {
-  var text = "[Recipe: {dish}]\nserves: 4\n"
-  for at, width in titles {
-    title = "{dish}{at} {name_of(width, "r")}"
-    text.add("- {title}\n[Recipe: {title}]\nmakes: 1\n")
-  }
-
-  text + "- {ingredient}\n"
-}
-
-test "from 50 by 12 up, each path ends with its ingredient, and what was set aside is told whole" (
-  titles: Widths,
-  other_titles: Widths,
-  widths: [Width; 3],
-  objection: Objection,
-  event: Event,
-  is_smallest: Bool,
-  columns: Columns,
-  rows: Rows,
-) {
-  (ingredient, other, tag) =
-    (name_of(widths[0], "é"), name_of(widths[1], "z"), name_of(widths[2], "t"))
-  (label, custom) = match objection {
-    :unlabeled => ("", "")
-    :wrong_kind => ("{ingredient}: dairy, {tag}", "")
-    :avoided => ("{ingredient}: pareve, {tag}", "no {tag}")
-    :meets => ("{ingredient}: pareve, {tag}", "no {tag} with meat at a meal")
-  }
-
-  kitchen = "[Household]\ntags: {tag}\n{custom}\n[Labels]\n{label}\n{other}: meat\n"
-    + chain_text("Pie", titles, ingredient)
-    + chain_text("Stew", other_titles, other)
-    + meal_text("Dinner", "meat", "Pie, Stew")
-  spare_meals = List.filled_by(if event is :set_aside(count, _) { count } else { 0 }, at => "m{at}")
-  save_decisions(spare_meals.map(meal => Decision.drop(Drop {
-    meal: named(meal),
-    dish: named("Pie"),
-  })))
-
-  var window =
-    Window.open(kitchen + spare_meals.map(meal => meal_text(meal, "meat", "Pie")).join(""))
-  window.session.resize(if is_smallest { (50, 12) } else { (columns, rows) })
-
-  // The notice quotes a mistake, so it may be taller than the screen.
-  save_kitchen(kitchen + if event is :mistake(size) { "- {"typo ".repeat(size)}" } else { "" })
-  screen = window.press(match event {
-    :nothing => ""
-    :set_aside(_, true) => "w"
-    :set_aside(_, false) | :mistake(_) => "r"
-  })
-
-  question = screen.cut_text("Dinner, a meat meal").1 else panic("the question isn't shown")
-  expect question.contains(ingredient) and screen.contains("q quit")
-  if objection is :meets { expect question.contains(other) }
-  if event is :set_aside(count, by_w) {
-    expect screen.contains("{count.with_noun("decision was", "decisions were")} set aside.")
-    expect screen.contains(
-      "Your next decision will forget {if count == 1 { "it" } else { "them" }}."
-    )
-    expect screen.contains("Nothing was written.") == by_w
-      and screen.contains("Press w again.") == by_w
-  }
-}
-
-test "on any page, with or without a question, w's warning about what was set aside is whole" {
-  kitchen = pie_kitchen("{creamy_pie}\n{buttery_pie}")
-  var window = Window.open(kitchen)
-  window.session.resize((50, 12))
-  _ = window.press("s1s1s2{right.repeat(each(0..4))}")
-  save_kitchen(kitchen.replace(each("- 1 cup butter", "1 cup butter = 3/4 cup oil"), ""))
-  expect window.press("w").lines().last_items(4).map(line => line.trim_end()) == [
-    "kitchen.txt changed: 1 decision was set aside.",
-    "Your next decision will forget it.",
-    "Nothing was written. Press w again.",
-    "u undo  r reread  w write  q quit",
-  ]
 }

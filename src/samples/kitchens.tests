@@ -1,5 +1,8 @@
 // The kitchens that the tests share, each as the text of a kitchen.txt.
 
+// The one that README.md has a new cook try.
+pub const example_kitchen: [u8] = embed "../../example/kitchen.txt"
+
 // For tracing and rescaling. Its recipes are nested, as in Casserole › Sauce › Roux, and it has
 // every form of substitution. It has no customs or meals but those in `more`.
 pub fn casserole_kitchen(more: Str = "") -> Text {
@@ -106,6 +109,14 @@ pub fn pie_kitchen(more: Str = "", guests: Int = 12) -> Text {
     {more}
     """
 }
+
+// Lines for that Pie, whose steps mention a recipe and an ingredient with no label.
+pub const creamy_pie = """
+  - 1 cup White sauce
+  - 1/2 cup cream
+  > Stir in the cream, then pour on the white sauce.
+  > Bake until creamy.
+  """
 
 // For cautions. Its Mash is in a dairy lunch, and inside the Pie of a meat dinner. Each argument
 // continues that section.

@@ -10,6 +10,10 @@ pub const down = "\x1b[B"
 pub const right = "\x1b[C"
 pub const left = "\x1b[D"
 
+// The sizes of screen on which all that matters has to be in sight.
+pub type Columns = Int where 50 <= it <= 120
+pub type Rows = Int where 12 <= it <= 40
+
 pub type Window { pub app: App, pub session: ui.Session }
 
 // Opens just this kitchen, at 80 by 24, with any decisions that the test has saved or made so far.
