@@ -1,10 +1,15 @@
 // An amount is read whole or reported, wherever kitchen.txt takes one.
+import system { FakeDisk }
 import unicode
 import ../amount { Measure }
 import ../fraction { Fraction }
 import ../kitchen { Kitchen }
 import ../name { single_spaced }
 import ../papers
+import ../samples/kitchens { pie_kitchen }
+import ../view/window { written_from }
+
+with Fs, Disk, FileInfo, FileControl = FakeDisk.new()
 
 type Small = Int where 1 <= it <= 5000
 type Spot = line | makes | dish | target | first_part | last_part
@@ -162,6 +167,22 @@ test "a mixed number is read whole, however it's joined" (
     expect_everywhere("{number}{unit.text} + {number}{unit.text}", amount.plus(amount))
     expect_everywhere(number, Amount { quantity, measure: :count })
   }
+}
+
+test "a mixed number is doubled whole, and a number in a name stays as it is" {
+  (typed, keys, written) = each(
+    ("1-1/2 cups flour", "w", "3 cups flour"),
+    ("1-½ cups flour", "w", "3 cups flour"),
+    ("1 1/2cups flour", "w", "3 cups flour"),
+    ("2 of 1/2-inch sticks cinnamon", "pw", "4 of 1/2-inch sticks cinnamon"),
+    ("3/4 of 1/2-inch sticks cinnamon", "pw", "1 1/2 of 1/2-inch sticks cinnamon"),
+    ("2 9-inch crusts", "pw", "4 9-inch crusts"),
+    ("2 cups half and half", "pw", "4 cups half and half"),
+    ("2 andouilles", "pw", "4 andouilles"),
+    ("1 lb 1 1/2-inch cubes", "pw", "2 lb 1 1/2-inch cubes"),
+    ("2 cans (14-1/2 oz) figs", "pw", "4 cans (14-1/2 oz) figs"),
+  )
+  expect written_from(pie_kitchen("- {typed}", guests: 8), keys).0.ends_with("\n- {written}\n")
 }
 
 test "whatever touches a mixed number, it's read whole or refused" (
