@@ -55,6 +55,12 @@ test "a misspelled tag or occasion is a mistake" {
   expect mistake_in(practice_text + "[Labels]\ncod: pareve, fsh").starts_with(`5: "fsh" isn't`)
 }
 
+test "the household declares only its own tags and occasions" {
+  expect mistake_in(practice_text + "tags: fish, meat") == "4: meat is built in"
+  expect mistake_in(practice_text + "customs: fish")
+    == `4: expected "tags:", "occasions:" or a custom`
+}
+
 test "an ingredient has one label, of one kind" {
   expect mistake_in("[Labels]\nmilk: dairy\nMilk: pareve") == `3: "milk" already has a label`
   expect mistake_in("[Labels]\nmilk: dairy, meat").starts_with("2: a label needs exactly one")
@@ -104,6 +110,15 @@ test "a count isn't added to a size that's written as a decimal" {
 test "no word of an amount is taken for the name" {
   expect line_read_from("2 CUPS OF FLOUR") == "2 cups|flour|"
   expect mistake_in_pie("- 1 cup, melted butter").starts_with("expected an amount")
+}
+
+test "the lines that README.md gives as limits are read as it says" {
+  expect line_read_from("3 boneless, skinless chicken breasts")
+    == "3|boneless|skinless chicken breasts"
+  expect line_read_from("1.000 g flour") == "1 g|flour|"
+  expect line_read_from("1 1 / 2 cups flour") == "1|1 / 2 cups flour|"
+  expect line_read_from("1 cup [240 ml] oil") == "1 cup|[240 ml] oil|"
+  expect line_read_from("\u{200f}2 cups flour") == "as needed|\u{200f}2 cups flour|"
 }
 
 const range_message = "expected an amount, but this is a range, so choose one amount"
@@ -199,6 +214,10 @@ test "a line that could hide an ingredient is a mistake" {
   expect mistake_in("{sauce}[Labels]\nsauce: pareve").starts_with(`5: "sauce" is a recipe`)
   expect mistake_in("{sauce}{sauce}") == "4: another recipe has this name"
   expect mistake_in("[Recipe: Air]\nserves: 1") == "1: this recipe has no ingredients"
+}
+
+test "a recipe's name can't have a comma" {
+  expect mistake_in_pie("[Recipe: Salt, pepper]") == "a name can't have a comma"
 }
 
 test "a recipe can't contain itself" {

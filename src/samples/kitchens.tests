@@ -118,6 +118,9 @@ pub const creamy_pie = """
   > Bake until creamy.
   """
 
+// A section for that kitchen. Margarine has no label, so it's asked about in its turn.
+pub const butter_to_oil = "[Substitutions]\nbutter = margarine\nmargarine = oil"
+
 // For cautions. Its Mash is in a dairy lunch, and inside the Pie of a meat dinner. Each argument
 // continues that section.
 pub fn mash_kitchen(pie: Str = "", mash: Str = "", dinner: Str = "", lunch: Str = "") -> Text {

@@ -1,7 +1,7 @@
 // Cautions as the cook meets them: on the screen, and in the recipes that she writes.
 import system { FakeDisk }
 import ../samples { to_buy }
-import ../samples/kitchens { creamy_pie, mash_kitchen, pie_kitchen }
+import ../samples/kitchens { butter_to_oil, creamy_pie, mash_kitchen, pie_kitchen }
 import ./window { Window, left, right, save_kitchen, written_from, written_recipes }
 
 with Fs, Disk, FileInfo, FileControl = FakeDisk.new()
@@ -64,4 +64,17 @@ test "a labeled ingredient is judged by its label, and a recipe that's still a l
   (recipes, _) = written_from(kitchen.replace("White sauce = stock", "milk = stock"), "s1s1w")
   expect recipes.lines().filter(line => line.contains("!"))
     == ["  ! Mentions cream: dairy in a meat meal"]
+}
+
+test "a substitute with no label that's replaced in its turn gets no caution" {
+  pie = "- 1/2 cup butter\n> Melt the butter.\n> Brush with margarine."
+  var window = Window.open(pie_kitchen("{pie}\n{butter_to_oil}", guests: 8))
+  expect window.press("s1s1w").contains("shopping-list.txt. The recipes have 1 caution.")
+  expect written_recipes().ends_with("""
+    - 1 cup oil (instead of butter)
+    1. Melt the butter.
+      ! Mentions butter: dairy in a meat meal
+    2. Brush with margarine.
+
+    """)
 }

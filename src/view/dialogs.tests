@@ -2,7 +2,9 @@
 import system { FakeDisk }
 import ../clashes { Question }
 import ../samples { dinner_kitchen, meal_text, named, paths, swap_at }
-import ../samples/kitchens { cake_kitchen, casserole_kitchen, mash_kitchen, pie_kitchen }
+import ../samples/kitchens {
+  butter_to_oil, cake_kitchen, casserole_kitchen, mash_kitchen, pie_kitchen,
+}
 import ./window {
   Columns, Rows, Window, down, is_nothing_written, right, written_list, written_recipes,
 }
@@ -52,6 +54,34 @@ test "a recipe stands in for the lines that have an amount, and the rest stay in
   screen = window.press("s1{right}{right}")
   expect screen.contains("3 cups Almond milk (instead of milk)")
   expect screen.contains("some milk, to brush") and paths(window.app.queue) == ["pie>milk"]
+}
+
+test "a recipe replaces one that makes another measure only if both have an amount" {
+  crusts = """
+    - 1 batch Crust
+    [Recipe: Crust]
+    makes: 1 lb
+    - 1 cup butter
+    [Recipe: Oil crust]
+    makes: 1 batch
+    - 3/4 cup oil
+    {butter_to_oil}
+    Crust = Oil crust
+    1 batch Crust = 1 batch Oil crust
+    """
+  var window = Window.open(pie_kitchen(crusts, guests: 8))
+  var rest = window.press("s")
+  for row in [
+    "1  1 batch Crust = 1 batch Oil crust",
+    "In Pie: 2 lb Crust → 2 batches Oil crust",
+    "2  butter = margarine",
+    "3  Crust = Oil crust",
+    "Not possible: its units don't convert to the recipe's.",
+  ] {
+    rest = rest.cut_text(row).1 else panic("{row} isn't next")
+  }
+
+  expect window.press("1w").contains("Wrote") and written_list().contains("[ ] oil: 1 1/2 cups\n")
 }
 
 test "an offer converts through the equivalents, and the recipes keep their own units" {

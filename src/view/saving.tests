@@ -65,6 +65,17 @@ test "whatever is pressed, on any screen, what's shown is what's saved" (
   }
 }
 
+test "a decision stays in force after its clash is mended, until it's undone" {
+  var window = Window.open(pie_kitchen("- 1/2 cup butter", guests: 8))
+  _ = window.press("xq")
+  window = Window.open(pie_kitchen("- 1/2 cup oil", guests: 8))
+  _ = window.press("w")
+  expect written_recipes().contains("Dropped: Pie")
+  expect written_list() == "Shopping list\n=============\n"
+  _ = window.press("uw")
+  expect written_list().contains("[ ] beef: 2 lb\n") and written_list().contains("[ ] oil: 1 cup\n")
+}
+
 test "a saved decision to put a recipe in a line with no amount is set aside" {
   save_decisions([swap_at("dinner", "milk = Almond milk")])
   var window = Window.open(pie_kitchen("- milk, to brush"))
