@@ -1,5 +1,5 @@
 // Amounts, such as "1 1/2 cups", and their arithmetic.
-part amount/reading, amount/units, amount/writing
+part amount/phrase, amount/reading, amount/units, amount/writing
 
 import unicode
 import ./fraction { Fraction, Positive, Ratio, ratio_product, ratio_quotient, ratio_sum }

@@ -38,149 +38,44 @@ pub fn read_with_name(text: Str) -> (Reading, Str)? {
 
 // Reads all of the amount that the text begins with, and returns what follows it.
 pub fn read_start(text: Str) -> (Reading, Str)? {
-  var term = try first_term(text)
-  if stuck_fraction_after(term.amount(), term.rest) is some(rest) {
-    return (Reading.flawed(:stuck_fraction), rest)
-  }
+  phrase = try first_phrase(text)
+  (phrase.reading(), phrase.rest)
+}
 
-  var reading = Reading.amount(term.amount())
-  while joint_after(term.unit, term.rest) is some((joint, after)) {
-    next = first_term(after)
-    reading = joined(reading, joint, next?.amount())
-    term = next else return (reading, after)
-  }
+// This is where an amount is accepted or refused. The order matters: the hyphen in "1-1/2c" looks
+// like a range's, and a range's ends needn't both have a unit.
+fn Phrase.reading(self) -> Reading {
+  if @terms[0].is_before_stuck_fraction() { return :flawed(:stuck_fraction) }
+  if @joints.has(:range) { return :flawed(:range) }
+  if @joints.has(:unmarked) { return :flawed(:side_by_side) }
+  if @joints.has(:sum) and not @has_like_units() { return :flawed(:unlike_units) }
+  if starts_with_and(@rest) { return :flawed(:and_more) }
 
-  rest = term.rest.trim()
-  if reading is :amount(_) and starts_with_and(rest) { reading = :flawed(:and_more) }
-  (reading, rest)
+  var total = @terms[0].amount()
+  for term in @terms[1..] { total = total.plus(term.amount()) }
+  :amount(total)
+}
+
+// As the 1 of "1 1/2c" is. The fraction may be the rest of the number, or begin a name.
+fn Term.is_before_stuck_fraction(self) -> Bool {
+  next = fraction.after_hyphen(@rest) else @rest.trim_start()
+  @unit.measure is :count and @number.is_whole() and starts_with_stuck_fraction(next)
+}
+
+// A fraction is stuck if it touches something other than a unit, as in "1/2-inch".
+fn starts_with_stuck_fraction(text: Str) -> Bool {
+  fraction.at_start(text) is not none and first_term(text) is none
+}
+
+// Every number has a unit, and they all convert.
+fn Phrase.has_like_units(self) -> Bool {
+  measure = @terms[0].unit.measure
+  measure is not :count
+    and not @is_unfinished()
+    and @terms.all(term => term.unit.measure == measure)
 }
 
 fn starts_with_and(text: Str) -> Bool {
   (word, _) = unicode.split_prefix_where(text, unicode.is_letter)
   word.equals_no_case_ascii("and") or text.starts_with("&")
-}
-
-type Joint = sum | range | unmarked
-
-// A range is reported first, since its ends needn't both have a unit.
-fn joined(so_far: Reading, joint: Joint, next: Amount?) -> Reading {
-  if joint is :range or so_far is :flawed(:range) { return :flawed(:range) }
-  if joint is :unmarked or so_far is :flawed(:side_by_side) { return :flawed(:side_by_side) }
-  (:amount(sum), some(more)) = (so_far, next) else return :flawed(:unlike_units)
-  if sum.measure is :count or sum.measure != more.measure { return :flawed(:unlike_units) }
-  :amount(sum.plus(more))
-}
-
-// One number and its unit, and the text that follows them.
-type Term { number: Fraction, unit: Amount, rest: Str }
-
-fn Term.amount(self) -> Amount { @unit.times(@number) }
-
-// The "1/2c" of "1 1/2c", and what follows. It may be the rest of the number, or begin a name.
-fn stuck_fraction_after(amount: Amount, text: Str) -> Str? {
-  from text
-
-  next = fraction.after_hyphen(text) else text.trim_start()
-  if amount.measure is :count and amount.quantity.is_whole() and is_stuck(next) {
-    next
-  } else {
-    none
-  }
-}
-
-// It begins with a fraction that touches something other than a unit.
-fn is_stuck(text: Str) -> Bool {
-  fraction.at_start(text) is not none and first_term(text) is none
-}
-
-// Ounces need no mark to join them to pounds. Other amounts that convert do, since "2 l 330 ml
-// cans" may not be a sum.
-fn joint_after(unit: Amount, text: Str) -> (Joint, Str)? {
-  from text
-
-  next = first_term(text) else return joint_at(text)
-  if unit == one("lb") and next.unit == one("oz") { return (Joint.sum, text) }
-  if unit.is_volume_or_weight() and next.unit.measure == unit.measure {
-    return (Joint.unmarked, text)
-  }
-
-  none
-}
-
-// The dashes are the hyphens, the figure, en, em and long dashes, and the minus sign.
-const range_marks = ["to ", "or ", "-", "--", "\u{2010}", "\u{2011}", "‒", "–", "—", "―", "−"]
-const sum_marks = ["+", "plus "]
-
-// The joint that the text begins with, and what follows. A mark is one only before a number.
-fn joint_at(text: Str) -> (Joint, Str)? {
-  rest = text.trim_start()
-  for mark in range_marks {
-    if number_after(mark, rest) is some(after) { return (Joint.range, after) }
-  }
-
-  for mark in sum_marks {
-    if number_after(mark, rest) is some(after) { return (Joint.sum, after) }
-  }
-
-  none
-}
-
-fn number_after(mark: Str, text: Str) -> Str? {
-  if not text.first_bytes(mark.size).equals_no_case_ascii(mark) { return none }
-  after = text[mark.size..].trim_start()
-  if fraction.starts_with_number(after) { after } else { none }
-}
-
-// As in "1 1/2 fl oz".
-const longest_term_words = 4
-
-// The longest term that the text begins with. It ends at a space, at a joint that touches it, or
-// at the slash in "1 lb/450 g".
-fn first_term(untrimmed: Str) -> Term? {
-  text = untrimmed.trim()
-  if not fraction.starts_with_number(text) { return none }
-  var ends = List<Size>()
-  for (at, char) in unicode.char_indices(text) {
-    is_slash_after_unit =
-      char == '/' and number_and_unit(text[..at]) is some((_, unit)) and unit.is_volume_or_weight()
-    if char == ' ' or is_slash_after_unit or joint_at(text[at..]) is not none { ends.push(at) }
-    if ends.size == longest_term_words { break }
-  }
-
-  if ends.size < longest_term_words { ends.push(text.size) }
-  for end in ends.reversed() {
-    (number, unit) = number_and_unit(text[..end]) else continue
-    return Term { number, unit, rest: text[end..] }
-  }
-
-  none
-}
-
-// Reads text such as "1 1/2 cups", "250g" or "3", with nothing after it.
-fn number_and_unit(text: Str) -> (Fraction, Amount)? {
-  var words = spaced(fraction.unhyphenated(text).lower_ascii())
-    .replace("fl oz", "floz")
-    .words()
-    .map(word => Text(word))
-  var quantity = try Fraction.parse(try words.first())
-  _ = words.remove(0)
-
-  // Only a proper fraction can follow a whole number, so "2 14 oz" and "2 0.5 l" aren't sums.
-  if words.first() is some(word) and not word.has('.') and Fraction.parse(word) is some(part) {
-    if not quantity.is_whole() or not part.is_below_one() { return none }
-    quantity = quantity.plus(part)
-    _ = words.remove(0)
-  }
-
-  match words {
-    [] => (quantity, Amount { quantity: Fraction(1), measure: :count })
-    [word] => (quantity, try one(word.trim_suffix(".")))
-    else => none
-  }
-}
-
-// Puts a space between a number and a unit that touches it.
-fn spaced(text: Str) -> Text {
-  at = text.find_in(ascii_set("abcdefghijklmnopqrstuvwxyz")) else return text
-  "{text[..at]} {text[at..]}"
 }

@@ -22,7 +22,7 @@ pub fn Amount.text_with_name(self, name: Str) -> Text { with_name(@text(), name)
 // or "1 1/2 of 1/2-inch sticks".
 pub fn with_name(written: Str, name: Str) -> Text {
   line = "{written} {name}"
-  is_unclear = is_stuck(name) and Amount.parse(written)?.measure == :count
+  is_unclear = starts_with_stuck_fraction(name) and Amount.parse(written)?.measure == :count
   if read_with_name(line) is some((:amount(_), read)) and read == name and not is_unclear {
     line
   } else {
