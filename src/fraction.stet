@@ -233,6 +233,11 @@ pub fn starts_with_number(text: Str) -> Bool {
   text.trim_prefix(".").get(0) is some('0'..='9') or glyphs.any(glyph => text.starts_with(glyph.0))
 }
 
+// This counts "↉" too. It's the one-character fraction that's zero, so it isn't among the glyphs.
+pub fn starts_like_number(text: Str) -> Bool {
+  text.words().first() is some(word) and (starts_with_number(word) or word == "↉")
+}
+
 // The fraction that the text begins with, such as 3/4 or ½, whatever follows it.
 pub fn at_start(text: Str) -> Fraction? {
   if glyphs.first_where(glyph => text.starts_with(glyph.0)) is some((_, numerator, denominator)) {

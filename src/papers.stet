@@ -1,8 +1,9 @@
 // The text of the adapted recipes and the shopping list.
-import ./amount { Amount, with_name }
+import ./amount { Amount }
 import ./batches { Batch, BatchId }
 import ./cautions { Caution, Cautions, Proofreader }
 import ./household { Kind }
+import ./kitchen/lines { would_run_together }
 import ./menu { Meal }
 import ./name { Name }
 import ./plan { Plan }
@@ -134,7 +135,12 @@ fn batch_title(id: BatchId, all: Map<BatchId, Batch>) -> Text {
 
 // As in "3 tbsp oil", or "some salt" if it has no amount.
 pub fn measured_text(line: Line, title: Str) -> Text {
-  line.amount.map(amount => amount.text_with_name(title)) else "some {title}"
+  line.amount.map(amount => with_name(amount.text(), title)) else "some {title}"
+}
+
+// "Of" keeps them apart if need be, as in "2 lb of 4 oz steaks".
+fn with_name(amount: Str, name: Str) -> Text {
+  if would_run_together(amount, name) { "{amount} of {name}" } else { "{amount} {name}" }
 }
 
 fn line_text(line: Line, title: Str, plan: Plan) -> Text {

@@ -6,8 +6,6 @@ pub table Flaw   | message: Str {
   range          | "expected an amount, but this is a range, so choose one amount"
   unlike_units   | "amounts can be added only if they have units that convert"
   side_by_side   | `put "+" between these amounts, or "of" if the second is part of the name`
-  second_amount  | "only the first amount would be rescaled, so give each line one amount"
-  fraction_slash | `type this fraction again, with an ordinary "/"`
   stuck_fraction | `write "1 1/2 cups", or "1 of 1/2-inch" if the fraction is part of the name`
   and_more       | `"and" can't follow an amount, so write all of it as in "1 1/2 cups"`
 }
@@ -18,22 +16,6 @@ pub type Reading = amount(Amount) | flawed(Flaw)
 pub fn Amount.parse(text: Str) -> Amount? {
   (:amount(amount), "") = try read_start(text) else return none
   amount
-}
-
-// Reads text such as "2 cups of flour", and returns the name too. It's none if either is missing.
-pub fn read_with_name(text: Str) -> (Reading, Str)? {
-  (reading, rest) = try read_start(text)
-  (first, after) = rest.cut(' ')
-  name = if first.equals_no_case_ascii("of") { after else "" } else { rest }
-  :amount(found) = reading else return (reading, name)
-  if not name.is_empty() { return (reading, name) }
-  if found.is_volume_or_weight() { return none }
-
-  // In "3 cloves", what looked like a unit is the name. The end of "1 1/2" isn't one.
-  (number, piece) = text.trim().cut_last(' ')
-  count = try Amount.parse(number)
-  is_all_of_it = count.measure is :count and count.quantity == found.quantity
-  if is_all_of_it { (Reading.amount(count), try piece) } else { none }
 }
 
 // Reads all of the amount that the text begins with, and returns what follows it.
@@ -63,7 +45,7 @@ fn Term.is_before_stuck_fraction(self) -> Bool {
 }
 
 // A fraction is stuck if it touches something other than a unit, as in "1/2-inch".
-fn starts_with_stuck_fraction(text: Str) -> Bool {
+pub fn starts_with_stuck_fraction(text: Str) -> Bool {
   fraction.at_start(text) is not none and first_term(text) is none
 }
 

@@ -16,20 +16,6 @@ pub fn Amount.text(self) -> Text {
   }
 }
 
-pub fn Amount.text_with_name(self, name: Str) -> Text { with_name(@text(), name) }
-
-// Puts a name after an amount, with "of" where they'd be misread, as in "2 lb of 4 oz steaks"
-// or "1 1/2 of 1/2-inch sticks".
-pub fn with_name(written: Str, name: Str) -> Text {
-  line = "{written} {name}"
-  is_unclear = starts_with_stuck_fraction(name) and Amount.parse(written)?.measure == :count
-  if read_with_name(line) is some((:amount(_), read)) and read == name and not is_unclear {
-    line
-  } else {
-    "{written} of {name}"
-  }
-}
-
 fn is_multiple(quantity: Fraction, step: Fraction) -> Bool { quantity.split(step).1 is none }
 
 fn in_cups_and_spoons(teaspoons: Fraction) -> Text {

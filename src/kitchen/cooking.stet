@@ -1,78 +1,10 @@
 // Reads the [Recipe: NAME] and [Substitutions] sections.
-import ../amount { Amount, Reading, read_start, read_with_name }
-import ../fraction { starts_with_number }
+import ../amount { Amount }
 import ../name { Name }
 import ../recipes { Cookbook, Line, Recipe }
 import ../substitution { Substitution }
-import ./leftovers
+import ./lines { measured, read_amount, read_line, read_servings, split_parts }
 import ./outline { Row, Section }
-
-// Reads text such as "2 cups of flour, sifted", or "salt" for an amount that's left to the cook.
-pub fn read_line(row: Row, text: Str, book: Cookbook) -> Line {
-  (before, after) = text.cut(',')
-  note = (after else "").trim()
-  if recipe_line(before, book) is some(line) { return Line { ..line, note } }
-  line = ingredient_line(row, before)
-  if leftovers.flaw_in(line) is some(flaw) { fail row.mistake(flaw.message) }
-  Line { ..line, note }
-}
-
-fn ingredient_line(row: Row, text: Str) -> Line {
-  if read_with_name(text) is some((reading, name)) {
-    return Line { item: Name.typed(name), amount: accepted(row, reading) }
-  }
-
-  // "↉" is the one-character fraction that's zero.
-  first = text.words().first() else fail row.mistake("a name is missing")
-  if starts_with_number(first) or first == "↉" {
-    fail row.mistake(`expected an amount above zero and then a name, as in "1 1/2 cups flour"`)
-  }
-
-  Line { item: Name.typed(text), amount: none }
-}
-
-// The longest name of a recipe is tried first, since "1 Pound cake" isn't a pound of cake.
-fn recipe_line(text: Str, book: Cookbook) -> Line? {
-  words = text.words().list()
-  for start in 0..words.size {
-    item = Name.typed(words[start..].join(" "))
-    if not book.is_recipe(item) { continue }
-    amount = Amount.parse(words[..start].join(" "))
-    if start == 0 or amount is not none { return Line { item, amount } }
-  }
-
-  none
-}
-
-fn accepted(row: Row, reading: Reading) -> Amount {
-  match reading {
-    :amount(amount) => amount
-    :flawed(flaw) => fail row.mistake(flaw.message)
-  }
-}
-
-// When the cook writes a recipe's name with no amount, she means one batch.
-pub fn measured(row: Row, line: Line, book: Cookbook) -> Line {
-  if book.measured(line) is some(converted) { return converted }
-  recipe = book.recipes.get(line.item) else panic("only a recipe's line can fail to convert")
-  if line.amount is none { return Line { ..line, amount: recipe.makes } }
-  fail row.mistake(
-    "{recipe.title} makes {recipe.makes.text()}, so ask for it in a unit like that, or in batches"
-  )
-}
-
-pub fn read_servings(row: Row, text: Str) -> Amount {
-  some(Amount { quantity, measure: :count }) =
-    Amount.parse(text) else fail row.mistake("expected a number above zero")
-  Amount.servings(quantity)
-}
-
-// Reads an amount with nothing after it.
-pub fn read_amount(row: Row, text: Str) -> Amount {
-  some((reading, "")) =
-    read_start(text) else fail row.mistake(`expected an amount, such as "2 cups" or "24"`)
-  accepted(row, reading)
-}
 
 pub fn read_cookbook(sections: [Section]) -> Cookbook {
   // A recipe may use one that's further down, so what each makes is read before any lines.
@@ -155,26 +87,4 @@ pub fn read_substitution(row: Row, book: Cookbook) -> Substitution {
     target: measured(row, target, book),
     parts: parts.map(part => measured(row, part, book)),
   }
-}
-
-// Splits at each "+" that follows a name. One that's inside an amount belongs to it.
-fn split_parts(text: Str) -> List<Str> {
-  var parts = List<Str>(), rest = text.trim()
-  loop {
-    (_, some(next)) = from_name(rest).cut('+') else break
-    parts.push(rest[..rest.size - next.size - 1])
-    rest = next
-  }
-
-  parts.push(rest)
-  parts
-}
-
-// Skips the amount that the text begins with, if it has one.
-fn from_name(text: Str) -> Str {
-  (reading, rest) = read_start(text) else return text
-
-  // Cloves are a unit, but in "2 cloves + 1 tsp cinnamon" they're the spice.
-  is_spice = reading is :flawed(_) and Amount.parse(text.cut('+').0)?.is_cloves() == true
-  if is_spice { text } else { rest }
 }

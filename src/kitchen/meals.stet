@@ -4,7 +4,7 @@ import ../household { Household, Kind }
 import ../menu { Dish, Meal }
 import ../name { Name }
 import ../recipes { Cookbook, Line }
-import ./cooking
+import ./lines
 import ./outline { Row, Section }
 import ./practice
 
@@ -35,7 +35,7 @@ fn read_meal(section: Section, has_trips: Bool, household: Household, book: Cook
       some(("kind", value)) => kinds.push(
         Kind.from_name(value.lower_ascii()) else fail row.mistake("expected meat, dairy or pareve")
       )
-      some(("serves", value)) => sizes.push(cooking.read_servings(row, value))
+      some(("serves", value)) => sizes.push(lines.read_servings(row, value))
       some(("occasion", value)) => for name in row.names(value) {
         occasions.push(practice.known_occasion(row, name, household))
       }
@@ -73,10 +73,10 @@ fn read_meal(section: Section, has_trips: Bool, household: Household, book: Cook
 }
 
 fn read_dish(row: Row, text: Str, serves: Amount, book: Cookbook) -> Dish {
-  var line = cooking.read_line(row, text, book)
+  var line = lines.read_line(row, text, book)
   recipe = book.recipes.get(line.item) else fail row.mistake("no recipe is named \"{line.item}\"")
   if not line.note.is_empty() { fail row.mistake("put each dish on a line of its own") }
   if line.amount is none and recipe.makes.is_servings() { line.amount = serves }
-  amount = cooking.measured(row, line, book).amount else panic("a recipe's line has an amount")
+  amount = lines.measured(row, line, book).amount else panic("a recipe's line has an amount")
   Dish { name: line.item, amount, book }
 }

@@ -4,7 +4,7 @@ import ../equivalents { Equivalents }
 import ../name { Name }
 import ../recipes { Cookbook }
 import ../supply { Package, Supply }
-import ./cooking { read_amount }
+import ./lines { read_amount }
 import ./outline { Row, Section }
 
 // `known` is every name in the rest of the kitchen.
