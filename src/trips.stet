@@ -20,7 +20,7 @@ spec fn buy_just_enough(errands: [Errand], supplies: Map<Name, Supply>) -> Bool 
   last = errands.last() else return true
   (earlier, ingredient) = (errands[..errands.size - 1], last.need.ingredient)
   buy_just_enough(earlier, supplies)
-    and supply_of(supplies, ingredient).is_right_after(errands_for(ingredient, earlier), last)
+    and supply_of(supplies, ingredient).is_right_errand(errands_for(ingredient, earlier), last)
 }
 
 // There's one errand for each purchase, and it needs exactly that.
@@ -107,7 +107,7 @@ type Home {
   claim buy_just_enough(@done, @at_first)
   claim every ingredient: Name {
     supply_of(@supplies, ingredient)
-      .is_after(supply_of(@at_first, ingredient), errands_for(ingredient, @done))
+      .is_left_by(supply_of(@at_first, ingredient), errands_for(ingredient, @done))
   }
 
 fn Home.shop_and_cook(edit self, purchases: [Purchase]) -> List<Errand> {

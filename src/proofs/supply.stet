@@ -1,5 +1,74 @@
-// Why the pantry stays exact as she shops and cooks.
+// The steps from one errand to the promise in supply/promise.stet. `carries_over` is the last of
+// them.
 part of supply
+
+// This is the first supply, with just what the errands leave in its pantry.
+pub spec fn Supply.is_left_by(self, first: Supply, errands: [Errand]) -> Bool {
+  @differs_only_in_pantry(first) and every measure: Measure {
+    if first.is_listed(measure) and not first.is_plenty {
+      ratio_is_same(@at_home(measure), first.left_by(errands, measure))
+    }
+  }
+}
+
+// The errand buys just enough for the supply that she had before, and this is what it leaves, with
+// nothing lost or made up.
+pub spec fn Supply.is_one_errand_on(self, before: Supply, errand: Errand) -> Bool {
+  @differs_only_in_pantry(before)
+    and before.lists(errand)
+    and before.are_totals(errand.have, before.pantry)
+    and before.are_just_enough(errand.buy.amounts, errand.need.amounts)
+    and errand.buy.is_as_needed == (errand.need.is_as_needed and not @is_plenty)
+    and every measure: Measure {
+      if @is_listed(measure) and not @is_plenty {
+        ratio_is_same(@at_home(measure), errand.leaves(before.at_home(measure), measure))
+      }
+    }
+}
+
+spec fn Supply.differs_only_in_pantry(self, other: Supply) -> Bool {
+  identical(self, Supply { ..other, pantry: @pantry })
+}
+
+// Just enough is bought for each need, and nothing else is.
+spec fn Supply.are_just_enough(self, bought: [Amount], needs: [Amount]) -> Bool {
+  has_no_measure_twice(bought)
+    and every need in needs {
+      @is_just_enough(none, need) or any amount in bought { @is_just_enough(amount, need) }
+    }
+    and every amount in bought {
+      any need in needs { @is_just_enough(amount, need) }
+    }
+}
+
+// This is enough, and one package fewer, or any less of an unpackaged amount, wouldn't be.
+spec fn Supply.is_just_enough(self, bought: Amount?, need: Amount) -> Bool {
+  amount = bought else return not @is_short(Ratio { above: 0, below: 1 }, need)
+  quantity = amount.quantity.ratio()
+  if amount.measure != need.measure or @is_short(quantity, need) { return false }
+  if @package?.size is some(size) and size.measure == need.measure {
+    amount.quantity.is_multiple_of(size.quantity)
+      and @is_short(ratio_difference(quantity, size.quantity.ratio()), need)
+  } else {
+    every less: Ratio {
+      if less.below > 0 and ratio_is_less(less, quantity) { @is_short(less, need) }
+    }
+  }
+}
+
+// She'd be short if she bought only this much, in the need's measure.
+spec fn Supply.is_short(self, bought: Ratio, need: Amount) -> Bool {
+  not @is_plenty and ratio_is_less(ratio_sum(bought, @at_home(need.measure)), need.quantity.ratio())
+}
+
+// It's zero if all of the whole is taken.
+spec fn is_rest(rest: Ratio, whole: Ratio, taken: Ratio) -> Bool {
+  if ratio_is_less(taken, whole) {
+    ratio_is_same(rest, ratio_difference(whole, taken))
+  } else {
+    rest.above == 0
+  }
+}
 
 // Totals don't convert to each other, so just one of them counts in a measure.
 proof fn worth_is_total(supply: Supply, totals: [Amount], measure: Measure) {
@@ -104,9 +173,9 @@ pub proof fn carries_over(
   errand: Errand,
   after: Supply,
 ) {
-  require before.is_after(first, earlier), after.follows(before, errand)
-  claim first.is_right_after(earlier, errand)
-  claim after.is_after(first, earlier + [errand])
+  require before.is_left_by(first, earlier), after.is_one_errand_on(before, errand)
+  claim first.is_right_errand(earlier, errand)
+  claim after.is_left_by(first, earlier + [errand])
 
   if first.is_plenty {
     if errand.buy.amounts.first() is some(bought) {
