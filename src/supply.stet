@@ -12,6 +12,7 @@ import ./shopping { Purchase }
 // `wording` is the size as she typed it.
 pub data Package { size: Amount, wording: Text }
 
+// All of this is as she typed it. Shopping and cooking don't change it.
 pub data Supply {
   equivalents: Equivalents = Equivalents {},
   // An amount for each of the pantry's lines, other than those that say "plenty".
@@ -23,35 +24,36 @@ pub data Supply {
 // One row of the shopping list. Each of `need`, `have` and `buy` has its amounts as totals.
 pub data Errand { need: Purchase, have: List<Amount>, buy: Purchase }
 
-// Shops for what's used, and cooks it. The pantry then has what's left, including the rest of a
-// package, so that a later trip neither counts on what's gone nor buys what's still there.
-pub fn Supply.shop_and_cook(edit self, used: Purchase) -> Errand {
+// Shops for what's used, and cooks it. `stock` is what she has, which is her pantry before the
+// first trip. It ends as what's left, including the rest of a package, so that a later trip neither
+// counts on what's gone nor buys what's still there.
+pub fn Supply.shop_and_cook(self, edit stock: List<Amount>, used: Purchase) -> Errand {
   claim @is_need(result.need, used)
-  claim @is_one_errand_on(old self, result)
+  claim @is_step(old stock, result, stock)
 
-  errand = @errand(used)
-  @pantry.extend(errand.buy.amounts)
-  @pantry = @left_after(errand.need.amounts)
+  errand = @errand(stock, used)
+  stock.extend(errand.buy.amounts)
+  stock = @left_after(stock, errand.need.amounts)
   prove every measure: Measure {
     if @is_listed(measure) and not @is_plenty {
-      ratio_is_same(@at_home(measure), errand.leaves((old self).at_home(measure), measure))
+      ratio_is_same(@worth(stock, measure), errand.leaves(@worth(old stock, measure), measure))
     }
   } by {
-    pantry_stays_exact(old self, errand, @pantry, measure)
+    stock_stays_exact(self, old stock, errand, stock, measure)
   }
 
   errand
 }
 
 // `used` is the sum of the recipes for all of a trip's meals.
-fn Supply.errand(self, used: Purchase) -> Errand {
+fn Supply.errand(self, stock: [Amount], used: Purchase) -> Errand {
   // What she needs and what she has are exact, with nothing left off.
   claim result.need.ingredient == used.ingredient and result.need.is_as_needed == used.is_as_needed
-  claim @are_totals(result.need.amounts, used.amounts) and @are_totals(result.have, @pantry)
+  claim @are_totals(result.need.amounts, used.amounts) and @are_totals(result.have, stock)
   claim @lists(result)
 
   // She's never short, and buys nothing more.
-  claim @are_just_enough(result.buy.amounts, result.need.amounts)
+  claim @are_just_enough(stock, result.buy.amounts, result.need.amounts)
 
   // Only "plenty" covers "as needed".
   claim result.buy.is_as_needed == (used.is_as_needed and not @is_plenty)
@@ -59,41 +61,41 @@ fn Supply.errand(self, used: Purchase) -> Errand {
   need = Purchase { ..used, amounts: @totals(used.amounts) }
   buy = Purchase {
     ingredient: used.ingredient,
-    amounts: @all_to_buy(need.amounts),
+    amounts: @all_to_buy(stock, need.amounts),
     is_as_needed: used.is_as_needed and not @is_plenty,
   }
 
-  Errand { need, have: @totals(@pantry), buy }
+  Errand { need, have: @totals(stock), buy }
 }
 
-fn Supply.all_to_buy(self, needs: [Amount]) -> List<Amount> {
+fn Supply.all_to_buy(self, stock: [Amount], needs: [Amount]) -> List<Amount> {
   proved require has_no_measure_twice(needs)
-  claim @are_just_enough(result, needs)
+  claim @are_just_enough(stock, result, needs)
 
   var amounts = List<Amount>()
   for at, need in needs {
-    invariant @are_just_enough(amounts, needs[..at])
+    invariant @are_just_enough(stock, amounts, needs[..at])
 
-    if @to_buy(need) is some(amount) { amounts.push(amount) }
+    if @to_buy(stock, need) is some(amount) { amounts.push(amount) }
   }
 
   amounts
 }
 
 // It's none if she has enough.
-fn Supply.to_buy(self, need: Amount) -> Amount? {
-  claim @is_just_enough(result, need)
+fn Supply.to_buy(self, stock: [Amount], need: Amount) -> Amount? {
+  claim @is_just_enough(stock, result, need)
 
   if @is_plenty { return none }
-  missing = try @rest_of(need, @pantry)
+  missing = try @rest_of(need, stock)
   prove every bought: Ratio {
     if bought.below > 0 {
-      @is_short(bought, need) == ratio_is_less(bought, missing.quantity.ratio())
+      @is_short(stock, bought, need) == ratio_is_less(bought, missing.quantity.ratio())
     }
   } by {
     fraction.order_stays(
       missing.quantity,
-      ratio_difference(need.quantity.ratio(), @at_home(need.measure)),
+      ratio_difference(need.quantity.ratio(), @worth(stock, need.measure)),
       bought,
     )
   }
@@ -105,20 +107,16 @@ fn Supply.to_buy(self, need: Amount) -> Amount? {
   }
 }
 
-// The pantry's totals, once the needs are taken off.
-fn Supply.left_after(self, needs: [Amount]) -> List<Amount> {
+// The stock's totals, once the needs are taken off.
+fn Supply.left_after(self, stock: [Amount], needs: [Amount]) -> List<Amount> {
   claim @are_listed(result)
   claim every measure: Measure {
     if @is_listed(measure) {
-      is_rest(
-        total_in(result, measure),
-        @at_home(measure),
-        @equivalents.worth_of_all(needs, measure),
-      )
+      is_rest(total_in(result, measure), @worth(stock, measure), @worth(needs, measure))
     }
   }
 
-  totals = @totals(@pantry)
+  totals = @totals(stock)
   var left = List<Amount>()
   for at, total in totals {
     invariant every rest in left {
@@ -126,11 +124,7 @@ fn Supply.left_after(self, needs: [Amount]) -> List<Amount> {
     }
 
     invariant every done in totals[..at] {
-      is_rest(
-        total_in(left, done.measure),
-        done.quantity.ratio(),
-        @equivalents.worth_of_all(needs, done.measure),
-      )
+      is_rest(total_in(left, done.measure), done.quantity.ratio(), @worth(needs, done.measure))
     }
 
     if @rest_of(total, needs) is some(rest) { left.push(rest) }
@@ -138,15 +132,15 @@ fn Supply.left_after(self, needs: [Amount]) -> List<Amount> {
 
   prove every measure: Measure {
     if @is_listed(measure) {
-      is_rest(total_in(left, measure), @at_home(measure), @equivalents.worth_of_all(needs, measure))
+      is_rest(total_in(left, measure), @worth(stock, measure), @worth(needs, measure))
     }
   } by {
-    total_is_worth(self, totals, @pantry, measure)
+    total_is_worth(self, totals, stock, measure)
     rest_stays(
       total_in(left, measure),
       total_in(totals, measure),
-      @at_home(measure),
-      @equivalents.worth_of_all(needs, measure),
+      @worth(stock, measure),
+      @worth(needs, measure),
     )
   }
 
@@ -155,7 +149,7 @@ fn Supply.left_after(self, needs: [Amount]) -> List<Amount> {
 
 // What's left of the whole, once those of the amounts that convert are taken off.
 fn Supply.rest_of(self, whole: Amount, amounts: [Amount]) -> Amount? {
-  spec taken = @equivalents.worth_of_all(amounts, whole.measure)
+  spec taken = @worth(amounts, whole.measure)
   claim (result is not none) == ratio_is_less(taken, whole.quantity.ratio())
   claim if result is some(left) {
     left.measure == whole.measure

@@ -1,8 +1,9 @@
 // Shares the shopping out among the trips to the store.
+import ./amount { Amount }
 import ./menu { Meal }
 import ./name { Name }
 import ./shopping { Purchase }
-import ./supply { Errand, Supply }
+import ./supply { Errand, Supply, carries_over }
 
 // One part of the shopping list. A kitchen that names no trips has just one, with no title.
 pub data Trip { title: Text?, meals: List<Meal>, errands: List<Errand> }
@@ -63,7 +64,7 @@ pub fn for_meals(meals: [Meal], supplies: Map<Name, Supply>) -> List<Trip> {
   // She's never short on any trip, and never buys a spare package.
   claim buy_just_enough(result.flat_map(trip => trip.errands), supplies)
 
-  var trips = List<Trip>(), home = Home { supplies, at_first: proof_only(supplies) }
+  var trips = List<Trip>(), home = Home { supplies }
   groups = grouped(meals)
   spec all = groups
   for at, own in take groups {
@@ -98,21 +99,24 @@ fn grouped(meals: [Meal]) -> List<List<Meal>> {
   meals.group_by(trip_name).values()
 }
 
-// What she has, as the holiday goes on.
+// What she has, as the holiday goes on. An ingredient that's had no errand yet isn't in `stocks`,
+// and she has what its pantry says.
 type Home {
-  supplies: Map<Name, Supply>,
-  at_first: ProofOnly<Map<Name, Supply>>,
+  supplies: read Map<Name, Supply>,
+  stocks: Map<Name, List<Amount>> = Map(),
   done: ProofOnly<List<Errand>> = proof_only([]),
 }
-  claim buy_just_enough(@done, @at_first)
+  claim buy_just_enough(@done, @supplies)
   claim every ingredient: Name {
-    supply_of(@supplies, ingredient)
-      .is_left_by(supply_of(@at_first, ingredient), errands_for(ingredient, @done))
+    supply_of(@supplies, ingredient).is_left_by(
+      @stocks.get(ingredient) else supply_of(@supplies, ingredient).pantry,
+      errands_for(ingredient, @done),
+    )
   }
 
 fn Home.shop_and_cook(edit self, purchases: [Purchase]) -> List<Errand> {
-  claim identical(@at_first, old @at_first) and @done == old @done + result
-  claim need_exactly(result, purchases, @at_first)
+  claim identical(@supplies, old @supplies) and @done == old @done + result
+  claim need_exactly(result, purchases, @supplies)
 
   var errands = List<Errand>()
   for used in purchases { errands.push(@run_errand(used)) }
@@ -121,15 +125,14 @@ fn Home.shop_and_cook(edit self, purchases: [Purchase]) -> List<Errand> {
 }
 
 fn Home.run_errand(edit self, used: Purchase) -> Errand {
-  claim identical(@at_first, old @at_first) and @done == old @done + [result]
-  claim supply_of(@at_first, used.ingredient).is_need(result.need, used)
+  claim identical(@supplies, old @supplies) and @done == old @done + [result]
+  claim supply_of(@supplies, used.ingredient).is_need(result.need, used)
 
-  spec (first, earlier) =
-    (supply_of(@at_first, used.ingredient), errands_for(used.ingredient, @done))
-  edit stocked = @supplies.get_or_insert(used.ingredient, Supply {})
-  spec before = stocked
-  errand = stocked.shop_and_cook(used)
-  proof supply.carries_over(first, earlier, before, errand, stocked)
+  supply = @supplies.get(used.ingredient) else Supply {}
+  edit stock = @stocks.get_or_insert(used.ingredient, supply.pantry)
+  spec before = stock
+  errand = supply.shop_and_cook(edit stock, used)
+  proof carries_over(supply, errands_for(used.ingredient, @done), before, errand, stock)
   @done = proof_only(@done + [errand])
   errand
 }

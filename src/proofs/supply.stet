@@ -2,63 +2,60 @@
 // them.
 part of supply
 
-// This is the first supply, with just what the errands leave in its pantry.
-pub spec fn Supply.is_left_by(self, first: Supply, errands: [Errand]) -> Bool {
-  @differs_only_in_pantry(first) and every measure: Measure {
-    if first.is_listed(measure) and not first.is_plenty {
-      ratio_is_same(@at_home(measure), first.left_by(errands, measure))
+// The stock is just what these errands leave of the pantry.
+pub spec fn Supply.is_left_by(self, stock: [Amount], errands: [Errand]) -> Bool {
+  every measure: Measure {
+    if @is_listed(measure) and not @is_plenty {
+      ratio_is_same(@worth(stock, measure), @left_by(errands, measure))
     }
   }
 }
 
-// The errand buys just enough for the supply that she had before, and this is what it leaves, with
+// The errand buys just enough for the stock that she had before, and leaves the one after, with
 // nothing lost or made up.
-pub spec fn Supply.is_one_errand_on(self, before: Supply, errand: Errand) -> Bool {
-  @differs_only_in_pantry(before)
-    and before.lists(errand)
-    and before.are_totals(errand.have, before.pantry)
-    and before.are_just_enough(errand.buy.amounts, errand.need.amounts)
+pub spec fn Supply.is_step(self, before: [Amount], errand: Errand, after: [Amount]) -> Bool {
+  @lists(errand)
+    and @are_totals(errand.have, before)
+    and @are_just_enough(before, errand.buy.amounts, errand.need.amounts)
     and errand.buy.is_as_needed == (errand.need.is_as_needed and not @is_plenty)
     and every measure: Measure {
       if @is_listed(measure) and not @is_plenty {
-        ratio_is_same(@at_home(measure), errand.leaves(before.at_home(measure), measure))
+        ratio_is_same(@worth(after, measure), errand.leaves(@worth(before, measure), measure))
       }
     }
 }
 
-spec fn Supply.differs_only_in_pantry(self, other: Supply) -> Bool {
-  identical(self, Supply { ..other, pantry: @pantry })
-}
-
 // Just enough is bought for each need, and nothing else is.
-spec fn Supply.are_just_enough(self, bought: [Amount], needs: [Amount]) -> Bool {
+spec fn Supply.are_just_enough(self, stock: [Amount], bought: [Amount], needs: [Amount]) -> Bool {
   has_no_measure_twice(bought)
     and every need in needs {
-      @is_just_enough(none, need) or any amount in bought { @is_just_enough(amount, need) }
+      @is_just_enough(stock, none, need)
+        or any amount in bought { @is_just_enough(stock, amount, need) }
     }
     and every amount in bought {
-      any need in needs { @is_just_enough(amount, need) }
+      any need in needs { @is_just_enough(stock, amount, need) }
     }
 }
 
 // This is enough, and one package fewer, or any less of an unpackaged amount, wouldn't be.
-spec fn Supply.is_just_enough(self, bought: Amount?, need: Amount) -> Bool {
-  amount = bought else return not @is_short(Ratio { above: 0, below: 1 }, need)
+spec fn Supply.is_just_enough(self, stock: [Amount], bought: Amount?, need: Amount) -> Bool {
+  amount = bought else return not @is_short(stock, Ratio { above: 0, below: 1 }, need)
   quantity = amount.quantity.ratio()
-  if amount.measure != need.measure or @is_short(quantity, need) { return false }
+  if amount.measure != need.measure or @is_short(stock, quantity, need) { return false }
   if @package?.size is some(size) and size.measure == need.measure {
     amount.quantity.is_multiple_of(size.quantity)
-      and @is_short(ratio_difference(quantity, size.quantity.ratio()), need)
+      and @is_short(stock, ratio_difference(quantity, size.quantity.ratio()), need)
   } else {
     every less: Ratio {
-      if less.below > 0 and ratio_is_less(less, quantity) { @is_short(less, need) }
+      if less.below > 0 and ratio_is_less(less, quantity) { @is_short(stock, less, need) }
     }
   }
 }
 
 // She'd be short if she bought only this much, in the need's measure.
-spec fn Supply.is_short(self, bought: Ratio, need: Amount) -> Bool {
-  not @is_plenty and ratio_is_less(ratio_sum(bought, @at_home(need.measure)), need.quantity.ratio())
+spec fn Supply.is_short(self, stock: [Amount], bought: Ratio, need: Amount) -> Bool {
+  not @is_plenty
+    and ratio_is_less(ratio_sum(bought, @worth(stock, need.measure)), need.quantity.ratio())
 }
 
 // It's zero if all of the whole is taken.
@@ -124,39 +121,41 @@ proof fn rest_stays(rest: Ratio, whole: Ratio, same: Ratio, taken: Ratio) {
   claim is_rest(rest, same, taken)
 }
 
-proof fn pantry_stays_exact(before: Supply, errand: Errand, left: [Amount], measure: Measure) {
-  require before.is_listed(measure), not before.is_plenty, before.are_listed(left)
-  require before.are_listed(errand.buy.amounts), before.are_listed(errand.need.amounts)
-  require before.are_just_enough(errand.buy.amounts, errand.need.amounts)
+proof fn stock_stays_exact(
+  supply: Supply,
+  before: [Amount],
+  errand: Errand,
+  left: [Amount],
+  measure: Measure,
+) {
+  require supply.is_listed(measure), not supply.is_plenty, supply.are_listed(left)
+  require supply.are_listed(errand.buy.amounts), supply.are_listed(errand.need.amounts)
+  require supply.are_just_enough(before, errand.buy.amounts, errand.need.amounts)
   require is_rest(
     total_in(left, measure),
-    before.equivalents.worth_of_all(before.pantry + errand.buy.amounts, measure),
-    before.equivalents.worth_of_all(errand.need.amounts, measure),
+    supply.worth(before + errand.buy.amounts, measure),
+    supply.worth(errand.need.amounts, measure),
   )
   claim ratio_is_same(
-    before.equivalents.worth_of_all(left, measure),
-    errand.leaves(before.at_home(measure), measure),
+    supply.worth(left, measure),
+    errand.leaves(supply.worth(before, measure), measure),
   )
 
-  (equivalents, had, rest) = (before.equivalents, before.at_home(measure), total_in(left, measure))
+  (had, rest) = (supply.worth(before, measure), total_in(left, measure))
   (buy, need) = (errand.buy.amounts, errand.need.amounts)
   (bought, needed) = (total_in(buy, measure), total_in(need, measure))
-  worth_is_total(before, buy, measure)   // What's bought counts as just its one total.
-  worth_is_total(before, need, measure)  // So do what's needed and what's left.
-  worth_is_total(before, left, measure)
-  worth_adds_up(equivalents, before.pantry, buy, measure)
+  worth_is_total(supply, buy, measure)   // What's bought counts as just its one total.
+  worth_is_total(supply, need, measure)  // So do what's needed and what's left.
+  worth_is_total(supply, left, measure)
+  worth_adds_up(supply.equivalents, before, buy, measure)
   stock = ratio_sum(had, bought)
-  fraction.interchangeable(equivalents.worth_of_all(buy, measure), bought, had)
-  rest_stays(
-    rest,
-    ratio_sum(had, equivalents.worth_of_all(buy, measure)),
-    stock,
-    equivalents.worth_of_all(need, measure),
-  )
+  fraction.interchangeable(supply.worth(buy, measure), bought, had)
+  rest_stays(rest, ratio_sum(had, supply.worth(buy, measure)), stock, supply.worth(need, measure))
 
   // She isn't short, so all of the need comes off.
   prove not ratio_is_less(stock, needed)
-  rest_is_difference(rest, stock, equivalents.worth_of_all(need, measure), needed)
+  rest_is_difference(rest, stock, supply.worth(need, measure), needed)
+  fraction.interchangeable(rest, errand.leaves(had, measure), supply.worth(left, measure))
 }
 
 proof fn rest_is_difference(rest: Ratio, whole: Ratio, taken: Ratio, same: Ratio) {
@@ -165,43 +164,46 @@ proof fn rest_is_difference(rest: Ratio, whole: Ratio, taken: Ratio, same: Ratio
   claim ratio_is_same(rest, ratio_difference(whole, same))
 }
 
-// Whatever errands came before, the next is right after them, and the pantry stays exact.
+// Whatever errands came before, the next is right after them, and the stock stays exact.
 pub proof fn carries_over(
-  first: Supply,
+  supply: Supply,
   earlier: [Errand],
-  before: Supply,
+  before: [Amount],
   errand: Errand,
-  after: Supply,
+  after: [Amount],
 ) {
-  require before.is_left_by(first, earlier), after.is_one_errand_on(before, errand)
-  claim first.is_right_errand(earlier, errand)
-  claim after.is_left_by(first, earlier + [errand])
+  require supply.is_left_by(before, earlier), supply.is_step(before, errand, after)
+  claim supply.is_right_errand(earlier, errand)
+  claim supply.is_left_by(after, earlier + [errand])
 
-  if first.is_plenty {
+  if supply.is_plenty {
     if errand.buy.amounts.first() is some(bought) {
       prove ratio_is_less(Ratio { above: 0, below: 1 }, bought.quantity.ratio())
     }
   } else {
     prove every measure: Measure {
-      if first.is_listed(measure) {
-        ratio_is_same(total_in(errand.have, measure), first.left_by(earlier, measure))
-          and first.is_fair_rest(
-            errand.leaves(first.left_by(earlier, measure), measure),
+      if supply.is_listed(measure) {
+        ratio_is_same(total_in(errand.have, measure), supply.left_by(earlier, measure))
+          and supply.is_fair_rest(
+            errand.leaves(supply.left_by(earlier, measure), measure),
             errand.buy.amounts,
             measure,
           )
-          and ratio_is_same(after.at_home(measure), first.left_by(earlier + [errand], measure))
+          and ratio_is_same(
+            supply.worth(after, measure),
+            supply.left_by(earlier + [errand], measure),
+          )
       }
     } by {
-      (had, left) = (before.at_home(measure), first.left_by(earlier, measure))
-      total_is_worth(before, errand.have, before.pantry, measure)
+      (had, left) = (supply.worth(before, measure), supply.left_by(earlier, measure))
+      total_is_worth(supply, errand.have, before, measure)
       leaves_the_same(errand, had, left, measure)
       fraction.interchangeable(
         errand.leaves(had, measure),
         errand.leaves(left, measure),
-        after.at_home(measure),
+        supply.worth(after, measure),
       )
-      rest_is_fair(before, errand, errand.leaves(left, measure), measure)
+      rest_is_fair(supply, before, errand, errand.leaves(left, measure), measure)
     }
   }
 }
@@ -214,13 +216,19 @@ proof fn leaves_the_same(errand: Errand, had: Ratio, same: Ratio, measure: Measu
   fraction.interchangeable(ratio_sum(had, bought), ratio_sum(same, bought), needed)
 }
 
-proof fn rest_is_fair(supply: Supply, errand: Errand, rest: Ratio, measure: Measure) {
+proof fn rest_is_fair(
+  supply: Supply,
+  stock: [Amount],
+  errand: Errand,
+  rest: Ratio,
+  measure: Measure,
+) {
   require supply.lists(errand), not supply.is_plenty
-  require supply.are_just_enough(errand.buy.amounts, errand.need.amounts)
-  require ratio_is_same(errand.leaves(supply.at_home(measure), measure), rest)
+  require supply.are_just_enough(stock, errand.buy.amounts, errand.need.amounts)
+  require ratio_is_same(errand.leaves(supply.worth(stock, measure), measure), rest)
   claim supply.is_fair_rest(rest, errand.buy.amounts, measure)
 
-  had = supply.at_home(measure)
+  had = supply.worth(stock, measure)
   left = errand.leaves(had, measure)
   prove not ratio_is_less(
     ratio_sum(had, total_in(errand.buy.amounts, measure)),
@@ -239,7 +247,7 @@ proof fn rest_is_fair(supply: Supply, errand: Errand, rest: Ratio, measure: Meas
       )
     } else {
       // Just what's missing would have been enough.
-      prove not supply.is_short(ratio_difference(need.quantity.ratio(), had), need)
+      prove not supply.is_short(stock, ratio_difference(need.quantity.ratio(), had), need)
       prove not ratio_is_less(ratio_difference(need.quantity.ratio(), had), bought.quantity.ratio())
       prove left.above == 0
     }

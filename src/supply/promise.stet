@@ -43,7 +43,7 @@ spec fn Supply.is_fair_rest(self, rest: Ratio, bought: [Amount], measure: Measur
 spec fn Supply.left_by(self, errands: [Errand], measure: Measure) -> Ratio {
   claim result.below > 0
 
-  last = errands.last() else return @at_home(measure)
+  last = errands.last() else return @worth(@pantry, measure)
   last.leaves(@left_by(errands[..errands.size - 1], measure), measure)
 }
 
@@ -56,8 +56,8 @@ spec fn Errand.leaves(self, before: Ratio, measure: Measure) -> Ratio {
   )
 }
 
-spec fn Supply.at_home(self, measure: Measure) -> Ratio {
-  @equivalents.worth_of_all(@pantry, measure)
+spec fn Supply.worth(self, amounts: [Amount], measure: Measure) -> Ratio {
+  @equivalents.worth_of_all(amounts, measure)
 }
 
 // It's zero if none of the totals is in this measure.
