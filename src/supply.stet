@@ -6,7 +6,7 @@ part proofs/supply, supply/promise
 
 import ./amount { Amount, Measure }
 import ./equivalents { Equivalents }
-import ./fraction { Ratio, ratio_difference, ratio_is_less, ratio_is_same, ratio_sum }
+import ./fraction { Fraction, Ratio, ratio_difference, ratio_is_less, ratio_is_same, ratio_sum }
 import ./shopping { Purchase }
 
 // `wording` is the size as she typed it.
@@ -71,10 +71,16 @@ fn Supply.errand(self, stock: [Amount], used: Purchase) -> Errand {
 fn Supply.all_to_buy(self, stock: [Amount], needs: [Amount]) -> List<Amount> {
   proved require has_no_measure_twice(needs)
   claim @are_just_enough(stock, result, needs)
+  claim has_no_measure_twice(result) and every amount in result {
+    any need in needs { need.measure == amount.measure }
+  }
 
   var amounts = List<Amount>()
   for at, need in needs {
     invariant @are_just_enough(stock, amounts, needs[..at])
+    invariant has_no_measure_twice(amounts) and every amount in amounts {
+      any done in needs[..at] { done.measure == amount.measure }
+    }
 
     if @to_buy(stock, need) is some(amount) { amounts.push(amount) }
   }
@@ -84,27 +90,29 @@ fn Supply.all_to_buy(self, stock: [Amount], needs: [Amount]) -> List<Amount> {
 
 // It's none if she has enough.
 fn Supply.to_buy(self, stock: [Amount], need: Amount) -> Amount? {
-  claim @is_just_enough(stock, result, need)
+  claim @are_just_enough(stock, if result is some(amount) { [amount] } else { [] }, [need])
+  claim if result is some(amount) { amount.measure == need.measure }
 
   if @is_plenty { return none }
   missing = try @rest_of(need, stock)
-  prove every bought: Ratio {
-    if bought.below > 0 {
-      @is_short(stock, bought, need) == ratio_is_less(bought, missing.quantity.ratio())
-    }
-  } by {
-    fraction.order_stays(
-      missing.quantity,
-      ratio_difference(need.quantity.ratio(), @worth(stock, need.measure)),
-      bought,
-    )
-  }
-
-  if @package?.size is some(size) and size.measure == need.measure {
+  spec lack = missing.quantity
+  bought = if @package?.size is some(size) and size.measure == need.measure {
     Amount { ..missing, quantity: missing.quantity.rounded_up(size.quantity) }
   } else {
     missing
   }
+
+  // What's left is just what rounding up has added.
+  spec added = ratio_difference(bought.quantity.ratio(), lack.ratio())
+  proof surplus_is_added(@worth(stock, need.measure), need.quantity, lack, bought.quantity)
+  proof stays_just_enough(
+    self,
+    added,
+    @surplus(stock, [bought], [need], need.measure),
+    [bought],
+    need.measure,
+  )
+  bought
 }
 
 // The stock's totals, once the needs are taken off.

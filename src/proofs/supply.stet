@@ -25,37 +25,26 @@ pub spec fn Supply.is_step(self, before: [Amount], errand: Errand, after: [Amoun
     }
 }
 
-// Just enough is bought for each need, and nothing else is.
+// What's bought is just enough in every measure, for these needs and this stock.
 spec fn Supply.are_just_enough(self, stock: [Amount], bought: [Amount], needs: [Amount]) -> Bool {
-  has_no_measure_twice(bought)
-    and every need in needs {
-      @is_just_enough(stock, none, need)
-        or any amount in bought { @is_just_enough(stock, amount, need) }
-    }
-    and every amount in bought {
-      any need in needs { @is_just_enough(stock, amount, need) }
-    }
-}
-
-// This is enough, and one package fewer, or any less of an unpackaged amount, wouldn't be.
-spec fn Supply.is_just_enough(self, stock: [Amount], bought: Amount?, need: Amount) -> Bool {
-  amount = bought else return not @is_short(stock, Ratio { above: 0, below: 1 }, need)
-  quantity = amount.quantity.ratio()
-  if amount.measure != need.measure or @is_short(stock, quantity, need) { return false }
-  if @package?.size is some(size) and size.measure == need.measure {
-    amount.quantity.is_multiple_of(size.quantity)
-      and @is_short(stock, ratio_difference(quantity, size.quantity.ratio()), need)
-  } else {
-    every less: Ratio {
-      if less.below > 0 and ratio_is_less(less, quantity) { @is_short(stock, less, need) }
-    }
+  if @is_plenty { return bought.is_empty() }
+  every measure: Measure {
+    @is_just_enough(@surplus(stock, bought, needs, measure), bought, measure)
   }
 }
 
-// She'd be short if she bought only this much, in the need's measure.
-spec fn Supply.is_short(self, stock: [Amount], bought: Ratio, need: Amount) -> Bool {
-  not @is_plenty
-    and ratio_is_less(ratio_sum(bought, @worth(stock, need.measure)), need.quantity.ratio())
+// As `Errand.leaves`, for an errand that's still being put together.
+spec fn Supply.surplus(
+  self,
+  stock: [Amount],
+  bought: [Amount],
+  needs: [Amount],
+  measure: Measure,
+) -> Ratio {
+  ratio_difference(
+    ratio_sum(@worth(stock, measure), total_in(bought, measure)),
+    total_in(needs, measure),
+  )
 }
 
 // It's zero if all of the whole is taken.
@@ -176,15 +165,11 @@ pub proof fn carries_over(
   claim supply.is_right_errand(earlier, errand)
   claim supply.is_left_by(after, earlier + [errand])
 
-  if supply.is_plenty {
-    if errand.buy.amounts.first() is some(bought) {
-      prove ratio_is_less(Ratio { above: 0, below: 1 }, bought.quantity.ratio())
-    }
-  } else {
+  if not supply.is_plenty {
     prove every measure: Measure {
       if supply.is_listed(measure) {
         ratio_is_same(total_in(errand.have, measure), supply.left_by(earlier, measure))
-          and supply.is_fair_rest(
+          and supply.is_just_enough(
             errand.leaves(supply.left_by(earlier, measure), measure),
             errand.buy.amounts,
             measure,
@@ -203,7 +188,13 @@ pub proof fn carries_over(
         errand.leaves(left, measure),
         supply.worth(after, measure),
       )
-      rest_is_fair(supply, before, errand, errand.leaves(left, measure), measure)
+      stays_just_enough(
+        supply,
+        errand.leaves(had, measure),
+        errand.leaves(left, measure),
+        errand.buy.amounts,
+        measure,
+      )
     }
   }
 }
@@ -216,45 +207,21 @@ proof fn leaves_the_same(errand: Errand, had: Ratio, same: Ratio, measure: Measu
   fraction.interchangeable(ratio_sum(had, bought), ratio_sum(same, bought), needed)
 }
 
-proof fn rest_is_fair(
+proof fn stays_just_enough(
   supply: Supply,
-  stock: [Amount],
-  errand: Errand,
   rest: Ratio,
+  same: Ratio,
+  bought: [Amount],
   measure: Measure,
 ) {
-  require supply.lists(errand), not supply.is_plenty
-  require supply.are_just_enough(stock, errand.buy.amounts, errand.need.amounts)
-  require ratio_is_same(errand.leaves(supply.worth(stock, measure), measure), rest)
-  claim supply.is_fair_rest(rest, errand.buy.amounts, measure)
-
-  had = supply.worth(stock, measure)
-  left = errand.leaves(had, measure)
-  prove not ratio_is_less(
-    ratio_sum(had, total_in(errand.buy.amounts, measure)),
-    total_in(errand.need.amounts, measure),
-  )
-  prove rest.above >= 0
-  if errand.buy.amounts.first_where(each => each.measure == measure) is some(bought)
-      and errand.need.amounts.first_where(each => each.measure == measure) is some(need) {
-    prove left == ratio_difference(ratio_sum(had, bought.quantity.ratio()), need.quantity.ratio())
-    if supply.package?.size is some(size) and size.measure == measure {
-      less_than_a_package(
-        had,
-        bought.quantity.ratio(),
-        need.quantity.ratio(),
-        size.quantity.ratio(),
-      )
-    } else {
-      // Just what's missing would have been enough.
-      prove not supply.is_short(stock, ratio_difference(need.quantity.ratio(), had), need)
-      prove not ratio_is_less(ratio_difference(need.quantity.ratio(), had), bought.quantity.ratio())
-      prove left.above == 0
-    }
-  }
+  require supply.is_just_enough(rest, bought, measure), ratio_is_same(rest, same)
+  claim supply.is_just_enough(same, bought, measure)
 }
 
-proof fn less_than_a_package(had: Ratio, bought: Ratio, need: Ratio, size: Ratio) {
-  require ratio_is_less(ratio_sum(ratio_difference(bought, size), had), need)
-  claim ratio_is_less(ratio_difference(ratio_sum(had, bought), need), size)
+proof fn surplus_is_added(had: Ratio, need: Fraction, missing: Fraction, bought: Fraction) {
+  require missing.is_exactly(ratio_difference(need.ratio(), had)), had.below > 0
+  claim ratio_is_same(
+    ratio_difference(bought.ratio(), missing.ratio()),
+    ratio_difference(ratio_sum(had, bought.ratio()), need.ratio()),
+  )
 }

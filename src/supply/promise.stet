@@ -17,7 +17,7 @@ pub spec fn Supply.is_right_errand(self, earlier: [Errand], errand: Errand) -> B
     and every measure: Measure {
       if @is_listed(measure) {
         ratio_is_same(total_in(errand.have, measure), @left_by(earlier, measure))
-          and @is_fair_rest(
+          and @is_just_enough(
             errand.leaves(@left_by(earlier, measure), measure),
             errand.buy.amounts,
             measure,
@@ -26,8 +26,9 @@ pub spec fn Supply.is_right_errand(self, earlier: [Errand], errand: Errand) -> B
     }
 }
 
-// She isn't short. Of what she has just bought, less than a package is left, or none if it's loose.
-spec fn Supply.is_fair_rest(self, rest: Ratio, bought: [Amount], measure: Measure) -> Bool {
+// `rest` is what's left in this measure once she has cooked. She isn't short, and of what she has
+// just bought, less than a package is left, or none if it's loose.
+spec fn Supply.is_just_enough(self, rest: Ratio, bought: [Amount], measure: Measure) -> Bool {
   rest.above >= 0 and every amount in bought {
     if amount.measure == measure {
       if @package?.size is some(size) and size.measure == measure {
