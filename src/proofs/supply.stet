@@ -138,7 +138,6 @@ proof fn stock_stays_exact(
   worth_is_total(supply, left, measure)
   worth_adds_up(supply.equivalents, before, buy, measure)
   stock = ratio_sum(had, bought)
-  fraction.interchangeable(supply.worth(buy, measure), bought, had)
   rest_stays(rest, ratio_sum(had, supply.worth(buy, measure)), stock, supply.worth(need, measure))
 
   // She isn't short, so all of the need comes off.
@@ -183,11 +182,6 @@ pub proof fn carries_over(
       (had, left) = (supply.worth(before, measure), supply.left_by(earlier, measure))
       total_is_worth(supply, errand.have, before, measure)
       leaves_the_same(errand, had, left, measure)
-      fraction.interchangeable(
-        errand.leaves(had, measure),
-        errand.leaves(left, measure),
-        supply.worth(after, measure),
-      )
       stays_just_enough(
         supply,
         errand.leaves(had, measure),
@@ -202,9 +196,6 @@ pub proof fn carries_over(
 proof fn leaves_the_same(errand: Errand, had: Ratio, same: Ratio, measure: Measure) {
   require ratio_is_same(had, same)
   claim ratio_is_same(errand.leaves(had, measure), errand.leaves(same, measure))
-
-  (bought, needed) = (total_in(errand.buy.amounts, measure), total_in(errand.need.amounts, measure))
-  fraction.interchangeable(ratio_sum(had, bought), ratio_sum(same, bought), needed)
 }
 
 proof fn stays_just_enough(
