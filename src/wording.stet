@@ -4,22 +4,9 @@ import ./clashes { Question }
 import ./household { Label }
 import ./name { Name }
 import ./plan { Decision, Plan }
-import ./recipes { Source }
 
 pub fn label(label: Label) -> Text {
   ([Text(label.kind.name)] + label.tags.map(tag => "{tag}")).join(", ")
-}
-
-// A very long path is shown by this many recipes from each end, or it would push its ingredient
-// off the screen.
-const path_end = 6
-
-// The recipes that lead to an ingredient, as in "Casserole › Sauce › ".
-pub fn path(source: Source, plan: Plan) -> Text {
-  steps = source.path.map(recipe => "{title(recipe, plan)} › ")
-  hidden = steps.size - 2 * path_end
-  if hidden < 2 { return steps.join("") }
-  "{steps.first_items(path_end).join("")}({hidden} more) › {steps.last_items(path_end).join("")}"
 }
 
 // A few words on what's wrong.

@@ -1,6 +1,6 @@
 // The dialogs for choosing a substitute, and for ticking an ingredient's tags.
 import extra/term_ui as ui
-import extra/tui { Run, Style }
+import extra/tui { Style }
 import ../app { App }
 import ../household { Label }
 import ../name { Name }
@@ -9,6 +9,7 @@ import ../papers
 import ../plan { Plan }
 import ../recipes { Line }
 import ../wording
+import ./room { Room }
 import ./styles
 
 const width = ui.Length.percent(90)
@@ -78,7 +79,8 @@ fn choose_offer(edit app: App, reach: Reach, offers: [Offer], screen_rows: Size)
   height = (screen_rows - rows_around_offers).clamp(1, most_offer_rows)
   ui.dialog("offers", title, width: width, () => {
     ui.with_size(height: :fit, (columns, _) => {
-      room = Room { columns: max(columns - 2 * margin.size, 1), rows: height - 1 }
+      // An offer's details go between the margins, and below its title.
+      room = Room { columns, rows: height }.less(columns: 2 * margin.size, rows: 1)
       app.choice = ui.list("offers", offers.size, app.choice, height: :at_most(height), row => {
         ui.label("{number_beside(row)}  {offers[row].wording}", style: styles.strong)
         describe(offers[row], app.plan, room)
@@ -95,26 +97,22 @@ fn choose_offer(edit app: App, reach: Reach, offers: [Offer], screen_rows: Size)
   })
 }
 
-// The space that an offer has below its title.
-data Room { columns: Size, rows: Size }
-
-fn Room.wrap(self, text: Str) -> List<Text> {
-  tui.wrap([Run { text }], @columns)
-    .map(runs => Text(runs.map(run => run.text).join("").trim_end()))
-}
-
 fn draw(rows: [Text], style: Style = Style {}) {
   for row in rows { ui.label("{margin}{row}", style: style) }
 }
 
 fn describe(offer: Offer, plan: Plan, room: Room) {
   match offer.outcome {
-    :refused(refusal) => draw(room.wrap("Not possible: {refusal.message}."), styles.faint)
+    :refused(refusal) => draw(room.wrap_text("Not possible: {refusal.message}."), styles.faint)
     :possible(effect) => {
       recipe = wording.title(offer.place.recipe, plan)
       change = "In {recipe}: {lines_text(effect.before, plan)} → {lines_text(effect.after, plan)}"
       warnings = Set.of(effect.raises.map(each => wording.warning(each, plan)))
-      draw_to_fit(room.wrap(change), warnings.map(each => room.wrap("! {each}")), room.rows)
+      draw_to_fit(
+        room.wrap_text(change),
+        warnings.map(each => room.wrap_text("! {each}")),
+        room.rows,
+      )
     }
   }
 }

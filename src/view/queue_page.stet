@@ -1,5 +1,4 @@
 // The queue of questions, and below it the selected one with its path and its keys.
-import unicode
 import extra/term_ui as ui
 import extra/tui { Run, Style }
 import ../app { App }
@@ -7,8 +6,9 @@ import ../clashes { Question }
 import ../household { Kind }
 import ../papers
 import ../plan { Plan }
-import ../recipes { Source }
 import ../wording
+import ./path { traced }
+import ./room { Room }
 import ./styles
 
 const columns = [
@@ -32,11 +32,10 @@ pub fn show(edit app: App) {
   question = app.question() else return all_settled(app)
   ui.with_size((width, rows) => {
     most = max(rows - 1, 0)
-    room = Room {
-      columns: max(width - border_columns, 1),
-      rows: most - border_rows - action_rows(question),
-    }
-
+    room = Room { columns: width, rows: most }.less(
+      columns: border_columns,
+      rows: border_rows + action_rows(question),
+    )
     var explained = explanation(question, app.plan, room)
     if explained.size < room.rows { explained.push([]) }
     height = min(border_rows + explained.size + action_rows(question), most)
@@ -83,11 +82,6 @@ fn cell(question: Question, column: Size, plan: Plan) {
   }
 }
 
-// `rows` is below one if even the keys don't fit.
-data Room { columns: Size, rows: Int }
-
-fn Room.less(self, rows: Int) -> Room { Room { ..self, rows: @rows - rows } }
-
 // The rows of the question's paths and its reason. The paths are cut to fit, down to a row each.
 fn explanation(question: Question, plan: Plan, room: Room) -> List<List<Run>> {
   text = match question.reason {
@@ -96,42 +90,16 @@ fn explanation(question: Question, plan: Plan, room: Room) -> List<List<Run>> {
     :avoided(custom) | :meets(custom, _) => "Your custom is: {custom.wording}."
   }
 
-  reason = tui.wrap([Run { text }], room.columns)
-  for_paths = room.less(reason.size)
+  reason = room.wrap([Run { text }])
+  for_paths = room.less(rows: reason.size)
   :meets(_, other) = question.reason
     else return traced("", question.source, plan, color(question), for_paths) + reason
 
   // Either path may have more than half of the rows, if the other doesn't need them.
-  share = traced("meets ", other, plan, styles.strong, for_paths.less(for_paths.rows / 2)).size
-  first = traced("", question.source, plan, color(question), for_paths.less(share))
-  first + traced("meets ", other, plan, styles.strong, for_paths.less(first.size)) + reason
-}
-
-// The width of "… › ".
-const shortest_path = 4
-
-// A path that doesn't fit loses its start, and then its label, but never its ingredient.
-fn traced(lead: Str, source: Source, plan: Plan, style: Style, room: Room) -> List<List<Run>> {
-  (path, rows) = (wording.path(source, plan), max(room.rows, 1))
-  name = Run { text: "{source.ingredient}", style: Style { ..style, bold: true } }
-  full_label = plan.labels.get(source.ingredient).map(found => " ({wording.label(found)})") else ""
-  for label in [full_label[..], ""] {
-    for width in reverse shortest_path..=room.columns * rows {
-      laid = wrapped(lead + unicode.truncate_start(path, width), name, label, room.columns)
-      if laid.size <= rows { return laid }
-    }
-  }
-
-  tui.wrap([name], room.columns)
-}
-
-// The name begins a new row if it would otherwise be split between two.
-fn wrapped(path: Str, name: Run, label: Str, width: Size) -> List<List<Run>> {
-  var rows = tui.wrap([Run { text: path }], width)
-  last = rows.pop() else panic("a path isn't empty")
-  ending: List<Run> = [name, Run { text: label }]
-  fits = (last + [name]).sum(run => unicode.display_width(run.text)) <= width
-  rows + if fits { tui.wrap(last + ending, width) } else { [last] + tui.wrap(ending, width) }
+  share =
+    traced("meets ", other, plan, styles.strong, for_paths.less(rows: for_paths.rows / 2)).size
+  first = traced("", question.source, plan, color(question), for_paths.less(rows: share))
+  first + traced("meets ", other, plan, styles.strong, for_paths.less(rows: first.size)) + reason
 }
 
 // There's a row for each of s, b and x, and one for the labels or for o.
