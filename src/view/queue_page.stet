@@ -4,6 +4,7 @@ import extra/tui { Run, Style }
 import ../app { App }
 import ../clashes { Question }
 import ../household { Kind }
+import ../offers { Reach }
 import ../papers
 import ../plan { Plan }
 import ../wording
@@ -30,20 +31,21 @@ pub const fewest_rows = 1 + border_rows + 3
 // The question gets the rows that it needs, and the queue has the rest.
 pub fn show(edit app: App) {
   question = app.question() else return all_settled(app)
+  actions = actions_for(question, app.plan)
   ui.with_size((width, rows) => {
     most = max(rows - 1, 0)
     room = Room { columns: width, rows: most }.less(
       columns: border_columns,
-      rows: border_rows + action_rows(question),
+      rows: border_rows + actions.size,
     )
     var explained = explanation(question, app.plan, room)
     if explained.size < room.rows { explained.push([]) }
-    height = min(border_rows + explained.size + action_rows(question), most)
+    height = min(border_rows + explained.size + actions.size, most)
     queue(edit app, rows - height)
     heading = papers.meal_heading(app.plan.meal(question.meal))
     ui.panel(heading, height: :fixed(height), padding: (1, 0), () => {
       for runs in explained { ui.styled_text(runs) }
-      actions(edit app, question)
+      for row in actions { show_action_row(edit app, question, row) }
     })
   })
 }
@@ -102,38 +104,53 @@ fn explanation(question: Question, plan: Plan, room: Room) -> List<List<Run>> {
   first + traced("meets ", other, plan, styles.strong, for_paths.less(rows: first.size)) + reason
 }
 
-// There's a row for each of s, b and x, and one for the labels or for o.
-fn action_rows(question: Question) -> Size {
-  if question.reason is :unlabeled | :meets(_, _) { 4 } else { 3 }
+// A key that answers the question, or turns it round.
+data Action { key: Char, description: Text, command: Command }
+
+type Command = label(Kind) | offer(Reach) | drop | turn
+
+fn Action.new(key: Char, take description: Text, command: Command) -> Action {
+  Action { key, description, command }
 }
 
-fn actions(edit app: App, question: Question) {
-  source = question.source
+// The question's actions, row by row.
+fn actions_for(question: Question, plan: Plan) -> List<List<Action>> {
+  var rows = List<List<Action>>()
   if question.reason is :unlabeled {
-    ui.row(gap: 3, () => {
-      for (key, kind) in kind_keys {
-        if action(key, "it's {kind.name}") { app.choose_kind(source.ingredient, kind) }
-      }
-    })
+    rows.push(kind_keys.map(((key, kind)) => Action(key, "it's {kind.name}", :label(kind))))
   }
 
-  if action('s', "substitute throughout this meal") { app.show_offers(question, :whole_meal) }
-  if action('b', "make a separate batch with a substitute, for this dish only") {
-    app.show_offers(question, :separate_batch)
+  separate = "make a separate batch with a substitute, for this dish only"
+  dish = wording.title(question.source.dish, plan)
+  rows.push([Action('s', "substitute throughout this meal", :offer(:whole_meal))])
+  rows.push([Action('b', separate, :offer(:separate_batch))])
+  rows.push([Action('x', "drop {dish} from this meal", :drop)])
+  if question.reason is :meets(_, other) {
+    rows.push([Action('o', "change the {other.ingredient} instead", :turn)])
   }
 
-  if action('x', "drop {wording.title(source.dish, app.plan)} from this meal") {
-    app.drop_dish(question)
-  }
-
-  if question.reason is :meets(_, other) and action('o', "change the {other.ingredient} instead") {
-    app.turn()
-  }
+  rows
 }
 
-// Shows what a key does, and returns true when it's pressed.
-fn action(key: Char, description: Str) -> Bool {
-  runs: List<Run> = [Run { text: "{key}  ", style: styles.key }, Run { text: description }]
+fn show_action_row(edit app: App, question: Question, row: [Action]) {
+  if row is [only] { return show_action(edit app, question, only) }
+  ui.row(gap: 3, () => {
+    for action in row { show_action(edit app, question, action) }
+  })
+}
+
+// Shows what the key does, and does that when it's pressed.
+fn show_action(edit app: App, question: Question, action: Action) {
+  runs: List<Run> = [
+    Run { text: "{action.key}  ", style: styles.key },
+    Run { text: action.description },
+  ]
   ui.styled_text(runs, wraps: false)
-  ui.is_pressed(:char(key))
+  if not ui.is_pressed(:char(action.key)) { return }
+  match action.command {
+    :label(kind) => app.choose_kind(question.source.ingredient, kind)
+    :offer(reach) => app.show_offers(question, reach)
+    :drop => app.drop_dish(question)
+    :turn => app.turn()
+  }
 }
