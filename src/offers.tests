@@ -61,7 +61,7 @@ test "there may be nothing to offer" {
 data Choice { question: u8, reach: Reach, offer: u8 }
 type Choices = List<Choice> where it.size <= 8
 
-// This reaches what the model leaves out: substitutes that are recipes, or that replace one.
+// Some of these substitutes lead back to the recipe that they're in, so a run could make a loop.
 test "any run of offers can be cooked, and leaves another meal's recipes alone" (choices: Choices) {
   dishes = "Casserole, Sauce, Roux, Mash"
   extra = "[Substitutions]\nmargarine = Roux\nsoy milk = Sauce\nRoux = Sauce\ncashews = butter\n"
@@ -118,7 +118,7 @@ test "whatever is substituted, all that's bought is in proportion to the amounts
 
 // Each amount on the list, times `factor`, apart from the beef that every pie has.
 fn bought(plan: Plan, factor: Int) -> List<Text> {
-  shopping.list(plan.meals)
+  shopping.needs(plan.meals)
     .filter(each => "{each.ingredient}" != "beef")
     .flat_map(
       each => each.amounts.map(

@@ -41,7 +41,7 @@ pub fn finish(plan: Plan) -> Papers? {
     }
   }
 
-  // The same goes for the batches that are written out, and all that's on the list has a label.
+  // The same goes for the batches that are written out.
   claim if result is not none {
     every meal in plan.meals {
       if batches.of_meal(meal) returns cooked {
@@ -50,8 +50,15 @@ pub fn finish(plan: Plan) -> Papers? {
     }
   }
 
-  claim if result is not none and shopping.list(plan.meals) returns purchases {
+  // All that the meals need has a label, and so has every row of the list that's written.
+  claim if result is not none and shopping.needs(plan.meals) returns purchases {
     every purchase in purchases { plan.labels.has(purchase.ingredient) }
+  }
+
+  claim if result is not none and trips.for_meals(plan.meals, plan.kitchen.supplies) returns parts {
+    every trip in parts {
+      every errand in trip.errands { plan.labels.has(errand.need.ingredient) }
+    }
   }
 
   if not plan.questions().is_empty() { return none }

@@ -1,4 +1,4 @@
-// Adds up the ingredients of all the adapted recipes.
+// Adds up the ingredients of some meals' adapted recipes.
 import ./amount { Amount, Measure }
 import ./batches { Batch, BatchId, Portion }
 import ./fraction { Fraction, Ratio, ratio_sum }
@@ -56,8 +56,8 @@ spec fn has_item(lines: [Line], item: Name) -> Bool {
   any line in lines { line.item == item }
 }
 
-// One list for all the meals, sorted by name.
-pub fn list(meals: [Meal]) -> List<Purchase> {
+// What one trip's meals need, sorted by name. trips.for_meals works out from this what to buy.
+pub fn needs(meals: [Meal]) -> List<Purchase> {
   claim is_sum_of(result, ingredient_lines(meals))
 
   // It has every ingredient that any dish has, at any depth, and no other.

@@ -60,6 +60,9 @@ pub fn for_meals(meals: [Meal], supplies: Map<Name, Supply>) -> List<Trip> {
   }
 
   claim every trip in result { trip.is_for_its_meals(supplies) }
+  claim every trip in result {
+    every errand in trip.errands { shopping.is_in_a_meal(meals, errand.need.ingredient) }
+  }
 
   // She's never short on any trip, and never buys a spare package.
   claim buy_just_enough(result.flat_map(trip => trip.errands), supplies)
@@ -72,7 +75,7 @@ pub fn for_meals(meals: [Meal], supplies: Map<Name, Supply>) -> List<Trip> {
     invariant trips.size == at and every done, trip in trips { identical(trip.meals, all[done]) }
     invariant every trip in trips { trip.is_for_its_meals(supplies) }
 
-    errands = home.shop_and_cook(shopping.list(own))
+    errands = home.shop_and_cook(shopping.needs(own))
     trips.push(Trip { title: own[0].trip, meals: own, errands })
   }
 
