@@ -1,44 +1,61 @@
 # Adapt the Holiday Menu
 
-A full-screen terminal program for a kosher kitchen. You describe your recipes, meals, labels,
-substitutions and customs in one text file. It shows each clash with the path that causes it:
+This is a full-screen terminal program for a home cook who is planning kosher meals. A clash can
+hide deep in a dish, such as the butter in the roux in the sauce of a casserole at a meat meal. The
+program finds each one, shows you the path that causes it, and lets you substitute, make a separate
+batch or drop the dish. It then writes the recipes, rescaled for your guests, and one shopping list.
 
-    Potato casserole › White sauce › Roux › butter (dairy)
-    That puts dairy in a meat meal.
+You describe your recipes, meals, labels, substitutions and customs in one text file. Keeping meat
+and dairy apart is the only built-in rule, and the program knows nothing about an ingredient until
+you label it.
 
-You substitute, make a separate batch or drop the dish. It then writes the rescaled recipes and one
-shopping list, with a part for each [trip](#trips) to the store. Keeping meat and dairy apart is its
-only built-in rule, and it knows nothing about any ingredient until you label it.
+## Try the example
 
-## Running it
+The example is a meat Seder for 12 and a dairy lunch for 4. From the top of this project, build the
+program, copy the example to a new folder and open that:
 
     stet release
     cp -r example ~/passover
     out/main ~/passover
 
-To adapt the whole example, press `s` `1` three times, then `b` `1`, `m` Enter, `w` and `q`.
+You'll see a queue of six questions. The first one is:
 
-| Key | What it does |
-|-|-|
-| ↑ ↓ | Choose a question, or scroll |
-| ← → | Turn to the queue, your decisions, the recipes or the shopping list |
-| `s` | Substitute throughout this meal |
-| `b` | Make a separate batch of one recipe, with a substitute, for this dish only |
-| `x` | Drop the dish from this meal |
-| `m` `d` `p` | Label an unlabeled ingredient as meat, dairy or pareve, and then tick its tags |
-| `o` | When a custom keeps two ingredients apart, change the other one |
-| `u` | Undo the latest decision, or the selected one on the page of decisions |
-| `r` | Read kitchen.txt again |
-| `w` | Write adapted-recipes.txt and shopping-list.txt, replacing the last ones |
-| `q` | Quit. Each decision is already saved, in decisions.json |
+    Potato casserole › White sauce › milk (dairy)
+    That puts dairy in a meat meal.
 
-A dialog says how many tags or substitutes it has. The first nine have a number, which picks that
-one. Reach the others with ↑ ↓, and then press Space to tick a tag, or Enter to make a substitution.
+Press these keys in order. `s` and `b` each show a list of substitutes, and `1` picks the first.
 
-## kitchen.txt
+| Keys | The question | What they decide |
+|-|-|-|
+| `s` `1` | The white sauce has milk. | The Seder uses Almond milk instead. |
+| `s` `1` | The roux has butter. | The Seder uses olive oil instead, which settles its baked apples too. |
+| `s` `1` | The roux has flour, which is chametz. | The Seder uses potato starch instead. |
+| `b` `1` | The brisket's glaze has worcestershire sauce, which has fish in it. | The brisket gets its own batch, with vinegar and salt. The salmon keeps the original. |
+| `m` Enter | Schmaltz has no label. | It's meat, with no tags. |
 
-This is the one file in the folder that you write, and the program never changes it.
-[example/kitchen.txt](example/kitchen.txt) is a longer one.
+Now press `w` to write the two files, and `q` to quit. In ~/passover/adapted-recipes.txt, lunch
+still has its butter, but the Seder's roux has become:
+
+    Roux
+    ----
+    Makes 1/2 cup, for Potato casserole
+    - 3 tbsp olive oil (instead of butter)
+    - 2 tbsp potato starch (instead of flour)
+    1. Stir over a low heat for two minutes.
+
+Beside it, shopping-list.txt says what to buy for both meals. This is one of its sections:
+
+    Dairy
+    -----
+    [ ] butter: 1 × 1 lb + more as needed (need 1 2/3 oz + more as needed, have 1 oz)
+    [ ] cheddar: 1 × 8 oz (need 4 oz)
+    [ ] milk: 1 × 1 quart (need 1 1/3 cups)
+
+## Adapt your own menu
+
+Make a folder with a file called kitchen.txt, like this one, and run `out/main FOLDER`. The program
+never changes that file. [example/kitchen.txt](example/kitchen.txt) is a longer one, and
+[the fine print](#the-fine-print) has the rules for its lines, your pantry, packages and trips.
 
     [Household]
     tags: fish, kitniyot, veal
@@ -76,6 +93,130 @@ This is the one file in the folder that you write, and the program never changes
     - 4 tbsp butter
     - 3/4 cup milk
 
+Answer each question with these keys, and then press `w`.
+
+| Key | What it does |
+|-|-|
+| ↑ ↓ | Choose a question, or scroll |
+| ← → | Turn to the queue, your decisions, the recipes or the shopping list |
+| `s` | Substitute throughout this meal |
+| `b` | Make a separate batch of one recipe, with a substitute, for this dish only |
+| `x` | Drop the dish from this meal |
+| `m` `d` `p` | Label an unlabeled ingredient as meat, dairy or pareve, and then tick its tags |
+| `o` | When a custom keeps two ingredients apart, change the other one |
+| `u` | Undo the latest decision, or the selected one on the page of decisions |
+| `r` | Read kitchen.txt again |
+| `w` | Write adapted-recipes.txt and shopping-list.txt, replacing the last ones |
+| `q` | Quit. Each decision is already saved, in decisions.json |
+
+A dialog says how many tags or substitutes it has. The first nine have a number, which picks that
+one. Reach the others with ↑ ↓, and then press Space to tick a tag, or Enter to make a substitution.
+
+## What's proved
+
+The compiler has proved that these hold for every kitchen and every run of decisions. The proofs
+begin once kitchen.txt has been read, and end before anything is laid out on the screen or in the
+two files. They don't rule out a crash, and they rest on some jobs that are
+[only tested](#whats-only-tested).
+
+**The queue**
+- Every ingredient, at any depth, that has no label, doesn't suit its meal or breaks one of your
+  customs is in the queue. That includes ingredients that came in as substitutes.
+- Every question in the queue is real. Each recipe on its path lists the next, the last one lists
+  the ingredient, and its reason is true. The queue is brought up to date by every decision.
+- The recipes and the list can be written when no question is left, and only then. No meal then has
+  both an ingredient that's labeled meat and one that's labeled dairy, in its dishes or in the
+  batches that are cooked for it.
+
+**Cautions**
+- Each note and step of a batch is given a caution for every labeled ingredient that it mentions and
+  that would clash in one of the batch's dishes. So a labeled ingredient that's mentioned with no
+  caution is pareve, or of the meal's own kind.
+- It's also given one for every recipe or unlabeled ingredient that it mentions, if the batch has a
+  line "instead of" that and no line of it. It's given no other.
+
+**Decisions**
+- Making or undoing a decision for one meal changes no other meal, no label and none of your
+  original recipes.
+- Each meal depends only on kitchen.txt and the decisions about that meal. The same kitchen and
+  decisions always give the same meals and labels.
+- After an undo, the meals and labels are what the remaining decisions lead to.
+- A substitution replaces each line of its ingredient or recipe whose amount allows it, in the whole
+  meal or in the one separate batch. It changes no other line, and no yield, title or step.
+- A substitute's amount is in the exact ratio that you gave, through equivalents if the units
+  differ.
+- A substitute has an amount if the line that it replaces has one, and otherwise it has none.
+- A decision is shown as made when saving it has succeeded, and only then.
+- `w` writes only what was made from the folder as it has just been read, with the decisions that
+  were on the screen. It ends with a warning unless the writing succeeded.
+
+**Amounts**
+- Adding, subtracting, multiplying and dividing quantities never rounds.
+- Each batch has every line of its adapted recipe and no other, rescaled exactly.
+- Each recipe inside a dish is made in exactly the amount that's called for, at any depth. A batch
+  that dishes share makes exactly the sum of what each needs.
+
+**The shopping list**
+- Every meal is in its trip's part, and a part has no other meals. With no trips, they're all in one.
+- What a part says you need is the exact sum of its meals' adapted recipes, with one total for all
+  of an ingredient's amounts that convert. It says "as needed" if a line has no amount, and only
+  then.
+- What a part says you have is exactly the pantry and what earlier trips buy, less what they need.
+- A part has every ingredient of every dish of its meals, at any depth, and no other.
+- On each trip, what you buy and what you have cover every measured need. A need that converts to
+  the package is bought in whole packages. With one fewer, or any less of an unpackaged amount,
+  you'd be short, even with all that's left from earlier trips.
+- "Plenty" leaves nothing to buy, and nothing else covers "as needed".
+
+The proofs about amounts and the list rely on four more rules, which aren't proved. They're checked
+each time the program runs, and it stops if one fails.
+- The order of cooking has each recipe once, after every recipe that calls for it.
+- A recipe is asked for with an amount, in its own measure.
+- Dishes that share a batch agree on its lines, and on the batches inside it.
+- Reducing a fraction leaves nothing over.
+
+## What's only tested
+
+Everything else is tried on examples and on generated kitchens, so a rare case could still be wrong.
+
+**The proofs take these jobs on trust, and only tests check them.**
+- The program reads kitchen.txt, with its amounts and customs. It knows the sizes of the units, and
+  ignores case and spacing in names. It reports a note that lists a known name, and reads an amount
+  or a mixed number whole or refuses it.
+- It works out **how much of each dish a meal needs for its guests**.
+- For a substitution, it chooses the right ingredient's equivalents.
+- For cautions, it tells where a word begins and ends, what a substitute is "instead of" and which
+  note it carries, and which dishes use a batch.
+
+**These are compared with a second, plain version of the rules.** The generated menus have units,
+lines with no amount, substitutes that are recipes, equivalents, pantries, packages, trips, saved
+decisions and undo.
+- The written list buys just enough for the written recipes, and cooking each dish from those uses
+  up every batch.
+- Each trip comes once, in order and under its heading, and the trips together buy what one would.
+- The pantry, packages and trips change no question, offer, decision, caution or recipe.
+- Each caution is written under its line or step, once, in order and with the right problem.
+- The right substitutions are refused, and an undo takes the right later decisions with it.
+- The right batches are shared or kept separate, and a question's path is the shortest.
+- An offer's warnings come true, and cover the problems that its substitute has in the dish.
+
+**The screen and the files have tests of their own.**
+- A row of the list is in the right section, shows its need and what you have when it should, and
+  gives packages as in "2 × 1 lb". Any amount that's written can be typed back in.
+- An offer shows the right amounts, `o` turns a question round, the count of cautions is right, and
+  `q` says whether the files are up to date.
+- On screens from 50 columns by 12 rows up, an offer shows or counts each warning, with its clashes
+  first, and the number beside a choice picks it. A question shows its ingredient, a warning about
+  decisions that were set aside is whole, and the help line shows "q quit".
+- Every key that decides something saves it, and decisions.json is read back. A power cut while the
+  files are written never leaves a list beside other recipes.
+- The built program is run on the example above, and on 20 meals from 1,000 recipes, nested 100
+  deep, with no trips and with 20.
+
+## The fine print
+
+### The lines of kitchen.txt
+
 - A line that has a recipe's name uses that recipe. Ask for it in units like those that it `makes`,
   or in `batches`. Either side of a substitution may be a recipe too, but a recipe can't stand in
   for a line that has no amount, such as `- milk, to brush`.
@@ -92,7 +233,8 @@ This is the one file in the folder that you write, and the program never changes
   [caution](#cautions).
 - The units are tsp, tbsp, fl oz, cup, pint, quart, gallon, oz, lb, ml, l, g and kg, and batch,
   bottle, bunch, can, clove, head, jar, loaf, package, pinch, serving, sheet, slice, sprig, stalk
-  and stick. A number alone counts things.
+  and stick. A number alone counts things. No conversion between US and metric, or volume and
+  weight, is guessed. Only an ingredient's own [equivalents](#the-shopping-list) make one.
 - A number is written like `2`, `1.5`, `1 1/2` or `1⅜`, with any single-character fraction. A whole
   number, a hyphen and a fraction below one, with no spaces, is a mixed number too: `1-1/2`.
 - A whole number and then a fraction that touches anything but a known unit is a mistake, as
@@ -110,7 +252,7 @@ This is the one file in the folder that you write, and the program never changes
   So `juice of 2 lemons` is a name, bought "as needed", and the spoons in
   `, plus 2 tbsp for dusting` or `1 stick 2 tbsp butter` aren't added to the list.
 
-## The shopping list
+### The shopping list
 
 Three optional sections of kitchen.txt turn the exact totals into a list that you can shop from.
 
@@ -145,7 +287,7 @@ have. With nothing to buy, it moves to "Already at home" once it has a label.
   A size of one thing, such as `1` or `1 head`, gives a plain "5" or "2 heads".
 - The pantry and packages change no question, offer, caution or recipe.
 
-The limits:
+These sections have some limits.
 - An ingredient has one package size, and one line of equivalents.
 - Nothing else converts. A pantry amount that doesn't convert takes nothing off, and a total that
   doesn't convert to the package stays exact, as in "3 cups + 1 × 1 kg".
@@ -154,7 +296,7 @@ The limits:
 - No amount covers "as needed", and it never becomes a package.
 - Shopping and cooking don't change the pantry in kitchen.txt. You keep it up to date.
 
-## Trips
+### Trips
 
 To shop more than once, give each meal a line that names the trip you buy it on.
 
@@ -186,7 +328,7 @@ trip's meals need:
   each trip. "As needed" takes nothing from what's left.
 - Trips change no question, decision, caution or recipe.
 
-## Cautions
+### Cautions
 
 A note or a step may still tell you to use what you've replaced, or something that was never a line.
 If it mentions a labeled ingredient that would clash as a line of that recipe, by the meal's kind or
@@ -215,7 +357,7 @@ adapted recipe has a line "instead of" it, and no line of it left:
 - **Other unlabeled words, other forms such as "buttered", and what's inside a recipe that's only
   mentioned aren't noticed.** "Butter the pan" is, since the program can't tell what words mean.
 
-## Limits
+### Limits
 
 - A decision stays in force after you mend its clash in kitchen.txt, until you undo it. If you drop
   a pie for its butter and then change the butter to oil, the pie is still dropped.
@@ -230,101 +372,5 @@ adapted recipe has a line "instead of" it, and no line of it left:
   rescaled. An invisible right-to-left mark before an amount, as in text that's pasted from a Hebrew
   page, makes the whole line a name.
 - If a written file is a link, `w` replaces it with a plain file.
-- A folder that's replaced by a copy while it's open can be opened twice. Each window then saves its
-  decisions over the other's.
-
-## What's proved
-
-The proofs begin once kitchen.txt has been read, and end before anything is laid out on the screen
-or in the two files. So these are only tested: reading your amounts and customs, **how much of each
-dish a meal needs for its guests**, and ignoring case and spacing in names. The proofs don't rule
-out a crash.
-
-**The queue**
-- Every ingredient, at any depth, that has no label, doesn't suit its meal or breaks one of your
-  customs is in the queue. That includes ingredients that came in as substitutes.
-- Every question in the queue is real. Each recipe on its path lists the next, the last one lists
-  the ingredient, and its reason is true. The queue is brought up to date by every decision.
-- The recipes and the list can be written when no question is left, and only then. No meal then has
-  both an ingredient that's labeled meat and one that's labeled dairy, in its dishes or in the
-  batches that are cooked for it.
-
-**Cautions**
-- Each note and step of a batch is given a caution for every labeled ingredient that it mentions and
-  that would clash in one of the batch's dishes. So a labeled ingredient that's mentioned with no
-  caution is pareve, or of the meal's own kind.
-- It's also given one for every recipe or unlabeled ingredient that it mentions, if the batch has a
-  line "instead of" that and no line of it. It's given no other.
-- Some parts of that are only tested: telling where a word begins and ends, what a substitute is
-  "instead of" and which note it carries, and which dishes use a batch.
-
-**Decisions**
-- Making or undoing a decision for one meal changes no other meal, no label and none of your
-  original recipes.
-- Each meal depends only on kitchen.txt and the decisions about that meal. The same kitchen and
-  decisions always give the same meals and labels.
-- After an undo, the meals and labels are what the remaining decisions lead to.
-- A substitution replaces each line of its ingredient or recipe whose amount allows it, in the whole
-  meal or in the one separate batch. It changes no other line, and no yield, title or step.
-- A substitute's amount is in the exact ratio that you gave, through equivalents if the units
-  differ. Choosing the right ingredient's equivalents is only tested.
-- A substitute has an amount if the line that it replaces has one, and otherwise it has none.
-- A decision is shown as made when saving it has succeeded, and only then.
-- `w` writes only what was made from the folder as it has just been read, with the decisions that
-  were on the screen. It ends with a warning unless the writing succeeded.
-
-**Amounts**
-- Adding, subtracting, multiplying and dividing quantities never rounds.
-- Each batch has every line of its adapted recipe and no other, rescaled exactly.
-- Each recipe inside a dish is made in exactly the amount that's called for, at any depth. A batch
-  that dishes share makes exactly the sum of what each needs.
-
-**The shopping list**
-- Every meal is in its trip's part, and a part has no other meals. With no trips, they're all in one.
-- What a part says you need is the exact sum of its meals' adapted recipes, with one total for all
-  of an ingredient's amounts that convert. It says "as needed" if a line has no amount, and only
-  then.
-- What a part says you have is exactly the pantry and what earlier trips buy, less what they need.
-- A part has every ingredient of every dish of its meals, at any depth, and no other.
-- On each trip, what you buy and what you have cover every measured need. A need that converts to
-  the package is bought in whole packages. With one fewer, or any less of an unpackaged amount,
-  you'd be short, even with all that's left from earlier trips.
-- "Plenty" leaves nothing to buy, and nothing else covers "as needed".
-- Some parts of that are only tested: that each trip comes once and in order, its heading, whether a
-  row shows its need and what you have, writing an amount as "2 × 1 lb", and which section a row
-  goes in.
-
-## What's checked each time it runs
-
-The program stops if one of these fails. The proofs about amounts and the list rely on that.
-
-- The order of cooking has each recipe once, after every recipe that calls for it.
-- A recipe is asked for with an amount, in its own measure.
-- Dishes that share a batch agree on its lines, and on the batches inside it.
-- Reducing a fraction leaves nothing over.
-
-## What's only tested
-
-- Reading kitchen.txt, and the sizes of the units. That includes, on generated lines, that a note
-  which lists a known name is reported, that an amount or a mixed number is read whole or refused,
-  and that a written amount can be typed back in.
-- These are compared with a plain model, on generated menus with units, lines that have no amount,
-  substitutes that are recipes, equivalents, pantries, packages, trips, saved decisions and undo:
-  - The two written texts. The model reads them, adds up the recipes to get what's needed, and
-    checks that the list buys just enough. It cooks each dish from them, which has to use up every
-    batch.
-  - That the pantry, packages and trips change no question, offer, decision, caution or recipe.
-  - That the trips together buy what one trip would.
-  - That each caution is written under its line or step, once, in order and with the right problem.
-  - Which substitutions are refused, and which later decisions an undo takes with it.
-  - Which batches are shared and which are separate, and that a question's path is the shortest.
-  - That an offer's warnings come true, and cover the problems that its substitute has in the dish.
-- The amounts in an offer, turning a question round with `o`, the screen, and what `q` says.
-- The count of cautions. On generated screens from 50 by 12 up, that an offer shows or counts each
-  warning, with its clashes first, that the number beside a choice picks it, that a question shows
-  its ingredient, that a warning about decisions that were set aside is whole, and that the help
-  line shows "q quit".
-- That every key which decides something saves it, reading decisions.json back, and a power cut
-  while the files are written.
-- The built program, on the example and on 20 meals from 1,000 recipes, nested 100 deep, with no
-  trips and with 20.
+- Only one window can have a folder open, but a folder that's replaced by a copy while it's open can
+  be opened twice. Each window then saves its decisions over the other's.

@@ -64,6 +64,10 @@ fn adapt_the_example() {
     ("w", "Wrote"),
   ])
   check_lines("menu/adapted-recipes.txt", [
+    "- 4 cups Almond milk (instead of milk)",
+    "Makes 1/2 cup, for Potato casserole",
+    "- 3 tbsp olive oil (instead of butter)",
+    "- 2 tbsp potato starch (instead of flour)",
     "- 1 1/2 cups Honey glaze (separate batch for Glazed brisket)",
   ])
 
@@ -72,6 +76,8 @@ fn adapt_the_example() {
   check_lines("menu/shopping-list.txt", [
     "olive oil: need 1/4 cup + 3 1/2 tbsp, have plenty",
     "[ ] butter: 1 × 1 lb + more as needed (need 1 2/3 oz + more as needed, have 1 oz)",
+    "[ ] cheddar: 1 × 8 oz (need 4 oz)",
+    "[ ] milk: 1 × 1 quart (need 1 1/3 cups)",
     "[ ] worcestershire sauce: 1 tbsp",
     "[ ] onions: 9 (need 8 1/3)",
     "water: need 20 cups, have plenty",
