@@ -24,14 +24,13 @@
 15. Typing the number that's shown beside a choice picks that choice.
 
 ## Other rules that a user would notice
-- Every meal says whether it's meat, dairy or pareve, and a clash is blamed on whatever differs.
-  Waiting between meals, and which pots are used, are left to the cook.
-- A separate batch is one recipe for one dish. The meal's other dishes keep the original, in a
-  smaller batch.
-- Meals never share a batch. Only the shopping list adds meals together.
-- No conversion between US and metric, or volume and weight, is guessed. Only an ingredient's own
-  equivalents make one, and never inside one amount, so "1 stick + 2 tbsp" is still a mistake.
-- A number elsewhere in a line, as in "juice of 2 lemons", stays as it is.
+
+### Reading kitchen.txt
+- Any of Unicode's line breaks ends a line of kitchen.txt.
+- A tag or an occasion has to be declared in [Household], so that a misspelling is reported. The
+  first mistake in kitchen.txt is reported with its line, and the file isn't used until it's mended.
+- Notes are checked once the rest of kitchen.txt has no mistake. Of two names that begin at the same
+  word, the longer is reported. A label that's given on the screen doesn't make a name known.
 - Names ignore case and spacing, but not plurals or accents, so "egg" and "eggs" are two
   ingredients. Ingredients are shown in lower case.
 - A recipe can't have a label, or share its name with one of its own ingredients.
@@ -39,37 +38,7 @@
   "1 pound cake" is one of those, and "1 lb cake" is a weight. If there's a recipe called
   "1/2-inch noodles", "2 1/2-inch noodles" is two of those. An ingredient's name isn't looked for,
   so "5 spice powder" needs an amount before it.
-- Any of Unicode's line breaks ends a line of kitchen.txt.
-- A tag or an occasion has to be declared in [Household], so that a misspelling is reported. The
-  first mistake in kitchen.txt is reported with its line, and the file isn't used until it's mended.
-- Notes are checked once the rest of kitchen.txt has no mistake. Of two names that begin at the same
-  word, the longer is reported. A label that's given on the screen doesn't make a name known.
-- A label that's given on the screen holds for every meal. One in kitchen.txt overrides it, and
-  it's asked for again if the household gains a tag. It counts for nothing once a recipe has that
-  name.
-- A custom that keeps two things apart gives a caution to a mention of either, so "top with beef"
-  gets one in a fish dish. If the dishes that share a batch have different problems with a mention,
-  the caution gives the first dish's.
-- A replaced line's note is written after "instead of butter", on each of its substitutes, and gets
-  its cautions there.
-- An ingredient is one question for each dish and each recipe that lists it, with the shortest path
-  there. A path through more than 13 recipes is shown by its first and last six.
-- A substitution changes only the lines whose units convert to its own, directly or through the
-  replaced ingredient's equivalents, and the rest stay in the queue. One that contains what it
-  replaces can't be chosen. One that would raise a new question, or have a part in an open one, can,
-  with a warning.
-- An offer that can't be made has a number too, which does nothing, as Enter does.
-- An offer lists its clashes before its missing labels. If its warnings don't all fit, its last line
-  says how many more there are. Its amounts are cut short if they'd push out the first warning.
-- At 50 columns by 12 rows or larger, the help line shows "q quit". In a dialog `q` does nothing,
-  and the help shows "escape cancel".
-- From that size up, the selected question shows its ingredient, unless that alone is wider than a
-  row, and the warning about decisions that were set aside is whole. The queue gives up its rows
-  first. Then a path loses its start, and its label if need be. Last, the keys go out of sight, but
-  still work. A notice that would push out the question is cut short.
-- An ingredient with no amount is bought "as needed", and so is its substitute. A substitution
-  with a recipe among its parts leaves that line in the queue, and its offer says that the line
-  needs an amount. A recipe that I list myself with no amount means one batch.
+- A recipe that I list myself with no amount means one batch.
 - A sum with a number that has no unit, such as "2 + 1 eggs" or "1 + 1/2 cups", is a mistake.
 - "&" after an amount is a mistake, as "and" is. A mixed number may have a pasted or a non-breaking
   hyphen, but with a dash, "1–1/2" is a range. It may give a size too, as in "2 cans (14-1/2 oz)".
@@ -79,6 +48,36 @@
   amount, "of" keeps them apart, both in kitchen.txt and in what's written: "2 lb of 4 oz steaks".
 - "Cloves" is the spice when no name follows it, even in a substitution such as
   "2 cloves + 1 tsp cinnamon".
+
+### Questions and decisions
+- Every meal says whether it's meat, dairy or pareve, and a clash is blamed on whatever differs.
+  Waiting between meals, and which pots are used, are left to the cook.
+- An ingredient is one question for each dish and each recipe that lists it, with the shortest path
+  there. A path through more than 13 recipes is shown by its first and last six.
+- A label that's given on the screen holds for every meal. One in kitchen.txt overrides it, and
+  it's asked for again if the household gains a tag. It counts for nothing once a recipe has that
+  name.
+- A substitution changes only the lines whose units convert to its own, directly or through the
+  replaced ingredient's equivalents, and the rest stay in the queue. One that contains what it
+  replaces can't be chosen. One that would raise a new question, or have a part in an open one, can,
+  with a warning.
+- An ingredient with no amount is bought "as needed", and so is its substitute. A substitution
+  with a recipe among its parts leaves that line in the queue, and its offer says that the line
+  needs an amount.
+- A decision that kitchen.txt no longer allows, as when its substitution is reworded or no longer
+  changes any line, is set aside, with a warning that the next decision will forget it. An undo
+  forgets it too. Undoing a decision also undoes those that depended on it.
+
+### The recipes
+- When one dish gets a separate batch, the meal's other dishes keep the original, in a smaller
+  batch. Meals never share a batch.
+- A custom that keeps two things apart gives a caution to a mention of either, so "top with beef"
+  gets one in a fish dish. If the dishes that share a batch have different problems with a mention,
+  the caution gives the first dish's.
+- A replaced line's note is written after "instead of butter", on each of its substitutes, and gets
+  its cautions there.
+
+### The shopping list
 - The shopping list puts "+" between totals that don't convert too, as in "4 lb + 200 g". Those are
   two amounts, and are typed back as two lines. A count among them is named: "2 onions + 1/2 cup",
   or "2 × 12 eggs + 1/2 cup". So in the pantry, an amount may end with its ingredient's name.
@@ -90,16 +89,24 @@
 - In the pantry, the number before "×" may be a fraction, as in "1/2 × 1 lb". "Plenty" beside other
   lines for that ingredient is shown as just "plenty".
 - A package size that's typed as a sum is written as typed, with no brackets.
-- An opened package keeps until a later trip, whatever is in it.
 - Once earlier trips have used up what the pantry had, a row has no "have", as in
   "[ ] beef: 2 lb (need 2 lb)". What's left of a package comes after the pantry's other amounts.
 - A trip's name may have commas and colons. An empty "trip:" is reported at its own line, and isn't
   what makes another meal need one.
 - An unlabeled ingredient with nothing to buy stays under "Not labeled yet", as
   "[ ] water: nothing (need 1 cup, have plenty)".
-- A decision that kitchen.txt no longer allows, as when its substitution is reworded or no longer
-  changes any line, is set aside, with a warning that the next decision will forget it. An undo
-  forgets it too. Undoing a decision also undoes those that depended on it.
+
+### The screen
+- An offer that can't be made has a number too, which does nothing, as Enter does.
+- An offer lists its clashes before its missing labels. If its warnings don't all fit, its last line
+  says how many more there are. Its amounts are cut short if they'd push out the first warning.
+- At 50 columns by 12 rows or larger, the help line shows "q quit". In a dialog `q` does nothing,
+  and the help shows "escape cancel".
+- From that size up, the selected question shows its ingredient, unless that alone is wider than a
+  row, and the warning about decisions that were set aside is whole. The queue gives up its rows
+  first. Then a path loses its start, and its label if need be. Last, the keys go out of sight, but
+  still work. A notice that would push out the question is cut short.
+
+### The folder
 - `w` reads kitchen.txt again first, and stops to say so if that changes which decisions apply. The
-  written files don't follow later changes, and `q` says whether they're up to date.
-- Only one window can have a folder open.
+  written files don't follow later changes.
