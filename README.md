@@ -67,11 +67,12 @@ never changes that file. [example/kitchen.txt](example/kitchen.txt) is a longer 
 
     [Labels]
     butter, milk: dairy
-    potatoes, oil, vinegar, salt: pareve
+    potatoes, oil, vinegar, salt, vegetable stock: pareve
     soy milk: pareve, kitniyot
 
     [Substitutions]
     milk = soy milk
+    milk = vegetable stock
     1 cup butter = 3/4 cup oil + 1/4 tsp salt
 
     [Meal: Friday dinner]
@@ -371,6 +372,8 @@ adapted recipe has a line "instead of" it, and no line of it left:
 - `1.000 g` is one gram. In `1 1 / 2 cups flour` and `1 cup [240 ml] oil`, only the first number is
   rescaled. An invisible right-to-left mark before an amount, as in text that's pasted from a Hebrew
   page, makes the whole line a name.
-- If a written file is a link, `w` replaces it with a plain file.
+- If shopping-list.txt is a link, `w` replaces it with a plain file, and the file that it pointed to
+  keeps the old list. A link in place of adapted-recipes.txt, or of another of the program's files,
+  is followed within the folder, and refused if it leads out.
 - Only one window can have a folder open, but a folder that's replaced by a copy while it's open can
   be opened twice. Each window then saves its decisions over the other's.
